@@ -1,0 +1,30 @@
+// Rectangles, in millimeters from a sheet's top left corner.
+
+pub type Offset = Int where 0 <= it <= 1_000_000
+pub type Length = Int where 1 <= it <= 1_000_000
+
+pub data Rect { x: Offset, y: Offset, width: Length, height: Length }
+
+pub fn Rect.right(self) -> Int { @x + @width }
+pub fn Rect.bottom(self) -> Int { @y + @height }
+pub fn Rect.area(self) -> Int { @width * @height }
+pub fn Rect.perimeter(self) -> Int { 2 * (@width + @height) }
+
+pub fn Rect.contains(self, inner: Rect) -> Bool {
+  @x <= inner.x and @y <= inner.y and inner.right() <= @right() and inner.bottom() <= @bottom()
+}
+
+// Whether a strip at least `kerf` wide separates the two.
+pub fn are_apart(a: Rect, b: Rect, kerf: Offset) -> Bool {
+  // No square millimeter is in both.
+  claim every x: Int, y: Int { not (result and covers(a, x, y) and covers(b, x, y)) }
+
+  a.right() + kerf <= b.x
+    or b.right() + kerf <= a.x
+    or a.bottom() + kerf <= b.y
+    or b.bottom() + kerf <= a.y
+}
+
+pub spec fn covers(rect: Rect, x: Int, y: Int) -> Bool {
+  rect.x <= x < rect.x + rect.width and rect.y <= y < rect.y + rect.height
+}
