@@ -1,0 +1,103 @@
+// A cutter's stock of sheets and offcuts, and the layouts that it can offer on them.
+import ./geometry { Rect }
+import ./ids { GroupId, PartId, SheetId }
+import ./sheet { Sheet }
+import ./space { Shape, Space }
+
+pub data Stock { material: Text, is_offcut: Bool, sheet: Sheet }
+pub type Rack { pub readonly stock: Map<SheetId, Stock> }
+
+// A group that needs a home. Either all of it is cut from one sheet, or one start is finished.
+pub data Need { group: GroupId, material: Text, shapes: List<Shape>, starts: List<Start> = [] }
+
+// A sheet from which some of a set's members have been cut, and the members that it lacks.
+pub data Start { sheet: SheetId, missing: List<Int> }
+
+pub data Placement { part: PartId, sheet: SheetId, rect: Rect }
+pub data Layout { placements: List<Placement>, new_area: Int }
+
+pub fn Rack.new(take stock: Map<SheetId, Stock>) -> Rack { Rack { stock } }
+
+// The new material that it costs to put a part here.
+fn Stock.new_area(self) -> Int {
+  if not @is_offcut and @sheet.is_untouched() { @sheet.bounds.area() } else { 0 }
+}
+
+// Returns a layout of all the needs, or none if it finds none. Nothing is reserved yet.
+pub fn Rack.plan(self, needs: [Need]) -> Layout? {
+  // Started sets go first, since only one sheet can finish each.
+  in_order = needs.sorted_by(need => {
+    (need.starts.is_empty(), -need.shapes.sum(shape => shape.width * shape.height))
+  })
+
+  var trials = List<Trial>()
+  for id, stock in @stock {
+    if not needs.any(need => need.material == stock.material) { continue }
+    trials.push(Trial {
+      id,
+      material: stock.material,
+      area: stock.sheet.bounds.area(),
+      new_area: stock.new_area(),
+      space: Space.of(stock.sheet),
+    })
+  }
+
+  // One large sheet may be less material than several small ones, so both are tried.
+  small_first = lay_out(in_order, trials.sorted_by(trial => trial.area))
+  large_first = lay_out(in_order, trials.sorted_by(trial => (-trial.new_area, trial.area)))
+  [small_first, large_first].filter_map(layout => layout).min_by(layout => layout.new_area)
+}
+
+// A sheet as it would be if the layout so far were taken.
+data Trial { id: SheetId, material: Text, area: Int, new_area: Int, space: Space }
+
+fn lay_out(needs: [Need], take trials: List<Trial>) -> Layout? {
+  var layout = Layout { placements: [], new_area: 0 }
+  for need in needs {
+    if not place_need(need, edit trials, edit layout) { return none }
+  }
+
+  layout
+}
+
+fn place_need(need: Need, edit trials: List<Trial>, edit layout: Layout) -> Bool {
+  for start in need.starts.sorted_by(start => start.missing.size) {
+    edit trial = trials.first_where(trial => trial.id == start.sheet) else continue
+    if trial.place(need, start.missing, edit layout) { return true }
+  }
+
+  members = List.filled_by(need.shapes.size, member => member)
+  for is_new in [false, true] {
+    for edit trial in trials {
+      if trial.material != need.material or (trial.new_area > 0) != is_new { continue }
+      if trial.place(need, members, edit layout) { return true }
+    }
+  }
+
+  false
+}
+
+fn Trial.place(edit self, need: Need, members: [Int], edit layout: Layout) -> Bool {
+  rects = @space.place_all(members.map(member => need.shapes[member])) else return false
+  for at, member in members {
+    part = PartId { group: need.group, member }
+    layout.placements.push(Placement { part, sheet: @id, rect: rects[at] })
+  }
+
+  layout.new_area += replace(edit @new_area, 0)
+  true
+}
+
+pub fn Rack.reserve(edit self, placement: Placement) {
+  if not @stock[placement.sheet].sheet.reserve(placement.rect) { panic("a layout uses free space") }
+}
+
+pub fn Rack.release(edit self, placement: Placement) {
+  if not @stock[placement.sheet].sheet.release(placement.rect) { panic("a place is released once") }
+}
+
+pub fn Rack.burn(edit self, placement: Placement) {
+  if not @stock[placement.sheet].sheet.burn(placement.rect) {
+    panic("only a reserved place is cut")
+  }
+}
