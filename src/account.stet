@@ -1,0 +1,95 @@
+// The desk's record of one group: the pieces that have been cut for it, and those that count.
+import ./ids { SheetId }
+import ./rack { Placement, Start }
+
+pub type Account {
+  pub readonly size: Size,                  // The number of ordered parts in the group.
+  pub readonly good: List<Placement> = [],  // All that were finished, or passed inspection.
+  pub readonly credited: List<Placement> = [],
+  doubts: List<Doubt> = [],
+}
+  // Each part has exactly one credit, or the group has none yet.
+  claim @credited.is_empty() or @credited.size == @size
+  claim every member, piece in @credited { piece.part.member == member }
+
+  // The credited pieces are good, and from one sheet.
+  claim every piece in @credited { @good.has(piece) and piece.sheet == @credited[0].sheet }
+
+  // A credit is never moved or taken back.
+  claim every method { (old @credited).is_empty() or @credited == old @credited }
+
+// A piece that awaits inspection. Its part isn't cut again before `wait_until`.
+data Doubt { piece: Placement, wait_until: Int }
+
+pub fn Account.new(size: Size) -> Account {
+  claim result.size == size and result.good.is_empty() and result.credited.is_empty()
+
+  Account { size }
+}
+
+pub fn Account.is_credited(self) -> Bool { not @credited.is_empty() }
+
+pub fn Account.add_good(edit self, piece: Placement) {
+  claim @good == old @good + [piece] and @size == old @size
+
+  // The group is credited as soon as this piece's sheet has given all of its parts.
+  claim if every member in 0..@size { has_member(@good, piece.sheet, member) } {
+    @credited.size == @size
+  }
+
+  @doubts.retain(doubt => doubt.piece != piece)
+  @good.push(piece)
+  if @credited.is_empty() and whole_set(@good, piece.sheet, @size) is some(pieces) {
+    @credited = pieces
+  }
+}
+
+pub fn Account.add_doubtful(edit self, piece: Placement, wait_until: Int) {
+  claim @good == old @good and @credited == old @credited
+
+  @doubts.push(Doubt { piece, wait_until })
+}
+
+pub fn Account.reject(edit self, piece: Placement) {
+  claim @good == old @good and @credited == old @credited
+
+  @doubts.retain(doubt => doubt.piece != piece)
+}
+
+// What each sheet that has pieces of this group still lacks. A start that lacks nothing, in a group
+// that isn't credited, is waiting for the inspector.
+pub fn Account.starts(self, now: Int) -> List<Start> {
+  pieces = @good + @doubts.filter(doubt => now < doubt.wait_until).map(doubt => doubt.piece)
+  Set.of(pieces.map(piece => piece.sheet)).keys().map(sheet => {
+    missing = List.filled_by(@size, member => member).filter(member => {
+      not pieces.any(piece => piece.sheet == sheet and piece.part.member == member)
+    })
+
+    Start { sheet, missing }
+  })
+}
+
+pub fn Account.needs_cutting(self, now: Int) -> Bool {
+  not @is_credited() and @starts(now).all(start => not start.missing.is_empty())
+}
+
+pub spec fn has_member(pieces: [Placement], sheet: SheetId, member: Int) -> Bool {
+  any piece in pieces { piece.sheet == sheet and piece.part.member == member }
+}
+
+// Returns one piece for each member, all from this sheet, if there are such pieces.
+fn whole_set(pieces: [Placement], sheet: SheetId, size: Size) -> List<Placement>? {
+  claim (result is not none) == every member in 0..size { has_member(pieces, sheet, member) }
+  claim if result is some(set) {
+    set.size == size and every member, piece in set {
+      pieces.has(piece) and piece.sheet == sheet and piece.part.member == member
+    }
+  }
+
+  var set = List<Placement>()
+  for member in 0..size {
+    set.push(try pieces.first_where(piece => piece.sheet == sheet and piece.part.member == member))
+  }
+
+  set
+}
