@@ -14,14 +14,14 @@ pub data Packet<T> {
   received: Int,  // How much of the other stream the sender has received.
 }
 
-pub type Link<Out> {
+pub type Link<Out, In> {
   pub readonly confirmed: Int = 0,  // How many of our messages the other end is known to have.
   pub readonly unconfirmed: List<Out> = [],
   pub readonly received: Int = 0,
   next_packet_at: Int = 0,
 }
 
-pub fn Link.new<Out>() -> Link<Out> { Link {} }
+pub fn Link.new<Out, In>() -> Link<Out, In> { Link {} }
 
 pub fn Link.send(edit self, take message: Out) {
   @unconfirmed.push(message)
@@ -29,7 +29,7 @@ pub fn Link.send(edit self, take message: Out) {
 }
 
 // Returns a packet if it's time to send one.
-pub fn Link.next_packet<Out: Copy>(edit self, now: Int) -> Packet<Out>? {
+pub fn Link.next_packet<Out: Copy, In>(edit self, now: Int) -> Packet<Out>? {
   if now < @next_packet_at { return none }
 
   @next_packet_at = now + if @unconfirmed.is_empty() { heartbeat_seconds } else { resend_seconds }
@@ -38,7 +38,7 @@ pub fn Link.next_packet<Out: Copy>(edit self, now: Int) -> Packet<Out>? {
 }
 
 // Returns the messages that are new.
-pub fn Link.receive<In: Copy>(edit self, packet: Packet<In>) -> List<In> {
+pub fn Link.receive<Out, In: Copy>(edit self, packet: Packet<In>) -> List<In> {
   // Neither end forgets what it has received, so neither can be ahead of the other.
   require packet.first <= @received, packet.received <= @confirmed + @unconfirmed.size
 

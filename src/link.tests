@@ -2,7 +2,7 @@
 type Step = send | transmit | deliver(u8) | answer(u8)
 
 test "messages arrive once and in order, whatever happens to the packets" (steps: List<Step>) {
-  var sender = Link.new<Int>(), receiver = Link.new<Int>()
+  var sender = Link.new<Int, Int>(), receiver = Link.new<Int, Int>()
   var packets = List<Packet<Int>>(), answers = List<Packet<Int>>()
   var sent = List<Int>(), arrived = List<Int>(), now = 0
   for step in steps {
@@ -38,7 +38,7 @@ test "messages arrive once and in order, whatever happens to the packets" (steps
 }
 
 test "a long backlog is sent in several packets, and repeated until it's confirmed" {
-  var sender = Link.new<Int>(), receiver = Link.new<Int>()
+  var sender = Link.new<Int, Int>(), receiver = Link.new<Int, Int>()
   for number in 0..40 { sender.send(number) }
   _lost = sender.next_packet(0)
   expect sender.next_packet(1) is none

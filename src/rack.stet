@@ -96,6 +96,10 @@ pub fn Rack.release(edit self, placement: Placement) {
   if not @stock[placement.sheet].sheet.release(placement.rect) { panic("a place is released once") }
 }
 
+pub fn Rack.release_all(edit self) {
+  for _, edit stock in @stock { stock.sheet.release_all() }
+}
+
 pub fn Rack.burn(edit self, placement: Placement) {
   if not @stock[placement.sheet].sheet.burn(placement.rect) {
     panic("only a reserved place is cut")

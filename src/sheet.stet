@@ -57,6 +57,8 @@ pub fn Sheet.release(edit self, rect: Rect) -> Bool {
   true
 }
 
+pub fn Sheet.release_all(edit self) { @reserved.clear() }
+
 // Gives up a reserved area for good. The laser may only start there after this has returned true,
 // so that a cut is on record even if the power fails during it.
 pub fn Sheet.burn(edit self, rect: Rect) -> Bool {

@@ -1,0 +1,135 @@
+import ./geometry { are_apart }
+import ./ids { SheetId }
+import ./rack { Need }
+import ./samples { full_sheet, rack_of, squares }
+
+// A cutter with room for four squares, each of which takes 20 seconds, and the desk's end of its
+// link.
+type Bench { cutter: Cutter, desk: Link<Instruction, Report>, now: Int = 0 }
+
+fn Bench.new() -> Bench {
+  saved = Saved(rack_of([full_sheet(400, 100)]))
+  Bench { cutter: Cutter.start(CutterId(0), 40, saved), desk: Link.new() }
+}
+
+fn Bench.tell(edit self, instruction: Instruction) {
+  @desk.send(instruction)
+  @cutter.receive(@desk.next_packet(@now) else panic("there's a message"), @now)
+}
+
+fn Bench.reports(edit self) -> List<Report> {
+  @desk.receive(@cutter.next_packet(@now) else return [])
+}
+
+// Calls for an offer on this many loose squares, and returns its finishing time.
+fn Bench.call(edit self, job: Int, count: Size) -> Int? {
+  needs: List<Need> = List.filled_by(count, at => squares(10 * job + at, 1))
+  @tell(:call(Call { job: JobId(job), needs, closes_at: @now + 30 }))
+  [:answer(_, offer)] = @reports() else panic("a call is answered")
+  offer?.done_at
+}
+
+fn Bench.win(edit self, job: Int, count: Size) {
+  expect @call(job, count) is not none
+  @tell(:award(JobId(job)))
+}
+
+fn Bench.start_cut(edit self) -> Placement { @cutter.start_cut(@now) else panic("there's work") }
+
+fn Bench.cut(edit self) -> Placement {
+  placement = @start_cut()
+  @now += 20
+  @cutter.finish_cut()
+  placement
+}
+
+fn Bench.power_cut(edit self) { @cutter = Cutter.start(CutterId(0), 40, @cutter.saved) }
+fn Bench.reserved(self) -> Int { @cutter.saved.rack.stock[SheetId(0)].sheet.reserved.size }
+
+test "an offer reserves its space, and nothing is cut until it wins" {
+  var bench = Bench()
+  expect bench.call(0, 3) == 30 + 3 * 20
+  expect bench.reserved() == 3 and bench.cutter.start_cut(0) is none
+  bench.tell(:decline)
+  expect bench.reserved() == 0
+
+  bench.win(1, 1)
+  piece = bench.cut()
+  expect bench.reports() == [:good(piece), :job_over(JobId(1))]
+}
+
+test "an offer allows for the work and the space that are already promised" {
+  var bench = Bench()
+  bench.win(0, 3)
+  _ = bench.start_cut()
+  expect bench.call(1, 2) is none
+  bench.tell(:decline)
+  expect bench.call(2, 1) == 4 * 20
+}
+
+test "after a stop, finished pieces are good, one is doubtful and the rest go back" {
+  var bench = Bench()
+  bench.win(0, 4)
+  finished = bench.cut()
+  halfway = bench.start_cut()
+  if each(false, true) { bench.power_cut() } else { bench.cutter.stop(bench.now) }
+  bench.power_cut()
+  expect bench.reports() == [:good(finished), :doubtful(halfway), :job_over(JobId(0))]
+
+  // The doubtful piece's area is gone, but the two that weren't started are free again.
+  expect bench.call(1, 3) is none
+  bench.tell(:decline)
+  bench.win(2, 2)
+  expect are_apart(bench.start_cut().rect, halfway.rect, 0)
+}
+
+test "a jammed cutter offers to start after its repair, and a broken one offers nothing" {
+  var bench = Bench()
+  bench.cutter.stop(600)
+  expect bench.call(0, 1) == 620
+  bench.tell(:award(JobId(0)))
+  expect bench.cutter.start_cut(599) is none and bench.cutter.start_cut(600) is not none
+
+  bench.cutter.stop(none)
+  _ = bench.reports()
+  expect bench.call(1, 1) is none
+}
+
+test "an award for an offer that a restart lost is handed back" {
+  var bench = Bench()
+  _ = bench.call(0, 2)
+  bench.power_cut()
+  bench.tell(:award(JobId(0)))
+  expect bench.reports() == [:job_over(JobId(0))] and bench.reserved() == 0
+}
+
+test "a withdrawn part is dropped, unless the laser has started on it" {
+  var bench = Bench()
+  bench.win(0, 2)
+  started = bench.start_cut()
+  bench.tell(:withdraw(GroupId(0)))
+  bench.tell(:withdraw(GroupId(1)))
+  expect bench.reports().is_empty() and bench.reserved() == 0
+
+  bench.cutter.finish_cut()
+  expect bench.reports() == [:good(started), :job_over(JobId(0))]
+}
+
+test "a doubtful piece gets one verdict" {
+  is_sound = each(false, true)
+  var bench = Bench()
+  bench.win(0, 1)
+  piece = bench.start_cut()
+  bench.power_cut()
+  _ = bench.reports()
+
+  bench.cutter.inspect(_ => is_sound)
+  bench.cutter.inspect(_ => not is_sound)
+  expect bench.reports() == [if is_sound { :good(piece) } else { :rejected(piece) }]
+}
+
+test "a call that arrives after it has closed reserves nothing" {
+  var bench = Bench()
+  bench.tell(:call(Call { job: JobId(0), needs: [squares(0, 1)], closes_at: 0 }))
+  expect bench.reports().is_empty() and bench.reserved() == 0
+}

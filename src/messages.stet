@@ -1,0 +1,22 @@
+// What the desk and a cutter say to each other, each over its end of a Link.
+// All times are in seconds since the workshop opened.
+import ./ids { GroupId, JobId }
+import ./offers { Offer }
+import ./rack { Need, Placement }
+
+// From the desk. A call is always followed by an award or a decline before the next call.
+pub type Instruction =
+  | call(Call)
+  | award(JobId)
+  | decline
+  | withdraw(GroupId)  // Don't start any more of this group.
+
+pub data Call { job: JobId, needs: List<Need>, closes_at: Int }
+
+// From a cutter.
+pub type Report =
+  | answer(JobId, Offer?)
+  | good(Placement)
+  | doubtful(Placement)
+  | rejected(Placement)
+  | job_over(JobId)  // It will cut no more of this job, and has reported all that it did cut.
