@@ -1,0 +1,220 @@
+// The rules that the order desk follows. It calls for offers, one lot at a time, and keeps the
+// credits.
+import ./account { Account }
+import ./ids { CutterId, GroupId, JobId }
+import ./link { Link, Packet }
+import ./messages { Call, Instruction, Report }
+import ./offers { Offer, best_offer }
+import ./rack { Need }
+import ./space { Shape }
+
+// The first two are on top of the network's longest round trip. A call has to be the shorter, or it
+// could be won by a cutter that the desk has already given up on.
+const offer_seconds = 30     // How long a call stays open.
+const silence_seconds = 300  // How long a cutter can go unheard before its parts are passed on.
+const retry_seconds = 300    // How long to leave a group that nobody had room for.
+
+// A matched set or a loose part, as it was ordered. A GroupId is a position in the list of these.
+pub data Group { order: Int, material: Text, shapes: List<Shape>, arrives_at: Int, due: Int }
+
+// What survives a power cut. It's written before a packet leaves.
+pub type Saved {
+  pub readonly groups: List<Group>,
+  pub readonly accounts: List<Account>,
+  pub readonly credited_at: Map<GroupId, Int> = Map(),
+  pub readonly holders: Map<GroupId, Holder> = Map(),
+  links: List<Link<Instruction, Report>>,
+  job_count: Int = 0,
+}
+
+pub data Holder { cutter: CutterId, job: JobId }
+
+pub type Desk {
+  pub readonly saved: Saved,
+  round_trip: Int,
+  heard_at: Map<CutterId, Int>,  // Has only the cutters that the desk is in touch with.
+  auction: Auction? = none,
+  halves: List<Lot> = [],  // What's left of a lot that was split, with the next at the end.
+  refused_at: Map<GroupId, Int> = Map(),
+}
+
+// Groups of one order, which go to one cutter together.
+type Lot = List<GroupId>
+
+data Auction {
+  job: JobId,
+  lot: Lot,
+  closes_at: Int,
+  called: List<CutterId>,
+  answer_count: Int = 0,
+  offers: List<Offer> = [],
+}
+
+// What the desk tells whoever is watching.
+pub type Decision = award(Award) | gave_up(CutterId, groups: List<GroupId>)
+pub data Award { lot: List<GroupId>, winner: Offer, offers: List<Offer> }
+
+pub fn Saved.new(take groups: List<Group>, cutter_count: Size) -> Saved {
+  accounts = groups.map(group => Account(group.shapes.size))
+  Saved { groups, accounts, links: List.filled_by(cutter_count, _ => Link.new()) }
+}
+
+// Switches the desk on, for the first time or after a power cut.
+pub fn Desk.start(take saved: Saved, round_trip: Int, now: Int) -> Desk {
+  var heard_at = Map<CutterId, Int>()
+  for cutter, edit link in saved.links {
+    link.send(:decline)  // A call may have been open, and its offers are forgotten.
+    heard_at[CutterId(cutter)] = now
+  }
+
+  Desk { saved, round_trip, heard_at }
+}
+
+pub fn Desk.next_packet(edit self, cutter: CutterId, now: Int) -> Packet<Instruction>? {
+  @saved.links[Int(cutter)].next_packet(now)
+}
+
+fn Desk.send(edit self, cutter: CutterId, take instruction: Instruction) {
+  @saved.links[Int(cutter)].send(instruction)
+}
+
+pub fn Desk.receive(edit self, cutter: CutterId, packet: Packet<Report>, now: Int) {
+  @heard_at[cutter] = now
+  for report in @saved.links[Int(cutter)].receive(packet) {
+    match report {
+      :answer(job, answer) => if edit @auction is some(auction) and auction.job == job {
+        auction.answer_count += 1
+        if answer is some(offer) { auction.offers.push(offer) }
+      }
+      // A piece counts even if the desk had given up on its cutter.
+      :good(piece) => {
+        @account(piece.part.group).add_good(piece)
+        @note_credit(piece.part.group, now)
+      }
+      :doubtful(piece) => {
+        wait_until = now + (@group(piece.part.group).due - now) / 2
+        @account(piece.part.group).add_doubtful(piece, wait_until)
+      }
+      :rejected(piece) => @account(piece.part.group).reject(piece)
+      :job_over(job) => @saved.holders.retain((_, holder) => holder.job != job)
+    }
+  }
+}
+
+fn Desk.group(self, id: GroupId) -> read Group { @saved.groups[Int(id)] }
+fn Desk.account(self, id: GroupId) -> edit Account { @saved.accounts[Int(id)] }
+
+fn Desk.note_credit(edit self, id: GroupId, now: Int) {
+  if not @account(id).is_credited() or @saved.credited_at.has(id) { return }
+  @saved.credited_at[id] = now
+  @withdraw(id)  // A second copy may be waiting to be cut.
+}
+
+fn Desk.withdraw(edit self, id: GroupId) {
+  holder = @saved.holders.swap_remove(id) else return
+  @send(holder.cutter, :withdraw(id))
+}
+
+// Called every second.
+pub fn Desk.tick(edit self, now: Int) -> List<Decision> {
+  var decisions = @give_up_on_silent_cutters(now)
+  if @auction is some(open) and now < open.closes_at and open.answer_count < open.called.size {
+    return decisions
+  }
+
+  if @auction.take() is some(auction) and @close(auction, now) is some(award) {
+    decisions.push(:award(award))
+  }
+
+  if not @heard_at.is_empty() and @next_lot(now) is some(lot) { @open(lot, now) }
+  decisions
+}
+
+// A silent cutter may still be cutting. Its parts may then be made twice, but are credited once.
+fn Desk.give_up_on_silent_cutters(edit self, now: Int) -> List<Decision> {
+  var decisions = List<Decision>()
+  limit = silence_seconds + @round_trip
+  for cutter in @heard_at.filter_map((id, at) => if now - at > limit { id } else { none }) {
+    _ = @heard_at.swap_remove(cutter)
+    groups =
+      @saved.holders.filter_map((id, holder) => if holder.cutter == cutter { id } else { none })
+    for id in groups { @withdraw(id) }
+    decisions.push(:gave_up(cutter, groups))
+  }
+
+  decisions
+}
+
+fn Desk.needs_home(self, id: GroupId, now: Int) -> Bool {
+  @group(id).arrives_at <= now and not @saved.holders.has(id) and @account(id).needs_cutting(now)
+}
+
+// The most urgent order goes first. Groups that nobody had room for go last, one by one and in
+// turn, so that they hold nothing else up.
+fn Desk.next_lot(edit self, now: Int) -> Lot? {
+  while @halves.pop() is some(half) {
+    lot = half.filter(id => @needs_home(id, now))
+    if not lot.is_empty() { return lot }
+  }
+
+  homeless =
+    List.filled_by(@saved.groups.size, at => GroupId(at)).filter(id => @needs_home(id, now))
+  fresh = homeless.filter(id => not @refused_at.has(id))
+  if fresh.min_by(id => @group(id).due) is some(urgent) {
+    return fresh.filter(id => @group(id).order == @group(urgent).order)
+  }
+
+  oldest = try homeless.min_by(id => @refused_at[id])
+  if now < @refused_at[oldest] + retry_seconds { none } else { [oldest] }
+}
+
+fn Desk.open(edit self, take lot: Lot, now: Int) {
+  job = JobId(@saved.job_count)
+  @saved.job_count += 1
+  closes_at = now + offer_seconds + @round_trip
+  needs = lot.map(id => {
+    Group { material, shapes, .. } = @group(id)
+    Need { group: id, material, shapes, starts: @account(id).starts(now) }
+  })
+
+  called = @heard_at.keys()
+  for cutter in called { @send(cutter, :call(Call { job, needs, closes_at })) }
+  @auction = Auction { job, lot, closes_at, called }
+}
+
+fn Desk.close(edit self, auction: Auction, now: Int) -> Award? {
+  winner = @pick_winner(auction, now)
+  for cutter in auction.called {
+    @send(cutter, if winner?.cutter == cutter { :award(auction.job) } else { :decline })
+  }
+
+  offer = try winner
+  for id in auction.lot {
+    _ = @refused_at.swap_remove(id)
+    @saved.holders[id] = Holder { cutter: offer.cutter, job: auction.job }
+
+    // A late report or a verdict may have settled it while the call was open.
+    if @account(id).is_credited() { @withdraw(id) }
+  }
+
+  Award { lot: auction.lot, winner: offer, offers: auction.offers }
+}
+
+// If there's no winner, this arranges how the lot is tried again.
+fn Desk.pick_winner(edit self, auction: Auction, now: Int) -> Offer? {
+  lot = auction.lot
+  due = @group(lot[0]).due
+  best = best_offer(auction.offers, due)
+  if best is some(offer) and (offer.done_at <= due or lot.size == 1) { return offer }
+
+  if auction.answer_count == 0 {
+    @halves.push(lot)
+  } else if lot.size > 1 {
+    @halves.push(copy lot[lot.size / 2..])
+    @halves.push(copy lot[..lot.size / 2])
+  } else {
+    @refused_at[lot[0]] = now
+  }
+
+  none
+}

@@ -1,0 +1,163 @@
+import ./geometry { Rect }
+import ./ids { PartId, SheetId }
+import ./rack { Placement, Start }
+import ./samples { squares }
+
+// The desk, and two cutters' ends of their links.
+type Bench { desk: Desk, ends: List<Link<Report, Instruction>>, now: Int = 0 }
+
+fn ordered(order: Int, size: Size = 1, due: Int = 1000, arrives_at: Int = 0) -> Group {
+  Group { order, material: "birch", shapes: squares(0, size).shapes, arrives_at, due }
+}
+
+fn cut_from(sheet: Int, group: Int, member: Int = 0) -> Placement {
+  Placement {
+    part: PartId { group: GroupId(group), member },
+    sheet: SheetId(sheet),
+    rect: Rect { x: 100 * group, y: 100 * member, width: 100, height: 100 },
+  }
+}
+
+fn Bench.new(take groups: List<Group>) -> Bench {
+  Bench { desk: Desk.start(Saved(groups, 2), 0, 0), ends: [Link.new(), Link.new()] }
+}
+
+// Lets the desk act, and returns what one cutter is told.
+fn Bench.told(edit self, cutter: Int) -> List<Instruction> {
+  _ = @desk.tick(@now)
+  @ends[cutter].receive(@desk.next_packet(CutterId(cutter), @now) else return [])
+}
+
+fn Bench.report(edit self, cutter: Int, report: Report) {
+  @ends[cutter].send(report)
+  packet = @ends[cutter].next_packet(@now) else panic("there's a message")
+  @desk.receive(CutterId(cutter), packet, @now)
+}
+
+// Lets time pass, during which only these cutters are heard.
+fn Bench.wait(edit self, seconds: Int, heard: [Int] = [0, 1]) {
+  @now += seconds
+  for cutter in heard { @report(cutter, :answer(JobId(-1), none)) }
+}
+
+// The groups in the open call.
+fn Bench.lot(edit self) -> List<Int> {
+  _ = @desk.tick(@now)
+  (@desk.auction?.lot else []).map(id => Int(id))
+}
+
+// The terms are the new area and the finishing time.
+fn Bench.answer(edit self, cutter: Int, terms: (Int, Int)?) {
+  expect not @lot().is_empty()
+  offer = terms.map(((new_area, done_at)) => Offer { cutter: CutterId(cutter), new_area, done_at })
+  @report(cutter, :answer(JobId(@desk.saved.job_count - 1), offer))
+}
+
+fn Bench.answers(edit self, first: (Int, Int)?, second: (Int, Int)?) {
+  @answer(0, first)
+  @answer(1, second)
+  _ = @desk.tick(@now)
+}
+
+fn Bench.holder(self, group: Int) -> Int? {
+  Int((try @desk.saved.holders.get(GroupId(group))).cutter)
+}
+
+test "the most urgent order that has arrived is called first, and the best offer gets it" {
+  var bench = Bench([ordered(0), ordered(1, due: 500), ordered(1, due: 500), ordered(2, 1, 9, 5)])
+  expect bench.lot() == [1, 2]
+  bench.answers((0, 501), (9000, 500))
+  expect bench.told(0) is [:decline, :call(_), :decline, :call(_)]
+  expect bench.told(1) is [:decline, :call(_), :award(_), :call(_)]
+  expect bench.holder(1) == 1 and bench.holder(2) == 1 and bench.lot() == [0]
+}
+
+test "a call waits for a missing answer until it closes, and a later answer is ignored" {
+  var bench = Bench([ordered(0), ordered(1)])
+  bench.answer(0, (9000, 100))
+  bench.wait(29)
+  expect bench.lot() == [0]
+  bench.wait(1)
+  expect bench.lot() == [1] and bench.holder(0) == 0
+
+  bench.report(1, :answer(JobId(0), Offer { cutter: CutterId(1), new_area: 0, done_at: 0 }))
+  bench.answer(0, none)
+  expect bench.lot() == [1] and bench.holder(1) is none
+}
+
+test "a lot that can't be on time is halved, and a single group goes to the earliest" {
+  var bench = Bench([ordered(0), ordered(0), ordered(0)])
+  bench.answers((0, 2000), none)
+  expect bench.lot() == [0]
+  bench.answers((0, 1200), (9000, 1100))
+  expect bench.holder(0) == 1 and bench.lot() == [1, 2]
+}
+
+test "groups that nobody has room for are tried again in turn, after the others" {
+  var bench = Bench([ordered(0, due: 10), ordered(1), ordered(2, arrives_at: 300)])
+  bench.answers(none, none)
+  bench.answers(none, none)
+  expect bench.lot().is_empty()
+
+  bench.wait(300)
+  expect bench.lot() == [2]
+  bench.answers((0, 400), none)
+  expect bench.lot() == [0]
+  bench.answers(none, none)
+  expect bench.lot() == [1]
+}
+
+test "of a stopped job, only the rest is called at first, and the doubtful part at half time" {
+  var bench = Bench([ordered(0), ordered(0), ordered(0)])
+  bench.answers((0, 100), none)
+  bench.wait(200)
+  bench.report(0, :good(cut_from(0, 0)))
+  bench.report(0, :doubtful(cut_from(0, 1)))
+  bench.report(0, :job_over(JobId(0)))
+  expect bench.lot() == [2]
+
+  bench.answers(none, (0, 300))
+  bench.wait(399)
+  expect bench.lot().is_empty()
+  bench.wait(1)
+  expect bench.lot() == [1]
+}
+
+test "the call for a stopped set says what its sheet still lacks" {
+  var bench = Bench([ordered(0, size: 3)])
+  bench.answers((0, 100), none)
+  bench.report(0, :good(cut_from(5, 0, member: 0)))
+  bench.report(0, :doubtful(cut_from(5, 0, member: 1)))
+  bench.report(0, :job_over(JobId(0)))
+  expect bench.told(1).last() is some(:call(call))
+    and call.needs[0].starts == [Start { sheet: SheetId(5), missing: [2] }]
+}
+
+test "a silent cutter's part is passed on, and called off again if it turns out to be cut" {
+  var bench = Bench([ordered(0)])
+  bench.answers((0, 100), none)
+  bench.wait(300, heard: [1])
+  expect bench.lot().is_empty()
+  bench.wait(1, heard: [1])
+  expect bench.told(0).last() == :withdraw(GroupId(0))
+
+  // The news comes either while the call is open, or after the award.
+  bench.answer(1, (0, 400))
+  if each(false, true) { expect bench.lot().is_empty() and bench.holder(0) == 1 }
+  bench.report(0, :good(cut_from(0, 0)))
+  expect bench.told(1).last() == :withdraw(GroupId(0))
+
+  bench.report(1, :good(cut_from(1, 0)))
+  expect bench.desk.saved.accounts[0].credited == [cut_from(0, 0)]
+}
+
+test "a restart keeps the awards, and calls again for the lot that was open" {
+  var bench = Bench([ordered(0), ordered(1)])
+  bench.answers((0, 100), none)
+  bench.answer(0, (0, 200))
+  _ = bench.told(0)
+
+  bench.desk = Desk.start(bench.desk.saved, 0, bench.now)
+  expect bench.told(0) is [:decline, :call(call)] and call.job == JobId(2)
+  expect bench.holder(0) == 0 and bench.lot() == [1]
+}
