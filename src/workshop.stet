@@ -1,0 +1,125 @@
+// The file that describes a workshop, its orders and what goes wrong. Times there are in minutes.
+import json { Json }
+import ./cutter { Speed }
+import ./geometry { Length, Offset, Rect }
+
+// The node that a fault names to strike the order desk.
+pub const desk_name = "desk"
+
+pub type Name = Text where is_name(it), "can't be blank or have control characters"
+pub type Minutes = Int where 0 <= it <= 1_000_000
+pub type Count = Int where 1 <= it <= 10_000
+pub type Percent = Int where 0 <= it <= 100
+pub type Delay = Int where 1 <= it <= 1_000_000
+pub type SetParts = List<Part> where not it.is_empty(), "can't be empty"
+
+pub data Workshop {
+  minutes: Minutes = 480,  // How long to simulate.
+  kerf: Offset = 1,
+  network: Weather = Weather {},
+  cutters: List<Machine>,
+  orders: List<Order>,
+  faults: List<Fault> = [],
+  inspections: List<Minutes> = [],  // When the inspector makes a round.
+}
+
+pub data Weather {
+  loss_percent: Percent = 0,
+  repeat_percent: Percent = 0,
+  max_delay_seconds: Delay = 1,
+}
+
+pub data Machine { name: Name, speed: Speed, sheets: List<Board> }
+
+pub data Board {
+  name: Name,
+  material: Name,
+  width: Length,
+  height: Length,
+  is_offcut: Bool = false,
+  holes: List<Rect> = [],
+}
+
+pub data Order {
+  name: Name,
+  material: Name,
+  arrives: Minutes = 0,
+  due: Minutes,
+  parts: List<Part> = [],
+  sets: List<MatchedSet> = [],
+}
+
+pub data Part { name: Name, width: Length, height: Length, count: Count = 1, can_turn: Bool = true }
+pub data MatchedSet { name: Name, parts: SetParts }
+
+// A fault with no `minutes` is never mended.
+pub data Fault { at: Minutes, node: Name, kind: FaultKind, minutes: Minutes? = none }
+
+pub type FaultKind =
+  | jam        // The laser stops, but the cutter can still talk.
+  | power_cut  // The node stops, and restarts with only what it saved.
+  | offline    // The node works on, but no packet reaches it or leaves it.
+
+pub Workshop is Json
+
+pub data Invalid { message: Text }
+
+fn is_name(text: Str) -> Bool {
+  not text.is_blank() and not text.char_list().any(char => char.is_unsafe_to_print())
+}
+
+pub fn parse(contents: [u8]) -> Workshop {
+  shop = json.decode_strict<Workshop>(contents) catch e { fail Invalid { message: "{e}" } }
+  if shop.problem() is some(message) { fail Invalid { message } }
+  shop
+}
+
+fn Workshop.problem(self) -> Text? {
+  boards = @cutters.flat_map(cutter => cutter.sheets)
+  if @cutters.any(cutter => cutter.name == desk_name) {
+    return "a cutter can't be named {desk_name}"
+  }
+
+  if repeated(@cutters.map(cutter => cutter.name)) is some(name) {
+    return "two cutters are named {name}"
+  }
+
+  if repeated(boards.map(board => board.name)) is some(name) {
+    return "two sheets are named {name}"
+  }
+
+  if repeated(@orders.map(order => order.name)) is some(name) {
+    return "two orders are named {name}"
+  }
+
+  for board in boards {
+    bounds = Rect { x: 0, y: 0, width: board.width, height: board.height }
+    if not board.holes.all(hole => bounds.contains(hole)) {
+      return "sheet {board.name} has a hole that goes over its edge"
+    }
+  }
+
+  for order in @orders {
+    if order.parts.is_empty() and order.sets.is_empty() { return "order {order.name} has no parts" }
+  }
+
+  for fault in @faults {
+    if fault.node == desk_name {
+      if fault.kind is :jam { return "the desk has no laser to jam" }
+    } else if not @cutters.any(cutter => cutter.name == fault.node) {
+      return "a fault names {fault.node}, which is neither a cutter nor {desk_name}"
+    }
+  }
+
+  none
+}
+
+fn repeated(names: [Name]) -> Text? {
+  var seen = Set<Text>()
+  for name in names {
+    if seen.has(name) { return name }
+    seen.add(name)
+  }
+
+  none
+}

@@ -1,0 +1,33 @@
+const example: Str = embed "../examples/workshop.json"
+
+test "the example is read, with defaults for what it leaves out" {
+  shop = parse(example)
+  expect shop.cutters.size == 3 and shop.orders.size == 4
+  expect shop.orders[0].arrives == 0 and shop.orders[0].parts[0].can_turn
+  expect shop.faults[3] == Fault { at: 98, node: "Cleo", kind: :jam, minutes: none }
+}
+
+// The message for the example with one text replaced.
+fn complaint(from: Str, to: Str) -> Text {
+  _ = parse(example.replace(from, to)) catch e { return e.message }
+  "accepted"
+}
+
+test "a file that contradicts itself is refused" {
+  expect complaint(`"Bram"`, `"Ada"`) == "two cutters are named Ada"
+  expect complaint(`"Bram"`, `"desk"`) == "a cutter can't be named desk"
+  expect complaint("bram-strip", "ada-birch") == "two sheets are named ada-birch"
+  expect complaint("signs", "cabinet") == "two orders are named cabinet"
+  expect complaint(`"y": 380`, `"y": 381`) == "sheet cleo-birch has a hole that goes over its edge"
+  expect complaint(`"node": "Cleo"`, `"node": "desk"`) == "the desk has no laser to jam"
+  expect complaint(`"node": "Ada"`, `"node": "Eve"`)
+    == "a fault names Eve, which is neither a cutter nor desk"
+  expect complaint(`{"name": "plate", "width": 240, "height": 95, "count": 6}`, "")
+    == "order signs has no parts"
+}
+
+test "a bad value or a misspelled field is refused, with its place" {
+  expect complaint(`"width": 580`, `"width": 0`).contains("orders[0].parts[0].width")
+  expect complaint(`"Bram"`, `"Br\u001bam"`).contains("cutters[1].name")
+  expect complaint("is_offcut", "offcut").contains("offcut")
+}
