@@ -1,0 +1,70 @@
+// Numbers a workshop's sheets and groups for the nodes, and keeps their names for the reports.
+import ./desk { Group }
+import ./ids { CutterId, GroupId, PartId, SheetId }
+import ./rack { Rack, Stock }
+import ./sheet { Sheet }
+import ./space { Shape }
+import ./workshop { Board, Order, Part, Workshop }
+
+pub type Catalog {
+  pub readonly shop: Workshop,
+  pub readonly boards: List<(CutterId, Board)> = [],  // A SheetId is a position here.
+  pub readonly groups: List<Group> = [],
+  labels: List<Label> = [],
+}
+
+data Label { group: Text, members: List<Text> }
+
+pub fn Catalog.new(take shop: Workshop) -> Catalog {
+  var catalog = Catalog { shop }
+  for at, cutter in shop.cutters {
+    for board in cutter.sheets { catalog.boards.push((CutterId(at), board)) }
+  }
+
+  for at, order in shop.orders {
+    for set in order.sets {
+      name = "{order.name}/{set.name}"
+      catalog.add_group(at, order, name, copies(name, set.parts))
+    }
+
+    for part in copies(order.name, order.parts) { catalog.add_group(at, order, part.0, [part]) }
+  }
+
+  catalog
+}
+
+// Returns a name and a shape for each copy of each part.
+fn copies(prefix: Str, parts: [Part]) -> List<(Text, Shape)> {
+  parts.flat_map(part => List.filled_by(part.count, at => {
+    name = if part.count == 1 { "{prefix}/{part.name}" } else { "{prefix}/{part.name}#{at + 1}" }
+    (name, Shape { width: part.width, height: part.height, can_turn: part.can_turn })
+  }))
+}
+
+fn Catalog.add_group(edit self, at: Int, order: Order, name: Str, members: [(Text, Shape)]) {
+  @labels.push(Label { group: name, members: members.map(member => member.0) })
+  @groups.push(Group {
+    order: at,
+    material: order.material,
+    shapes: members.map(member => member.1),
+    arrives_at: order.arrives * 60,
+    due: order.due * 60,
+  })
+}
+
+pub fn Catalog.rack(self, cutter: CutterId) -> Rack {
+  var stock = Map<SheetId, Stock>()
+  for at, (owner, board) in @boards {
+    if owner != cutter { continue }
+    sheet = Sheet(board.width, board.height, @shop.kerf, board.holes)
+    stock[SheetId(at)] = Stock { material: board.material, is_offcut: board.is_offcut, sheet }
+  }
+
+  Rack(stock)
+}
+
+pub fn Catalog.board(self, id: SheetId) -> read Board { @boards[Int(id)].1 }
+pub fn Catalog.group(self, id: GroupId) -> read Group { @groups[Int(id)] }
+pub fn Catalog.cutter_name(self, id: CutterId) -> Str { @shop.cutters[Int(id)].name }
+pub fn Catalog.group_name(self, id: GroupId) -> Str { @labels[Int(id)].group }
+pub fn Catalog.part_name(self, id: PartId) -> Str { @labels[Int(id.group)].members[id.member] }
