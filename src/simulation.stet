@@ -1,0 +1,223 @@
+// The world around the nodes: the clock, the network, the lasers, the faults and the inspector.
+// The nodes learn about each other only from packets.
+import random
+import ./catalog { Catalog }
+import ./cutter { Cutter, Speed, cutting_seconds }
+import ./desk { Decision, Desk }
+import ./ids { CutterId }
+import ./link { Packet }
+import ./messages { Instruction, Report }
+import ./network { Network }
+import ./rack { Placement }
+import ./workshop { Fault, desk_name }
+
+// A piece passes inspection if the laser had done this much of its work.
+const sound_percent = 75
+
+// The end of an outage that's never mended.
+const never_mended = Int.max_value()
+
+pub type World {
+  pub readonly catalog: Catalog,
+  pub readonly now: Int = 0,
+  pub readonly desk: Desk,
+  desk_outages: Outages = Outages {},
+  pub readonly stations: List<Station>,
+  pub readonly to_desk: Network<(CutterId, Packet<Report>)>,
+  pub readonly to_cutters: Network<(CutterId, Packet<Instruction>)>,
+  pub readonly diary: List<Entry> = [],
+}
+
+pub type Station {
+  pub readonly id: CutterId,
+  speed: Speed,
+  pub readonly cutter: Cutter,
+  outages: Outages = Outages {},
+  pub readonly burns: List<Burn> = [],
+}
+
+// What a laser really did, whatever any node believes.
+pub data Burn { placement: Placement, started_at: Int, seconds: Int, state: BurnState }
+pub type BurnState = running | finished | stopped(percent: Int)
+
+pub data Entry { at: Int, event: Event }
+
+pub type Event =
+  | fault(Fault)
+  | interrupted(Placement)
+  | restarted(node: Text)
+  | inspected(Placement, is_sound: Bool)
+  | decided(Decision)
+
+data Outages { jammed_until: Int = 0, offline_until: Int = 0, off_until: Int? = none }
+
+fn Outages.add(edit self, fault: Fault) {
+  end = fault.minutes.map(minutes => (fault.at + minutes) * 60) else never_mended
+  match fault.kind {
+    :jam => @jammed_until = max(@jammed_until, end)
+    :offline => @offline_until = max(@offline_until, end)
+    :power_cut => @off_until = max(@off_until else end, end)
+  }
+}
+
+fn Outages.is_on(self) -> Bool { @off_until is none }
+fn Outages.can_talk(self, now: Int) -> Bool { @is_on() and now >= @offline_until }
+
+fn Outages.repaired_at(self) -> Int? {
+  if @jammed_until == never_mended { none } else { @jammed_until }
+}
+
+// Returns whether the power has just come back.
+fn Outages.restore_power(edit self, now: Int) -> Bool {
+  is_back = @off_until == now
+  if is_back { @off_until = none }
+  is_back
+}
+
+pub fn Burn.is_sound(self) -> Bool {
+  match @state {
+    :running => false
+    :finished => true
+    :stopped(percent) => percent >= sound_percent
+  }
+}
+
+// Runs a workshop to its last minute. The same catalog and seed always give the same world.
+pub fn simulate_workshop(take catalog: Catalog, seed: Int) -> World {
+  var world = World(catalog, seed)
+  world.step()
+  while world.now < world.catalog.shop.minutes * 60 {
+    world.now += 1
+    world.step()
+  }
+
+  world
+}
+
+fn World.new(take catalog: Catalog, seed: Int) -> World {
+  shop = catalog.shop
+  stations = List.filled_by(shop.cutters.size, at => {
+    id = CutterId(at)
+    speed = shop.cutters[at].speed
+    Station { id, speed, cutter: Cutter.start(id, speed, cutter.Saved(catalog.rack(id))) }
+  })
+
+  World {
+    desk: Desk.start(desk.Saved(catalog.groups, stations.size), round_trip(catalog), 0),
+    stations,
+    to_desk: Network.new(shop.network, random.stream(seed, 0)),
+    to_cutters: Network.new(shop.network, random.stream(seed, 1)),
+    catalog,
+  }
+}
+
+fn round_trip(catalog: Catalog) -> Int { 2 * catalog.shop.network.max_delay_seconds }
+
+// One second.
+fn World.step(edit self) {
+  for edit station in @stations { station.finish_burn(@now) }
+
+  if @now % 60 == 0 {
+    minute = @now / 60
+    for fault in @catalog.shop.faults.filter(fault => fault.at == minute) { @strike(fault) }
+    @restart_nodes()
+    if @catalog.shop.inspections.any(round => round == minute) { @inspect() }
+  }
+
+  @deliver_packets()
+  if @desk_outages.is_on() {
+    for decision in @desk.tick(@now) { @note(:decided(decision)) }
+  }
+
+  for edit station in @stations { station.start_burn(@now) }
+  @send_packets()
+}
+
+fn World.note(edit self, take event: Event) { @diary.push(Entry { at: @now, event }) }
+
+fn World.strike(edit self, fault: Fault) {
+  @note(:fault(fault))
+  if fault.node == desk_name { return @desk_outages.add(fault) }
+
+  at = @catalog.shop.cutters.find_where(machine => machine.name == fault.node)
+    else panic("a fault's node is checked when it's read")
+  if @stations[at].strike(fault, @now) is some(placement) { @note(:interrupted(placement)) }
+}
+
+// Returns the piece that was under the laser, if the fault stopped it.
+fn Station.strike(edit self, fault: Fault, now: Int) -> Placement? {
+  @outages.add(fault)
+  if fault.kind is :offline { return none }
+  if @outages.is_on() { @cutter.stop(@outages.repaired_at()) }
+
+  edit burn = try @burns.last()
+  if burn.state is not :running { return none }
+  burn.state = :stopped(100 * (now - burn.started_at) / burn.seconds)
+  burn.placement
+}
+
+// Each node is built anew from what it saved.
+fn World.restart_nodes(edit self) {
+  if @desk_outages.restore_power(@now) {
+    @desk = Desk.start(@desk.saved, round_trip(@catalog), @now)
+    @note(:restarted(desk_name))
+  }
+
+  for edit station in @stations {
+    if not station.outages.restore_power(@now) { continue }
+    station.cutter = Cutter.start(station.id, station.speed, station.cutter.saved)
+    if @now < station.outages.jammed_until { station.cutter.stop(station.outages.repaired_at()) }
+    @diary.push(Entry { at: @now, event: :restarted(@catalog.cutter_name(station.id)) })
+  }
+}
+
+// A verdict is entered at the cutter, so one without power is passed over.
+fn World.inspect(edit self) {
+  for edit station in @stations {
+    if not station.outages.is_on() { continue }
+    station.cutter.inspect(placement => {
+      is_sound = station.burns.any(burn => burn.placement == placement and burn.is_sound())
+      @diary.push(Entry { at: @now, event: :inspected(placement, is_sound) })
+      is_sound
+    })
+  }
+}
+
+fn Station.start_burn(edit self, now: Int) {
+  if not @outages.is_on() { return }
+  placement = @cutter.start_cut(now) else return
+  if now < @outages.jammed_until { panic("a cutter waits for its repair") }
+  seconds = cutting_seconds(placement.rect, @speed)
+  @burns.push(Burn { placement, started_at: now, seconds, state: :running })
+}
+
+fn Station.finish_burn(edit self, now: Int) {
+  edit burn = @burns.last() else return
+  if burn.state is :running and now == burn.started_at + burn.seconds {
+    burn.state = :finished
+    @cutter.finish_cut()
+  }
+}
+
+fn World.deliver_packets(edit self) {
+  for (from, packet) in @to_desk.arrivals(@now) {
+    if @desk_outages.can_talk(@now) { @desk.receive(from, packet, @now) }
+  }
+
+  for (to, packet) in @to_cutters.arrivals(@now) {
+    edit station = @stations[Int(to)]
+    if station.outages.can_talk(@now) { station.cutter.receive(packet, @now) }
+  }
+}
+
+fn World.send_packets(edit self) {
+  for edit station in @stations {
+    if station.outages.can_talk(@now) and station.cutter.next_packet(@now) is some(packet) {
+      @to_desk.send((station.id, packet), @now)
+    }
+
+    if @desk_outages.can_talk(@now) and @desk.next_packet(station.id, @now) is some(packet) {
+      @to_cutters.send((station.id, packet), @now)
+    }
+  }
+}

@@ -1,0 +1,79 @@
+import ./workshop { Board, FaultKind, Machine, MatchedSet, Minutes, Order, Part, Workshop }
+
+// Each of these takes 50 seconds, so a fault on the minute comes partway through one.
+const three_squares = Part { name: "square", width: 100, height: 100, count: 3 }
+
+// Ann wins the order at first, since she has an offcut and Bo has only a full sheet.
+fn two_cutters(take faults: List<Fault>, is_set: Bool = false, due: Minutes = 20) -> Workshop {
+  board = Board { name: "full", material: "birch", width: 600, height: 200 }
+  order = Order { name: "order", material: "birch", due }
+  Workshop {
+    minutes: 30,
+    cutters: [
+      Machine { name: "Ann", speed: 10, sheets: [Board { ..board, name: "off", is_offcut: true }] },
+      Machine { name: "Bo", speed: 10, sheets: [board] },
+    ],
+    orders: [
+      if is_set {
+        Order { ..order, sets: [MatchedSet { name: "set", parts: [three_squares] }] }
+      } else {
+        Order { ..order, parts: [three_squares] }
+      },
+    ],
+    faults,
+  }
+}
+
+fn on_ann(kind: FaultKind, minutes: Minutes?, at: Minutes = 1) -> Fault {
+  Fault { at, node: "Ann", kind, minutes }
+}
+
+// The sheet of each credited piece, and how many cuts Ann and Bo started.
+fn outcome(take shop: Workshop) -> (List<Int>, List<Int>) {
+  world = simulate_workshop(Catalog(shop), 1)
+  credited = world.desk.saved.accounts.flat_map(account => account.credited)
+  (credited.map(piece => Int(piece.sheet)), world.stations.map(station => station.burns.size))
+}
+
+test "with no faults, the offcut gets the order" {
+  expect outcome(two_cutters([])) == ([0, 0, 0], [3, 0])
+}
+
+test "a broken cutter's finished piece counts, and the others move" {
+  expect outcome(two_cutters([on_ann(:jam, none)])) == ([0, 1, 1], [2, 2])
+}
+
+test "a cutter that's back in time keeps its parts, since that takes no new material" {
+  expect outcome(two_cutters([on_ann(each(:jam, :power_cut), 2)])) == ([0, 0, 0], [4, 0])
+}
+
+test "a cutter that never restarts loses the parts that it hadn't reported" {
+  expect outcome(two_cutters([on_ann(:power_cut, none)])) == ([0, 1, 1], [2, 2])
+}
+
+test "a jam outlasts a power cut that overlaps it" {
+  faults = [on_ann(:power_cut, 2), on_ann(:jam, none, at: each(1, 2))]
+  expect outcome(two_cutters(faults)) == ([0, 1, 1], [2, 2])
+}
+
+test "a set is finished on its own sheet if there's time, and otherwise cut whole elsewhere" {
+  jam = on_ann(:jam, 10)
+  in_time = Workshop { ..two_cutters([jam], is_set: true), inspections: [2] }
+  expect outcome(in_time) == ([0, 0, 0], [4, 0])
+  expect outcome(two_cutters([jam], is_set: true, due: 8)) == ([1, 1, 1], [2, 3])
+}
+
+test "a doubtful piece that passes inspection isn't cut again" {
+  var shop = Workshop { ..two_cutters([on_ann(:jam, none)]), inspections: [3] }
+  shop.cutters[0].speed = 7  // The first piece takes 68 seconds, and is nearly out.
+  expect outcome(shop) == ([0, 1, 1], [1, 2])
+}
+
+test "parts that are cut on both sides of a broken network are credited once" {
+  expect outcome(two_cutters([on_ann(:offline, 15)])) == ([0, 1, 1], [3, 2])
+}
+
+test "a desk that restarts has nothing cut twice" {
+  fault = Fault { at: each(0, 1, 2), node: desk_name, kind: :power_cut, minutes: each(0, 10) }
+  expect outcome(two_cutters([fault])) == ([0, 0, 0], [3, 0])
+}
