@@ -35,7 +35,7 @@ pub type Desk {
   heard_at: Map<CutterId, Int>,  // Has only the cutters that the desk is in touch with.
   auction: Auction? = none,
   halves: List<Lot> = [],  // What's left of a lot that was split, with the next at the end.
-  refused_at: Map<GroupId, Int> = Map(),
+  pub readonly refused_at: Map<GroupId, Int> = Map(),
 }
 
 // Groups of one order, which go to one cutter together.
