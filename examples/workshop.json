@@ -47,6 +47,7 @@
     {"at": 3, "node": "Cleo", "kind": "jam", "minutes": 12},
     {"at": 4, "node": "Ada", "kind": "power_cut", "minutes": 25},
     {"at": 20, "node": "desk", "kind": "power_cut", "minutes": 2},
+    {"at": 24, "node": "Bram", "kind": "jam", "minutes": 70},
     {"at": 98, "node": "Cleo", "kind": "jam"}
   ],
   "inspections": [18, 60]

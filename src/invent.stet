@@ -58,7 +58,7 @@ fn machine(edit rng: Rng, name: Str, full_sheets_each: Int) -> Machine {
   Machine { name, speed: rng.between(10, 30), sheets }
 }
 
-fn order(edit rng: Rng, name: Str, busy_minutes: Int) -> Order {
+fn order(edit rng: Rng, take name: Name, busy_minutes: Int) -> Order {
   arrives = rng.below(busy_minutes)
   Order {
     name,
@@ -73,7 +73,7 @@ fn order(edit rng: Rng, name: Str, busy_minutes: Int) -> Order {
   }
 }
 
-fn part(edit rng: Rng, name: Str) -> Part {
+fn part(edit rng: Rng, take name: Name) -> Part {
   Part {
     name,
     width: 10 * rng.between(6, 35),

@@ -1,6 +1,6 @@
 // What became of each piece, sheet and order by the end of a run.
 import ./cutter { Quality }
-import ./geometry { Rect }
+import ./geometry { Offset, Rect }
 import ./ids { GroupId, SheetId }
 import ./rack { Placement }
 import ./simulation { Burn, World }
@@ -30,6 +30,7 @@ pub data PieceOutcome { name: Text, rect: Rect, fate: Fate }
 pub data SheetOutcome {
   board: Board,
   cutter: Text,
+  kerf: Offset,
   pieces: List<PieceOutcome>,
   reserved: List<Rect>,
   largest_gap: Rect?,
@@ -61,6 +62,7 @@ pub fn sheets(world: World) -> List<SheetOutcome> {
       outcomes.push(SheetOutcome {
         board: world.catalog.board(id),
         cutter: world.catalog.cutter_name(station.id),
+        kerf: stock.sheet.kerf,
         pieces: pieces_by_sheet.swap_remove(id) else [],
         reserved: stock.sheet.reserved,
         largest_gap: Space.of(stock.sheet).largest_gap(),
@@ -110,8 +112,9 @@ fn holdup_of(world: World, id: GroupId) -> Holdup {
 
 pub fn OrderOutcome.is_complete(self) -> Bool { @open_groups.is_empty() }
 
+pub fn SheetOutcome.was_new(self) -> Bool { not @board.is_offcut and @board.holes.is_empty() }
+
 // The new material that was cut into here.
 pub fn SheetOutcome.new_area(self) -> Int {
-  was_new = not @board.is_offcut and @board.holes.is_empty()
-  if was_new and not @pieces.is_empty() { @board.width * @board.height } else { 0 }
+  if @was_new() and not @pieces.is_empty() { @board.width * @board.height } else { 0 }
 }

@@ -4,7 +4,7 @@ test "the example is read, with defaults for what it leaves out" {
   shop = parse(example)
   expect shop.cutters.size == 3 and shop.orders.size == 4
   expect shop.orders[0].arrives == 0 and shop.orders[0].parts[0].can_turn
-  expect shop.faults[3] == Fault { at: 98, node: "Cleo", kind: :jam, minutes: none }
+  expect shop.faults[4] == Fault { at: 98, node: "Cleo", kind: :jam, minutes: none }
 }
 
 // The message for the example with one text replaced.
