@@ -14,6 +14,10 @@ const offer_seconds = 30     // How long a call stays open.
 const silence_seconds = 300  // How long a cutter can go unheard before its parts are passed on.
 const retry_seconds = 300    // How long to leave a group that nobody had room for.
 
+// An overdue lot that can be done this soon isn't split. More calls would gain it little, and a
+// desk that had fallen behind would never catch up.
+const soon_seconds = 600
+
 // A matched set or a loose part, as it was ordered. A GroupId is a position in the list of these.
 pub data Group { order: Int, material: Text, shapes: List<Shape>, arrives_at: Int, due: Int }
 
@@ -33,6 +37,7 @@ pub type Desk {
   pub readonly saved: Saved,
   round_trip: Int,
   heard_at: Map<CutterId, Int>,  // Has only the cutters that the desk is in touch with.
+  quiet: Set<CutterId> = Set(),  // These missed a call, and haven't been heard since.
   auction: Auction? = none,
   halves: List<Lot> = [],  // What's left of a lot that was split, with the next at the end.
   pub readonly refused_at: Map<GroupId, Int> = Map(),
@@ -46,7 +51,7 @@ data Auction {
   lot: Lot,
   closes_at: Int,
   called: List<CutterId>,
-  answer_count: Int = 0,
+  answered: Set<CutterId> = Set(),
   offers: List<Offer> = [],
 }
 
@@ -80,10 +85,11 @@ fn Desk.send(edit self, cutter: CutterId, take instruction: Instruction) {
 
 pub fn Desk.receive(edit self, cutter: CutterId, packet: Packet<Report>, now: Int) {
   @heard_at[cutter] = now
+  _ = @quiet.swap_remove(cutter)
   for report in @saved.links[Int(cutter)].receive(packet) {
     match report {
       :answer(job, answer) => if edit @auction is some(auction) and auction.job == job {
-        auction.answer_count += 1
+        auction.answered.add(cutter)
         if answer is some(offer) { auction.offers.push(offer) }
       }
       // A piece counts even if the desk had given up on its cutter.
@@ -118,9 +124,7 @@ fn Desk.withdraw(edit self, id: GroupId) {
 // Called every second.
 pub fn Desk.tick(edit self, now: Int) -> List<Decision> {
   var decisions = @give_up_on_silent_cutters(now)
-  if @auction is some(open) and now < open.closes_at and open.answer_count < open.called.size {
-    return decisions
-  }
+  if @auction is some(open) and now < open.closes_at and @expects_answers(open) { return decisions }
 
   if @auction.take() is some(auction) and @close(auction, now) is some(award) {
     decisions.push(:award(award))
@@ -128,6 +132,12 @@ pub fn Desk.tick(edit self, now: Int) -> List<Decision> {
 
   if not @heard_at.is_empty() and @next_lot(now) is some(lot) { @open(lot, now) }
   decisions
+}
+
+// A cutter that has just stopped holds up one call, and not each one until the desk gives up on it.
+fn Desk.expects_answers(self, auction: Auction) -> Bool {
+  auction.answered.is_empty()
+    or auction.called.any(cutter => not auction.answered.has(cutter) and not @quiet.has(cutter))
 }
 
 // A silent cutter may still be cutting. Its parts may then be made twice, but are credited once.
@@ -185,6 +195,7 @@ fn Desk.open(edit self, take lot: Lot, now: Int) {
 fn Desk.close(edit self, auction: Auction, now: Int) -> Award? {
   winner = @pick_winner(auction, now)
   for cutter in auction.called {
+    if not auction.answered.has(cutter) { @quiet.add(cutter) }
     @send(cutter, if winner?.cutter == cutter { :award(auction.job) } else { :decline })
   }
 
@@ -205,9 +216,12 @@ fn Desk.pick_winner(edit self, auction: Auction, now: Int) -> Offer? {
   lot = auction.lot
   due = @group(lot[0]).due
   best = best_offer(auction.offers, due)
-  if best is some(offer) and (offer.done_at <= due or lot.size == 1) { return offer }
+  if best is some(offer) {
+    is_overdue_but_soon = due <= now and offer.done_at <= now + soon_seconds
+    if offer.done_at <= due or lot.size == 1 or is_overdue_but_soon { return offer }
+  }
 
-  if auction.answer_count == 0 {
+  if auction.answered.is_empty() {
     @halves.push(lot)
   } else if lot.size > 1 {
     @halves.push(copy lot[lot.size / 2..])

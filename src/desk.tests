@@ -93,6 +93,27 @@ test "a lot that can't be on time is halved, and a single group goes to the earl
   expect bench.holder(0) == 1 and bench.lot() == [1, 2]
 }
 
+test "an overdue lot stays whole if it can be done soon" {
+  var bench = Bench([ordered(0, due: 0), ordered(0, due: 0), ordered(0, due: 0)])
+  bench.answers((0, 601), none)
+  bench.answers((0, 100), none)
+  expect bench.lot() == [1, 2]
+  bench.answers(none, (0, 600))
+  expect bench.holder(1) == 1 and bench.holder(2) == 1
+}
+
+test "a cutter that missed a call isn't waited for until it's heard again" {
+  var bench = Bench([ordered(0), ordered(1), ordered(2)])
+  bench.answer(0, (0, 100))
+  bench.wait(30, heard: [0])
+  bench.answer(0, (0, 200))
+  expect bench.lot() == [2]
+
+  bench.wait(1, heard: [1])
+  bench.answer(0, (0, 300))
+  expect bench.lot() == [2]
+}
+
 test "groups that nobody has room for are tried again in turn, after the others" {
   var bench = Bench([ordered(0, due: 10), ordered(1), ordered(2, arrives_at: 300)])
   bench.answers(none, none)

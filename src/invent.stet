@@ -16,7 +16,9 @@ const quiet_minutes = 120
 pub fn invent(seed: Int, cutter_count: CutterCount, order_count: OrderCount) -> Workshop {
   var rng = random.new(seed)
   orders_each = order_count.ceil_div(cutter_count)
-  busy_minutes = 12 * orders_each
+
+  // With many cutters, it's the desk that sets the pace.
+  busy_minutes = max(12 * orders_each, 2 * order_count)
 
   cutters = List.filled_by(cutter_count, at => machine(edit rng, "C{at + 1}", 2 + orders_each / 2))
   orders = List.filled_by(order_count, at => order(edit rng, "order{at + 1}", busy_minutes))

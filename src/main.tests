@@ -74,7 +74,7 @@ test "a late order says how late it was" with scenarios {
   with_tool(() => {
     late = handover.replace(`"due": 30`, `"due": 0`).replace(`"at": 1`, `"at": 9`)
     expect run_command("run -", input: late).stdout
-      .contains("box: completed at 0:01:46, late by 0:01:46")
+      .contains("box: completed at 0:02:34, late by 0:02:34")
   })
 }
 
