@@ -61,11 +61,8 @@ pub fn Account.reject(edit self, piece: Placement) {
 pub fn Account.starts(self, now: Int) -> List<Start> {
   pieces = @good + @doubts.filter(doubt => now < doubt.wait_until).map(doubt => doubt.piece)
   Set.of(pieces.map(piece => piece.sheet)).keys().map(sheet => {
-    missing = List.filled_by(@size, member => member).filter(member => {
-      not pieces.any(piece => piece.sheet == sheet and piece.part.member == member)
-    })
-
-    Start { sheet, missing }
+    cut = Set.of(pieces.filter(piece => piece.sheet == sheet).map(piece => piece.part.member))
+    Start { sheet, missing: List.filled_by(@size, member => member).filter(at => not cut.has(at)) }
   })
 }
 
@@ -84,6 +81,11 @@ fn whole_set(pieces: [Placement], sheet: SheetId, size: Size) -> List<Placement>
     set.size == size and every member, piece in set {
       pieces.has(piece) and piece.sheet == sheet and piece.part.member == member
     }
+  }
+
+  // Members are cut in order, so this saves a long search for each piece of a large set.
+  if size > 0 and not pieces.any(piece => piece.sheet == sheet and piece.part.member == size - 1) {
+    return none
   }
 
   var set = List<Placement>()

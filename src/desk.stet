@@ -14,6 +14,9 @@ const offer_seconds = 30     // How long a call stays open.
 const silence_seconds = 300  // How long a cutter can go unheard before its parts are passed on.
 const retry_seconds = 300    // How long to leave a group that nobody had room for.
 
+// With no news, how often the desk looks for groups whose time has come.
+const look_seconds = 10
+
 // An overdue lot that can be done this soon isn't split. More calls would gain it little, and a
 // desk that had fallen behind would never catch up.
 const soon_seconds = 600
@@ -38,6 +41,7 @@ pub type Desk {
   round_trip: Int,
   heard_at: Map<CutterId, Int>,  // Has only the cutters that the desk is in touch with.
   quiet: Set<CutterId> = Set(),  // These missed a call, and haven't been heard since.
+  has_news: Bool = true,  // Whether anything was reported since it last found nothing to call for.
   auction: Auction? = none,
   halves: List<Lot> = [],  // What's left of a lot that was split, with the next at the end.
   pub readonly refused_at: Map<GroupId, Int> = Map(),
@@ -87,6 +91,7 @@ pub fn Desk.receive(edit self, cutter: CutterId, packet: Packet<Report>, now: In
   @heard_at[cutter] = now
   _ = @quiet.swap_remove(cutter)
   for report in @saved.links[Int(cutter)].receive(packet) {
+    @has_news = true
     match report {
       :answer(job, answer) => if edit @auction is some(auction) and auction.job == job {
         auction.answered.add(cutter)
@@ -130,7 +135,12 @@ pub fn Desk.tick(edit self, now: Int) -> List<Decision> {
     decisions.push(:award(award))
   }
 
-  if not @heard_at.is_empty() and @next_lot(now) is some(lot) { @open(lot, now) }
+  if not @heard_at.is_empty() and (@has_news or now % look_seconds == 0) {
+    next = @next_lot(now)
+    @has_news = next is not none
+    if next is some(lot) { @open(lot, now) }
+  }
+
   decisions
 }
 

@@ -5,7 +5,11 @@ import ./sheet { Sheet }
 import ./space { Shape, Space }
 
 pub data Stock { material: Text, is_offcut: Bool, sheet: Sheet }
-pub type Rack { pub readonly stock: Map<SheetId, Stock> }
+pub type Rack { pub readonly stock: Map<SheetId, Stock>, surveys: Map<SheetId, Survey> = Map() }
+
+// A sheet's free space when it was last planned on, which is slow to work out again. What has been
+// reserved since is kept apart, as most offers lose and are released before the next plan.
+data Survey { space: Space, reserved_since: List<Rect> = [] }
 
 // A group that needs a home. Either all of it is cut from one sheet, or one start is finished.
 pub data Need { group: GroupId, material: Text, shapes: List<Shape>, starts: List<Start> = [] }
@@ -24,7 +28,7 @@ fn Stock.new_area(self) -> Int {
 }
 
 // Returns a layout of all the needs, or none if it finds none. Nothing is reserved yet.
-pub fn Rack.plan(self, needs: [Need]) -> Layout? {
+pub fn Rack.plan(edit self, needs: [Need]) -> Layout? {
   // Started sets go first, since only one sheet can finish each.
   in_order = needs.sorted_by(need => {
     (need.starts.is_empty(), -need.shapes.sum(shape => shape.width * shape.height))
@@ -33,12 +37,14 @@ pub fn Rack.plan(self, needs: [Need]) -> Layout? {
   var trials = List<Trial>()
   for id, stock in @stock {
     if not needs.any(need => need.material == stock.material) { continue }
+    edit survey = @surveys.get_or_insert_by(id, () => Survey { space: Space.of(stock.sheet) })
+    for rect in replace(edit survey.reserved_since, []) { survey.space.occupy(rect) }
     trials.push(Trial {
       id,
       material: stock.material,
       area: stock.sheet.bounds.area(),
       new_area: stock.new_area(),
-      space: Space.of(stock.sheet),
+      space: survey.space,
     })
   }
 
@@ -90,14 +96,25 @@ fn Trial.place(edit self, need: Need, members: [Int], edit layout: Layout) -> Bo
 
 pub fn Rack.reserve(edit self, placement: Placement) {
   if not @stock[placement.sheet].sheet.reserve(placement.rect) { panic("a layout uses free space") }
+  if edit @surveys.get(placement.sheet) is some(survey) {
+    survey.reserved_since.push(placement.rect)
+  }
 }
 
 pub fn Rack.release(edit self, placement: Placement) {
   if not @stock[placement.sheet].sheet.release(placement.rect) { panic("a place is released once") }
+
+  edit survey = @surveys.get(placement.sheet) else return
+  if survey.reserved_since.find(placement.rect) is some(at) {
+    _ = survey.reserved_since.swap_remove(at)
+  } else {
+    _ = @surveys.swap_remove(placement.sheet)
+  }
 }
 
 pub fn Rack.release_all(edit self) {
   for _, edit stock in @stock { stock.sheet.release_all() }
+  @surveys = Map()
 }
 
 pub fn Rack.burn(edit self, placement: Placement) {

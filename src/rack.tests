@@ -1,7 +1,7 @@
 import ./samples { full_sheet, offcut, rack_of, squares }
 
 // The sheet of each placement, and the new area.
-fn outline(rack: Rack, needs: [Need]) -> (List<Int>, Int)? {
+fn outline(take rack: Rack, needs: [Need]) -> (List<Int>, Int)? {
   layout = try rack.plan(needs)
   (layout.placements.map(placement => Int(placement.sheet)), layout.new_area)
 }
@@ -39,9 +39,35 @@ test "small sheets or a large one are opened, whichever is less material" {
 
 test "a started set is finished on its own sheet, or else cut whole" {
   need = Need { ..squares(0, 3), starts: [Start { sheet: SheetId(1), missing: [2] }] }
-  layout = rack_of([offcut(300, 100), offcut(100, 100)]).plan([need]) else panic("it fits")
+  var rack = rack_of([offcut(300, 100), offcut(100, 100)])
+  layout = rack.plan([need]) else panic("it fits")
   expect layout.placements.map(each_one => (Int(each_one.sheet), each_one.part.member)) == [(1, 2)]
 
   expect outline(rack_of([offcut(300, 100), offcut(50, 50)]), [need]) == ([0, 0, 0], 0)
   expect outline(rack_of([offcut(300, 100)]), [need]) == ([0, 0, 0], 0)
+}
+
+type Step = offer | release(u8) | burn(u8) | release_all
+
+test "a rack that remembers its free space plans as a new one does" (steps: List<Step>) {
+  var rack = rack_of([offcut(300, 100), full_sheet(200, 200)]), held = List<Placement>()
+  for step in steps {
+    match step {
+      :offer => {
+        var fresh = Rack(rack.stock)
+        layout = rack.plan([squares(0, 1)])
+        expect layout == fresh.plan([squares(0, 1)])
+        for placement in layout?.placements else [] {
+          rack.reserve(placement)
+          held.push(placement)
+        }
+      }
+      :release(pick) => if not held.is_empty() { rack.release(held.remove(Int(pick) % held.size)) }
+      :burn(pick) => if not held.is_empty() { rack.burn(held.remove(Int(pick) % held.size)) }
+      :release_all => {
+        rack.release_all()
+        held.clear()
+      }
+    }
+  }
 }

@@ -69,7 +69,7 @@ fn Space.best_place(self, shape: Shape, turning: Turning) -> Rect? {
   })
 }
 
-fn Space.occupy(edit self, used: Rect) {
+pub fn Space.occupy(edit self, used: Rect) {
   var kept = List<Rect>(), remains = List<Rect>()
   for gap in @gaps {
     if are_apart(gap, used, @kerf) {
