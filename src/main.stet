@@ -5,7 +5,9 @@ import json
 import system
 import ./audit { find_breach }
 import ./catalog { Catalog }
+import ./drawing
 import ./invent { CutterCount, OrderCount }
+import ./outcome
 import ./report
 import ./simulation { simulate_workshop }
 import ./workshop
@@ -16,7 +18,8 @@ type Command =
   | invent(Invent)                      // print a made-up workshop file
 
 data Run {
-  seed: Int = 1,  // decides which packets are lost, repeated and delayed
+  seed: Int = 1,   // decides which packets are lost, repeated and delayed
+  svg: cli.File?,  // also draw the sheets in this file
 }
 
 data Invent {
@@ -28,8 +31,14 @@ data Invent {
 Command is cli.Cli
 
 fn run(file: cli.FileOrDash, options: Run) -> u8 {
+  picture = options.svg?.path()
+  if file.path() is some(input) and picture is some(output) and io.is_same_file(input, output) {
+    return complain(2, "--svg would replace the workshop file")
+  }
+
   shop = workshop.parse(io.reader_or_stdin(file.path()).read_all())
   world = simulate_workshop(Catalog(shop), options.seed)
+  if picture is some(path) { io.save(path, drawing.draw(outcome.sheets(world)).text()) }
   io.write_stdout(report.report(world))
 
   breach = find_breach(world) else return 0

@@ -1,5 +1,5 @@
 // These tests run the real main on a simulated machine.
-import server/scenarios { CommandResult, run_command }
+import server/scenarios { CommandResult, read_file, run_command }
 
 const example: Str = embed "../examples/workshop.json"
 
@@ -110,5 +110,23 @@ test "a missing or invalid file is refused" with scenarios {
     expect run_command("run -", input: handover.replace("Bo", "Ann"))
       == CommandResult { exit_code: 2, stderr: "recut: two cutters are named Ann\n" }
     expect run_command("invent --cutters 0").exit_code == 2
+  })
+}
+
+test "the picture has each piece in its place, with its name escaped" with scenarios {
+  with_tool(() => {
+    expect run_command("run - --svg out.svg", input: handover.replace("slat", "<&")).exit_code == 0
+    picture = read_file("out.svg") else panic("it was saved")
+    expect picture.contains(
+      `<rect x="180.00" y="78.00" width="156.00" height="17.33" fill="#ffd04d"`
+    )
+    expect picture.contains("<title>box/&lt;&amp;#2: awaiting inspection</title>")
+  })
+}
+
+test "the picture can't replace the workshop file" with scenarios {
+  with_tool(() => {
+    expect run_command("run example.json --svg ./example.json").exit_code == 2
+    expect read_file("example.json") == example
   })
 }
