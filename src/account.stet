@@ -15,6 +15,8 @@ pub type Account {
   // The credited pieces are good, and from one sheet.
   claim every piece in @credited { @good.has(piece) and piece.sheet == @credited[0].sheet }
 
+  claim every method { @size == old @size }
+
   // A credit is never moved or taken back.
   claim every method { (old @credited).is_empty() or @credited == old @credited }
 
@@ -30,7 +32,7 @@ pub fn Account.new(size: Size) -> Account {
 pub fn Account.is_credited(self) -> Bool { not @credited.is_empty() }
 
 pub fn Account.add_good(edit self, piece: Placement) {
-  claim @good == old @good + [piece] and @size == old @size
+  claim @good == old @good + [piece]
 
   // The group is credited as soon as this piece's sheet has given all of its parts.
   claim if every member in 0..@size { has_member(@good, piece.sheet, member) } {

@@ -11,6 +11,10 @@ pub fn Rect.area(self) -> Int { @width * @height }
 pub fn Rect.perimeter(self) -> Int { 2 * (@width + @height) }
 
 pub fn Rect.contains(self, inner: Rect) -> Bool {
+  claim every x: Int, y: Int {
+    if result and covers(inner, x, y) { covers(self, x, y) }
+  }
+
   @x <= inner.x and @y <= inner.y and inner.right() <= @right() and inner.bottom() <= @bottom()
 }
 
@@ -18,6 +22,13 @@ pub fn Rect.contains(self, inner: Rect) -> Bool {
 pub fn are_apart(a: Rect, b: Rect, kerf: Offset) -> Bool {
   // No square millimeter is in both.
   claim every x: Int, y: Int { not (result and covers(a, x, y) and covers(b, x, y)) }
+
+  // Nor is one of a within a kerf of one of b.
+  claim every a_x: Int, a_y: Int, b_x: Int, b_y: Int {
+    if result and covers(a, a_x, a_y) and covers(b, b_x, b_y) {
+      (a_x - b_x).abs() > kerf or (a_y - b_y).abs() > kerf
+    }
+  }
 
   a.right() + kerf <= b.x
     or b.right() + kerf <= a.x

@@ -15,6 +15,8 @@ pub type Sheet {
     every j, b in @reserved { i == j or are_apart(a, b, @kerf) }
   }
 
+  claim every method { @bounds == old @bounds and @kerf == old @kerf }
+
   // A cut is never forgotten.
   claim every method {
     every hole in old @burned { @burned.has(hole) }
