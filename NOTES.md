@@ -12,7 +12,8 @@ The spec is a brief, so these were decided here. The owner may want another answ
 - **What is "new material"?** The whole area of each untouched full sheet that a layout breaks into.
   Offcuts, and sheets that are already started or booked, cost nothing.
 - **What if no offer meets the deadline?** The parts are offered again in two halves. A single part
-  or set that can't be on time goes to the offer that finishes first.
+  or set that can't be on time goes to the offer that finishes first. So does a whole lot that's
+  already overdue, if that offer finishes within ten minutes.
 - **Who passes the parts on when a machine has lost its power?** It can't do that itself, so one
   more node, the order desk, asks for all offers and keeps the credits.
 
@@ -24,4 +25,24 @@ The spec is a brief, so these were decided here. The owner may want another answ
 5. When a machine stops, its finished pieces stay good, and the one under the laser is doubtful
    until it's inspected.
 6. No part is forgotten: whatever messages are lost and whichever nodes restart, every order is
-   completed in the end, as long as a working machine has room for it.
+   completed in the end, as long as a working machine can find room for it.
+
+## Other rules
+- An offer is for a whole lot, which is all of one order's parts that have no home. A lot is only
+  split if nobody offers to cut it all in time, and not to save material.
+- Offers with equal new material go to the earlier finish, and then to the cutter that's listed
+  first. Finishing exactly at the deadline is on time.
+- A call is open for 30 seconds plus the network's longest round trip, and a later offer doesn't
+  count. It closes early once all have answered, apart from cutters that missed a call and haven't
+  been heard since.
+- A part or set that nobody has room for is offered again every five minutes, after other work.
+- A cutter does its jobs in the order that it won them. A jammed one may offer to start after its
+  repair. A stop hands back all of its jobs, and not just the current one.
+- A piece takes 10 seconds, plus its outline at the cutter's speed.
+- A doubtful piece passes inspection if at least 75% of its cutting time had run. The inspector
+  passes over a cutter that has no power.
+- An order is completed when the desk hears of its last piece, which can be later than the cut.
+- Scrap is the pieces that failed inspection, and good ones whose part was credited to another
+  piece. Uncut material stays in stock.
+- A sheet with holes counts as an offcut. No kerf is needed at a sheet's edge.
+- A power cut never damages what a node has saved, and all nodes have the same clock.
