@@ -130,3 +130,127 @@ test "the picture can't replace the workshop file" with scenarios {
     expect read_file("example.json") == example
   })
 }
+
+// Runs a workshop whose only order is one matched set. Each cutter is a name and its sheets.
+fn run_set(cutters: [(Str, Str)], parts: Str, settings: Str) -> Text {
+  machines = cutters.map(((name, sheets)) => {
+    "\{\"name\": \"{name}\", \"speed\": 50, \"sheets\": [{sheets}]}"
+  })
+
+  input = """
+    \{{settings}, "cutters": [{machines.join(", ")}],
+     "orders": [\{"name": "cabinet", "material": "ply", "due": 60,
+                 "sets": [\{"name": "front", "parts": [{parts}]}]}]}
+    """
+
+  result = run_command("run -", input: input)
+  expect result.exit_code == 0 and result.stderr == ""
+  result.stdout
+}
+
+fn ply(name: Str, width: Int, height: Int, is_offcut: Bool, holes: Str = "") -> Text {
+  """
+    \{"name": "{name}", "material": "ply", "width": {width}, "height": {height},
+     "is_offcut": {is_offcut}, "holes": [{holes}]}
+    """
+}
+
+fn fixed_part(name: Str, width: Int, height: Int, count: Int = 1) -> Text {
+  """
+    \{"name": "{name}", "width": {width}, "height": {height}, "count": {count}, "can_turn": false}
+    """
+}
+
+// These cutters make offers but never cut, so the report doesn't depend on the layout.
+fn jammed(names: [Str]) -> Text {
+  faults = names.flat_map(name => [
+    "\{\"at\": 0, \"node\": \"{name}\", \"kind\": \"jam\", \"minutes\": 5}",
+    "\{\"at\": 1, \"node\": \"{name}\", \"kind\": \"jam\"}",
+  ])
+
+  "\"minutes\": 2, \"kerf\": 2, \"faults\": [{faults.join(", ")}]"
+}
+
+const ten_minutes = `"minutes": 10, "kerf": 2`
+const doors_and_rail = fixed_part("door", 500, 290, count: 2) + ", " + fixed_part("rail", 1100, 60)
+const walls = `{"name": "wall", "width": 300, "height": 200, "count": 4}`
+
+test "two doors and a rail are cut from a sheet that they fit" with scenarios {
+  with_tool(() => {
+    birch = ply("birch", 1200, 600, is_offcut: false)
+    expect run_set([("Ada", birch)], doors_and_rail, jammed(["Ada"]))
+      .contains("Ada wins cabinet/front\n           Ada offered 0.720 m2 new, done by 0:07:21\n")
+    expect run_set([("Ada", birch)], doors_and_rail, ten_minutes)
+      .contains("orders completed: 1 of 1")
+  })
+}
+
+test "a full sheet isn't broken into for a set that fits an offcut" with scenarios {
+  with_tool(() => {
+    rest = ply("rest", 1200, 600, is_offcut: true)
+    full = ply("full", 2440, 1220, is_offcut: false)
+    report = run_set([("Ada", rest), ("Bram", full)], doors_and_rail, jammed(["Ada", "Bram"]))
+    expect report.contains("""
+      0:00:02  Ada wins cabinet/front
+                 Ada offered 0.000 m2 new, done by 0:07:21
+                 Bram offered 2.977 m2 new, done by 0:07:21
+      """)
+  })
+}
+
+test "four walls fit as a pinwheel, but not on a millimeter less" with scenarios {
+  with_tool(() => {
+    expect run_set([("Ada", ply("square", 502, 502, is_offcut: true))], walls, jammed(["Ada"]))
+      .contains("Ada wins cabinet/front\n           Ada offered 0.000 m2 new, done by 0:07:00\n")
+    expect run_set([("Ada", ply("square", 502, 501, is_offcut: true))], walls, ten_minutes)
+      .contains("0 of 4 credited\n  cabinet/front: no cutter has offered room")
+  })
+}
+
+test "a set fills an offcut that lacks a corner" with scenarios {
+  with_tool(() => {
+    hole = `{"x": 600, "y": 300, "width": 300, "height": 300}`
+    corner = ply("corner", 900, 600, is_offcut: true, holes: hole)
+    parts = [
+      fixed_part("top", 900, 200),
+      fixed_part("door", 600, 400),
+      fixed_part("drawer", 300, 100),
+    ]
+
+    expect run_set([("Ada", corner)], parts.join(", "), `"minutes": 10, "kerf": 0`).contains("""
+      A  cabinet/front/top     900x200 at 0,0      credited
+      B  cabinet/front/door    600x400 at 0,200    credited
+      C  cabinet/front/drawer  300x100 at 600,200  credited
+      #  old hole              300x300 at 600,300
+
+      == Orders ==
+      cabinet: completed at 0:02:14, on time
+      """)
+  })
+}
+
+fn around_notch(drawer_width: Int) -> Text {
+  rail = fixed_part("rail", 1200, 98)
+  flap = fixed_part("flap", 1200, 298)
+  "{rail}, {fixed_part("drawer", drawer_width, 200)}, {flap}"
+}
+
+test "a set fits around a notch, but not within a kerf of it" with scenarios {
+  with_tool(() => {
+    hole = `{"x": 800, "y": 100, "width": 400, "height": 200}`
+    notched = ply("notched", 1200, 600, is_offcut: true, holes: hole)
+    both = notched + ", " + ply("full", 2440, 1220, is_offcut: false)
+    expect run_set([("Ada", both)], around_notch(798), ten_minutes).contains("""
+      A  cabinet/front/rail    1200x98 at 0,0      credited
+      B  cabinet/front/drawer  798x200 at 0,100    credited
+      C  cabinet/front/flap    1200x298 at 0,302   credited
+      #  old hole              400x200 at 800,100
+
+      == Orders ==
+      cabinet: completed at 0:03:06, on time
+      """)
+
+    expect run_set([("Ada", notched)], around_notch(799), ten_minutes)
+      .contains("0 of 3 credited\n  cabinet/front: no cutter has offered room")
+  })
+}
