@@ -1,3 +1,4 @@
+import random { Rng }
 import ./samples { full_sheet, offcut, rack_of, squares }
 
 // The sheet of each placement, and the new area.
@@ -68,6 +69,99 @@ test "a rack that remembers its free space plans as a new one does" (steps: List
         rack.release_all()
         held.clear()
       }
+    }
+  }
+}
+
+// Scatters specks over an empty sheet, and grows them until they hem each other in. The layout is
+// tight, and needn't be one that straight cuts across the sheet could make.
+fn grow_layout(edit rng: Rng, take sheet: Sheet, count: Int) -> List<Rect> {
+  Rect { width, height, .. } = sheet.bounds
+  for _ in 0..count {
+    _ = sheet.reserve(Rect { x: rng.below(width), y: rng.below(height), width: 1, height: 1 })
+  }
+
+  for _ in 0..40 * count {
+    rect = sheet.reserved[rng.below(sheet.reserved.size)]
+    step = 1 + rng.below(1 + min(width, height) / rng.between(2, 40))
+    grown = match rng.below(4) {
+      0 if rect.x >= step => Rect { ..rect, x: rect.x - step, width: rect.width + step }
+      1 if rect.y >= step => Rect { ..rect, y: rect.y - step, height: rect.height + step }
+      2 => Rect { ..rect, width: rect.width + step }
+      else => Rect { ..rect, height: rect.height + step }
+    }
+
+    _ = sheet.release(rect)
+    if not sheet.reserve(grown) { expect sheet.reserve(rect) }
+  }
+
+  sheet.reserved
+}
+
+fn shape_for(edit rng: Rng, rect: Rect) -> Shape {
+  can_turn = rng.chance(0.5)
+  if can_turn and rng.chance(0.5) {
+    return Shape { width: rect.height, height: rect.width, can_turn }
+  }
+
+  Shape { width: rect.width, height: rect.height, can_turn }
+}
+
+fn birch(group: Int, take shapes: List<Shape>) -> Need {
+  Need { group: GroupId(group), material: "birch", shapes }
+}
+
+fn on_first_sheet(rect: Rect) -> Placement {
+  Placement { part: PartId { group: GroupId(9), member: 0 }, sheet: SheetId(0), rect }
+}
+
+// An offcut on which each of these areas is an old hole, a cut or a reservation. It has a larger
+// one behind it, and has lost an offer.
+fn used_rack(edit rng: Rng, empty: Sheet, used: [Rect]) -> Rack {
+  hole_count = rng.between(0, used.size)
+  sheet = Sheet(empty.bounds.width, empty.bounds.height, empty.kerf, used[..hole_count])
+  var rack = rack_of([Stock { material: "birch", is_offcut: true, sheet }, offcut(20_000, 20_000)])
+  speck = birch(9, [Shape { width: 1, height: 1, can_turn: false }])
+  for rect in used[hole_count..] {
+    rack.reserve(on_first_sheet(rect))
+    if rng.chance(0.5) { _ = rack.plan([speck]) }
+    if rng.chance(0.5) { rack.burn(on_first_sheet(rect)) }
+  }
+
+  lost = (rack.plan([speck]) else panic("it fits")).placements[0]
+  rack.reserve(lost)
+  if rng.chance(0.5) { _ = rack.plan([speck]) }
+  rack.release(lost)
+  rack
+}
+
+// Each set is made from a layout, so it's known to fit without asking the code that packs it.
+test "five parts aren't refused by a sheet that they fit, with five areas in the way" (seed: Int) {
+  var rng = random.new(seed)
+  for _ in 0..10 {
+    scale = [1, 10, 100][rng.below(3)]
+    empty = Sheet(scale * rng.between(6, 24), scale * rng.between(6, 24), rng.between(0, 3), [])
+    part_count = min(rng.between(2, 7), 5)
+    var rects = grow_layout(edit rng, empty, part_count + min(rng.between(0, 6), 5))
+    rng.shuffle(edit rects)
+    shapes = rects.first_items(part_count).map(rect => shape_for(edit rng, rect))
+    var rack = used_rack(edit rng, empty, rects[shapes.size..])
+
+    // The parts are a whole set, or what a larger one lacks after it was stopped.
+    cut_count = rng.between(0, 2)
+    missing = List.filled_by(shapes.size, at => cut_count + at)
+    var need = birch(0, squares(0, cut_count).shapes + shapes)
+    if cut_count > 0 { need.starts.push(Start { sheet: SheetId(0), missing }) }
+
+    placements = rack.plan([need])?.placements else []
+    expect placements.map(placement => placement.part.member) == missing
+    for at, Placement { sheet, rect, .. } in placements {
+      Shape { width, height, can_turn } = shapes[at]
+      expect sheet == SheetId(0)
+      expect (rect.width, rect.height) == (width, height)
+        or (can_turn and (rect.height, rect.width) == (width, height))
+      expect rack.stock[sheet].sheet.is_free(rect)
+      rack.reserve(placements[at])
     }
   }
 }
