@@ -18,7 +18,8 @@ The spec is a brief, so these were decided here. The owner may want another answ
   more node, the order desk, asks for all offers and keeps the credits.
 
 ## Rules that must always hold
-1. No part overlaps another, or an area that may already have been cut, or the edge of its sheet.
+1. No part comes within a kerf of another, or of an area that may already have been cut, or goes
+   over the edge of its sheet.
 2. Each ordered part is credited once, and only for a piece that's known to be good.
 3. All the parts of a matched set come from one sheet.
 4. Among the offers that meet the deadline, the one that uses the least new material wins.
@@ -26,10 +27,15 @@ The spec is a brief, so these were decided here. The owner may want another answ
    until it's inspected.
 6. No part is forgotten: whatever messages are lost and whichever nodes restart, every order is
    completed in the end, as long as a working machine can find room for it.
+7. A set of at most five parts is never refused by a sheet that it fits, if that sheet has at most
+   five holes, cut areas and reservations in all. Nor are up to five parts that a stopped set still
+   lacks, by its own sheet.
 
 ## Other rules
 - An offer is for a whole lot, which is all of one order's parts that have no home. A lot is only
   split if nobody offers to cut it all in time, and not to save material.
+- A lot's started sets are placed first, and then its sets and loose parts from the largest down.
+  For rule 7, the parts that are placed before a set count as reservations.
 - Offers with equal new material go to the earlier finish, and then to the cutter that's listed
   first. Finishing exactly at the deadline is on time.
 - A call is open for 30 seconds plus the network's longest round trip, and a later offer doesn't

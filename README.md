@@ -25,6 +25,11 @@ other only by packets, which are numbered and repeated until they're confirmed (
 5. If a cutter isn't heard for five minutes, the desk passes its parts on anyway. A part that's then
    cut twice is credited once, and the other piece is scrap.
 
+Packing puts the largest parts first (src/space.stet). If that fails for a set of at most five parts,
+on a sheet with at most five holes, cut areas and reservations in all, a full search follows, which
+finds a layout if there is one (src/search.stet). The same goes for up to five parts that a stopped
+set still lacks, on its own sheet. For larger sets and busier sheets, a layout may be missed.
+
 The desk has one call open at a time, which takes from two seconds to most of a simulated minute.
 Orders that come faster than that wait, however many cutters there are.
 
@@ -59,8 +64,8 @@ Proved, for every input:
 Only tested, by examples and by runs of invented workshops with lost packets and restarts:
 - That the nodes use those rules rightly: the laser cuts only what the sheet gave up, a piece is
   reported good only if it is and for the right part, and the chosen offer gets the award.
-- The packing, and an offer's figures for material and time. Packing is a heuristic, so it can miss
-  a tighter layout, or a way to fit a set on a sheet.
+- The packing, and an offer's figures for material and time. A lot's sets and loose parts are placed
+  one after another, so a tighter layout of the whole lot can be missed.
 - That messages arrive once and in order, that every order is completed in the end, and the output.
 
 Checked on every run: an audit (src/audit.stet) compares the cuts that the lasers really made with

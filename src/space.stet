@@ -1,11 +1,20 @@
 // Finds room for parts on a sheet. This only proposes places: Sheet.reserve has the last word.
 import ./geometry { Length, Offset, Rect, are_apart }
+import ./search { find_layout }
 import ./sheet { Sheet }
+
+// Up to these limits, a layout is never missed. Past them, the search could take too long.
+const max_searched_parts = 5
+const max_searched_obstacles = 5
 
 pub data Shape { width: Length, height: Length, can_turn: Bool }
 
 // The free space on a sheet, as all of the largest rectangles that fit there. These may overlap.
-pub type Space { kerf: Offset, gaps: List<Rect> }
+pub type Space {
+  pub readonly kerf: Offset,
+  pub readonly gaps: List<Rect>,
+  obstacle_count: Int = 0,  // The holes, cuts and parts that the gaps lie around.
+}
 
 // Which way round a part is put, where it fits both ways.
 type Turning = lying | standing | tightest
@@ -30,7 +39,10 @@ pub fn Space.place_all(edit self, shapes: [Shape]) -> List<Rect>? {
     return places
   }
 
-  none
+  if shapes.size > max_searched_parts or @obstacle_count > max_searched_obstacles { return none }
+  places = try find_layout(self, shapes)
+  for place in places { @occupy(place) }
+  places
 }
 
 // Places the largest shapes first. If one doesn't fit, those before it stay.
@@ -85,6 +97,7 @@ pub fn Space.occupy(edit self, used: Rect) {
   }
 
   @gaps = kept
+  @obstacle_count += 1
 }
 
 // The parts of a gap that are left of, right of, above and below an area that reaches into it.
