@@ -1,11 +1,17 @@
 // A cutter's stock of sheets and offcuts, and the layouts that it can offer on them.
 import ./geometry { Rect }
 import ./ids { GroupId, PartId, SheetId }
+import ./search { Search }
 import ./sheet { Sheet }
 import ./space { Shape, Space }
 
 pub data Stock { material: Text, is_offcut: Bool, sheet: Sheet }
-pub type Rack { pub readonly stock: Map<SheetId, Stock>, surveys: Map<SheetId, Survey> = Map() }
+
+pub type Rack {
+  pub readonly stock: Map<SheetId, Stock>,
+  surveys: Map<SheetId, Survey> = Map(),
+  search: Search = Search(),
+}
 
 // A sheet's free space when it was last planned on, which is slow to work out again. What has been
 // reserved since is kept apart, as most offers lose and are released before the next plan.
@@ -49,42 +55,55 @@ pub fn Rack.plan(edit self, needs: [Need]) -> Layout? {
   }
 
   // One large sheet may be less material than several small ones, so both are tried.
-  small_first = lay_out(in_order, trials.sorted_by(trial => trial.area))
-  large_first = lay_out(in_order, trials.sorted_by(trial => (-trial.new_area, trial.area)))
+  small_first = lay_out(in_order, trials.sorted_by(trial => trial.area), edit @search)
+  large_first =
+    lay_out(in_order, trials.sorted_by(trial => (-trial.new_area, trial.area)), edit @search)
   [small_first, large_first].filter_map(layout => layout).min_by(layout => layout.new_area)
 }
 
 // A sheet as it would be if the layout so far were taken.
 data Trial { id: SheetId, material: Text, area: Int, new_area: Int, space: Space }
 
-fn lay_out(needs: [Need], take trials: List<Trial>) -> Layout? {
+fn lay_out(needs: [Need], take trials: List<Trial>, edit search: Search) -> Layout? {
   var layout = Layout { placements: [], new_area: 0 }
   for need in needs {
-    if not place_need(need, edit trials, edit layout) { return none }
+    if not place_need(need, edit trials, edit layout, edit search) { return none }
   }
 
   layout
 }
 
-fn place_need(need: Need, edit trials: List<Trial>, edit layout: Layout) -> Bool {
+fn place_need(
+  need: Need,
+  edit trials: List<Trial>,
+  edit layout: Layout,
+  edit search: Search,
+) -> Bool {
   for start in need.starts.sorted_by(start => start.missing.size) {
     edit trial = trials.first_where(trial => trial.id == start.sheet) else continue
-    if trial.place(need, start.missing, edit layout) { return true }
+    if trial.place(need, start.missing, edit layout, edit search) { return true }
   }
 
   members = List.filled_by(need.shapes.size, member => member)
   for is_new in [false, true] {
     for edit trial in trials {
       if trial.material != need.material or (trial.new_area > 0) != is_new { continue }
-      if trial.place(need, members, edit layout) { return true }
+      if trial.place(need, members, edit layout, edit search) { return true }
     }
   }
 
   false
 }
 
-fn Trial.place(edit self, need: Need, members: [Int], edit layout: Layout) -> Bool {
-  rects = @space.place_all(members.map(member => need.shapes[member])) else return false
+fn Trial.place(
+  edit self,
+  need: Need,
+  members: [Int],
+  edit layout: Layout,
+  edit search: Search,
+) -> Bool {
+  rects =
+    search.place_all(edit @space, members.map(member => need.shapes[member])) else return false
   for at, member in members {
     part = PartId { group: need.group, member }
     layout.placements.push(Placement { part, sheet: @id, rect: rects[at] })

@@ -6,6 +6,14 @@
 import ./geometry { Offset, Rect, are_apart }
 import ./space { Shape, Space }
 
+// Up to these limits, a layout is never missed. Past them, the search could take too long.
+const max_parts = 5
+const max_obstacles = 5
+
+// A set that fits nowhere is called for all day, so each search that fails is remembered.
+pub type Search { misfits: Set<Problem> = Set() }
+data Problem { space: Space, shapes: List<Shape> }
+
 // A part's place so far, and the gap that it has to stay in.
 data Slot { rect: Rect, gap: Rect }
 
@@ -13,8 +21,29 @@ data Slot { rect: Rect, gap: Rect }
 data Relation { first: Int, side: Side, second: Int }
 type Side = left_of | above
 
+pub fn Search.new() -> Search { Search {} }
+
+// Does what Space.place_all does, and searches if that finds no layout.
+pub fn Search.place_all(edit self, edit space: Space, shapes: [Shape]) -> List<Rect>? {
+  if space.place_all(shapes) is some(places) { return places }
+  if shapes.size > max_parts or space.obstacle_count > max_obstacles { return none }
+
+  // This is the usual reason, and it's too quick to find to be worth remembering.
+  if shapes.any(shape => slots_for(shape, space.gaps).is_empty()) { return none }
+
+  problem = Problem { space, shapes: copy shapes }
+  if @misfits.has(problem) { return none }
+  places = find_layout(space, shapes) else {
+    @misfits.add(problem)
+    return none
+  }
+
+  for place in places { space.occupy(place) }
+  places
+}
+
 // The result has a place for each shape, in their order.
-pub fn find_layout(space: Space, shapes: [Shape]) -> List<Rect>? {
+fn find_layout(space: Space, shapes: [Shape]) -> List<Rect>? {
   // Long and wide parts go first, since they rule out the most.
   order =
     List.filled_by(shapes.size, at => at).sorted_by(at => -shapes[at].width - shapes[at].height)

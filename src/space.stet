@@ -1,11 +1,6 @@
 // Finds room for parts on a sheet. This only proposes places: Sheet.reserve has the last word.
 import ./geometry { Length, Offset, Rect, are_apart }
-import ./search { find_layout }
 import ./sheet { Sheet }
-
-// Up to these limits, a layout is never missed. Past them, the search could take too long.
-const max_searched_parts = 5
-const max_searched_obstacles = 5
 
 pub data Shape { width: Length, height: Length, can_turn: Bool }
 
@@ -13,7 +8,7 @@ pub data Shape { width: Length, height: Length, can_turn: Bool }
 pub type Space {
   pub readonly kerf: Offset,
   pub readonly gaps: List<Rect>,
-  obstacle_count: Int = 0,  // The holes, cuts and parts that the gaps lie around.
+  pub readonly obstacle_count: Int = 0,  // The holes, cuts and parts that the gaps lie around.
 }
 
 // Which way round a part is put, where it fits both ways.
@@ -29,6 +24,7 @@ pub fn Space.of(sheet: Sheet) -> Space {
 pub fn Space.largest_gap(self) -> Rect? { @gaps.max_by(gap => gap.area()) }
 
 // Takes room for all of the shapes, or for none. The result has a place for each, in their order.
+// This is quick, but can miss a layout of several shapes, which Search.place_all would find.
 pub fn Space.place_all(edit self, shapes: [Shape]) -> List<Rect>? {
   if shapes.any(shape => @best_place(shape, :tightest) is none) { return none }
 
@@ -39,10 +35,7 @@ pub fn Space.place_all(edit self, shapes: [Shape]) -> List<Rect>? {
     return places
   }
 
-  if shapes.size > max_searched_parts or @obstacle_count > max_searched_obstacles { return none }
-  places = try find_layout(self, shapes)
-  for place in places { @occupy(place) }
-  places
+  none
 }
 
 // Places the largest shapes first. If one doesn't fit, those before it stay.

@@ -45,14 +45,3 @@ test "a part is placed exactly when the sheet has a free spot for it" (
     }
   }
 }
-
-test "a set that the search placed takes up its room" {
-  var space = Space.of(Sheet(502, 502, 2, []))
-  expect space.place_all([shape(300, 200); 4]) is not none
-  expect space.largest_gap() == Rect { x: 202, y: 202, width: 98, height: 98 }
-}
-
-test "the search keeps to a sheet of the largest size, with the widest kerf" {
-  var space = Space.of(Sheet(1_000_000, 1_000_000, each(1, 1_000_000), []))
-  expect space.place_all([shape(1_000_000, 500_000), shape(500_000, 500_000), shape(1, 1)]) is none
-}

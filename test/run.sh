@@ -24,3 +24,19 @@ END
   expect_line 'credited: 10,000 pieces, 2.000 m2'
   expect_line 'awaiting inspection: 1 piece, 0.000 m2'
 done
+
+# A set that only just doesn't fit, among holes that were placed to make the search slow. It's called
+# for all day, which would take well over a minute if it were searched for each time.
+timeout 10 "$PROGRAM" run - > out <<END
+{"minutes": 1440, "kerf": 2,
+ "cutters": [{"name": "A", "speed": 50, "sheets": [
+   {"name": "a", "material": "oak", "width": 1200, "height": 800, "holes": [
+     {"x": 566, "y": 490, "width": 43, "height": 18}, {"x": 413, "y": 459, "width": 25, "height": 179},
+     {"x": 459, "y": 489, "width": 1, "height": 21}, {"x": 402, "y": 81, "width": 43, "height": 1},
+     {"x": 702, "y": 24, "width": 7, "height": 1}]}]}],
+ "orders": [{"name": "chest", "material": "oak", "due": 60, "sets": [{"name": "box", "parts": [
+   {"name": "a", "width": 316, "height": 364}, {"name": "b", "width": 329, "height": 307},
+   {"name": "c", "width": 338, "height": 323}, {"name": "d", "width": 315, "height": 329},
+   {"name": "e", "width": 697, "height": 302}]}]}]}
+END
+expect_line '  chest/box: no cutter has offered room'
