@@ -36,6 +36,9 @@ The spec is a brief, so these were decided here. The owner may want another answ
   split if nobody offers to cut it all in time, and not to save material.
 - A lot's started sets are placed first, and then its sets and loose parts from the largest down.
   For rule 7, the parts that are placed before a set count as reservations.
+- A set goes on the smallest offcut or started sheet that's found to have room. But if only the full
+  search finds that room, and the whole lot then doesn't fit or takes more new material, the cutter
+  offers the layout that it finds without the search.
 - Offers with equal new material go to the earlier finish, and then to the cutter that's listed
   first. Finishing exactly at the deadline is on time.
 - A call is open for 30 seconds plus the network's longest round trip, and a later offer doesn't

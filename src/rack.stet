@@ -54,15 +54,37 @@ pub fn Rack.plan(edit self, needs: [Need]) -> Layout? {
     })
   }
 
-  // One large sheet may be less material than several small ones, so both are tried.
-  small_first = lay_out(in_order, trials.sorted_by(trial => trial.area), edit @search)
-  large_first =
-    lay_out(in_order, trials.sorted_by(trial => (-trial.new_area, trial.area)), edit @search)
-  [small_first, large_first].filter_map(layout => layout).min_by(layout => layout.new_area)
+  finds_before = @search.find_count
+  layout = cheapest_layout(in_order, trials, edit @search)
+  if @search.find_count == finds_before { return layout }
+
+  // A set that the search fitted in may have taken room that the rest of the lot needed more.
+  for edit trial in trials { trial.may_search = false }
+  cheaper(layout, cheapest_layout(in_order, trials, edit @search))
 }
 
 // A sheet as it would be if the layout so far were taken.
-data Trial { id: SheetId, material: Text, area: Int, new_area: Int, space: Space }
+data Trial {
+  id: SheetId,
+  material: Text,
+  area: Int,
+  new_area: Int,
+  space: Space,
+  may_search: Bool = true,
+}
+
+// One large sheet may be less material than several small ones, so both are tried.
+fn cheapest_layout(needs: [Need], trials: [Trial], edit search: Search) -> Layout? {
+  small_first = lay_out(needs, trials.sorted_by(trial => trial.area), edit search)
+  large_first =
+    lay_out(needs, trials.sorted_by(trial => (-trial.new_area, trial.area)), edit search)
+  cheaper(small_first, large_first)
+}
+
+// A tie goes to the first.
+fn cheaper(take first: Layout?, take second: Layout?) -> Layout? {
+  [first, second].filter_map(layout => layout).min_by(layout => layout.new_area)
+}
 
 fn lay_out(needs: [Need], take trials: List<Trial>, edit search: Search) -> Layout? {
   var layout = Layout { placements: [], new_area: 0 }
@@ -102,8 +124,9 @@ fn Trial.place(
   edit layout: Layout,
   edit search: Search,
 ) -> Bool {
-  rects =
-    search.place_all(edit @space, members.map(member => need.shapes[member])) else return false
+  shapes = members.map(member => need.shapes[member])
+  found = if @may_search { search.place_all(edit @space, shapes) } else { @space.place_all(shapes) }
+  rects = found else return false
   for at, member in members {
     part = PartId { group: need.group, member }
     layout.placements.push(Placement { part, sheet: @id, rect: rects[at] })

@@ -165,3 +165,24 @@ test "five parts aren't refused by a sheet that they fit, with five areas in the
     }
   }
 }
+
+// Only the search fits these on a sheet of 500 by 500.
+fn pinwheel(group: Int) -> Need {
+  birch(group, List.filled(4, Shape { width: 300, height: 200, can_turn: true }))
+}
+
+test "a set doesn't take the only room of its lot's loose part, if it has a place elsewhere" {
+  panel = birch(1, [Shape { width: 450, height: 450, can_turn: true }])
+  offcuts = [offcut(500, 500), offcut(1200, 300)]
+  expect outline(rack_of(offcuts), [pinwheel(0)]) == ([0, 0, 0, 0], 0)
+  expect outline(rack_of(offcuts), [pinwheel(0), panel]) == ([1, 1, 1, 1, 0], 0)
+
+  // Nor does it make that part break into a full sheet.
+  rack = rack_of(offcuts + [full_sheet(900, 900)])
+  expect outline(rack, [pinwheel(0), panel]) == ([1, 1, 1, 1, 0], 0)
+}
+
+test "a set in a lot gets the smallest offcut that it fits, if that costs no more" {
+  rack = rack_of([offcut(500, 500), offcut(1200, 300)])
+  expect outline(rack, [pinwheel(0), squares(1, 1)]) == ([0, 0, 0, 0, 0], 0)
+}

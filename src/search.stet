@@ -10,8 +10,12 @@ import ./space { Shape, Space }
 const max_parts = 5
 const max_obstacles = 5
 
-// A set that fits nowhere is called for all day, so each search that fails is remembered.
-pub type Search { misfits: Set<Problem> = Set() }
+pub type Search {
+  // A set that fits nowhere is called for all day, so each search that fails is remembered.
+  misfits: Set<Problem> = Set(),
+  pub readonly find_count: Int = 0,  // How many layouts it found that Space.place_all missed.
+}
+
 data Problem { space: Space, shapes: List<Shape> }
 
 // A part's place so far, and the gap that it has to stay in.
@@ -38,6 +42,7 @@ pub fn Search.place_all(edit self, edit space: Space, shapes: [Shape]) -> List<R
     return none
   }
 
+  @find_count += 1
   for place in places { space.occupy(place) }
   places
 }
