@@ -1,21 +1,7 @@
 # Notes
 
 ## Open questions
-The spec is a brief, so these were decided here. The owner may want another answer.
-
-- **What happens to a matched set that was stopped halfway?** Its finished pieces are good, but they
-  only count with the rest from the same sheet. So the machine that has that sheet may offer to cut
-  just the rest, and any machine may offer the whole set. If the set is finished elsewhere, the
-  first pieces are scrap.
-- **Is a doubtful piece cut again?** Not at first. It waits for the inspector for half of the time
-  that's left to its order's deadline, and is cut again if it fails or that time runs out.
-- **What is "new material"?** The whole area of each untouched full sheet that a layout breaks into.
-  Offcuts, and sheets that are already started or booked, cost nothing.
-- **What if no offer meets the deadline?** The parts are offered again in two halves. A single part
-  or set that can't be on time goes to the offer that finishes first. So does a whole lot that's
-  already overdue, if that offer finishes within ten minutes.
-- **Who passes the parts on when a machine has lost its power?** It can't do that itself, so one
-  more node, the order desk, asks for all offers and keeps the credits.
+None.
 
 ## Rules that must always hold
 1. No part comes within a kerf of another, or of an area that may already have been cut, or goes
@@ -32,6 +18,18 @@ The spec is a brief, so these were decided here. The owner may want another answ
    lacks, by its own sheet.
 
 ## Other rules
+- The finished pieces of a set that was stopped halfway are good, but they only count with the rest
+  from the same sheet. So the machine that has that sheet may offer to cut just the rest, and any
+  machine may offer the whole set. If the set is finished elsewhere, the first pieces are scrap.
+- A doubtful piece waits for the inspector for half of the time that's left to its order's deadline,
+  and is cut again if it fails or that time runs out.
+- New material is the whole area of each untouched full sheet that a layout breaks into. Offcuts,
+  and sheets that are already started or booked, cost nothing.
+- If no offer meets the deadline, the parts are offered again in two halves. A single part or set
+  that can't be on time goes to the offer that finishes first. So does a whole lot that's already
+  overdue, if that offer finishes within ten minutes.
+- One more node, the order desk, asks for all offers and keeps the credits, since a machine that has
+  lost its power can't pass on its own parts.
 - An offer is for a whole lot, which is all of one order's parts that have no home. A lot is only
   split if nobody offers to cut it all in time, and not to save material.
 - A lot's started sets are placed first, and then its sets and loose parts from the largest down.
