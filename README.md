@@ -55,6 +55,9 @@ Proved, for every input:
 - Space that a sheet reserves, or gives up to the laser, is on the sheet, and at least a kerf from
   every other reservation and from every area recorded as burned. A sheet never forgets such an
   area, and grants any space that's free by those rules.
+- The free space that's worked out for a sheet leaves out no free place. If the sheet has at most
+  five holes, cut areas and reservations, and up to five parts fit in that space, the packing with
+  its search doesn't refuse them.
 - A loose part or a set has either no credit, or exactly one piece credited for each of its parts.
   Those pieces were all reported good, and are from one sheet. The credit is given as soon as one
   sheet has given every part, and never changes.
@@ -64,8 +67,11 @@ Proved, for every input:
 Only tested, by examples and by runs of invented workshops with lost packets and restarts:
 - That the nodes use those rules rightly: the laser cuts only what the sheet gave up, a piece is
   reported good only if it is and for the right part, and the chosen offer gets the award.
-- The packing, and an offer's figures for material and time. A lot's sets and loose parts are placed
-  one after another, so a tighter layout of the whole lot can be missed.
+- That a cutter tries the right sheets and keeps their free space up to date, that the search ends,
+  and that the places it or the packing gives are free and of the parts' sizes. A sheet checks that
+  each is free as it reserves it.
+- An offer's figures for material and time. A lot's sets and loose parts are placed one after
+  another, so a tighter layout of the whole lot can be missed.
 - That messages arrive once and in order, that every order is completed in the end, and the output.
 
 Checked on every run: an audit (src/audit.stet) compares the cuts that the lasers really made with

@@ -4,7 +4,7 @@
 // above the other. The search tries those choices, and keeps each part as far left and up as they
 // allow. It only chooses for a pair of parts once they clash.
 import ./geometry { Offset, Rect, are_apart }
-import ./space { Shape, Space }
+import ./space { Shape, Space, is_in_any }
 
 // Up to these limits, a layout is never missed. Past them, the search could take too long.
 const max_parts = 5
@@ -15,6 +15,7 @@ pub type Search {
   misfits: Set<Problem> = Set(),
   pub readonly find_count: Int = 0,  // How many layouts it found that Space.place_all missed.
 }
+  claim every problem in @misfits { not can_fit(problem.space, problem.shapes) }
 
 data Problem { space: Space, shapes: List<Shape> }
 
@@ -25,10 +26,55 @@ data Slot { rect: Rect, gap: Rect }
 data Relation { first: Int, side: Side, second: Int }
 type Side = left_of | above
 
+pub spec fn can_fit(space: Space, shapes: [Shape]) -> Bool {
+  any layout: List<Rect> { is_layout(space, shapes, layout) }
+}
+
+// Each shape has a free place of its size, at least a kerf from the others.
+pub spec fn is_layout(space: Space, shapes: [Shape], layout: [Rect]) -> Bool {
+  layout.size == shapes.size
+    and (every i in 0..layout.size {
+      has_shape(layout[i], shapes[i]) and space.has_room(layout[i])
+    })
+    and (every i in 0..layout.size {
+      every j in 0..layout.size { i == j or are_apart(layout[i], layout[j], space.kerf) }
+    })
+}
+
+pub spec fn has_shape(rect: Rect, shape: Shape) -> Bool {
+  (rect.width == shape.width and rect.height == shape.height)
+    or (shape.can_turn and rect.width == shape.height and rect.height == shape.width)
+}
+
+// Whether pushing right and down, within its gap, can bring the part to this place.
+spec fn Slot.can_reach(self, place: Rect) -> Bool {
+  @rect.x <= place.x
+    and @rect.y <= place.y
+    and @rect.width == place.width
+    and @rect.height == place.height
+    and @gap.contains(place)
+    and @gap.contains(@rect)
+}
+
+// Whether the choices so far leave this layout open.
+spec fn leads_to(slots: [Slot], relations: [Relation], layout: [Rect], kerf: Offset) -> Bool {
+  slots.size <= layout.size
+    and (every i in 0..slots.size { slots[i].can_reach(layout[i]) })
+    and (every r in relations {
+      0 <= r.first < slots.size
+        and 0 <= r.second < slots.size
+        and r.holds(layout[r.first], layout[r.second], kerf)
+    })
+}
+
 pub fn Search.new() -> Search { Search {} }
 
 // Does what Space.place_all does, and searches if that finds no layout.
 pub fn Search.place_all(edit self, edit space: Space, shapes: [Shape]) -> List<Rect>? {
+  claim if shapes.size <= 5 and old space.obstacle_count <= 5 and can_fit(old space, shapes) {
+    result is not none
+  }
+
   if space.place_all(shapes) is some(places) { return places }
   if shapes.size > max_parts or space.obstacle_count > max_obstacles { return none }
 
@@ -49,15 +95,50 @@ pub fn Search.place_all(edit self, edit space: Space, shapes: [Shape]) -> List<R
 
 // The result has a place for each shape, in their order.
 fn find_layout(space: Space, shapes: [Shape]) -> List<Rect>? {
-  // Long and wide parts go first, since they rule out the most.
-  order =
-    List.filled_by(shapes.size, at => at).sorted_by(at => -shapes[at].width - shapes[at].height)
-  places = try complete(space, order.map(at => shapes[at]), [], [])
+  claim if can_fit(space, shapes) { result is not none }
+
+  order = longest_first(shapes)
+  in_order = order.map(at => shapes[at])
+  prove every layout: List<Rect> {
+    if is_layout(space, shapes, layout) { can_fit(space, in_order) }
+  } by {
+    fits_in_any_order(space, shapes, layout, order)
+  }
+
+  places = try complete(space, in_order, [], [])
   List.filled_by(shapes.size, at => places[order.find(at) else panic("each shape has a turn")])
+}
+
+// Long and wide parts rule out the most, so the search starts with them.
+fn longest_first(shapes: [Shape]) -> List<Int> {
+  claim is_order(result, shapes.size)
+
+  positions = List.filled_by(shapes.size, at => at)
+  spec unsorted = positions
+  order = positions.sorted_by(at => -shapes[at].width - shapes[at].height)
+  proof permutation_distinct(order, unsorted, at => at)
+  order
+}
+
+spec fn is_order(order: [Int], size: Int) -> Bool {
+  order.size == size and order.all_distinct(at => at) and every at in order { 0 <= at < size }
+}
+
+proof fn fits_in_any_order(space: Space, shapes: [Shape], layout: [Rect], order: [Int]) {
+  require is_layout(space, shapes, layout), is_order(order, shapes.size)
+  claim can_fit(space, order.map(at => shapes[at]))
+
+  prove is_layout(space, order.map(at => shapes[at]), order.map(at => layout[at]))
 }
 
 // Finishes a layout in which the first shapes have these slots.
 fn complete(space: Space, shapes: [Shape], slots: [Slot], relations: [Relation]) -> List<Rect>? {
+  claim every layout: List<Rect> {
+    if is_layout(space, shapes, layout) and leads_to(slots, relations, layout, space.kerf) {
+      result is not none
+    }
+  }
+
   // This comes first, so that no pair is chosen for that the other relations already settle. A
   // circle of relations would have parts push each other across the sheet in small steps.
   for relation in relations {
@@ -105,6 +186,8 @@ fn Slot.pushed_past(self, other: Rect, side: Side, kerf: Offset) -> Slot? {
 }
 
 fn first_clash(slots: [Slot], kerf: Offset) -> (Int, Int)? {
+  claim if result is some((a, b)) { 0 <= a < b < slots.size }
+
   for b in 0..slots.size {
     for a in 0..b {
       if not are_apart(slots[a].rect, slots[b].rect, kerf) { return (a, b) }
@@ -125,8 +208,20 @@ fn ways_apart(a: Int, b: Int) -> [Relation; 4] {
 
 // The top left corner of each gap, with the shape each way round that fits there.
 fn slots_for(shape: Shape, gaps: [Rect]) -> List<Slot> {
+  claim every place: Rect {
+    if has_shape(place, shape) and is_in_any(gaps, place) {
+      any slot in result { slot.can_reach(place) }
+    }
+  }
+
   var slots = List<Slot>()
-  for gap in gaps {
+  for at, gap in gaps {
+    invariant every place: Rect {
+      if has_shape(place, shape) and is_in_any(gaps[..at], place) {
+        any slot in slots { slot.can_reach(place) }
+      }
+    }
+
     upright = Rect { ..gap, width: shape.width, height: shape.height }
     turned = Rect { ..gap, width: shape.height, height: shape.width }
     if gap.contains(upright) { slots.push(Slot { rect: upright, gap }) }

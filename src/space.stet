@@ -14,10 +14,40 @@ pub type Space {
 // Which way round a part is put, where it fits both ways.
 type Turning = lying | standing | tightest
 
+pub spec fn Space.has_room(self, rect: Rect) -> Bool { is_in_any(@gaps, rect) }
+
+pub spec fn is_in_any(gaps: [Rect], rect: Rect) -> Bool {
+  any gap in gaps { gap.contains(rect) }
+}
+
 pub fn Space.of(sheet: Sheet) -> Space {
+  claim result.kerf == sheet.kerf
+  claim result.obstacle_count == sheet.burned.size + sheet.reserved.size
+
+  // No free place is overlooked.
+  claim every rect: Rect {
+    if sheet.is_free(rect) { result.has_room(rect) }
+  }
+
   var space = Space { kerf: sheet.kerf, gaps: [sheet.bounds] }
-  for rect in sheet.burned { space.occupy(rect) }
-  for rect in sheet.reserved { space.occupy(rect) }
+  for at, hole in sheet.burned {
+    invariant space.kerf == sheet.kerf and space.obstacle_count == at
+    invariant every rect: Rect {
+      if sheet.is_free(rect) { space.has_room(rect) }
+    }
+
+    space.occupy(hole)
+  }
+
+  for at, place in sheet.reserved {
+    invariant space.kerf == sheet.kerf and space.obstacle_count == sheet.burned.size + at
+    invariant every rect: Rect {
+      if sheet.is_free(rect) { space.has_room(rect) }
+    }
+
+    space.occupy(place)
+  }
+
   space
 }
 
@@ -26,6 +56,8 @@ pub fn Space.largest_gap(self) -> Rect? { @gaps.max_by(gap => gap.area()) }
 // Takes room for all of the shapes, or for none. The result has a place for each, in their order.
 // This is quick, but can miss a layout of several shapes, which Search.place_all would find.
 pub fn Space.place_all(edit self, shapes: [Shape]) -> List<Rect>? {
+  claim if result is none { self == old self }
+
   if shapes.any(shape => @best_place(shape, :tightest) is none) { return none }
 
   for turning in Turning.all {
@@ -75,8 +107,19 @@ fn Space.best_place(self, shape: Shape, turning: Turning) -> Rect? {
 }
 
 pub fn Space.occupy(edit self, used: Rect) {
+  claim @kerf == old @kerf and @obstacle_count == old @obstacle_count + 1
+  claim every rect: Rect {
+    if (old self).has_room(rect) and are_apart(rect, used, @kerf) { @has_room(rect) }
+  }
+
   var kept = List<Rect>(), remains = List<Rect>()
-  for gap in @gaps {
+  for at, gap in @gaps {
+    invariant every rect: Rect {
+      if is_in_any(@gaps[..at], rect) and are_apart(rect, used, @kerf) {
+        is_in_any(kept, rect) or is_in_any(remains, rect)
+      }
+    }
+
     if are_apart(gap, used, @kerf) {
       kept.push(gap)
     } else {
@@ -85,7 +128,14 @@ pub fn Space.occupy(edit self, used: Rect) {
   }
 
   // With the largest first, a gap comes after any that contains it.
-  for gap in remains.sorted_by(rect => -rect.area()) {
+  largest_first = remains.sorted_by(rect => -rect.area())
+  for at, gap in largest_first {
+    invariant every rect: Rect {
+      if @has_room(rect) and are_apart(rect, used, @kerf) {
+        is_in_any(kept, rect) or is_in_any(largest_first[at..], rect)
+      }
+    }
+
     if not kept.any(larger => larger.contains(gap)) { kept.push(gap) }
   }
 
@@ -95,6 +145,10 @@ pub fn Space.occupy(edit self, used: Rect) {
 
 // The parts of a gap that are left of, right of, above and below an area that reaches into it.
 fn around(used: Rect, gap: Rect, kerf: Offset) -> List<Rect> {
+  claim every rect: Rect {
+    if gap.contains(rect) and are_apart(rect, used, kerf) { is_in_any(result, rect) }
+  }
+
   left = used.x - kerf
   right = used.right() + kerf
   top = used.y - kerf
