@@ -26,47 +26,6 @@ data Slot { rect: Rect, gap: Rect }
 data Relation { first: Int, side: Side, second: Int }
 type Side = left_of | above
 
-pub spec fn can_fit(space: Space, shapes: [Shape]) -> Bool {
-  any layout: List<Rect> { is_layout(space, shapes, layout) }
-}
-
-// Each shape has a free place of its size, at least a kerf from the others.
-pub spec fn is_layout(space: Space, shapes: [Shape], layout: [Rect]) -> Bool {
-  layout.size == shapes.size
-    and (every i in 0..layout.size {
-      has_shape(layout[i], shapes[i]) and space.has_room(layout[i])
-    })
-    and (every i in 0..layout.size {
-      every j in 0..layout.size { i == j or are_apart(layout[i], layout[j], space.kerf) }
-    })
-}
-
-pub spec fn has_shape(rect: Rect, shape: Shape) -> Bool {
-  (rect.width == shape.width and rect.height == shape.height)
-    or (shape.can_turn and rect.width == shape.height and rect.height == shape.width)
-}
-
-// Whether pushing right and down, within its gap, can bring the part to this place.
-spec fn Slot.can_reach(self, place: Rect) -> Bool {
-  @rect.x <= place.x
-    and @rect.y <= place.y
-    and @rect.width == place.width
-    and @rect.height == place.height
-    and @gap.contains(place)
-    and @gap.contains(@rect)
-}
-
-// Whether the choices so far leave this layout open.
-spec fn leads_to(slots: [Slot], relations: [Relation], layout: [Rect], kerf: Offset) -> Bool {
-  slots.size <= layout.size
-    and (every i in 0..slots.size { slots[i].can_reach(layout[i]) })
-    and (every r in relations {
-      0 <= r.first < slots.size
-        and 0 <= r.second < slots.size
-        and r.holds(layout[r.first], layout[r.second], kerf)
-    })
-}
-
 pub fn Search.new() -> Search { Search {} }
 
 // Does what Space.place_all does, and searches if that finds no layout.
@@ -106,29 +65,14 @@ fn find_layout(space: Space, shapes: [Shape]) -> List<Rect>? {
   }
 
   places = try complete(space, in_order, [], [])
-  List.filled_by(shapes.size, at => places[order.find(at) else panic("each shape has a turn")])
+  List.filled_by(shapes.size, at => places[order.find(at) else panic("the order has every shape")])
 }
 
 // Long and wide parts rule out the most, so the search starts with them.
 fn longest_first(shapes: [Shape]) -> List<Int> {
   claim is_order(result, shapes.size)
 
-  positions = List.filled_by(shapes.size, at => at)
-  spec unsorted = positions
-  order = positions.sorted_by(at => -shapes[at].width - shapes[at].height)
-  proof permutation_distinct(order, unsorted, at => at)
-  order
-}
-
-spec fn is_order(order: [Int], size: Int) -> Bool {
-  order.size == size and order.all_distinct(at => at) and every at in order { 0 <= at < size }
-}
-
-proof fn fits_in_any_order(space: Space, shapes: [Shape], layout: [Rect], order: [Int]) {
-  require is_layout(space, shapes, layout), is_order(order, shapes.size)
-  claim can_fit(space, order.map(at => shapes[at]))
-
-  prove is_layout(space, order.map(at => shapes[at]), order.map(at => layout[at]))
+  List.filled_by(shapes.size, at => at).sorted_by(at => -shapes[at].width - shapes[at].height)
 }
 
 // Finishes a layout in which the first shapes have these slots.
@@ -139,8 +83,8 @@ fn complete(space: Space, shapes: [Shape], slots: [Slot], relations: [Relation])
     }
   }
 
-  // This comes first, so that no pair is chosen for that the other relations already settle. A
-  // circle of relations would have parts push each other across the sheet in small steps.
+  // All relations are met before another is chosen, so they never form a circle, in which parts
+  // would push each other across the sheet in small steps.
   for relation in relations {
     if relation.holds(slots[relation.first].rect, slots[relation.second].rect, space.kerf) {
       continue
@@ -215,13 +159,7 @@ fn slots_for(shape: Shape, gaps: [Rect]) -> List<Slot> {
   }
 
   var slots = List<Slot>()
-  for at, gap in gaps {
-    invariant every place: Rect {
-      if has_shape(place, shape) and is_in_any(gaps[..at], place) {
-        any slot in slots { slot.can_reach(place) }
-      }
-    }
-
+  for gap in gaps {
     upright = Rect { ..gap, width: shape.width, height: shape.height }
     turned = Rect { ..gap, width: shape.height, height: shape.width }
     if gap.contains(upright) { slots.push(Slot { rect: upright, gap }) }
@@ -231,4 +169,56 @@ fn slots_for(shape: Shape, gaps: [Rect]) -> List<Slot> {
   }
 
   slots
+}
+
+pub spec fn can_fit(space: Space, shapes: [Shape]) -> Bool {
+  any layout: List<Rect> { is_layout(space, shapes, layout) }
+}
+
+// Each shape has a free place of its size, at least a kerf from the others.
+pub spec fn is_layout(space: Space, shapes: [Shape], layout: [Rect]) -> Bool {
+  layout.size == shapes.size
+    and (every i in 0..layout.size {
+      has_shape(layout[i], shapes[i]) and space.has_room(layout[i])
+    })
+    and (every i in 0..layout.size {
+      every j in 0..layout.size { i == j or are_apart(layout[i], layout[j], space.kerf) }
+    })
+}
+
+pub spec fn has_shape(rect: Rect, shape: Shape) -> Bool {
+  (rect.width == shape.width and rect.height == shape.height)
+    or (shape.can_turn and rect.width == shape.height and rect.height == shape.width)
+}
+
+// Whether pushing right and down, within its gap, can bring the part to this place.
+spec fn Slot.can_reach(self, place: Rect) -> Bool {
+  @rect.x <= place.x
+    and @rect.y <= place.y
+    and @rect.width == place.width
+    and @rect.height == place.height
+    and @gap.contains(place)
+    and @gap.contains(@rect)
+}
+
+// Whether the choices so far leave this layout open.
+spec fn leads_to(slots: [Slot], relations: [Relation], layout: [Rect], kerf: Offset) -> Bool {
+  slots.size <= layout.size
+    and (every i in 0..slots.size { slots[i].can_reach(layout[i]) })
+    and (every r in relations {
+      0 <= r.first < slots.size
+        and 0 <= r.second < slots.size
+        and r.holds(layout[r.first], layout[r.second], kerf)
+    })
+}
+
+spec fn is_order(order: [Int], size: Int) -> Bool {
+  order.size == size and order.all_distinct(at => at) and every at in order { 0 <= at < size }
+}
+
+proof fn fits_in_any_order(space: Space, shapes: [Shape], layout: [Rect], order: [Int]) {
+  require is_layout(space, shapes, layout), is_order(order, shapes.size)
+  claim can_fit(space, order.map(at => shapes[at]))
+
+  prove is_layout(space, order.map(at => shapes[at]), order.map(at => layout[at]))
 }

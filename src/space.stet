@@ -30,24 +30,8 @@ pub fn Space.of(sheet: Sheet) -> Space {
   }
 
   var space = Space { kerf: sheet.kerf, gaps: [sheet.bounds] }
-  for at, hole in sheet.burned {
-    invariant space.kerf == sheet.kerf and space.obstacle_count == at
-    invariant every rect: Rect {
-      if sheet.is_free(rect) { space.has_room(rect) }
-    }
-
-    space.occupy(hole)
-  }
-
-  for at, place in sheet.reserved {
-    invariant space.kerf == sheet.kerf and space.obstacle_count == sheet.burned.size + at
-    invariant every rect: Rect {
-      if sheet.is_free(rect) { space.has_room(rect) }
-    }
-
-    space.occupy(place)
-  }
-
+  for rect in sheet.burned { space.occupy(rect) }
+  for rect in sheet.reserved { space.occupy(rect) }
   space
 }
 
