@@ -29,6 +29,8 @@ Packing puts the largest parts first (src/space.stet). If that fails for a set o
 on a sheet with at most five holes, cut areas and reservations in all, a full search follows, which
 finds a layout if there is one (src/search.stet). The same goes for up to five parts that a stopped
 set still lacks, on its own sheet. For larger sets and busier sheets, a layout may be missed.
+A search mostly takes under a millisecond, but up to about half a second for a set that only just
+doesn't fit among five holes. One that fails isn't repeated while the sheet stays the same.
 
 The desk has one call open at a time, which takes from two seconds to most of a simulated minute.
 Orders that come faster than that wait, however many cutters there are.
