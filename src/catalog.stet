@@ -1,5 +1,6 @@
 // Numbers a workshop's sheets and groups for the nodes, and keeps their names for the reports.
 import ./desk { Group }
+import ./geometry { Rect }
 import ./ids { CutterId, GroupId, PartId, SheetId }
 import ./rack { Rack, Stock }
 import ./sheet { Sheet }
@@ -53,6 +54,12 @@ fn Catalog.add_group(edit self, at: Int, order: Order, name: Str, members: [(Tex
 }
 
 pub fn Catalog.rack(self, cutter: CutterId) -> Rack {
+  // The cutter has its own sheets and no others, just as the file describes them.
+  claim every at, entry in @boards { result.stock.has(SheetId(at)) == (entry.0 == cutter) }
+  claim every id, stock in result.stock {
+    @boards.get(Int(id)) is some((_, board)) and is_unused(stock, board, @shop.kerf)
+  }
+
   var stock = Map<SheetId, Stock>()
   for at, (owner, board) in @boards {
     if owner != cutter { continue }
@@ -61,6 +68,16 @@ pub fn Catalog.rack(self, cutter: CutterId) -> Rack {
   }
 
   Rack(stock)
+}
+
+spec fn is_unused(stock: Stock, board: Board, kerf: Int) -> Bool {
+  sheet = stock.sheet
+  stock.material == board.material
+    and stock.is_offcut == board.is_offcut
+    and sheet.bounds == Rect { x: 0, y: 0, width: board.width, height: board.height }
+    and sheet.kerf == kerf
+    and sheet.burned == board.holes
+    and sheet.reserved.is_empty()
 }
 
 pub fn Catalog.board(self, id: SheetId) -> read Board { @boards[Int(id)].1 }

@@ -15,6 +15,11 @@ pub fn Rect.contains(self, inner: Rect) -> Bool {
     if result and covers(inner, x, y) { covers(self, x, y) }
   }
 
+  // It's only false if a corner sticks out.
+  claim result
+    or not covers(self, inner.x, inner.y)
+    or not covers(self, inner.x + inner.width - 1, inner.y + inner.height - 1)
+
   @x <= inner.x and @y <= inner.y and inner.right() <= @right() and inner.bottom() <= @bottom()
 }
 
@@ -28,6 +33,16 @@ pub fn are_apart(a: Rect, b: Rect, kerf: Offset) -> Bool {
     if result and covers(a, a_x, a_y) and covers(b, b_x, b_y) {
       (a_x - b_x).abs() > kerf or (a_y - b_y).abs() > kerf
     }
+  }
+
+  // It asks for no more room than that: if it's false, these two points are too near.
+  spec near_a = (max(a.x, min(b.x, a.right() - 1)), max(a.y, min(b.y, a.bottom() - 1)))
+  spec near_b = (max(b.x, min(a.x, b.right() - 1)), max(b.y, min(a.y, b.bottom() - 1)))
+  claim if not result {
+    covers(a, near_a.0, near_a.1)
+      and covers(b, near_b.0, near_b.1)
+      and (near_a.0 - near_b.0).abs() <= kerf
+      and (near_a.1 - near_b.1).abs() <= kerf
   }
 
   a.right() + kerf <= b.x

@@ -23,6 +23,7 @@ pub type Sheet {
   }
 
 pub fn Sheet.new(width: Length, height: Length, kerf: Offset, holes: [Rect]) -> Sheet {
+  claim result.bounds == Rect { x: 0, y: 0, width, height } and result.kerf == kerf
   claim result.burned == holes and result.reserved.is_empty()
 
   Sheet { bounds: Rect { x: 0, y: 0, width, height }, kerf, burned: copy holes, reserved: [] }
@@ -50,8 +51,11 @@ pub fn Sheet.reserve(edit self, rect: Rect) -> Bool {
 // Frees a reserved area. Returns false if it wasn't reserved.
 pub fn Sheet.release(edit self, rect: Rect) -> Bool {
   claim result == (old @reserved).has(rect)
-  claim not @reserved.has(rect)
-  claim every other in old @reserved { other == rect or @reserved.has(other) }
+  claim every other: Rect {
+    @reserved.has(other) == (other != rect and (old @reserved).has(other))
+  }
+
+  claim is_permutation(old @reserved, if result { @reserved + [rect] } else { @reserved })
   claim @burned == old @burned
 
   at = @reserved.find(rect) else return false
@@ -59,13 +63,18 @@ pub fn Sheet.release(edit self, rect: Rect) -> Bool {
   true
 }
 
-pub fn Sheet.release_all(edit self) { @reserved.clear() }
+pub fn Sheet.release_all(edit self) {
+  claim @reserved.is_empty() and @burned == old @burned
+
+  @reserved.clear()
+}
 
 // Gives up a reserved area for good. The laser may only start there after this has returned true,
 // so that a cut is on record even if the power fails during it.
 pub fn Sheet.burn(edit self, rect: Rect) -> Bool {
   claim result == (old @reserved).has(rect)
   claim @burned == if result { old @burned + [rect] } else { old @burned }
+  claim is_permutation(old @reserved, if result { @reserved + [rect] } else { @reserved })
 
   // The laser stays on the sheet, and away from earlier cuts and from other parts.
   claim if result { @bounds.contains(rect) }
