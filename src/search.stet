@@ -4,7 +4,7 @@
 // above the other. The search tries those choices, and keeps each part as far left and up as they
 // allow. It only chooses for a pair of parts once they clash.
 import ./geometry { Offset, Rect, are_apart }
-import ./space { Shape, Space, is_in_any }
+import ./space { Shape, Space, has_shape, is_in_any, is_layout, is_order, restore_order }
 
 // Up to these limits, a layout is never missed. Past them, the search could take too long.
 const max_parts = 5
@@ -34,6 +34,11 @@ pub fn Search.place_all(edit self, edit space: Space, shapes: [Shape]) -> List<R
     result is not none
   }
 
+  claim if result is none { identical(space, old space) }
+  claim if result is some(places) {
+    is_layout(old space, shapes, places) and space.is_rest_of(old space, places)
+  }
+
   if space.place_all(shapes) is some(places) { return places }
   if shapes.size > max_parts or space.obstacle_count > max_obstacles { return none }
 
@@ -48,13 +53,19 @@ pub fn Search.place_all(edit self, edit space: Space, shapes: [Shape]) -> List<R
   }
 
   @find_count += 1
-  for place in places { space.occupy(place) }
+  for at, place in places {
+    invariant space.is_rest_of(old space, places[..at])
+
+    space.occupy(place)
+  }
+
   places
 }
 
 // The result has a place for each shape, in their order.
 fn find_layout(space: Space, shapes: [Shape]) -> List<Rect>? {
   claim if can_fit(space, shapes) { result is not none }
+  claim if result is some(places) { is_layout(space, shapes, places) }
 
   order = longest_first(shapes)
   in_order = order.map(at => shapes[at])
@@ -65,7 +76,7 @@ fn find_layout(space: Space, shapes: [Shape]) -> List<Rect>? {
   }
 
   places = try complete(space, in_order, [], [])
-  List.filled_by(shapes.size, at => places[order.find(at) else panic("the order has every shape")])
+  restore_order(places, order)
 }
 
 // Long and wide parts rule out the most, so the search starts with them.
@@ -77,6 +88,9 @@ fn longest_first(shapes: [Shape]) -> List<Int> {
 
 // Finishes a layout in which the first shapes have these slots.
 fn complete(space: Space, shapes: [Shape], slots: [Slot], relations: [Relation]) -> List<Rect>? {
+  proved require slots.size <= shapes.size
+  proved require every at, slot in slots { slot.suits(shapes[at], space.gaps) }
+  claim if result is some(places) { is_layout(space, shapes, places) }
   claim every layout: List<Rect> {
     if is_layout(space, shapes, layout) and leads_to(slots, relations, layout, space.kerf) {
       result is not none
@@ -131,6 +145,11 @@ fn Slot.pushed_past(self, other: Rect, side: Side, kerf: Offset) -> Slot? {
 
 fn first_clash(slots: [Slot], kerf: Offset) -> (Int, Int)? {
   claim if result is some((a, b)) { 0 <= a < b < slots.size }
+  claim if result is none {
+    every b in 0..slots.size {
+      every a in 0..b { are_apart(slots[a].rect, slots[b].rect, kerf) }
+    }
+  }
 
   for b in 0..slots.size {
     for a in 0..b {
@@ -152,6 +171,7 @@ fn ways_apart(a: Int, b: Int) -> [Relation; 4] {
 
 // The top left corner of each gap, with the shape each way round that fits there.
 fn slots_for(shape: Shape, gaps: [Rect]) -> List<Slot> {
+  claim every slot in result { slot.suits(shape, gaps) }
   claim every place: Rect {
     if has_shape(place, shape) and is_in_any(gaps, place) {
       any slot in result { slot.can_reach(place) }
@@ -175,20 +195,8 @@ pub spec fn can_fit(space: Space, shapes: [Shape]) -> Bool {
   any layout: List<Rect> { is_layout(space, shapes, layout) }
 }
 
-// Each shape has a free place of its size, at least a kerf from the others.
-pub spec fn is_layout(space: Space, shapes: [Shape], layout: [Rect]) -> Bool {
-  layout.size == shapes.size
-    and (every i in 0..layout.size {
-      has_shape(layout[i], shapes[i]) and space.has_room(layout[i])
-    })
-    and (every i in 0..layout.size {
-      every j in 0..layout.size { i == j or are_apart(layout[i], layout[j], space.kerf) }
-    })
-}
-
-pub spec fn has_shape(rect: Rect, shape: Shape) -> Bool {
-  (rect.width == shape.width and rect.height == shape.height)
-    or (shape.can_turn and rect.width == shape.height and rect.height == shape.width)
+spec fn Slot.suits(self, shape: Shape, gaps: [Rect]) -> Bool {
+  has_shape(@rect, shape) and gaps.has(@gap) and @gap.contains(@rect)
 }
 
 // Whether pushing right and down, within its gap, can bring the part to this place.
@@ -210,10 +218,6 @@ spec fn leads_to(slots: [Slot], relations: [Relation], layout: [Rect], kerf: Off
         and 0 <= r.second < slots.size
         and r.holds(layout[r.first], layout[r.second], kerf)
     })
-}
-
-spec fn is_order(order: [Int], size: Int) -> Bool {
-  order.size == size and order.all_distinct(at => at) and every at in order { 0 <= at < size }
 }
 
 proof fn fits_in_any_order(space: Space, shapes: [Shape], layout: [Rect], order: [Int]) {

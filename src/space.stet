@@ -1,4 +1,4 @@
-// Finds room for parts on a sheet. This only proposes places: Sheet.reserve has the last word.
+// Finds room for parts on a sheet.
 import ./geometry { Length, Offset, Rect, are_apart }
 import ./sheet { Sheet }
 
@@ -20,14 +20,45 @@ pub spec fn is_in_any(gaps: [Rect], rect: Rect) -> Bool {
   any gap in gaps { gap.contains(rect) }
 }
 
+// Each shape has a free place of its size, at least a kerf from the others.
+pub spec fn is_layout(space: Space, shapes: [Shape], layout: [Rect]) -> Bool {
+  layout.size == shapes.size
+    and (every i in 0..layout.size {
+      has_shape(layout[i], shapes[i]) and space.has_room(layout[i])
+    })
+    and are_all_apart(layout, space.kerf)
+}
+
+pub spec fn are_all_apart(places: [Rect], kerf: Offset) -> Bool {
+  every i in 0..places.size {
+    every j in 0..places.size { i == j or are_apart(places[i], places[j], kerf) }
+  }
+}
+
+pub spec fn has_shape(rect: Rect, shape: Shape) -> Bool {
+  (rect.width == shape.width and rect.height == shape.height)
+    or (shape.can_turn and rect.width == shape.height and rect.height == shape.width)
+}
+
+// Whether this is what's left of `before` once these places are taken, no more and no less.
+pub spec fn Space.is_rest_of(self, before: Space, places: [Rect]) -> Bool {
+  @kerf == before.kerf
+    and @obstacle_count == before.obstacle_count + places.size
+    and every rect: Rect {
+      @has_room(rect) == (before.has_room(rect) and is_clear_of(places, rect, @kerf))
+    }
+}
+
+pub spec fn is_clear_of(areas: [Rect], rect: Rect, kerf: Offset) -> Bool {
+  every area in areas { are_apart(rect, area, kerf) }
+}
+
 pub fn Space.of(sheet: Sheet) -> Space {
   claim result.kerf == sheet.kerf
   claim result.obstacle_count == sheet.burned.size + sheet.reserved.size
 
-  // No free place is overlooked.
-  claim every rect: Rect {
-    if sheet.is_free(rect) { result.has_room(rect) }
-  }
+  // No free place is overlooked, and no other is taken for free.
+  claim every rect: Rect { result.has_room(rect) == sheet.is_free(rect) }
 
   var space = Space { kerf: sheet.kerf, gaps: [sheet.bounds] }
   for rect in sheet.burned { space.occupy(rect) }
@@ -40,7 +71,10 @@ pub fn Space.largest_gap(self) -> Rect? { @gaps.max_by(gap => gap.area()) }
 // Takes room for all of the shapes, or for none. The result has a place for each, in their order.
 // This is quick, but can miss a layout of several shapes, which Search.place_all would find.
 pub fn Space.place_all(edit self, shapes: [Shape]) -> List<Rect>? {
-  claim if result is none { self == old self }
+  claim if result is none { identical(self, old self) }
+  claim if result is some(places) {
+    is_layout(old self, shapes, places) and @is_rest_of(old self, places)
+  }
 
   if shapes.any(shape => @best_place(shape, :tightest) is none) { return none }
 
@@ -56,21 +90,64 @@ pub fn Space.place_all(edit self, shapes: [Shape]) -> List<Rect>? {
 
 // Places the largest shapes first. If one doesn't fit, those before it stay.
 fn Space.fill(edit self, shapes: [Shape], turning: Turning) -> List<Rect>? {
-  largest_first =
-    List.filled_by(shapes.size, at => at).sorted_by(at => -shapes[at].width * shapes[at].height)
-
-  var places = List<(Int, Rect)>()
-  for at in largest_first {
-    place = try @best_place(shapes[at], turning)
-    @occupy(place)
-    places.push((at, place))
+  claim if result is some(places) {
+    is_layout(old self, shapes, places) and @is_rest_of(old self, places)
   }
 
-  places.sorted_by(((at, _)) => at).map(((_, place)) => place)
+  order = order_by_area(shapes)
+  var places = List<Rect>()
+  for turn, at in order {
+    invariant places.size == turn and @is_rest_of(old self, places)
+    invariant every i in 0..turn {
+      has_shape(places[i], shapes[order[i]]) and (old self).has_room(places[i])
+    }
+
+    invariant are_all_apart(places, @kerf)
+
+    place = try @best_place(shapes[at], turning)
+    @occupy(place)
+    places.push(place)
+  }
+
+  restore_order(places, order)
+}
+
+fn order_by_area(shapes: [Shape]) -> List<Int> {
+  claim is_order(result, shapes.size)
+
+  List.filled_by(shapes.size, at => at).sorted_by(at => -shapes[at].width * shapes[at].height)
+}
+
+// Takes the places that were found for the shapes in this order, and puts each at its shape's
+// index.
+pub fn restore_order(places: [Rect], order: [Int]) -> List<Rect> {
+  proved require is_order(order, places.size)
+  claim result.size == places.size
+  claim every turn, at in order { result[at] == places[turn] }
+  claim every at in 0..result.size {
+    any turn in 0..order.size { order[turn] == at and result[at] == places[turn] }
+  }
+
+  proof pigeonhole_in_range(order, at => at, 0, places.size)
+  var restored = copy places
+  for turn, at in order {
+    invariant restored.size == places.size
+    invariant every i in 0..turn { restored[order[i]] == places[i] }
+
+    restored[at] = places[turn]
+  }
+
+  restored
+}
+
+pub spec fn is_order(order: [Int], size: Int) -> Bool {
+  order.size == size and order.all_distinct(at => at) and every at in order { 0 <= at < size }
 }
 
 // Packs toward the left edge, so that what remains is one large offcut.
 fn Space.best_place(self, shape: Shape, turning: Turning) -> Rect? {
+  claim if result is some(place) { has_shape(place, shape) and @has_room(place) }
+
   var places = List<Rect>()
   for gap in @gaps {
     upright = Rect { ..gap, width: shape.width, height: shape.height }
@@ -93,7 +170,7 @@ fn Space.best_place(self, shape: Shape, turning: Turning) -> Rect? {
 pub fn Space.occupy(edit self, used: Rect) {
   claim @kerf == old @kerf and @obstacle_count == old @obstacle_count + 1
   claim every rect: Rect {
-    if (old self).has_room(rect) and are_apart(rect, used, @kerf) { @has_room(rect) }
+    @has_room(rect) == ((old self).has_room(rect) and are_apart(rect, used, @kerf))
   }
 
   var kept = List<Rect>(), remains = List<Rect>()
@@ -103,6 +180,8 @@ pub fn Space.occupy(edit self, used: Rect) {
         is_in_any(kept, rect) or is_in_any(remains, rect)
       }
     }
+
+    invariant every part in kept + remains { @has_room(part) and are_apart(part, used, @kerf) }
 
     if are_apart(gap, used, @kerf) {
       kept.push(gap)
@@ -120,6 +199,8 @@ pub fn Space.occupy(edit self, used: Rect) {
       }
     }
 
+    invariant every part in kept { @has_room(part) and are_apart(part, used, @kerf) }
+
     if not kept.any(larger => larger.contains(gap)) { kept.push(gap) }
   }
 
@@ -131,6 +212,10 @@ pub fn Space.occupy(edit self, used: Rect) {
 fn around(used: Rect, gap: Rect, kerf: Offset) -> List<Rect> {
   claim every rect: Rect {
     if gap.contains(rect) and are_apart(rect, used, kerf) { is_in_any(result, rect) }
+  }
+
+  claim if not are_apart(gap, used, kerf) {
+    every side in result { gap.contains(side) and are_apart(side, used, kerf) }
   }
 
   left = used.x - kerf
