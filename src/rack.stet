@@ -4,6 +4,7 @@ import ./ids { GroupId, PartId, SheetId }
 import ./search { Search }
 import ./sheet { Sheet }
 import ./space { Shape, Space }
+import ./survey { Survey }
 
 pub data Stock { material: Text, is_offcut: Bool, sheet: Sheet }
 
@@ -12,10 +13,10 @@ pub type Rack {
   surveys: Map<SheetId, Survey> = Map(),
   search: Search = Search(),
 }
-
-// A sheet's free space when it was last planned on, which is slow to work out again. What has been
-// reserved since is kept apart, as most offers lose and are released before the next plan.
-data Survey { space: Space, reserved_since: List<Rect> = [] }
+  // No survey is ever stale.
+  claim every id, survey in @surveys {
+    @stock.get(id) is some(stock) and survey.matches(stock.sheet)
+  }
 
 // A group that needs a home. Either all of it is cut from one sheet, or one start is finished.
 pub data Need { group: GroupId, material: Text, shapes: List<Shape>, starts: List<Start> = [] }
@@ -40,11 +41,28 @@ pub fn Rack.plan(edit self, needs: [Need]) -> Layout? {
     (need.starts.is_empty(), -need.shapes.sum(shape => shape.width * shape.height))
   })
 
+  var trials = @trials(needs)
+  finds_before = @search.find_count
+  layout = cheapest_layout(in_order, trials, edit @search)
+  if @search.find_count == finds_before { return layout }
+
+  // A set that the search fitted in may have taken room that the rest of the lot needed more.
+  for edit trial in trials { trial.may_search = false }
+  cheaper(layout, cheapest_layout(in_order, trials, edit @search))
+}
+
+// One for each sheet of a material that's needed.
+fn Rack.trials(edit self, needs: [Need]) -> List<Trial> {
+  claim identical(@stock, old @stock)
+  claim every trial in result {
+    @stock.get(trial.id) is some(stock) and trial.space.is_free_on(stock.sheet)
+  }
+
   var trials = List<Trial>()
   for id, stock in @stock {
     if not needs.any(need => need.material == stock.material) { continue }
-    edit survey = @surveys.get_or_insert_by(id, () => Survey { space: Space.of(stock.sheet) })
-    for rect in replace(edit survey.reserved_since, []) { survey.space.occupy(rect) }
+    edit survey = @surveys.get_or_insert_by(id, () => Survey.of(stock.sheet))
+    survey.catch_up()
     trials.push(Trial {
       id,
       material: stock.material,
@@ -54,13 +72,7 @@ pub fn Rack.plan(edit self, needs: [Need]) -> Layout? {
     })
   }
 
-  finds_before = @search.find_count
-  layout = cheapest_layout(in_order, trials, edit @search)
-  if @search.find_count == finds_before { return layout }
-
-  // A set that the search fitted in may have taken room that the rest of the lot needed more.
-  for edit trial in trials { trial.may_search = false }
-  cheaper(layout, cheapest_layout(in_order, trials, edit @search))
+  trials
 }
 
 // A sheet as it would be if the layout so far were taken.
@@ -138,20 +150,14 @@ fn Trial.place(
 
 pub fn Rack.reserve(edit self, placement: Placement) {
   if not @stock[placement.sheet].sheet.reserve(placement.rect) { panic("a layout uses free space") }
-  if edit @surveys.get(placement.sheet) is some(survey) {
-    survey.reserved_since.push(placement.rect)
-  }
+  if edit @surveys.get(placement.sheet) is some(survey) { survey.reserve(placement.rect) }
 }
 
 pub fn Rack.release(edit self, placement: Placement) {
   if not @stock[placement.sheet].sheet.release(placement.rect) { panic("a place is released once") }
 
   edit survey = @surveys.get(placement.sheet) else return
-  if survey.reserved_since.find(placement.rect) is some(at) {
-    _ = survey.reserved_since.swap_remove(at)
-  } else {
-    _ = @surveys.swap_remove(placement.sheet)
-  }
+  if not survey.release(placement.rect) { _ = @surveys.swap_remove(placement.sheet) }
 }
 
 pub fn Rack.release_all(edit self) {

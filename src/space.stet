@@ -53,12 +53,15 @@ pub spec fn is_clear_of(areas: [Rect], rect: Rect, kerf: Offset) -> Bool {
   every area in areas { are_apart(rect, area, kerf) }
 }
 
-pub fn Space.of(sheet: Sheet) -> Space {
-  claim result.kerf == sheet.kerf
-  claim result.obstacle_count == sheet.burned.size + sheet.reserved.size
+// Whether this has every free place on the sheet, and no other.
+pub spec fn Space.is_free_on(self, sheet: Sheet) -> Bool {
+  @kerf == sheet.kerf
+    and @obstacle_count == sheet.burned.size + sheet.reserved.size
+    and every rect: Rect { @has_room(rect) == sheet.is_free(rect) }
+}
 
-  // No free place is overlooked, and no other is taken for free.
-  claim every rect: Rect { result.has_room(rect) == sheet.is_free(rect) }
+pub fn Space.of(sheet: Sheet) -> Space {
+  claim result.is_free_on(sheet)
 
   var space = Space { kerf: sheet.kerf, gaps: [sheet.bounds] }
   for rect in sheet.burned { space.occupy(rect) }
