@@ -1,9 +1,9 @@
 // A cutter's stock of sheets and offcuts, and the layouts that it can offer on them.
-import ./geometry { Rect }
+import ./geometry { Rect, are_apart }
 import ./ids { GroupId, PartId, SheetId }
 import ./search { Search }
 import ./sheet { Sheet }
-import ./space { Shape, Space }
+import ./space { Shape, Space, has_shape }
 import ./survey { Survey }
 
 pub data Stock { material: Text, is_offcut: Bool, sheet: Sheet }
@@ -36,30 +36,54 @@ fn Stock.new_area(self) -> Int {
 
 // Returns a layout of all the needs, or none if it finds none. Nothing is reserved yet.
 pub fn Rack.plan(edit self, needs: [Need]) -> Layout? {
+  claim identical(@stock, old @stock)
+  claim if result is some(layout) { layout.is_right_for(needs, @stock) }
+
   // Started sets go first, since only one sheet can finish each.
   in_order = needs.sorted_by(need => {
     (need.starts.is_empty(), -need.shapes.sum(shape => shape.width * shape.height))
   })
 
-  var trials = @trials(needs)
+  var draft = @draft(needs)
   finds_before = @search.find_count
-  layout = cheapest_layout(in_order, trials, edit @search)
+  layout = cheapest_layout(in_order, draft, edit @search)
   if @search.find_count == finds_before { return layout }
 
   // A set that the search fitted in may have taken room that the rest of the lot needed more.
-  for edit trial in trials { trial.may_search = false }
-  cheaper(layout, cheapest_layout(in_order, trials, edit @search))
+  draft.may_search = false
+  cheaper(layout, cheapest_layout(in_order, draft, edit @search))
 }
 
-// One for each sheet of a material that's needed.
-fn Rack.trials(edit self, needs: [Need]) -> List<Trial> {
-  claim identical(@stock, old @stock)
-  claim every trial in result {
-    @stock.get(trial.id) is some(stock) and trial.space.is_free_on(stock.sheet)
+// A layout in the making.
+type Draft {
+  trials: List<Trial>,
+  layout: Layout = Layout { placements: [], new_area: 0 },
+  may_search: Bool = true,
+  stock: ProofOnly<Map<SheetId, Stock>>,
+}
+  claim @trials.all_distinct(trial => trial.id)
+  claim every trial in @trials {
+    @stock.get(trial.id) is some(stock) and trial.shows(stock, @layout.placements)
   }
+
+  claim can_reserve(@stock, @layout.placements)
+  claim @layout.new_area == new_material(@stock, @layout.placements)
+
+// A sheet as it would be if the layout so far were taken.
+data Trial { id: SheetId, material: Text, area: Int, new_area: Int, space: Space }
+
+// An empty draft, on the sheets whose material is needed.
+fn Rack.draft(edit self, needs: [Need]) -> Draft {
+  claim identical(@stock, old @stock) and identical(result.stock, @stock)
+  claim result.layout.placements.is_empty()
 
   var trials = List<Trial>()
   for id, stock in @stock {
+    invariant trials.all_distinct(trial => trial.id)
+    invariant every trial in trials {
+      not _rest.has(trial.id) and @stock.get(trial.id) is some(known) and trial.shows(known, [])
+    }
+
     if not needs.any(need => need.material == stock.material) { continue }
     edit survey = @surveys.get_or_insert_by(id, () => Survey.of(stock.sheet))
     survey.catch_up()
@@ -72,79 +96,122 @@ fn Rack.trials(edit self, needs: [Need]) -> List<Trial> {
     })
   }
 
-  trials
-}
-
-// A sheet as it would be if the layout so far were taken.
-data Trial {
-  id: SheetId,
-  material: Text,
-  area: Int,
-  new_area: Int,
-  space: Space,
-  may_search: Bool = true,
+  Draft { trials, stock: proof_only(@stock) }
 }
 
 // One large sheet may be less material than several small ones, so both are tried.
-fn cheapest_layout(needs: [Need], trials: [Trial], edit search: Search) -> Layout? {
-  small_first = lay_out(needs, trials.sorted_by(trial => trial.area), edit search)
-  large_first =
-    lay_out(needs, trials.sorted_by(trial => (-trial.new_area, trial.area)), edit search)
-  cheaper(small_first, large_first)
+fn cheapest_layout(needs: [Need], draft: Draft, edit search: Search) -> Layout? {
+  proved require draft.layout.placements.is_empty()
+  claim if result is some(layout) { layout.is_right_for(needs, draft.stock) }
+
+  small_first = Draft { ..draft, trials: draft.trials.sorted_by(trial => trial.area) }
+  large_first = Draft {
+    ..draft,
+    trials: draft.trials.sorted_by(trial => (-trial.new_area, trial.area)),
+  }
+
+  cheaper(lay_out(needs, small_first, edit search), lay_out(needs, large_first, edit search))
 }
 
 // A tie goes to the first.
 fn cheaper(take first: Layout?, take second: Layout?) -> Layout? {
+  claim result == first or result == second
+  claim (result is none) == (first is none and second is none)
+
   [first, second].filter_map(layout => layout).min_by(layout => layout.new_area)
 }
 
-fn lay_out(needs: [Need], take trials: List<Trial>, edit search: Search) -> Layout? {
-  var layout = Layout { placements: [], new_area: 0 }
-  for need in needs {
-    if not place_need(need, edit trials, edit layout, edit search) { return none }
+fn lay_out(needs: [Need], take draft: Draft, edit search: Search) -> Layout? {
+  proved require draft.layout.placements.is_empty()
+  claim if result is some(layout) { layout.is_right_for(needs, draft.stock) }
+
+  for at, need in needs {
+    invariant identical(draft.stock, old draft.stock)
+    invariant every placement in draft.layout.placements {
+      any wanted in needs { wanted.is_suited_by(placement, draft.stock) }
+    }
+
+    invariant every done in needs[..at] { done.is_met_by(draft.layout.placements) }
+
+    if not draft.place_need(need, edit search) { return none }
   }
 
-  layout
+  draft.layout
 }
 
-fn place_need(
-  need: Need,
-  edit trials: List<Trial>,
-  edit layout: Layout,
-  edit search: Search,
-) -> Bool {
+fn Draft.place_need(edit self, need: Need, edit search: Search) -> Bool {
+  claim identical(@stock, old @stock)
+  claim (old @layout.placements).is_prefix_of(@layout.placements)
+  claim every placement in @layout.placements[old @layout.placements.size..] {
+    need.is_suited_by(placement, @stock)
+  }
+
+  claim if result { need.is_met_by(@layout.placements) }
+
   for start in need.starts.sorted_by(start => start.missing.size) {
-    edit trial = trials.first_where(trial => trial.id == start.sheet) else continue
-    if trial.place(need, start.missing, edit layout, edit search) { return true }
+    invariant identical(self, old self)
+
+    at = @trials.find_where(trial => trial.id == start.sheet) else continue
+    if @place(at, need, start.missing, edit search) { return true }
   }
 
   members = List.filled_by(need.shapes.size, member => member)
   for is_new in [false, true] {
-    for edit trial in trials {
-      if trial.material != need.material or (trial.new_area > 0) != is_new { continue }
-      if trial.place(need, members, edit layout, edit search) { return true }
+    invariant identical(self, old self)
+
+    for at in 0..@trials.size {
+      invariant identical(self, old self)
+
+      if @trials[at].material != need.material or (@trials[at].new_area > 0) != is_new { continue }
+      if @place(at, need, members, edit search) { return true }
     }
   }
 
   false
 }
 
-fn Trial.place(
-  edit self,
-  need: Need,
-  members: [Int],
-  edit layout: Layout,
-  edit search: Search,
-) -> Bool {
-  shapes = members.map(member => need.shapes[member])
-  found = if @may_search { search.place_all(edit @space, shapes) } else { @space.place_all(shapes) }
-  rects = found else return false
-  for at, member in members {
-    part = PartId { group: need.group, member }
-    layout.placements.push(Placement { part, sheet: @id, rect: rects[at] })
+// Puts all of these members on one trial's sheet, or none of them.
+fn Draft.place(edit self, at: Int, need: Need, members: [Int], edit search: Search) -> Bool {
+  claim identical(@stock, old @stock)
+  claim if not result { identical(self, old self) }
+  claim (old @layout.placements).is_prefix_of(@layout.placements)
+  claim if result {
+    added = @layout.placements[old @layout.placements.size..]
+    added.size == members.size and every i, placement in added {
+      placement.sheet == (old @trials)[at].id
+        and placement.part == PartId { group: need.group, member: members[i] }
+        and need.has_shape_of(placement)
+    }
   }
 
-  layout.new_area += replace(edit @new_area, 0)
+  edit trial = @trials[at]
+  shapes = members.map(member => need.shapes[member])
+  found = if @may_search {
+    search.place_all(edit trial.space, shapes)
+  } else {
+    trial.space.place_all(shapes)
+  }
+
+  rects = found else return false
+  for i, member in members {
+    invariant @layout.placements.size == old @layout.placements.size + i
+    invariant (old @layout.placements).is_prefix_of(@layout.placements)
+    invariant every j in 0..i {
+      @layout.placements[old @layout.placements.size + j] == Placement {
+        part: PartId { group: need.group, member: members[j] },
+        sheet: trial.id,
+        rect: rects[j],
+      }
+    }
+
+    invariant @layout.new_area == new_material(@stock, @layout.placements)
+    invariant trial.new_area == if i == 0 { (old @trials)[at].new_area } else { 0 }
+
+    part = PartId { group: need.group, member }
+    @layout.placements.push(Placement { part, sheet: trial.id, rect: rects[i] })
+    @layout.new_area += replace(edit trial.new_area, 0)
+  }
+
   true
 }
 
@@ -169,4 +236,87 @@ pub fn Rack.burn(edit self, placement: Placement) {
   if not @stock[placement.sheet].sheet.burn(placement.rect) {
     panic("only a reserved place is cut")
   }
+}
+
+// The layout gives the needs what they ask for, in free places, and says what that costs.
+pub spec fn Layout.is_right_for(self, needs: [Need], stock: Map<SheetId, Stock>) -> Bool {
+  can_reserve(stock, @placements)
+    and @new_area == new_material(stock, @placements)
+    and (every need in needs { need.is_met_by(@placements) })
+    and every placement in @placements {
+      any need in needs { need.is_suited_by(placement, stock) }
+    }
+}
+
+// Each place is free, and a kerf from the others on its sheet.
+pub spec fn can_reserve(stock: Map<SheetId, Stock>, placements: [Placement]) -> Bool {
+  every i, placement in placements {
+    stock.get(placement.sheet) is some(its)
+      and its.sheet.is_free(placement.rect)
+      and every j in 0..i {
+        placements[j].sheet != placement.sheet
+          or are_apart(placement.rect, placements[j].rect, its.sheet.kerf)
+      }
+  }
+}
+
+// The whole area of each untouched full sheet that these break into, counted once.
+pub spec fn new_material(stock: Map<SheetId, Stock>, placements: [Placement]) -> Int {
+  last = placements.last() else return 0
+  earlier = placements[..placements.size - 1]
+  its = stock.get(last.sheet) else return new_material(stock, earlier)
+  new_material(stock, earlier) + cost_of(its, last.sheet, earlier)
+}
+
+// What it costs to use this sheet after these placements.
+spec fn cost_of(stock: Stock, id: SheetId, earlier: [Placement]) -> Int {
+  sheet = stock.sheet
+  is_new = not stock.is_offcut
+    and sheet.burned.size + sheet.reserved.size == 0
+    and every placement in earlier { placement.sheet != id }
+  if is_new { sheet.bounds.width * sheet.bounds.height } else { 0 }
+}
+
+// One sheet gets the whole group, or all that it lacks of it.
+pub spec fn Need.is_met_by(self, placements: [Placement]) -> Bool {
+  (any start in @starts {
+    every member in start.missing { has_part(placements, start.sheet, @group, member) }
+  })
+    or any sheet: SheetId {
+      every member in 0..@shapes.size { has_part(placements, sheet, @group, member) }
+    }
+}
+
+spec fn has_part(placements: [Placement], sheet: SheetId, group: GroupId, member: Int) -> Bool {
+  any placement in placements {
+    placement.sheet == sheet and placement.part.group == group and placement.part.member == member
+  }
+}
+
+// The place is for one of the group's parts, on its material or on a sheet that it was started on.
+pub spec fn Need.is_suited_by(self, placement: Placement, stock: Map<SheetId, Stock>) -> Bool {
+  placement.part.group == @group
+    and @has_shape_of(placement)
+    and (stock.get(placement.sheet)?.material == @material
+      or any start in @starts { start.sheet == placement.sheet })
+}
+
+spec fn Need.has_shape_of(self, placement: Placement) -> Bool {
+  @shapes.get(placement.part.member) is some(shape) and has_shape(placement.rect, shape)
+}
+
+spec fn Trial.shows(self, stock: Stock, placements: [Placement]) -> Bool {
+  sheet = stock.sheet
+  @material == stock.material
+    and @new_area == cost_of(stock, @id, placements)
+    and @space.kerf == sheet.kerf
+    and (if placements.is_empty() {
+      @space.obstacle_count == sheet.burned.size + sheet.reserved.size
+    })
+    and every rect: Rect {
+      @space.has_room(rect)
+        == (sheet.is_free(rect) and every placement in placements {
+          placement.sheet != @id or are_apart(rect, placement.rect, sheet.kerf)
+        })
+    }
 }
