@@ -3,7 +3,7 @@ import ./geometry { Rect, are_apart }
 import ./ids { GroupId, PartId, SheetId }
 import ./search { Search }
 import ./sheet { Sheet }
-import ./space { Shape, Space, has_shape }
+import ./space { Shape, Space, are_all_apart, has_shape, is_layout }
 import ./survey { Survey }
 
 pub data Stock { material: Text, is_offcut: Bool, sheet: Sheet }
@@ -38,6 +38,15 @@ fn Stock.new_area(self) -> Int {
 pub fn Rack.plan(edit self, needs: [Need]) -> Layout? {
   claim identical(@stock, old @stock)
   claim if result is some(layout) { layout.is_right_for(needs, @stock) }
+
+  // A small group that's called for by itself gets a layout if any sheet has room for it.
+  claim if needs is [need] {
+    every id, stock in @stock {
+      every places: List<Rect> {
+        if need.plainly_fits(id, stock, places) { is_no_dearer(result, need, id, stock) }
+      }
+    }
+  }
 
   // Started sets go first, since only one sheet can finish each.
   in_order = needs.sorted_by(need => {
@@ -75,13 +84,22 @@ data Trial { id: SheetId, material: Text, area: Int, new_area: Int, space: Space
 // An empty draft, on the sheets whose material is needed.
 fn Rack.draft(edit self, needs: [Need]) -> Draft {
   claim identical(@stock, old @stock) and identical(result.stock, @stock)
-  claim result.layout.placements.is_empty()
+  claim result.layout.placements.is_empty() and result.may_search
+  claim every id, stock in @stock {
+    if any need in needs { need.material == stock.material } { result.has_trial(id) }
+  }
 
   var trials = List<Trial>()
   for id, stock in @stock {
     invariant trials.all_distinct(trial => trial.id)
     invariant every trial in trials {
       not _rest.has(trial.id) and @stock.get(trial.id) is some(known) and trial.shows(known, [])
+    }
+
+    invariant every done, known in @stock {
+      if not _rest.has(done) and any need in needs { need.material == known.material } {
+        any trial in trials { trial.id == done }
+      }
     }
 
     if not needs.any(need => need.material == stock.material) { continue }
@@ -103,6 +121,13 @@ fn Rack.draft(edit self, needs: [Need]) -> Draft {
 fn cheapest_layout(needs: [Need], draft: Draft, edit search: Search) -> Layout? {
   proved require draft.layout.placements.is_empty()
   claim if result is some(layout) { layout.is_right_for(needs, draft.stock) }
+  claim if needs is [need] {
+    every id, stock in draft.stock {
+      every places: List<Rect> {
+        if draft.is_sure_of(need, id, places) { is_no_dearer(result, need, id, stock) }
+      }
+    }
+  }
 
   small_first = Draft { ..draft, trials: draft.trials.sorted_by(trial => trial.area) }
   large_first = Draft {
@@ -116,7 +141,13 @@ fn cheapest_layout(needs: [Need], draft: Draft, edit search: Search) -> Layout? 
 // A tie goes to the first.
 fn cheaper(take first: Layout?, take second: Layout?) -> Layout? {
   claim result == first or result == second
-  claim (result is none) == (first is none and second is none)
+  claim if first is some(layout) {
+    result is some(chosen) and chosen.new_area <= layout.new_area
+  }
+
+  claim if second is some(layout) {
+    result is some(chosen) and chosen.new_area <= layout.new_area
+  }
 
   [first, second].filter_map(layout => layout).min_by(layout => layout.new_area)
 }
@@ -124,9 +155,27 @@ fn cheaper(take first: Layout?, take second: Layout?) -> Layout? {
 fn lay_out(needs: [Need], take draft: Draft, edit search: Search) -> Layout? {
   proved require draft.layout.placements.is_empty()
   claim if result is some(layout) { layout.is_right_for(needs, draft.stock) }
+  claim if needs is [need] {
+    every id, stock in draft.stock {
+      every places: List<Rect> {
+        if draft.is_sure_of(need, id, places) { is_no_dearer(result, need, id, stock) }
+      }
+    }
+  }
 
   for at, need in needs {
     invariant identical(draft.stock, old draft.stock)
+    invariant if at == 0 { identical(draft, old draft) }
+    invariant if at == 1 and needs[0].starts.is_empty() {
+      every id, stock in draft.stock {
+        every places: List<Rect> {
+          if (old draft).is_sure_of(needs[0], id, places) and cost_of(stock, id, []) == 0 {
+            draft.layout.new_area == 0
+          }
+        }
+      }
+    }
+
     invariant every placement in draft.layout.placements {
       any wanted in needs { wanted.is_suited_by(placement, draft.stock) }
     }
@@ -147,20 +196,44 @@ fn Draft.place_need(edit self, need: Need, edit search: Search) -> Bool {
   }
 
   claim if result { need.is_met_by(@layout.placements) }
+  claim every id, stock in @stock {
+    every places: List<Rect> {
+      if (old self).is_sure_of(need, id, places) {
+        result
+          and if need.starts.is_empty() and cost_of(stock, id, []) == 0 { @layout.new_area == 0 }
+      }
+    }
+  }
 
-  for start in need.starts.sorted_by(start => start.missing.size) {
+  starts = need.starts.sorted_by(start => start.missing.size)
+  for tried, start in starts {
     invariant identical(self, old self)
+    invariant every earlier in starts[..tried] {
+      every places: List<Rect> {
+        not @is_sure_to_place(earlier.sheet, need, earlier.missing, places)
+      }
+    }
 
     at = @trials.find_where(trial => trial.id == start.sheet) else continue
     if @place(at, need, start.missing, edit search) { return true }
   }
 
   members = List.filled_by(need.shapes.size, member => member)
-  for is_new in [false, true] {
+  for pass, is_new in [false, true] {
     invariant identical(self, old self)
+    invariant every trial in @trials {
+      if trial.material == need.material and pass > (if trial.new_area > 0 { 1 } else { 0 }) {
+        every places: List<Rect> { not @is_sure_to_place(trial.id, need, members, places) }
+      }
+    }
 
     for at in 0..@trials.size {
       invariant identical(self, old self)
+      invariant every trial in @trials[..at] {
+        if trial.material == need.material and (trial.new_area > 0) == is_new {
+          every places: List<Rect> { not @is_sure_to_place(trial.id, need, members, places) }
+        }
+      }
 
       if @trials[at].material != need.material or (@trials[at].new_area > 0) != is_new { continue }
       if @place(at, need, members, edit search) { return true }
@@ -174,6 +247,11 @@ fn Draft.place_need(edit self, need: Need, edit search: Search) -> Bool {
 fn Draft.place(edit self, at: Int, need: Need, members: [Int], edit search: Search) -> Bool {
   claim identical(@stock, old @stock)
   claim if not result { identical(self, old self) }
+  claim @layout.new_area <= old @layout.new_area + (old @trials)[at].new_area
+  claim every places: List<Rect> {
+    if (old self).is_sure_to_place((old @trials)[at].id, need, members, places) { result }
+  }
+
   claim (old @layout.placements).is_prefix_of(@layout.placements)
   claim if result {
     added = @layout.placements[old @layout.placements.size..]
@@ -192,6 +270,12 @@ fn Draft.place(edit self, at: Int, need: Need, members: [Int], edit search: Sear
     trial.space.place_all(shapes)
   }
 
+  prove every places: List<Rect> {
+    if (old self).is_sure_to_place((old @trials)[at].id, need, members, places) {
+      is_layout((old @trials)[at].space, shapes, places)
+    }
+  }
+
   rects = found else return false
   for i, member in members {
     invariant @layout.placements.size == old @layout.placements.size + i
@@ -205,6 +289,7 @@ fn Draft.place(edit self, at: Int, need: Need, members: [Int], edit search: Sear
     }
 
     invariant @layout.new_area == new_material(@stock, @layout.placements)
+    invariant @layout.new_area + trial.new_area == old @layout.new_area + (old @trials)[at].new_area
     invariant trial.new_area == if i == 0 { (old @trials)[at].new_area } else { 0 }
 
     part = PartId { group: need.group, member }
@@ -262,6 +347,8 @@ pub spec fn can_reserve(stock: Map<SheetId, Stock>, placements: [Placement]) -> 
 
 // The whole area of each untouched full sheet that these break into, counted once.
 pub spec fn new_material(stock: Map<SheetId, Stock>, placements: [Placement]) -> Int {
+  claim result >= 0
+
   last = placements.last() else return 0
   earlier = placements[..placements.size - 1]
   its = stock.get(last.sheet) else return new_material(stock, earlier)
@@ -319,4 +406,53 @@ spec fn Trial.shows(self, stock: Stock, placements: [Placement]) -> Bool {
           placement.sheet != @id or are_apart(rect, placement.rect, sheet.kerf)
         })
     }
+}
+
+// These places show that the sheet has room for the whole group, or for what it lacks of it.
+pub spec fn Need.plainly_fits(self, id: SheetId, stock: Stock, places: [Rect]) -> Bool {
+  stock.material == @material
+    and (@has_room_for(range_list(0, @shapes.size), stock.sheet, places) or any start in @starts {
+      start.sheet == id and @has_room_for(start.missing, stock.sheet, places)
+    })
+}
+
+// There are at most five members and five areas in their way, and each has a free place.
+spec fn Need.has_room_for(self, members: [Int], sheet: Sheet, places: [Rect]) -> Bool {
+  members.size <= 5
+    and sheet.burned.size + sheet.reserved.size <= 5
+    and places.size == members.size
+    and are_all_apart(places, sheet.kerf)
+    and every i, place in places {
+      @shapes.get(members[i]) is some(shape) and has_shape(place, shape) and sheet.is_free(place)
+    }
+}
+
+// There's a layout. If this sheet costs nothing and the group hasn't been started, nor does that.
+pub spec fn is_no_dearer(found: Layout?, need: Need, id: SheetId, stock: Stock) -> Bool {
+  found is some(layout)
+    and if need.starts.is_empty() and cost_of(stock, id, []) == 0 { layout.new_area == 0 }
+}
+
+spec fn Draft.has_trial(self, id: SheetId) -> Bool {
+  any trial in @trials { trial.id == id }
+}
+
+spec fn Draft.will_search(self, id: SheetId) -> Bool {
+  @may_search and @layout.placements.is_empty() and @has_trial(id)
+}
+
+spec fn Draft.is_sure_of(self, need: Need, id: SheetId, places: [Rect]) -> Bool {
+  @will_search(id) and @stock.get(id) is some(stock) and need.plainly_fits(id, stock, places)
+}
+
+spec fn Draft.is_sure_to_place(
+  self,
+  id: SheetId,
+  need: Need,
+  members: [Int],
+  places: [Rect],
+) -> Bool {
+  @will_search(id)
+    and @stock.get(id) is some(stock)
+    and need.has_room_for(members, stock.sheet, places)
 }
