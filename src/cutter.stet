@@ -1,6 +1,6 @@
 // The rules that each laser cutter follows.
 import ./geometry { Rect }
-import ./ids { CutterId, GroupId, JobId }
+import ./ids { CutterId, GroupId, JobId, SheetId }
 import ./link { Link, Packet }
 import ./messages { Call, Instruction, Report }
 import ./offers { Offer }
@@ -30,6 +30,8 @@ pub type Cutter {
   current: Cut? = none,
   free_at: Int? = 0,  // When the current cut or repair ends. It's none if there will be no repair.
 }
+  // The rack has one reservation for each cut that's offered or queued, and no others.
+  claim holds_room_for(@saved.rack, @queue.items() + @offered)
 
 data Cut { job: JobId, placement: Placement }
 
@@ -41,24 +43,27 @@ pub fn Saved.new(take rack: Rack) -> Saved { Saved { rack } }
 
 // Switches a cutter on, for the first time or after a power cut.
 pub fn Cutter.start(id: CutterId, speed: Speed, take saved: Saved) -> Cutter {
-  var cutter = Cutter { id, speed, saved }
-  cutter.stop(0)
-  cutter
+  saved.hand_back()
+  Cutter { id, speed, saved }
 }
 
 // The laser has stopped. The piece under it is doubtful, and all the rest go back to the desk.
 pub fn Cutter.stop(edit self, repaired_at: Int?) {
-  if edit @saved.pieces.last() is some(piece) and piece.quality is :being_cut {
-    piece.quality = :doubtful
-    @saved.link.send(:doubtful(piece.placement))
-  }
-
-  for job in replace(edit @saved.open_jobs, []) { @saved.link.send(:job_over(job)) }
-  @saved.rack.release_all()
+  @saved.hand_back()
   @offered = []
   @queue = Deque()
   @current = none
   @free_at = repaired_at
+}
+
+fn Saved.hand_back(edit self) {
+  if edit @pieces.last() is some(piece) and piece.quality is :being_cut {
+    piece.quality = :doubtful
+    @link.send(:doubtful(piece.placement))
+  }
+
+  for job in replace(edit @open_jobs, []) { @link.send(:job_over(job)) }
+  @rack.release_all()
 }
 
 pub fn Cutter.next_packet(edit self, now: Int) -> Packet<Report>? { @saved.link.next_packet(now) }
@@ -68,7 +73,7 @@ pub fn Cutter.receive(edit self, packet: Packet<Instruction>, now: Int) {
     match instruction {
       :call(call) => if now < call.closes_at { @answer(call, now) }
       :award(job) => @accept(job)
-      :decline => for cut in replace(edit @offered, []) { @saved.rack.release(cut.placement) }
+      :decline => release(edit @saved.rack, replace(edit @offered, []))
       :withdraw(group) => @withdraw(group)
     }
   }
@@ -84,9 +89,16 @@ fn Cutter.make_offer(edit self, call: Call, now: Int) -> Offer? {
 
   queue_ends_at = max(now, try @free_at) + @queue.map(cut => @seconds_for(cut)).sum()
   layout = try @saved.rack.plan(call.needs)
-  for placement in layout.placements {
-    @saved.rack.reserve(placement)
-    @offered.push(Cut { job: call.job, placement })
+  prove every placement in layout.placements {
+    not @saved.rack.is_reserved(placement.sheet, placement.rect)
+  }
+
+  @saved.rack.reserve_all(layout.placements)
+  @offered = layout.placements.map(placement => Cut { job: call.job, placement })
+  prove are_distinct(@offered)
+  prove are_distinct(@queue.items())
+  prove every cut in @offered {
+    not has_cut_at(@queue.items(), cut.placement.sheet, cut.placement.rect)
   }
 
   done_at = max(queue_ends_at, call.closes_at) + @offered.sum(cut => @seconds_for(cut))
@@ -97,16 +109,42 @@ fn Cutter.seconds_for(self, cut: Cut) -> Int { cutting_seconds(cut.placement.rec
 
 // If the cutter has stopped since its offer, nothing is reserved, and the job is over at once.
 fn Cutter.accept(edit self, job: JobId) {
-  for cut in replace(edit @offered, []) { @queue.push_back(cut) }
+  for at, cut in @offered {
+    invariant @queue.items() == old @queue.items() + @offered[..at]
+
+    @queue.push_back(cut)
+  }
+
+  @offered = []
+  prove @queue.items() + @offered == old @queue.items() + old @offered
   @saved.open_jobs.push(job)
   @close_if_done(job)
 }
 
 fn Cutter.withdraw(edit self, group: GroupId) {
-  dropped = @queue.filter(cut => cut.placement.part.group == group)
+  dropped = @queue.filter(cut => cut.placement.part.group == group).into_list()
+  prove are_distinct(@queue.items())
   @queue.retain(cut => cut.placement.part.group != group)
-  for cut in dropped { @saved.rack.release(cut.placement) }
+  release(edit @saved.rack, dropped)
   if dropped.first() is some(cut) { @close_if_done(cut.job) }
+}
+
+fn release(edit rack: Rack, cuts: [Cut]) {
+  proved require are_distinct(cuts)
+  proved require every cut in cuts { rack.is_reserved(cut.placement.sheet, cut.placement.rect) }
+  claim every id: SheetId, rect: Rect {
+    rack.is_reserved(id, rect)
+      == ((old rack).is_reserved(id, rect) and not has_cut_at(cuts, id, rect))
+  }
+
+  for at, cut in cuts {
+    invariant every id: SheetId, rect: Rect {
+      rack.is_reserved(id, rect)
+        == ((old rack).is_reserved(id, rect) and not has_cut_at(cuts[..at], id, rect))
+    }
+
+    rack.release(cut.placement)
+  }
 }
 
 fn Cutter.close_if_done(edit self, job: JobId) {
@@ -146,4 +184,17 @@ pub fn Cutter.inspect(edit self, is_sound: fn(Placement) -> Bool) {
       @saved.link.send(:rejected(piece.placement))
     }
   }
+}
+
+spec fn holds_room_for(rack: Rack, cuts: [Cut]) -> Bool {
+  are_distinct(cuts)
+    and every id: SheetId, rect: Rect { rack.is_reserved(id, rect) == has_cut_at(cuts, id, rect) }
+}
+
+spec fn are_distinct(cuts: [Cut]) -> Bool {
+  cuts.all_distinct(cut => (cut.placement.sheet, cut.placement.rect))
+}
+
+spec fn has_cut_at(cuts: [Cut], id: SheetId, rect: Rect) -> Bool {
+  any cut in cuts { cut.placement.is_at(id, rect) }
 }

@@ -5,7 +5,7 @@ import ./geometry { Rect, are_apart }
 import ./ids { GroupId, PartId, SheetId }
 import ./search { Search }
 import ./sheet { Sheet }
-import ./space { Shape, Space, are_all_apart, has_shape, is_layout }
+import ./space { Shape, Space, are_all_apart, has_shape, is_clear_of, is_layout }
 import ./survey { Survey }
 
 pub data Stock { material: Text, is_offcut: Bool, sheet: Sheet }
@@ -20,7 +20,17 @@ pub type Rack {
     @stock.get(id) is some(stock) and survey.matches(stock.sheet)
   }
 
-pub fn Rack.new(take stock: Map<SheetId, Stock>) -> Rack { Rack { stock } }
+  // Its sheets stay the same ones, and only `burn` changes what's been cut from them.
+  claim every method { @has_sheets_of(old self) }
+  claim every method except [burn] {
+    every id, stock in @stock { stock.sheet.burned == (old @stock).get(id)?.sheet.burned }
+  }
+
+pub fn Rack.new(take stock: Map<SheetId, Stock>) -> Rack {
+  claim identical(result.stock, stock)
+
+  Rack { stock }
+}
 
 // The new material that it costs to put a part here.
 fn Stock.new_area(self) -> Int {
@@ -56,12 +66,41 @@ pub fn Rack.plan(edit self, needs: [Need]) -> Layout? {
   cheaper(layout, cheapest_layout(in_order, draft, edit @search))
 }
 
+pub fn Rack.reserve_all(edit self, placements: [Placement]) {
+  proved require can_reserve(@stock, placements)
+  claim every id: SheetId, rect: Rect {
+    @is_reserved(id, rect)
+      == ((old self).is_reserved(id, rect)
+        or any placement in placements { placement.is_at(id, rect) })
+  }
+
+  for at, placement in placements {
+    invariant every id: SheetId, rect: Rect {
+      @is_reserved(id, rect)
+        == ((old self).is_reserved(id, rect)
+          or any done in placements[..at] { done.is_at(id, rect) })
+    }
+
+    @reserve(placement)
+  }
+}
+
 pub fn Rack.reserve(edit self, placement: Placement) {
+  proved require @is_free(placement.sheet, placement.rect)
+  claim every id: SheetId, rect: Rect {
+    @is_reserved(id, rect) == ((old self).is_reserved(id, rect) or placement.is_at(id, rect))
+  }
+
   if not @stock[placement.sheet].sheet.reserve(placement.rect) { panic("a layout uses free space") }
   if edit @surveys.get(placement.sheet) is some(survey) { survey.reserve(placement.rect) }
 }
 
 pub fn Rack.release(edit self, placement: Placement) {
+  proved require @is_reserved(placement.sheet, placement.rect)
+  claim every id: SheetId, rect: Rect {
+    @is_reserved(id, rect) == ((old self).is_reserved(id, rect) and not placement.is_at(id, rect))
+  }
+
   if not @stock[placement.sheet].sheet.release(placement.rect) { panic("a place is released once") }
 
   edit survey = @surveys.get(placement.sheet) else return
@@ -69,12 +108,57 @@ pub fn Rack.release(edit self, placement: Placement) {
 }
 
 pub fn Rack.release_all(edit self) {
+  claim every _, stock in @stock { stock.sheet.reserved.is_empty() }
+
   for _, edit stock in @stock { stock.sheet.release_all() }
   @surveys = Map()
 }
 
 pub fn Rack.burn(edit self, placement: Placement) {
+  proved require @is_reserved(placement.sheet, placement.rect)
+  claim every id: SheetId, rect: Rect {
+    @is_reserved(id, rect) == ((old self).is_reserved(id, rect) and not placement.is_at(id, rect))
+  }
+
+  claim (old self).is_uncut(placement.sheet, placement.rect)
+  claim every id: SheetId, rect: Rect {
+    @is_burned(id, rect) == ((old self).is_burned(id, rect) or placement.is_at(id, rect))
+  }
+
   if not @stock[placement.sheet].sheet.burn(placement.rect) {
     panic("only a reserved place is cut")
   }
+}
+
+pub spec fn Rack.is_free(self, id: SheetId, rect: Rect) -> Bool {
+  @stock.get(id) is some(stock) and stock.sheet.is_free(rect)
+}
+
+pub spec fn Rack.is_reserved(self, id: SheetId, rect: Rect) -> Bool {
+  @stock.get(id) is some(stock) and stock.sheet.reserved.has(rect)
+}
+
+pub spec fn Rack.is_burned(self, id: SheetId, rect: Rect) -> Bool {
+  @stock.get(id) is some(stock) and stock.sheet.burned.has(rect)
+}
+
+// The area is on the sheet, and a kerf from all that may have been cut there.
+pub spec fn Rack.is_uncut(self, id: SheetId, rect: Rect) -> Bool {
+  @stock.get(id) is some(stock)
+    and stock.sheet.bounds.contains(rect)
+    and is_clear_of(stock.sheet.burned, rect, stock.sheet.kerf)
+}
+
+pub spec fn Rack.has_sheets_of(self, earlier: Rack) -> Bool {
+  (every id, _ in earlier.stock { @stock.has(id) }) and every id, stock in @stock {
+    earlier.stock.get(id) is some(was)
+      and stock.material == was.material
+      and stock.is_offcut == was.is_offcut
+      and stock.sheet.bounds == was.sheet.bounds
+      and stock.sheet.kerf == was.sheet.kerf
+  }
+}
+
+pub spec fn Placement.is_at(self, id: SheetId, rect: Rect) -> Bool {
+  @sheet == id and @rect == rect
 }
