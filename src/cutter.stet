@@ -17,9 +17,23 @@ pub data Piece { placement: Placement, quality: Quality }
 pub type Saved {
   pub readonly rack: Rack,
   pub readonly pieces: List<Piece> = [],
-  link: Link<Report, Instruction> = Link.new(),
+  pub readonly link: Link<Report, Instruction> = Link.new(),
   open_jobs: List<JobId> = [],
 }
+  // Each piece is saved as burned, and is a kerf from every other piece of its sheet.
+  claim every piece in @pieces { @rack.is_burned(piece.placement.sheet, piece.placement.rect) }
+  claim every j, piece in @pieces {
+    every i in 0..j { @rack.keeps_apart(piece.placement, @pieces[i].placement) }
+  }
+
+  // Only the newest piece can be under the laser.
+  claim every at, piece in @pieces { piece.quality is not :being_cut or at == @pieces.size - 1 }
+
+  // The desk is told what became of each piece, and is only told that one is good if it is.
+  claim every piece in @pieces { piece.is_told_by(@link.sent) }
+  claim every report in @link.sent {
+    if report is :good(placement) { @pieces.has(Piece { placement, quality: :good }) }
+  }
 
 pub type Cutter {
   id: CutterId,
@@ -33,22 +47,49 @@ pub type Cutter {
   // The rack has one reservation for each cut that's offered or queued, and no others.
   claim holds_room_for(@saved.rack, @queue.items() + @offered)
 
+  claim @current?.placement == @saved.under_laser()
+
+  // A good piece stays good.
+  claim every method {
+    every at, piece in old @saved.pieces {
+      piece.quality is not :good or @saved.pieces.get(at) == piece
+    }
+  }
+
+  claim every method except [start_cut, finish_cut, stop, inspect] {
+    @saved.pieces == old @saved.pieces
+  }
+
+  // No job is dropped without the desk being told.
+  claim every method {
+    (old @saved.link.sent).is_prefix_of(@saved.link.sent)
+      and every job in old @saved.open_jobs { @saved.accounts_for(job) }
+  }
+
 data Cut { job: JobId, placement: Placement }
 
 pub fn cutting_seconds(rect: Rect, speed: Speed) -> Int {
   setup_seconds + rect.perimeter().ceil_div(speed)
 }
 
-pub fn Saved.new(take rack: Rack) -> Saved { Saved { rack } }
+pub fn Saved.new(take rack: Rack) -> Saved {
+  claim identical(result.rack, rack) and result.pieces.is_empty()
+
+  Saved { rack }
+}
 
 // Switches a cutter on, for the first time or after a power cut.
 pub fn Cutter.start(id: CutterId, speed: Speed, take saved: Saved) -> Cutter {
+  claim result.saved.is_stop_of(saved)
+
   saved.hand_back()
   Cutter { id, speed, saved }
 }
 
 // The laser has stopped. The piece under it is doubtful, and all the rest go back to the desk.
 pub fn Cutter.stop(edit self, repaired_at: Int?) {
+  claim @saved.is_stop_of(old @saved)
+
   @saved.hand_back()
   @offered = []
   @queue = Deque()
@@ -57,12 +98,21 @@ pub fn Cutter.stop(edit self, repaired_at: Int?) {
 }
 
 fn Saved.hand_back(edit self) {
+  claim @is_stop_of(old self)
+
   if edit @pieces.last() is some(piece) and piece.quality is :being_cut {
     piece.quality = :doubtful
     @link.send(:doubtful(piece.placement))
   }
 
-  for job in replace(edit @open_jobs, []) { @link.send(:job_over(job)) }
+  spec told = @link.sent
+  for at, job in @open_jobs {
+    invariant @link.sent == told + @open_jobs[..at].map(over => Report.job_over(over))
+
+    @link.send(:job_over(job))
+  }
+
+  @open_jobs = []
   @rack.release_all()
 }
 
@@ -109,6 +159,8 @@ fn Cutter.seconds_for(self, cut: Cut) -> Int { cutting_seconds(cut.placement.rec
 
 // If the cutter has stopped since its offer, nothing is reserved, and the job is over at once.
 fn Cutter.accept(edit self, job: JobId) {
+  claim @saved.accounts_for(job)
+
   for at, cut in @offered {
     invariant @queue.items() == old @queue.items() + @offered[..at]
 
@@ -137,7 +189,10 @@ fn release(edit rack: Rack, cuts: [Cut]) {
       == ((old rack).is_reserved(id, rect) and not has_cut_at(cuts, id, rect))
   }
 
+  claim rack.has_cuts_of(old rack)
+
   for at, cut in cuts {
+    invariant rack.has_cuts_of(old rack)
     invariant every id: SheetId, rect: Rect {
       rack.is_reserved(id, rect)
         == ((old rack).is_reserved(id, rect) and not has_cut_at(cuts[..at], id, rect))
@@ -155,6 +210,23 @@ fn Cutter.close_if_done(edit self, job: JobId) {
 
 // Returns where the laser should cut now, if it's free and has work.
 pub fn Cutter.start_cut(edit self, now: Int) -> Placement? {
+  // The place was uncut until now, and is saved as burned before the laser is told of it.
+  claim if result is some(placement) {
+    (old @saved.rack).is_uncut(placement.sheet, placement.rect)
+      and @saved.rack.is_burned(placement.sheet, placement.rect)
+      and @saved.pieces == old @saved.pieces + [Piece { placement, quality: :being_cut }]
+  }
+
+  claim if result is none { @saved.pieces == old @saved.pieces }
+
+  // It does the work that it won, in order, and doesn't idle.
+  claim result
+    == if old @current is none and old @free_at is some(at) and at <= now {
+      (old @queue).first()?.placement
+    } else {
+      none
+    }
+
   if @current is not none or now < try @free_at { return none }
 
   cut = try @queue.pop_front()
@@ -166,6 +238,8 @@ pub fn Cutter.start_cut(edit self, now: Int) -> Placement? {
 }
 
 pub fn Cutter.finish_cut(edit self) {
+  claim @saved.pieces == settled(old @saved.pieces, :good)
+
   cut = @current.take() else panic("only a cut that was started can finish")
   @saved.pieces[@saved.pieces.size - 1].quality = :good
   @saved.link.send(:good(cut.placement))
@@ -174,7 +248,10 @@ pub fn Cutter.finish_cut(edit self) {
 
 // The inspector gives a verdict on each doubtful piece.
 pub fn Cutter.inspect(edit self, is_sound: fn(Placement) -> Bool) {
-  for edit piece in @saved.pieces {
+  claim @saved.pieces.size == old @saved.pieces.size
+  claim every at, piece in old @saved.pieces { @saved.pieces[at].is_verdict_on(piece) }
+
+  for at, edit piece in @saved.pieces {
     if piece.quality is not :doubtful { continue }
     if is_sound(piece.placement) {
       piece.quality = :good
@@ -184,6 +261,48 @@ pub fn Cutter.inspect(edit self, is_sound: fn(Placement) -> Bool) {
       @saved.link.send(:rejected(piece.placement))
     }
   }
+}
+
+// The piece under the laser, if there was one, is now doubtful, and the others are as they were.
+// The desk is told of that piece, and then that each job is over. No cut is forgotten.
+pub spec fn Saved.is_stop_of(self, before: Saved) -> Bool {
+  doubts = if before.under_laser() is some(placement) { [Report.doubtful(placement)] } else { [] }
+  @pieces == settled(before.pieces, :doubtful)
+    and @link.sent == before.link.sent + doubts + before.open_jobs.map(job => Report.job_over(job))
+    and @open_jobs.is_empty()
+    and @rack.has_cuts_of(before.rack)
+    and every _, stock in @rack.stock { stock.sheet.reserved.is_empty() }
+}
+
+// The same pieces, except that one which was being cut now has this quality.
+pub spec fn settled(pieces: [Piece], quality: Quality) -> [Piece] {
+  pieces.map(piece => if piece.quality is :being_cut { Piece { ..piece, quality } } else { piece })
+}
+
+spec fn Saved.under_laser(self) -> Placement? {
+  if @pieces.last() is some(piece) and piece.quality is :being_cut { piece.placement } else { none }
+}
+
+spec fn Saved.accounts_for(self, job: JobId) -> Bool {
+  @open_jobs.has(job) or @link.sent.has(:job_over(job))
+}
+
+spec fn Piece.is_told_by(self, reports: [Report]) -> Bool {
+  match @quality {
+    :being_cut => true
+    :good => reports.has(:good(@placement))
+    :doubtful => reports.has(:doubtful(@placement))
+    :rejected => reports.has(:rejected(@placement))
+  }
+}
+
+pub spec fn Piece.is_verdict_on(self, before: Piece) -> Bool {
+  @placement == before.placement
+    and if before.quality is :doubtful {
+      @quality is :good | :rejected
+    } else {
+      @quality == before.quality
+    }
 }
 
 spec fn holds_room_for(rack: Rack, cuts: [Cut]) -> Bool {

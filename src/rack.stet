@@ -22,9 +22,7 @@ pub type Rack {
 
   // Its sheets stay the same ones, and only `burn` changes what's been cut from them.
   claim every method { @has_sheets_of(old self) }
-  claim every method except [burn] {
-    every id, stock in @stock { stock.sheet.burned == (old @stock).get(id)?.sheet.burned }
-  }
+  claim every method except [burn] { @has_cuts_of(old self) }
 
 pub fn Rack.new(take stock: Map<SheetId, Stock>) -> Rack {
   claim identical(result.stock, stock)
@@ -120,7 +118,6 @@ pub fn Rack.burn(edit self, placement: Placement) {
     @is_reserved(id, rect) == ((old self).is_reserved(id, rect) and not placement.is_at(id, rect))
   }
 
-  claim (old self).is_uncut(placement.sheet, placement.rect)
   claim every id: SheetId, rect: Rect {
     @is_burned(id, rect) == ((old self).is_burned(id, rect) or placement.is_at(id, rect))
   }
@@ -149,6 +146,11 @@ pub spec fn Rack.is_uncut(self, id: SheetId, rect: Rect) -> Bool {
     and is_clear_of(stock.sheet.burned, rect, stock.sheet.kerf)
 }
 
+pub spec fn Rack.keeps_apart(self, a: Placement, b: Placement) -> Bool {
+  a.sheet != b.sheet
+    or (@stock.get(a.sheet) is some(stock) and are_apart(a.rect, b.rect, stock.sheet.kerf))
+}
+
 pub spec fn Rack.has_sheets_of(self, earlier: Rack) -> Bool {
   (every id, _ in earlier.stock { @stock.has(id) }) and every id, stock in @stock {
     earlier.stock.get(id) is some(was)
@@ -157,6 +159,11 @@ pub spec fn Rack.has_sheets_of(self, earlier: Rack) -> Bool {
       and stock.sheet.bounds == was.sheet.bounds
       and stock.sheet.kerf == was.sheet.kerf
   }
+}
+
+pub spec fn Rack.has_cuts_of(self, earlier: Rack) -> Bool {
+  @has_sheets_of(earlier)
+    and every id, stock in @stock { stock.sheet.burned == earlier.stock.get(id)?.sheet.burned }
 }
 
 pub spec fn Placement.is_at(self, id: SheetId, rect: Rect) -> Bool {
