@@ -4,7 +4,7 @@ import ./ids { CutterId, GroupId, JobId, SheetId }
 import ./link { Link, Packet }
 import ./messages { Call, Instruction, Report }
 import ./offers { Offer }
-import ./rack { Placement, Rack }
+import ./rack { Layout, Placement, Rack }
 
 // The time to position the head and pierce the sheet, for each piece.
 const setup_seconds = 10
@@ -69,6 +69,9 @@ pub type Cutter {
 data Cut { job: JobId, placement: Placement }
 
 pub fn cutting_seconds(rect: Rect, speed: Speed) -> Int {
+  // Ten seconds, and then just enough whole seconds for the outline.
+  claim (result - 11) * speed < 2 * (rect.width + rect.height) <= (result - 10) * speed
+
   setup_seconds + rect.perimeter().ceil_div(speed)
 }
 
@@ -130,12 +133,19 @@ pub fn Cutter.receive(edit self, packet: Packet<Instruction>, now: Int) {
 }
 
 fn Cutter.answer(edit self, call: Call, now: Int) {
+  claim @saved.link.sent.size == old @saved.link.sent.size + 1
+  claim @saved.link.sent.last() is some(:answer(job, offer))
+    and job == call.job
+    and @is_true(offer, call, old self, now)
+
   offer = @make_offer(call, now)
   @saved.link.send(:answer(call.job, offer))
 }
 
 fn Cutter.make_offer(edit self, call: Call, now: Int) -> Offer? {
   require @offered.is_empty()
+  claim @is_true(result, call, old self, now)
+  claim identical(@saved.link, old @saved.link)
 
   queue_ends_at = max(now, try @free_at) + @queue.map(cut => @seconds_for(cut)).sum()
   layout = try @saved.rack.plan(call.needs)
@@ -160,6 +170,7 @@ fn Cutter.seconds_for(self, cut: Cut) -> Int { cutting_seconds(cut.placement.rec
 // If the cutter has stopped since its offer, nothing is reserved, and the job is over at once.
 fn Cutter.accept(edit self, job: JobId) {
   claim @saved.accounts_for(job)
+  claim @queue.items() == old @queue.items() + old @offered
 
   for at, cut in @offered {
     invariant @queue.items() == old @queue.items() + @offered[..at]
@@ -277,6 +288,23 @@ pub spec fn Saved.is_stop_of(self, before: Saved) -> Bool {
 // The same pieces, except that one which was being cut now has this quality.
 pub spec fn settled(pieces: [Piece], quality: Quality) -> [Piece] {
   pieces.map(piece => if piece.quality is :being_cut { Piece { ..piece, quality } } else { piece })
+}
+
+// An offer is for a right layout of the whole call, which is now reserved. It states that layout's
+// new material, and leaves time for the current cut or repair, the queue and its own cuts.
+spec fn Cutter.is_true(self, answer: Offer?, call: Call, before: Cutter, now: Int) -> Bool {
+  offer = answer else return @offered.is_empty()
+  free_at = before.free_at else return false
+  layout = Layout { placements: @offered.map(cut => cut.placement), new_area: offer.new_area }
+  starts_at = max(call.closes_at, max(now, free_at) + work_seconds(before.queue.items(), @speed))
+  offer.cutter == @id
+    and layout.is_right_for(call.needs, before.saved.rack.stock)
+    and offer.done_at == starts_at + work_seconds(@offered, @speed)
+    and every cut in @offered { cut.job == call.job }
+}
+
+spec fn work_seconds(cuts: [Cut], speed: Speed) -> Int {
+  cuts.sum(cut => cutting_seconds(cut.placement.rect, speed))
 }
 
 spec fn Saved.under_laser(self) -> Placement? {
