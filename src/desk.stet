@@ -5,7 +5,7 @@ import ./ids { CutterId, GroupId, JobId }
 import ./link { Link, Packet }
 import ./messages { Call, Instruction, Report }
 import ./offers { Offer, best_offer }
-import ./rack { Need }
+import ./rack { Need, Placement }
 import ./space { Shape }
 
 // The first two are on top of the network's longest round trip. A call has to be the shorter, or it
@@ -30,9 +30,19 @@ pub type Saved {
   pub readonly accounts: List<Account>,
   pub readonly credited_at: Map<GroupId, Int> = Map(),
   pub readonly holders: Map<GroupId, Holder> = Map(),
-  links: List<Link<Instruction, Report>>,
+  pub readonly links: List<Link<Instruction, Report>>,
   job_count: Int = 0,
 }
+  // Each group has one account, of its size, which gets only that group's pieces.
+  claim @accounts.size == @groups.size
+  claim every at, account in @accounts {
+    account.size == @groups[at].shapes.size
+      and (every piece in account.good { piece.part.group == GroupId(at) })
+      and every doubt in account.doubts { doubt.piece.part.group == GroupId(at) }
+  }
+
+  // A group is listed as done just when it has its credit.
+  claim every at, account in @accounts { @credited_at.has(GroupId(at)) == account.is_credited() }
 
 pub data Holder { cutter: CutterId, job: JobId }
 
@@ -46,6 +56,15 @@ pub type Desk {
   halves: List<Lot> = [],  // What's left of a lot that was split, with the next at the end.
   pub readonly refused_at: Map<GroupId, Int> = Map(),
 }
+  claim every method { @saved.groups == old @saved.groups }
+
+  // Only a cutter's report changes an account, and none moves a credit.
+  claim every method except [receive, take_report] { @saved.accounts == old @saved.accounts }
+  claim every method {
+    every at, account in old @saved.accounts {
+      not account.is_credited() or @saved.accounts.get(at)?.credited == account.credited
+    }
+  }
 
 // Groups of one order, which go to one cutter together.
 type Lot = List<GroupId>
@@ -64,12 +83,17 @@ pub type Decision = award(Award) | gave_up(CutterId, groups: List<GroupId>)
 pub data Award { lot: List<GroupId>, winner: Offer, offers: List<Offer> }
 
 pub fn Saved.new(take groups: List<Group>, cutter_count: Size) -> Saved {
+  claim result.groups == groups and every account in result.accounts { account.good.is_empty() }
+
   accounts = groups.map(group => Account(group.shapes.size))
   Saved { groups, accounts, links: List.filled_by(cutter_count, _ => Link.new()) }
 }
 
 // Switches the desk on, for the first time or after a power cut.
 pub fn Desk.start(take saved: Saved, round_trip: Int, now: Int) -> Desk {
+  claim result.saved.groups == saved.groups and result.saved.accounts == saved.accounts
+  claim identical(result.saved.holders, saved.holders)
+
   var heard_at = Map<CutterId, Int>()
   for cutter, edit link in saved.links {
     link.send(:decline)  // A call may have been open, and its offers are forgotten.
@@ -88,38 +112,63 @@ fn Desk.send(edit self, cutter: CutterId, take instruction: Instruction) {
 }
 
 pub fn Desk.receive(edit self, cutter: CutterId, packet: Packet<Report>, now: Int) {
+  claim (old @saved.links).get(Int(cutter)) is some(link)
+    and @has_heard(packet.news_for(link), old self)
+
   @heard_at[cutter] = now
   _ = @quiet.swap_remove(cutter)
-  for report in @saved.links[Int(cutter)].receive(packet) {
-    @has_news = true
-    match report {
-      :answer(job, answer) => if edit @auction is some(auction) and auction.job == job {
-        auction.answered.add(cutter)
-        if answer is some(offer) { auction.offers.push(offer) }
-      }
-      // A piece counts even if the desk had given up on its cutter.
-      :good(piece) => {
-        @account(piece.part.group).add_good(piece)
-        @note_credit(piece.part.group, now)
-      }
-      :doubtful(piece) => {
-        wait_until = now + (@group(piece.part.group).due - now) / 2
-        @account(piece.part.group).add_doubtful(piece, wait_until)
-      }
-      :rejected(piece) => @account(piece.part.group).reject(piece)
-      :job_over(job) => @saved.holders.retain((_, holder) => holder.job != job)
+  reports = @saved.links[Int(cutter)].receive(packet)
+  for at, report in reports {
+    invariant @has_heard(reports[..at], old self)
+
+    @take_report(cutter, report, now)
+  }
+}
+
+fn Desk.take_report(edit self, cutter: CutterId, report: Report, now: Int) {
+  claim @has_heard([report], old self)
+
+  // A doubtful piece isn't waited for past its deadline, nor at all once it has been rejected.
+  claim every at, account in @saved.accounts {
+    every doubt in account.doubts {
+      report != :rejected(doubt.piece)
+        and ((old @saved.accounts)[at].doubts.has(doubt)
+          or (report == :doubtful(doubt.piece)
+            and doubt.wait_until <= max(now, @saved.groups[at].due)))
     }
+  }
+
+  // What's left of a job that's over has no holder, so that it's called for again.
+  claim if report is :job_over(job) {
+    every _, holder in @saved.holders { holder.job != job }
+  }
+
+  @has_news = true
+  match report {
+    :answer(job, answer) => if edit @auction is some(auction) and auction.job == job {
+      auction.answered.add(cutter)
+      if answer is some(offer) { auction.offers.push(offer) }
+    }
+    // A piece counts even if the desk had given up on its cutter.
+    :good(piece) => {
+      id = piece.part.group
+      @saved.accounts[Int(id)].add_good(piece)
+      if @saved.accounts[Int(id)].is_credited() and not @saved.credited_at.has(id) {
+        @saved.credited_at[id] = now
+        @withdraw(id)  // A second copy may be waiting to be cut.
+      }
+    }
+    :doubtful(piece) => {
+      wait_until = now + (@group(piece.part.group).due - now) / 2
+      @saved.accounts[Int(piece.part.group)].add_doubtful(piece, wait_until)
+    }
+    :rejected(piece) => @saved.accounts[Int(piece.part.group)].reject(piece)
+    :job_over(job) => @saved.holders.retain((_, holder) => holder.job != job)
   }
 }
 
 fn Desk.group(self, id: GroupId) -> read Group { @saved.groups[Int(id)] }
-fn Desk.account(self, id: GroupId) -> edit Account { @saved.accounts[Int(id)] }
-
-fn Desk.note_credit(edit self, id: GroupId, now: Int) {
-  if not @account(id).is_credited() or @saved.credited_at.has(id) { return }
-  @saved.credited_at[id] = now
-  @withdraw(id)  // A second copy may be waiting to be cut.
-}
+fn Desk.account(self, id: GroupId) -> read Account { @saved.accounts[Int(id)] }
 
 fn Desk.withdraw(edit self, id: GroupId) {
   holder = @saved.holders.swap_remove(id) else return
@@ -241,4 +290,35 @@ fn Desk.pick_winner(edit self, auction: Auction, now: Int) -> Offer? {
   }
 
   none
+}
+
+// Whether this is the earlier desk after these reports. Each account has gained the good pieces of
+// its group and no others, and an open call has gained the offers for it and no others.
+spec fn Desk.has_heard(self, reports: [Report], earlier: Desk) -> Bool {
+  @saved.accounts.size == earlier.saved.accounts.size
+    and (every at, account in @saved.accounts {
+      account.good == earlier.saved.accounts[at].good + good_pieces(reports, GroupId(at))
+    })
+    and if earlier.auction is some(was) {
+      @auction is some(auction)
+        and auction.job == was.job
+        and auction.lot == was.lot
+        and auction.closes_at == was.closes_at
+        and auction.called == was.called
+        and auction.offers == was.offers + offers_for(reports, was.job)
+    } else {
+      @auction is none
+    }
+}
+
+spec fn good_pieces(reports: [Report], group: GroupId) -> [Placement] {
+  last = reports.last() else return []
+  earlier = good_pieces(reports[..reports.size - 1], group)
+  if last is :good(piece) and piece.part.group == group { earlier + [piece] } else { earlier }
+}
+
+spec fn offers_for(reports: [Report], job: JobId) -> [Offer] {
+  last = reports.last() else return []
+  earlier = offers_for(reports[..reports.size - 1], job)
+  if last is :answer(asked, some(offer)) and asked == job { earlier + [offer] } else { earlier }
 }
