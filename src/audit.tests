@@ -1,5 +1,5 @@
 import ./geometry { Offset }
-import ./ids { CutterId, PartId, SheetId }
+import ./ids { CutterId, JobId, PartId, SheetId }
 import ./offers { Offer }
 import ./simulation { simulate_workshop }
 import ./workshop
@@ -45,7 +45,7 @@ test "the audit notices bad credits" {
 test "the audit notices a wasteful or a late winner" {
   thrifty = Offer { cutter: CutterId(0), new_area: 5, done_at: 2400 }
   rival = each(Offer { ..thrifty, new_area: 6 }, Offer { ..thrifty, new_area: 0, done_at: 2401 })
-  award = Award { lot: [GroupId(0)], winner: thrifty, offers: [thrifty, rival] }
+  award = Award { job: JobId(0), lot: [GroupId(0)], winner: thrifty, offers: [thrifty, rival] }
   expect is_fair(example_catalog(), award)
   expect not is_fair(example_catalog(), Award { ..award, winner: rival })
 }

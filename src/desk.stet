@@ -66,6 +66,11 @@ pub type Desk {
     }
   }
 
+  claim every method except [tick, open, receive, take_report] { identical(@auction, old @auction) }
+
+  // Only the close of a call sends an award.
+  claim every method except [tick, close, send] { @saved.has_awards_of(old @saved) }
+
 // Groups of one order, which go to one cutter together.
 type Lot = List<GroupId>
 
@@ -80,7 +85,7 @@ data Auction {
 
 // What the desk tells whoever is watching.
 pub type Decision = award(Award) | gave_up(CutterId, groups: List<GroupId>)
-pub data Award { lot: List<GroupId>, winner: Offer, offers: List<Offer> }
+pub data Award { job: JobId, lot: List<GroupId>, winner: Offer, offers: List<Offer> }
 
 pub fn Saved.new(take groups: List<Group>, cutter_count: Size) -> Saved {
   claim result.groups == groups and every account in result.accounts { account.good.is_empty() }
@@ -92,7 +97,7 @@ pub fn Saved.new(take groups: List<Group>, cutter_count: Size) -> Saved {
 // Switches the desk on, for the first time or after a power cut.
 pub fn Desk.start(take saved: Saved, round_trip: Int, now: Int) -> Desk {
   claim result.saved.groups == saved.groups and result.saved.accounts == saved.accounts
-  claim identical(result.saved.holders, saved.holders)
+  claim identical(result.saved.holders, saved.holders) and result.saved.has_awards_of(saved)
 
   var heard_at = Map<CutterId, Int>()
   for cutter, edit link in saved.links {
@@ -108,6 +113,11 @@ pub fn Desk.next_packet(edit self, cutter: CutterId, now: Int) -> Packet<Instruc
 }
 
 fn Desk.send(edit self, cutter: CutterId, take instruction: Instruction) {
+  claim every to: CutterId, job: JobId {
+    @saved.has_awarded(to, job)
+      == ((old @saved).has_awarded(to, job) or (to == cutter and instruction == :award(job)))
+  }
+
   @saved.links[Int(cutter)].send(instruction)
 }
 
@@ -177,6 +187,27 @@ fn Desk.withdraw(edit self, id: GroupId) {
 
 // Called every second.
 pub fn Desk.tick(edit self, now: Int) -> List<Decision> {
+  // A job goes to nobody but the cutter with the best of its call's offers.
+  claim every cutter: CutterId, job: JobId {
+    if @saved.has_awarded(cutter, job) and not (old @saved).has_awarded(cutter, job) {
+      old @auction is some(auction) and auction.job == job and @best_of(auction)?.cutter == cutter
+    }
+  }
+
+  // It does go there when the call closes, if that offer is on time or the lot can't be split.
+  claim if old @auction is some(auction) and @must_award(auction) {
+    (now < auction.closes_at and identical(@auction, old @auction))
+      or (@best_of(auction) is some(best)
+        and (not auction.called.has(best.cutter) or @saved.has_awarded(best.cutter, auction.job)))
+  }
+
+  // Until then it stays open for any cutter that hasn't answered, unless that missed a call.
+  claim if old @auction is some(auction) and now < auction.closes_at {
+    every cutter in auction.called {
+      auction.answered.has(cutter) or (old @quiet).has(cutter) or identical(@auction, old @auction)
+    }
+  }
+
   var decisions = @give_up_on_silent_cutters(now)
   if @auction is some(open) and now < open.closes_at and @expects_answers(open) { return decisions }
 
@@ -252,8 +283,22 @@ fn Desk.open(edit self, take lot: Lot, now: Int) {
 }
 
 fn Desk.close(edit self, auction: Auction, now: Int) -> Award? {
+  claim if result is some(award) { award.winner == @best_of(auction) }
+  claim if @must_award(auction) { result is not none }
+  claim every cutter: CutterId, job: JobId {
+    @saved.has_awarded(cutter, job)
+      == ((old @saved).has_awarded(cutter, job)
+        or (job == auction.job and result?.winner.cutter == cutter and auction.called.has(cutter)))
+  }
+
   winner = @pick_winner(auction, now)
-  for cutter in auction.called {
+  for at, cutter in auction.called {
+    invariant every to: CutterId, job: JobId {
+      @saved.has_awarded(to, job)
+        == ((old @saved).has_awarded(to, job)
+          or (job == auction.job and winner?.cutter == to and auction.called[..at].has(to)))
+    }
+
     if not auction.answered.has(cutter) { @quiet.add(cutter) }
     @send(cutter, if winner?.cutter == cutter { :award(auction.job) } else { :decline })
   }
@@ -267,11 +312,14 @@ fn Desk.close(edit self, auction: Auction, now: Int) -> Award? {
     if @account(id).is_credited() { @withdraw(id) }
   }
 
-  Award { lot: auction.lot, winner: offer, offers: auction.offers }
+  Award { job: auction.job, lot: auction.lot, winner: offer, offers: auction.offers }
 }
 
 // If there's no winner, this arranges how the lot is tried again.
 fn Desk.pick_winner(edit self, auction: Auction, now: Int) -> Offer? {
+  claim result is none or result == @best_of(auction)
+  claim if @must_award(auction) { result is not none }
+
   lot = auction.lot
   due = @group(lot[0]).due
   best = best_offer(auction.offers, due)
@@ -321,4 +369,27 @@ spec fn offers_for(reports: [Report], job: JobId) -> [Offer] {
   last = reports.last() else return []
   earlier = offers_for(reports[..reports.size - 1], job)
   if last is :answer(asked, some(offer)) and asked == job { earlier + [offer] } else { earlier }
+}
+
+spec fn Desk.best_of(self, auction: Auction) -> Offer? {
+  best_offer(auction.offers, try @deadline_of(auction))
+}
+
+spec fn Desk.must_award(self, auction: Auction) -> Bool {
+  @deadline_of(auction) is some(due)
+    and any offer in auction.offers { offer.done_at <= due or auction.lot.size == 1 }
+}
+
+spec fn Desk.deadline_of(self, auction: Auction) -> Int? {
+  @saved.groups.get(Int(try auction.lot.first()))?.due
+}
+
+spec fn Saved.has_awarded(self, cutter: CutterId, job: JobId) -> Bool {
+  @links.get(Int(cutter)) is some(link) and link.sent.has(:award(job))
+}
+
+spec fn Saved.has_awards_of(self, earlier: Saved) -> Bool {
+  every cutter: CutterId, job: JobId {
+    @has_awarded(cutter, job) == earlier.has_awarded(cutter, job)
+  }
 }
