@@ -150,7 +150,10 @@ fn Desk.take_report(edit self, cutter: CutterId, report: Report, now: Int) {
 
   // What's left of a job that's over has no holder, so that it's called for again.
   claim if report is :job_over(job) {
-    every _, holder in @saved.holders { holder.job != job }
+    every id: GroupId {
+      was = (old @saved.holders).get(id)
+      @saved.holders.get(id) == if was?.job == job { none } else { was }
+    }
   }
 
   @has_news = true
@@ -208,6 +211,11 @@ pub fn Desk.tick(edit self, now: Int) -> List<Decision> {
     }
   }
 
+  // When it looks for work and calls for none, every group without a home was just refused.
+  claim if @auction is none and not @heard_at.is_empty() and now % 10 == 0 {
+    @has_nothing_to_call(now)
+  }
+
   var decisions = @give_up_on_silent_cutters(now)
   if @auction is some(open) and now < open.closes_at and @expects_answers(open) { return decisions }
 
@@ -232,17 +240,49 @@ fn Desk.expects_answers(self, auction: Auction) -> Bool {
 
 // A silent cutter may still be cutting. Its parts may then be made twice, but are credited once.
 fn Desk.give_up_on_silent_cutters(edit self, now: Int) -> List<Decision> {
-  var decisions = List<Decision>()
+  claim every cutter, at in old @heard_at {
+    @heard_at.has(cutter) == (now - at <= 300 + @round_trip)
+  }
+
+  // Their groups are taken back, and nobody else's.
+  claim every id, holder in old @saved.holders {
+    is_silent = (old @heard_at).get(holder.cutter) is some(at) and now - at > 300 + @round_trip
+    @saved.holders.get(id) == if is_silent { none } else { holder }
+  }
+
   limit = silence_seconds + @round_trip
-  for cutter in @heard_at.filter_map((id, at) => if now - at > limit { id } else { none }) {
+  silent = @heard_at.filter_map((id, at) => if now - at > limit { id } else { none })
+  var decisions = List<Decision>()
+  for done, cutter in silent {
+    invariant every id, holder in old @saved.holders {
+      @saved.holders.get(id) == if silent[..done].has(holder.cutter) { none } else { holder }
+    }
+
     _ = @heard_at.swap_remove(cutter)
-    groups =
-      @saved.holders.filter_map((id, holder) => if holder.cutter == cutter { id } else { none })
-    for id in groups { @withdraw(id) }
-    decisions.push(:gave_up(cutter, groups))
+    decisions.push(:gave_up(cutter, @take_back_from(cutter)))
   }
 
   decisions
+}
+
+fn Desk.take_back_from(edit self, cutter: CutterId) -> List<GroupId> {
+  claim every id: GroupId {
+    was = (old @saved.holders).get(id)
+    @saved.holders.get(id) == if was?.cutter == cutter { none } else { was }
+  }
+
+  groups =
+    @saved.holders.filter_map((id, holder) => if holder.cutter == cutter { id } else { none })
+  for done, id in groups {
+    invariant every other: GroupId {
+      @saved.holders.get(other)
+        == if groups[..done].has(other) { none } else { (old @saved.holders).get(other) }
+    }
+
+    @withdraw(id)
+  }
+
+  groups
 }
 
 fn Desk.needs_home(self, id: GroupId, now: Int) -> Bool {
@@ -252,6 +292,12 @@ fn Desk.needs_home(self, id: GroupId, now: Int) -> Bool {
 // The most urgent order goes first. Groups that nobody had room for go last, one by one and in
 // turn, so that they hold nothing else up.
 fn Desk.next_lot(edit self, now: Int) -> Lot? {
+  claim if result is some(lot) {
+    not lot.is_empty() and every id in lot { @is_homeless(id, now) }
+  }
+
+  claim if result is none { @has_nothing_to_call(now) }
+
   while @halves.pop() is some(half) {
     lot = half.filter(id => @needs_home(id, now))
     if not lot.is_empty() { return lot }
@@ -269,6 +315,19 @@ fn Desk.next_lot(edit self, now: Int) -> Lot? {
 }
 
 fn Desk.open(edit self, take lot: Lot, now: Int) {
+  claim @auction is some(auction)
+    and auction.lot == lot
+    and auction.offers.is_empty()
+    and auction.called == @heard_at.keys()
+
+  // Every cutter that's in touch is asked for just what was ordered.
+  claim every cutter, _ in @heard_at {
+    @saved.links.get(Int(cutter))?.sent.last() is some(:call(call))
+      and call.job == @auction?.job
+      and call.needs.size == lot.size
+      and every at, need in call.needs { need.group == lot[at] and @is_as_ordered(need, now) }
+  }
+
   job = JobId(@saved.job_count)
   @saved.job_count += 1
   closes_at = now + offer_seconds + @round_trip
@@ -285,6 +344,15 @@ fn Desk.open(edit self, take lot: Lot, now: Int) {
 fn Desk.close(edit self, auction: Auction, now: Int) -> Award? {
   claim if result is some(award) { award.winner == @best_of(auction) }
   claim if @must_award(auction) { result is not none }
+
+  // Only the winner becomes a holder, and only of this lot.
+  claim every id, holder in @saved.holders {
+    (old @saved.holders).get(id) == holder
+      or (auction.lot.has(id)
+        and holder.job == auction.job
+        and holder.cutter == result?.winner.cutter)
+  }
+
   claim every cutter: CutterId, job: JobId {
     @saved.has_awarded(cutter, job)
       == ((old @saved).has_awarded(cutter, job)
@@ -392,4 +460,26 @@ spec fn Saved.has_awards_of(self, earlier: Saved) -> Bool {
   every cutter: CutterId, job: JobId {
     @has_awarded(cutter, job) == earlier.has_awarded(cutter, job)
   }
+}
+
+// The group has been ordered, no cutter holds it, and it still needs cutting.
+spec fn Desk.is_homeless(self, id: GroupId, now: Int) -> Bool {
+  @saved.groups.get(Int(id)) is some(group)
+    and group.arrives_at <= now
+    and not @saved.holders.has(id)
+    and @saved.accounts[Int(id)].needs_cutting(now)
+}
+
+spec fn Desk.has_nothing_to_call(self, now: Int) -> Bool {
+  every at in 0..@saved.groups.size {
+    not @is_homeless(GroupId(at), now)
+      or (@refused_at.get(GroupId(at)) is some(time) and now < time + 300)
+  }
+}
+
+spec fn Desk.is_as_ordered(self, need: Need, now: Int) -> Bool {
+  @saved.groups.get(Int(need.group)) is some(group)
+    and need.material == group.material
+    and need.shapes == group.shapes
+    and need.starts == @saved.accounts[Int(need.group)].starts(now)
 }
