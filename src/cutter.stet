@@ -62,9 +62,10 @@ pub type Cutter {
 
   // No job is dropped without the desk being told.
   claim every method {
-    (old @saved.link.sent).is_prefix_of(@saved.link.sent)
-      and every job in old @saved.open_jobs { @saved.accounts_for(job) }
+    every job in old @saved.open_jobs { @saved.accounts_for(job) }
   }
+
+  claim every method except [receive] { @saved.link.has_only_sent(old @saved.link) }
 
 data Cut { job: JobId, placement: Placement }
 
@@ -76,7 +77,7 @@ pub fn cutting_seconds(rect: Rect, speed: Speed) -> Int {
 }
 
 pub fn Saved.new(take rack: Rack) -> Saved {
-  claim identical(result.rack, rack) and result.pieces.is_empty()
+  claim identical(result.rack, rack) and result.pieces.is_empty() and result.link.is_new()
 
   Saved { rack }
 }
@@ -119,9 +120,15 @@ fn Saved.hand_back(edit self) {
   @rack.release_all()
 }
 
-pub fn Cutter.next_packet(edit self, now: Int) -> Packet<Report>? { @saved.link.next_packet(now) }
+pub fn Cutter.next_packet(edit self, now: Int) -> Packet<Report>? {
+  claim if result is some(packet) { packet.is_from(@saved.link) }
+
+  @saved.link.next_packet(now)
+}
 
 pub fn Cutter.receive(edit self, packet: Packet<Instruction>, now: Int) {
+  claim @saved.link.took(packet, old @saved.link)
+
   for instruction in @saved.link.receive(packet) {
     match instruction {
       :call(call) => if now < call.closes_at { @answer(call, now) }
@@ -280,6 +287,7 @@ pub spec fn Saved.is_stop_of(self, before: Saved) -> Bool {
   doubts = if before.under_laser() is some(placement) { [Report.doubtful(placement)] } else { [] }
   @pieces == settled(before.pieces, :doubtful)
     and @link.sent == before.link.sent + doubts + before.open_jobs.map(job => Report.job_over(job))
+    and @link.has_only_sent(before.link)
     and @open_jobs.is_empty()
     and @rack.has_cuts_of(before.rack)
     and every _, stock in @rack.stock { stock.sheet.reserved.is_empty() }

@@ -71,6 +71,8 @@ pub type Desk {
   // Only the close of a call sends an award.
   claim every method except [tick, close, send] { @saved.has_awards_of(old @saved) }
 
+  claim every method except [receive] { @saved.has_only_sent(old @saved) }
+
 // Groups of one order, which go to one cutter together.
 type Lot = List<GroupId>
 
@@ -89,6 +91,7 @@ pub data Award { job: JobId, lot: List<GroupId>, winner: Offer, offers: List<Off
 
 pub fn Saved.new(take groups: List<Group>, cutter_count: Size) -> Saved {
   claim result.groups == groups and every account in result.accounts { account.good.is_empty() }
+  claim result.links.size == cutter_count and every link in result.links { link.is_new() }
 
   accounts = groups.map(group => Account(group.shapes.size))
   Saved { groups, accounts, links: List.filled_by(cutter_count, _ => Link.new()) }
@@ -98,6 +101,7 @@ pub fn Saved.new(take groups: List<Group>, cutter_count: Size) -> Saved {
 pub fn Desk.start(take saved: Saved, round_trip: Int, now: Int) -> Desk {
   claim result.saved.groups == saved.groups and result.saved.accounts == saved.accounts
   claim identical(result.saved.holders, saved.holders) and result.saved.has_awards_of(saved)
+  claim result.saved.has_only_sent(saved)
 
   var heard_at = Map<CutterId, Int>()
   for cutter, edit link in saved.links {
@@ -109,6 +113,8 @@ pub fn Desk.start(take saved: Saved, round_trip: Int, now: Int) -> Desk {
 }
 
 pub fn Desk.next_packet(edit self, cutter: CutterId, now: Int) -> Packet<Instruction>? {
+  claim if result is some(packet) { packet.is_from(@saved.links[Int(cutter)]) }
+
   @saved.links[Int(cutter)].next_packet(now)
 }
 
@@ -124,12 +130,14 @@ fn Desk.send(edit self, cutter: CutterId, take instruction: Instruction) {
 pub fn Desk.receive(edit self, cutter: CutterId, packet: Packet<Report>, now: Int) {
   claim (old @saved.links).get(Int(cutter)) is some(link)
     and @has_heard(packet.news_for(link), old self)
+  claim @saved.has_taken(packet, cutter, old @saved)
 
   @heard_at[cutter] = now
   _ = @quiet.swap_remove(cutter)
   reports = @saved.links[Int(cutter)].receive(packet)
   for at, report in reports {
     invariant @has_heard(reports[..at], old self)
+    invariant @saved.has_taken(packet, cutter, old @saved)
 
     @take_report(cutter, report, now)
   }
@@ -482,4 +490,20 @@ spec fn Desk.is_as_ordered(self, need: Need, now: Int) -> Bool {
     and need.material == group.material
     and need.shapes == group.shapes
     and need.starts == @saved.accounts[Int(need.group)].starts(now)
+}
+
+pub spec fn Saved.has_only_sent(self, earlier: Saved) -> Bool {
+  @links.size == earlier.links.size
+    and every at, link in @links { link.has_only_sent(earlier.links[at]) }
+}
+
+// The packet went to its sender's link, and to no other.
+pub spec fn Saved.has_taken(self, packet: Packet<Report>, from: CutterId, earlier: Saved) -> Bool {
+  @links.size == earlier.links.size and every at, link in @links {
+    if at == Int(from) {
+      link.took(packet, earlier.links[at])
+    } else {
+      link.has_only_sent(earlier.links[at])
+    }
+  }
 }

@@ -27,7 +27,7 @@ pub type Link<Out, In> {
   claim @received == @delivered.size
 
 pub fn Link.new<Out, In>() -> Link<Out, In> {
-  claim result.sent.is_empty() and result.delivered.is_empty()
+  claim result.is_new()
 
   Link {}
 }
@@ -96,6 +96,8 @@ pub spec fn are_in_step<A, B>(a: Link<A, B>, b: Link<B, A>) -> Bool {
     and a.confirmed <= b.received
     and b.confirmed <= a.received
 }
+
+pub spec fn Link.is_new<Out, In>(self) -> Bool { @sent.is_empty() and @delivered.is_empty() }
 
 // Whether this end could have sent the packet, now or at any earlier time.
 pub spec fn Packet.is_from<T, In>(self, end: Link<T, In>) -> Bool {

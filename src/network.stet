@@ -11,10 +11,17 @@ pub type Network<T> {
 }
 
 pub fn Network.new<T>(weather: Weather, take rng: random.Rng) -> Network<T> {
+  claim every packet: T { not result.carries(packet) }
+
   Network { weather, rng }
 }
 
 pub fn Network.send<T: Copy>(edit self, take packet: T, now: Int) {
+  // It neither makes up a packet nor changes one.
+  claim every other: T {
+    if @carries(other) { (old self).carries(other) or identical(other, packet) }
+  }
+
   @sent += 1
   if @rng.below(100) < @weather.loss_percent {
     @lost += 1
@@ -31,4 +38,17 @@ fn Network.schedule(edit self, take packet: T, now: Int) {
 }
 
 // Called every second.
-pub fn Network.arrivals(edit self, now: Int) -> List<T> { @arriving_at.swap_remove(now) else [] }
+pub fn Network.arrivals(edit self, now: Int) -> List<T> {
+  claim every packet in result { (old self).carries(packet) }
+  claim every packet: T {
+    if @carries(packet) { (old self).carries(packet) }
+  }
+
+  @arriving_at.swap_remove(now) else []
+}
+
+pub spec fn Network.carries<T>(self, packet: T) -> Bool {
+  any _, packets in @arriving_at {
+    any other in packets { identical(other, packet) }
+  }
+}

@@ -5,7 +5,7 @@ import ./catalog { Catalog }
 import ./cutter { Cutter, Speed, cutting_seconds }
 import ./desk { Decision, Desk }
 import ./ids { CutterId }
-import ./link { Packet }
+import ./link { Packet, are_in_step }
 import ./messages { Instruction, Report }
 import ./network { Network }
 import ./rack { Placement }
@@ -23,10 +23,25 @@ pub type World {
   pub readonly desk: Desk,
   desk_outages: Outages = Outages {},
   pub readonly stations: List<Station>,
-  pub readonly to_desk: Network<(CutterId, Packet<Report>)>,
-  pub readonly to_cutters: Network<(CutterId, Packet<Instruction>)>,
+  pub readonly to_desk: Network<ToDesk>,
+  pub readonly to_cutters: Network<ToCutter>,
   pub readonly diary: List<Entry> = [],
 }
+  // Whatever is lost and whichever nodes restart, each node has been given the start of what the
+  // other sent it, once and in order.
+  claim @desk.saved.links.size == @stations.size
+  claim every at, station in @stations {
+    station.id == CutterId(at) and are_in_step(@desk.saved.links[at], station.cutter.saved.link)
+  }
+
+  claim every post: ToDesk {
+    not @to_desk.carries(post) or is_from_cutter(post, @stations)
+  }
+  claim every post: ToCutter { not @to_cutters.carries(post) or is_from_desk(post, @desk) }
+
+// A packet, and the cutter that it's from or for.
+pub type ToDesk = (CutterId, Packet<Report>)
+pub type ToCutter = (CutterId, Packet<Instruction>)
 
 pub type Station {
   pub readonly id: CutterId,
@@ -35,6 +50,13 @@ pub type Station {
   outages: Outages = Outages {},
   pub readonly burns: List<Burn> = [],
 }
+  // The laser only ever cuts where its cutter has already saved a piece, and so a burned area.
+  claim @burns.size == @cutter.saved.pieces.size
+  claim every at, burn in @burns { burn.placement == @cutter.saved.pieces[at].placement }
+
+  claim every method {
+    @id == old @id and @cutter.saved.link.has_only_sent(old @cutter.saved.link)
+  }
 
 // What a laser really did, whatever any node believes.
 pub data Burn { placement: Placement, started_at: Int, seconds: Int, state: BurnState }
@@ -200,11 +222,17 @@ fn Station.finish_burn(edit self, now: Int) {
 }
 
 fn World.deliver_packets(edit self) {
-  for (from, packet) in @to_desk.arrivals(@now) {
+  for_desk = @to_desk.arrivals(@now)
+  for (from, packet) in for_desk {
+    invariant every post in for_desk { is_from_cutter(post, @stations) }
+
     if @desk_outages.can_talk(@now) { @desk.receive(from, packet, @now) }
   }
 
-  for (to, packet) in @to_cutters.arrivals(@now) {
+  for_cutters = @to_cutters.arrivals(@now)
+  for (to, packet) in for_cutters {
+    invariant every post in for_cutters { is_from_desk(post, @desk) }
+
     edit station = @stations[Int(to)]
     if station.outages.can_talk(@now) { station.cutter.receive(packet, @now) }
   }
@@ -220,4 +248,12 @@ fn World.send_packets(edit self) {
       @to_cutters.send((station.id, packet), @now)
     }
   }
+}
+
+spec fn is_from_cutter(post: ToDesk, stations: [Station]) -> Bool {
+  stations.get(Int(post.0)) is some(station) and post.1.is_from(station.cutter.saved.link)
+}
+
+spec fn is_from_desk(post: ToCutter, desk: Desk) -> Bool {
+  desk.saved.links.get(Int(post.0)) is some(link) and post.1.is_from(link)
 }
