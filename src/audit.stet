@@ -15,10 +15,13 @@ pub table Breach | text: Str {
   unsound_credit | "a credited piece wasn't cut through"
   split_set      | "a matched set came from two sheets"
   wrong_winner   | "an offer lost to a worse one"
+  dropped_offer  | "the desk overlooked an offer"
   wrong_record   | "a cutter's record of a piece isn't what happened to it"
 }
 
 pub fn find_breach(world: World) -> Breach? {
+  if world.referee.breach is some(breach) { return breach }
+
   catalog = world.catalog
   burns = world.stations.flat_map(station => station.burns)
   if check_cuts(catalog, burns.map(burn => burn.placement)) is some(breach) { return breach }

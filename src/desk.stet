@@ -112,6 +112,9 @@ pub fn Desk.start(take saved: Saved, round_trip: Int, now: Int) -> Desk {
   Desk { saved, round_trip, heard_at }
 }
 
+// The call that's open, for whoever is watching.
+pub fn Desk.open_job(self) -> JobId? { @auction?.job }
+
 pub fn Desk.next_packet(edit self, cutter: CutterId, now: Int) -> Packet<Instruction>? {
   claim if result is some(packet) { packet.is_from(@saved.links[Int(cutter)]) }
 

@@ -3,12 +3,13 @@
 import random
 import ./catalog { Catalog }
 import ./cutter { Cutter, Speed, cutting_seconds }
-import ./desk { Decision, Desk }
+import ./desk { Award, Decision, Desk }
 import ./ids { CutterId }
 import ./link { Packet, are_in_step }
 import ./messages { Instruction, Report }
 import ./network { Network }
 import ./rack { Placement }
+import ./referee { Referee }
 import ./workshop { Fault, desk_name }
 
 // A piece passes inspection if the laser had done this much of its work.
@@ -26,6 +27,7 @@ pub type World {
   pub readonly to_desk: Network<ToDesk>,
   pub readonly to_cutters: Network<ToCutter>,
   pub readonly diary: List<Entry> = [],
+  pub readonly referee: Referee,
 }
   // Whatever is lost and whichever nodes restart, each node has been given the start of what the
   // other sent it, once and in order.
@@ -126,6 +128,7 @@ fn World.new(take catalog: Catalog, seed: Int) -> World {
 
   World {
     desk: Desk.start(desk.Saved(catalog.groups, stations.size), round_trip(catalog), 0),
+    referee: Referee(stations.size),
     stations,
     to_desk: Network.new(shop.network, random.stream(seed, 0)),
     to_cutters: Network.new(shop.network, random.stream(seed, 1)),
@@ -147,12 +150,19 @@ fn World.step(edit self) {
   }
 
   @deliver_packets()
-  if @desk_outages.is_on() {
-    for decision in @desk.tick(@now) { @note(:decided(decision)) }
-  }
-
+  if @desk_outages.is_on() { @run_desk() }
   for edit station in @stations { station.start_burn(@now) }
   @send_packets()
+}
+
+fn World.run_desk(edit self) {
+  var made: Award? = none
+  for decision in @desk.tick(@now) {
+    if decision is :award(award) { made = award }
+    @note(:decided(decision))
+  }
+
+  @referee.see_desk(made, @desk.open_job())
 }
 
 fn World.note(edit self, take event: Event) { @diary.push(Entry { at: @now, event }) }
@@ -182,6 +192,7 @@ fn Station.strike(edit self, fault: Fault, now: Int) -> Placement? {
 fn World.restart_nodes(edit self) {
   if @desk_outages.restore_power(@now) {
     @desk = Desk.start(@desk.saved, round_trip(@catalog), @now)
+    @referee.forget_call()
     @note(:restarted(desk_name))
   }
 
@@ -226,7 +237,9 @@ fn World.deliver_packets(edit self) {
   for (from, packet) in for_desk {
     invariant every post in for_desk { is_from_cutter(post, @stations) }
 
-    if @desk_outages.can_talk(@now) { @desk.receive(from, packet, @now) }
+    if not @desk_outages.can_talk(@now) { continue }
+    @desk.receive(from, packet, @now)
+    @referee.see_reports(from, packet)
   }
 
   for_cutters = @to_cutters.arrivals(@now)
@@ -234,7 +247,9 @@ fn World.deliver_packets(edit self) {
     invariant every post in for_cutters { is_from_desk(post, @desk) }
 
     edit station = @stations[Int(to)]
-    if station.outages.can_talk(@now) { station.cutter.receive(packet, @now) }
+    if not station.outages.can_talk(@now) { continue }
+    station.cutter.receive(packet, @now)
+    @referee.see_instructions(@catalog, to, packet)
   }
 }
 
