@@ -16,6 +16,8 @@ pub table Breach | text: Str {
   split_set      | "a matched set came from two sheets"
   wrong_winner   | "an offer lost to a worse one"
   dropped_offer  | "the desk overlooked an offer"
+  false_offer    | "an offer misstated its material or its time"
+  unawarded_cut  | "a cut wasn't the next one that its cutter had won"
   wrong_record   | "a cutter's record of a piece isn't what happened to it"
 }
 

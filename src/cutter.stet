@@ -126,6 +126,9 @@ pub fn Cutter.next_packet(edit self, now: Int) -> Packet<Report>? {
   @saved.link.next_packet(now)
 }
 
+// The layout of its open offer, for whoever is watching.
+pub fn Cutter.offered_layout(self) -> List<Placement> { @offered.map(cut => cut.placement) }
+
 pub fn Cutter.receive(edit self, packet: Packet<Instruction>, now: Int) {
   claim @saved.link.took(packet, old @saved.link)
 

@@ -4,10 +4,11 @@
 import ./audit { Breach }
 import ./catalog { Catalog }
 import ./desk { Award }
-import ./ids { CutterId, JobId }
+import ./ids { CutterId, JobId, SheetId }
 import ./link { Packet }
-import ./messages { Instruction, Report }
+import ./messages { Call, Instruction, Report }
 import ./offers { Offer }
+import ./rack { Placement }
 
 pub type Referee {
   pub readonly breach: Breach? = none,  // The first that it saw.
@@ -23,6 +24,20 @@ data Ledger {
   report_count: Int = 0,
   due: Int = 0,  // The deadline of the last call that it got.
   won: JobId? = none,
+  undecided: Quote? = none,
+  offered: List<Placement> = [],
+  queue: Deque<Placement> = Deque(),  // What it has won and not started.
+  uses: Map<SheetId, Int> = Map(),    // How many places on each sheet are cut or queued.
+}
+
+// The answer that a cutter owes to a call, for the layout that it reserved.
+data Quote { job: JobId, offer: Offer? }
+
+// How things stand at a cutter once it has read a packet.
+pub data Scene {
+  cutter: CutterId,
+  offered: List<Placement>,
+  free_at: Int?,  // When its laser can next start. It's none if there will be no repair.
 }
 
 pub fn Referee.new(cutter_count: Size) -> Referee {
@@ -44,17 +59,91 @@ fn unseen<T>(packet: Packet<T>, edit count: Int) -> [T] {
 pub fn Referee.see_instructions(
   edit self,
   catalog: Catalog,
-  cutter: CutterId,
   packet: Packet<Instruction>,
+  scene: Scene,
 ) {
-  at = Int(cutter)
+  at = Int(scene.cutter)
   for instruction in unseen(packet, edit @ledgers[at].instruction_count) {
+    if instruction is :award(job) { @check(@ledgers[at].won == job, :wrong_winner) }
+
+    // If one packet has a call and its decline, the scene's layout is for a later call. That's no
+    // matter, since the decline drops the quote.
+    edit ledger = @ledgers[at]
     match instruction {
-      :call(call) => @ledgers[at].due = catalog.group(call.needs[0].group).due
-      :award(job) => @check(@ledgers[at].won == job, :wrong_winner)
-      :decline | :withdraw(_) => {}
+      :call(call) => {
+        ledger.due = catalog.group(call.needs[0].group).due
+        ledger.undecided = Quote { job: call.job, offer: ledger.fair_offer(catalog, call, scene) }
+        ledger.offered = scene.offered
+      }
+      :award(_) => {
+        ledger.undecided = none
+        for placement in replace(edit ledger.offered, []) {
+          ledger.uses.increment(placement.sheet)
+          ledger.queue.push_back(placement)
+        }
+      }
+      :decline => {
+        ledger.undecided = none
+        ledger.offered.clear()
+      }
+      :withdraw(group) => ledger.drop(placement => placement.part.group == group)
     }
   }
+}
+
+fn Ledger.fair_offer(self, catalog: Catalog, call: Call, scene: Scene) -> Offer? {
+  if scene.offered.is_empty() { return none }
+
+  var opened = Set<SheetId>(), new_area = 0
+  for Placement { sheet, .. } in scene.offered {
+    board = catalog.board(sheet)
+    is_used = board.is_offcut or not board.holes.is_empty() or (@uses.get(sheet) else 0) > 0
+    if is_used or opened.has(sheet) { continue }
+    opened.add(sheet)
+    new_area += board.width * board.height
+  }
+
+  speed = catalog.shop.cutters[Int(scene.cutter)].speed
+  var queue_ends_at = try scene.free_at
+  for placement in @queue { queue_ends_at += seconds_for(placement, speed) }
+  own_seconds = scene.offered.sum(placement => seconds_for(placement, speed))
+  Offer {
+    cutter: scene.cutter,
+    new_area,
+    done_at: max(queue_ends_at, call.closes_at) + own_seconds,
+  }
+}
+
+fn seconds_for(placement: Placement, speed: Int) -> Int {
+  10 + (2 * (placement.rect.width + placement.rect.height) + speed - 1) / speed
+}
+
+fn Ledger.drop(edit self, is_dropped: fn(Placement) -> Bool) {
+  for placement in @queue {
+    if is_dropped(placement) { @uses[placement.sheet] -= 1 }
+  }
+
+  @queue.retain(placement => not is_dropped(placement))
+}
+
+// A laser has started a cut that will take this long. So a winner is held to its layout and pace.
+pub fn Referee.see_cut(
+  edit self,
+  catalog: Catalog,
+  cutter: CutterId,
+  placement: Placement,
+  seconds: Int,
+) {
+  next = @ledgers[Int(cutter)].queue.pop_front()
+  @check(next == placement, :unawarded_cut)
+  @check(seconds == seconds_for(placement, catalog.shop.cutters[Int(cutter)].speed), :false_offer)
+}
+
+// A cutter has jammed or lost its power, and so all of its work.
+pub fn Referee.see_stop(edit self, cutter: CutterId) {
+  edit ledger = @ledgers[Int(cutter)]
+  ledger.offered.clear()
+  ledger.drop(_ => true)
 }
 
 // A packet has reached the desk.
@@ -62,6 +151,10 @@ pub fn Referee.see_reports(edit self, cutter: CutterId, packet: Packet<Report>) 
   at = Int(cutter)
   for report in unseen(packet, edit @ledgers[at].report_count) {
     :answer(job, answer) = report else continue
+    if @ledgers[at].undecided is some(quote) and quote.job == job {
+      @check(answer == quote.offer, :false_offer)
+    }
+
     if job == @open_job and answer is some(offer) {
       @offers.push(offer)
       if offer.done_at <= @ledgers[at].due { @has_timely_offer = true }

@@ -1,5 +1,5 @@
-import ./ids { GroupId }
-import ./messages { Call }
+import ./geometry { Rect }
+import ./ids { GroupId, PartId }
 import ./samples { squares }
 import ./workshop
 
@@ -26,12 +26,17 @@ type Bench {
   referee: Referee = Referee(2),
   instructions: [List<Instruction>; 2] = [[], []],
   reports: [List<Report>; 2] = [[], []],
+  free_at: Int? = 0,
 }
 
-fn Bench.tell(edit self, cutter: CutterId, instruction: Instruction) {
+fn Bench.tell(edit self, cutter: CutterId, instruction: Instruction, offered: [Placement] = []) {
   @instructions[Int(cutter)].push(instruction)
   packet = Packet { first: 0, messages: @instructions[Int(cutter)], received: 0 }
-  @referee.see_instructions(@catalog, cutter, packet)
+  @referee.see_instructions(@catalog, packet, Scene {
+    cutter,
+    offered: copy offered,
+    free_at: @free_at,
+  })
 }
 
 fn Bench.answer(edit self, job: Int, offer: Offer) {
@@ -104,4 +109,81 @@ test "only the winner may be sent the award" {
   expect bench.referee.breach is none
   bench.tell(bo, :award(JobId(0)))
   expect bench.referee.breach == :wrong_winner
+}
+
+// A square for each of these sheets. The groups are numbered from `first`.
+fn on_sheets(sheets: [Int], first: Int = 0) -> List<Placement> {
+  List.filled_by(sheets.size, at => Placement {
+    part: PartId { group: GroupId(first + at), member: 0 },
+    sheet: SheetId(sheets[at]),
+    rect: Rect { x: 100 * (first + at), y: 0, width: 100, height: 100 },
+  })
+}
+
+// Ann has won call 0, with a square on each of these sheets.
+fn with_queue(sheets: [Int]) -> Bench {
+  var bench = with_offers([])
+  bench.tell(ann, call(0), on_sheets(sheets))
+  offer = bench.referee.ledgers[0].undecided?.offer else panic("she has a layout")
+  bench.answer(0, offer)
+  bench.referee.see_desk(award(offer, [offer]), JobId(1))
+  bench.tell(ann, :award(JobId(0)))
+  bench
+}
+
+// Expects these figures, and none that are one off, to pass for a layout on these sheets.
+fn Bench.expect_figures(self, sheets: [Int], new_area: Int, done_at: Int) {
+  for (more_area, more_time) in [(0, 0), (-1, 0), (1, 0), (0, -1), (0, 1)] {
+    var bench = copy self
+    bench.tell(ann, call(1), on_sheets(sheets, first: 2))
+    bench.answer(1, Offer {
+      cutter: ann,
+      new_area: new_area + more_area,
+      done_at: done_at + more_time,
+    })
+
+    expect bench.referee.breach
+      == if more_area == 0 and more_time == 0 { none } else { :false_offer }
+  }
+}
+
+test "an offer states each new sheet once, and starts when the call closes" {
+  Bench {}.expect_figures([0, 0], 40_000, 30 + 2 * 24)
+  Bench {}.expect_figures([0, 1], 90_000, 30 + 2 * 24)
+  Bench {}.expect_figures([2, 3], 0, 30 + 2 * 24)
+}
+
+test "an offer allows for the queue and the laser, and a booked sheet is free until it's dropped" {
+  var bench = with_queue([0, 1])
+  bench.expect_figures([0, 1], 0, 4 * 24)
+
+  bench.tell(ann, :withdraw(GroupId(1)))
+  bench.free_at = 100
+  bench.expect_figures([0, 1], 50_000, 100 + 3 * 24)
+
+  bench.referee.see_stop(ann)
+  bench.expect_figures([0, 1], 90_000, 100 + 2 * 24)
+}
+
+test "a sheet that has been cut stays free after a stop" {
+  var bench = with_queue([0, 1])
+  bench.referee.see_cut(bench.catalog, ann, on_sheets([0])[0], 24)
+  bench.referee.see_stop(ann)
+  bench.expect_figures([0, 1], 50_000, 30 + 2 * 24)
+}
+
+test "a cutter with no layout, or no repair to come, can't make an offer" {
+  is_broken = each(false, true)
+  var bench = Bench { free_at: if is_broken { none } else { 0 } }
+  bench.tell(ann, call(0), on_sheets(if is_broken { [2] } else { [] }))
+  bench.answer(0, Offer { cutter: ann, new_area: 0, done_at: 54 })
+  expect bench.referee.breach == :false_offer
+}
+
+test "a laser cuts what was won, in order and at the offered pace" {
+  (at, seconds, breach): (Int, Int, Breach?) =
+    each((0, 24, none), (1, 24, :unawarded_cut), (0, 25, :false_offer))
+  var bench = with_queue([0, 1])
+  bench.referee.see_cut(bench.catalog, ann, on_sheets([0, 1])[at], seconds)
+  expect bench.referee.breach == breach
 }

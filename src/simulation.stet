@@ -9,7 +9,7 @@ import ./link { Packet, are_in_step }
 import ./messages { Instruction, Report }
 import ./network { Network }
 import ./rack { Placement }
-import ./referee { Referee }
+import ./referee { Referee, Scene }
 import ./workshop { Fault, desk_name }
 
 // A piece passes inspection if the laser had done this much of its work.
@@ -151,7 +151,11 @@ fn World.step(edit self) {
 
   @deliver_packets()
   if @desk_outages.is_on() { @run_desk() }
-  for edit station in @stations { station.start_burn(@now) }
+  for edit station in @stations {
+    burn = station.start_burn(@now) else continue
+    @referee.see_cut(@catalog, station.id, burn.placement, burn.seconds)
+  }
+
   @send_packets()
 }
 
@@ -173,6 +177,7 @@ fn World.strike(edit self, fault: Fault) {
 
   at = @catalog.shop.cutters.find_where(machine => machine.name == fault.node)
     else panic("a fault's node is checked when it's read")
+  if fault.kind is not :offline { @referee.see_stop(CutterId(at)) }
   if @stations[at].strike(fault, @now) is some(placement) { @note(:interrupted(placement)) }
 }
 
@@ -216,12 +221,25 @@ fn World.inspect(edit self) {
   }
 }
 
-fn Station.start_burn(edit self, now: Int) {
-  if not @outages.is_on() { return }
-  placement = @cutter.start_cut(now) else return
+fn Station.start_burn(edit self, now: Int) -> Burn? {
+  if not @outages.is_on() { return none }
+  placement = try @cutter.start_cut(now)
   if now < @outages.jammed_until { panic("a cutter waits for its repair") }
   seconds = cutting_seconds(placement.rect, @speed)
-  @burns.push(Burn { placement, started_at: now, seconds, state: :running })
+  burn = Burn { placement, started_at: now, seconds, state: :running }
+  @burns.push(burn)
+  burn
+}
+
+fn Station.scene(self, now: Int) -> Scene {
+  burn_ends_at = if @burns.last() is some(burn) and burn.state is :running {
+    burn.started_at + burn.seconds
+  } else {
+    now
+  }
+
+  free_at = @outages.repaired_at().map(repaired_at => max(repaired_at, burn_ends_at))
+  Scene { cutter: @id, offered: @cutter.offered_layout(), free_at }
 }
 
 fn Station.finish_burn(edit self, now: Int) {
@@ -249,7 +267,7 @@ fn World.deliver_packets(edit self) {
     edit station = @stations[Int(to)]
     if not station.outages.can_talk(@now) { continue }
     station.cutter.receive(packet, @now)
-    @referee.see_instructions(@catalog, to, packet)
+    @referee.see_instructions(@catalog, packet, station.scene(@now))
   }
 }
 
