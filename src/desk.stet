@@ -41,6 +41,11 @@ pub type Saved {
       and every doubt in account.doubts { doubt.piece.part.group == GroupId(at) }
   }
 
+  // A piece only counts as good if a cutter has said so.
+  claim every account in @accounts {
+    every piece in account.good { was_told(@links, :good(piece)) }
+  }
+
   // A group is listed as done just when it has its credit.
   claim every at, account in @accounts { @credited_at.has(GroupId(at)) == account.is_credited() }
 
@@ -147,6 +152,7 @@ pub fn Desk.receive(edit self, cutter: CutterId, packet: Packet<Report>, now: In
 }
 
 fn Desk.take_report(edit self, cutter: CutterId, report: Report, now: Int) {
+  proved require was_told(@saved.links, report)
   claim @has_heard([report], old self)
 
   // A doubtful piece isn't waited for past its deadline, nor at all once it has been rejected.
@@ -436,6 +442,10 @@ spec fn Desk.has_heard(self, reports: [Report], earlier: Desk) -> Bool {
     } else {
       @auction is none
     }
+}
+
+pub spec fn was_told(links: [Link<Instruction, Report>], report: Report) -> Bool {
+  any link in links { link.delivered.has(report) }
 }
 
 spec fn good_pieces(reports: [Report], group: GroupId) -> [Placement] {

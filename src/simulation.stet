@@ -2,9 +2,9 @@
 // The nodes learn about each other only from packets.
 import random
 import ./catalog { Catalog }
-import ./cutter { Cutter, Speed, cutting_seconds }
+import ./cutter { Cutter, Piece, Speed, cutting_seconds }
 import ./desk { Award, Decision, Desk }
-import ./ids { CutterId }
+import ./ids { CutterId, GroupId, PartId }
 import ./link { Packet, are_in_step }
 import ./messages { Instruction, Report }
 import ./network { Network }
@@ -289,4 +289,28 @@ spec fn is_from_cutter(post: ToDesk, stations: [Station]) -> Bool {
 
 spec fn is_from_desk(post: ToCutter, desk: Desk) -> Bool {
   desk.saved.links.get(Int(post.0)) is some(link) and post.1.is_from(link)
+}
+
+// Every credit is for a piece of that very part, which a laser cut and its cutter has as good.
+pub proof fn only_good_pieces_are_credited(world: World) {
+  claim every group, account in world.desk.saved.accounts {
+    every member, placement in account.credited {
+      placement.part == PartId { group: GroupId(group), member }
+        and any station in world.stations { station.has_made(placement) }
+    }
+  }
+}
+
+spec fn Station.has_made(self, placement: Placement) -> Bool {
+  @cutter.saved.pieces.has(Piece { placement, quality: :good })
+    and any burn in @burns { burn.placement == placement }
+}
+
+// No two cuts that a laser makes on a sheet come within a kerf of each other.
+pub proof fn no_cuts_overlap(station: Station) {
+  claim every j, burn in station.burns {
+    every i in 0..j {
+      station.cutter.saved.rack.keeps_apart(burn.placement, station.burns[i].placement)
+    }
+  }
 }
