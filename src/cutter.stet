@@ -132,21 +132,28 @@ pub fn Cutter.offered_layout(self) -> List<Placement> { @offered.map(cut => cut.
 pub fn Cutter.receive(edit self, packet: Packet<Instruction>, now: Int) {
   claim @saved.link.took(packet, old @saved.link)
 
-  for instruction in @saved.link.receive(packet) {
-    match instruction {
-      :call(call) => if now < call.closes_at { @answer(call, now) }
-      :award(job) => @accept(job)
-      :decline => release(edit @saved.rack, replace(edit @offered, []))
-      :withdraw(group) => @withdraw(group)
-    }
+  for instruction in @saved.link.receive(packet) { @obey(instruction, now) }
+}
+
+fn Cutter.obey(edit self, instruction: Instruction, now: Int) {
+  claim match instruction {
+    :call(call) => now >= call.closes_at or @has_answered(call, old self, now)
+    :award(job) => @saved.accounts_for(job) and @queue.items() == old @queue.items() + old @offered
+    :decline => @offered.is_empty() and @queue == old @queue
+    :withdraw(group) =>
+      @queue.items() == (old @queue).items().filter(cut => cut.placement.part.group != group)
+  }
+
+  match instruction {
+    :call(call) => if now < call.closes_at { @answer(call, now) }
+    :award(job) => @accept(job)
+    :decline => release(edit @saved.rack, replace(edit @offered, []))
+    :withdraw(group) => @withdraw(group)
   }
 }
 
 fn Cutter.answer(edit self, call: Call, now: Int) {
-  claim @saved.link.sent.size == old @saved.link.sent.size + 1
-  claim @saved.link.sent.last() is some(:answer(job, offer))
-    and job == call.job
-    and @is_true(offer, call, old self, now)
+  claim @has_answered(call, old self, now)
 
   offer = @make_offer(call, now)
   @saved.link.send(:answer(call.job, offer))
@@ -154,8 +161,8 @@ fn Cutter.answer(edit self, call: Call, now: Int) {
 
 fn Cutter.make_offer(edit self, call: Call, now: Int) -> Offer? {
   require @offered.is_empty()
-  claim @is_true(result, call, old self, now)
-  claim identical(@saved.link, old @saved.link)
+  claim @is_true_answer(result, call, old self, now)
+  claim identical(@saved.link, old @saved.link) and identical(@queue, old @queue)
 
   queue_ends_at = max(now, try @free_at) + @queue.map(cut => @seconds_for(cut)).sum()
   layout = try @saved.rack.plan(call.needs)
@@ -224,6 +231,14 @@ fn release(edit rack: Rack, cuts: [Cut]) {
 }
 
 fn Cutter.close_if_done(edit self, job: JobId) {
+  // The desk is told that the job is over just when none of its cuts is left.
+  claim @saved.link.sent
+    == if @current?.job == job or any cut in @queue { cut.job == job } {
+      old @saved.link.sent
+    } else {
+      old @saved.link.sent + [Report.job_over(job)]
+    }
+
   if @current?.job == job or @queue.any(cut => cut.job == job) { return }
   @saved.open_jobs.retain(open => open != job)
   @saved.link.send(:job_over(job))
@@ -301,10 +316,18 @@ pub spec fn settled(pieces: [Piece], quality: Quality) -> [Piece] {
   pieces.map(piece => if piece.quality is :being_cut { Piece { ..piece, quality } } else { piece })
 }
 
+spec fn Cutter.has_answered(self, call: Call, before: Cutter, now: Int) -> Bool {
+  @saved.link.sent.size == before.saved.link.sent.size + 1
+    and @saved.link.sent.last() is some(:answer(job, offer))
+    and job == call.job
+    and @is_true_answer(offer, call, before, now)
+    and @queue == before.queue
+}
+
 // An offer is for a right layout of the whole call, which is now reserved. It states that layout's
 // new material, and leaves time for the current cut or repair, the queue and its own cuts.
-spec fn Cutter.is_true(self, answer: Offer?, call: Call, before: Cutter, now: Int) -> Bool {
-  offer = answer else return @offered.is_empty()
+spec fn Cutter.is_true_answer(self, answer: Offer?, call: Call, before: Cutter, now: Int) -> Bool {
+  offer = answer else return @offered.is_empty() and not before.must_offer(call)
   free_at = before.free_at else return false
   layout = Layout { placements: @offered.map(cut => cut.placement), new_area: offer.new_area }
   starts_at = max(call.closes_at, max(now, free_at) + work_seconds(before.queue.items(), @speed))
@@ -312,6 +335,13 @@ spec fn Cutter.is_true(self, answer: Offer?, call: Call, before: Cutter, now: In
     and layout.is_right_for(call.needs, before.saved.rack.stock)
     and offer.done_at == starts_at + work_seconds(@offered, @speed)
     and every cut in @offered { cut.job == call.job }
+}
+
+// The cutter works or will be mended, and the call is for one small group that a sheet fits.
+spec fn Cutter.must_offer(self, call: Call) -> Bool {
+  @free_at is not none and call.needs is [need] and any id, stock in @saved.rack.stock {
+    any places: List<Rect> { need.plainly_fits(id, stock, places) }
+  }
 }
 
 spec fn work_seconds(cuts: [Cut], speed: Speed) -> Int {

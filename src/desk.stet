@@ -73,7 +73,10 @@ pub type Desk {
 
   claim every method except [tick, open, receive, take_report] { identical(@auction, old @auction) }
 
-  // Only the close of a call sends an award.
+  // Only the close of a call sends an award, or stops the desk from waiting for a cutter.
+  claim every method except [tick, close] {
+    every cutter in @quiet { (old @quiet).has(cutter) }
+  }
   claim every method except [tick, close, send] { @saved.has_awards_of(old @saved) }
 
   claim every method except [receive] { @saved.has_only_sent(old @saved) }
@@ -139,6 +142,7 @@ pub fn Desk.receive(edit self, cutter: CutterId, packet: Packet<Report>, now: In
   claim (old @saved.links).get(Int(cutter)) is some(link)
     and @has_heard(packet.news_for(link), old self)
   claim @saved.has_taken(packet, cutter, old @saved)
+  claim @heard_at.get(cutter) == now and not @quiet.has(cutter)
 
   @heard_at[cutter] = now
   _ = @quiet.swap_remove(cutter)
@@ -162,6 +166,14 @@ fn Desk.take_report(edit self, cutter: CutterId, report: Report, now: Int) {
         and ((old @saved.accounts)[at].doubts.has(doubt)
           or (report == :doubtful(doubt.piece)
             and doubt.wait_until <= max(now, @saved.groups[at].due)))
+    }
+  }
+
+  // A cutter only counts as having answered the open call once it has.
+  claim if @auction is some(auction) and old @auction is some(was) {
+    every other in auction.answered {
+      was.answered.has(other)
+        or (other == cutter and report is :answer(job, _) and job == auction.job)
     }
   }
 
@@ -335,12 +347,15 @@ fn Desk.open(edit self, take lot: Lot, now: Int) {
   claim @auction is some(auction)
     and auction.lot == lot
     and auction.offers.is_empty()
+    and auction.answered.is_empty()
+    and auction.closes_at == now + 30 + @round_trip
     and auction.called == @heard_at.keys()
 
   // Every cutter that's in touch is asked for just what was ordered.
   claim every cutter, _ in @heard_at {
     @saved.links.get(Int(cutter))?.sent.last() is some(:call(call))
       and call.job == @auction?.job
+      and call.closes_at == @auction?.closes_at
       and call.needs.size == lot.size
       and every at, need in call.needs { need.group == lot[at] and @is_as_ordered(need, now) }
   }
@@ -354,13 +369,23 @@ fn Desk.open(edit self, take lot: Lot, now: Int) {
   })
 
   called = @heard_at.keys()
-  for cutter in called { @send(cutter, :call(Call { job, needs, closes_at })) }
+  call = Instruction.call(Call { job, needs, closes_at })
+  for done, cutter in called {
+    invariant every told in called[..done] { @saved.links.get(Int(told))?.sent.last() == call }
+
+    @send(cutter, call)
+  }
+
   @auction = Auction { job, lot, closes_at, called }
 }
 
 fn Desk.close(edit self, auction: Auction, now: Int) -> Award? {
   claim if result is some(award) { award.winner == @best_of(auction) }
   claim if @must_award(auction) { result is not none }
+
+  claim every cutter in @quiet {
+    (old @quiet).has(cutter) or (auction.called.has(cutter) and not auction.answered.has(cutter))
+  }
 
   // Only the winner becomes a holder, and only of this lot.
   claim every id, holder in @saved.holders {
