@@ -30,6 +30,7 @@ pub fn Search.new() -> Search { Search {} }
 
 // Does what Space.place_all does, and searches if that finds no layout.
 pub fn Search.place_all(edit self, edit space: Space, shapes: [Shape]) -> List<Rect>? {
+  claim terminates
   claim if shapes.size <= 5 and old space.obstacle_count <= 5 and can_fit(old space, shapes) {
     result is not none
   }
@@ -88,6 +89,12 @@ fn longest_first(shapes: [Shape]) -> List<Int> {
 
 // Finishes a layout in which the first shapes have these slots.
 fn complete(space: Space, shapes: [Shape], slots: [Slot], relations: [Relation]) -> List<Rect>? {
+  decreases (
+    shapes.size - slots.size,
+    unrelated_pairs(relations, slots.size),
+    slots.sum(slot => slot.slack()),
+  )
+  claim terminates
   proved require slots.size <= shapes.size
   proved require every at, slot in slots { slot.suits(shapes[at], space.gaps) }
   claim if result is some(places) { is_layout(space, shapes, places) }
@@ -111,7 +118,9 @@ fn complete(space: Space, shapes: [Shape], slots: [Slot], relations: [Relation])
   }
 
   if first_clash(slots, space.kerf) is some((a, b)) {
+    prove not are_related(relations, a, b)
     for relation in ways_apart(a, b) {
+      proof relating_leaves_fewer(relations, relation, a, b, slots.size)
       if complete(space, shapes, slots, relations + [relation]) is some(places) { return places }
     }
 
@@ -144,7 +153,10 @@ fn Slot.pushed_past(self, other: Rect, side: Side, kerf: Offset) -> Slot? {
 }
 
 fn first_clash(slots: [Slot], kerf: Offset) -> (Int, Int)? {
-  claim if result is some((a, b)) { 0 <= a < b < slots.size }
+  claim if result is some((a, b)) {
+    0 <= a < b < slots.size and not are_apart(slots[a].rect, slots[b].rect, kerf)
+  }
+
   claim if result is none {
     every b in 0..slots.size {
       every a in 0..b { are_apart(slots[a].rect, slots[b].rect, kerf) }
@@ -225,4 +237,57 @@ proof fn fits_in_any_order(space: Space, shapes: [Shape], layout: [Rect], order:
   claim can_fit(space, order.map(at => shapes[at]))
 
   prove is_layout(space, order.map(at => shapes[at]), order.map(at => layout[at]))
+}
+
+// How far the part can still be pushed.
+spec fn Slot.slack(self) -> Int {
+  max(@gap.right() - @rect.x, 0) + max(@gap.bottom() - @rect.y, 0)
+}
+
+spec fn Relation.joins(self, a: Int, b: Int) -> Bool {
+  (@first == a and @second == b) or (@first == b and @second == a)
+}
+
+spec fn are_related(relations: [Relation], a: Int, b: Int) -> Bool {
+  any relation in relations { relation.joins(a, b) }
+}
+
+// How many of the first `count` slots have no relation to slot b.
+spec fn unrelated_to(relations: [Relation], b: Int, count: Int) -> Int {
+  claim result >= 0
+
+  if count <= 0 { return 0 }
+  unrelated_to(relations, b, count - 1) + if are_related(relations, count - 1, b) { 0 } else { 1 }
+}
+
+spec fn unrelated_pairs(relations: [Relation], size: Int) -> Int {
+  claim result >= 0
+
+  if size <= 0 { return 0 }
+  unrelated_pairs(relations, size - 1) + unrelated_to(relations, size - 1, size - 1)
+}
+
+proof fn relating_leaves_fewer(relations: [Relation], added: Relation, a: Int, b: Int, size: Int) {
+  require 0 <= a < b, added.joins(a, b), not are_related(relations, a, b)
+  claim unrelated_pairs(relations + [added], size) + (if b < size { 1 } else { 0 })
+    <= unrelated_pairs(relations, size)
+
+  if size > 0 {
+    relating_leaves_fewer(relations, added, a, b, size - 1)
+    relating_leaves_fewer_to(relations, added, a, size - 1, size - 1)
+  }
+}
+
+proof fn relating_leaves_fewer_to(
+  relations: [Relation],
+  added: Relation,
+  a: Int,
+  b: Int,
+  count: Int,
+) {
+  is_new = 0 <= a < count and added.joins(a, b) and not are_related(relations, a, b)
+  claim unrelated_to(relations + [added], b, count) + (if is_new { 1 } else { 0 })
+    <= unrelated_to(relations, b, count)
+
+  if count > 0 { relating_leaves_fewer_to(relations, added, a, b, count - 1) }
 }
