@@ -35,7 +35,9 @@ pub fn find_breach(world: World) -> Breach? {
     }
   }
 
+  var inspected = Set<Placement>()
   for entry in world.diary {
+    if entry.event is :inspected(placement, _) { inspected.add(placement) }
     if entry.event is :decided(:award(award)) and not is_fair(catalog, award) {
       return :wrong_winner
     }
@@ -45,10 +47,11 @@ pub fn find_breach(world: World) -> Breach? {
     pieces = station.cutter.saved.pieces
     if pieces.size != station.burns.size { return :wrong_record }
     for at, burn in station.burns {
+      has_verdict = inspected.has(burn.placement)
       is_true = match pieces[at].quality {
-        :good => burn.is_sound()
-        :rejected => burn.state is :stopped(_) and not burn.is_sound()
-        :doubtful => burn.state is :stopped(_)
+        :good => burn.state is :finished or (has_verdict and burn.is_sound())
+        :rejected => burn.state is :stopped(_) and has_verdict and not burn.is_sound()
+        :doubtful => burn.state is :stopped(_) and not has_verdict
         :being_cut => burn.state is not :finished
       }
 

@@ -1,3 +1,4 @@
+import ./audit { Breach, find_breach }
 import ./workshop { Board, FaultKind, Machine, MatchedSet, Minutes, Order, Part, Workshop }
 
 // Each of these takes 50 seconds, so a fault on the minute comes partway through one.
@@ -76,4 +77,55 @@ test "parts that are cut on both sides of a broken network are credited once" {
 test "a desk that restarts has nothing cut twice" {
   fault = Fault { at: each(0, 1, 2), node: desk_name, kind: :power_cut, minutes: each(0, 10) }
   expect outcome(two_cutters([fault])) == ([0, 0, 0], [3, 0])
+}
+
+test "a piece passes inspection from three quarters of its cutting time" {
+  burn = simulate_workshop(Catalog(two_cutters([])), 1).stations[0].burns[0]
+  expect Burn { ..burn, state: :stopped(75) }.is_sound()
+  expect not Burn { ..burn, state: each(:stopped(74), :running) }.is_sound()
+}
+
+fn World.run_to(edit self, minute: Int) {
+  while @now < 60 * minute {
+    @step()
+    @now += 1
+  }
+}
+
+test "the audit catches a cutter that offers a pace which its laser doesn't have" {
+  (speed, breach): (Speed, Breach?) = each((10, none), (11, :false_offer))
+  var world = World(Catalog(two_cutters([])), 1)
+
+  // Bo loses either way, so only his offer gives him away.
+  edit bo = world.stations[1]
+  bo.cutter = Cutter.start(bo.id, speed, bo.cutter.saved)
+  world.run_to(5)
+  expect find_breach(world) == breach
+}
+
+test "the audit catches a cutter that passes off a new sheet as an offcut" {
+  var shop = two_cutters([]), world = World(Catalog(shop), 1)
+  shop.cutters[1].sheets[0].is_offcut = true
+  edit bo = world.stations[1]
+  bo.cutter = Cutter.start(bo.id, bo.speed, cutter.Saved(Catalog(shop).rack(bo.id)))
+  world.run_to(5)
+  expect find_breach(world) == :false_offer
+}
+
+test "the audit catches a verdict that no inspector gave, even a right one" {
+  var shop = two_cutters([on_ann(:jam, none)])
+  is_sound = each(false, true)
+  if is_sound { shop.cutters[0].speed = 7 }
+  var world = World(Catalog(shop), 1)
+  world.run_to(2)
+  expect find_breach(world) is none
+
+  world.stations[0].cutter.inspect(_ => is_sound)
+  expect find_breach(world) == :wrong_record
+}
+
+test "the audit catches a credit for a piece that the laser didn't finish" {
+  var world = simulate_workshop(Catalog(two_cutters([])), 1)
+  world.stations[0].burns[1].state = :stopped(74)
+  expect find_breach(world) == :unsound_credit
 }
