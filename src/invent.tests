@@ -37,6 +37,42 @@ test "no rule is broken, every order is completed, and no space stays reserved" 
   }
 }
 
+// Here most calls are refused, split or late, and a stopped set's sheet often has no room for the
+// rest.
+test "every order is completed if just one cutter has room, and the others fail for good" (
+  seed: Int,
+  is_overdue: Bool,
+) {
+  set_time_limit(120s)
+  var shop = invent(seed, 3, 4), rng = random.new(seed)
+  shop.minutes += 120
+  if rng.chance(0.5) { shop.inspections = [] }
+  if is_overdue {
+    for edit order in shop.orders { order.due = 0 }
+  }
+
+  for edit board in shop.cutters[0].sheets { board.height = 3000 }
+  for edit machine in shop.cutters[1..] {
+    for edit board in machine.sheets {
+      board = Board {
+        ..board,
+        width: rng.between(50, 500),
+        height: rng.between(50, 400),
+        holes: [],
+      }
+    }
+
+    kind = FaultKind.all[rng.below(FaultKind.all.size)]
+    at = shop.orders[rng.below(shop.orders.size)].arrives + rng.between(1, 4)
+    shop.faults.push(Fault { at, node: machine.name, kind })
+  }
+
+  world = simulate_workshop(Catalog(shop), seed)
+  expect find_breach(world) is none
+  expect world.desk.saved.accounts.all(account => account.is_credited())
+  expect world.desk.saved.holders.is_empty()
+}
+
 test "no rule is broken in any weather, or by faults that are never mended" (
   seed: Int,
   network: Weather,
