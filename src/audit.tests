@@ -38,6 +38,8 @@ test "the audit notices bad credits" {
   split = [set[0], set[1], Placement { ..set[2], sheet: SheetId(6) }]
   expect check_credits(catalog, doors, set, Set.of(set)) is none
   expect check_credits(catalog, doors, set + [set[0]], Set.of(set)) == :credit_count
+  strays = set.map(piece => Placement { ..piece, part: PartId { ..piece.part, group: GroupId(7) } })
+  expect check_credits(catalog, doors, strays, Set.of(strays)) == :credit_count
   expect check_credits(catalog, doors, set, Set.of(set[1..])) == :unsound_credit
   expect check_credits(catalog, doors, split, Set.of(split)) == :split_set
 }

@@ -129,3 +129,20 @@ test "the audit catches a credit for a piece that the laser didn't finish" {
   world.stations[0].burns[1].state = :stopped(74)
   expect find_breach(world) == :unsound_credit
 }
+
+test "the audit catches a cutter that leaves no kerf" {
+  var world = World(Catalog(two_cutters([])), 1)
+  careless = Catalog(Workshop { ..two_cutters([]), kerf: 0 })
+  edit ann = world.stations[0]
+  ann.cutter = Cutter.start(ann.id, ann.speed, cutter.Saved(careless.rack(ann.id)))
+  world.run_to(5)
+  expect find_breach(world) == :overlap
+}
+
+test "the audit catches an award to the dearer offer" {
+  var world = simulate_workshop(Catalog(two_cutters([])), 1)
+  :decided(:award(award)) = world.diary[0].event else panic("the first event is the award")
+  loser = award.offers.first_where(offer => offer != award.winner) else panic("both offered")
+  world.diary[0].event = :decided(:award(Award { ..award, winner: loser }))
+  expect find_breach(world) == :wrong_winner
+}
