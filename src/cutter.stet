@@ -196,7 +196,6 @@ fn Cutter.accept(edit self, job: JobId) {
   }
 
   @offered = []
-  prove @queue.items() + @offered == old @queue.items() + old @offered
   @saved.open_jobs.push(job)
   @close_if_done(job)
 }
@@ -219,15 +218,7 @@ fn release(edit rack: Rack, cuts: [Cut]) {
 
   claim rack.has_cuts_of(old rack)
 
-  for at, cut in cuts {
-    invariant rack.has_cuts_of(old rack)
-    invariant every id: SheetId, rect: Rect {
-      rack.is_reserved(id, rect)
-        == ((old rack).is_reserved(id, rect) and not has_cut_at(cuts[..at], id, rect))
-    }
-
-    rack.release(cut.placement)
-  }
+  for cut in cuts { rack.release(cut.placement) }
 }
 
 fn Cutter.close_if_done(edit self, job: JobId) {

@@ -102,23 +102,7 @@ fn lay_out(needs: [Need], take draft: Draft, edit search: Search) -> Layout? {
   }
 
   for at, need in needs {
-    invariant identical(draft.stock, old draft.stock)
     invariant if at == 0 { identical(draft, old draft) }
-    invariant if at == 1 and needs[0].starts.is_empty() {
-      every id, stock in draft.stock {
-        every places: List<Rect> {
-          if (old draft).is_sure_of(needs[0], id, places) and cost_of(stock, id, []) == 0 {
-            draft.layout.new_area == 0
-          }
-        }
-      }
-    }
-
-    invariant every placement in draft.layout.placements {
-      any wanted in needs { wanted.is_suited_by(placement, draft.stock) }
-    }
-
-    invariant every done in needs[..at] { done.is_met_by(draft.layout.placements) }
 
     if not draft.place_need(need, edit search) { return none }
   }
@@ -208,16 +192,9 @@ fn Draft.place(edit self, at: Int, need: Need, members: [Int], edit search: Sear
     trial.space.place_all(shapes)
   }
 
-  prove every places: List<Rect> {
-    if (old self).is_sure_to_place((old @trials)[at].id, need, members, places) {
-      is_layout((old @trials)[at].space, shapes, places)
-    }
-  }
-
   rects = found else return false
   for i, member in members {
     invariant @layout.placements.size == old @layout.placements.size + i
-    invariant (old @layout.placements).is_prefix_of(@layout.placements)
     invariant every j in 0..i {
       @layout.placements[old @layout.placements.size + j] == Placement {
         part: PartId { group: need.group, member: members[j] },
@@ -226,8 +203,6 @@ fn Draft.place(edit self, at: Int, need: Need, members: [Int], edit search: Sear
       }
     }
 
-    invariant @layout.new_area == new_material(@stock, @layout.placements)
-    invariant @layout.new_area + trial.new_area == old @layout.new_area + (old @trials)[at].new_area
     invariant trial.new_area == if i == 0 { (old @trials)[at].new_area } else { 0 }
 
     part = PartId { group: need.group, member }

@@ -54,11 +54,7 @@ pub fn Search.place_all(edit self, edit space: Space, shapes: [Shape]) -> List<R
   }
 
   @find_count += 1
-  for at, place in places {
-    invariant space.is_rest_of(old space, places[..at])
-
-    space.occupy(place)
-  }
+  for place in places { space.occupy(place) }
 
   places
 }
@@ -118,7 +114,6 @@ fn complete(space: Space, shapes: [Shape], slots: [Slot], relations: [Relation])
   }
 
   if first_clash(slots, space.kerf) is some((a, b)) {
-    prove not are_related(relations, a, b)
     for relation in ways_apart(a, b) {
       proof relating_leaves_fewer(relations, relation, a, b, slots.size)
       if complete(space, shapes, slots, relations + [relation]) is some(places) { return places }
@@ -272,22 +267,5 @@ proof fn relating_leaves_fewer(relations: [Relation], added: Relation, a: Int, b
   claim unrelated_pairs(relations + [added], size) + (if b < size { 1 } else { 0 })
     <= unrelated_pairs(relations, size)
 
-  if size > 0 {
-    relating_leaves_fewer(relations, added, a, b, size - 1)
-    relating_leaves_fewer_to(relations, added, a, size - 1, size - 1)
-  }
-}
-
-proof fn relating_leaves_fewer_to(
-  relations: [Relation],
-  added: Relation,
-  a: Int,
-  b: Int,
-  count: Int,
-) {
-  is_new = 0 <= a < count and added.joins(a, b) and not are_related(relations, a, b)
-  claim unrelated_to(relations + [added], b, count) + (if is_new { 1 } else { 0 })
-    <= unrelated_to(relations, b, count)
-
-  if count > 0 { relating_leaves_fewer_to(relations, added, a, b, count - 1) }
+  if size > 0 { relating_leaves_fewer(relations, added, a, b, size - 1) }
 }

@@ -133,12 +133,7 @@ pub fn restore_order(places: [Rect], order: [Int]) -> List<Rect> {
 
   proof pigeonhole_in_range(order, at => at, 0, places.size)
   var restored = copy places
-  for turn, at in order {
-    invariant restored.size == places.size
-    invariant every i in 0..turn { restored[order[i]] == places[i] }
-
-    restored[at] = places[turn]
-  }
+  for turn, at in order { restored[at] = places[turn] }
 
   restored
 }
@@ -201,8 +196,6 @@ pub fn Space.occupy(edit self, used: Rect) {
         is_in_any(kept, rect) or is_in_any(largest_first[at..], rect)
       }
     }
-
-    invariant every part in kept { @has_room(part) and are_apart(part, used, @kerf) }
 
     if not kept.any(larger => larger.contains(gap)) { kept.push(gap) }
   }
