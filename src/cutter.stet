@@ -204,6 +204,14 @@ fn Cutter.withdraw(edit self, group: GroupId) {
   dropped = @queue.filter(cut => cut.placement.part.group == group).into_list()
   prove are_distinct(@queue.items())
   @queue.retain(cut => cut.placement.part.group != group)
+
+  // These steps keep the proof quick.
+  prove are_distinct(@queue.items() + @offered)
+  prove every id: SheetId, rect: Rect {
+    has_cut_at(@queue.items() + @offered, id, rect)
+      == (has_cut_at(old @queue.items() + @offered, id, rect) and not has_cut_at(dropped, id, rect))
+  }
+
   release(edit @saved.rack, dropped)
   if dropped.first() is some(cut) { @close_if_done(cut.job) }
 }

@@ -283,6 +283,11 @@ fn Desk.give_up_on_silent_cutters(edit self, now: Int) -> List<Decision> {
   silent = @heard_at.filter_map((id, at) => if now - at > limit { id } else { none })
   var decisions = List<Decision>()
   for done, cutter in silent {
+    // This step keeps the proof quick.
+    invariant every id: CutterId {
+      @heard_at.has(id) == ((old @heard_at).has(id) and not silent[..done].has(id))
+    }
+
     invariant every id, holder in old @saved.holders {
       @saved.holders.get(id) == if silent[..done].has(holder.cutter) { none } else { holder }
     }
