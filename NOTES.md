@@ -45,7 +45,9 @@ None.
 - A part or set that nobody has room for is offered again every five minutes, after other work.
 - A cutter does its jobs in the order that it won them. A jammed one may offer to start after its
   repair. A stop hands back all of its jobs, and not just the current one.
-- A piece takes 10 seconds, plus its outline at the cutter's speed.
+- An offer's time supposes that its award arrives by the time the call closes, and that nothing
+  stops. So a job that was offered on time can still be late.
+- A piece takes 10 seconds, plus its outline at the cutter's speed, rounded up to a second.
 - A doubtful piece passes inspection if at least 75% of its cutting time had run. The inspector
   passes over a cutter that has no power.
 - An order is completed when the desk hears of its last piece, which can be later than the cut.

@@ -53,28 +53,64 @@ A `jam` stops the laser. A `power_cut` stops the node, which restarts with only 
 A node that's `offline` works on, but can't send or receive.
 
 ## What's proved and what's tested
-Proved, for every input:
-- Space that a sheet reserves, or gives up to the laser, is on the sheet, and at least a kerf from
-  every other reservation and from every area recorded as burned. A sheet never forgets such an
-  area, and grants any space that's free by those rules.
-- The free space that's worked out for a sheet leaves out no free place. If the sheet has at most
-  five holes, cut areas and reservations, and up to five parts fit in that space, the packing with
-  its search doesn't refuse them.
-- A loose part or a set has either no credit, or exactly one piece credited for each of its parts.
-  Those pieces were all reported good, and are from one sheet. The credit is given as soon as one
-  sheet has given every part, and never changes.
-- Of the offers that are compared, an on-time one with the least new material is chosen. If all are
-  late, the first to finish is.
+The numbers are those of the rules in NOTES.md. The proofs cover every input, but say nothing of a
+run that stops with a panic.
 
-Only tested, by examples and by runs of invented workshops with lost packets and restarts:
-- That the nodes use those rules rightly: the laser cuts only what the sheet gave up, a piece is
-  reported good only if it is and for the right part, and the chosen offer gets the award.
-- That a cutter tries the right sheets and keeps their free space up to date, that the search ends,
-  and that the places it or the packing gives are free and of the parts' sizes. A sheet checks that
-  each is free as it reserves it.
-- An offer's figures for material and time. A lot's sets and loose parts are placed one after
-  another, so a tighter layout of the whole lot can be missed.
-- That messages arrive once and in order, that every order is completed in the end, and the output.
+### Proved
+- **Overlaps (1).** A cutter's rack is built with its own sheets, as the file describes them. Space
+  that a sheet reserves is on the sheet, and at least a kerf from every other reservation, hole and
+  cut. A laser only cuts a reserved place, which its cutter has already saved as burned. No stop or
+  restart forgets such an area, so no two of a laser's cuts on a sheet come within a kerf.
+- **Layouts.** A layout's places are free, a kerf apart and of their parts' sizes. Each group in the
+  call gets one sheet for all of its parts, or for all that a started sheet lacks. The material is
+  right, apart from on a started sheet, where it isn't looked at again. A cutter holds just the
+  reservations of its open offer and its queue. So it never tries to reserve a place that isn't
+  free, or to release or cut one that isn't reserved.
+- **Credits (2, 3).** A loose part or a set has either no credit, or exactly one piece credited for
+  each of its parts, all from one sheet. Each is a piece of that very part, which a laser started on
+  and its cutter has as good. The credit is given as soon as the desk has heard of every part from
+  one sheet, and never changes.
+- **Offers (4).** An offer states the new material of the layout that's reserved for it, and a time
+  that allows for the cutter's current cut or repair, its queue and the offer's own cuts. The desk
+  keeps every offer that reaches it for the open call. It waits until the call closes for each
+  cutter that it called, unless that has answered or missed a call. An award is only sent to the
+  on-time offer with the least new material, or if all are late, to the first to finish. If any
+  offer is on time, the call does end in an award, unless the desk loses its power.
+- **Stops (5).** A jam or a restart makes the piece under the laser doubtful, if there is one, and
+  leaves every other piece as it was. The desk is sent word of that piece and of every open job.
+  After that only an inspection changes a doubtful piece, and a good piece stays good.
+- **Messages.** Whatever is lost or repeated and whichever nodes restart, what a node has been given
+  is the start of what the other sent it, once and in order. A message is kept until it has arrived.
+- **Steps toward completion (6).** A group that has no credit needs cutting, unless a doubtful piece
+  is being waited for, and no wait is set to run past the deadline. A cutter drops no open job
+  without saying so. The desk takes back the groups of a job that's over, or of a silent cutter. When
+  it's in touch with a cutter, looks for work and opens no call, each group that needs a home was
+  refused in the last five minutes. A call asks for the shapes and material of the desk's groups.
+- **Room (7).** The free space that a rack plans on has every free place of its sheet and no other,
+  even if it's remembered. If that has at most five holes, cuts and reservations, and up to five
+  parts fit in it, the packing with its search doesn't refuse them. The search always ends. A working
+  cutter that's called for one such set, or for the rest of one, makes an offer. If the set is
+  unstarted and fits an offcut or a started sheet, that offer takes no new material.
 
-Checked on every run: an audit (src/audit.stet) compares the cuts that the lasers really made with
-the orders, the credits and the cutters' records, and each winner with the offers that it beat.
+### Checked on every run
+An audit, which calls none of the nodes' rules, makes the command exit with 1 if it finds a breach.
+- As the run goes (src/referee.stet), it works out each offer's material and time again, from the
+  cutter's layout, the catalog of sheets and the real state of the laser. It compares each award with
+  the offers that reached the desk, and sees that the lasers cut just what was won, at that pace.
+  It passes over an offer whose cutter has already been told that the call is over.
+- At the end (src/audit.stet), it compares the cuts that the lasers really made with the sheets, the
+  orders, the credits and the cutters' records, and each winner with the offers that it beat. This is
+  what checks that a piece which a cutter has as good was really cut through, or passed inspection.
+
+A cutter also stops the run if it's asked for an offer before its last one is decided.
+
+### Only tested
+These are tested by examples, and by runs of invented workshops with lost packets and restarts.
+- That every order is completed in the end: that messages do get through, that a cutter acts on each
+  one and finishes its jobs, and that a split or refused lot is called for again.
+- That the groups, which the nodes and the audit both go by, are those in the file, and that a lot
+  has the groups of just one order, the most urgent.
+- Which sheets a layout uses, and that it has no spare places. A lot's sets and loose parts are placed
+  one after another, so a tighter layout of the whole lot can be missed. Rule 7 is only tested for a
+  set in a lot of several groups.
+- That the simulation strikes the right node at the right time, and the output.
