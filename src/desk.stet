@@ -143,12 +143,14 @@ pub fn Desk.receive(edit self, cutter: CutterId, packet: Packet<Report>, now: In
     and @has_heard(packet.news_for(link), old self)
   claim @saved.has_taken(packet, cutter, old @saved)
   claim @heard_at.get(cutter) == now and not @quiet.has(cutter)
+  claim (old @saved.links).get(Int(cutter)) is some(link) and @has_ended_jobs(packet.news_for(link))
 
   @heard_at[cutter] = now
   _ = @quiet.swap_remove(cutter)
   reports = @saved.links[Int(cutter)].receive(packet)
   for at, report in reports {
     invariant @has_heard(reports[..at], old self)
+    invariant @has_ended_jobs(reports[..at])
     invariant @saved.has_taken(packet, cutter, old @saved)
 
     @take_report(cutter, report, now)
@@ -176,6 +178,8 @@ fn Desk.take_report(edit self, cutter: CutterId, report: Report, now: Int) {
         or (other == cutter and report is :answer(job, _) and job == auction.job)
     }
   }
+
+  claim every id, holder in @saved.holders { (old @saved.holders).get(id) == holder }
 
   // What's left of a job that's over has no holder, so that it's called for again.
   claim if report is :job_over(job) {
@@ -240,6 +244,13 @@ pub fn Desk.tick(edit self, now: Int) -> List<Decision> {
     }
   }
 
+  // A silent cutter holds nothing, unless it has just won.
+  claim every _, holder in @saved.holders {
+    if (old @heard_at).get(holder.cutter) is some(at) and now - at > 300 + old @round_trip {
+      holder.job == (old @auction)?.job
+    }
+  }
+
   // When it looks for work and calls for none, every group without a home was just refused.
   claim if @auction is none and not @heard_at.is_empty() and now % 10 == 0 {
     @has_nothing_to_call(now)
@@ -274,6 +285,7 @@ fn Desk.give_up_on_silent_cutters(edit self, now: Int) -> List<Decision> {
   }
 
   // Their groups are taken back, and nobody else's.
+  claim every id, _ in @saved.holders { (old @saved.holders).has(id) }
   claim every id, holder in old @saved.holders {
     is_silent = (old @heard_at).get(holder.cutter) is some(at) and now - at > 300 + @round_trip
     @saved.holders.get(id) == if is_silent { none } else { holder }
@@ -472,6 +484,10 @@ spec fn Desk.has_heard(self, reports: [Report], earlier: Desk) -> Bool {
     } else {
       @auction is none
     }
+}
+
+spec fn Desk.has_ended_jobs(self, reports: [Report]) -> Bool {
+  every _, holder in @saved.holders { not reports.has(:job_over(holder.job)) }
 }
 
 pub spec fn was_told(links: [Link<Instruction, Report>], report: Report) -> Bool {
