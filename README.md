@@ -74,8 +74,8 @@ run that stops with a panic.
   that allows for the cutter's current cut or repair, its queue and the offer's own cuts. The desk
   keeps every offer that reaches it for the open call. It waits until the call closes for each
   cutter that it called, unless that has answered or missed a call. An award is only sent to the
-  on-time offer with the least new material, or if all are late, to the first to finish. If any
-  offer is on time, the call does end in an award, unless the desk loses its power.
+  on-time offer with the least new material, or if all are late, to the first to finish. If a cutter
+  that it called offers on time, the call does end in an award, unless the desk loses its power.
 - **Stops (5).** A jam or a restart makes the piece under the laser doubtful, if there is one, and
   leaves every other piece as it was. The desk is sent word of that piece and of every open job.
   After that only an inspection changes a doubtful piece, and a good piece stays good.
@@ -83,24 +83,26 @@ run that stops with a panic.
   is the start of what the other sent it, once and in order. A message is kept until it has arrived.
 - **Steps toward completion (6).** A group that has no credit needs cutting, unless a doubtful piece
   is being waited for, and no wait is set to run past the deadline. A cutter drops no open job
-  without saying so. The desk takes back the groups of a job that's over, or of a silent cutter. When
-  it's in touch with a cutter, looks for work and opens no call, each group that needs a home was
-  refused in the last five minutes. A call asks for the shapes and material of the desk's groups.
+  without saying so. The desk takes back the groups of a job that's over, or of a silent cutter.
+  When it's in touch with a cutter, looks for work and opens no call, each group that needs a home
+  was refused in the last five minutes. A call asks for the shapes and material of the desk's
+  groups.
 - **Room (7).** The free space that a rack plans on has every free place of its sheet and no other,
   even if it's remembered. If that has at most five holes, cuts and reservations, and up to five
-  parts fit in it, the packing with its search doesn't refuse them. The search always ends. A working
-  cutter that's called for one such set, or for the rest of one, makes an offer. If the set is
-  unstarted and fits an offcut or a started sheet, that offer takes no new material.
+  parts fit in it, the packing with its search doesn't refuse them. The search always ends. A
+  working cutter that's called in time for one such set, or for the rest of one, makes an offer. If
+  the set is unstarted and fits an offcut or a started sheet, that offer takes no new material.
 
 ### Checked on every run
 An audit, which calls none of the nodes' rules, makes the command exit with 1 if it finds a breach.
 - As the run goes (src/referee.stet), it works out each offer's material and time again, from the
-  cutter's layout, the catalog of sheets and the real state of the laser. It compares each award with
-  the offers that reached the desk, and sees that the lasers cut just what was won, at that pace.
-  It passes over an offer whose cutter has already been told that the call is over.
+  cutter's layout, the catalog of sheets and the real state of the laser. It compares each award
+  with the offers that reached the desk, and sees that the lasers cut just what was won, at that
+  pace. It passes over an offer whose cutter has already been told that the call is over.
 - At the end (src/audit.stet), it compares the cuts that the lasers really made with the sheets, the
-  orders, the credits and the cutters' records, and each winner with the offers that it beat. This is
-  what checks that a piece which a cutter has as good was really cut through, or passed inspection.
+  orders, the credits and the cutters' records, and each winner with the offers that it beat. This
+  is what checks that a piece which a cutter has as good was really cut through, or passed
+  inspection.
 
 A cutter also stops the run if it's asked for an offer before its last one is decided.
 
@@ -110,7 +112,7 @@ These are tested by examples, and by runs of invented workshops with lost packet
   one and finishes its jobs, and that a split or refused lot is called for again.
 - That the groups, which the nodes and the audit both go by, are those in the file, and that a lot
   has the groups of just one order, the most urgent.
-- Which sheets a layout uses, and that it has no spare places. A lot's sets and loose parts are placed
-  one after another, so a tighter layout of the whole lot can be missed. Rule 7 is only tested for a
-  set in a lot of several groups.
+- Which sheets a layout uses, and that it has no spare places. A lot's sets and loose parts are
+  placed one after another, so a tighter layout of the whole lot can be missed. Rule 7 is only
+  tested for a set in a lot of several groups.
 - That the simulation strikes the right node at the right time, and the output.
