@@ -79,6 +79,14 @@ test "a desk that restarts has nothing cut twice" {
   expect outcome(two_cutters([fault])) == ([0, 0, 0], [3, 0])
 }
 
+test "a rush order doesn't wait while a less urgent one is offered in halves" {
+  var shop = two_cutters([], due: 10)
+  shop.orders[0].arrives = 1
+  tiles = Part { ..three_squares, count: 1000 }
+  shop.orders.push(Order { name: "stock", material: "teak", due: 5000, parts: [tiles] })
+  expect outcome(shop) == ([0, 0, 0], [3, 0])
+}
+
 test "a piece passes inspection from three quarters of its cutting time" {
   burn = simulate_workshop(Catalog(two_cutters([])), 1).stations[0].burns[0]
   expect Burn { ..burn, state: :stopped(75) }.is_sound()
