@@ -256,6 +256,11 @@ pub fn Desk.tick(edit self, now: Int) -> List<Decision> {
     @has_nothing_to_call(now)
   }
 
+  // No new call keeps more urgent work waiting.
+  claim if @auction is some(auction) and not identical(@auction, old @auction) {
+    @is_most_urgent(auction.lot, now)
+  }
+
   var decisions = @give_up_on_silent_cutters(now)
   if @auction is some(open) and now < open.closes_at and @expects_answers(open) { return decisions }
 
@@ -342,6 +347,7 @@ fn Desk.next_lot(edit self, now: Int) -> Lot? {
     not lot.is_empty() and every id in lot { @is_homeless(id, now) }
   }
 
+  claim if result is some(lot) { @is_most_urgent(lot, now) }
   claim if result is none { @has_nothing_to_call(now) }
 
   while @halves.pop() is some(half) {
@@ -535,6 +541,17 @@ spec fn Desk.is_homeless(self, id: GroupId, now: Int) -> Bool {
     and group.arrives_at <= now
     and not @saved.holders.has(id)
     and @saved.accounts[Int(id)].needs_cutting(now)
+}
+
+// No group that needs a home is due sooner than this lot, apart from those that were refused.
+spec fn Desk.is_most_urgent(self, lot: Lot, now: Int) -> Bool {
+  every at, group in @saved.groups {
+    if @is_homeless(GroupId(at), now) and not @refused_at.has(GroupId(at)) {
+      any id in lot {
+        not @refused_at.has(id) and @saved.groups.get(Int(id)) is some(its) and its.due <= group.due
+      }
+    }
+  }
 }
 
 spec fn Desk.has_nothing_to_call(self, now: Int) -> Bool {
