@@ -31,7 +31,8 @@ None.
 - One more node, the order desk, asks for all offers and keeps the credits, since a machine that has
   lost its power can't pass on its own parts.
 - An offer is for a whole lot, which is all of one order's parts that have no home. A lot is only
-  split if nobody offers to cut it all in time, and not to save material.
+  split if nobody offers to cut it all in time, and not to save material. Its halves come before
+  all other work, apart from orders that are due sooner.
 - A lot's started sets are placed first, and then its sets and loose parts from the largest down.
   For rule 7, the parts that are placed before a set count as reservations.
 - A set goes on the smallest offcut or started sheet that's found to have room. But if only the full

@@ -93,6 +93,19 @@ test "a lot that can't be on time is halved, and a single group goes to the earl
   expect bench.holder(0) == 1 and bench.lot() == [1, 2]
 }
 
+test "only a more urgent order interrupts a split lot, which then goes on where it was" {
+  (due, lots): (Int, List<List<Int>>) =
+    each((999, [[4], [0, 1], [2, 3]]), (1000, [[0, 1], [2, 3], [4]]))
+  var bench = Bench(List.filled(4, ordered(0)) + [ordered(1, due: due, arrives_at: 5)])
+  expect bench.lot() == [0, 1, 2, 3]
+  bench.wait(5)
+  bench.answers(none, none)
+  for lot in lots {
+    expect bench.lot() == lot
+    bench.answers((0, 100), none)
+  }
+}
+
 test "an overdue lot stays whole if it can be done soon" {
   var bench = Bench([ordered(0, due: 0), ordered(0, due: 0), ordered(0, due: 0)])
   bench.answers((0, 601), none)
