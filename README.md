@@ -87,6 +87,8 @@ run that stops with a panic.
   When it's in touch with a cutter, looks for work and opens no call, each group that needs a home
   was refused in the last five minutes. A call asks for the shapes and material of the desk's
   groups.
+- **Urgency.** A call is for the groups of just one order. None is opened while a group that's due
+  sooner needs a home, unless that group has been refused.
 - **Room (7).** The free space that a rack plans on has every free place of its sheet and no other,
   even if it's remembered. If that has at most five holes, cuts and reservations, and up to five
   parts fit in it, the packing with its search doesn't refuse them. The search always ends. A
@@ -111,7 +113,7 @@ These are tested by examples, and by runs of invented workshops with lost packet
 - That every order is completed in the end: that messages do get through, that a cutter acts on each
   one and finishes its jobs, and that a split or refused lot is called for again.
 - That the groups, which the nodes and the audit both go by, are those in the file, and that a lot
-  has the groups of just one order, the most urgent.
+  has all of its order's groups that need a home, unless it was split.
 - Which sheets a layout uses, and that it has no spare places. A lot's sets and loose parts are
   placed one after another, so a tighter layout of the whole lot can be missed. Rule 7 is only
   tested for a set in a lot of several groups.

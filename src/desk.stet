@@ -63,6 +63,10 @@ pub type Desk {
 }
   claim every method { @saved.groups == old @saved.groups }
 
+  // A lot never mixes orders, since its offers are judged by its first group's deadline.
+  claim every lot in @halves { is_one_order(lot, @saved.groups) }
+  claim if @auction is some(auction) { is_one_order(auction.lot, @saved.groups) }
+
   // Only a cutter's report changes an account, and none moves a credit.
   claim every method except [receive, take_report] { @saved.accounts == old @saved.accounts }
   claim every method {
@@ -352,7 +356,10 @@ fn Desk.next_lot(edit self, now: Int) -> Lot? {
     not lot.is_empty() and every id in lot { @is_homeless(id, now) }
   }
 
-  claim if result is some(lot) { @is_most_urgent(lot, now) }
+  claim if result is some(lot) {
+    is_one_order(lot, @saved.groups) and @is_most_urgent(lot, now)
+  }
+
   claim if result is none { @has_nothing_to_call(now) }
 
   half = @next_half(now)
@@ -372,6 +379,7 @@ fn Desk.next_lot(edit self, now: Int) -> Lot? {
 }
 
 fn Desk.next_half(edit self, now: Int) -> Lot? {
+  claim if result is some(lot) { is_one_order(lot, @saved.groups) }
   claim if result is some(lot) {
     not lot.is_empty() and every id in lot { @is_homeless(id, now) and not @refused_at.has(id) }
   }
@@ -385,6 +393,7 @@ fn Desk.next_half(edit self, now: Int) -> Lot? {
 }
 
 fn Desk.open(edit self, take lot: Lot, now: Int) {
+  proved require is_one_order(lot, @saved.groups)
   claim @auction is some(auction)
     and auction.lot == lot
     and auction.offers.is_empty()
@@ -421,6 +430,7 @@ fn Desk.open(edit self, take lot: Lot, now: Int) {
 }
 
 fn Desk.close(edit self, auction: Auction, now: Int) -> Award? {
+  proved require is_one_order(auction.lot, @saved.groups)
   claim if result is some(award) { award.winner == @best_of(auction) }
   claim if @must_award(auction) { result is not none }
 
@@ -468,6 +478,7 @@ fn Desk.close(edit self, auction: Auction, now: Int) -> Award? {
 
 // If there's no winner, this arranges how the lot is tried again.
 fn Desk.pick_winner(edit self, auction: Auction, now: Int) -> Offer? {
+  proved require is_one_order(auction.lot, @saved.groups)
   claim result is none or result == @best_of(auction)
   claim if @must_award(auction) { result is not none }
 
@@ -559,6 +570,12 @@ spec fn Desk.is_homeless(self, id: GroupId, now: Int) -> Bool {
     and group.arrives_at <= now
     and not @saved.holders.has(id)
     and @saved.accounts[Int(id)].needs_cutting(now)
+}
+
+spec fn is_one_order(lot: [GroupId], groups: [Group]) -> Bool {
+  every a in lot {
+    every b in lot { groups.get(Int(a))?.order == groups.get(Int(b))?.order }
+  }
 }
 
 // No group that needs a home is due sooner than this lot, apart from those that were refused.
