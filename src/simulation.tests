@@ -64,6 +64,13 @@ test "a set is finished on its own sheet if there's time, and otherwise cut whol
   expect outcome(two_cutters([jam], is_set: true, due: 8)) == ([1, 1, 1], [2, 3])
 }
 
+test "a set moves in time if its doubtful piece is lost while the rest waits at a cutter" {
+  // Ann wins the third piece for 0:11:50, which leaves her no time to cut the second again.
+  var shop = two_cutters([on_ann(:jam, 10)], is_set: true, due: 12)
+  if each(false, true) { shop.inspections = [2] }
+  expect outcome(shop) == ([1, 1, 1], [2, 3])
+}
+
 test "a doubtful piece that passes inspection isn't cut again" {
   var shop = Workshop { ..two_cutters([on_ann(:jam, none)]), inspections: [3] }
   shop.cutters[0].speed = 7  // The first piece takes 68 seconds, and is nearly out.
