@@ -94,6 +94,34 @@ test "a rush order doesn't wait while a less urgent one is offered in halves" {
   expect outcome(shop) == ([0, 0, 0], [3, 0])
 }
 
+// Ann is slow but cheap, so she keeps the work for as long as she can be on time. Bo could cut the
+// whole order in six minutes, and more than that is left when any wait has run out.
+test "one stop never makes an order late while another cutter has the time and the room" (
+  seed: Int,
+  kind: FaultKind,
+) {
+  set_time_limit(120s)
+  var rng = random.new(seed)
+  fault = on_ann(kind, rng.between(0, 20), at: rng.between(1, 4))
+  var shop = two_cutters([fault], is_set: true)
+  for edit machine in shop.cutters { machine.sheets[0].height = 1000 }
+  shop.cutters[1].speed = 40
+  shop.orders[0].sets[0].parts = [Part { ..three_squares, count: rng.between(2, 6) }]
+  shop.orders[0].parts = List.filled(rng.between(0, 4), three_squares)
+  shop.inspections = List.filled_by(rng.between(0, 2), _ => rng.between(1, 25))
+
+  for due in 20..=35 {
+    shop.orders[0].due = due
+    shop.minutes = due + 1
+    world = simulate_workshop(Catalog(shop), seed)
+    expect find_breach(world) is none
+
+    // Word of the last piece takes a second to reach the desk.
+    on_time = world.desk.saved.credited_at.count((_, time) => time <= 60 * due + 1)
+    expect on_time == world.catalog.groups.size
+  }
+}
+
 test "a piece passes inspection from three quarters of its cutting time" {
   burn = simulate_workshop(Catalog(two_cutters([])), 1).stations[0].burns[0]
   expect Burn { ..burn, state: :stopped(75) }.is_sound()
