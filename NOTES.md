@@ -22,7 +22,8 @@ None.
   from the same sheet. So the machine that has that sheet may offer to cut just the rest, and any
   machine may offer the whole set. If the set is finished elsewhere, the first pieces are scrap.
 - A doubtful piece waits for the inspector for half of the time that's left to its order's deadline,
-  and is cut again if it fails or that time runs out.
+  and is cut again if it fails or that time runs out. A cutter that has won just the rest of that
+  piece's set then frees its space and hands the set back, so that any machine can offer for it.
 - New material is the whole area of each untouched full sheet that a layout breaks into. Offcuts,
   and sheets that are already started or booked, cost nothing.
 - If no offer meets the deadline, the parts are offered again in two halves. A single part or set

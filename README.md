@@ -21,7 +21,8 @@ other only by packets, which are numbered and repeated until they're confirmed (
    material that takes and when it would finish.
 3. The best offer wins, and the other cutters free their space.
 4. A cutter saves each area as burned before the laser starts there. When it stops, its finished
-   pieces are good, the one under the laser is doubtful, and the rest go back to step 1.
+   pieces are good, the one under the laser is doubtful, and the rest go back to step 1. So does
+   the doubtful piece's part, or its set, if the piece fails inspection or has waited too long.
 5. If a cutter isn't heard for five minutes, the desk passes its parts on anyway. A part that's then
    cut twice is credited once, and the other piece is scrap.
 
@@ -112,6 +113,8 @@ A cutter also stops the run if it's asked for an offer before its last one is de
 These are tested by examples, and by runs of invented workshops with lost packets and restarts.
 - That every order is completed in the end: that messages do get through, that a cutter acts on each
   one and finishes its jobs, and that a split or refused lot is called for again.
+- That a set is recalled when a doubtful piece that it counted on is lost, and that a single stop
+  doesn't make an order late while another cutter has the time and the room.
 - That the groups, which the nodes and the audit both go by, are those in the file, and that a lot
   has all of its order's groups that need a home, unless it was split.
 - Which sheets a layout uses, and that it has no spare places. A lot's sets and loose parts are

@@ -69,6 +69,10 @@ pub fn Account.reject(edit self, piece: Placement) {
   @doubts.retain(doubt => doubt.piece != piece)
 }
 
+pub fn Account.awaits(self, piece: Placement, now: Int) -> Bool {
+  @doubts.any(doubt => doubt.piece == piece and now < doubt.wait_until)
+}
+
 // What each sheet that has pieces of this group still lacks. A start that lacks nothing, in a group
 // that isn't credited, is waiting for the inspector.
 pub fn Account.starts(self, now: Int) -> List<Start> {

@@ -2,7 +2,7 @@
 import ./geometry { Rect }
 import ./ids { CutterId, GroupId, JobId, SheetId }
 import ./link { Link, Packet }
-import ./messages { Call, Instruction, Report }
+import ./messages { Call, Instruction, Recall, Report }
 import ./offers { Offer }
 import ./rack { Layout, Placement, Rack }
 
@@ -42,6 +42,7 @@ pub type Cutter {
   offered: List<Cut> = [],  // Reserved for the offer that the desk hasn't decided on yet.
   queue: Deque<Cut> = Deque(),
   current: Cut? = none,
+  recalled: Recall? = none,  // It's answered when the current cut ends, which is of that group.
   free_at: Int? = 0,  // When the current cut or repair ends. It's none if there will be no repair.
 }
   // The rack has one reservation for each cut that's offered or queued, and no others.
@@ -98,6 +99,7 @@ pub fn Cutter.stop(edit self, repaired_at: Int?) {
   @offered = []
   @queue = Deque()
   @current = none
+  @recalled = none
   @free_at = repaired_at
 }
 
@@ -142,6 +144,7 @@ fn Cutter.obey(edit self, instruction: Instruction, now: Int) {
     :decline => @offered.is_empty() and @queue == old @queue
     :withdraw(group) =>
       @queue.items() == (old @queue).items().filter(cut => cut.placement.part.group != group)
+    :recall(recall) => @has_obeyed(recall, old self)
   }
 
   match instruction {
@@ -149,6 +152,7 @@ fn Cutter.obey(edit self, instruction: Instruction, now: Int) {
     :award(job) => @accept(job)
     :decline => release(edit @saved.rack, replace(edit @offered, []))
     :withdraw(group) => @withdraw(group)
+    :recall(recall) => @give_back(recall)
   }
 }
 
@@ -216,6 +220,23 @@ fn Cutter.withdraw(edit self, group: GroupId) {
   if dropped.first() is some(cut) { @close_if_done(cut.job) }
 }
 
+// A cut that's under way is reported first, so that the desk doesn't call for its part again.
+fn Cutter.give_back(edit self, recall: Recall) {
+  claim @has_obeyed(recall, old self)
+
+  if @queue.any(cut => cut.is_elsewhere(recall)) { return }
+  @withdraw(recall.group)
+  if @current?.placement.part.group == recall.group {
+    @recalled = recall
+  } else {
+    @saved.link.send(:returned(recall))
+  }
+}
+
+fn Cut.is_elsewhere(self, recall: Recall) -> Bool {
+  @placement.part.group == recall.group and @placement.sheet != recall.sheet
+}
+
 fn release(edit rack: Rack, cuts: [Cut]) {
   proved require are_distinct(cuts)
   proved require every cut in cuts { rack.is_reserved(cut.placement.sheet, cut.placement.rect) }
@@ -278,6 +299,7 @@ pub fn Cutter.finish_cut(edit self) {
   cut = @current.take() else panic("only a cut that was started can finish")
   @saved.pieces[@saved.pieces.size - 1].quality = :good
   @saved.link.send(:good(cut.placement))
+  if @recalled.take() is some(recall) { @saved.link.send(:returned(recall)) }
   @close_if_done(cut.job)
 }
 
@@ -321,6 +343,18 @@ spec fn Cutter.has_answered(self, call: Call, before: Cutter, now: Int) -> Bool 
     and job == call.job
     and @is_true_answer(offer, call, before, now)
     and @queue == before.queue
+}
+
+// Either the group is queued on another sheet, or no more of it is, and the desk is or will be
+// told.
+spec fn Cutter.has_obeyed(self, recall: Recall, before: Cutter) -> Bool {
+  if any cut in before.queue { cut.is_elsewhere(recall) } {
+    @queue == before.queue
+  } else {
+    @queue.items() == before.queue.items().filter(cut => cut.placement.part.group != recall.group)
+      and (@saved.link.sent.has(:returned(recall))
+        or (@current is not none and @recalled == recall))
+  }
 }
 
 // An offer is for a right layout of the whole call, which is now reserved. It states that layout's

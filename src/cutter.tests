@@ -115,6 +115,23 @@ test "a withdrawn part is dropped, unless the laser has started on it" {
   expect bench.reports() == [:good(started), :job_over(JobId(0))]
 }
 
+test "a recalled group goes back once the laser has left it, unless it's cut from another sheet" {
+  var bench = Bench()
+  bench.win(0, 3)
+  started = bench.start_cut()
+  first = Recall { job: JobId(0), group: GroupId(0), sheet: SheetId(0) }
+  second = Recall { ..first, group: GroupId(1) }
+  elsewhere = Recall { ..first, group: GroupId(2), sheet: SheetId(7) }
+  for recall in [first, second, elsewhere] { bench.tell(:recall(recall)) }
+  expect bench.reports() == [:returned(second)] and bench.reserved() == 1
+
+  bench.now += 20
+  bench.cutter.finish_cut()
+  expect bench.reports() == [:good(started), :returned(first)]
+  last = bench.cut()
+  expect bench.reports() == [:good(last), :job_over(JobId(0))]
+}
+
 test "a doubtful piece gets one verdict" {
   is_sound = each(false, true)
   var bench = Bench()

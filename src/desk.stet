@@ -3,7 +3,7 @@
 import ./account { Account }
 import ./ids { CutterId, GroupId, JobId }
 import ./link { Link, Packet }
-import ./messages { Call, Instruction, Report }
+import ./messages { Call, Instruction, Recall, Report }
 import ./offers { Offer, best_offer }
 import ./rack { Need, Placement }
 import ./space { Shape }
@@ -32,6 +32,7 @@ pub type Saved {
   pub readonly holders: Map<GroupId, Holder> = Map(),
   pub readonly links: List<Link<Instruction, Report>>,
   job_count: Int = 0,
+  awaited: List<Placement> = [],  // The doubtful pieces that a job may be counting on.
 }
   // Each group has one account, of its size, which gets only that group's pieces.
   claim @accounts.size == @groups.size
@@ -211,8 +212,12 @@ fn Desk.take_report(edit self, cutter: CutterId, report: Report, now: Int) {
     :doubtful(piece) => {
       wait_until = now + (@group(piece.part.group).due - now) / 2
       @saved.accounts[Int(piece.part.group)].add_doubtful(piece, wait_until)
+      @saved.awaited.push(piece)
     }
     :rejected(piece) => @saved.accounts[Int(piece.part.group)].reject(piece)
+    :returned(recall) => if @saved.holders.get(recall.group)?.job == recall.job {
+      _ = @saved.holders.swap_remove(recall.group)
+    }
     :job_over(job) => @saved.holders.retain((_, holder) => holder.job != job)
   }
 }
@@ -273,6 +278,7 @@ pub fn Desk.tick(edit self, now: Int) -> List<Decision> {
     decisions.push(:award(award))
   }
 
+  @recall_short_sets(now)
   if not @heard_at.is_empty() and (@has_news or now % look_seconds == 0) {
     next = @next_lot(now)
     @has_news = next is not none
@@ -339,6 +345,19 @@ fn Desk.take_back_from(edit self, cutter: CutterId) -> List<GroupId> {
   }
 
   groups
+}
+
+// A job for the rest of a set can't complete it once a doubtful piece has failed, or its wait has
+// run out. This is done between calls, so that every job that counts on the piece has its holder.
+fn Desk.recall_short_sets(edit self, now: Int) {
+  for piece in replace(edit @saved.awaited, []) {
+    group = piece.part.group
+    if @account(group).awaits(piece, now) {
+      @saved.awaited.push(piece)
+    } else if not @account(group).good.has(piece) and @saved.holders.get(group) is some(holder) {
+      @send(holder.cutter, :recall(Recall { job: holder.job, group, sheet: piece.sheet }))
+    }
+  }
 }
 
 fn Desk.needs_home(self, id: GroupId, now: Int) -> Bool {

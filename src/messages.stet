@@ -1,6 +1,6 @@
 // What the desk and a cutter say to each other, each over its end of a Link.
 // All times are in seconds since the workshop opened.
-import ./ids { GroupId, JobId }
+import ./ids { GroupId, JobId, SheetId }
 import ./offers { Offer }
 import ./rack { Need, Placement }
 
@@ -10,8 +10,13 @@ pub type Instruction =
   | award(JobId)
   | decline
   | withdraw(GroupId)  // Don't start any more of this group.
+  | recall(Recall)
 
 pub data Call { job: JobId, needs: List<Need>, closes_at: Int }
+
+// A doubtful piece on this sheet no longer counts. Hand its group back, unless the job cuts that
+// from another sheet.
+pub data Recall { job: JobId, group: GroupId, sheet: SheetId }
 
 // From a cutter.
 pub type Report =
@@ -19,4 +24,5 @@ pub type Report =
   | good(Placement)
   | doubtful(Placement)
   | rejected(Placement)
-  | job_over(JobId)  // It will cut no more of this job, and has reported all that it did cut.
+  | returned(Recall)  // As job_over, but for just the recalled group.
+  | job_over(JobId)   // It will cut no more of this job, and has reported all that it did cut.

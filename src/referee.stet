@@ -87,6 +87,9 @@ pub fn Referee.see_instructions(
         ledger.offered.clear()
       }
       :withdraw(group) => ledger.drop(placement => placement.part.group == group)
+      :recall(recall) => ledger.drop(placement => {
+        placement.part.group == recall.group and placement.sheet == recall.sheet
+      })
     }
   }
 }

@@ -1,5 +1,6 @@
 import ./geometry { Rect }
 import ./ids { GroupId, PartId }
+import ./messages { Recall }
 import ./samples { squares }
 import ./workshop
 
@@ -163,6 +164,15 @@ test "an offer allows for the queue and the laser, and a booked sheet is free un
 
   bench.referee.see_stop(ann)
   bench.expect_figures([0, 1], 90_000, 100 + 2 * 24)
+}
+
+test "a recall drops its group from the queue only if that's on the recalled sheet" {
+  var bench = with_queue([0, 1])
+  bench.tell(ann, :recall(Recall { job: JobId(0), group: GroupId(1), sheet: SheetId(0) }))
+  bench.expect_figures([0, 1], 0, 4 * 24)
+
+  bench.tell(ann, :recall(Recall { job: JobId(0), group: GroupId(1), sheet: SheetId(1) }))
+  bench.expect_figures([0, 1], 50_000, 30 + 2 * 24)
 }
 
 test "a sheet that has been cut stays free after a stop" {
