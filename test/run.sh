@@ -40,3 +40,18 @@ timeout 10 "$PROGRAM" run - > out <<END
    {"name": "e", "width": 697, "height": 302}]}]}]}
 END
 expect_line '  chest/box: no cutter has offered room'
+
+# The call for a large order is sent every two seconds, all day, to cutters that will never answer.
+# That would take over a minute if each packet had its own copy of the order.
+cutters='' faults=''
+for name in B C D E F G H I J K; do
+  cutters="$cutters, {\"name\": \"$name\", \"speed\": 1, \"sheets\": []}"
+  faults="$faults${faults:+, }{\"at\": 0, \"node\": \"$name\", \"kind\": \"power_cut\"}"
+done
+
+timeout 20 "$PROGRAM" run - > out <<END
+{"minutes": 1440, "faults": [$faults],
+ "cutters": [{"name": "A", "speed": 1000, "sheets": [{"name": "a", $board}]}$cutters],
+ "orders": [{"name": "hall", "material": "oak", "due": 3000, $parts}]}
+END
+expect_line 'hall: open, due at 50:00:00, 7851 of 10000 credited'
