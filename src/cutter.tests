@@ -24,7 +24,7 @@ fn Bench.reports(edit self) -> List<Report> {
 // Calls for an offer on this many loose squares, and returns its finishing time.
 fn Bench.call(edit self, job: Int, count: Size) -> Int? {
   needs: List<Need> = List.filled_by(count, at => squares(10 * job + at, 1))
-  @tell(:call(Call { job: JobId(job), needs, closes_at: @now + 30 }))
+  @tell(:call(Call { job: JobId(job), needs: Frozen.of(needs), closes_at: @now + 30 }))
   [:answer(_, offer)] = @reports() else panic("a call is answered")
   offer?.done_at
 }
@@ -147,6 +147,6 @@ test "a doubtful piece gets one verdict" {
 
 test "a call that arrives after it has closed reserves nothing" {
   var bench = Bench()
-  bench.tell(:call(Call { job: JobId(0), needs: [squares(0, 1)], closes_at: 0 }))
+  bench.tell(:call(Call { job: JobId(0), needs: Frozen.of([squares(0, 1)]), closes_at: 0 }))
   expect bench.reports().is_empty() and bench.reserved() == 0
 }

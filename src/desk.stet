@@ -438,7 +438,7 @@ fn Desk.open(edit self, take lot: Lot, now: Int) {
   })
 
   called = @heard_at.keys()
-  call = Instruction.call(Call { job, needs, closes_at })
+  call = Instruction.call(Call { job, needs: Frozen.of(needs), closes_at })
   for done, cutter in called {
     invariant every told in called[..done] { @saved.links.get(Int(told))?.sent.last() == call }
 

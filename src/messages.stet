@@ -12,7 +12,8 @@ pub type Instruction =
   | withdraw(GroupId)  // Don't start any more of this group.
   | recall(Recall)
 
-pub data Call { job: JobId, needs: List<Need>, closes_at: Int }
+// The needs are shared, since a call can be large and is sent again until it's confirmed.
+pub data Call { job: JobId, needs: Frozen<List<Need>>, closes_at: Int }
 
 // A doubtful piece on this sheet no longer counts. Hand its group back, unless the job cuts that
 // from another sheet.

@@ -47,7 +47,7 @@ fn Bench.answer(edit self, job: Int, offer: Offer) {
 }
 
 fn call(job: Int) -> Instruction {
-  :call(Call { job: JobId(job), needs: [squares(job, 1)], closes_at: 30 })
+  :call(Call { job: JobId(job), needs: Frozen.of([squares(job, 1)]), closes_at: 30 })
 }
 
 // Call 0 is open, and has had these offers.
