@@ -254,3 +254,16 @@ test "a set fits around a notch, but not within a kerf of it" with scenarios {
       .contains("0 of 3 credited\n  cabinet/front: no cutter has offered room")
   })
 }
+
+test "the picture labels a part and its order in full, even if their names have slashes"
+    with scenarios {
+  with_tool(() => {
+    input = handover
+      .replace("slat", "3/4 slat")
+      .replace("box", "2027/14")
+      .replace(`"height": 20, "count": 3`, `"height": 40`)
+    expect run_command("run - --svg out.svg", input: input.replace("600", "300")).exit_code == 0
+    picture = read_file("out.svg") else panic("it was saved")
+    expect picture.contains(">3/4 slat</text>") and picture.contains(">2027/14</text>")
+  })
+}
