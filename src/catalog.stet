@@ -14,7 +14,8 @@ pub type Catalog {
   labels: List<Label> = [],
 }
 
-data Label { group: Text, members: List<Text> }
+// A part's full name is the prefix, a slash and its own name.
+data Label { group: Text, prefix: Text, members: List<Text> }
 
 pub fn Catalog.new(take shop: Workshop) -> Catalog {
   var catalog = Catalog { shop }
@@ -25,25 +26,34 @@ pub fn Catalog.new(take shop: Workshop) -> Catalog {
   for at, order in shop.orders {
     for set in order.sets {
       name = "{order.name}/{set.name}"
-      catalog.add_group(at, order, name, copies(name, set.parts))
+      catalog.add_group(at, order, name, name, copies(set.parts))
     }
 
-    for part in copies(order.name, order.parts) { catalog.add_group(at, order, part.0, [part]) }
+    for part in copies(order.parts) {
+      catalog.add_group(at, order, "{order.name}/{part.0}", order.name, [part])
+    }
   }
 
   catalog
 }
 
 // Returns a name and a shape for each copy of each part.
-fn copies(prefix: Str, parts: [Part]) -> List<(Text, Shape)> {
+fn copies(parts: [Part]) -> List<(Text, Shape)> {
   parts.flat_map(part => List.filled_by(part.count, at => {
-    name = if part.count == 1 { "{prefix}/{part.name}" } else { "{prefix}/{part.name}#{at + 1}" }
+    name = if part.count == 1 { "{part.name}" } else { "{part.name}#{at + 1}" }
     (name, Shape { width: part.width, height: part.height, can_turn: part.can_turn })
   }))
 }
 
-fn Catalog.add_group(edit self, at: Int, order: Order, name: Str, members: [(Text, Shape)]) {
-  @labels.push(Label { group: name, members: members.map(member => member.0) })
+fn Catalog.add_group(
+  edit self,
+  at: Int,
+  order: Order,
+  name: Str,
+  prefix: Str,
+  members: [(Text, Shape)],
+) {
+  @labels.push(Label { group: name, prefix, members: members.map(member => member.0) })
   @groups.push(Group {
     order: at,
     material: order.material,
@@ -84,4 +94,9 @@ pub fn Catalog.board(self, id: SheetId) -> read Board { @boards[Int(id)].1 }
 pub fn Catalog.group(self, id: GroupId) -> read Group { @groups[Int(id)] }
 pub fn Catalog.cutter_name(self, id: CutterId) -> Str { @shop.cutters[Int(id)].name }
 pub fn Catalog.group_name(self, id: GroupId) -> Str { @labels[Int(id)].group }
-pub fn Catalog.part_name(self, id: PartId) -> Str { @labels[Int(id.group)].members[id.member] }
+pub fn Catalog.order_name(self, id: GroupId) -> Str { @shop.orders[@group(id).order].name }
+pub fn Catalog.own_name(self, id: PartId) -> Str { @labels[Int(id.group)].members[id.member] }
+
+pub fn Catalog.part_name(self, id: PartId) -> Text {
+  "{@labels[Int(id.group)].prefix}/{@own_name(id)}"
+}

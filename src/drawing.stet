@@ -106,8 +106,7 @@ fn Frame.box(self, rect: Rect, fill: Str, tooltip: Str) -> Html {
 
 // The part's name, its order and its size, as far as there's room for them inside it.
 fn Frame.label(self, piece: PieceOutcome) -> List<Html> {
-  names = piece.name.split('/').list()
-  lines: List<Text> = [names[names.size - 1], names[0], dimensions(piece.rect)]
+  lines: List<Text> = [piece.own_name, piece.order_name, dimensions(piece.rect)]
   var texts = List<Html>()
   for at, line in lines {
     baseline = F64(12 * (at + 1))

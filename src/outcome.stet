@@ -25,7 +25,7 @@ pub table Holdup | text: Str {
   unplaced       | "waiting for offers"
 }
 
-pub data PieceOutcome { name: Text, rect: Rect, fate: Fate }
+pub data PieceOutcome { name: Text, own_name: Text, order_name: Text, rect: Rect, fate: Fate }
 
 pub data SheetOutcome {
   board: Board,
@@ -53,7 +53,14 @@ pub fn sheets(world: World) -> List<SheetOutcome> {
     for at, piece in saved.pieces {
       Placement { part, sheet, rect } = piece.placement
       fate = fate_of(world, piece.quality, station.burns[at])
-      outcome = PieceOutcome { name: world.catalog.part_name(part), rect, fate }
+      outcome = PieceOutcome {
+        name: world.catalog.part_name(part),
+        own_name: world.catalog.own_name(part),
+        order_name: world.catalog.order_name(part.group),
+        rect,
+        fate,
+      }
+
       pieces_by_sheet.get_or_insert(sheet, []).push(outcome)
     }
 
