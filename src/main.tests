@@ -267,3 +267,12 @@ test "the picture labels a part and its order in full, even if their names have 
     expect picture.contains(">3/4 slat</text>") and picture.contains(">2027/14</text>")
   })
 }
+
+test "the picture has no character that XML forbids" with scenarios {
+  with_tool(() => {
+    input = handover.replace("slat", each(`sl\ufffet`, `sl\ufffft`))
+    expect run_command("run - --svg out.svg", input: input).exit_code == 0
+    picture = read_file("out.svg") else panic("it was saved")
+    expect picture.contains("<title>box/sl\u{fffd}t#1: credited</title>")
+  })
+}
