@@ -38,7 +38,7 @@ fn run(file: cli.FileOrDash, options: Run) -> u8 {
 
   shop = workshop.parse(io.reader_or_stdin(file.path()).read_all())
   world = simulate_workshop(Catalog(shop), options.seed)
-  if picture is some(path) { io.save(path, drawing.draw(outcome.sheets(world)).text()) }
+  if picture is some(path) { io.save(path, drawing.draw(outcome.sheets(world)).xml()) }
   io.write_stdout(report.report(world))
 
   breach = find_breach(world) else return 0
