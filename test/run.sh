@@ -55,3 +55,17 @@ timeout 20 "$PROGRAM" run - > out <<END
  "orders": [{"name": "hall", "material": "oak", "due": 3000, $parts}]}
 END
 expect_line 'hall: open, due at 50:00:00, 7851 of 10000 credited'
+
+# The picture can't replace the workshop file, even if that comes as standard input.
+"$PROGRAM" invent > shop.json
+cp shop.json kept.json
+status=0
+"$PROGRAM" run - --svg shop.json < shop.json > out 2>&1 || status=$?
+cmp shop.json kept.json
+[ "$status" = 2 ]
+expect_line 'recut: --svg would replace the workshop file'
+
+# Another file can be replaced.
+"$PROGRAM" run - --svg kept.json < shop.json > out
+expect_line 'orders completed: 8 of 8'
+tail -n 1 kept.json | grep -q '</svg>'
