@@ -56,14 +56,20 @@ timeout 20 "$PROGRAM" run - > out <<END
 END
 expect_line 'hall: open, due at 50:00:00, 7851 of 10000 credited'
 
-# The picture can't replace the workshop file, even if that comes as standard input.
+# The picture can't replace the workshop file, by whichever names the two are given.
 "$PROGRAM" invent > shop.json
 cp shop.json kept.json
-status=0
-"$PROGRAM" run - --svg shop.json < shop.json > out 2>&1 || status=$?
-cmp shop.json kept.json
-[ "$status" = 2 ]
-expect_line 'recut: --svg would replace the workshop file'
+ln -s shop.json soft.json
+ln shop.json hard.json
+for input in shop.json soft.json hard.json -; do
+  for picture in shop.json soft.json hard.json; do
+    status=0
+    "$PROGRAM" run "$input" --svg "$picture" < shop.json > out 2>&1 || status=$?
+    cmp shop.json kept.json
+    expect_line 'recut: --svg would replace the workshop file'
+    [ "$status" = 2 ]
+  done
+done
 
 # Another file can be replaced.
 "$PROGRAM" run - --svg kept.json < shop.json > out
