@@ -32,17 +32,28 @@ Command is cli.Cli
 
 fn run(file: cli.FileOrDash, options: Run) -> u8 {
   picture = options.svg?.path()
-  if file.path() is some(input) and picture is some(output) and io.is_same_file(input, output) {
+  (contents, source) = read_input(file)
+  if picture is some(path)
+      and io.stat(path) is some(target)
+      and source is some(input)
+      and input.is_same_file(target) {
     return complain(2, "--svg would replace the workshop file")
   }
 
-  shop = workshop.parse(io.reader_or_stdin(file.path()).read_all())
+  shop = workshop.parse(contents)
   world = simulate_workshop(Catalog(shop), options.seed)
   if picture is some(path) { io.save(path, drawing.draw(outcome.sheets(world)).xml()) }
   io.write_stdout(report.report(world))
 
   breach = find_breach(world) else return 0
   complain(1, "the audit failed: {breach.text}")
+}
+
+// Also returns which file was read, if any, since standard input may be redirected from one.
+fn read_input(file: cli.FileOrDash) -> (List<u8>, io.Stat?) {
+  if file.path() is some(path) { return (io.reader(path).read_all(), io.stat(path)) }
+  redirected = io.open_stdin() else return (io.read_stdin(), none)
+  (redirected.read_all(), redirected.stat())
 }
 
 fn print_invented(options: Invent) -> u8 {
