@@ -186,3 +186,9 @@ test "a set in a lot gets the smallest offcut that it fits, if that costs no mor
   rack = rack_of([offcut(500, 500), offcut(1200, 300)])
   expect outline(rack, [pinwheel(0), squares(1, 1)]) == ([0, 0, 0, 0, 0], 0)
 }
+
+test "a set whose area is too large for an Int is refused like any other that doesn't fit" {
+  largest = Shape { width: 1_000_000, height: 1_000_000, can_turn: false }
+  needs = [squares(0, 1), birch(1, List.filled(9_230_000, largest))]
+  expect outline(rack_of([full_sheet(100, 100, "oak")]), needs) is none
+}
