@@ -35,6 +35,12 @@ fn Stock.new_area(self) -> Int {
   if not @is_offcut and @sheet.is_untouched() { @sheet.bounds.area() } else { 0 }
 }
 
+fn Need.area(self) -> Int {
+  claim never panics
+
+  @shapes.sum(shape => shape.width * shape.height)
+}
+
 // Returns a layout of all the needs, or none if it finds none. Nothing is reserved yet.
 pub fn Rack.plan(edit self, needs: [Need]) -> Layout? {
   claim identical(@stock, old @stock)
@@ -50,9 +56,7 @@ pub fn Rack.plan(edit self, needs: [Need]) -> Layout? {
   }
 
   // Started sets go first, since only one sheet can finish each.
-  in_order = needs.sorted_by(need => {
-    (need.starts.is_empty(), -need.shapes.sum(shape => shape.width * shape.height))
-  })
+  in_order = needs.sorted_by(need => (need.starts.is_empty(), -need.area()))
 
   var draft = @draft(needs)
   finds_before = @search.find_count
