@@ -35,10 +35,10 @@ fn Stock.new_area(self) -> Int {
   if not @is_offcut and @sheet.is_untouched() { @sheet.bounds.area() } else { 0 }
 }
 
-fn Need.area(self) -> Int {
+fn Need.area(self) -> i128 {
   claim never panics
 
-  @shapes.sum(shape => shape.width * shape.height)
+  @shapes.sum(shape => i128(shape.width * shape.height))
 }
 
 // Returns a layout of all the needs, or none if it finds none. Nothing is reserved yet.
