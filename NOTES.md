@@ -1,7 +1,31 @@
 # Notes
 
 ## Open questions
-None.
+The spec doesn't settle these. Each says what the program does today, and then the alternative.
+
+- **Should an order that nobody has room for hold up those that are due later?** It's halved down to
+  single parts first, at two calls a part. 1,000 parts of a material that nobody stocks keep every
+  cutter idle for 67 minutes. Instead, a cutter could name the parts that it has no room for at all,
+  and the desk could set those aside at once.
+- **Should a late job be offered again?** A part stays with the cutter that won it. If the only
+  offer came from one that's jammed for ten hours, it waits there, even though another was offline
+  for just that minute and could be on time. Instead, the desk could call again for late jobs that
+  haven't started.
+- **From when should an offer count its time?** It counts from when the call would close, which can
+  be wrong both ways. If the call does stay open that long, the award comes later still, and a job
+  that was offered for its very deadline is late. If the call closes early, a cheaper offer that
+  would have been on time can be passed over as late: with delays of up to 300 seconds, a part that
+  was offered for 0:10:44 was done at 0:02:28. Instead, an offer could state how long its work
+  takes, and the desk could judge it at the award. That would change the times in the timeline.
+- **Whom should the desk call after it has been offline itself?** After five minutes it has given up
+  on every cutter, and its next call goes only to those that it hears first. So a new sheet can be
+  broken into while a working cutter has an offcut, as in 37 of 100 seeds of one workshop. Instead,
+  it could call them all, as it does after a power cut, and wait for any that are really gone.
+- **Should the full search cover a few loose parts too?** Two doors of 500x290 and a rail of 1100x60
+  that can't turn fit an offcut of 1200x600 as a set, but as loose parts they break into a full
+  sheet. Searching for small lots would save it, and would change loose parts' layouts.
+- **May two parts or sets of one order have the same name?** They may, and each is cut and credited,
+  but the report can't tell them apart. Instead, the file could be refused.
 
 ## Rules that must always hold
 1. No part comes within a kerf of another, or of an area that may already have been cut, or goes
@@ -44,6 +68,7 @@ None.
 - A call is open for 30 seconds plus the network's longest round trip, and a later offer doesn't
   count. It closes early once all have answered, apart from cutters that missed a call and haven't
   been heard since.
+- A cutter that the desk has given up on isn't called until it's heard again.
 - A part or set that nobody has room for is offered again every five minutes, after other work.
 - A cutter does its jobs in the order that it won them. A jammed one may offer to start after its
   repair. A stop hands back all of its jobs, and not just the current one.

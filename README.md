@@ -10,7 +10,8 @@ scrap and the pieces that await inspection.
     tmp/main invent --seed 7 --cutters 4 --orders 12 | tmp/main run -
 
 The same file and seed always give the same run. `invent` prints a made-up workshop. The exit code
-is 0 even if orders are still open, 2 for a bad command or file, and 1 if the run fails its audit.
+is 0 even if orders are still open, 2 for a bad command or file or if a run's output can't be
+written, and 1 if the run fails its audit.
 
 ## How it works
 The nodes are the cutters (src/cutter.stet) and an order desk (src/desk.stet). They know of each
@@ -112,7 +113,8 @@ A cutter also stops the run if it's asked for an offer before its last one is de
 ### Only tested
 These are tested by examples, and by runs of invented workshops with lost packets and restarts.
 - That every order is completed in the end: that messages do get through, that a cutter acts on each
-  one and finishes its jobs, and that a split or refused lot is called for again.
+  one and finishes its jobs, that a split or refused lot is called for again, and that a group only
+  counts as refused when a call for it alone got no offer.
 - That a set is recalled when a doubtful piece that it counted on is lost, and that a single stop
   doesn't make an order late while another cutter has the time and the room.
 - That the groups, which the nodes and the audit both go by, are those in the file, and that a lot
