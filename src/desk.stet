@@ -222,7 +222,6 @@ fn Desk.take_report(edit self, cutter: CutterId, report: Report, now: Int) {
   }
 }
 
-fn Desk.group_ids(self) -> List<GroupId> { List.filled_by(@saved.groups.size, at => GroupId(at)) }
 fn Desk.group(self, id: GroupId) -> read Group { @saved.groups[Int(id)] }
 fn Desk.account(self, id: GroupId) -> read Account { @saved.accounts[Int(id)] }
 
@@ -364,10 +363,6 @@ fn Desk.needs_home(self, id: GroupId, now: Int) -> Bool {
   @group(id).arrives_at <= now and not @saved.holders.has(id) and @account(id).needs_cutting(now)
 }
 
-fn Desk.is_fresh(self, id: GroupId, now: Int) -> Bool {
-  not @refused_at.has(id) and @needs_home(id, now)
-}
-
 // The most urgent order goes first, even ahead of the rest of a split lot. Groups that nobody had
 // room for go last, one by one and in turn, so that they hold nothing else up.
 fn Desk.next_lot(edit self, now: Int) -> Lot? {
@@ -383,17 +378,18 @@ fn Desk.next_lot(edit self, now: Int) -> Lot? {
 
   half = @next_half(now)
   half_due = half.map(lot => @group(lot[0]).due)
-  rivals = @group_ids().filter(id => {
-    not (half_due is some(due) and due <= @group(id).due) and @is_fresh(id, now)
+  homeless = List.filled_by(@saved.groups.size, at => GroupId(at)).filter(id => {
+    not (half_due is some(due) and due <= @group(id).due) and @needs_home(id, now)
   })
 
-  if rivals.min_by(id => @group(id).due) is some(urgent) {
+  fresh = homeless.filter(id => not @refused_at.has(id))
+  if fresh.min_by(id => @group(id).due) is some(urgent) {
     if half is some(lot) { @halves.push(lot) }
-    return rivals.filter(id => @group(id).order == @group(urgent).order)
+    return fresh.filter(id => @group(id).order == @group(urgent).order)
   }
 
   if half is not none { return half }
-  oldest = try @group_ids().filter(id => @needs_home(id, now)).min_by(id => @refused_at[id])
+  oldest = try homeless.min_by(id => @refused_at[id])
   if now < @refused_at[oldest] + retry_seconds { none } else { [oldest] }
 }
 
@@ -404,7 +400,7 @@ fn Desk.next_half(edit self, now: Int) -> Lot? {
   }
 
   while @halves.pop() is some(half) {
-    lot = half.filter(id => @is_fresh(id, now))
+    lot = half.filter(id => @needs_home(id, now) and not @refused_at.has(id))
     if not lot.is_empty() { return lot }
   }
 
