@@ -1,5 +1,6 @@
 // These tests run the real main on a simulated machine.
 import server/scenarios { CommandResult, read_file, run_command }
+import ./workshop { Board, Machine, Minutes, Order, Part, Workshop }
 
 const example: Str = embed "../examples/workshop.json"
 
@@ -274,5 +275,108 @@ test "the picture has no character that XML forbids" with scenarios {
     expect run_command("run - --svg out.svg", input: input).exit_code == 0
     picture = read_file("out.svg") else panic("it was saved")
     expect picture.contains("<title>box/sl\u{fffd}t#1: credited</title>")
+  })
+}
+
+const full_ply = Board { name: "a", material: "ply", width: 2440, height: 1220 }
+const square = Part { name: "p", width: 200, height: 200 }
+const shelf = Order { name: "shelf", material: "ply", due: 30, parts: [square] }
+
+fn with_full_sheets(take orders: List<Order>, minutes: Minutes) -> Workshop {
+  cutters: List<Machine> = [
+    Machine { name: "Ada", speed: 50, sheets: [full_ply] },
+    Machine { name: "Bram", speed: 50, sheets: [Board { ..full_ply, name: "b" }] },
+  ]
+
+  Workshop { minutes, cutters, orders }
+}
+
+fn with_small_sheets(take orders: List<Order>, minutes: Minutes) -> Workshop {
+  var shop = with_full_sheets(orders, minutes)
+  shop.cutters[0].sheets[0] = Board { ..full_ply, width: 600, height: 300 }
+  shop.cutters[1].sheets[0] = Board { ..full_ply, name: "b", width: 800, height: 300 }
+  shop
+}
+
+fn oak_tags(take part: Part) -> Order {
+  Order { name: "tags", material: "oak", due: 20, parts: [part] }
+}
+
+fn report_of(shop: Workshop, seed: Int = 1) -> Text {
+  result = run_command("run - --seed {seed}", input: json.encode(shop))
+  expect result.exit_code == 0 and result.stderr == ""
+  result.stdout
+}
+
+// The lines under one of a report's titles.
+fn section(report: Str, title: Str) -> Text {
+  (_, some(rest)) = report.cut_text("== {title} ==\n") else panic("there's such a section")
+  rest.cut_text("\n\n==").0
+}
+
+test "an order that nobody has room for holds up the next for just one call" with scenarios {
+  with_tool(() => {
+    tags = oak_tags(Part { name: "p", width: 50, height: 50, count: 4 })
+    report = report_of(with_small_sheets([tags, shelf], 8))
+    expect section(report, "Timeline") == """
+      0:00:04  Ada wins shelf/p
+                 Ada offered 0.180 m2 new, done by 0:01:00
+                 Bram offered 0.240 m2 new, done by 0:01:00
+      """
+    expect section(report, "Orders") == """
+      tags: open, due at 0:20:00, 0 of 4 credited
+        tags/p#1: no cutter has offered room
+        tags/p#2: no cutter has offered room
+        tags/p#3: no cutter has offered room
+        tags/p#4: no cutter has offered room
+      shelf: completed at 0:00:32, on time
+      """
+    expect report.ends_with("packets lost: 0 of 212\n")
+
+    many = oak_tags(Part { ..tags.parts[0], count: 1000 })
+    expect report_of(with_full_sheets([many, shelf], 1)).contains("0:00:04  Ada wins shelf/p\n")
+  })
+}
+
+test "a part that fits nowhere is set aside, and the rest of its lot stays whole" with scenarios {
+  with_tool(() => {
+    top = Part { name: "top", width: 1000, height: 500 }
+    legs = Part { name: "leg", width: 100, height: 250, count: 3 }
+    order = Order { ..shelf, name: "table", parts: [top, legs] }
+    report = report_of(with_small_sheets([order], 3))
+    expect section(report, "Timeline") == """
+      0:00:04  Ada wins table/leg#1, table/leg#2, table/leg#3
+                 Ada offered 0.180 m2 new, done by 0:01:46
+                 Bram offered 0.240 m2 new, done by 0:01:46
+      """
+    expect section(report, "Orders") == """
+      table: open, due at 0:30:00, 3 of 4 credited
+        table/top: no cutter has offered room
+      """
+    expect report.ends_with("packets lost: 0 of 94\n")
+  })
+}
+
+test "a lot whose parts only fit one at a time is halved first" with scenarios {
+  with_tool(() => {
+    tags = oak_tags(Part { name: "p", width: 200, height: 100, count: 4 })
+    var shop = with_small_sheets([tags, shelf], 3)
+    shop.cutters.truncate(1)
+    strip = Board { name: "strip", material: "oak", width: 401, height: 100, is_offcut: true }
+    shop.cutters[0].sheets.push(strip)
+    report = report_of(shop)
+    expect section(report, "Timeline") == """
+      0:00:04  Ada wins tags/p#1, tags/p#2
+                 Ada offered 0.000 m2 new, done by 0:01:18
+      0:00:08  Ada wins shelf/p
+                 Ada offered 0.180 m2 new, done by 0:01:15
+      """
+    expect section(report, "Orders") == """
+      tags: open, due at 0:20:00, 2 of 4 credited
+        tags/p#3: no cutter has offered room
+        tags/p#4: no cutter has offered room
+      shelf: completed at 0:01:16, on time
+      """
+    expect report.ends_with("packets lost: 0 of 52\n")
   })
 }
