@@ -189,3 +189,49 @@ test "the audit catches an award to the dearer offer" {
   world.diary[0].event = :decided(:award(Award { ..award, winner: loser }))
   expect find_breach(world) == :wrong_winner
 }
+
+// When each lot was awarded, and the names in it.
+fn awards(world: World) -> List<(Int, List<Text>)> {
+  world.diary.filter_map(entry => {
+    :decided(:award(award)) = entry.event else return none
+    (entry.at, award.lot.map(id => "{world.catalog.group_name(id)}"))
+  })
+}
+
+// Each order may get parts that are too long, sets that are too large and a twin in teak.
+test "whatever nobody has room for costs one call for its order, and changes no other lot" (
+  seed: Int,
+) {
+  var rng = random.new(seed), shop = Workshop { ..two_cutters([]), minutes: 2, orders: [] }
+  for edit machine in shop.cutters { machine.sheets[0].height = 600 }
+  for at in 0..rng.between(1, 3) {
+    parts: List<Part> = [Part { ..three_squares, count: rng.between(1, 4) }]
+    shop.orders.push(Order { name: "{at}", material: "birch", due: rng.between(20, 23), parts })
+  }
+
+  var cluttered = copy shop, call_count = 0
+  for at, order in shop.orders {
+    count = rng.between(26, 60)
+    if rng.chance(0.5) {
+      cluttered.orders[at].parts.push(Part { name: "long", width: 601, height: 1, count })
+    }
+
+    if rng.chance(0.5) {
+      cluttered.orders[at].sets.push(MatchedSet {
+        name: "large",
+        parts: [Part { ..three_squares, count }],
+      })
+    }
+
+    if cluttered.orders[at] != order { call_count += 1 }
+    if rng.chance(0.5) {
+      cluttered.orders.push(Order { ..order, name: "teak {at}", material: "teak" })
+      call_count += 1
+    }
+  }
+
+  plain = awards(simulate_workshop(Catalog(shop), seed))
+  delayed = awards(simulate_workshop(Catalog(cluttered), seed))
+  expect delayed.map(award => award.1) == plain.map(award => award.1)
+  for at, (time, _) in plain { expect delayed[at].0 <= time + 2 * call_count }
+}
