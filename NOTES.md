@@ -3,10 +3,6 @@
 ## Open questions
 The spec doesn't settle these. Each says what the program does today, and then the alternative.
 
-- **Should an order that nobody has room for hold up those that are due later?** It's halved down to
-  single parts first, at two calls a part. 1,000 parts of a material that nobody stocks keep every
-  cutter idle for 67 minutes. Instead, a cutter could name the parts that it has no room for at all,
-  and the desk could set those aside at once.
 - **Should a late job be offered again?** A part stays with the cutter that won it. If the only
   offer came from one that's jammed for ten hours, it waits there, even though another was offline
   for just that minute and could be on time. Instead, the desk could call again for late jobs that
@@ -40,6 +36,7 @@ The spec doesn't settle these. Each says what the program does today, and then t
 7. A set of at most five parts is never refused by a sheet that it fits, if that sheet has at most
    five holes, cut areas and reservations in all. Nor are up to five parts that a stopped set still
    lacks, by its own sheet.
+8. A part or set is set aside only if no cutter that answered the call could take it alone.
 
 ## Other rules
 - The finished pieces of a set that was stopped halfway are good, but they only count with the rest
@@ -50,14 +47,18 @@ The spec doesn't settle these. Each says what the program does today, and then t
   piece's set then frees its space and hands the set back, so that any machine can offer for it.
 - New material is the whole area of each untouched full sheet that a layout breaks into. Offcuts,
   and sheets that are already started or booked, cost nothing.
+- If a call is answered but gets no offer, the parts and sets that no answering cutter could take
+  alone are all set aside, and the rest of the lot is offered again whole. If there's none to set
+  aside, the lot is halved. A cutter that's jammed for good can take nothing.
 - If no offer meets the deadline, the parts are offered again in two halves. A single part or set
   that can't be on time goes to the offer that finishes first. So does a whole lot that's already
   overdue, if that offer finishes within ten minutes.
 - One more node, the order desk, asks for all offers and keeps the credits, since a machine that has
   lost its power can't pass on its own parts.
 - An offer is for a whole lot, which is all of one order's parts that have no home. A lot is only
-  split if nobody offers to cut it all in time, and not to save material. Its halves come before
-  all other work, apart from orders that are due sooner.
+  split if nobody offers to cut it all in time, and not to save material. Its halves, or what's
+  left once some of it is set aside, come before all other work, apart from orders that are due
+  sooner.
 - A lot's started sets are placed first, and then its sets and loose parts from the largest down.
   For rule 7, the parts that are placed before a set count as reservations.
 - A set goes on the smallest offcut or started sheet that's found to have room. But if only the full
@@ -69,7 +70,8 @@ The spec doesn't settle these. Each says what the program does today, and then t
   count. It closes early once all have answered, apart from cutters that missed a call and haven't
   been heard since.
 - A cutter that the desk has given up on isn't called until it's heard again.
-- A part or set that nobody has room for is offered again every five minutes, after other work.
+- An order's set-aside parts and sets are offered again together, five minutes after the earliest of
+  them was set aside, and after other work.
 - A cutter does its jobs in the order that it won them. A jammed one may offer to start after its
   repair. A stop hands back all of its jobs, and not just the current one.
 - An offer's time supposes that its award arrives by the time the call closes, and that nothing

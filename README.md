@@ -20,7 +20,8 @@ other only by packets, which are numbered and repeated until they're confirmed (
 1. The desk calls for offers on the parts of the most urgent order that have no home.
 2. Each cutter packs them onto its offcuts and sheets, reserves the space, and says how much new
    material that takes and when it would finish.
-3. The best offer wins, and the other cutters free their space.
+3. The best offer wins, and the other cutters free their space. If there's no offer, what no cutter
+   could take even by itself is set aside for five minutes, and the rest is called for again.
 4. A cutter saves each area as burned before the laser starts there. When it stops, its finished
    pieces are good, the one under the laser is doubtful, and the rest go back to step 1. So does
    the doubtful piece's part, or its set, if the piece fails inspection or has waited too long.
@@ -87,15 +88,18 @@ run that stops with a panic.
   is being waited for, and no wait is set to run past the deadline. A cutter drops no open job
   without saying so. The desk takes back the groups of a job that's over, or of a silent cutter.
   When it's in touch with a cutter, looks for work and opens no call, each group that needs a home
-  was refused in the last five minutes. A call asks for the shapes and material of the desk's
+  was set aside in the last five minutes. A call asks for the shapes and material of the desk's
   groups.
 - **Urgency.** A call is for the groups of just one order. None is opened while a group that's due
-  sooner needs a home, unless that group has been refused.
+  sooner needs a home, unless that group has been set aside.
 - **Room (7).** The free space that a rack plans on has every free place of its sheet and no other,
   even if it's remembered. If that has at most five holes, cuts and reservations, and up to five
   parts fit in it, the packing with its search doesn't refuse them. The search always ends. A
   working cutter that's called in time for one such set, or for the rest of one, makes an offer. If
   the set is unstarted and fits an offcut or a started sheet, that offer takes no new material.
+- **Setting aside (8).** A group is only set aside by a call for it that was answered, got no offer,
+  and in which no answer named it as one that the cutter could take. A working cutter that makes no
+  offer names every group that rule 7 says it has room for.
 
 ### Checked on every run
 An audit, which calls none of the nodes' rules, makes the command exit with 1 if it finds a breach.
@@ -113,8 +117,9 @@ A cutter also stops the run if it's asked for an offer before its last one is de
 ### Only tested
 These are tested by examples, and by runs of invented workshops with lost packets and restarts.
 - That every order is completed in the end: that messages do get through, that a cutter acts on each
-  one and finishes its jobs, that a split or refused lot is called for again, and that a group only
-  counts as refused when a call for it alone got no offer.
+  one and finishes its jobs, and that a split or set-aside lot is called for again.
+- That a cutter names just the groups that it would offer for alone, whatever their size, and that
+  work which nobody has room for costs other work only one call.
 - That a set is recalled when a doubtful piece that it counted on is lost, and that a single stop
   doesn't make an order late while another cutter has the time and the room.
 - That the groups, which the nodes and the audit both go by, are those in the file, and that a lot

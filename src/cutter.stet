@@ -2,9 +2,9 @@
 import ./geometry { Rect }
 import ./ids { CutterId, GroupId, JobId, SheetId }
 import ./link { Link, Packet }
-import ./messages { Call, Instruction, Recall, Report }
+import ./messages { Answer, Call, Instruction, Recall, Report }
 import ./offers { Offer }
-import ./rack { Layout, Placement, Rack }
+import ./rack { Layout, Need, Placement, Rack }
 
 // The time to position the head and pierce the sheet, for each piece.
 const setup_seconds = 10
@@ -159,13 +159,21 @@ fn Cutter.obey(edit self, instruction: Instruction, now: Int) {
 fn Cutter.answer(edit self, call: Call, now: Int) {
   claim @has_answered(call, old self, now)
 
-  offer = @make_offer(call, now)
-  @saved.link.send(:answer(call.job, offer))
+  answer: Answer = if @make_offer(call, now) is some(offer) {
+    :offer(offer)
+  } else if @free_at is none or call.needs.size == 1 {
+    :refusal([])
+  } else {
+    :refusal(@saved.rack.takeable(call.needs))
+  }
+
+  @saved.link.send(:answer(call.job, answer))
 }
 
 fn Cutter.make_offer(edit self, call: Call, now: Int) -> Offer? {
   require @offered.is_empty()
   claim @is_true_answer(result, call, old self, now)
+  claim if result is none { identical(@saved.rack.stock, old @saved.rack.stock) }
   claim identical(@saved.link, old @saved.link) and identical(@queue, old @queue)
 
   queue_ends_at = max(now, try @free_at) + @queue.map(cut => @seconds_for(cut)).sum()
@@ -339,10 +347,14 @@ pub spec fn settled(pieces: [Piece], quality: Quality) -> [Piece] {
 
 spec fn Cutter.has_answered(self, call: Call, before: Cutter, now: Int) -> Bool {
   @saved.link.sent.size == before.saved.link.sent.size + 1
-    and @saved.link.sent.last() is some(:answer(job, offer))
+    and @saved.link.sent.last() is some(:answer(job, answer))
     and job == call.job
-    and @is_true_answer(offer, call, before, now)
     and @queue == before.queue
+    and match answer {
+      :offer(offer) => @is_true_answer(offer, call, before, now)
+      :refusal(takeable) => @is_true_answer(none, call, before, now)
+        and every need in call.needs { takeable.has(need.group) or not before.must_take(need) }
+    }
 }
 
 // Either the group is queued on another sheet, or no more of it is, and the desk is or will be
@@ -370,11 +382,11 @@ spec fn Cutter.is_true_answer(self, answer: Offer?, call: Call, before: Cutter, 
     and every cut in @offered { cut.job == call.job }
 }
 
-// The cutter works or will be mended, and the call is for one small group that a sheet fits.
-spec fn Cutter.must_offer(self, call: Call) -> Bool {
-  @free_at is not none and call.needs is [need] and any id, stock in @saved.rack.stock {
-    any places: List<Rect> { need.plainly_fits(id, stock, places) }
-  }
+spec fn Cutter.must_offer(self, call: Call) -> Bool { call.needs is [need] and @must_take(need) }
+
+// The cutter works or will be mended, and this is a small group that a sheet fits.
+spec fn Cutter.must_take(self, need: Need) -> Bool {
+  @free_at is not none and @saved.rack.has_plain_room_for(need)
 }
 
 spec fn work_seconds(cuts: [Cut], speed: Speed) -> Int {

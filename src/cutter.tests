@@ -25,8 +25,8 @@ fn Bench.reports(edit self) -> List<Report> {
 fn Bench.call(edit self, job: Int, count: Size) -> Int? {
   needs: List<Need> = List.filled_by(count, at => squares(10 * job + at, 1))
   @tell(:call(Call { job: JobId(job), needs: Frozen.of(needs), closes_at: @now + 30 }))
-  [:answer(_, offer)] = @reports() else panic("a call is answered")
-  offer?.done_at
+  [:answer(_, answer)] = @reports() else panic("a call is answered")
+  if answer is :offer(offer) { offer.done_at } else { none }
 }
 
 fn Bench.win(edit self, job: Int, count: Size) {
@@ -93,6 +93,19 @@ test "a jammed cutter offers to start after its repair, and a broken one offers 
   bench.cutter.stop(none)
   _ = bench.reports()
   expect bench.call(1, 1) is none
+}
+
+test "a refusal names the groups that fit one at a time, unless the laser is broken for good" {
+  var bench = Bench()
+  bench.win(0, 2)
+  is_broken = each(false, true)
+  if is_broken { bench.cutter.stop(none) }
+  _ = bench.reports()
+
+  needs: List<Need> = [squares(5, 2), squares(6, 3), squares(7, 1)]
+  bench.tell(:call(Call { job: JobId(1), needs: Frozen.of(needs), closes_at: 30 }))
+  takeable: List<GroupId> = if is_broken { [] } else { [GroupId(5), GroupId(7)] }
+  expect bench.reports() == [:answer(JobId(1), :refusal(takeable))]
 }
 
 test "an award for an offer that a restart lost is handed back" {

@@ -78,9 +78,13 @@ pub type Desk {
 
   claim every method except [tick, open, receive, take_report] { identical(@auction, old @auction) }
 
-  // Only the close of a call sends an award, or stops the desk from waiting for a cutter.
+  // Only the close of a call stops the desk from waiting for a cutter, sets a group aside or sends
+  // an award.
   claim every method except [tick, close] {
     every cutter in @quiet { (old @quiet).has(cutter) }
+  }
+  claim every method except [tick, close, pick_winner, set_aside_or_halve] {
+    every id, at in @refused_at { (old @refused_at).get(id) == at }
   }
   claim every method except [tick, close, send] { @saved.has_awards_of(old @saved) }
 
@@ -96,6 +100,7 @@ data Auction {
   called: List<CutterId>,
   answered: Set<CutterId> = Set(),
   offers: List<Offer> = [],
+  takeable: Set<GroupId> = Set(),  // A cutter that made no offer could take each of these alone.
 }
 
 // What the desk tells whoever is watching.
@@ -198,7 +203,10 @@ fn Desk.take_report(edit self, cutter: CutterId, report: Report, now: Int) {
   match report {
     :answer(job, answer) => if edit @auction is some(auction) and auction.job == job {
       auction.answered.add(cutter)
-      if answer is some(offer) { auction.offers.push(offer) }
+      match answer {
+        :offer(offer) => auction.offers.push(offer)
+        :refusal(takeable) => auction.takeable.extend(takeable)
+      }
     }
     // A piece counts even if the desk had given up on its cutter.
     :good(piece) => {
@@ -251,6 +259,11 @@ pub fn Desk.tick(edit self, now: Int) -> List<Decision> {
     every cutter in auction.called {
       auction.answered.has(cutter) or (old @quiet).has(cutter) or identical(@auction, old @auction)
     }
+  }
+
+  // A group is only set aside by a call in which no cutter that answered could take it.
+  claim every id, at in @refused_at {
+    (old @refused_at).get(id) == at or (old @auction is some(auction) and auction.finds_no_room(id))
   }
 
   // A silent cutter holds nothing, unless it has just won.
@@ -364,7 +377,7 @@ fn Desk.needs_home(self, id: GroupId, now: Int) -> Bool {
 }
 
 // The most urgent order goes first, even ahead of the rest of a split lot. Groups that nobody had
-// room for go last, one by one and in turn, so that they hold nothing else up.
+// room for go last, an order at a time and in turn, so that they hold nothing else up.
 fn Desk.next_lot(edit self, now: Int) -> Lot? {
   claim if result is some(lot) {
     not lot.is_empty() and every id in lot { @is_homeless(id, now) }
@@ -390,7 +403,8 @@ fn Desk.next_lot(edit self, now: Int) -> Lot? {
 
   if half is not none { return half }
   oldest = try homeless.min_by(id => @refused_at[id])
-  if now < @refused_at[oldest] + retry_seconds { none } else { [oldest] }
+  if now < @refused_at[oldest] + retry_seconds { return none }
+  homeless.filter(id => @group(id).order == @group(oldest).order)
 }
 
 fn Desk.next_half(edit self, now: Int) -> Lot? {
@@ -453,6 +467,8 @@ fn Desk.close(edit self, auction: Auction, now: Int) -> Award? {
     (old @quiet).has(cutter) or (auction.called.has(cutter) and not auction.answered.has(cutter))
   }
 
+  claim every id, at in @refused_at { (old @refused_at).get(id) == at or auction.finds_no_room(id) }
+
   // Only the winner becomes a holder, and only of this lot.
   claim every id, holder in @saved.holders {
     (old @saved.holders).get(id) == holder
@@ -496,6 +512,7 @@ fn Desk.pick_winner(edit self, auction: Auction, now: Int) -> Offer? {
   proved require is_one_order(auction.lot, @saved.groups)
   claim result is none or result == @best_of(auction)
   claim if @must_award(auction) { result is not none }
+  claim every id, at in @refused_at { (old @refused_at).get(id) == at or auction.finds_no_room(id) }
 
   lot = auction.lot
   due = @group(lot[0]).due
@@ -505,20 +522,36 @@ fn Desk.pick_winner(edit self, auction: Auction, now: Int) -> Offer? {
     if offer.done_at <= due or lot.size == 1 or is_overdue_but_soon { return offer }
   }
 
-  if auction.answered.is_empty() {
-    @halves.push(lot)
-  } else if lot.size > 1 {
-    @halves.push(copy lot[lot.size / 2..])
-    @halves.push(copy lot[..lot.size / 2])
-  } else {
-    @refused_at[lot[0]] = now
-  }
-
+  if auction.answered.is_empty() { @halves.push(lot) } else { @set_aside_or_halve(auction, now) }
   none
 }
 
+fn Desk.set_aside_or_halve(edit self, auction: Auction, now: Int) {
+  proved require is_one_order(auction.lot, @saved.groups) and not auction.answered.is_empty()
+  claim every id in auction.lot {
+    @refused_at.get(id) == if auction.finds_no_room(id) { now } else { none }
+  }
+
+  claim every id, at in @refused_at { auction.lot.has(id) or (old @refused_at).get(id) == at }
+
+  var rest = Lot()
+  for id in auction.lot {
+    if auction.offers.is_empty() and not auction.takeable.has(id) {
+      @refused_at[id] = now
+    } else {
+      _ = @refused_at.swap_remove(id)
+      rest.push(id)
+    }
+  }
+
+  if rest.size < auction.lot.size { return @halves.push(rest) }
+  @halves.push(copy rest[rest.size / 2..])
+  @halves.push(copy rest[..rest.size / 2])
+}
+
 // Whether this is the earlier desk after these reports. Each account has gained the good pieces of
-// its group and no others, and an open call has gained the offers for it and no others.
+// its group and no others, and an open call has gained the offers and the takeable groups for it
+// and no others.
 spec fn Desk.has_heard(self, reports: [Report], earlier: Desk) -> Bool {
   @saved.accounts.size == earlier.saved.accounts.size
     and (every at, account in @saved.accounts {
@@ -531,6 +564,12 @@ spec fn Desk.has_heard(self, reports: [Report], earlier: Desk) -> Bool {
         and auction.closes_at == was.closes_at
         and auction.called == was.called
         and auction.offers == was.offers + offers_for(reports, was.job)
+        and every id: GroupId {
+          auction.takeable.has(id)
+            == (was.takeable.has(id) or any report in reports {
+              report is :answer(job, :refusal(takeable)) and job == was.job and takeable.has(id)
+            })
+        }
     } else {
       @auction is none
     }
@@ -553,7 +592,7 @@ spec fn good_pieces(reports: [Report], group: GroupId) -> [Placement] {
 spec fn offers_for(reports: [Report], job: JobId) -> [Offer] {
   last = reports.last() else return []
   earlier = offers_for(reports[..reports.size - 1], job)
-  if last is :answer(asked, some(offer)) and asked == job { earlier + [offer] } else { earlier }
+  if last is :answer(asked, :offer(offer)) and asked == job { earlier + [offer] } else { earlier }
 }
 
 spec fn Desk.best_of(self, auction: Auction) -> Offer? {
@@ -563,6 +602,11 @@ spec fn Desk.best_of(self, auction: Auction) -> Offer? {
 spec fn Desk.must_award(self, auction: Auction) -> Bool {
   @deadline_of(auction) is some(due)
     and any offer in auction.offers { offer.done_at <= due or auction.lot.size == 1 }
+}
+
+// The call was answered, but nobody offered for the lot or could take this group of it.
+spec fn Auction.finds_no_room(self, id: GroupId) -> Bool {
+  @lot.has(id) and not @answered.is_empty() and @offers.is_empty() and not @takeable.has(id)
 }
 
 spec fn Desk.deadline_of(self, auction: Auction) -> Int? {

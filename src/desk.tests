@@ -1,5 +1,6 @@
 import ./geometry { Rect }
 import ./ids { PartId, SheetId }
+import ./messages { Answer }
 import ./rack { Placement, Start }
 import ./samples { squares }
 
@@ -37,7 +38,7 @@ fn Bench.report(edit self, cutter: Int, report: Report) {
 // Lets time pass, during which only these cutters are heard.
 fn Bench.wait(edit self, seconds: Int, heard: [Int] = [0, 1]) {
   @now += seconds
-  for cutter in heard { @report(cutter, :answer(JobId(-1), none)) }
+  for cutter in heard { @report(cutter, :answer(JobId(-1), :refusal([]))) }
 }
 
 // The groups in the open call.
@@ -46,11 +47,22 @@ fn Bench.lot(edit self) -> List<Int> {
   (@desk.auction?.lot else []).map(id => Int(id))
 }
 
-// The terms are the new area and the finishing time.
-fn Bench.answer(edit self, cutter: Int, terms: (Int, Int)?) {
+fn Bench.reply(edit self, cutter: Int, answer: Answer) {
   expect not @lot().is_empty()
-  offer = terms.map(((new_area, done_at)) => Offer { cutter: CutterId(cutter), new_area, done_at })
-  @report(cutter, :answer(JobId(@desk.saved.job_count - 1), offer))
+  @report(cutter, :answer(JobId(@desk.saved.job_count - 1), answer))
+}
+
+// The terms are the new area and the finishing time. With none, the cutter has no room at all.
+fn Bench.answer(edit self, cutter: Int, terms: (Int, Int)?) {
+  (new_area, done_at) = terms else return @reply(cutter, :refusal([]))
+  @reply(cutter, :offer(Offer { cutter: CutterId(cutter), new_area, done_at }))
+}
+
+// Neither cutter offers, but each could take these groups one at a time.
+fn Bench.refusals(edit self, first: [Int], second: [Int]) {
+  @reply(0, :refusal(first.map(group => GroupId(group))))
+  @reply(1, :refusal(second.map(group => GroupId(group))))
+  _ = @desk.tick(@now)
 }
 
 fn Bench.answers(edit self, first: (Int, Int)?, second: (Int, Int)?) {
@@ -80,7 +92,7 @@ test "a call waits for a missing answer until it closes, and a later answer is i
   bench.wait(1)
   expect bench.lot() == [1] and bench.holder(0) == 0
 
-  bench.report(1, :answer(JobId(0), Offer { cutter: CutterId(1), new_area: 0, done_at: 0 }))
+  bench.report(1, :answer(JobId(0), :offer(Offer { cutter: CutterId(1), new_area: 0, done_at: 0 })))
   bench.answer(0, none)
   expect bench.lot() == [1] and bench.holder(1) is none
 }
@@ -99,7 +111,7 @@ test "only a more urgent order interrupts a split lot, which then goes on where 
   var bench = Bench(List.filled(4, ordered(0)) + [ordered(1, due: due, arrives_at: 5)])
   expect bench.lot() == [0, 1, 2, 3]
   bench.wait(5)
-  bench.answers(none, none)
+  bench.refusals([0, 1, 2, 3], [])
   for lot in lots {
     expect bench.lot() == lot
     bench.answers((0, 100), none)
@@ -139,6 +151,28 @@ test "groups that nobody has room for are tried again in turn, after the others"
   expect bench.lot() == [0]
   bench.answers(none, none)
   expect bench.lot() == [1]
+}
+
+test "one call sets aside all that neither cutter could take, and the rest stays whole" {
+  var bench = Bench(List.filled(5, ordered(0)) + [ordered(1)])
+  bench.refusals([1, 2], [2, 4])
+  expect bench.desk.refused_at.keys() == [GroupId(0), GroupId(3)] and bench.lot() == [1, 2, 4]
+}
+
+test "an order's set-aside groups come back together, and are halved if they now have room" {
+  var bench = Bench(List.filled(3, ordered(0)))
+  bench.refusals([1, 2], [])
+  bench.wait(20)
+  bench.refusals([], [])
+  bench.wait(279)
+  expect bench.lot().is_empty()
+  bench.wait(1)
+  expect bench.lot() == [0, 1, 2]
+
+  if each(false, true) { bench.refusals([0, 1], [2]) } else { bench.answers((0, 2000), none) }
+  expect bench.desk.refused_at.is_empty() and bench.lot() == [0]
+  bench.answers((0, 400), none)
+  expect bench.lot() == [1, 2]
 }
 
 test "of a stopped job, only the rest is called at first, and the doubtful part at half time" {

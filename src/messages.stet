@@ -21,9 +21,12 @@ pub data Recall { job: JobId, group: GroupId, sheet: SheetId }
 
 // From a cutter.
 pub type Report =
-  | answer(JobId, Offer?)
+  | answer(JobId, Answer)
   | good(Placement)
   | doubtful(Placement)
   | rejected(Placement)
   | returned(Recall)  // As job_over, but for just the recalled group.
   | job_over(JobId)   // It will cut no more of this job, and has reported all that it did cut.
+
+// A cutter that can't take the whole lot says which of its groups it could take one at a time.
+pub type Answer = offer(Offer) | refusal(takeable: List<GroupId>)

@@ -68,6 +68,30 @@ pub fn Rack.plan(edit self, needs: [Need]) -> Layout? {
   cheaper(layout, cheapest_layout(in_order, draft, edit @search))
 }
 
+// Returns the groups that `plan` would find room for, if each were called for by itself.
+pub fn Rack.takeable(edit self, needs: [Need]) -> List<GroupId> {
+  claim identical(@stock, old @stock)
+  claim every need in needs {
+    if @has_plain_room_for(need) { result.has(need.group) }
+  }
+
+  empty = @draft(needs)
+  var draft = copy empty, groups = List<GroupId>()
+  for at, need in needs {
+    invariant identical(draft, empty)
+    invariant every done in needs[..at] {
+      if @has_plain_room_for(done) { groups.has(done.group) }
+    }
+
+    if draft.place_need(need, edit @search) {
+      groups.push(need.group)
+      draft = copy empty
+    }
+  }
+
+  groups
+}
+
 pub fn Rack.reserve_all(edit self, placements: [Placement]) {
   proved require can_reserve(@stock, placements)
   claim every id: SheetId, rect: Rect {
@@ -128,6 +152,13 @@ pub fn Rack.burn(edit self, placement: Placement) {
 
   if not @stock[placement.sheet].sheet.burn(placement.rect) {
     panic("only a reserved place is cut")
+  }
+}
+
+// The group is small, and one of the sheets fits it.
+pub spec fn Rack.has_plain_room_for(self, need: Need) -> Bool {
+  any id, stock in @stock {
+    any places: List<Rect> { need.plainly_fits(id, stock, places) }
   }
 }
 

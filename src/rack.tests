@@ -192,3 +192,27 @@ test "a set whose area is too large for an Int is refused like any other that do
   needs = [squares(0, 1), birch(1, List.filled(9_230_000, largest))]
   expect outline(rack_of([full_sheet(100, 100, "oak")]), needs) is none
 }
+
+test "a group is takeable just if it gets a layout by itself" (seed: Int) {
+  var rng = random.new(seed)
+  empty = Sheet(rng.between(200, 600), rng.between(200, 600), rng.between(0, 3), [])
+  used = grow_layout(edit rng, empty, rng.between(1, 9))
+  sheet = Sheet(empty.bounds.width, empty.bounds.height, empty.kerf, used[1..])
+  var rack = rack_of([Stock { ..offcut(1, 1), sheet }, full_sheet(rng.between(100, 500), 500)])
+  var needs: List<Need> = [pinwheel(0), Need { ..squares(1, 1), material: "oak" }]
+  for group in 2..12 {
+    shapes = List.filled_by(rng.between(1, 7), _ => Shape {
+      width: rng.between(10, 400),
+      height: rng.between(10, 400),
+      can_turn: rng.chance(0.5),
+    })
+
+    needs.push(birch(group, shapes))
+    if rng.chance(0.3) {
+      needs[group].starts.push(Start { sheet: SheetId(0), missing: [0] })
+    }
+  }
+
+  fitting = needs.filter(need => outline(rack, [need]) is not none)
+  expect rack.takeable(needs) == fitting.map(need => need.group)
+}

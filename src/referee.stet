@@ -154,11 +154,12 @@ pub fn Referee.see_reports(edit self, cutter: CutterId, packet: Packet<Report>) 
   at = Int(cutter)
   for report in unseen(packet, edit @ledgers[at].report_count) {
     :answer(job, answer) = report else continue
+    made = if answer is :offer(offer) { offer } else { none }
     if @ledgers[at].undecided is some(quote) and quote.job == job {
-      @check(answer == quote.offer, :false_offer)
+      @check(made == quote.offer, :false_offer)
     }
 
-    if job == @open_job and answer is some(offer) {
+    if job == @open_job and made is some(offer) {
       @offers.push(offer)
       if offer.done_at <= @ledgers[at].due { @has_timely_offer = true }
     }

@@ -42,7 +42,7 @@ fn Bench.tell(edit self, cutter: CutterId, instruction: Instruction, offered: [P
 
 fn Bench.answer(edit self, job: Int, offer: Offer) {
   edit reports = @reports[Int(offer.cutter)]
-  reports.push(:answer(JobId(job), offer))
+  reports.push(:answer(JobId(job), :offer(offer)))
   @referee.see_reports(offer.cutter, Packet { first: 0, messages: reports, received: 0 })
 }
 
