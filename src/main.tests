@@ -1,6 +1,6 @@
 // These tests run the real main on a simulated machine.
 import server/scenarios { CommandResult, read_file, run_command }
-import ./workshop { Board, Machine, Minutes, Order, Part, Workshop }
+import ./workshop { Board, Fault, Machine, Minutes, Order, Part, Workshop }
 
 const example: Str = embed "../examples/workshop.json"
 
@@ -378,5 +378,39 @@ test "a lot whose parts only fit one at a time is halved first" with scenarios {
       shelf: completed at 0:01:16, on time
       """
     expect report.ends_with("packets lost: 0 of 52\n")
+  })
+}
+
+const bram_is_off = Fault { at: 0, node: "Bram", kind: :power_cut, minutes: 10 }
+
+fn ada_jams(minutes: Minutes) -> Fault { Fault { at: 0, node: "Ada", kind: :jam, minutes } }
+
+test "late work moves to a cutter that comes back" with scenarios {
+  with_tool(() => {
+    jammed_shop = Workshop { ..with_full_sheets([shelf], 12), faults: [ada_jams(600), bram_is_off] }
+    report = report_of(jammed_shop)
+    expect section(report, "Orders") == "shelf: completed at 0:10:32, on time"
+    expect section(report, "Scrap") == "none"
+
+    many = Order { ..shelf, due: 40, parts: [Part { ..square, height: 100, count: 120 }] }
+    busy = report_of(Workshop { ..with_full_sheets([many], 50), faults: [bram_is_off] })
+    expect section(busy, "Orders").ends_with(", on time") and section(busy, "Scrap") == "none"
+  })
+}
+
+test "work that was won on time stays when a cutter comes back" with scenarios {
+  with_tool(() => {
+    shop = Workshop { ..with_small_sheets([shelf], 25), faults: [ada_jams(20), bram_is_off] }
+    report = report_of(shop)
+    expect section(report, "Timeline") == """
+      0:00:00  Ada jams for 20 min
+      0:00:00  Bram loses power for 10 min
+      0:00:32  Ada wins shelf/p
+                 Ada offered 0.180 m2 new, done by 0:20:26
+      0:05:03  desk has lost touch with Bram
+      0:10:00  Bram restarts
+      """
+    expect section(report, "Orders") == "shelf: completed at 0:20:27, on time"
+    expect report.ends_with("packets lost: 0 of 790\n")
   })
 }
