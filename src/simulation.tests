@@ -1,4 +1,5 @@
 import ./audit { Breach, find_breach }
+import ./ids { SheetId }
 import ./workshop { Board, FaultKind, Machine, MatchedSet, Minutes, Order, Part, Workshop }
 
 // Each of these takes 50 seconds, so a fault on the minute comes partway through one.
@@ -234,4 +235,52 @@ test "whatever nobody has room for costs one call for its order, and changes no 
   delayed = awards(simulate_workshop(Catalog(cluttered), seed))
   expect delayed.map(award => award.1) == plain.map(award => award.1)
   for at, (time, _) in plain { expect delayed[at].0 <= time + 2 * call_count }
+}
+
+// Ann is jammed for the whole run, so her offers are late, and she has no teak. Bo can cut all of
+// the orders in eight minutes, and is given nine from his return.
+test "no order is late or left aside while a cutter that's back has the time and the room" (
+  seed: Int,
+) {
+  set_time_limit(120s)
+  var rng = random.new(seed)
+  back_at = rng.between(1, 15)
+  kind: FaultKind = if rng.chance(0.5) { :power_cut } else { :offline }
+  absence = Fault { at: 0, node: "Bo", kind, minutes: back_at }
+  var shop = Workshop { ..two_cutters([on_ann(:jam, 600, at: 0), absence]), orders: [] }
+  if rng.chance(0.3) {
+    shop.faults.push(Fault {
+      at: rng.below(back_at),
+      node: desk_name,
+      kind: :power_cut,
+      minutes: 1,
+    })
+  }
+
+  for edit machine in shop.cutters { machine.sheets[0].height = 1000 }
+  edit bo = shop.cutters[1]
+  bo.speed = 40
+  bo.sheets.push(Board { ..bo.sheets[0], name: "teak", material: "teak" })
+  for at in 0..rng.between(1, 4) {
+    arrives = rng.below(back_at)
+    shop.orders.push(Order {
+      name: "{at}",
+      material: if rng.chance(0.5) { "birch" } else { "teak" },
+      arrives,
+      due: back_at + 9,
+      parts: [Part { ..three_squares, count: rng.between(1, 3) }],
+      sets: List.filled(rng.between(0, 1), MatchedSet { name: "set", parts: [three_squares] }),
+    })
+  }
+
+  // Nothing waits for its five minutes to pass.
+  shop.minutes = back_at + 1
+  expect simulate_workshop(Catalog(shop), seed).desk.refused_at.is_empty()
+
+  shop.minutes = back_at + 9
+  world = simulate_workshop(Catalog(shop), seed)
+  expect find_breach(world) is none
+  expect world.desk.saved.accounts.all(account => account.is_credited())
+  expect world.stations[1].burns.size == world.catalog.groups.sum(group => group.shapes.size)
+  expect world.stations[0].cutter.saved.rack.stock[SheetId(0)].sheet.reserved.is_empty()
 }
