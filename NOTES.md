@@ -3,10 +3,11 @@
 ## Open questions
 The spec doesn't settle these. Each says what the program does today, and then the alternative.
 
-- **Should a late job be offered again?** A part stays with the cutter that won it. If the only
-  offer came from one that's jammed for ten hours, it waits there, even though another was offline
-  for just that minute and could be on time. Instead, the desk could call again for late jobs that
-  haven't started.
+- **May the same work be brought back ahead of other work again and again?** On a very lossy network
+  some cutter misses nearly every call. If each return put set-aside or late work first again, other
+  orders would never be called for, against rule 6. So a cutter's second return for the same part or
+  set waits until the desk has had nothing else to call for. Instead, it could count only after a
+  real absence, but the desk can't tell that from lost packets.
 - **From when should an offer count its time?** It counts from when the call would close, which can
   be wrong both ways. If the call does stay open that long, the award comes later still, and a job
   that was offered for its very deadline is late. If the call closes early, a cheaper offer that
@@ -31,12 +32,14 @@ The spec doesn't settle these. Each says what the program does today, and then t
 4. Among the offers that meet the deadline, the one that uses the least new material wins.
 5. When a machine stops, its finished pieces stay good, and the one under the laser is doubtful
    until it's inspected.
-6. No part is forgotten: whatever messages are lost and whichever nodes restart, every order is
+6. No part is forgotten: however many messages are lost and whichever nodes restart, every order is
    completed in the end, as long as a working machine can find room for it.
 7. A set of at most five parts is never refused by a sheet that it fits, if that sheet has at most
    five holes, cut areas and reservations in all. Nor are up to five parts that a stopped set still
    lacks, by its own sheet.
 8. A part or set is set aside only if no cutter that answered the call could take it alone.
+9. Moving late work never gets a part cut twice, whatever packets are lost, unless the desk has given
+   up on its holder.
 
 ## Other rules
 - The finished pieces of a set that was stopped halfway are good, but they only count with the rest
@@ -72,6 +75,13 @@ The spec doesn't settle these. Each says what the program does today, and then t
 - A cutter that the desk has given up on isn't called until it's heard again.
 - An order's set-aside parts and sets are offered again together, five minutes after the earliest of
   them was set aside, and after other work.
+- When a cutter that didn't answer a call, or wasn't called, is heard again, whatever that call set
+  aside or awarded late is offered again at once, in order of urgency. The desk remembers this
+  through a power cut. Late work is only called for once its holder has freed the space and said so,
+  and the holder is only asked once it has confirmed the award. It may offer again.
+- Work that was won on time stays where it is, and so does a part or set that its holder has begun.
+  A job for the rest of a stopped set counts as begun. One that cuts a part or a whole set afresh
+  doesn't, even if that cutter tried it before.
 - A cutter does its jobs in the order that it won them. A jammed one may offer to start after its
   repair. A stop hands back all of its jobs, and not just the current one.
 - An offer's time supposes that its award arrives by the time the call closes, and that nothing

@@ -27,6 +27,8 @@ other only by packets, which are numbered and repeated until they're confirmed (
    the doubtful piece's part, or its set, if the piece fails inspection or has waited too long.
 5. If a cutter isn't heard for five minutes, the desk passes its parts on anyway. A part that's then
    cut twice is credited once, and the other piece is scrap.
+6. When a cutter that missed a call is heard again, what that call set aside or awarded late goes
+   back to step 1. Late work's holder first gives it back, unless it has begun to cut it.
 
 Packing puts the largest parts first (src/space.stet). If that fails for a set of at most five parts,
 on a sheet with at most five holes, cut areas and reservations in all, a full search follows, which
@@ -100,6 +102,10 @@ run that stops with a panic.
 - **Setting aside (8).** A group is only set aside by a call for it that was answered, got no offer,
   and in which no answer named it as one that the cutter could take. A working cutter that makes no
   offer names every group that rule 7 says it has room for.
+- **Moving late work (9).** A call marks a group for a cutter's return just if that cutter didn't
+  answer, and the group was set aside or awarded late. Asking for late work back leaves it with its
+  holder. A cutter gives back just the groups for which its queue has as many cuts as the desk says
+  they have parts, and drops those cuts and no others. The desk then frees just those groups.
 
 ### Checked on every run
 An audit, which calls none of the nodes' rules, makes the command exit with 1 if it finds a breach.
@@ -120,6 +126,8 @@ These are tested by examples, and by runs of invented workshops with lost packet
   one and finishes its jobs, and that a split or set-aside lot is called for again.
 - That a cutter names just the groups that it would offer for alone, whatever their size, and that
   work which nobody has room for costs other work only one call.
+- That a cutter's return does bring back the marked work and no other, that no part is cut twice by
+  the move in a whole run, and that work which keeps coming back doesn't shut out other orders.
 - That a set is recalled when a doubtful piece that it counted on is lost, and that a single stop
   doesn't make an order late while another cutter has the time and the room.
 - That the groups, which the nodes and the audit both go by, are those in the file, and that a lot

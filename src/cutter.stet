@@ -2,7 +2,7 @@
 import ./geometry { Rect }
 import ./ids { CutterId, GroupId, JobId, SheetId }
 import ./link { Link, Packet }
-import ./messages { Answer, Call, Instruction, Recall, Report }
+import ./messages { Answer, Call, Instruction, LateWork, Recall, Report }
 import ./offers { Offer }
 import ./rack { Layout, Need, Placement, Rack }
 
@@ -145,6 +145,7 @@ fn Cutter.obey(edit self, instruction: Instruction, now: Int) {
     :withdraw(group) =>
       @queue.items() == (old @queue).items().filter(cut => cut.placement.part.group != group)
     :recall(recall) => @has_obeyed(recall, old self)
+    :reclaim(works) => @has_given_back(works, old self)
   }
 
   match instruction {
@@ -153,6 +154,7 @@ fn Cutter.obey(edit self, instruction: Instruction, now: Int) {
     :decline => release(edit @saved.rack, replace(edit @offered, []))
     :withdraw(group) => @withdraw(group)
     :recall(recall) => @give_back(recall)
+    :reclaim(works) => @give_back_unstarted(works)
   }
 }
 
@@ -243,6 +245,25 @@ fn Cutter.give_back(edit self, recall: Recall) {
 
 fn Cut.is_elsewhere(self, recall: Recall) -> Bool {
   @placement.part.group == recall.group and @placement.sheet != recall.sheet
+}
+
+// A job that has only the rest of a set finishes what this cutter began, so that stays too. The
+// desk is told of them all at once, so that it can call for them in order of urgency.
+fn Cutter.give_back_unstarted(edit self, works: [LateWork]) {
+  claim @has_given_back(works, old self)
+
+  unstarted = works.filter(work => @queue.count(cut => cut.is_for(work)) == work.size)
+  @saved.link.send(:gave_back(unstarted))
+  for at, work in unstarted {
+    invariant @saved.link.sent.get(old @saved.link.sent.size) == :gave_back(unstarted)
+    invariant @has_dropped(unstarted[..at], old self)
+
+    @withdraw(work.group)
+  }
+}
+
+fn Cut.is_for(self, work: LateWork) -> Bool {
+  @job == work.job and @placement.part.group == work.group
 }
 
 fn release(edit rack: Rack, cuts: [Cut]) {
@@ -366,6 +387,25 @@ spec fn Cutter.has_obeyed(self, recall: Recall, before: Cutter) -> Bool {
     @queue.items() == before.queue.items().filter(cut => cut.placement.part.group != recall.group)
       and (@saved.link.sent.has(:returned(recall))
         or (@current is not none and @recalled == recall))
+  }
+}
+
+// The desk is told of just the groups that still had all of their cuts in the queue. None of those
+// is left there, and every other cut is.
+spec fn Cutter.has_given_back(self, works: [LateWork], before: Cutter) -> Bool {
+  @saved.link.sent.get(before.saved.link.sent.size) is some(:gave_back(given))
+    and (every work: LateWork {
+      given.has(work)
+        == (works.has(work) and before.queue.items().count(cut => cut.is_for(work)) == work.size)
+    })
+    and @has_dropped(given, before)
+}
+
+spec fn Cutter.has_dropped(self, works: [LateWork], before: Cutter) -> Bool {
+  every cut: Cut {
+    @queue.items().has(cut)
+      == (before.queue.items().has(cut)
+        and every work in works { work.group != cut.placement.part.group })
   }
 }
 

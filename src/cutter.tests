@@ -1,6 +1,6 @@
 import ./geometry { are_apart }
 import ./ids { SheetId }
-import ./rack { Need }
+import ./rack { Start }
 import ./samples { full_sheet, rack_of, squares }
 
 // A cutter with room for four squares, each of which takes 20 seconds, and the desk's end of its
@@ -143,6 +143,25 @@ test "a recalled group goes back once the laser has left it, unless it's cut fro
   expect bench.reports() == [:good(started), :returned(first)]
   last = bench.cut()
   expect bench.reports() == [:good(last), :job_over(JobId(0))]
+}
+
+test "late work is given back only if none of it has been cut" {
+  var bench = Bench()
+  rest = Need { ..squares(2, 2), starts: [Start { sheet: SheetId(0), missing: [1] }] }
+  needs: List<Need> = [rest, squares(0, 2), squares(1, 1)]
+  bench.tell(:call(Call { job: JobId(0), needs: Frozen.of(needs), closes_at: 30 }))
+  bench.tell(:award(JobId(0)))
+
+  // The rest of the stopped set is cut first, then the whole set and then the loose part.
+  (start_count, given): (Int, List<Int>) = each((0, [0, 1]), (1, [0, 1]), (2, [1]), (4, []))
+  for _ in 1..max(start_count, 1) { _ = bench.cut() }
+  if start_count > 0 { _ = bench.start_cut() }
+  _ = bench.reports()
+
+  works = [0, 1, 2].map(at => LateWork { job: JobId(0), group: GroupId(at), size: [2, 1, 2][at] })
+  bench.tell(:reclaim(Frozen.of(works)))
+  expect bench.reports() == [:gave_back(given.map(at => works[at]))]
+  expect bench.reserved() == 4 - start_count - given.sum(at => works[at].size)
 }
 
 test "a doubtful piece gets one verdict" {

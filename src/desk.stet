@@ -3,7 +3,7 @@
 import ./account { Account }
 import ./ids { CutterId, GroupId, JobId }
 import ./link { Link, Packet }
-import ./messages { Call, Instruction, Recall, Report }
+import ./messages { Call, Instruction, LateWork, Recall, Report }
 import ./offers { Offer, best_offer }
 import ./rack { Need, Placement }
 import ./space { Shape }
@@ -33,6 +33,10 @@ pub type Saved {
   pub readonly links: List<Link<Instruction, Report>>,
   job_count: Int = 0,
   awaited: List<Placement> = [],  // The doubtful pieces that a job may be counting on.
+
+  // For each cutter, the groups that were set aside or awarded late by a call that it didn't
+  // answer.
+  missed: List<Set<GroupId>>,
 }
   // Each group has one account, of its size, which gets only that group's pieces.
   claim @accounts.size == @groups.size
@@ -61,6 +65,9 @@ pub type Desk {
   auction: Auction? = none,
   halves: List<Lot> = [],  // What's left of a lot that was split, with the next at the end.
   pub readonly refused_at: Map<GroupId, Int> = Map(),
+
+  // The groups that each cutter's return has brought back, since the desk last had no work.
+  brought_back: Set<(CutterId, GroupId)> = Set(),
 }
   claim every method { @saved.groups == old @saved.groups }
 
@@ -112,7 +119,8 @@ pub fn Saved.new(take groups: List<Group>, cutter_count: Size) -> Saved {
   claim result.links.size == cutter_count and every link in result.links { link.is_new() }
 
   accounts = groups.map(group => Account(group.shapes.size))
-  Saved { groups, accounts, links: List.filled_by(cutter_count, _ => Link.new()) }
+  links = List.filled_by(cutter_count, _ => Link<Instruction, Report>.new())
+  Saved { groups, accounts, links, missed: List.filled(cutter_count, Set<GroupId>()) }
 }
 
 // Switches the desk on, for the first time or after a power cut.
@@ -165,6 +173,36 @@ pub fn Desk.receive(edit self, cutter: CutterId, packet: Packet<Report>, now: In
 
     @take_report(cutter, report, now)
   }
+
+  @offer_again(cutter)
+}
+
+// The cutter has been heard, so what was set aside or awarded late without it gets another call.
+fn Desk.offer_again(edit self, cutter: CutterId) {
+  // Late work keeps its holder until that has given it back, so nobody else can cut it meanwhile.
+  claim identical(@saved.holders, old @saved.holders)
+
+  var late = Map<CutterId, List<LateWork>>()
+  for id in @saved.missed[Int(cutter)].keys() {
+    if not @can_bring_back(cutter, id) { continue }
+    @saved.missed[Int(cutter)].swap_remove(id)
+    @brought_back.add((cutter, id))
+    if @refused_at.swap_remove(id) is not none { @has_news = true }
+    if @saved.holders.get(id) is some(holder) {
+      work = LateWork { job: holder.job, group: id, size: @account(id).size }
+      late.get_or_insert(holder.cutter, []).push(work)
+    }
+  }
+
+  for holder, works in late { @send(holder, :reclaim(Frozen.of(works))) }
+}
+
+// On a lossy network some cutter misses nearly every call. So that the same work can't go round for
+// ever, it has to wait for other work the second time, and a holder gets the chance to begin it.
+fn Desk.can_bring_back(self, cutter: CutterId, id: GroupId) -> Bool {
+  if @brought_back.has((cutter, id)) { return false }
+  holder = @saved.holders.get(id) else return true
+  not @saved.links[Int(holder.cutter)].unconfirmed.has(:award(holder.job))
 }
 
 fn Desk.take_report(edit self, cutter: CutterId, report: Report, now: Int) {
@@ -190,6 +228,13 @@ fn Desk.take_report(edit self, cutter: CutterId, report: Report, now: Int) {
   }
 
   claim every id, holder in @saved.holders { (old @saved.holders).get(id) == holder }
+
+  // Late work that's given back has no holder either, and all other work keeps its own.
+  claim if report is :gave_back(works) {
+    every id, holder in old @saved.holders {
+      @saved.holders.has(id) == not has_work(works, id, holder.job)
+    }
+  }
 
   // What's left of a job that's over has no holder, so that it's called for again.
   claim if report is :job_over(job) {
@@ -223,8 +268,13 @@ fn Desk.take_report(edit self, cutter: CutterId, report: Report, now: Int) {
       @saved.awaited.push(piece)
     }
     :rejected(piece) => @saved.accounts[Int(piece.part.group)].reject(piece)
-    :returned(recall) => if @saved.holders.get(recall.group)?.job == recall.job {
-      _ = @saved.holders.swap_remove(recall.group)
+    :returned(recall) => @release(recall.group, recall.job)
+    :gave_back(works) => for at, work in works {
+      invariant every id, holder in old @saved.holders {
+        @saved.holders.has(id) == not has_work(works[..at], id, holder.job)
+      }
+
+      @release(work.group, work.job)
     }
     :job_over(job) => @saved.holders.retain((_, holder) => holder.job != job)
   }
@@ -232,6 +282,10 @@ fn Desk.take_report(edit self, cutter: CutterId, report: Report, now: Int) {
 
 fn Desk.group(self, id: GroupId) -> read Group { @saved.groups[Int(id)] }
 fn Desk.account(self, id: GroupId) -> read Account { @saved.accounts[Int(id)] }
+
+fn Desk.release(edit self, id: GroupId, job: JobId) {
+  if @saved.holders.get(id)?.job == job { _ = @saved.holders.swap_remove(id) }
+}
 
 fn Desk.withdraw(edit self, id: GroupId) {
   holder = @saved.holders.swap_remove(id) else return
@@ -294,7 +348,7 @@ pub fn Desk.tick(edit self, now: Int) -> List<Decision> {
   if not @heard_at.is_empty() and (@has_news or now % look_seconds == 0) {
     next = @next_lot(now)
     @has_news = next is not none
-    if next is some(lot) { @open(lot, now) }
+    if next is some(lot) { @open(lot, now) } else { @brought_back.clear() }
   }
 
   decisions
@@ -495,6 +549,8 @@ fn Desk.close(edit self, auction: Auction, now: Int) -> Award? {
     @send(cutter, if winner?.cutter == cutter { :award(auction.job) } else { :decline })
   }
 
+  if not auction.answered.is_empty() { @note_absentees(auction, winner) }
+
   offer = try winner
   for id in auction.lot {
     _ = @refused_at.swap_remove(id)
@@ -505,6 +561,36 @@ fn Desk.close(edit self, auction: Auction, now: Int) -> Award? {
   }
 
   Award { job: auction.job, lot: auction.lot, winner: offer, offers: auction.offers }
+}
+
+// A cutter's return will bring back just what was left late or aside without its answer.
+fn Desk.note_absentees(edit self, auction: Auction, winner: Offer?) {
+  claim every at, missed in @saved.missed {
+    every id in auction.lot {
+      missed.has(id) == (not auction.answered.has(CutterId(at)) and @is_late_or_aside(id, winner))
+    }
+  }
+
+  unsettled = auction.lot.filter(id => {
+    if winner is some(offer) { offer.done_at > @group(id).due } else { @refused_at.has(id) }
+  })
+
+  prove every id in auction.lot { unsettled.has(id) == @is_late_or_aside(id, winner) }
+  for at, edit missed in @saved.missed {
+    invariant every done, known in @saved.missed[..at] {
+      every id in auction.lot {
+        known.has(id) == (not auction.answered.has(CutterId(done)) and unsettled.has(id))
+      }
+    }
+
+    for done, id in auction.lot {
+      invariant every other in auction.lot[..done] { not missed.has(other) }
+
+      missed.swap_remove(id)
+    }
+
+    if not auction.answered.has(CutterId(at)) { missed.extend(unsettled) }
+  }
 }
 
 // If there's no winner, this arranges how the lot is tried again.
@@ -575,6 +661,10 @@ spec fn Desk.has_heard(self, reports: [Report], earlier: Desk) -> Bool {
     }
 }
 
+spec fn has_work(works: [LateWork], id: GroupId, job: JobId) -> Bool {
+  any work in works { work.group == id and work.job == job }
+}
+
 spec fn Desk.has_ended_jobs(self, reports: [Report]) -> Bool {
   every _, holder in @saved.holders { not reports.has(:job_over(holder.job)) }
 }
@@ -607,6 +697,11 @@ spec fn Desk.must_award(self, auction: Auction) -> Bool {
 // The call was answered, but nobody offered for the lot or could take this group of it.
 spec fn Auction.finds_no_room(self, id: GroupId) -> Bool {
   @lot.has(id) and not @answered.is_empty() and @offers.is_empty() and not @takeable.has(id)
+}
+
+spec fn Desk.is_late_or_aside(self, id: GroupId, winner: Offer?) -> Bool {
+  offer = winner else return @refused_at.has(id)
+  @saved.groups.get(Int(id)) is some(group) and offer.done_at > group.due
 }
 
 spec fn Desk.deadline_of(self, auction: Auction) -> Int? {

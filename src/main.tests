@@ -389,7 +389,7 @@ test "late work moves to a cutter that comes back" with scenarios {
   with_tool(() => {
     jammed_shop = Workshop { ..with_full_sheets([shelf], 12), faults: [ada_jams(600), bram_is_off] }
     report = report_of(jammed_shop)
-    expect section(report, "Orders") == "shelf: completed at 0:10:32, on time"
+    expect section(report, "Orders") == "shelf: completed at 0:10:33, on time"
     expect section(report, "Scrap") == "none"
 
     many = Order { ..shelf, due: 40, parts: [Part { ..square, height: 100, count: 120 }] }

@@ -11,6 +11,7 @@ pub type Instruction =
   | decline
   | withdraw(GroupId)  // Don't start any more of this group.
   | recall(Recall)
+  | reclaim(Frozen<List<LateWork>>)  // Hand back each of these, unless you have begun to cut it.
 
 // The needs are shared, since a call can be large and is sent again until it's confirmed.
 pub data Call { job: JobId, needs: Frozen<List<Need>>, closes_at: Int }
@@ -19,6 +20,9 @@ pub data Call { job: JobId, needs: Frozen<List<Need>>, closes_at: Int }
 // from another sheet.
 pub data Recall { job: JobId, group: GroupId, sheet: SheetId }
 
+// A group of this many parts, which was awarded although it would be late.
+pub data LateWork { job: JobId, group: GroupId, size: Size }
+
 // From a cutter.
 pub type Report =
   | answer(JobId, Answer)
@@ -26,7 +30,8 @@ pub type Report =
   | doubtful(Placement)
   | rejected(Placement)
   | returned(Recall)  // As job_over, but for just the recalled group.
-  | job_over(JobId)   // It will cut no more of this job, and has reported all that it did cut.
+  | gave_back(List<LateWork>)  // It has cut none of these, and has freed their space.
+  | job_over(JobId)  // It will cut no more of this job, and has reported all that it did cut.
 
 // A cutter that can't take the whole lot says which of its groups it could take one at a time.
 pub type Answer = offer(Offer) | refusal(takeable: List<GroupId>)

@@ -4,7 +4,7 @@
 import ./audit { Breach }
 import ./catalog { Catalog }
 import ./desk { Award }
-import ./ids { CutterId, JobId, SheetId }
+import ./ids { CutterId, GroupId, JobId, SheetId }
 import ./link { Packet }
 import ./messages { Call, Instruction, Report }
 import ./offers { Offer }
@@ -90,6 +90,10 @@ pub fn Referee.see_instructions(
       :recall(recall) => ledger.drop(placement => {
         placement.part.group == recall.group and placement.sheet == recall.sheet
       })
+      :reclaim(works) => {
+        unstarted = ledger.whole_groups(catalog).intersection(Set.of(works.map(work => work.group)))
+        ledger.drop(placement => unstarted.has(placement.part.group))
+      }
     }
   }
 }
@@ -119,6 +123,13 @@ fn Ledger.fair_offer(self, catalog: Catalog, call: Call, scene: Scene) -> Offer?
 
 fn seconds_for(placement: Placement, speed: Int) -> Int {
   10 + (2 * (placement.rect.width + placement.rect.height) + speed - 1) / speed
+}
+
+// The groups that have all of their parts in the queue.
+fn Ledger.whole_groups(self, catalog: Catalog) -> Set<GroupId> {
+  var counts = Map<GroupId, Int>()
+  for placement in @queue { counts.increment(placement.part.group) }
+  Set.of(counts.keys()).filter(id => counts[id] == catalog.group(id).shapes.size)
 }
 
 fn Ledger.drop(edit self, is_dropped: fn(Placement) -> Bool) {

@@ -1,6 +1,6 @@
 import ./geometry { Rect }
 import ./ids { GroupId, PartId }
-import ./messages { Recall }
+import ./messages { LateWork, Recall }
 import ./samples { squares }
 import ./workshop
 
@@ -172,6 +172,14 @@ test "a recall drops its group from the queue only if that's on the recalled she
   bench.expect_figures([0, 1], 0, 4 * 24)
 
   bench.tell(ann, :recall(Recall { job: JobId(0), group: GroupId(1), sheet: SheetId(1) }))
+  bench.expect_figures([0, 1], 50_000, 30 + 2 * 24)
+}
+
+test "reclaimed work leaves the queue only if it hasn't been started" {
+  var bench = with_queue([0, 1])
+  bench.referee.see_cut(bench.catalog, ann, on_sheets([0])[0], 24)
+  works = [0, 1].map(at => LateWork { job: JobId(0), group: GroupId(at), size: 1 })
+  bench.tell(ann, :reclaim(Frozen.of(works)))
   bench.expect_figures([0, 1], 50_000, 30 + 2 * 24)
 }
 

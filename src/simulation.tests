@@ -1,6 +1,6 @@
 import ./audit { Breach, find_breach }
 import ./ids { SheetId }
-import ./workshop { Board, FaultKind, Machine, MatchedSet, Minutes, Order, Part, Workshop }
+import ./workshop { Board, FaultKind, Machine, MatchedSet, Minutes, Order, Part, Weather, Workshop }
 
 // Each of these takes 50 seconds, so a fault on the minute comes partway through one.
 const three_squares = Part { name: "square", width: 100, height: 100, count: 3 }
@@ -283,4 +283,75 @@ test "no order is late or left aside while a cutter that's back has the time and
   expect world.desk.saved.accounts.all(account => account.is_credited())
   expect world.stations[1].burns.size == world.catalog.groups.sum(group => group.shapes.size)
   expect world.stations[0].cutter.saved.rack.stock[SheetId(0)].sheet.reserved.is_empty()
+}
+
+// No laser stops in a cut here, so the only reason to cut a part again is a holder that went
+// silent.
+test "moving late work cuts no part twice and moves nothing that was on time, in any weather" (
+  seed: Int,
+) {
+  set_time_limit(120s)
+  var rng = random.new(seed)
+  var shop = two_cutters([on_ann(:jam, rng.between(0, 12), at: 0)], due: rng.between(0, 12))
+  shop.minutes = 120
+  shop.network = Weather {
+    loss_percent: rng.between(0, 90),
+    repeat_percent: rng.between(0, 30),
+    max_delay_seconds: rng.between(1, 20),
+  }
+
+  for edit machine in shop.cutters { machine.sheets[0].height = 3000 }
+  for at in 0..rng.between(1, 4) {
+    shop.orders[0].sets.push(MatchedSet { name: "set {at}", parts: [three_squares] })
+  }
+
+  for at in [0, rng.between(2, 15), rng.between(2, 15)] {
+    shop.faults.push(Fault { at, node: "Bo", kind: :offline, minutes: rng.between(1, 8) })
+  }
+
+  kind: FaultKind = if rng.chance(0.5) { :power_cut } else { :offline }
+  shop.faults.push(Fault { at: rng.below(15), node: desk_name, kind, minutes: rng.between(0, 2) })
+
+  world = simulate_workshop(Catalog(shop), seed)
+  expect find_breach(world) is none
+  expect world.desk.saved.accounts.all(account => account.is_credited())
+
+  var given_up = Set<GroupId>(), on_time = Set<GroupId>()
+  for entry in world.diary {
+    if entry.event is :decided(:gave_up(_, groups)) { given_up.extend(groups) }
+    :decided(:award(award)) = entry.event else continue
+    expect award.lot.all(id => not on_time.has(id) or given_up.has(id))
+    if award.winner.done_at <= 60 * shop.orders[0].due { on_time.extend(award.lot) }
+  }
+
+  burns = world.stations.flat_map(station => station.burns)
+  for part, cuts in burns.group_by(burn => burn.placement.part) {
+    expect cuts.size == 1 or given_up.has(part.group)
+  }
+}
+
+// Hardly any call is answered by all, so the teak and the overdue order are brought back at each
+// turn.
+test "on a very lossy network, work that's offered again doesn't keep an order open" (seed: Int) {
+  set_time_limit(120s)
+  var rng = random.new(seed)
+  var shop = Workshop { ..two_cutters([], due: 100), minutes: 180 }
+  shop.network.loss_percent = rng.between(88, 95)
+  bo = shop.cutters[1]
+  shop.cutters = List.filled_by(8, at => Machine {
+    ..bo,
+    name: "{at}",
+    sheets: [Board { ..bo.sheets[0], name: "{at}", height: 1000 }],
+  })
+
+  shop.orders.push(Order { ..shop.orders[0], name: "overdue", due: 0 })
+  for at in 0..4 {
+    shop.orders.push(Order { ..shop.orders[0], name: "teak {at}", material: "teak", due: 1 })
+  }
+
+  world = simulate_workshop(Catalog(shop), seed)
+  expect find_breach(world) is none
+  for at, group in world.catalog.groups {
+    expect world.desk.saved.accounts[at].is_credited() == (group.material == "birch")
+  }
 }
