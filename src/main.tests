@@ -414,3 +414,25 @@ test "work that was won on time stays when a cutter comes back" with scenarios {
     expect report.ends_with("packets lost: 0 of 790\n")
   })
 }
+
+test "the desk's own outage doesn't waste a sheet" with scenarios {
+  set_time_limit(120s)
+  with_tool(() => {
+    minutes = each(2, 10)
+    var shop = with_full_sheets([Order { ..shelf, arrives: 2, due: 60 }], minutes + 3)
+    shop.cutters[1].sheets[0] = Board {
+      ..full_ply,
+      name: "b",
+      width: 600,
+      height: 400,
+      is_offcut: true,
+    }
+
+    shop.network.max_delay_seconds = 4
+    shop.faults = [Fault { at: 1, node: "desk", kind: each(:offline, :power_cut), minutes }]
+    for seed in 1..=100 {
+      report = report_of(shop, seed)
+      expect report.contains("orders completed: 1 of 1") and report.contains("new material: 0.000")
+    }
+  })
+}
