@@ -355,3 +355,41 @@ test "on a very lossy network, work that's offered again doesn't keep an order o
     expect world.desk.saved.accounts[at].is_credited() == (group.material == "birch")
   }
 }
+
+// Either the desk or all of the cutters go offline, once or twice, and the order comes at any time.
+test "after any silence, the one cutter with an offcut still gets the order" (seed: Int) {
+  set_time_limit(120s)
+  var rng = random.new(seed), shop = Workshop { ..two_cutters([], due: 60), minutes: 40 }
+  shop.network.max_delay_seconds = rng.between(1, 10)
+  bo = shop.cutters[1]
+  for at in 0..rng.between(0, 3) {
+    sheets: List<Board> = [Board { ..bo.sheets[0], name: "{at}" }]
+    shop.cutters.push(Machine { ..bo, name: "{at}", sheets })
+  }
+
+  if shop.cutters.size > 2 and rng.chance(0.5) {
+    shop.faults.push(Fault { at: 0, node: "0", kind: :power_cut })
+  }
+
+  var back_at = 0
+  for _ in 0..rng.between(1, 2) {
+    outage = Fault { at: back_at + rng.between(1, 3), node: desk_name, kind: :offline }
+    minutes = rng.between(1, 12)
+    back_at = outage.at + minutes
+    shop.orders[0].arrives = rng.between(outage.at, back_at)
+    if rng.chance(0.7) {
+      shop.faults.push(Fault { ..outage, minutes })
+    } else {
+      shop.faults.append(shop.cutters.map(machine => Fault {
+        ..outage,
+        node: machine.name,
+        minutes,
+      }))
+    }
+  }
+
+  world = simulate_workshop(Catalog(shop), seed)
+  expect find_breach(world) is none
+  expect world.desk.saved.accounts.all(account => account.is_credited())
+  expect world.stations[1..].all(station => station.burns.is_empty())
+}
