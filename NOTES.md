@@ -14,10 +14,10 @@ The spec doesn't settle these. Each says what the program does today, and then t
   would have been on time can be passed over as late: with delays of up to 300 seconds, a part that
   was offered for 0:10:44 was done at 0:02:28. Instead, an offer could state how long its work
   takes, and the desk could judge it at the award. That would change the times in the timeline.
-- **Whom should the desk call after it has been offline itself?** After five minutes it has given up
-  on every cutter, and its next call goes only to those that it hears first. So a new sheet can be
-  broken into while a working cutter has an offcut, as in 37 of 100 seeds of one workshop. Instead,
-  it could call them all, as it does after a power cut, and wait for any that are really gone.
+- **Should every silence start a call again?** With delays of 15 seconds or more, a call can be long
+  enough to hold a whole minute's silence. On a very lossy network with a dead cutter, nearly every
+  call then does, and nothing would be awarded, against rule 6. So a call that was made again after a
+  silence runs to its end, even through another. Instead, the minute could grow with the delays.
 - **Should the full search cover a few loose parts too?** Two doors of 500x290 and a rail of 1100x60
   that can't turn fit an offcut of 1200x600 as a set, but as loose parts they break into a full
   sheet. Searching for small lots would save it, and would change loose parts' layouts.
@@ -71,8 +71,9 @@ The spec doesn't settle these. Each says what the program does today, and then t
   first. Finishing exactly at the deadline is on time.
 - A call is open for 30 seconds plus the network's longest round trip, and a later offer doesn't
   count. It closes early once all have answered, apart from cutters that missed a call and haven't
-  been heard since.
-- A cutter that the desk has given up on isn't called until it's heard again.
+  been heard since. The call after a silence waits for those too.
+- A cutter that the desk has given up on isn't called until it's heard again, apart from the one call
+  after a silence that README.md describes. That call doesn't put off giving up on a silent cutter.
 - An order's set-aside parts and sets are offered again together, five minutes after the earliest of
   them was set aside, and after other work.
 - When a cutter that didn't answer a call, or wasn't called, is heard again, whatever that call set

@@ -40,6 +40,12 @@ doesn't fit among five holes. One that fails isn't repeated while the sheet stay
 The desk has one call open at a time, which takes from two seconds to most of a simulated minute.
 Orders that come faster than that wait, however many cutters there are.
 
+The desk can't know whose fault a silence is. Once it hears anyone after a minute or more of hearing
+nobody, every cutter gets a whole call's time to answer before the next award, unless it answers
+sooner. So its next call goes to all of them, even those that it had given up on. A call that was
+open is dropped and made again, unless all have answered it. That repeat isn't dropped in its turn,
+so that a slow and very lossy network can't put off the award for ever.
+
 ## The workshop file
 It's JSON, like [examples/workshop.json](examples/workshop.json). Lengths are whole millimeters and
 times are whole minutes, both up to 1,000,000. A field with a default can be left out.
@@ -80,7 +86,11 @@ run that stops with a panic.
   keeps every offer that reaches it for the open call. It waits until the call closes for each
   cutter that it called, unless that has answered or missed a call. An award is only sent to the
   on-time offer with the least new material, or if all are late, to the first to finish. If a cutter
-  that it called offers on time, the call does end in an award, unless the desk loses its power.
+  that it called offers on time, the call does end in an award, unless the desk loses its power, or
+  drops the call after a silence.
+- **Silences.** When the desk hears anyone after a minute of hearing nobody, a call that's open gets
+  no award, unless every cutter has answered it or it's already a repeat. The next call goes to every
+  cutter, and stays open for its whole time unless all answer, or another silence drops it.
 - **Stops (5).** A jam or a restart makes the piece under the laser doubtful, if there is one, and
   leaves every other piece as it was. The desk is sent word of that piece and of every open job.
   After that only an inspection changes a doubtful piece, and a good piece stays good.

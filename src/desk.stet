@@ -14,6 +14,9 @@ const offer_seconds = 30     // How long a call stays open.
 const silence_seconds = 300  // How long a cutter can go unheard before its parts are passed on.
 const retry_seconds = 300    // How long to leave a group that nobody had room for.
 
+// After this long of hearing nobody, the desk may have been the one that was cut off.
+const outage_seconds = 60
+
 // With no news, how often the desk looks for groups whose time has come.
 const look_seconds = 10
 
@@ -61,6 +64,8 @@ pub type Desk {
   round_trip: Int,
   heard_at: Map<CutterId, Int>,  // Has only the cutters that the desk is in touch with.
   quiet: Set<CutterId> = Set(),  // These missed a call, and haven't been heard since.
+  last_heard_at: Int,  // From any cutter.
+  is_back: Bool = false,  // It has heard someone after a long silence, and opened no call since.
   has_news: Bool = true,  // Whether anything was reported since it last found nothing to call for.
   auction: Auction? = none,
   halves: List<Lot> = [],  // What's left of a lot that was split, with the next at the end.
@@ -83,7 +88,9 @@ pub type Desk {
     }
   }
 
-  claim every method except [tick, open, receive, take_report] { identical(@auction, old @auction) }
+  claim every method except [tick, open, drop_spoiled_call, receive, take_report] {
+    identical(@auction, old @auction)
+  }
 
   // Only the close of a call stops the desk from waiting for a cutter, sets a group aside or sends
   // an award.
@@ -95,6 +102,10 @@ pub type Desk {
   }
   claim every method except [tick, close, send] { @saved.has_awards_of(old @saved) }
 
+  // Once it's back from a silence, it stays so until it opens a call.
+  claim every method except [tick, open, receive] { @is_back == old @is_back }
+  claim every method except [receive] { @last_heard_at == old @last_heard_at }
+
   claim every method except [receive] { @saved.has_only_sent(old @saved) }
 
 // Groups of one order, which go to one cutter together.
@@ -105,6 +116,7 @@ data Auction {
   lot: Lot,
   closes_at: Int,
   called: List<CutterId>,
+  is_repeat: Bool,  // It took the place of a call that was dropped.
   answered: Set<CutterId> = Set(),
   offers: List<Offer> = [],
   takeable: Set<GroupId> = Set(),  // A cutter that made no offer could take each of these alone.
@@ -135,7 +147,7 @@ pub fn Desk.start(take saved: Saved, round_trip: Int, now: Int) -> Desk {
     heard_at[CutterId(cutter)] = now
   }
 
-  Desk { saved, round_trip, heard_at }
+  Desk { saved, round_trip, heard_at, last_heard_at: now }
 }
 
 // The call that's open, for whoever is watching.
@@ -162,7 +174,10 @@ pub fn Desk.receive(edit self, cutter: CutterId, packet: Packet<Report>, now: In
   claim @saved.has_taken(packet, cutter, old @saved)
   claim @heard_at.get(cutter) == now and not @quiet.has(cutter)
   claim (old @saved.links).get(Int(cutter)) is some(link) and @has_ended_jobs(packet.news_for(link))
+  claim @last_heard_at == now and @is_back == (old @is_back or now - old @last_heard_at >= 60)
 
+  if now - @last_heard_at >= outage_seconds { @is_back = true }
+  @last_heard_at = now
   @heard_at[cutter] = now
   _ = @quiet.swap_remove(cutter)
   reports = @saved.links[Int(cutter)].receive(packet)
@@ -301,15 +316,39 @@ pub fn Desk.tick(edit self, now: Int) -> List<Decision> {
     }
   }
 
-  // It does go there when the call closes, if that offer is on time or the lot can't be split.
-  claim if old @auction is some(auction) and @must_award(auction) {
+  // After a silence, a call that was open has no winner, unless all have answered or it's a repeat.
+  claim if old @auction is some(auction) and (old self).is_spoiled(auction) {
+    @saved.has_awards_of(old @saved)
+  }
+
+  // The next call goes to every cutter, and none is excused from it.
+  claim if old @is_back
+      and not (@is_back and (@auction is none or identical(@auction, old @auction))) {
+    @auction is some(auction)
+      and auction.closes_at == now + 30 + @round_trip
+      and @quiet.is_empty()
+      and every at in 0..@saved.links.size { auction.called.has(CutterId(at)) }
+  }
+
+  // Only the call that takes a dropped one's place is a repeat.
+  claim if @auction is some(auction) and auction.is_repeat {
+    old @auction is some(was) and (identical(auction, was) or (old self).is_spoiled(was))
+  }
+
+  // Any other call's job goes to the best offer when it closes, if that's on time or the lot can't
+  // be split.
+  claim if old @auction is some(auction)
+      and @must_award(auction)
+      and not (old self).is_spoiled(auction) {
     (now < auction.closes_at and identical(@auction, old @auction))
       or (@best_of(auction) is some(best)
         and (not auction.called.has(best.cutter) or @saved.has_awarded(best.cutter, auction.job)))
   }
 
   // Until then it stays open for any cutter that hasn't answered, unless that missed a call.
-  claim if old @auction is some(auction) and now < auction.closes_at {
+  claim if old @auction is some(auction)
+      and now < auction.closes_at
+      and not (old self).is_spoiled(auction) {
     every cutter in auction.called {
       auction.answered.has(cutter) or (old @quiet).has(cutter) or identical(@auction, old @auction)
     }
@@ -327,7 +366,7 @@ pub fn Desk.tick(edit self, now: Int) -> List<Decision> {
     }
   }
 
-  // When it looks for work and calls for none, every group without a home was just refused.
+  // When it looks for work and calls for none, every group without a home was just set aside.
   claim if @auction is none and not @heard_at.is_empty() and now % 10 == 0 {
     @has_nothing_to_call(now)
   }
@@ -338,6 +377,7 @@ pub fn Desk.tick(edit self, now: Int) -> List<Decision> {
   }
 
   var decisions = @give_up_on_silent_cutters(now)
+  is_repeat = @drop_spoiled_call()
   if @auction is some(open) and now < open.closes_at and @expects_answers(open) { return decisions }
 
   if @auction.take() is some(auction) and @close(auction, now) is some(award) {
@@ -348,11 +388,30 @@ pub fn Desk.tick(edit self, now: Int) -> List<Decision> {
   if not @heard_at.is_empty() and (@has_news or now % look_seconds == 0) {
     next = @next_lot(now)
     @has_news = next is not none
-    if next is some(lot) { @open(lot, now) } else { @brought_back.clear() }
+    if next is some(lot) { @open(lot, is_repeat, now) } else { @brought_back.clear() }
   }
 
   decisions
 }
+
+// A call that was open in a silence may have reached only some of the cutters. Returns whether it
+// was dropped. Its repeat never is, or on a slow and lossy network no call might ever end.
+fn Desk.drop_spoiled_call(edit self) -> Bool {
+  claim result == (old @auction is some(auction) and (old self).is_spoiled(auction))
+  claim if result { @auction is none } else { identical(self, old self) }
+
+  auction = @auction else return false
+  if not @is_back or auction.is_repeat or @cutters().all(id => auction.answered.has(id)) {
+    return false
+  }
+
+  for cutter in auction.called { @send(cutter, :decline) }
+  @halves.push(auction.lot)
+  @auction = none
+  true
+}
+
+fn Desk.cutters(self) -> List<CutterId> { List.filled_by(@saved.links.size, at => CutterId(at)) }
 
 // A cutter that has just stopped holds up one call, and not each one until the desk gives up on it.
 fn Desk.expects_answers(self, auction: Auction) -> Bool {
@@ -475,17 +534,19 @@ fn Desk.next_half(edit self, now: Int) -> Lot? {
   none
 }
 
-fn Desk.open(edit self, take lot: Lot, now: Int) {
+fn Desk.open(edit self, take lot: Lot, is_repeat: Bool, now: Int) {
   proved require is_one_order(lot, @saved.groups)
   claim @auction is some(auction)
     and auction.lot == lot
     and auction.offers.is_empty()
     and auction.answered.is_empty()
     and auction.closes_at == now + 30 + @round_trip
-    and auction.called == @heard_at.keys()
+    and auction.called == if old @is_back { @cutters() } else { @heard_at.keys() }
+    and auction.is_repeat == is_repeat
+  claim not @is_back and if old @is_back { @quiet.is_empty() }
 
-  // Every cutter that's in touch is asked for just what was ordered.
-  claim every cutter, _ in @heard_at {
+  // Every cutter that's called is asked for just what was ordered.
+  claim every cutter in @auction?.called else [] {
     @saved.links.get(Int(cutter))?.sent.last() is some(:call(call))
       and call.job == @auction?.job
       and call.closes_at == @auction?.closes_at
@@ -501,7 +562,10 @@ fn Desk.open(edit self, take lot: Lot, now: Int) {
     Need { group: id, material, shapes, starts: @account(id).starts(now) }
   })
 
-  called = @heard_at.keys()
+  // After a silence, every cutter is called and waited for, even one that seems to be gone.
+  called = if @is_back { @cutters() } else { @heard_at.keys() }
+  if replace(edit @is_back, false) { @quiet.clear() }
+
   call = Instruction.call(Call { job, needs: Frozen.of(needs), closes_at })
   for done, cutter in called {
     invariant every told in called[..done] { @saved.links.get(Int(told))?.sent.last() == call }
@@ -509,7 +573,7 @@ fn Desk.open(edit self, take lot: Lot, now: Int) {
     @send(cutter, call)
   }
 
-  @auction = Auction { job, lot, closes_at, called }
+  @auction = Auction { job, lot, closes_at, called, is_repeat }
 }
 
 fn Desk.close(edit self, auction: Auction, now: Int) -> Award? {
@@ -649,6 +713,7 @@ spec fn Desk.has_heard(self, reports: [Report], earlier: Desk) -> Bool {
         and auction.lot == was.lot
         and auction.closes_at == was.closes_at
         and auction.called == was.called
+        and auction.is_repeat == was.is_repeat
         and auction.offers == was.offers + offers_for(reports, was.job)
         and every id: GroupId {
           auction.takeable.has(id)
@@ -704,6 +769,12 @@ spec fn Desk.is_late_or_aside(self, id: GroupId, winner: Offer?) -> Bool {
   @saved.groups.get(Int(id)) is some(group) and offer.done_at > group.due
 }
 
+spec fn Desk.is_spoiled(self, auction: Auction) -> Bool {
+  @is_back
+    and not auction.is_repeat
+    and any at in 0..@saved.links.size { not auction.answered.has(CutterId(at)) }
+}
+
 spec fn Desk.deadline_of(self, auction: Auction) -> Int? {
   @saved.groups.get(Int(try auction.lot.first()))?.due
 }
@@ -732,7 +803,7 @@ spec fn is_one_order(lot: [GroupId], groups: [Group]) -> Bool {
   }
 }
 
-// No group that needs a home is due sooner than this lot, apart from those that were refused.
+// No group that needs a home is due sooner than this lot, apart from those that were set aside.
 spec fn Desk.is_most_urgent(self, lot: Lot, now: Int) -> Bool {
   every at, group in @saved.groups {
     if @is_homeless(GroupId(at), now) and not @refused_at.has(GroupId(at)) {

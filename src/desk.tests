@@ -35,10 +35,14 @@ fn Bench.report(edit self, cutter: Int, report: Report) {
   @desk.receive(CutterId(cutter), packet, @now)
 }
 
-// Lets time pass, during which only these cutters are heard.
+// Lets time pass, during which only these cutters are heard, twice a minute and at the end.
 fn Bench.wait(edit self, seconds: Int, heard: [Int] = [0, 1]) {
-  @now += seconds
-  for cutter in heard { @report(cutter, :answer(JobId(-1), :refusal([]))) }
+  end = @now + seconds
+  loop {
+    @now = min(@now + 30, end)
+    for cutter in heard { @report(cutter, :answer(JobId(-1), :refusal([]))) }
+    if @now == end { return }
+  }
 }
 
 // The groups in the open call.
@@ -320,4 +324,57 @@ test "a cutter's return puts set-aside work first, and the second time after oth
   expect bench.lot().is_empty()
   bench.wait(1, heard: [1])
   expect bench.lot() == [0]
+}
+
+test "after a minute of hearing nobody, the next call waits for every cutter, and no later one" {
+  var bench = Bench([ordered(0, arrives_at: 400), ordered(1, arrives_at: 400)])
+  silence = each(59, 60)
+  bench.wait(400 - silence, heard: [0])
+  expect bench.lot().is_empty()
+  bench.wait(silence, heard: [])
+  bench.wait(0, heard: [0])
+
+  // The desk has given up on cutter 1, which never answers.
+  bench.answer(0, (0, 500))
+  expect bench.told(1).any(told => told is :call(_)) == (silence == 60)
+  if silence == 60 {
+    bench.wait(29, heard: [0])
+    expect bench.lot() == [0]
+    bench.wait(1, heard: [0])
+  }
+
+  bench.answer(0, (0, 600))
+  expect bench.lot().is_empty() and bench.holder(0) == 0 and bench.holder(1) == 0
+}
+
+test "a call that was open in a silence is made again, unless every cutter has answered it" {
+  var bench = Bench([ordered(0)])
+  bench.wait(50, heard: [])
+  expect bench.lot() == [0]
+  bench.wait(10, heard: [])
+  bench.report(
+    0,
+    :answer(JobId(0), :offer(Offer { cutter: CutterId(0), new_area: 9, done_at: 99 })),
+  )
+  if each(false, true) {
+    bench.report(1, :answer(JobId(0), :refusal([])))
+    expect bench.told(0).last() == :award(JobId(0))
+  } else {
+    expect bench.told(0) is [.., :decline, :call(call)] and call.closes_at == 90
+    bench.answers((9, 109), (0, 109))
+    expect bench.holder(0) == 1
+  }
+}
+
+test "a call that's made again isn't dropped for another silence" {
+  var bench = Bench { ..Bench([]), desk: Desk.start(Saved([ordered(0)], 2), 200, 0) }
+  for _ in 0..2 {
+    expect bench.lot() == [0]
+    bench.wait(60, heard: [])
+    bench.wait(0, heard: [0])
+  }
+
+  bench.answer(0, (0, 500))
+  bench.wait(170, heard: [0])
+  expect bench.told(0).last() == :award(JobId(1))
 }

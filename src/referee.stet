@@ -16,6 +16,8 @@ pub type Referee {
   open_job: JobId? = none,
   offers: List<Offer> = [],  // All that have reached the desk for the open call.
   has_timely_offer: Bool = false,
+  last_report_at: Int = 0,
+  is_silence_over: Bool = false,  // A minute's silence has ended since the desk's last turn.
 }
 
 // What the referee knows of one cutter.
@@ -161,7 +163,10 @@ pub fn Referee.see_stop(edit self, cutter: CutterId) {
 }
 
 // A packet has reached the desk.
-pub fn Referee.see_reports(edit self, cutter: CutterId, packet: Packet<Report>) {
+pub fn Referee.see_reports(edit self, cutter: CutterId, packet: Packet<Report>, now: Int) {
+  if now - @last_report_at >= 60 { @is_silence_over = true }
+  @last_report_at = now
+
   at = Int(cutter)
   for report in unseen(packet, edit @ledgers[at].report_count) {
     :answer(job, answer) = report else continue
@@ -179,11 +184,12 @@ pub fn Referee.see_reports(edit self, cutter: CutterId, packet: Packet<Report>) 
 
 // The desk has had its turn, in which it may have made an award, and now has this call open.
 pub fn Referee.see_desk(edit self, made: Award?, open_job: JobId?) {
+  may_drop_call = replace(edit @is_silence_over, false)
   if made is some(award) {
     @check(award.job == @open_job and award.offers == @offers, :dropped_offer)
     @ledgers[Int(award.winner.cutter)].won = award.job
   } else if open_job != @open_job {
-    @check(not @has_timely_offer, :dropped_offer)
+    @check(not @has_timely_offer or may_drop_call, :dropped_offer)
   } else {
     return
   }

@@ -40,10 +40,10 @@ fn Bench.tell(edit self, cutter: CutterId, instruction: Instruction, offered: [P
   })
 }
 
-fn Bench.answer(edit self, job: Int, offer: Offer) {
+fn Bench.answer(edit self, job: Int, offer: Offer, now: Int = 0) {
   edit reports = @reports[Int(offer.cutter)]
   reports.push(:answer(JobId(job), :offer(offer)))
-  @referee.see_reports(offer.cutter, Packet { first: 0, messages: reports, received: 0 })
+  @referee.see_reports(offer.cutter, Packet { first: 0, messages: reports, received: 0 }, now)
 }
 
 fn call(job: Int) -> Instruction {
@@ -93,6 +93,15 @@ test "a call can't end without a winner if an offer was on time, unless the powe
   bench.referee.see_desk(none, each(none, JobId(1)))
   expect bench.referee.breach
     == if done_at == 600 and not has_restarted { :dropped_offer } else { none }
+}
+
+test "a call with a timely offer may also be dropped just as a minute's silence ends" {
+  (heard_at, is_at_once) = (each(59, 60), each(false, true))
+  var bench = with_offers([thrifty])
+  bench.answer(7, wasteful, heard_at)
+  if not is_at_once { bench.referee.see_desk(none, JobId(0)) }
+  bench.referee.see_desk(none, JobId(1))
+  expect bench.referee.breach == if heard_at == 60 and is_at_once { none } else { :dropped_offer }
 }
 
 test "an offer that comes after its call has closed doesn't count" {

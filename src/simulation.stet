@@ -257,7 +257,7 @@ fn World.deliver_packets(edit self) {
 
     if not @desk_outages.can_talk(@now) { continue }
     @desk.receive(from, packet, @now)
-    @referee.see_reports(from, packet)
+    @referee.see_reports(from, packet, @now)
   }
 
   for_cutters = @to_cutters.arrivals(@now)

@@ -374,10 +374,13 @@ test "after any silence, the one cutter with an offcut still gets the order" (se
   var back_at = 0
   for _ in 0..rng.between(1, 2) {
     outage = Fault { at: back_at + rng.between(1, 3), node: desk_name, kind: :offline }
-    minutes = rng.between(1, 12)
+    is_desk = rng.chance(0.7)
+
+    // The cutters' last packets still arrive, so a minute without them isn't a minute's silence.
+    minutes = rng.between(if is_desk { 1 } else { 2 }, 12)
     back_at = outage.at + minutes
     shop.orders[0].arrives = rng.between(outage.at, back_at)
-    if rng.chance(0.7) {
+    if is_desk {
       shop.faults.push(Fault { ..outage, minutes })
     } else {
       shop.faults.append(shop.cutters.map(machine => Fault {
@@ -392,4 +395,20 @@ test "after any silence, the one cutter with an offcut still gets the order" (se
   expect find_breach(world) is none
   expect world.desk.saved.accounts.all(account => account.is_credited())
   expect world.stations[1..].all(station => station.burns.is_empty())
+}
+
+// Here the desk hears nobody for a minute within almost every call, and never has all of the
+// answers.
+test "an order is completed on a slow and very lossy network, with one cutter dead" (seed: Int) {
+  set_time_limit(120s)
+  var rng = random.new(seed), shop = two_cutters([on_ann(:power_cut, none, at: 0)], due: 900)
+  shop.minutes = 900
+  shop.network = Weather {
+    loss_percent: rng.between(90, 96),
+    max_delay_seconds: rng.between(1, 1000),
+  }
+
+  world = simulate_workshop(Catalog(shop), seed)
+  expect find_breach(world) is none
+  expect world.desk.saved.accounts.all(account => account.is_credited())
 }
