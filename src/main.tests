@@ -1,6 +1,6 @@
 // These tests run the real main on a simulated machine.
 import server/scenarios { CommandResult, read_file, run_command }
-import ./workshop { Board, Fault, Machine, Minutes, Order, Part, Workshop }
+import ./workshop { Board, Fault, Machine, MatchedSet, Minutes, Order, Part, Workshop }
 
 const example: Str = embed "../examples/workshop.json"
 
@@ -434,5 +434,44 @@ test "the desk's own outage doesn't waste a sheet" with scenarios {
       report = report_of(shop, seed)
       expect report.contains("orders completed: 1 of 1") and report.contains("new material: 0.000")
     }
+  })
+}
+
+const side = Part { name: "side", width: 100, height: 100 }
+
+fn with_box(take parts: List<Part>, take sets: List<MatchedSet> = []) -> Workshop {
+  with_small_sheets([Order { ..shelf, name: "box", parts, sets }], 3)
+}
+
+test "a file in which two things have the same full name is refused" with scenarios {
+  with_tool(() => {
+    lid = MatchedSet { name: "lid", parts: [Part { ..side, name: "flap", count: 2 }] }
+    (shop, name) = each(
+      (with_box([side, Part { ..side, width: 200 }]), "box/side"),
+      (
+        with_box([Part { ..side, count: 2 }, Part { ..side, name: "side#2", width: 200 }]),
+        "box/side#2",
+      ),
+      (with_box([Part { ..side, name: "lid" }], [lid]), "box/lid"),
+      (with_box([], [lid, lid]), "box/lid"),
+      (with_box([Part { ..side, name: "lid/flap#1" }], [lid]), "box/lid/flap#1"),
+    )
+
+    expect run_command("run -", input: json.encode(shop))
+      == CommandResult { exit_code: 2, stderr: "recut: two parts or sets are named {name}\n" }
+  })
+}
+
+test "an order and its sets may each have a part of the same name" with scenarios {
+  with_tool(() => {
+    left = MatchedSet { name: "left", parts: [side] }
+    report = report_of(with_box([side], [left, MatchedSet { ..left, name: "right" }]))
+    expect report.contains("""
+      A  box/left/side      100x100 at 0,0    credited
+      B  box/right/side     100x100 at 0,101  credited
+      C  box/side           100x100 at 101,0  credited
+      """)
+    expect section(report, "Orders") == "box: completed at 0:00:58, on time"
+    expect report.ends_with("packets lost: 0 of 88\n")
   })
 }
