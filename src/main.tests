@@ -1,4 +1,5 @@
 // These tests run the real main on a simulated machine.
+import random
 import server/scenarios { CommandResult, read_file, run_command }
 import ./workshop { Board, Fault, Machine, MatchedSet, Minutes, Order, Part, Workshop }
 
@@ -473,5 +474,46 @@ test "an order and its sets may each have a part of the same name" with scenario
       """)
     expect section(report, "Orders") == "box: completed at 0:00:58, on time"
     expect report.ends_with("packets lost: 0 of 88\n")
+  })
+}
+
+// So few names that they often clash, by their slashes and numbers too.
+const clashing_names: List<Text> = ["a", "b", "c", "a#1", "a#2", "a/a", "a/b", "b/a#2"]
+
+// Draws some parts, and notes the full name of each copy.
+fn drawn_parts(
+  edit rng: random.Rng,
+  count: Int,
+  prefix: Str,
+  edit names: List<Text>,
+) -> List<Part> {
+  List.filled_by(count, _ => {
+    part = Part { ..side, name: clashing_names[rng.below(8)], count: rng.between(1, 2) }
+    endings: List<Text> = if part.count == 1 { [""] } else { ["#1", "#2"] }
+    for ending in endings { names.push("{prefix}/{part.name}{ending}") }
+    part
+  })
+}
+
+test "a file is refused just if a full name is repeated, and that name is given" (seed: Int)
+    with scenarios {
+  with_tool(() => {
+    var rng = random.new(seed), shop = with_small_sheets([], 0), names = List<Text>()
+    for name in ["a", "a/a", "a/b"] {
+      parts = drawn_parts(edit rng, rng.between(1, 2), name, edit names)
+      var order = Order { ..shelf, name, parts }
+      for _ in 0..rng.between(0, 2) {
+        set_name = clashing_names[rng.below(8)]
+        names.push("{name}/{set_name}")
+        members = drawn_parts(edit rng, rng.between(1, 2), "{name}/{set_name}", edit names)
+        order.sets.push(MatchedSet { name: set_name, parts: members })
+      }
+
+      shop.orders.push(order)
+      repeats = names.filter(full => names.count(other => other == full) > 1)
+      result = run_command("run -", input: json.encode(shop))
+      expect result.exit_code == if repeats.is_empty() { 0 } else { 2 }
+      expect repeats.is_empty() or repeats.any(full => result.stderr.ends_with(" named {full}\n"))
+    }
   })
 }
