@@ -21,8 +21,6 @@ The spec doesn't settle these. Each says what the program does today, and then t
 - **Should the full search cover a few loose parts too?** Two doors of 500x290 and a rail of 1100x60
   that can't turn fit an offcut of 1200x600 as a set, but as loose parts they break into a full
   sheet. Searching for small lots would save it, and would change loose parts' layouts.
-- **May two parts or sets of one order have the same name?** They may, and each is cut and credited,
-  but the report can't tell them apart. Instead, the file could be refused.
 
 ## Rules that must always hold
 1. No part comes within a kerf of another, or of an area that may already have been cut, or goes

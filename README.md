@@ -60,6 +60,10 @@ times are whole minutes, both up to 1,000,000. A field with a default can be lef
 | a part | `name`, `width`, `height`, `count` (1, and at most 10,000), `can_turn` (true) |
 | a fault | `at`, `node` (a cutter or `desk`), `kind`, and `minutes` until it's mended (never) |
 
+The report gives each part and set a full name, such as `box/side#2` or `box/lid/flap`. A file in
+which two would get the same one is refused, whether that comes from a repeated name, a count's
+numbering or a slash.
+
 A `jam` stops the laser. A `power_cut` stops the node, which restarts with only what it had saved.
 A node that's `offline` works on, but can't send or receive.
 
@@ -145,4 +149,5 @@ These are tested by examples, and by runs of invented workshops with lost packet
 - Which sheets a layout uses, and that it has no spare places. A lot's sets and loose parts are
   placed one after another, so a tighter layout of the whole lot can be missed. Rule 7 is only
   tested for a set in a lot of several groups.
-- That the simulation strikes the right node at the right time, and the output.
+- That the simulation strikes the right node at the right time, the refusal of repeated full
+  names, and the output.

@@ -5,7 +5,7 @@ import ./ids { CutterId, GroupId, PartId, SheetId }
 import ./rack { Rack, Stock }
 import ./sheet { Sheet }
 import ./space { Shape }
-import ./workshop { Board, Order, Part, Workshop }
+import ./workshop { Board, Invalid, Order, Part, Workshop, repeated }
 
 pub type Catalog {
   pub readonly shop: Workshop,
@@ -14,7 +14,7 @@ pub type Catalog {
   labels: List<Label> = [],
 }
 
-// A part's full name is the prefix, a slash and its own name.
+// A part's full name is the prefix, a slash and its own name. A set is its parts' prefix.
 data Label { group: Text, prefix: Text, members: List<Text> }
 
 pub fn Catalog.new(take shop: Workshop) -> Catalog {
@@ -61,6 +61,21 @@ fn Catalog.add_group(
     arrives_at: order.arrives * 60,
     due: order.due * 60,
   })
+}
+
+// A report tells parts and sets apart only by their full names, so no two may share one.
+pub fn Catalog.check_names(self) {
+  var names = List<Text>()
+  for at, label in @labels {
+    if label.group == label.prefix { names.push(label.group) }
+    for member in 0..label.members.size {
+      names.push(@part_name(PartId { group: GroupId(at), member }))
+    }
+  }
+
+  if repeated(names) is some(name) {
+    fail Invalid { message: "two parts or sets are named {name}" }
+  }
 }
 
 pub fn Catalog.rack(self, cutter: CutterId) -> Rack {

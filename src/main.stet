@@ -40,8 +40,9 @@ fn run(file: cli.FileOrDash, options: Run) -> u8 {
     return complain(2, "--svg would replace the workshop file")
   }
 
-  shop = workshop.parse(contents)
-  world = simulate_workshop(Catalog(shop), options.seed)
+  catalog = Catalog(workshop.parse(contents))
+  catalog.check_names()
+  world = simulate_workshop(catalog, options.seed)
   if picture is some(path) { io.save(path, drawing.draw(outcome.sheets(world)).xml()) }
   io.write_stdout(report.report(world))
 

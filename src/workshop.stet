@@ -114,7 +114,7 @@ fn Workshop.problem(self) -> Text? {
   none
 }
 
-fn repeated(names: [Name]) -> Text? {
+pub fn repeated(names: [Text]) -> Text? {
   var seen = Set<Text>()
   for name in names {
     if seen.has(name) { return name }
