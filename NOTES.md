@@ -8,19 +8,10 @@ The spec doesn't settle these. Each says what the program does today, and then t
   orders would never be called for, against rule 6. So a cutter's second return for the same part or
   set waits until the desk has had nothing else to call for. Instead, it could count only after a
   real absence, but the desk can't tell that from lost packets.
-- **From when should an offer count its time?** It counts from when the call would close, which can
-  be wrong both ways. If the call does stay open that long, the award comes later still, and a job
-  that was offered for its very deadline is late. If the call closes early, a cheaper offer that
-  would have been on time can be passed over as late: with delays of up to 300 seconds, a part that
-  was offered for 0:10:44 was done at 0:02:28. Instead, an offer could state how long its work
-  takes, and the desk could judge it at the award. That would change the times in the timeline.
 - **Should every silence start a call again?** With delays of 15 seconds or more, a call can be long
   enough to hold a whole minute's silence. On a very lossy network with a dead cutter, nearly every
   call then does, and nothing would be awarded, against rule 6. So a call that was made again after a
   silence runs to its end, even through another. Instead, the minute could grow with the delays.
-- **Should the full search cover a few loose parts too?** Two doors of 500x290 and a rail of 1100x60
-  that can't turn fit an offcut of 1200x600 as a set, but as loose parts they break into a full
-  sheet. Searching for small lots would save it, and would change loose parts' layouts.
 
 ## Rules that must always hold
 1. No part comes within a kerf of another, or of an area that may already have been cut, or goes
@@ -65,6 +56,8 @@ The spec doesn't settle these. Each says what the program does today, and then t
 - A set goes on the smallest offcut or started sheet that's found to have room. But if only the full
   search finds that room, and the whole lot then doesn't fit or takes more new material, the cutter
   offers the layout that it finds without the search.
+- Loose parts get no full search, so they can break into a full sheet where the same parts as a set
+  would fit an offcut.
 - Offers with equal new material go to the earlier finish, and then to the cutter that's listed
   first. Finishing exactly at the deadline is on time.
 - A call is open for 30 seconds plus the network's longest round trip, and a later offer doesn't
@@ -83,8 +76,9 @@ The spec doesn't settle these. Each says what the program does today, and then t
   doesn't, even if that cutter tried it before.
 - A cutter does its jobs in the order that it won them. A jammed one may offer to start after its
   repair. A stop hands back all of its jobs, and not just the current one.
-- An offer's time supposes that its award arrives by the time the call closes, and that nothing
-  stops. So a job that was offered on time can still be late.
+- An offer counts its time from when the call would close, and supposes that nothing stops. So a job
+  that was offered on time can still be late, and if the call closes early, a cheaper offer that
+  would have been on time can be passed over as late.
 - A piece takes 10 seconds, plus its outline at the cutter's speed, rounded up to a second.
 - A doubtful piece passes inspection if at least 75% of its cutting time had run. The inspector
   passes over a cutter that has no power.
