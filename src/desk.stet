@@ -71,6 +71,10 @@ pub type Desk {
   halves: List<Lot> = [],  // What's left of a lot that was split, with the next at the end.
   pub readonly refused_at: Map<GroupId, Int> = Map(),
 
+  // For the report. These were set aside, and no call has found them room, even if one is under
+  // way.
+  pub readonly without_room: Set<GroupId> = Set(),
+
   // The groups that each cutter's return has brought back, since the desk last had no work.
   brought_back: Set<(CutterId, GroupId)> = Set(),
 }
@@ -618,6 +622,7 @@ fn Desk.close(edit self, auction: Auction, now: Int) -> Award? {
   offer = try winner
   for id in auction.lot {
     _ = @refused_at.swap_remove(id)
+    @without_room.swap_remove(id)
     @saved.holders[id] = Holder { cutter: offer.cutter, job: auction.job }
 
     // A late report or a verdict may have settled it while the call was open.
@@ -688,8 +693,10 @@ fn Desk.set_aside_or_halve(edit self, auction: Auction, now: Int) {
   for id in auction.lot {
     if auction.offers.is_empty() and not auction.takeable.has(id) {
       @refused_at[id] = now
+      @without_room.add(id)
     } else {
       _ = @refused_at.swap_remove(id)
+      @without_room.swap_remove(id)
       rest.push(id)
     }
   }

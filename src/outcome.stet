@@ -114,7 +114,7 @@ fn holdup_of(world: World, id: GroupId) -> Holdup {
   if world.now < world.catalog.group(id).arrives_at { return :not_arrived }
   if world.desk.saved.holders.has(id) { return :with_cutter }
   if not world.desk.saved.accounts[Int(id)].needs_cutting(world.now) { return :inspection }
-  if world.desk.refused_at.has(id) { :no_room } else { :unplaced }
+  if world.desk.without_room.has(id) { :no_room } else { :unplaced }
 }
 
 pub fn OrderOutcome.is_complete(self) -> Bool { @open_groups.is_empty() }

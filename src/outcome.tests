@@ -53,3 +53,11 @@ test "an open order says what each group is waiting for" {
   expect box.is_complete() and box.credited_count == 3 and 180 < box.last_credit_at < 240
   expect huge.open_groups == [("huge/top", :no_room)] and huge.credited_count == 0
 }
+
+test "a part that's being offered again for a cutter's return still says that it has no room" {
+  var shop = stopped_set(9).catalog.shop
+  shop.network.loss_percent = 90
+  shop.faults = []
+  shop.minutes = each(20..40)
+  expect orders(simulate_workshop(Catalog(shop), 1))[1].open_groups == [("huge/top", :no_room)]
+}
