@@ -10,8 +10,8 @@ The spec doesn't settle these. Each says what the program does today, and then t
   real absence, but the desk can't tell that from lost packets.
 - **Should every silence start a call again?** With delays of 15 seconds or more, a call can be long
   enough to hold a whole minute's silence. On a very lossy network with a dead cutter, nearly every
-  call then does, and nothing would be awarded, against rule 6. So a call that was made again after a
-  silence runs to its end, even through another. Instead, the minute could grow with the delays.
+  call then does, and nothing would be awarded, against rule 6. So a call that was made again after
+  a silence runs to its end, even through another. Instead, the minute could grow with the delays.
 
 ## Rules that must always hold
 1. No part comes within a kerf of another, or of an area that may already have been cut, or goes
@@ -21,14 +21,15 @@ The spec doesn't settle these. Each says what the program does today, and then t
 4. Among the offers that meet the deadline, the one that uses the least new material wins.
 5. When a machine stops, its finished pieces stay good, and the one under the laser is doubtful
    until it's inspected.
-6. No part is forgotten: however many messages are lost and whichever nodes restart, every order is
-   completed in the end, as long as a working machine can find room for it.
+6. No part is forgotten: whatever messages are lost and whichever nodes restart, every order is
+   completed in the end, even on a very lossy network, as long as a working machine can find room
+   for it.
 7. A set of at most five parts is never refused by a sheet that it fits, if that sheet has at most
    five holes, cut areas and reservations in all. Nor are up to five parts that a stopped set still
    lacks, by its own sheet.
 8. A part or set is set aside only if no cutter that answered the call could take it alone.
-9. Moving late work never gets a part cut twice, whatever packets are lost, unless the desk has given
-   up on its holder.
+9. Moving late work never gets a part cut twice, whatever packets are lost, unless the desk has
+   given up on its holder.
 
 ## Other rules
 - The finished pieces of a set that was stopped halfway are good, but they only count with the rest
@@ -63,8 +64,9 @@ The spec doesn't settle these. Each says what the program does today, and then t
 - A call is open for 30 seconds plus the network's longest round trip, and a later offer doesn't
   count. It closes early once all have answered, apart from cutters that missed a call and haven't
   been heard since. The call after a silence waits for those too.
-- A cutter that the desk has given up on isn't called until it's heard again, apart from the one call
-  after a silence that README.md describes. That call doesn't put off giving up on a silent cutter.
+- A cutter that the desk has given up on isn't called until it's heard again, apart from the one
+  call after a silence that README.md describes. That call doesn't put off giving up on a silent
+  cutter.
 - An order's set-aside parts and sets are offered again together, five minutes after the earliest of
   them was set aside, and after other work.
 - When a cutter that didn't answer a call, or wasn't called, is heard again, whatever that call set

@@ -93,8 +93,8 @@ run that stops with a panic.
   that it called offers on time, the call does end in an award, unless the desk loses its power, or
   drops the call after a silence.
 - **Silences.** When the desk hears anyone after a minute of hearing nobody, a call that's open gets
-  no award, unless every cutter has answered it or it's already a repeat. The next call goes to every
-  cutter, and stays open for its whole time unless all answer, or another silence drops it.
+  no award, unless every cutter has answered it or it's already a repeat. The next call goes to
+  every cutter, and stays open for its whole time unless all answer, or another silence drops it.
 - **Stops (5).** A jam or a restart makes the piece under the laser doubtful, if there is one, and
   leaves every other piece as it was. The desk is sent word of that piece and of every open job.
   After that only an inspection changes a doubtful piece, and a good piece stays good.
@@ -114,12 +114,13 @@ run that stops with a panic.
   working cutter that's called in time for one such set, or for the rest of one, makes an offer. If
   the set is unstarted and fits an offcut or a started sheet, that offer takes no new material.
 - **Setting aside (8).** A group is only set aside by a call for it that was answered, got no offer,
-  and in which no answer named it as one that the cutter could take. A working cutter that makes no
-  offer names every group that rule 7 says it has room for.
-- **Moving late work (9).** A call marks a group for a cutter's return just if that cutter didn't
-  answer, and the group was set aside or awarded late. Asking for late work back leaves it with its
-  holder. A cutter gives back just the groups for which its queue has as many cuts as the desk says
-  they have parts, and drops those cuts and no others. The desk then frees just those groups.
+  and in which no answer named it as one that the cutter could take. A working cutter that's called
+  in time and makes no offer names every group that rule 7 says it has room for.
+- **Moving late work (9).** A call that anyone answered marks a group for a cutter's return just if
+  that cutter didn't answer, and the group was set aside or awarded late. Asking for late work back
+  leaves it with its holder. Of the groups that it's asked for, a cutter gives back just those for
+  which its queue has as many cuts as the desk says they have parts, and drops those cuts and no
+  others. The desk then frees just those groups.
 
 ### Checked on every run
 An audit, which calls none of the nodes' rules, makes the command exit with 1 if it finds a breach.

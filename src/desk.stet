@@ -591,6 +591,9 @@ fn Desk.close(edit self, auction: Auction, now: Int) -> Award? {
 
   claim every id, at in @refused_at { (old @refused_at).get(id) == at or auction.finds_no_room(id) }
 
+  // A cutter's return will bring back just what was left late or aside without its answer.
+  claim if not auction.answered.is_empty() { @has_noted_absentees(auction, result?.winner) }
+
   // Only the winner becomes a holder, and only of this lot.
   claim every id, holder in @saved.holders {
     (old @saved.holders).get(id) == holder
@@ -632,13 +635,8 @@ fn Desk.close(edit self, auction: Auction, now: Int) -> Award? {
   Award { job: auction.job, lot: auction.lot, winner: offer, offers: auction.offers }
 }
 
-// A cutter's return will bring back just what was left late or aside without its answer.
 fn Desk.note_absentees(edit self, auction: Auction, winner: Offer?) {
-  claim every at, missed in @saved.missed {
-    every id in auction.lot {
-      missed.has(id) == (not auction.answered.has(CutterId(at)) and @is_late_or_aside(id, winner))
-    }
-  }
+  claim @has_noted_absentees(auction, winner)
 
   unsettled = auction.lot.filter(id => {
     if winner is some(offer) { offer.done_at > @group(id).due } else { @refused_at.has(id) }
@@ -769,6 +767,14 @@ spec fn Desk.must_award(self, auction: Auction) -> Bool {
 // The call was answered, but nobody offered for the lot or could take this group of it.
 spec fn Auction.finds_no_room(self, id: GroupId) -> Bool {
   @lot.has(id) and not @answered.is_empty() and @offers.is_empty() and not @takeable.has(id)
+}
+
+spec fn Desk.has_noted_absentees(self, auction: Auction, winner: Offer?) -> Bool {
+  every at, missed in @saved.missed {
+    every id in auction.lot {
+      missed.has(id) == (not auction.answered.has(CutterId(at)) and @is_late_or_aside(id, winner))
+    }
+  }
 }
 
 spec fn Desk.is_late_or_aside(self, id: GroupId, winner: Offer?) -> Bool {
