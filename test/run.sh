@@ -56,6 +56,26 @@ timeout 20 "$PROGRAM" run - > out <<END
 END
 expect_line 'hall: open, due at 50:00:00, 7851 of 10000 credited'
 
+# The largest count of a part that nobody has stock for costs the next order just one call.
+pair="{\"name\": \"A\", \"speed\": 1000, \"sheets\": [{\"name\": \"a\", $board}]},
+      {\"name\": \"B\", \"speed\": 1000, \"sheets\": [{\"name\": \"b\", $board}]}"
+"$PROGRAM" run - > out <<END
+{"cutters": [$pair],
+ "orders": [{"name": "hall", "material": "teak", "due": 20, $parts},
+            {"name": "sign", "material": "oak", "due": 30, "parts": [{"name": "p", "width": 9, "height": 9}]}]}
+END
+expect_line '0:00:04  A wins sign/p'
+
+# As many parts are won late, one by one, by a jammed cutter. They all move when the other is back.
+"$PROGRAM" run - > out <<END
+{"minutes": 2700, "cutters": [$pair],
+ "orders": [{"name": "hall", "material": "oak", "due": 2700, $parts}],
+ "faults": [{"at": 0, "node": "A", "kind": "jam", "minutes": 5000},
+            {"at": 0, "node": "B", "kind": "power_cut", "minutes": 720}]}
+END
+grep -q '^hall: completed at .*, on time$' out
+expect_line 'scrap: 0 pieces, 0.000 m2'
+
 # The picture can't replace the workshop file, by whichever names the two are given.
 "$PROGRAM" invent > shop.json
 cp shop.json kept.json
