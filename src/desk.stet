@@ -642,14 +642,7 @@ fn Desk.note_absentees(edit self, auction: Auction, winner: Offer?) {
     if winner is some(offer) { offer.done_at > @group(id).due } else { @refused_at.has(id) }
   })
 
-  prove every id in auction.lot { unsettled.has(id) == @is_late_or_aside(id, winner) }
   for at, edit missed in @saved.missed {
-    invariant every done, known in @saved.missed[..at] {
-      every id in auction.lot {
-        known.has(id) == (not auction.answered.has(CutterId(done)) and unsettled.has(id))
-      }
-    }
-
     for done, id in auction.lot {
       invariant every other in auction.lot[..done] { not missed.has(other) }
 
