@@ -1,17 +1,7 @@
 # Notes
 
 ## Open questions
-The spec doesn't settle these. Each says what the program does today, and then the alternative.
-
-- **May the same work be brought back ahead of other work again and again?** On a very lossy network
-  some cutter misses nearly every call. If each return put set-aside or late work first again, other
-  orders would never be called for, against rule 6. So a cutter's second return for the same part or
-  set waits until the desk has had nothing else to call for. Instead, it could count only after a
-  real absence, but the desk can't tell that from lost packets.
-- **Should every silence start a call again?** With delays of 15 seconds or more, a call can be long
-  enough to hold a whole minute's silence. On a very lossy network with a dead cutter, nearly every
-  call then does, and nothing would be awarded, against rule 6. So a call that was made again after
-  a silence runs to its end, even through another. Instead, the minute could grow with the delays.
+None.
 
 ## Rules that must always hold
 1. No part comes within a kerf of another, or of an area that may already have been cut, or goes
@@ -30,6 +20,10 @@ The spec doesn't settle these. Each says what the program does today, and then t
 8. A part or set is set aside only if no cutter that answered the call could take it alone.
 9. Moving late work never gets a part cut twice, whatever packets are lost, unless the desk has
    given up on its holder.
+10. No later shift cuts within a kerf of an area that a laser touched in an earlier one.
+11. Over any chain of shifts, each ordered part is credited once, each set comes from one sheet, and
+    no open part, or good piece of one, is forgotten.
+12. Every file that `--next` writes is accepted by `run`.
 
 ## Other rules
 - The finished pieces of a set that was stopped halfway are good, but they only count with the rest
@@ -67,12 +61,17 @@ The spec doesn't settle these. Each says what the program does today, and then t
 - A cutter that the desk has given up on isn't called until it's heard again, apart from the one
   call after a silence that README.md describes. That call doesn't put off giving up on a silent
   cutter.
+- A call that was made again after a silence runs to its end, even through another. Otherwise a slow
+  and very lossy network could put off every award, against rule 6.
 - An order's set-aside parts and sets are offered again together, five minutes after the earliest of
   them was set aside, and after other work.
 - When a cutter that didn't answer a call, or wasn't called, is heard again, whatever that call set
   aside or awarded late is offered again at once, in order of urgency. The desk remembers this
   through a power cut. Late work is only called for once its holder has freed the space and said so,
   and the holder is only asked once it has confirmed the award. It may offer again.
+- A cutter's second return for the same part or set waits until the desk has had nothing else to
+  call for. Otherwise a very lossy network could keep other orders from being called, against
+  rule 6.
 - Work that was won on time stays where it is, and so does a part or set that its holder has begun.
   A job for the rest of a stopped set counts as begun. One that cuts a part or a whole set afresh
   doesn't, even if that cutter tried it before.
@@ -87,5 +86,22 @@ The spec doesn't settle these. Each says what the program does today, and then t
 - An order is completed when the desk hears of its last piece, which can be later than the cut.
 - Scrap is the pieces that failed inspection, and good ones whose part was credited to another
   piece. Uncut material stays in stock.
-- A sheet with holes counts as an offcut. No kerf is needed at a sheet's edge.
+- A sheet with holes or pieces counts as an offcut. No kerf is needed at a sheet's edge.
 - A power cut never damages what a node has saved, and all nodes have the same clock.
+
+## Other rules between shifts
+- A shift includes its last minute. So an inspection at `minutes` is past, a fault that ends then is
+  mended, and one that strikes then is in force. Faults that overlap are each carried over.
+- Only the desk's credits go in `credited`, or complete an order. A good piece that the desk hasn't
+  heard of is carried over as a piece, and gets its credit when the next shift starts.
+- A doubtful piece becomes a hole if its part already has its credit, and so does a piece that
+  failed inspection, even if the desk hasn't heard so.
+- Carried pieces were cut before this run's, so they come first among a sheet's new holes and among
+  its pieces.
+- The desk knows of a file's pieces from the start, with no message, even if a node has no power.
+  Whatever good pieces complete is credited at 0:00:00, in the file's order, even if its order
+  hasn't arrived. An order that's all in `credited` is completed at 0:00:00 too.
+- A file's doubtful piece waits for the inspector afresh, as if it had been stopped at minute 0.
+- What's in `credited` counts in its order's "2 of 3 credited", but not in the totals of pieces. A
+  file's pieces count in both, like pieces of this run, and as cut areas for rule 7.
+- Urgency and lateness count from `due`, even if that's negative.
