@@ -517,3 +517,23 @@ test "a file is refused just if a full name is repeated, and that name is given"
     }
   })
 }
+
+test "urgency and lateness count from a deadline that was before the shift" with scenarios {
+  with_tool(() => {
+    older = Order { ..shelf, name: "older", due: -75 }
+    report = report_of(with_full_sheets([Order { ..shelf, due: -30 }, older], 2))
+    expect report.starts_with("== Timeline ==\n0:00:02  Ada wins older/p\n")
+    expect section(report, "Orders") == """
+      shelf: completed at 0:00:56, late by 0:30:56
+      older: completed at 0:00:30, late by 1:15:30
+      """
+  })
+}
+
+test "a negative deadline prints with one sign" with scenarios {
+  with_tool(() => {
+    (due, time) = each((-1, "-0:01:00"), (-75, "-1:15:00"), (-1_000_000, "-16666:40:00"))
+    report = report_of(with_full_sheets([Order { ..shelf, due }], 0))
+    expect report.contains("shelf: open, due at {time}, 0 of 1 credited")
+  })
+}

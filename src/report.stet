@@ -35,6 +35,7 @@ fn section(title: Str, lines: [Text]) -> Text {
 }
 
 fn clock(seconds: Int) -> Text {
+  if seconds < 0 { return "-{clock(-seconds)}" }
   "{seconds / 3600}:{(seconds / 60 % 60).zero_pad(2)}:{(seconds % 60).zero_pad(2)}"
 }
 

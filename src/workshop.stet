@@ -6,8 +6,12 @@ import ./geometry { Length, Offset, Rect }
 // The node that a fault names to strike the order desk.
 pub const desk_name = "desk"
 
+// An order can be overdue when a shift starts.
+pub const earliest_due = -1_000_000
+
 pub type Name = Text where is_name(it), "can't be blank or have control characters"
 pub type Minutes = Int where 0 <= it <= 1_000_000
+pub type Deadline = Int where earliest_due <= it <= 1_000_000
 pub type Count = Int where 1 <= it <= 10_000
 pub type Percent = Int where 0 <= it <= 100
 pub type Delay = Int where 1 <= it <= 1_000_000
@@ -44,7 +48,7 @@ pub data Order {
   name: Name,
   material: Name,
   arrives: Minutes = 0,
-  due: Minutes,
+  due: Deadline,
   parts: List<Part> = [],
   sets: List<MatchedSet> = [],
 }

@@ -28,6 +28,8 @@ test "a file that contradicts itself is refused" {
 
 test "a bad value or a misspelled field is refused, with its place" {
   expect complaint(`"width": 580`, `"width": 0`).contains("orders[0].parts[0].width")
+  expect complaint(`"due": 40`, `"due": -1000001`).contains("orders[0].due")
+  expect complaint(`"arrives": 20`, `"arrives": -1`).contains("orders[2].arrives")
   expect complaint(`"Bram"`, `"Br\u001bam"`).contains("cutters[1].name")
   expect complaint("is_offcut", "offcut").contains("offcut")
 }
