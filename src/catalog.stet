@@ -12,6 +12,9 @@ pub type Catalog {
   pub readonly boards: List<(CutterId, Board)> = [],  // A SheetId is a position here.
   pub readonly groups: List<Group> = [],
   labels: List<Label> = [],
+
+  // What was credited in an earlier shift, and its order. It's no group, so no node hears of it.
+  settled: List<(Int, Label)> = [],
 }
 
 // A part's full name is the prefix, a slash and its own name. A set is its parts' prefix.
@@ -24,17 +27,31 @@ pub fn Catalog.new(take shop: Workshop) -> Catalog {
   }
 
   for at, order in shop.orders {
-    for set in order.sets {
-      name = "{order.name}/{set.name}"
-      catalog.add_group(at, order, name, name, copies(set.parts))
-    }
-
-    for part in copies(order.parts) {
-      catalog.add_group(at, order, "{order.name}/{part.0}", order.name, [part])
+    credited = Set.of(order.credited)
+    for (label, shapes) in groups_of(order) {
+      if credited.has(label.group) {
+        catalog.settled.push((at, label))
+      } else {
+        catalog.add_group(at, order, label, shapes)
+      }
     }
   }
 
   catalog
+}
+
+fn groups_of(order: Order) -> List<(Label, List<Shape>)> {
+  sets = order.sets.map(set => {
+    name = "{order.name}/{set.name}"
+    labeled(name, name, copies(set.parts))
+  })
+
+  sets + copies(order.parts).map(part => labeled("{order.name}/{part.0}", order.name, [part]))
+}
+
+fn labeled(name: Str, prefix: Str, members: [(Text, Shape)]) -> (Label, List<Shape>) {
+  label = Label { group: name, prefix, members: members.map(member => member.0) }
+  (label, members.map(member => member.1))
 }
 
 // Returns a name and a shape for each copy of each part.
@@ -49,33 +66,51 @@ fn Catalog.add_group(
   edit self,
   at: Int,
   order: Order,
-  name: Str,
-  prefix: Str,
-  members: [(Text, Shape)],
+  take label: Label,
+  take shapes: List<Shape>,
 ) {
-  @labels.push(Label { group: name, prefix, members: members.map(member => member.0) })
+  @labels.push(label)
   @groups.push(Group {
     order: at,
     material: order.material,
-    shapes: members.map(member => member.1),
+    shapes,
     arrives_at: order.arrives * 60,
     due: order.due * 60,
   })
 }
 
-// A report tells parts and sets apart only by their full names, so no two may share one.
+// A report tells parts and sets apart only by their full names, so no two may share one. And
+// each name in an order's `credited` has to be one of its own.
 pub fn Catalog.check_names(self) {
   var names = List<Text>()
-  for at, label in @labels {
+  for label in @labels + @settled.map(entry => entry.1) {
     if label.group == label.prefix { names.push(label.group) }
-    for member in 0..label.members.size {
-      names.push(@part_name(PartId { group: GroupId(at), member }))
-    }
+    for member in 0..label.members.size { names.push(label.part_name(member)) }
   }
 
   if repeated(names) is some(name) {
     fail Invalid { message: "two parts or sets are named {name}" }
   }
+
+  found = Set.of(@settled.map(((at, label)) => (at, label.group)))
+  for at, order in @shop.orders {
+    if repeated(order.credited) is some(name) {
+      fail Invalid { message: "{name} is credited twice" }
+    }
+
+    if order.credited.first_where(name => not found.has((at, name))) is some(name) {
+      fail Invalid {
+        message: "{name} is credited, but isn't a loose part or a set of order {order.name}",
+      }
+    }
+  }
+}
+
+// How many parts of each order were credited in earlier shifts.
+pub fn Catalog.settled_counts(self) -> List<Int> {
+  var counts = List.filled(@shop.orders.size, 0)
+  for (order, label) in @settled { counts[order] += label.members.size }
+  counts
 }
 
 pub fn Catalog.rack(self, cutter: CutterId) -> Rack {
@@ -112,6 +147,6 @@ pub fn Catalog.group_name(self, id: GroupId) -> Str { @labels[Int(id)].group }
 pub fn Catalog.order_name(self, id: GroupId) -> Str { @shop.orders[@group(id).order].name }
 pub fn Catalog.own_name(self, id: PartId) -> Str { @labels[Int(id.group)].members[id.member] }
 
-pub fn Catalog.part_name(self, id: PartId) -> Text {
-  "{@labels[Int(id.group)].prefix}/{@own_name(id)}"
-}
+pub fn Catalog.part_name(self, id: PartId) -> Text { @labels[Int(id.group)].part_name(id.member) }
+
+fn Label.part_name(self, member: Int) -> Text { "{@prefix}/{@members[member]}" }

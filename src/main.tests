@@ -1,6 +1,7 @@
 // These tests run the real main on a simulated machine.
 import random
 import server/scenarios { CommandResult, read_file, run_command }
+import ./geometry { Rect }
 import ./workshop { Board, Fault, Machine, MatchedSet, Minutes, Order, Part, Workshop }
 
 const example: Str = embed "../examples/workshop.json"
@@ -535,5 +536,107 @@ test "a negative deadline prints with one sign" with scenarios {
     (due, time) = each((-1, "-0:01:00"), (-75, "-1:15:00"), (-1_000_000, "-16666:40:00"))
     report = report_of(with_full_sheets([Order { ..shelf, due }], 0))
     expect report.contains("shelf: open, due at {time}, 0 of 1 credited")
+  })
+}
+
+const new_birch = Board { name: "birch", material: "ply", width: 1200, height: 600 }
+
+// Two minutes in which Ada has these sheets, and Bram has those.
+fn short_shift(
+  take orders: List<Order>,
+  take ada: List<Board>,
+  take bram: List<Board>,
+) -> Workshop {
+  cutters: List<Machine> = [
+    Machine { name: "Ada", speed: 50, sheets: ada },
+    Machine { name: "Bram", speed: 50, sheets: bram },
+  ]
+
+  Workshop { minutes: 2, kerf: 2, cutters, orders }
+}
+
+fn refusal_of(shop: Workshop) -> Text {
+  result = run_command("run -", input: json.encode(shop))
+  expect result.exit_code == 2 and result.stdout == ""
+  result.stderr.trim_prefix("recut: ").trim_end()
+}
+
+test "what was credited earlier isn't cut again, and counts only in its order" with scenarios {
+  with_tool(() => {
+    boards = Part { name: "board", width: 300, height: 200, count: 2 }
+    rails = Part { name: "rail", width: 400, height: 50, count: 3 }
+    orders: List<Order> = [
+      Order { ..shelf, due: -30, parts: [boards], credited: ["shelf/board#1"] },
+      Order {
+        name: "rack",
+        material: "oak",
+        due: -75,
+        parts: [rails],
+        credited: ["rack/rail#1", "rack/rail#3"],
+      },
+    ]
+
+    used = Board { ..new_birch, holes: [Rect { x: 0, y: 0, width: 300, height: 200 }] }
+    var shop = short_shift(orders, [used], [])
+    shop.cutters.truncate(1)
+    report = report_of(shop)
+    expect section(report, "Timeline") == """
+      0:00:04  Ada wins shelf/board#2
+                 Ada offered 0.000 m2 new, done by 0:01:04 (late)
+      """
+    expect section(report, "Orders") == """
+      shelf: completed at 0:00:36, late by 0:30:36
+      rack: open, due at -1:15:00, 2 of 3 credited
+        rack/rail#2: no cutter has offered room
+      """
+    expect section(report, "Totals at 0:02:00") == """
+      orders completed: 1 of 2
+      credited: 1 piece, 0.060 m2
+      scrap: 0 pieces, 0.000 m2
+      awaiting inspection: 0 pieces, 0.000 m2
+      new material: 0.000 m2
+      packets lost: 0 of 32
+
+      """
+  })
+}
+
+const two_flaps = MatchedSet { name: "lid", parts: [Part { ..side, name: "flap", count: 2 }] }
+
+fn with_credits(take credited: List<Text>) -> Workshop {
+  var shop = with_box([Part { ..side, count: 2 }], [two_flaps])
+  shop.orders[0].credited = credited
+  shop.orders.push(Order { ..shelf, credited: ["shelf/p"] })
+  Workshop { ..shop, minutes: 0 }
+}
+
+test "a credited set counts all of its parts, and a wholly credited order is complete"
+    with scenarios {
+  with_tool(() => {
+    expect section(report_of(with_credits(["box/side#2", "box/lid"])), "Orders") == """
+      box: open, due at 0:30:00, 3 of 4 credited
+        box/side#1: waiting for offers
+      shelf: completed at 0:00:00, on time
+      """
+  })
+}
+
+test "a credit that's repeated, or isn't for one of its order's own, is refused" with scenarios {
+  with_tool(() => {
+    expect refusal_of(with_credits(["box/lid", "box/side#1", "box/lid"]))
+      == "box/lid is credited twice"
+
+    name: Text = each("box/side", "box/side#3", "side#1", "box/lid/flap#1", "shelf/p", "box")
+    expect refusal_of(with_credits([name]))
+      == "{name} is credited, but isn't a loose part or a set of order box"
+  })
+}
+
+test "a credit doesn't hide a repeated full name" with scenarios {
+  with_tool(() => {
+    var shop = with_credits(["box/lid"])
+    name: Text = each("lid", "lid/flap#1")
+    shop.orders[0].parts.push(Part { ..side, name })
+    expect refusal_of(shop) == "two parts or sets are named box/{name}"
   })
 }

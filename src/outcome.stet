@@ -38,8 +38,8 @@ pub data SheetOutcome {
 
 pub data OrderOutcome {
   order: Order,
-  part_count: Int = 0,
-  credited_count: Int = 0,
+  part_count: Int,
+  credited_count: Int,
   last_credit_at: Int = 0,
   open_groups: List<(Text, Holdup)> = [],
 }
@@ -94,7 +94,13 @@ fn fate_of(world: World, quality: Quality, burn: Burn) -> Fate {
 }
 
 pub fn orders(world: World) -> List<OrderOutcome> {
-  var outcomes = world.catalog.shop.orders.map(order => OrderOutcome { order })
+  settled = world.catalog.settled_counts()
+  var outcomes = List.filled_by(settled.size, at => OrderOutcome {
+    order: world.catalog.shop.orders[at],
+    part_count: settled[at],
+    credited_count: settled[at],
+  })
+
   for at, group in world.catalog.groups {
     id = GroupId(at)
     edit outcome = outcomes[group.order]

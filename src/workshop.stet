@@ -51,6 +51,7 @@ pub data Order {
   due: Deadline,
   parts: List<Part> = [],
   sets: List<MatchedSet> = [],
+  credited: List<Text> = [],  // The full names of the loose parts and sets that need no cutting.
 }
 
 pub data Part { name: Name, width: Length, height: Length, count: Count = 1, can_turn: Bool = true }
