@@ -2,20 +2,24 @@
 import ./desk { Group }
 import ./geometry { Rect }
 import ./ids { CutterId, GroupId, PartId, SheetId }
-import ./rack { Rack, Stock }
+import ./rack { Placement, Rack, Stock }
 import ./sheet { Sheet }
-import ./space { Shape }
-import ./workshop { Board, Invalid, Order, Part, Workshop, repeated }
+import ./space { Shape, has_shape }
+import ./workshop { Board, BoardPiece, Invalid, Order, Part, PercentCut, Workshop, repeated }
 
 pub type Catalog {
   pub readonly shop: Workshop,
   pub readonly boards: List<(CutterId, Board)> = [],  // A SheetId is a position here.
   pub readonly groups: List<Group> = [],
+  pub readonly carried: List<Carried> = [],  // In the file's order.
   labels: List<Label> = [],
 
   // What was credited in an earlier shift, and its order. It's no group, so no node hears of it.
   settled: List<(Int, Label)> = [],
 }
+
+// A piece from an earlier shift. It's doubtful if it has a percentage, and otherwise good.
+pub data Carried { placement: Placement, percent_cut: PercentCut? }
 
 // A part's full name is the prefix, a slash and its own name. A set is its parts' prefix.
 data Label { group: Text, prefix: Text, members: List<Text> }
@@ -37,7 +41,56 @@ pub fn Catalog.new(take shop: Workshop) -> Catalog {
     }
   }
 
+  catalog.carried = catalog.read_pieces()
   catalog
+}
+
+// Fails unless each piece could have been cut where it is, for the part that it names.
+fn Catalog.read_pieces(self) -> List<Carried> {
+  var parts = Map<Text, PartId>()
+  for at, label in @labels {
+    for member in 0..label.members.size {
+      parts[label.part_name(member)] = PartId { group: GroupId(at), member }
+    }
+  }
+
+  var carried = List<Carried>()
+  for at, (_, board) in @boards {
+    var sheet = Sheet(board.width, board.height, @shop.kerf, board.holes)
+    for piece in board.pieces {
+      part = parts.get(piece.part) else fail bad_piece(board, piece, "isn't of an uncredited part")
+      rect = piece.rect()
+      group = @group(part.group)
+      if board.material != group.material {
+        fail bad_piece(board, piece, "is on the wrong material")
+      }
+
+      if not has_size(rect, group.shapes[part.member]) {
+        fail bad_piece(board, piece, "hasn't its part's size")
+      }
+
+      if not sheet.bounds.contains(rect) { fail bad_piece(board, piece, "goes over the edge") }
+      if not sheet.reserve(rect) {
+        fail bad_piece(board, piece, "is within a kerf of a hole or another piece")
+      }
+
+      placement = Placement { part, sheet: SheetId(at), rect }
+      carried.push(Carried { placement, percent_cut: piece.percent_cut })
+    }
+  }
+
+  carried
+}
+
+fn has_size(rect: Rect, shape: Shape) -> Bool {
+  claim result == has_shape(rect, shape)
+
+  size = (rect.width, rect.height)
+  size == (shape.width, shape.height) or (shape.can_turn and size == (shape.height, shape.width))
+}
+
+fn bad_piece(board: Board, piece: BoardPiece, problem: Str) -> Invalid {
+  Invalid { message: "the piece {piece.part} on sheet {board.name} {problem}" }
 }
 
 fn groups_of(order: Order) -> List<(Label, List<Shape>)> {

@@ -2,7 +2,7 @@
 import random
 import server/scenarios { CommandResult, read_file, run_command }
 import ./geometry { Rect }
-import ./workshop { Board, Fault, Machine, MatchedSet, Minutes, Order, Part, Workshop }
+import ./workshop { Board, BoardPiece, Fault, Machine, MatchedSet, Minutes, Order, Part, Workshop }
 
 const example: Str = embed "../examples/workshop.json"
 
@@ -638,5 +638,85 @@ test "a credit doesn't hide a repeated full name" with scenarios {
     name: Text = each("lid", "lid/flap#1")
     shop.orders[0].parts.push(Part { ..side, name })
     expect refusal_of(shop) == "two parts or sets are named box/{name}"
+  })
+}
+
+const leaf = Part { name: "leaf", width: 200, height: 100, count: 2 }
+const first_leaf = BoardPiece { part: "chest/doors/leaf#1", x: 0, y: 0, width: 200, height: 100 }
+
+// Ada has a new sheet, and Bram has a strip with these pieces.
+fn with_strip(take pieces: List<BoardPiece>) -> Workshop {
+  doors = MatchedSet { name: "doors", parts: [leaf] }
+  chest = Order { name: "chest", material: "ply", due: 30, sets: [doors] }
+  strip = Board { name: "strip", material: "ply", width: 600, height: 200, pieces }
+  short_shift([chest], [new_birch], [strip])
+}
+
+test "a piece that isn't of an uncredited part is refused" with scenarios {
+  with_tool(() => {
+    part: Text = each("chest/doors", "chest/doors/leaf", "chest/doors/leaf#3", "leaf#1")
+    expect refusal_of(with_strip([BoardPiece { ..first_leaf, part }]))
+      == "the piece {part} on sheet strip isn't of an uncredited part"
+
+    var shop = with_strip([first_leaf])
+    shop.orders[0].credited = ["chest/doors"]
+    expect refusal_of(shop).ends_with("leaf#1 on sheet strip isn't of an uncredited part")
+  })
+}
+
+test "a piece has to be of its part's material and size, and turned only if it may be"
+    with scenarios {
+  with_tool(() => {
+    expect refusal_of(with_strip([BoardPiece { ..first_leaf, width: each(199, 201) }]))
+      == "the piece chest/doors/leaf#1 on sheet strip hasn't its part's size"
+
+    var shop = with_strip([BoardPiece { ..first_leaf, width: 100, height: 200 }])
+    _ = report_of(shop)
+    shop.orders[0].sets[0].parts[0].can_turn = false
+    expect refusal_of(shop) == "the piece chest/doors/leaf#1 on sheet strip hasn't its part's size"
+
+    shop = with_strip([first_leaf])
+    shop.orders[0].material = "oak"
+    expect refusal_of(shop)
+      == "the piece chest/doors/leaf#1 on sheet strip is on the wrong material"
+  })
+}
+
+test "a piece may touch the edge, but not go over it" with scenarios {
+  with_tool(() => {
+    corner = BoardPiece { ..first_leaf, x: 400, y: 100 }
+    _ = report_of(with_strip([corner]))
+    over = each(BoardPiece { ..corner, x: 401 }, BoardPiece { ..corner, y: 101 })
+    expect refusal_of(with_strip([over]))
+      == "the piece chest/doors/leaf#1 on sheet strip goes over the edge"
+  })
+}
+
+test "a piece has to be a kerf from each hole and from each other piece" with scenarios {
+  with_tool(() => {
+    (x, is_hole) = (each(201, 202), each(false, true))
+    var shop = with_strip([first_leaf])
+    edit strip = shop.cutters[1].sheets[0]
+    if is_hole {
+      strip.holes.push(Rect { x, y: 0, width: 50, height: 50 })
+    } else {
+      strip.pieces.insert(0, BoardPiece { ..first_leaf, part: "chest/doors/leaf#2", x })
+    }
+
+    if x == 202 {
+      _ = report_of(shop)
+    } else {
+      expect refusal_of(shop)
+        == "the piece chest/doors/leaf#1 on sheet strip is within a kerf of a hole or another piece"
+    }
+  })
+}
+
+test "a doubtful piece is from 0 to 99 percent cut" with scenarios {
+  with_tool(() => {
+    file = json.encode(with_strip([BoardPiece { ..first_leaf, percent_cut: 50 }]))
+    (percent, exit_code) = each((-1, 2), (0, 0), (99, 0), (100, 2))
+    input = file.replace(`"percent_cut":50`, "\"percent_cut\":{percent}")
+    expect run_command("run -", input: input).exit_code == exit_code
   })
 }

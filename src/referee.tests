@@ -23,7 +23,7 @@ const bo = CutterId(1)
 
 // The test plays the nodes, rightly or wrongly. Each packet repeats all of the earlier messages.
 type Bench {
-  catalog: Catalog = Catalog(workshop.parse(shop) catch _ { panic("it's valid") }),
+  catalog: Catalog = Catalog(workshop.parse(shop)) catch _ { panic("it's valid") },
   referee: Referee = Referee(2),
   instructions: [List<Instruction>; 2] = [[], []],
   reports: [List<Report>; 2] = [[], []],

@@ -14,6 +14,7 @@ pub type Minutes = Int where 0 <= it <= 1_000_000
 pub type Deadline = Int where earliest_due <= it <= 1_000_000
 pub type Count = Int where 1 <= it <= 10_000
 pub type Percent = Int where 0 <= it <= 100
+pub type PercentCut = Int where 0 <= it <= 99
 pub type Delay = Int where 1 <= it <= 1_000_000
 pub type SetParts = List<Part> where not it.is_empty(), "can't be empty"
 
@@ -42,6 +43,17 @@ pub data Board {
   height: Length,
   is_offcut: Bool = false,
   holes: List<Rect> = [],
+  pieces: List<BoardPiece> = [],
+}
+
+// A piece that was cut in an earlier shift, for a part that has no credit yet.
+pub data BoardPiece {
+  part: Text,  // Its full name.
+  x: Offset,
+  y: Offset,
+  width: Length,
+  height: Length,
+  percent_cut: PercentCut? = none,  // Only a doubtful piece has this.
 }
 
 pub data Order {
@@ -68,6 +80,8 @@ pub type FaultKind =
 pub Workshop is Json
 
 pub data Invalid { message: Text }
+
+pub fn BoardPiece.rect(self) -> Rect { Rect { x: @x, y: @y, width: @width, height: @height } }
 
 fn is_name(text: Str) -> Bool {
   not text.is_blank() and not text.char_list().any(char => char.is_unsafe_to_print())
