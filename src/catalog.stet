@@ -194,6 +194,7 @@ spec fn is_unused(stock: Stock, board: Board, kerf: Int) -> Bool {
 }
 
 pub fn Catalog.board(self, id: SheetId) -> read Board { @boards[Int(id)].1 }
+pub fn Catalog.owner(self, id: SheetId) -> CutterId { @boards[Int(id)].0 }
 pub fn Catalog.group(self, id: GroupId) -> read Group { @groups[Int(id)] }
 pub fn Catalog.cutter_name(self, id: CutterId) -> Str { @shop.cutters[Int(id)].name }
 pub fn Catalog.group_name(self, id: GroupId) -> Str { @labels[Int(id)].group }

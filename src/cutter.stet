@@ -19,6 +19,7 @@ pub type Saved {
   pub readonly pieces: List<Piece> = [],
   pub readonly link: Link<Report, Instruction> = Link.new(),
   open_jobs: List<JobId> = [],
+  pub readonly carried: ProofOnly<List<Piece>> = proof_only([]),  // As they were at the start.
 }
   // Each piece is saved as burned, and is a kerf from every other piece of its sheet.
   claim every piece in @pieces { @rack.is_burned(piece.placement.sheet, piece.placement.rect) }
@@ -29,8 +30,10 @@ pub type Saved {
   // Only the newest piece can be under the laser.
   claim every at, piece in @pieces { piece.quality is not :being_cut or at == @pieces.size - 1 }
 
-  // The desk is told what became of each piece, and is only told that one is good if it is.
-  claim every piece in @pieces { piece.is_told_by(@link.sent) }
+  // The desk is told what became of each piece in this shift, and is only told that one is good if
+  // it is.
+  claim every piece in @pieces { piece.is_told_by(@link.sent) or @carried.has(piece) }
+  claim every piece in @carried { piece.quality is not :good or @pieces.has(piece) }
   claim every report in @link.sent {
     if report is :good(placement) { @pieces.has(Piece { placement, quality: :good }) }
   }
@@ -81,6 +84,30 @@ pub fn Saved.new(take rack: Rack) -> Saved {
   claim identical(result.rack, rack) and result.pieces.is_empty() and result.link.is_new()
 
   Saved { rack }
+}
+
+// Takes over a piece from an earlier shift. The desk knows of it already, so nothing is sent.
+pub fn Saved.carry_in(edit self, piece: Piece) {
+  require piece.quality is :good | :doubtful
+  require @pieces.last()?.quality != :being_cut
+  claim @pieces == old @pieces + [piece] and @carried == old @carried + [piece]
+  claim identical(@link, old @link) and @rack.has_sheets_of(old @rack)
+
+  // Its area counts as cut, and nothing else about the sheets changes.
+  claim every id: SheetId, rect: Rect {
+    @rack.is_burned(id, rect)
+      == ((old @rack).is_burned(id, rect) or piece.placement.is_at(id, rect))
+  }
+
+  placement = piece.placement
+  if not @rack.stock[placement.sheet].sheet.is_free(placement.rect) {
+    panic("a piece's place is checked when it's read")
+  }
+
+  @rack.reserve(placement)
+  @rack.burn(placement)
+  @pieces.push(piece)
+  @carried = proof_only(@carried + [piece])
 }
 
 // Switches a cutter on, for the first time or after a power cut.

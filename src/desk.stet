@@ -40,6 +40,7 @@ pub type Saved {
   // For each cutter, the groups that were set aside or awarded late by a call that it didn't
   // answer.
   missed: List<Set<GroupId>>,
+  pub readonly carried: ProofOnly<List<Placement>> = proof_only([]),  // Good from the start.
 }
   // Each group has one account, of its size, which gets only that group's pieces.
   claim @accounts.size == @groups.size
@@ -49,9 +50,9 @@ pub type Saved {
       and every doubt in account.doubts { doubt.piece.part.group == GroupId(at) }
   }
 
-  // A piece only counts as good if a cutter has said so.
+  // A piece only counts as good if a cutter has said so, or it was good when the shift started.
   claim every account in @accounts {
-    every piece in account.good { was_told(@links, :good(piece)) }
+    every piece in account.good { was_told(@links, :good(piece)) or @carried.has(piece) }
   }
 
   // A group is listed as done just when it has its credit.
@@ -137,6 +138,40 @@ pub fn Saved.new(take groups: List<Group>, cutter_count: Size) -> Saved {
   accounts = groups.map(group => Account(group.shapes.size))
   links = List.filled_by(cutter_count, _ => Link<Instruction, Report>.new())
   Saved { groups, accounts, links, missed: List.filled(cutter_count, Set<GroupId>()) }
+}
+
+// Counts a piece from an earlier shift, as if word of it had come at the very start of this one.
+pub fn Saved.carry_in(edit self, piece: Placement, is_good: Bool) {
+  claim identical(@links, old @links) and @groups == old @groups
+  claim @carried == if is_good { old @carried + [piece] } else { old @carried }
+  claim every at, account in @accounts {
+    was = (old @accounts)[at].good
+    account.good == if is_good and piece.part.group == GroupId(at) { was + [piece] } else { was }
+  }
+
+  if is_good {
+    @carried = proof_only(@carried + [piece])
+    _ = @add_good(piece, 0)
+  } else {
+    @add_doubtful(piece, 0)
+  }
+}
+
+// Returns whether this piece has earned its group's credit.
+fn Saved.add_good(edit self, piece: Placement, now: Int) -> Bool {
+  proved require was_told(@links, :good(piece)) or @carried.has(piece)
+
+  id = piece.part.group
+  @accounts[Int(id)].add_good(piece)
+  if not @accounts[Int(id)].is_credited() or @credited_at.has(id) { return false }
+  @credited_at[id] = now
+  true
+}
+
+fn Saved.add_doubtful(edit self, piece: Placement, now: Int) {
+  at = Int(piece.part.group)
+  @accounts[at].add_doubtful(piece, wait_until: now + (@groups[at].due - now) / 2)
+  @awaited.push(piece)
 }
 
 // Switches the desk on, for the first time or after a power cut.
@@ -273,19 +308,10 @@ fn Desk.take_report(edit self, cutter: CutterId, report: Report, now: Int) {
       }
     }
     // A piece counts even if the desk had given up on its cutter.
-    :good(piece) => {
-      id = piece.part.group
-      @saved.accounts[Int(id)].add_good(piece)
-      if @saved.accounts[Int(id)].is_credited() and not @saved.credited_at.has(id) {
-        @saved.credited_at[id] = now
-        @withdraw(id)  // A second copy may be waiting to be cut.
-      }
+    :good(piece) => if @saved.add_good(piece, now) {
+      @withdraw(piece.part.group)  // A second copy may be waiting to be cut.
     }
-    :doubtful(piece) => {
-      wait_until = now + (@group(piece.part.group).due - now) / 2
-      @saved.accounts[Int(piece.part.group)].add_doubtful(piece, wait_until)
-      @saved.awaited.push(piece)
-    }
+    :doubtful(piece) => @saved.add_doubtful(piece, now)
     :rejected(piece) => @saved.accounts[Int(piece.part.group)].reject(piece)
     :returned(recall) => @release(recall.group, recall.job)
     :gave_back(works) => for at, work in works {

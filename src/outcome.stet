@@ -44,7 +44,7 @@ pub data OrderOutcome {
   open_groups: List<(Text, Holdup)> = [],
 }
 
-// Sheets that the run hasn't touched are left out.
+// Sheets that have neither a piece nor a reservation are left out.
 pub fn sheets(world: World) -> List<SheetOutcome> {
   var outcomes = List<SheetOutcome>()
   for station in world.stations {
@@ -125,7 +125,9 @@ fn holdup_of(world: World, id: GroupId) -> Holdup {
 
 pub fn OrderOutcome.is_complete(self) -> Bool { @open_groups.is_empty() }
 
-pub fn SheetOutcome.was_new(self) -> Bool { not @board.is_offcut and @board.holes.is_empty() }
+pub fn SheetOutcome.was_new(self) -> Bool {
+  not @board.is_offcut and @board.holes.is_empty() and @board.pieces.is_empty()
+}
 
 // The new material that was cut into here.
 pub fn SheetOutcome.new_area(self) -> Int {

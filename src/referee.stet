@@ -106,7 +106,8 @@ fn Ledger.fair_offer(self, catalog: Catalog, call: Call, scene: Scene) -> Offer?
   var opened = Set<SheetId>(), new_area = 0
   for Placement { sheet, .. } in scene.offered {
     board = catalog.board(sheet)
-    is_used = board.is_offcut or not board.holes.is_empty() or (@uses.get(sheet) else 0) > 0
+    was_cut = not board.holes.is_empty() or not board.pieces.is_empty()
+    is_used = board.is_offcut or was_cut or (@uses.get(sheet) else 0) > 0
     if is_used or opened.has(sheet) { continue }
     opened.add(sheet)
     new_area += board.width * board.height

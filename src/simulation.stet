@@ -1,7 +1,7 @@
 // The world around the nodes: the clock, the network, the lasers, the faults and the inspector.
 // The nodes learn about each other only from packets.
 import random
-import ./catalog { Catalog }
+import ./catalog { Carried, Catalog }
 import ./cutter { Cutter, Piece, Speed, cutting_seconds }
 import ./desk { Award, Decision, Desk }
 import ./ids { CutterId, GroupId, PartId }
@@ -41,6 +41,13 @@ pub type World {
   }
   claim every post: ToCutter { not @to_cutters.carries(post) or is_from_desk(post, @desk) }
 
+  // What the desk had as good from the start, so did a cutter.
+  claim every placement in @desk.saved.carried {
+    any station in @stations {
+      station.cutter.saved.carried.has(Piece { placement, quality: :good })
+    }
+  }
+
 // A packet, and the cutter that it's from or for.
 pub type ToDesk = (CutterId, Packet<Report>)
 pub type ToCutter = (CutterId, Packet<Instruction>)
@@ -60,7 +67,7 @@ pub type Station {
     @id == old @id and @cutter.saved.link.has_only_sent(old @cutter.saved.link)
   }
 
-// What a laser really did, whatever any node believes.
+// What a laser really did, whatever any node believes. A cut from an earlier shift took no time.
 pub data Burn { placement: Placement, started_at: Int, seconds: Int, state: BurnState }
 pub type BurnState = running | finished | stopped(percent: Int)
 
@@ -120,20 +127,38 @@ pub fn simulate_workshop(take catalog: Catalog, seed: Int) -> World {
 
 fn World.new(take catalog: Catalog, seed: Int) -> World {
   shop = catalog.shop
-  stations = List.filled_by(shop.cutters.size, at => {
-    id = CutterId(at)
-    speed = shop.cutters[at].speed
-    Station { id, speed, cutter: Cutter.start(id, speed, cutter.Saved(catalog.rack(id))) }
-  })
+  stations = List.filled_by(shop.cutters.size, at => Station(catalog, CutterId(at)))
+  var saved = desk.Saved(catalog.groups, stations.size)
+  for carried in catalog.carried {
+    saved.carry_in(carried.placement, is_good: carried.percent_cut is none)
+  }
 
   World {
-    desk: Desk.start(desk.Saved(catalog.groups, stations.size), round_trip(catalog), 0),
+    desk: Desk.start(saved, round_trip(catalog), 0),
     referee: Referee(stations.size),
     stations,
     to_desk: Network.new(shop.network, random.stream(seed, 0)),
     to_cutters: Network.new(shop.network, random.stream(seed, 1)),
     catalog,
   }
+}
+
+// Its laser made the pieces that are on its sheets before the shift began.
+fn Station.new(catalog: Catalog, id: CutterId) -> Station {
+  var saved = cutter.Saved(catalog.rack(id)), burns = List<Burn>()
+  for Carried { placement, percent_cut } in catalog.carried {
+    if catalog.owner(placement.sheet) != id { continue }
+    saved.carry_in(Piece {
+      placement,
+      quality: if percent_cut is none { :good } else { :doubtful },
+    })
+
+    state = percent_cut.map(percent => BurnState.stopped(percent)) else :finished
+    burns.push(Burn { placement, started_at: 0, seconds: 0, state })
+  }
+
+  speed = catalog.shop.cutters[Int(id)].speed
+  Station { id, speed, cutter: Cutter.start(id, speed, saved), burns }
 }
 
 fn round_trip(catalog: Catalog) -> Int { 2 * catalog.shop.network.max_delay_seconds }
