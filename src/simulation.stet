@@ -113,6 +113,15 @@ pub fn Burn.is_sound(self) -> Bool {
   }
 }
 
+// How much of its work the laser has done, rounded down.
+pub fn Burn.percent_cut(self, now: Int) -> Int {
+  match @state {
+    :running => 100 * (now - @started_at) / @seconds
+    :finished => 100
+    :stopped(percent) => percent
+  }
+}
+
 // Runs a workshop to its last minute. The same catalog and seed always give the same world.
 pub fn simulate_workshop(take catalog: Catalog, seed: Int) -> World {
   var world = World(catalog, seed)
@@ -214,7 +223,7 @@ fn Station.strike(edit self, fault: Fault, now: Int) -> Placement? {
 
   edit burn = try @burns.last()
   if burn.state is not :running { return none }
-  burn.state = :stopped(100 * (now - burn.started_at) / burn.seconds)
+  burn.state = :stopped(burn.percent_cut(now))
   burn.placement
 }
 

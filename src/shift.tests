@@ -1,0 +1,127 @@
+import ./catalog { Catalog }
+import ./simulation { simulate_workshop }
+import ./workshop { Deadline, FaultKind, MatchedSet, Part, PercentCut, Weather }
+
+// Each takes Ann 50 seconds. She starts on the first at 0:00:03.
+const squares = Part { name: "square", width: 100, height: 100, count: 3 }
+const strip = Board { name: "strip", material: "oak", width: 600, height: 100 }
+const box = Order { name: "box", material: "oak", due: 30, parts: [squares] }
+
+fn ann_alone(minutes: Minutes, take faults: List<Fault> = []) -> Workshop {
+  ann = Machine { name: "Ann", speed: 10, sheets: [strip] }
+  Workshop { minutes, kerf: 0, cutters: [ann], orders: [box], faults }
+}
+
+fn after(take shop: Workshop, seed: Int = 1) -> Workshop {
+  next_shift(simulate_workshop(Catalog(shop), seed))
+}
+
+fn hole(at: Int) -> Rect { Rect { x: 100 * at, y: 0, width: 100, height: 100 } }
+
+fn piece_at(at: Int, part: Str, percent_cut: PercentCut? = none) -> BoardPiece {
+  BoardPiece { part, x: 100 * at, y: 0, width: 100, height: 100, percent_cut }
+}
+
+fn on_ann(kind: FaultKind, at: Minutes, minutes: Minutes? = none) -> Fault {
+  Fault { at, node: "Ann", kind, minutes }
+}
+
+test "a completed order goes, its pieces become holes after the old ones, and the rest is kept" {
+  var shop = ann_alone(9)
+  shop.network = Weather { loss_percent: 5, repeat_percent: 6, max_delay_seconds: 2 }
+  shop.cutters[0].sheets = [
+    Board { ..strip, holes: [hole(5)] },
+    Board { ..strip, name: "spare", material: "ash", is_offcut: true },
+  ]
+
+  var expected = Workshop { ..shop, orders: [] }
+  expected.cutters[0].sheets[0].holes = [hole(5), hole(0), hole(1), hole(2)]
+  expect after(shop) == expected
+}
+
+test "an open order stays whole with its credits, and a piece that's being cut is doubtful" {
+  next = after(ann_alone(2))
+  expect next.orders == [Order { ..box, due: 28, credited: ["box/square#1", "box/square#2"] }]
+  expect next.cutters[0].sheets
+    == [Board { ..strip, holes: [hole(0), hole(1)], pieces: [piece_at(2, "box/square#3", 34)] }]
+}
+
+test "a stopped piece keeps its percentage, even if its cutter has had no power to mark it" {
+  next = after(ann_alone(3, [on_ann(each(:jam, :power_cut), 1)]))
+  expect next.cutters[0].sheets[0].pieces == [piece_at(1, "box/square#2", 14)]
+}
+
+test "a verdict makes a good piece or a hole, even if the desk hasn't heard it" {
+  var shop = Workshop { ..ann_alone(1, [on_ann(:offline, 0)]), inspections: [1] }
+  shop.cutters[0].sheets[0].pieces = [
+    piece_at(0, "box/square#1", 74),
+    piece_at(1, "box/square#2", 75),
+  ]
+  next = after(shop)
+  expect next.orders[0].credited.is_empty()
+  expect next.cutters[0].sheets
+    == [Board { ..strip, holes: [hole(0)], pieces: [piece_at(1, "box/square#2")] }]
+}
+
+test "a set's good pieces are kept until it has its credit, and all of them are holes then" {
+  var shop = ann_alone(2)
+  sets: List<MatchedSet> = [MatchedSet { name: "lid", parts: [squares] }]
+  shop.orders = [Order { ..box, due: 0, parts: [Part { ..squares, width: 601, count: 1 }], sets }]
+  second = after(shop)
+  expect second.orders[0].credited.is_empty() and second.cutters[0].sheets[0].holes.is_empty()
+  expect second.cutters[0].sheets[0].pieces == [
+    piece_at(0, "box/lid/square#1"),
+    piece_at(1, "box/lid/square#2"),
+    piece_at(2, "box/lid/square#3", 30),
+  ]
+
+  third = after(second)
+  expect third.orders[0].credited == ["box/lid"] and after(third).orders[0].credited == ["box/lid"]
+  expect third.cutters[0].sheets == [Board { ..strip, holes: [hole(0), hole(1), hole(2), hole(3)] }]
+}
+
+test "a sheet that was only reserved is still new" {
+  shop = ann_alone(2, [on_ann(:jam, 0, 5)])
+  world = simulate_workshop(Catalog(shop), 1)
+  expect world.stations[0].cutter.saved.rack.stock[SheetId(0)].sheet.reserved.size == 3
+  expect next_shift(world).cutters == shop.cutters
+}
+
+test "an order's times are earlier, down to their limits" {
+  (arrives, due, later): (Minutes, Deadline, (Int, Int)) = each(
+    (11, 20, (1, 10)),
+    (9, 5, (0, -5)),
+    (0, -999_989, (0, -999_999)),
+    (0, -999_991, (0, -1_000_000)),
+  )
+
+  [order] = after(Workshop {
+    minutes: 10,
+    cutters: [],
+    orders: [Order { ..box, arrives, due }],
+  }).orders else panic("it's open")
+
+  expect (order.arrives, order.due) == later
+}
+
+test "past inspections and mended faults go, up to those of the last minute" {
+  faults: List<Fault> = [
+    on_ann(:jam, 11, 0),
+    on_ann(:jam, 2, 8),
+    on_ann(:power_cut, 2, 9),
+    on_ann(:offline, 3),
+    on_ann(:jam, 10, 0),
+    on_ann(:jam, 10, 4),
+    on_ann(:power_cut, 15),
+  ]
+
+  next = after(Workshop { ..ann_alone(10, faults), inspections: [30, 0, 10, 11] })
+  expect next.inspections == [20, 1]
+  expect next.faults == [
+    on_ann(:jam, 1, 0),
+    on_ann(:power_cut, 0, 1),
+    on_ann(:offline, 0),
+    on_ann(:jam, 0, 4),
+    on_ann(:power_cut, 5),
+  ]
+}
