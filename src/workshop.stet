@@ -93,6 +93,29 @@ pub fn parse(contents: [u8]) -> Workshop {
   shop
 }
 
+// The file, laid out to be edited by hand. Each item of a list starts a line.
+pub fn Workshop.file_text(self) -> Text {
+  file = json.parse(json.encode(self)) catch _ { panic("what json writes, it can read") }
+  :object(fields) = file.root().value() else panic("a workshop is a record")
+  "\{\n  {fields.map(field => field_text(field, "  ")).join(",\n  ")}\n}\n"
+}
+
+fn field_text(field: json.Member, indent: Str) -> Text {
+  "{json.quote(field.name)}: {value_text(field.value, indent)}"
+}
+
+fn value_text(node: json.Node, indent: Str) -> Text {
+  match node.value() {
+    :object(fields) => "\{{fields.map(field => field_text(field, indent)).join(", ")}}"
+    :list(items) => {
+      inner = "{indent}  "
+      lines = items.map(item => "\n{inner}{value_text(item, inner)}")
+      if lines.is_empty() { "[]" } else { "[{lines.join(",")}\n{indent}]" }
+    }
+    else => node.json()
+  }
+}
+
 fn Workshop.problem(self) -> Text? {
   boards = @cutters.flat_map(cutter => cutter.sheets)
   if @cutters.any(cutter => cutter.name == desk_name) {
