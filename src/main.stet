@@ -9,6 +9,7 @@ import ./drawing
 import ./invent { CutterCount, OrderCount }
 import ./outcome
 import ./report
+import ./shift { next_shift }
 import ./simulation { simulate_workshop }
 import ./workshop
 
@@ -18,8 +19,9 @@ type Command =
   | invent(Invent)                      // print a made-up workshop file
 
 data Run {
-  seed: Int = 1,   // decides which packets are lost, repeated and delayed
-  svg: cli.File?,  // also draw the sheets in this file
+  seed: Int = 1,    // decides which packets are lost, repeated and delayed
+  svg: cli.File?,   // also draw the sheets in this file
+  next: cli.File?,  // also write the next shift's workshop to this file
 }
 
 data Invent {
@@ -30,24 +32,47 @@ data Invent {
 
 Command is cli.Cli
 
+const replaces_picture = "--next would replace the picture"
+
 fn run(file: cli.FileOrDash, options: Run) -> u8 {
+  // A run that fails its audit has no next shift.
+  claim before next_shift(_) { find_breach returned none }
+
   picture = options.svg?.path()
+  next_file = options.next?.path()
   (contents, source) = read_input(file)
-  if picture is some(path)
-      and io.stat(path) is some(target)
-      and source is some(input)
-      and input.is_same_file(target) {
-    return complain(2, "--svg would replace the workshop file")
+  if would_replace(picture, source) { return complain(2, "--svg would replace the workshop file") }
+  if would_replace(next_file, source) {
+    return complain(2, "--next would replace the workshop file")
   }
+
+  if are_one_file(next_file, picture) { return complain(2, replaces_picture) }
 
   catalog = Catalog(workshop.parse(contents))
   catalog.check_names()
   world = simulate_workshop(catalog, options.seed)
+  breach = find_breach(world)
   if picture is some(path) { io.save(path, drawing.draw(outcome.sheets(world)).xml()) }
+
+  // A link to a file that was missing only shows where it leads once the picture is there.
+  if are_one_file(next_file, picture) { return complain(2, replaces_picture) }
+  if next_file is some(path) and breach is none { io.save(path, next_shift(world).file_text()) }
   io.write_stdout(report.report(world))
 
-  breach = find_breach(world) else return 0
-  complain(1, "the audit failed: {breach.text}")
+  if breach is some(found) { complain(1, "the audit failed: {found.text}") } else { 0 }
+}
+
+fn would_replace(output: Path?, source: io.Stat?) -> Bool {
+  output is some(path)
+    and io.stat(path) is some(target)
+    and source is some(input)
+    and input.is_same_file(target)
+}
+
+// Neither has to exist yet.
+fn are_one_file(first: Path?, second: Path?) -> Bool {
+  (some(a), some(b)) = (first, second) else return false
+  io.is_same_file(a, b) or (io.is_within(a, b) and io.is_within(b, a))
 }
 
 // Also returns which file was read, if any, since standard input may be redirected from one.

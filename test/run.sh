@@ -76,19 +76,32 @@ END
 grep -q '^hall: completed at .*, on time$' out
 expect_line 'scrap: 0 pieces, 0.000 m2'
 
-# The picture can't replace the workshop file, by whichever names the two are given.
+# Neither output can replace the workshop file, by whichever names the two are given.
 "$PROGRAM" invent > shop.json
 cp shop.json kept.json
 ln -s shop.json soft.json
 ln shop.json hard.json
 for input in shop.json soft.json hard.json -; do
-  for picture in shop.json soft.json hard.json; do
-    status=0
-    "$PROGRAM" run "$input" --svg "$picture" < shop.json > out 2>&1 || status=$?
-    cmp shop.json kept.json
-    expect_line 'recut: --svg would replace the workshop file'
-    [ "$status" = 2 ]
+  for output in shop.json soft.json hard.json; do
+    for option in --svg --next; do
+      status=0
+      "$PROGRAM" run "$input" "$option" "$output" < shop.json > out 2>&1 || status=$?
+      cmp shop.json kept.json
+      expect_line "recut: $option would replace the workshop file"
+      [ "$status" = 2 ]
+    done
   done
+done
+
+# Nor can the next file replace the picture, even through a link to a file that isn't there yet.
+ln -s new.svg link.svg
+for outputs in '--svg new.svg --next link.svg' '--svg link.svg --next new.svg'; do
+  rm -f new.svg
+  status=0
+  "$PROGRAM" run shop.json $outputs > out 2>&1 || status=$?
+  expect_line 'recut: --next would replace the picture'
+  [ "$status" = 2 ]
+  tail -n 1 new.svg | grep -q '</svg>'
 done
 
 # Another file can be replaced.
