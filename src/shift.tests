@@ -1,6 +1,11 @@
+import random
+import ./audit { find_breach }
 import ./catalog { Catalog }
+import ./geometry { are_apart }
+import ./ids { PartId }
+import ./invent { invent }
 import ./simulation { simulate_workshop }
-import ./workshop { Deadline, FaultKind, MatchedSet, Part, PercentCut, Weather }
+import ./workshop { Deadline, FaultKind, MatchedSet, Part, PercentCut, Weather, parse }
 
 // Each takes Ann 50 seconds. She starts on the first at 0:00:03.
 const squares = Part { name: "square", width: 100, height: 100, count: 3 }
@@ -124,4 +129,112 @@ test "past inspections and mended faults go, up to those of the last minute" {
     on_ann(:jam, 0, 4),
     on_ann(:power_cut, 5),
   ]
+}
+
+// A sheet's name, and an area on it.
+type Place = (Text, Rect)
+
+// What has happened over a chain of shifts. It's kept by name, and nothing in it comes from a file
+// that was written.
+type History {
+  cuts: Map<Place, Text> = Map(),  // Each area that a laser touched, and the part that it was for.
+  sound: Set<Place> = Set(),
+  good: Set<Place> = Set(),
+  credits: Map<Text, Place> = Map(),
+}
+
+fn place_of(world: World, placement: Placement) -> Place {
+  (world.catalog.board(placement.sheet).name, placement.rect)
+}
+
+// Runs one shift from its file, as the command does, and returns the next shift's workshop.
+fn History.work(edit self, shop: Workshop, seed: Int) -> Workshop {
+  catalog = Catalog(parse(shop.file_text()))
+  catalog.check_names()
+  expect catalog.shop == shop
+  world = simulate_workshop(catalog, seed)
+  expect find_breach(world) is none
+  @note_cuts(world)
+  @note_credits(world)
+
+  next = next_shift(world)
+  boards = Map.of(next.cutters.flat_map(machine => machine.sheets), board => (board.name, board))
+  for (sheet, rect), part in @cuts {
+    kept = boards[sheet].pieces.first_where(piece => piece.rect() == rect)
+    expect boards[sheet].holes.has(rect) == (kept is none)
+    if @good.has((sheet, rect)) and not @credits.has(part) {
+      expect kept is some(piece) and piece.part == part and piece.percent_cut is none
+    }
+
+    if kept is some(piece) {
+      expect ((piece.percent_cut else 100) >= 75) == @sound.has((sheet, rect))
+    }
+  }
+
+  next
+}
+
+fn History.note_cuts(edit self, world: World) {
+  for station in world.stations {
+    for at, burn in station.burns {
+      place = place_of(world, burn.placement)
+      if station.cutter.saved.pieces[at].quality is :good { @good.add(place) }
+      if burn.seconds == 0 { continue }
+
+      kerf = world.catalog.shop.kerf
+      expect @cuts.all(((sheet, rect), _) => sheet != place.0 or are_apart(rect, place.1, kerf))
+      part = world.catalog.part_name(burn.placement.part)
+      expect not @credits.has(part)
+      @cuts[place] = part
+      is_nearly_out =
+        burn.state is :running and 4 * (world.now - burn.started_at) >= 3 * burn.seconds
+      if burn.is_sound() or is_nearly_out { @sound.add(place) }
+    }
+  }
+}
+
+fn History.note_credits(edit self, world: World) {
+  for account in world.desk.saved.accounts {
+    for placement in account.credited {
+      (part, place) = (world.catalog.part_name(placement.part), place_of(world, placement))
+      expect not @credits.has(part) and @cuts[place] == part and @sound.has(place)
+      @credits[part] = place
+    }
+  }
+}
+
+type FewCutters = Int where 1 <= it <= 3
+
+// The shifts are so short that many end in a cut, a fault or a call, with word still on its way.
+test "over a chain of shifts nothing is cut over, and each part is credited once" (
+  seed: Int,
+  cutters: FewCutters,
+  is_storm: Bool,
+) {
+  set_time_limit(120s)
+  var rng = random.new(seed), shop = invent(seed, cutters, 4), history = History {}
+  if is_storm {
+    for extra in 1..=3 { shop.faults.append(invent(seed +% extra, cutters, 4).faults) }
+  }
+
+  // Each shift's end can spoil a piece, so there's more room than usual.
+  for edit machine in shop.cutters {
+    for edit board in machine.sheets {
+      if not board.is_offcut { board.height = 3000 }
+    }
+  }
+
+  ordered = Catalog(shop)
+  for _ in 0..12 {
+    shop.minutes = rng.between(0, 7)
+    shop.inspections.extend(List.filled_by(rng.between(0, 1), _ => rng.between(0, 7)))
+    shop = history.work(shop, rng.below(1000))
+  }
+
+  shop = history.work(Workshop { ..shop, minutes: ordered.shop.minutes }, seed)
+  expect Catalog(parse(shop.file_text())).shop.orders.is_empty()
+  for at, group in ordered.groups {
+    parts = List.filled_by(group.shapes.size, member => PartId { group: GroupId(at), member })
+    expect Set.of(parts.map(part => history.credits[ordered.part_name(part)].0)).size == 1
+  }
 }
