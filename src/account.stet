@@ -166,6 +166,9 @@ fn whole_set(pieces: [Placement], sheet: SheetId, size: Size) -> List<Placement>
     return none
   }
 
+  // A file's pieces may come in any order, and this is much quicker than the search too.
+  if not missing_members(pieces, sheet, size).is_empty() { return none }
+
   var set = List<Placement>()
   for member in 0..size {
     set.push(try pieces.first_where(piece => piece.sheet == sheet and piece.part.member == member))
