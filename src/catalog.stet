@@ -17,6 +17,9 @@ pub type Catalog {
   // What was credited in an earlier shift, and its order. It's no group, so no node hears of it.
   settled: List<(Int, Label)> = [],
 }
+  // Each sheet is at one of the cutters, and each carried piece is on one of the sheets.
+  claim every entry in @boards { 0 <= Int(entry.0) < @shop.cutters.size }
+  claim every piece in @carried { 0 <= Int(piece.placement.sheet) < @boards.size }
 
 // A piece from an earlier shift. It's doubtful if it has a percentage, and otherwise good.
 pub data Carried { placement: Placement, percent_cut: PercentCut? }
@@ -47,6 +50,22 @@ pub fn Catalog.new(take shop: Workshop) -> Catalog {
 
 // Fails unless each piece could have been cut where it is, for the part that it names.
 fn Catalog.read_pieces(self) -> List<Carried> {
+  claim if succeeds {
+    every piece in result { 0 <= Int(piece.placement.sheet) < @boards.size }
+  }
+
+  // None is left out.
+  claim if succeeds {
+    every at, (_, board) in @boards {
+      every piece in board.pieces {
+        any read_piece in result {
+          read_piece.placement.is_at(SheetId(at), piece.rect())
+            and read_piece.percent_cut == piece.percent_cut
+        }
+      }
+    }
+  }
+
   var parts = Map<Text, PartId>()
   for at, label in @labels {
     for member in 0..label.members.size {

@@ -82,6 +82,7 @@ pub fn cutting_seconds(rect: Rect, speed: Speed) -> Int {
 
 pub fn Saved.new(take rack: Rack) -> Saved {
   claim identical(result.rack, rack) and result.pieces.is_empty() and result.link.is_new()
+  claim result.is_idle()
 
   Saved { rack }
 }
@@ -92,6 +93,7 @@ pub fn Saved.carry_in(edit self, piece: Piece) {
   require @pieces.last()?.quality != :being_cut
   claim @pieces == old @pieces + [piece] and @carried == old @carried + [piece]
   claim identical(@link, old @link) and @rack.has_sheets_of(old @rack)
+  claim if (old self).is_idle() { @is_idle() }
 
   // Its area counts as cut, and nothing else about the sheets changes.
   claim every id: SheetId, rect: Rect {
@@ -112,7 +114,10 @@ pub fn Saved.carry_in(edit self, piece: Piece) {
 
 // Switches a cutter on, for the first time or after a power cut.
 pub fn Cutter.start(id: CutterId, speed: Speed, take saved: Saved) -> Cutter {
-  claim result.saved.is_stop_of(saved)
+  claim result.saved.is_stop_of(saved) and result.saved.carried == saved.carried
+  claim if saved.is_idle() {
+    result.saved.pieces == saved.pieces and result.saved.link.sent == saved.link.sent
+  }
 
   saved.hand_back()
   Cutter { id, speed, saved }
@@ -459,6 +464,8 @@ spec fn Cutter.must_take(self, need: Need) -> Bool {
 spec fn work_seconds(cuts: [Cut], speed: Speed) -> Int {
   cuts.sum(cut => cutting_seconds(cut.placement.rect, speed))
 }
+
+pub spec fn Saved.is_idle(self) -> Bool { @under_laser() is none and @open_jobs.is_empty() }
 
 spec fn Saved.under_laser(self) -> Placement? {
   if @pieces.last() is some(piece) and piece.quality is :being_cut { piece.placement } else { none }

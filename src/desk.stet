@@ -133,6 +133,7 @@ pub data Award { job: JobId, lot: List<GroupId>, winner: Offer, offers: List<Off
 
 pub fn Saved.new(take groups: List<Group>, cutter_count: Size) -> Saved {
   claim result.groups == groups and every account in result.accounts { account.good.is_empty() }
+  claim result.carried.is_empty()
   claim result.links.size == cutter_count and every link in result.links { link.is_new() }
 
   accounts = groups.map(group => Account(group.shapes.size))
@@ -144,6 +145,7 @@ pub fn Saved.new(take groups: List<Group>, cutter_count: Size) -> Saved {
 pub fn Saved.carry_in(edit self, piece: Placement, is_good: Bool) {
   claim identical(@links, old @links) and @groups == old @groups
   claim @carried == if is_good { old @carried + [piece] } else { old @carried }
+  claim if is_good { @has_good(piece) }
   claim every at, account in @accounts {
     was = (old @accounts)[at].good
     account.good == if is_good and piece.part.group == GroupId(at) { was + [piece] } else { was }
@@ -178,7 +180,7 @@ fn Saved.add_doubtful(edit self, piece: Placement, now: Int) {
 pub fn Desk.start(take saved: Saved, round_trip: Int, now: Int) -> Desk {
   claim result.saved.groups == saved.groups and result.saved.accounts == saved.accounts
   claim identical(result.saved.holders, saved.holders) and result.saved.has_awards_of(saved)
-  claim result.saved.has_only_sent(saved)
+  claim result.saved.has_only_sent(saved) and result.saved.carried == saved.carried
 
   var heard_at = Map<CutterId, Int>()
   for cutter, edit link in saved.links {
@@ -756,6 +758,10 @@ spec fn has_work(works: [LateWork], id: GroupId, job: JobId) -> Bool {
 
 spec fn Desk.has_ended_jobs(self, reports: [Report]) -> Bool {
   every _, holder in @saved.holders { not reports.has(:job_over(holder.job)) }
+}
+
+pub spec fn Saved.has_good(self, piece: Placement) -> Bool {
+  @accounts.get(Int(piece.part.group)) is some(account) and account.good.has(piece)
 }
 
 pub spec fn was_told(links: [Link<Instruction, Report>], report: Report) -> Bool {

@@ -10,6 +10,18 @@ import ./workshop { Board, BoardPiece, Fault, Machine, Minutes, Order, Workshop,
 data Cut { burn: Burn, quality: Quality }
 
 pub fn next_shift(world: World) -> Workshop {
+  // Each sheet stays with its cutter, and has a hole or a piece wherever a laser has been.
+  claim every at, (owner, board) in world.catalog.boards {
+    any after in result.cutters[Int(owner)].sheets { is_left_of(after, board, SheetId(at), world) }
+  }
+
+  // No part goes without its credit and is forgotten.
+  claim every at, group in world.catalog.groups {
+    is_credited(world, GroupId(at)) or any order in result.orders {
+      is_rest_of(order, group.order, world, world.catalog.groups.size)
+    }
+  }
+
   shop = world.catalog.shop
   Workshop {
     ..shop,
@@ -27,6 +39,15 @@ fn round_after(round: Minutes, elapsed: Minutes) -> Minutes? {
 
 // Returns none if the fault has been mended.
 fn fault_after(fault: Fault, elapsed: Minutes) -> Fault? {
+  // The node is out of order for just the minutes that it would have been in one long shift.
+  claim every minute: Int {
+    if minute >= 0 {
+      (result is some(after) and is_in_force(after, minute)) == is_in_force(fault, elapsed + minute)
+    }
+  }
+
+  claim if result is some(after) { after.node == fault.node and after.kind == fault.kind }
+
   if fault.at > elapsed { return Fault { ..fault, at: fault.at - elapsed } }
   minutes = fault.minutes else return Fault { ..fault, at: 0 }
   remaining = fault.at + minutes - elapsed
@@ -42,17 +63,30 @@ fn order_after(order: Order, elapsed: Minutes) -> Order {
 }
 
 fn open_orders(world: World) -> List<Order> {
-  catalog = world.catalog
-  var orders = List<Order>()
-  groups = List.filled_by(catalog.groups.size, at => GroupId(at))
-  for at, own in groups.group_by(id => catalog.group(id).order) {
-    if own.all(id => is_credited(world, id)) { continue }
-    var order = order_after(catalog.shop.orders[at], catalog.shop.minutes)
-    order.credited += own.filter(id => is_credited(world, id)).map(id => "{catalog.group_name(id)}")
-    orders.push(order)
+  claim every at, group in world.catalog.groups {
+    is_credited(world, GroupId(at)) or any order in result {
+      is_rest_of(order, group.order, world, world.catalog.groups.size)
+    }
   }
 
-  orders
+  catalog = world.catalog
+  var orders = catalog.shop.orders.map(order => order_after(order, catalog.shop.minutes))
+  var open = Set<Int>()
+  for at, group in catalog.groups {
+    invariant orders.size == catalog.shop.orders.size
+    invariant every position, order in orders { is_rest_of(order, position, world, at) }
+    invariant every done in 0..at {
+      is_credited(world, GroupId(done)) or open.has(catalog.groups[done].order)
+    }
+
+    if is_credited(world, GroupId(at)) {
+      orders[group.order].credited.push(catalog.group_name(GroupId(at)))
+    } else {
+      open.add(group.order)
+    }
+  }
+
+  open.keys().map(position => orders[position])
 }
 
 fn is_credited(world: World, id: GroupId) -> Bool {
@@ -60,9 +94,21 @@ fn is_credited(world: World, id: GroupId) -> Bool {
 }
 
 fn cutters_after(world: World) -> List<Machine> {
+  claim result.size == world.catalog.shop.cutters.size
+  claim every at, (owner, board) in world.catalog.boards {
+    result.get(Int(owner)) is some(machine)
+      and any after in machine.sheets { is_left_of(after, board, SheetId(at), world) }
+  }
+
   cuts = all_cuts(world).group_by(cut => cut.burn.placement.sheet)
   var machines = world.catalog.shop.cutters.map(machine => Machine { ..machine, sheets: [] })
   for at, (owner, board) in world.catalog.boards {
+    invariant machines.size == world.catalog.shop.cutters.size
+    invariant every done, (its_owner, before) in world.catalog.boards[..at] {
+      machines.get(Int(its_owner)) is some(machine)
+        and any after in machine.sheets { is_left_of(after, before, SheetId(done), world) }
+    }
+
     machines[Int(owner)].sheets.push(board_after(world, board, cuts.get(SheetId(at)) else []))
   }
 
@@ -71,6 +117,12 @@ fn cutters_after(world: World) -> List<Machine> {
 
 // Each laser's are in the order of cutting, from those that the run's own file had as pieces.
 fn all_cuts(world: World) -> List<Cut> {
+  claim every station in world.stations {
+    every at, burn in station.burns {
+      result.has(Cut { burn, quality: station.cutter.saved.pieces[at].quality })
+    }
+  }
+
   world.stations.flat_map(station => List.filled_by(station.burns.size, at => Cut {
     burn: station.burns[at],
     quality: station.cutter.saved.pieces[at].quality,
@@ -78,6 +130,9 @@ fn all_cuts(world: World) -> List<Cut> {
 }
 
 fn board_after(world: World, board: Board, cuts: [Cut]) -> Board {
+  claim is_same_sheet(result, board)
+  claim every cut in cuts { records(result, cut, world) }
+
   var after = Board { ..board, pieces: [] }
   for cut in cuts {
     if as_piece(world, cut) is some(piece) {
@@ -99,4 +154,56 @@ fn as_piece(world: World, cut: Cut) -> BoardPiece? {
   var piece = BoardPiece { part: world.catalog.part_name(part), x, y, width, height }
   if cut.quality is not :good { piece.percent_cut = cut.burn.percent_cut(world.now) }
   piece
+}
+
+spec fn is_in_force(fault: Fault, minute: Int) -> Bool {
+  fault.at <= minute
+    and if fault.minutes is some(minutes) { minute < fault.at + minutes } else { true }
+}
+
+// It's the whole of the order at this position, and lists just what has its credit, from earlier
+// shifts or among this many of the groups.
+spec fn is_rest_of(after: Order, position: Int, world: World, group_count: Int) -> Bool {
+  catalog = world.catalog
+  order = catalog.shop.orders.get(position) else return false
+  after == Order { ..order, arrives: after.arrives, due: after.due, credited: after.credited }
+    and every name: Text {
+      after.credited.has(name)
+        == (order.credited.has(name) or any at, group in catalog.groups {
+          at < group_count
+            and group.order == position
+            and is_credited(world, GroupId(at))
+            and catalog.group_name(GroupId(at)) == name
+        })
+    }
+}
+
+// It's this sheet, with a record of each cut that any laser started on it.
+spec fn is_left_of(after: Board, board: Board, id: SheetId, world: World) -> Bool {
+  is_same_sheet(after, board) and every station in world.stations {
+    every at, burn in station.burns {
+      burn.placement.sheet != id
+        or records(after, Cut { burn, quality: station.cutter.saved.pieces[at].quality }, world)
+    }
+  }
+}
+
+spec fn is_same_sheet(after: Board, board: Board) -> Bool {
+  after == Board { ..board, holes: after.holes, pieces: after.pieces }
+    and board.holes.is_prefix_of(after.holes)
+}
+
+// The cut is a hole if it failed inspection or its part has its credit. Otherwise it's a piece of
+// that part, which is good just if its cutter has it as good.
+spec fn records(board: Board, cut: Cut, world: World) -> Bool {
+  placement = cut.burn.placement
+  if cut.quality is :rejected or is_credited(world, placement.part.group) {
+    board.holes.has(placement.rect)
+  } else {
+    any piece in board.pieces {
+      piece.rect() == placement.rect
+        and piece.part == world.catalog.part_name(placement.part)
+        and (piece.percent_cut is none) == (cut.quality is :good)
+    }
+  }
 }

@@ -2,9 +2,9 @@
 // The nodes learn about each other only from packets.
 import random
 import ./catalog { Carried, Catalog }
-import ./cutter { Cutter, Piece, Speed, cutting_seconds }
+import ./cutter { Cutter, Piece, Quality, Speed, cutting_seconds }
 import ./desk { Award, Decision, Desk }
-import ./ids { CutterId, GroupId, PartId }
+import ./ids { CutterId, GroupId, PartId, SheetId }
 import ./link { Packet, are_in_step }
 import ./messages { Instruction, Report }
 import ./network { Network }
@@ -42,11 +42,7 @@ pub type World {
   claim every post: ToCutter { not @to_cutters.carries(post) or is_from_desk(post, @desk) }
 
   // What the desk had as good from the start, so did a cutter.
-  claim every placement in @desk.saved.carried {
-    any station in @stations {
-      station.cutter.saved.carried.has(Piece { placement, quality: :good })
-    }
-  }
+  claim every placement in @desk.saved.carried { was_good(@stations, placement) }
 
 // A packet, and the cutter that it's from or for.
 pub type ToDesk = (CutterId, Packet<Report>)
@@ -135,11 +131,25 @@ pub fn simulate_workshop(take catalog: Catalog, seed: Int) -> World {
 }
 
 fn World.new(take catalog: Catalog, seed: Int) -> World {
+  // The desk has each of the file's good pieces from the start, and nothing has been sent for it.
+  claim every carried in catalog.carried {
+    carried.percent_cut is not none or result.desk.saved.has_good(carried.placement)
+  }
+
+  claim every station in result.stations { station.cutter.saved.link.is_new() }
+
   shop = catalog.shop
   stations = List.filled_by(shop.cutters.size, at => Station(catalog, CutterId(at)))
   var saved = desk.Saved(catalog.groups, stations.size)
   for carried in catalog.carried {
-    saved.carry_in(carried.placement, is_good: carried.percent_cut is none)
+    invariant every placement in saved.carried { was_good(stations, placement) }
+
+    prove stations[Int(catalog.owner(carried.placement.sheet))].cutter.saved.carried.has(Piece {
+      placement: carried.placement,
+      quality: quality_of(carried),
+    })
+
+    saved.carry_in(carried.placement, is_good: quality_of(carried) is :good)
   }
 
   World {
@@ -154,20 +164,38 @@ fn World.new(take catalog: Catalog, seed: Int) -> World {
 
 // Its laser made the pieces that are on its sheets before the shift began.
 fn Station.new(catalog: Catalog, id: CutterId) -> Station {
-  var saved = cutter.Saved(catalog.rack(id)), burns = List<Burn>()
-  for Carried { placement, percent_cut } in catalog.carried {
-    if catalog.owner(placement.sheet) != id { continue }
-    saved.carry_in(Piece {
-      placement,
-      quality: if percent_cut is none { :good } else { :doubtful },
-    })
+  claim result.id == id and result.cutter.saved.link.is_new()
 
-    state = percent_cut.map(percent => BurnState.stopped(percent)) else :finished
+  // Its cutter has each of those pieces, and each hole, as an area that's been cut.
+  claim every carried in catalog.carried {
+    piece = Piece { placement: carried.placement, quality: quality_of(carried) }
+    catalog.owner(carried.placement.sheet) != id
+      or (result.cutter.saved.carried.has(piece) and result.cutter.saved.pieces.has(piece))
+  }
+
+  claim every at, (owner, board) in catalog.boards {
+    every hole in board.holes {
+      owner != id or result.cutter.saved.rack.is_burned(SheetId(at), hole)
+    }
+  }
+
+  var saved = cutter.Saved(catalog.rack(id)), burns = List<Burn>()
+  for carried in catalog.carried {
+    invariant saved.is_idle() and saved.link.is_new()
+
+    placement = carried.placement
+    if catalog.owner(placement.sheet) != id { continue }
+    saved.carry_in(Piece { placement, quality: quality_of(carried) })
+    state = carried.percent_cut.map(percent => BurnState.stopped(percent)) else :finished
     burns.push(Burn { placement, started_at: 0, seconds: 0, state })
   }
 
   speed = catalog.shop.cutters[Int(id)].speed
   Station { id, speed, cutter: Cutter.start(id, speed, saved), burns }
+}
+
+fn quality_of(carried: Carried) -> Quality {
+  if carried.percent_cut is none { :good } else { :doubtful }
 }
 
 fn round_trip(catalog: Catalog) -> Int { 2 * catalog.shop.network.max_delay_seconds }
@@ -314,6 +342,12 @@ fn World.send_packets(edit self) {
     if @desk_outages.can_talk(@now) and @desk.next_packet(station.id, @now) is some(packet) {
       @to_cutters.send((station.id, packet), @now)
     }
+  }
+}
+
+spec fn was_good(stations: [Station], placement: Placement) -> Bool {
+  any station in stations {
+    station.cutter.saved.carried.has(Piece { placement, quality: :good })
   }
 }
 
