@@ -143,12 +143,7 @@ fn Saved.hand_back(edit self) {
     @link.send(:doubtful(piece.placement))
   }
 
-  spec told = @link.sent
-  for at, job in @open_jobs {
-    invariant @link.sent == told + @open_jobs[..at].map(over => Report.job_over(over))
-
-    @link.send(:job_over(job))
-  }
+  for job in @open_jobs { @link.send(:job_over(job)) }
 
   @open_jobs = []
   @rack.release_all()

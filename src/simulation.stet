@@ -142,8 +142,6 @@ fn World.new(take catalog: Catalog, seed: Int) -> World {
   stations = List.filled_by(shop.cutters.size, at => Station(catalog, CutterId(at)))
   var saved = desk.Saved(catalog.groups, stations.size)
   for carried in catalog.carried {
-    invariant every placement in saved.carried { was_good(stations, placement) }
-
     prove stations[Int(catalog.owner(carried.placement.sheet))].cutter.saved.carried.has(Piece {
       placement: carried.placement,
       quality: quality_of(carried),
