@@ -7,6 +7,7 @@ scrap and the pieces that await inspection.
     stet build
     tmp/main run examples/workshop.json
     tmp/main run examples/workshop.json --seed 2 --svg tmp/sheets.svg
+    tmp/main run examples/workshop.json --next tmp/tomorrow.json
     tmp/main invent --seed 7 --cutters 4 --orders 12 | tmp/main run -
 
 The same file and seed always give the same run. `invent` prints a made-up workshop. The exit code
@@ -48,15 +49,17 @@ so that a slow and very lossy network can't put off the award for ever.
 
 ## The workshop file
 It's JSON, like [examples/workshop.json](examples/workshop.json). Lengths are whole millimeters and
-times are whole minutes, both up to 1,000,000. A field with a default can be left out.
+times are whole minutes, both up to 1,000,000. Only `due` may be negative, down to -1,000,000. A
+field with a default can be left out.
 
 | In | Fields |
 |-|-|
 | the file | `cutters`, `orders`, `minutes` to simulate (480), `kerf` between parts (1), `network`, `faults` (none), and `inspections`, the times of the inspector's rounds (none) |
 | `network` | `loss_percent` (0), `repeat_percent` (0), `max_delay_seconds` (1) |
 | a cutter | `name`, `speed` in mm a second, `sheets` |
-| a sheet | `name`, `material`, `width`, `height`, `is_offcut` (false), and `holes` that were cut earlier (none), each with `x`, `y`, `width` and `height` |
-| an order | `name`, `material`, `due`, `arrives` (0), and loose `parts` or matched `sets` or both. A set has a `name` and `parts` |
+| a sheet | `name`, `material`, `width`, `height`, `is_offcut` (false), and the `holes` (none) and `pieces` (none) that were cut earlier, each with `x`, `y`, `width` and `height` |
+| a piece | also `part`, the full name of a part that has no credit yet, and if it's doubtful, `percent_cut`, from 0 to 99 |
+| an order | `name`, `material`, `due`, `arrives` (0), `credited` (none), and loose `parts` or matched `sets` or both. A set has a `name` and `parts` |
 | a part | `name`, `width`, `height`, `count` (1, and at most 10,000), `can_turn` (true) |
 | a fault | `at`, `node` (a cutter or `desk`), `kind`, and `minutes` until it's mended (never) |
 
@@ -64,8 +67,28 @@ The report gives each part and set a full name, such as `box/side#2` or `box/lid
 which two would get the same one is refused, whether that comes from a repeated name, a count's
 numbering or a slash.
 
+`credited` has the full names of an order's loose parts and sets that aren't to be cut again. A file
+is refused if one is repeated, or isn't that order's. It's also refused if a piece isn't of an
+uncredited part, is on the wrong material, hasn't its part's size (turned only if it may be), goes
+over the edge, or is within a kerf of a hole or another piece.
+
 A `jam` stops the laser. A `power_cut` stops the node, which restarts with only what it had saved.
 A node that's `offline` works on, but can't send or receive.
+
+## The next shift
+`--next NEXT` also writes the next shift's workshop file (src/shift.stet), unless the audit fails.
+It has a line for each sheet, hole, piece and part, so that you can add to it by hand. If it would
+replace the workshop file or the picture, the command exits with 2. The file keeps everything but
+these:
+- Its clock starts at 0 again, so every time is `minutes` earlier. `arrives` stops at 0, and `due`
+  at -1,000,000.
+- Past inspections and mended faults go, so add the new shift's rounds. A fault that's still in
+  force is given at minute 0, with its remaining minutes or for good.
+- Completed orders go. An open order stays whole, and lists what has its credit in `credited`.
+- Reservations lapse, so a sheet that was only reserved is still new.
+- A good or doubtful piece of an uncredited part goes in its sheet's `pieces`. One that's still
+  being cut is doubtful, as if the laser had just stopped. Every other area that a laser started on
+  becomes a hole, after the old ones and in the order of cutting.
 
 ## What's proved and what's tested
 The numbers are those of the rules in NOTES.md. The proofs cover every input, but say nothing of a
@@ -83,8 +106,8 @@ run that stops with a panic.
   free, or to release or cut one that isn't reserved.
 - **Credits (2, 3).** A loose part or a set has either no credit, or exactly one piece credited for
   each of its parts, all from one sheet. Each is a piece of that very part, which a laser started on
-  and its cutter has as good. The credit is given as soon as the desk has heard of every part from
-  one sheet, and never changes.
+  or the file gave, and which its cutter has as good. The credit is given as soon as the desk knows
+  of every part from one sheet, and never changes during a run.
 - **Offers (4).** An offer states the new material of the layout that's reserved for it, and a time
   that allows for the cutter's current cut or repair, its queue and the offer's own cuts. The desk
   keeps every offer that reaches it for the open call. It waits until the call closes for each
@@ -121,6 +144,12 @@ run that stops with a panic.
   leaves it with its holder. Of the groups that it's asked for, a cutter gives back just those for
   which its queue has as many cuts as the desk says they have parts, and drops those cuts and no
   others. The desk then frees just those groups.
+- **Between shifts (10, 11).** In the next workshop, each sheet is still at its cutter, with its old
+  holes. Each area that a laser started on there is a hole, if it failed inspection or its part has
+  its credit. Otherwise it's a piece of that part, which is good just if its cutter had it as good.
+  An order that lacks a credit stays whole, and lists just what has its credit. When a run starts,
+  each of the file's holes and pieces counts as cut at its cutter, and the desk has each good piece.
+  A run whose audit finds a breach has no next workshop worked out.
 
 ### Checked on every run
 An audit, which calls none of the nodes' rules, makes the command exit with 1 if it finds a breach.
@@ -131,7 +160,7 @@ An audit, which calls none of the nodes' rules, makes the command exit with 1 if
 - At the end (src/audit.stet), it compares the cuts that the lasers really made with the sheets, the
   orders, the credits and the cutters' records, and each winner with the offers that it beat. This
   is what checks that a piece which a cutter has as good was really cut through, or passed
-  inspection.
+  inspection. The file's own pieces count as cuts, and are taken to be as far cut as it says.
 
 A cutter also stops the run if it's asked for an offer before its last one is decided.
 
@@ -150,5 +179,9 @@ These are tested by examples, and by runs of invented workshops with lost packet
 - Which sheets a layout uses, and that it has no spare places. A lot's sets and loose parts are
   placed one after another, so a tighter layout of the whole lot can be missed. Rule 7 is only
   tested for a set in a lot of several groups.
-- That the simulation strikes the right node at the right time, the refusal of repeated full
-  names, and the output.
+- Rules 10 to 12 over a whole chain of shifts. That includes writing the file and reading it back,
+  finding a part by its full name, and that what's in `credited` isn't cut again.
+- The next file's times and percentages, that it has no spare holes, pieces or orders, and that a
+  doubtful piece is waited for afresh.
+- That the simulation strikes the right node at the right time, which files are refused, and the
+  output.
