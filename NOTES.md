@@ -1,7 +1,10 @@
 # Notes
 
 ## Open questions
-None.
+- **Should `--min-offcut` discard a used-up offcut that still holds a piece of an uncredited part?**
+  The ticket makes no exception, but that would forget a good piece, against rule 11, or throw out a
+  doubtful one before it's inspected, against rule 5. So today such a sheet stays, and isn't listed,
+  until a shift ends with only holes in it. Instead, it could go, and its parts be cut again.
 
 ## Rules that must always hold
 1. No part comes within a kerf of another, or of an area that may already have been cut, or goes
@@ -24,6 +27,9 @@ None.
 11. Over any chain of shifts, each ordered part is credited once, each set comes from one sheet, and
     no open part, or good piece of one, is forgotten.
 12. Every file that `--next` writes is accepted by `run`.
+13. A sheet that has room for the `--min-offcut` square is never discarded, however many holes it
+    has.
+14. The report names just the sheets that the next file has lost.
 
 ## Other rules
 - The finished pieces of a set that was stopped halfway are good, but they only count with the rest
@@ -105,3 +111,6 @@ None.
 - What's in `credited` counts in its order's "2 of 3 credited", but not in the totals of pieces. A
   file's pieces count in both, like pieces of this run, and as cut areas for rule 7.
 - Urgency and lateness count from `due`, even if that's negative.
+- `--min-offcut` discards each offcut that has no room for the square when the shift ends, unless
+  the next file has `pieces` on it. It goes even if an open order could only be cut from it.
+- A run that fails its audit writes no next file, so its report lists no sheet as discarded.
