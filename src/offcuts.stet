@@ -1,0 +1,32 @@
+// Which offcuts are used up, and so go in the skip at the end of a shift.
+import ./geometry { Length, Offset, Rect }
+import ./workshop { Board }
+
+// Slides the square down one column after another. This doesn't use a Space, which takes minutes to
+// list the gaps among a few thousand scattered holes.
+fn fits_among_holes(board: Board, side: Length, kerf: Offset) -> Bool {
+  from_top = board.holes.sorted_by(hole => hole.y)
+  var x = 0
+  while x + side <= board.width {
+    (y, next_x) = slide_down(from_top, x, side, kerf)
+    if y + side <= board.height { return true }
+    x = min(next_x, board.width)
+  }
+
+  false
+}
+
+// Returns the first y at which a square at this x is clear of the holes, and the next x at which it
+// could be clear any higher up, since it has passed one of the holes that were in its way.
+fn slide_down(from_top: [Rect], x: Offset, side: Length, kerf: Offset) -> (Int, Int) {
+  var y = 0, next_x = Int.max_value()
+  for hole in from_top {
+    if y + side + kerf <= hole.y { break }
+    is_beside = x + side + kerf <= hole.x or hole.right() + kerf <= x
+    if is_beside or hole.bottom() + kerf <= y { continue }
+    y = hole.bottom() + kerf
+    next_x = min(next_x, hole.right() + kerf)
+  }
+
+  (y, next_x)
+}
