@@ -1,6 +1,30 @@
 // Which offcuts are used up, and so go in the skip at the end of a shift.
 import ./geometry { Length, Offset, Rect }
-import ./workshop { Board }
+import ./workshop { Board, Name, Workshop }
+
+pub data Discard { cutter: Name, board: Board }
+
+// Takes the used-up offcuts out of the next shift's workshop, and returns them in the file's order.
+pub fn discard_used_up(edit shop: Workshop, side: Length) -> List<Discard> {
+  var discards = List<Discard>()
+  for edit machine in shop.cutters {
+    for board in replace(edit machine.sheets, []) {
+      if can_go(board, side, shop.kerf) {
+        discards.push(Discard { cutter: machine.name, board })
+      } else {
+        machine.sheets.push(board)
+      }
+    }
+  }
+
+  discards
+}
+
+// A piece that still awaits its credit or its inspection would be forgotten with its sheet.
+fn can_go(board: Board, side: Length, kerf: Offset) -> Bool {
+  is_offcut = board.is_offcut or not board.holes.is_empty()
+  is_offcut and board.pieces.is_empty() and not fits_among_holes(board, side, kerf)
+}
 
 // Slides the square down one column after another. This doesn't use a Space, which takes minutes to
 // list the gaps among a few thousand scattered holes.

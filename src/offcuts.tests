@@ -1,4 +1,5 @@
 import ./sheet { Sheet }
+import ./workshop { BoardPiece, Machine }
 
 type Corner = Int where 0 <= it <= 11
 type Side = Int where 1 <= it <= 6
@@ -41,4 +42,40 @@ test "a square fits just if trying every place finds one" (
 
     expect fits_among_holes(ply(17, 17, holes), side, kerf) == has_place
   }
+}
+
+const most_of_it = Rect { x: 0, y: 0, width: 150, height: 150 }
+
+fn shop_with(take ann: List<Board>, take bo: List<Board> = []) -> Workshop {
+  cutters: List<Machine> = [
+    Machine { name: "Ann", speed: 10, sheets: ann },
+    Machine { name: "Bo", speed: 10, sheets: bo },
+  ]
+
+  Workshop { cutters, orders: [] }
+}
+
+test "used-up offcuts go, and new sheets, the order of the rest and an emptied cutter stay" {
+  marked = Board { ..ply(300, 99), name: "marked", is_offcut: true }
+  tiny = Board { ..ply(1, 1), name: "tiny" }
+  skeleton = Board { ..ply(250, 250, [most_of_it]), name: "skeleton" }
+  roomy = Board { ..ply(251, 250, [most_of_it]), name: "roomy" }
+  last = Board { ..marked, name: "last" }
+
+  var shop = shop_with([marked, tiny, skeleton, roomy], [last])
+  expect discard_used_up(edit shop, 100) == [
+    Discard { cutter: "Ann", board: marked },
+    Discard { cutter: "Ann", board: skeleton },
+    Discard { cutter: "Bo", board: last },
+  ]
+
+  expect shop == shop_with([tiny, roomy])
+}
+
+test "a used-up offcut stays while it holds a good or a doubtful piece" {
+  var piece = BoardPiece { part: "box/side", x: 151, y: 0, width: 49, height: 150 }
+  if each(false, true) { piece.percent_cut = each(0, 99) }
+  before = shop_with([Board { ..ply(200, 150, [most_of_it]), pieces: [piece] }])
+  var shop = copy before
+  expect discard_used_up(edit shop, 100).is_empty() and shop == before
 }
