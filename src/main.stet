@@ -6,7 +6,9 @@ import system
 import ./audit { find_breach }
 import ./catalog { Catalog }
 import ./drawing
+import ./geometry { Length }
 import ./invent { CutterCount, OrderCount }
+import ./offcuts { Discard, discard_used_up }
 import ./outcome
 import ./report
 import ./shift { next_shift }
@@ -19,10 +21,11 @@ type Command =
   | invent(Invent)                      // print a made-up workshop file
 
 data Run {
-  seed: Int = 1,    // decides which packets are lost, repeated and delayed
-  svg: cli.File?,   // also draw the sheets in this file
-  next: cli.File?,  // also write the next shift's workshop to this file
-}
+  seed: Int = 1,        // decides which packets are lost, repeated and delayed
+  svg: cli.File?,       // also draw the sheets in this file
+  next: cli.File?,      // also write the next shift's workshop to this file
+  min_offcut: Length?,  // with --next, discard offcuts that have no room for an MM by MM square
+} where min_offcut is none or next is not none, "--min-offcut needs --next"
 
 data Invent {
   seed: Int = 1,             // decides the stock, the orders and the faults
@@ -31,6 +34,7 @@ data Invent {
 }
 
 Command is cli.Cli
+Run is cli.Cli { min_offcut as "--min-offcut MM" }
 
 const replaces_picture = "--next would replace the picture"
 
@@ -56,8 +60,15 @@ fn run(file: cli.FileOrDash, options: Run) -> u8 {
 
   // A link to a file that was missing only shows where it leads once the picture is there.
   if are_one_file(next_file, picture) { return complain(2, replaces_picture) }
-  if next_file is some(path) and breach is none { io.save(path, next_shift(world).file_text()) }
-  io.write_stdout(report.report(world))
+
+  var discards = List<Discard>()
+  if next_file is some(path) and breach is none {
+    var next = next_shift(world)
+    if options.min_offcut is some(side) { discards = discard_used_up(edit next, side) }
+    io.save(path, next.file_text())
+  }
+
+  io.write_stdout(report.report(world, if options.min_offcut is none { none } else { discards }))
 
   if breach is some(found) { complain(1, "the audit failed: {found.text}") } else { 0 }
 }

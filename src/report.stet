@@ -4,6 +4,7 @@ import ./catalog { Catalog }
 import ./desk { Award }
 import ./geometry { Rect }
 import ./ids { GroupId }
+import ./offcuts { Discard }
 import ./offers { Offer }
 import ./outcome { Fate, OrderOutcome, PieceOutcome, SheetOutcome }
 import ./simulation { Event, World }
@@ -13,10 +14,11 @@ import ./workshop { Fault }
 const map_columns = 60
 const map_rows = 15
 
-pub fn report(world: World) -> Text {
+// The discards are none if the run wasn't asked to discard anything.
+pub fn report(world: World, discards: [Discard]?) -> Text {
   sheets = outcome.sheets(world)
   orders = outcome.orders(world)
-  [
+  var sections: List<Text> = [
     section(
       "Timeline",
       world.diary.map(entry => "{clock(entry.at)}  {tell(world.catalog, entry.event)}"),
@@ -25,8 +27,14 @@ pub fn report(world: World) -> Text {
     section("Orders", orders.map(order => order_text(order))),
     section("Scrap", piece_lines(sheets, fate => fate.is_scrap)),
     section("Awaiting inspection", piece_lines(sheets, fate => fate is :doubtful)),
-    section("Totals at {clock(world.now)}", totals(world, sheets, orders)),
-  ].join("\n")
+  ]
+
+  if discards is some(gone) {
+    sections.push(section("Discarded", gone.map(discard => discard_text(discard))))
+  }
+
+  sections.push(section("Totals at {clock(world.now)}", totals(world, sheets, orders)))
+  sections.join("\n")
 }
 
 fn section(title: Str, lines: [Text]) -> Text {
@@ -163,6 +171,11 @@ fn piece_lines(sheets: [SheetOutcome], is_listed: fn(Fate) -> Bool) -> List<Text
   sheets.flat_map(sheet => sheet.pieces.filter(piece => is_listed(piece.fate)).map(piece => {
     "{piece.name} on {sheet.board.name}, {place_text(piece.rect)}: {piece.fate.text}"
   }))
+}
+
+fn discard_text(discard: Discard) -> Text {
+  board = discard.board
+  "{board.name} at {discard.cutter}: {board.material}, {board.width}x{board.height}"
 }
 
 fn totals(world: World, sheets: [SheetOutcome], orders: [OrderOutcome]) -> List<Text> {
