@@ -1,9 +1,10 @@
 import random
 import ./audit { find_breach }
 import ./catalog { Catalog }
-import ./geometry { are_apart }
+import ./geometry { Length, are_apart }
 import ./ids { PartId }
 import ./invent { invent }
+import ./offcuts { discard_used_up }
 import ./simulation { simulate_workshop }
 import ./workshop { Deadline, FaultKind, MatchedSet, Part, PercentCut, Weather, parse }
 
@@ -141,6 +142,7 @@ type History {
   sound: Set<Place> = Set(),
   good: Set<Place> = Set(),
   credits: Map<Text, Place> = Map(),
+  discarded: Set<Text> = Set(),
 }
 
 fn place_of(world: World, placement: Placement) -> Place {
@@ -148,7 +150,7 @@ fn place_of(world: World, placement: Placement) -> Place {
 }
 
 // Runs one shift from its file, as the command does, and returns the next shift's workshop.
-fn History.work(edit self, shop: Workshop, seed: Int) -> Workshop {
+fn History.work(edit self, shop: Workshop, seed: Int, min_offcut: Length?) -> Workshop {
   catalog = Catalog(parse(shop.file_text()))
   catalog.check_names()
   expect catalog.shop == shop
@@ -157,9 +159,18 @@ fn History.work(edit self, shop: Workshop, seed: Int) -> Workshop {
   @note_cuts(world)
   @note_credits(world)
 
-  next = next_shift(world)
+  var next = next_shift(world)
+  if min_offcut is some(side) {
+    @discarded.extend(discard_used_up(edit next, side).map(discard => "{discard.board.name}"))
+  }
+
   boards = Map.of(next.cutters.flat_map(machine => machine.sheets), board => (board.name, board))
   for (sheet, rect), part in @cuts {
+    if @discarded.has(sheet) {
+      expect not boards.has(sheet) and (@credits.has(part) or not @sound.has((sheet, rect)))
+      continue
+    }
+
     kept = boards[sheet].pieces.first_where(piece => piece.rect() == rect)
     expect boards[sheet].holes.has(rect) == (kept is none)
     if @good.has((sheet, rect)) and not @credits.has(part) {
@@ -205,13 +216,30 @@ fn History.note_credits(edit self, world: World) {
 
 type FewCutters = Int where 1 <= it <= 3
 
-// The shifts are so short that many end in a cut, a fault or a call, with word still on its way.
 test "over a chain of shifts nothing is cut over, and each part is credited once" (
   seed: Int,
   cutters: FewCutters,
   is_storm: Bool,
 ) {
   set_time_limit(120s)
+  check_chain(seed, cutters, is_storm, min_offcut: none)
+}
+
+// The invented offcuts are 300 to 500 mm high, so at these sizes they're used up by a few cuts.
+type MinOffcut = Int where 100 <= it <= 300
+
+test "discarding offcuts after each shift loses no sound piece of an uncredited part" (
+  seed: Int,
+  cutters: FewCutters,
+  is_storm: Bool,
+  min_offcut: MinOffcut,
+) {
+  set_time_limit(120s)
+  check_chain(seed, cutters, is_storm, min_offcut)
+}
+
+// The shifts are so short that many end in a cut, a fault or a call, with word still on its way.
+fn check_chain(seed: Int, cutters: FewCutters, is_storm: Bool, min_offcut: Length?) {
   var rng = random.new(seed), shop = invent(seed, cutters, 4), history = History {}
   if is_storm {
     for extra in 1..=3 { shop.faults.append(invent(seed +% extra, cutters, 4).faults) }
@@ -228,10 +256,10 @@ test "over a chain of shifts nothing is cut over, and each part is credited once
   for _ in 0..12 {
     shop.minutes = rng.between(0, 7)
     shop.inspections.extend(List.filled_by(rng.between(0, 1), _ => rng.between(0, 7)))
-    shop = history.work(shop, rng.below(1000))
+    shop = history.work(shop, rng.below(1000), min_offcut)
   }
 
-  shop = history.work(Workshop { ..shop, minutes: ordered.shop.minutes }, seed)
+  shop = history.work(Workshop { ..shop, minutes: ordered.shop.minutes }, seed, min_offcut)
   expect Catalog(parse(shop.file_text())).shop.orders.is_empty()
   for at, group in ordered.groups {
     parts = List.filled_by(group.shapes.size, member => PartId { group: GroupId(at), member })

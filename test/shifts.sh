@@ -47,3 +47,29 @@ done > out
 expect_line '== Totals at 3:44:00 =='
 [ "$(grep -c ': completed at ' out)" = 500 ]
 grep -qF '"orders": []' 6.json
+
+# Discarding at the end of the first of those shifts takes just the listed sheets out of its file.
+"$PROGRAM" run 1.json --next kept.json --min-offcut 200 > out
+sed -n '/^== Discarded ==$/,/^$/s/ at .*//p' out > listed
+sheet_names() { sed -n 's/^ *{"name": "\([^"]*\)", "material": "[a-z]*", "width".*/\1/p' "$1"; }
+sheet_names kept.json > kept
+sheet_names 2.json | grep -vxFf kept | cmp - listed
+[ -s listed ]
+
+# 20,000 scattered holes, and room for the square only at the far edge. Listing all the gaps among
+# them would take many minutes.
+holes=$(awk 'BEGIN {
+  for (at = 1; at < 20000; at++) {
+    printf "{\"x\": %d, \"y\": %d, \"width\": 5, \"height\": 5},\n", at * 7919 % 899990, at * at % 999983
+  }
+}')
+
+cat > riddled.json <<END
+{"minutes": 1, "orders": [], "cutters": [{"name": "A", "speed": 1, "sheets": [
+  {"name": "a", "material": "oak", "width": 1000000, "height": 1000000,
+   "holes": [$holes {"x": 899994, "y": 0, "width": 5, "height": 1000000}]}]}]}
+END
+timeout 20 "$PROGRAM" run riddled.json --next kept.json --min-offcut 100000 > out
+[ "$(grep -c '{"x": ' kept.json)" = 20000 ]
+timeout 20 "$PROGRAM" run riddled.json --next kept.json --min-offcut 100001 > out
+expect_line 'a at A: oak, 1000000x1000000'
