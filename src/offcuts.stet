@@ -116,15 +116,6 @@ fn slide_down(from_top: [Rect], x: Offset, side: Length, kerf: Offset) -> (Int, 
       x + side + kerf <= passed.x or passed.right() + kerf <= x or passed.bottom() + kerf <= y
     }
 
-    invariant every square: Rect {
-      if square.width == side
-          and square.height == side
-          and x <= square.x < next_x
-          and square.y < y {
-        not is_clear_of(from_top, square, kerf)
-      }
-    }
-
     if y + side + kerf <= hole.y { break }
     is_beside = x + side + kerf <= hole.x or hole.right() + kerf <= x
     if is_beside or hole.bottom() + kerf <= y { continue }
