@@ -8,6 +8,7 @@ scrap and the pieces that await inspection.
     tmp/main run examples/workshop.json
     tmp/main run examples/workshop.json --seed 2 --svg tmp/sheets.svg
     tmp/main run examples/workshop.json --next tmp/tomorrow.json
+    tmp/main run examples/workshop.json --next tmp/tomorrow.json --min-offcut 100
     tmp/main invent --seed 7 --cutters 4 --orders 12 | tmp/main run -
 
 The same file and seed always give the same run. `invent` prints a made-up workshop. The exit code
@@ -90,6 +91,18 @@ these:
   being cut is doubtful, as if the laser had just stopped. Every other area that a laser started on
   becomes a hole, after the old ones and in the order of cutting.
 
+`--min-offcut MM`, from 1 to 1,000,000, also leaves the used-up offcuts out of that file
+(src/offcuts.stet), and lists them under `== Discarded ==`, just before the report's totals. It
+needs `--next`, and doesn't change the run.
+- An offcut is a sheet that's marked as one, or has been cut into. A new sheet stays, however small.
+- It's used up if an upright MM by MM square fits nowhere on it, at least a kerf from every cut area.
+  No kerf is needed at the edge, an exact fit counts, and reservations take no room.
+- One that still has `pieces` stays until they've become holes, so that none of them is lost.
+- The other sheets keep their order, and a cutter that's left with none stays in the file.
+
+Finding that a sheet has no such room takes about a quarter of a second among 10,000 scattered
+holes, and half a minute among 100,000.
+
 ## What's proved and what's tested
 The numbers are those of the rules in NOTES.md. The proofs cover every input, but say nothing of a
 run that stops with a panic.
@@ -144,12 +157,17 @@ run that stops with a panic.
   leaves it with its holder. Of the groups that it's asked for, a cutter gives back just those for
   which its queue has as many cuts as the desk says they have parts, and drops those cuts and no
   others. The desk then frees just those groups.
-- **Between shifts (10, 11).** In the next workshop, each sheet is still at its cutter, with its old
-  holes. Each area that a laser started on there is a hole, if it failed inspection or its part has
-  its credit. Otherwise it's a piece of that part, which is good just if its cutter had it as good.
-  An order that lacks a credit stays whole, and lists just what has its credit. When a run starts,
-  each of the file's holes and pieces counts as cut at its cutter, and the desk has each good piece.
+- **Between shifts (10, 11).** In the next workshop, before any discarding, each sheet is still at
+  its cutter, with its old holes. Each area that a laser started on there is a hole, if it failed
+  inspection or its part has its credit. Otherwise it's a piece of that part, which is good just if
+  its cutter had it as good. An order that lacks a credit stays whole, and lists just what has its
+  credit. When a run starts, each of the file's holes and pieces counts as cut at its cutter, and
+  the desk has each good piece.
   A run whose audit finds a breach has no next workshop worked out.
+- **Discarding (11, 13, 14).** A sheet is taken out of the next workshop just if it's an offcut, has
+  no pieces, and has no place for the square a kerf from its holes, however many those are. The
+  other sheets keep their order, and nothing else changes. The list that's made for the report has
+  each sheet that was taken out, with its cutter, and no other.
 
 ### Checked on every run
 An audit, which calls none of the nodes' rules, makes the command exit with 1 if it finds a breach.
@@ -183,5 +201,7 @@ These are tested by examples, and by runs of invented workshops with lost packet
   finding a part by its full name, and that what's in `credited` isn't cut again.
 - The next file's times and percentages, that it has no spare holes, pieces or orders, and that a
   doubtful piece is waited for afresh.
+- That the command discards only when it's asked to, saves what's left, and prints each discarded
+  sheet once, in the file's order.
 - That the simulation strikes the right node at the right time, which files are refused, and the
   output.
