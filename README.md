@@ -104,70 +104,79 @@ Finding that a sheet has no such room takes about a quarter of a second among 10
 holes, and half a minute among 100,000.
 
 ## What's proved and what's tested
-The numbers are those of the rules in NOTES.md. The proofs cover every input, but say nothing of a
-run that stops with a panic.
+The numbers are those of the rules in NOTES.md. Where a rule says more than its entry here, the rest
+isn't proved. A *group* is a matched set or one loose part, and a *call* asks for offers on groups.
+
+The proofs cover every input, but say nothing of a run that stops with a panic. They start from the
+sheets, groups and deadlines that the program made of the file, and end before anything is printed
+or saved. That those match the file, and that the output is right, is only tested.
 
 ### Proved
-- **Overlaps (1).** A cutter's rack is built with its own sheets, as the file describes them. Space
-  that a sheet reserves is on the sheet, and at least a kerf from every other reservation, hole and
-  cut. A laser only cuts a reserved place, which its cutter has already saved as burned. No stop or
-  restart forgets such an area, so no two of a laser's cuts on a sheet come within a kerf.
-- **Layouts.** A layout's places are free, a kerf apart and of their parts' sizes. Each group in the
-  call gets one sheet for all of its parts, or for all that a started sheet lacks. The material is
-  right, apart from on a started sheet, where it isn't looked at again. A cutter holds just the
-  reservations of its open offer and its queue. So it never tries to reserve a place that isn't
-  free, or to release or cut one that isn't reserved.
-- **Credits (2, 3).** A loose part or a set has either no credit, or exactly one piece credited for
-  each of its parts, all from one sheet. Each is a piece of that very part, which a laser started on
-  or the file gave, and which its cutter has as good. The credit is given as soon as the desk knows
-  of every part from one sheet, and never changes during a run.
-- **Offers (4).** An offer states the new material of the layout that's reserved for it, and a time
-  that allows for the cutter's current cut or repair, its queue and the offer's own cuts. The desk
-  keeps every offer that reaches it for the open call. It waits until the call closes for each
-  cutter that it called, unless that has answered or missed a call. An award is only sent to the
-  on-time offer with the least new material, or if all are late, to the first to finish. If a cutter
-  that it called offers on time, the call does end in an award, unless the desk loses its power, or
-  drops the call after a silence.
+- **Overlaps (1).** A cutter has its own sheets and no others. Space that it reserves is on the
+  sheet, and at least a kerf from every other reservation, hole and cut. A laser only cuts a reserved
+  place, which its cutter has already saved as burned. No stop or restart forgets such an area, so
+  no two of a laser's cuts on a sheet come within a kerf.
+- **Layouts.** A layout's places are free, a kerf apart and of their parts' sizes. Each group gets
+  one sheet for all of its parts, or for all that the call says a started sheet lacks. The material
+  is right, though it isn't looked at again on a set's started sheet. A cutter reserves just the
+  space for its open offer and its queue.
+- **Credits (2, 3).** A group has either no credit, or exactly one piece credited for each of its
+  parts, all from one sheet. Each is a piece of that very part, which a laser started on or the file
+  gave, and which its cutter has as good. The credit is given as soon as the desk knows of every
+  part from one sheet, and never changes during a run. A part can still be *cut* twice.
+- **Offers (4).** An offer states the new material of its layout. Its time allows for the cutter's
+  queue and its own cuts, from when the cutter expects its laser to be free. That this expectation is
+  right is checked on every run, and not proved.
+- **Awards (4).** The desk keeps every offer that reaches it while the call is open. Of those, only
+  the on-time one with the least new material can win, or if all are late, the first to finish.
+  Unless the desk loses its power or drops the call after a silence, it waits until closing time for
+  each called cutter that hasn't answered or missed a call, and an on-time offer means an award.
 - **Silences.** When the desk hears anyone after a minute of hearing nobody, a call that's open gets
   no award, unless every cutter has answered it or it's already a repeat. The next call goes to
   every cutter, and stays open for its whole time unless all answer, or another silence drops it.
 - **Stops (5).** A jam or a restart makes the piece under the laser doubtful, if there is one, and
   leaves every other piece as it was. The desk is sent word of that piece and of every open job.
-  After that only an inspection changes a doubtful piece, and a good piece stays good.
-- **Messages.** Whatever is lost or repeated and whichever nodes restart, what a node has been given
-  is the start of what the other sent it, once and in order. A message is kept until it has arrived.
-- **Steps toward completion (6).** A group that has no credit needs cutting, unless a doubtful piece
-  is being waited for, and no wait is set to run past the deadline. A cutter drops no open job
-  without saying so. The desk takes back the groups of a job that's over, or of a silent cutter.
-  When it's in touch with a cutter, looks for work and opens no call, each group that needs a home
-  was set aside in the last five minutes. A call asks for the shapes and material of the desk's
-  groups.
+  For the rest of the run, only an inspection changes a doubtful piece, and a good piece stays good.
+- **Messages.** Whatever is lost or repeated and whichever nodes restart, a node gets the other's
+  messages in order, with none skipped or repeated. A message is kept until it has arrived.
+- **Steps toward completion (6).** Completion itself isn't proved, but these are:
+  - A group that has no credit counts as needing to be cut, unless a doubtful piece is being waited
+    for. For a piece that was stopped in this shift, that wait isn't set to run past the deadline.
+  - A job stays open at its cutter until that sends word that it's over. The desk takes back the
+    groups of a job that's over, or of a silent cutter.
+  - Every ten seconds, a desk that's in touch with a cutter has a call open, unless all that needs
+    a home was set aside in the last five minutes. A call asks for its groups' shapes and material.
 - **Urgency.** A call is for the groups of just one order. None is opened while a group that's due
-  sooner needs a home, unless that group has been set aside.
-- **Room (7).** The free space that a rack plans on has every free place of its sheet and no other,
-  even if it's remembered. If that has at most five holes, cuts and reservations, and up to five
-  parts fit in it, the packing with its search doesn't refuse them. The search always ends. A
-  working cutter that's called in time for one such set, or for the rest of one, makes an offer. If
-  the set is unstarted and fits an offcut or a started sheet, that offer takes no new material.
+  sooner needs a home, unless that group has been set aside. This is only about calls: a rush order
+  still waits behind the jobs that a cutter has already won.
+- **Room (7).** A working cutter that's called in time for just one group makes an offer, if one of
+  its sheets fits the group, or what the call says that sheet lacks of it. If the group is unstarted
+  and fits an offcut or a started sheet, the packing takes no new material. Both hold for up to five
+  parts, on a sheet with at most five holes, cuts and reservations. Past that, it isn't proved that
+  room is found, even for a single part. The search always ends.
 - **Setting aside (8).** A group is only set aside by a call for it that was answered, got no offer,
-  and in which no answer named it as one that the cutter could take. A working cutter that's called
-  in time and makes no offer names every group that rule 7 says it has room for.
-- **Moving late work (9).** A call that anyone answered marks a group for a cutter's return just if
-  that cutter didn't answer, and the group was set aside or awarded late. Asking for late work back
-  leaves it with its holder. Of the groups that it's asked for, a cutter gives back just those for
-  which its queue has as many cuts as the desk says they have parts, and drops those cuts and no
-  others. The desk then frees just those groups.
-- **Between shifts (10, 11).** In the next workshop, before any discarding, each sheet is still at
-  its cutter, with its old holes. Each area that a laser started on there is a hole, if it failed
-  inspection or its part has its credit. Otherwise it's a piece of that part, which is good just if
-  its cutter had it as good. An order that lacks a credit stays whole, and lists just what has its
-  credit. When a run starts, each of the file's holes and pieces counts as cut at its cutter, and
-  the desk has each good piece.
-  A run whose audit finds a breach has no next workshop worked out.
+  and in which no cutter said that it could take that group alone. Within the limits under Room, a
+  working cutter that's called in time and has room for the group does offer or say so.
+- **Moving late work (9).** It isn't proved that a move never gets a part cut twice, but these are:
+  - When an answered call sets a group aside or awards it late, the desk notes just which cutters
+    didn't answer, so that it can call again when they're back.
+  - Asking for late work back leaves it with its holder. That gives back just the groups that still
+    have a cut in its queue for every part, and drops those cuts and no others. The desk then frees
+    just those groups.
+- **Between shifts (10, 11).** These are about one change of shift, before any discarding:
+  - Each sheet is still at its cutter, with its old holes.
+  - Each area that a laser started on is a hole, if it failed inspection or its part has its credit.
+    Otherwise it's a piece of that part, which is good just if its cutter had it as good.
+  - An order that lacks a credit stays whole, and lists just what has its credit.
+  - When a run starts, each hole and piece counts as cut at its cutter, and the desk has each good
+    piece.
+  - A run whose audit finds a breach has no next workshop worked out.
 - **Discarding (11, 13, 14).** A sheet is taken out of the next workshop just if it's an offcut, has
   no pieces, and has no place for the square a kerf from its holes, however many those are. The
   other sheets keep their order, and nothing else changes. The list that's made for the report has
-  each sheet that was taken out, with its cutter, and no other.
+  each sheet that was taken out, with its cutter, and no other. This goes by the next workshop's
+  kerf and holes. That the kerf is the same as before, and that no hole is listed where nothing was
+  cut, is only tested.
 
 ### Checked on every run
 An audit, which calls none of the nodes' rules, makes the command exit with 1 if it finds a breach.
@@ -191,17 +200,18 @@ These are tested by examples, and by runs of invented workshops with lost packet
 - That a cutter's return does bring back the marked work and no other, that no part is cut twice by
   the move in a whole run, and that work which keeps coming back doesn't shut out other orders.
 - That a set is recalled when a doubtful piece that it counted on is lost, and that a single stop
-  doesn't make an order late while another cutter has the time and the room.
-- That the groups, which the nodes and the audit both go by, are those in the file, and that a lot
-  has all of its order's groups that need a home, unless it was split.
+  doesn't make an order late while another cutter has the room, and still has the time once the wait
+  for the inspector is over.
+- That the sheets, groups and deadlines, which the nodes and the audit both go by, are those in the
+  file, and that a lot has all of its order's groups that need a home, unless it was split.
 - Which sheets a layout uses, and that it has no spare places. A lot's sets and loose parts are
   placed one after another, so a tighter layout of the whole lot can be missed. Rule 7 is only
   tested for a set in a lot of several groups.
 - Rules 10 to 12 over a whole chain of shifts. That includes writing the file and reading it back,
   finding a part by its full name, and that what's in `credited` isn't cut again.
-- The next file's times and percentages, that it has no spare holes, pieces or orders, and that a
-  doubtful piece is waited for afresh.
-- That the command discards only when it's asked to, saves what's left, and prints each discarded
-  sheet once, in the file's order.
+- The next file's kerf, speeds, network, times and percentages, that it has no spare holes, pieces or
+  orders, and that a doubtful piece is waited for afresh.
+- That the command discards only when it's asked to and by the size that it's given, saves what's
+  left, and prints each discarded sheet once, in the file's order.
 - That the simulation strikes the right node at the right time, which files are refused, and the
   output.
