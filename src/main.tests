@@ -1352,3 +1352,81 @@ test "--min-offcut needs --next, and a whole number from 1 to 1,000,000" with sc
     }
   })
 }
+
+// A report's timeline, orders and totals.
+fn outline_of(report: Str) -> Text {
+  (_, some(totals)) = report.cut_text("== Totals at ") else panic("a report has totals")
+  amounts = totals.lines()[1..].join("\n")
+  "{section(report, "Timeline")}\n\n{section(report, "Orders")}\n\n{amounts}"
+}
+
+fn ada_alone(take sheets: List<Board>, take orders: List<Order>, minutes: Minutes) -> Workshop {
+  Workshop { minutes, cutters: [Machine { name: "Ada", speed: 10, sheets }], orders }
+}
+
+// Three shelves and a top only just fit one of Ada's sheets.
+fn with_benches(count: Int, due: Minutes, minutes: Minutes) -> Workshop {
+  parts: List<Part> = [
+    Part { name: "shelf", width: 400, height: 280, count: 3 * count },
+    Part { name: "top", width: 1200, height: 700, count },
+  ]
+
+  bench = Order { name: "bench", material: "ply", due, parts }
+  ada_alone([ply_board("birch", 1220, 1000)], [bench], minutes)
+}
+
+test "a late order that only one cutter can take is cut whole" with scenarios {
+  with_tool(() => {
+    expect outline_of(report_of(with_benches(1, due: 10, minutes: 15))) == """
+      0:00:02  Ada wins bench/shelf#1, bench/shelf#2, bench/shelf#3 and 1 more
+                 Ada offered 1.220 m2 new, done by 0:14:20 (late)
+
+      bench: completed at 0:13:52, late by 0:03:52
+
+      orders completed: 1 of 1
+      credited: 4 pieces, 1.176 m2
+      scrap: 0 pieces, 0.000 m2
+      awaiting inspection: 0 pieces, 0.000 m2
+      new material: 1.220 m2
+      packets lost: 0 of 194
+      """
+  })
+}
+
+test "an order that's shared between cutters has its largest parts placed first" with scenarios {
+  with_tool(() => {
+    var shop = with_benches(2, due: 60, minutes: 20)
+    shop.cutters.push(Machine {
+      name: "Bram",
+      speed: 10,
+      sheets: [ply_board("poplar", 1220, 1000)],
+    })
+
+    expect outline_of(report_of(shop)) == """
+      0:00:08  Ada wins bench/top#1
+                 Ada offered 1.220 m2 new, done by 0:07:08
+                 Bram offered 1.220 m2 new, done by 0:07:08
+      0:00:10  Bram wins bench/top#2
+                 Bram offered 1.220 m2 new, done by 0:07:10
+      0:00:12  Ada wins bench/shelf#1, bench/shelf#2
+                 Ada offered 0.000 m2 new, done by 0:11:31
+                 Bram offered 0.000 m2 new, done by 0:11:33
+      0:00:16  Bram wins bench/shelf#3, bench/shelf#4
+                 Bram offered 0.000 m2 new, done by 0:11:33
+      0:00:20  Ada wins bench/shelf#5
+                 Ada offered 0.000 m2 new, done by 0:13:57
+                 Bram offered 0.000 m2 new, done by 0:13:59
+      0:00:22  Bram wins bench/shelf#6
+                 Bram offered 0.000 m2 new, done by 0:13:59
+
+      bench: completed at 0:14:00, on time
+
+      orders completed: 1 of 1
+      credited: 8 pieces, 2.352 m2
+      scrap: 0 pieces, 0.000 m2
+      awaiting inspection: 0 pieces, 0.000 m2
+      new material: 2.440 m2
+      packets lost: 0 of 542
+      """
+  })
+}
