@@ -368,7 +368,7 @@ pub fn Desk.tick(edit self, now: Int) -> List<Decision> {
   }
 
   // Any other call's job goes to the best offer when it closes, if that's on time or the lot can't
-  // be split.
+  // be shared out.
   claim if old @auction is some(auction)
       and @must_award(auction)
       and not (old self).is_spoiled(auction) {
@@ -786,7 +786,12 @@ spec fn Desk.best_of(self, auction: Auction) -> Offer? {
 
 spec fn Desk.must_award(self, auction: Auction) -> Bool {
   @deadline_of(auction) is some(due)
-    and any offer in auction.offers { offer.done_at <= due or auction.lot.size == 1 }
+    and any offer in auction.offers { offer.done_at <= due or not auction.can_be_shared() }
+}
+
+// There are several groups, and a second cutter has said that it could take one of them.
+spec fn Auction.can_be_shared(self) -> Bool {
+  @lot.size != 1 and (@offers.size > 1 or any id: GroupId { @takeable.has(id) })
 }
 
 // The call was answered, but nobody offered for the lot or could take this group of it.

@@ -1,3 +1,4 @@
+import random
 import ./geometry { Rect }
 import ./ids { PartId, SheetId }
 import ./messages { Answer }
@@ -377,4 +378,34 @@ test "a call that's made again isn't dropped for another silence" {
   bench.answer(0, (0, 500))
   bench.wait(170, heard: [0])
   expect bench.told(0).last() == :award(JobId(1))
+}
+
+// Every call for several groups is either refused or late, so the lot ends up in single groups.
+test "however a lot is split, started sets get their room first, and then the largest" (seed: Int) {
+  var rng = random.new(seed)
+  groups: List<Group> = List.filled_by(rng.between(2, 9), _ => {
+    shape = Shape { width: 10 * rng.between(1, 3), height: 10, can_turn: true }
+    Group { ..ordered(0), shapes: List.filled(rng.between(1, 3), shape) }
+  })
+
+  is_started = groups.map(group => group.shapes.size > 1 and rng.chance(0.3))
+  var bench = Bench(groups), awarded = List<Int>()
+  for at in 0..groups.size {
+    if is_started[at] { bench.report(0, :good(cut_from(5, at))) }
+  }
+
+  while awarded.size < groups.size {
+    lot = bench.lot()
+    if lot is [only] {
+      awarded.push(only)
+      bench.answers((0, 100), none)
+    } else if rng.chance(0.5) {
+      bench.refusals(lot, [])
+    } else {
+      bench.answers((0, 2000), (0, 2000))
+    }
+  }
+
+  areas = groups.map(group => group.shapes.sum(shape => shape.width * shape.height))
+  expect awarded.map(at => (not is_started[at], -areas[at], at)).is_sorted()
 }

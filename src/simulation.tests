@@ -412,3 +412,31 @@ test "an order is completed on a slow and very lossy network, with one cutter de
   expect find_breach(world) is none
   expect world.desk.saved.accounts.all(account => account.is_credited())
 }
+
+// Ann has one or two sheets, which her parts about fill. Bo answers, but has only teak.
+test "a deadline never changes what's cut or where, if only one cutter can do the work" (
+  seed: Int,
+) {
+  set_time_limit(120s)
+  var rng = random.new(seed), shop = Workshop { ..two_cutters([], due: 1000), minutes: 20 }
+  shop.cutters[1].sheets[0].material = "teak"
+  shop.cutters[0].speed = 20
+  shop.cutters[0].sheets = List.filled_by(rng.between(1, 2), at => Board {
+    name: "{at}",
+    material: "birch",
+    width: rng.between(400, 600),
+    height: 500,
+  })
+
+  shop.orders[0].parts = List.filled_by(rng.between(2, 4), at => Part {
+    name: "{at}",
+    width: rng.between(50, 400),
+    height: rng.between(50, 400),
+    count: rng.between(1, 2),
+  })
+
+  unhurried = simulate_workshop(Catalog(shop), seed).stations[0].burns
+  shop.orders[0].due = rng.between(0, 4)
+  hurried = simulate_workshop(Catalog(shop), seed).stations[0].burns
+  expect hurried.map(burn => burn.placement) == unhurried.map(burn => burn.placement)
+}
