@@ -45,15 +45,18 @@
   aside, the lot is halved. A cutter that's jammed for good can take nothing.
 - If no offer meets the deadline, the parts are offered again in two halves. A single part or set
   that can't be on time goes to the offer that finishes first. So does a whole lot that's already
-  overdue, if that offer finishes within ten minutes.
+  overdue, if that offer finishes within ten minutes. A late lot also goes whole to its only offer,
+  if no other cutter that answered could take any of it.
 - One more node, the order desk, asks for all offers and keeps the credits, since a machine that has
   lost its power can't pass on its own parts.
 - An offer is for a whole lot, which is all of one order's parts that have no home. A lot is only
   split if nobody offers to cut it all in time, and not to save material. Its halves, or what's
   left once some of it is set aside, come before all other work, apart from orders that are due
   sooner.
-- A lot's started sets are placed first, and then its sets and loose parts from the largest down.
-  For rule 7, the parts that are placed before a set count as reservations.
+- A lot's started sets are placed first, and then its other sets and loose parts. Each of the two
+  goes from the largest whole area down, with ties as they were. A lot is put in the same order
+  before it's halved, and the timeline lists each half so. For rule 7, the parts that are placed
+  before a set count as reservations.
 - A set goes on the smallest offcut or started sheet that's found to have room. But if only the full
   search finds that room, and the whole lot then doesn't fit or takes more new material, the cutter
   offers the layout that it finds without the search.

@@ -39,6 +39,9 @@ set still lacks, on its own sheet. For larger sets and busier sheets, a layout m
 A search mostly takes under a millisecond, but up to about half a second for a set that only just
 doesn't fit among five holes. One that fails isn't repeated while the sheet stays the same.
 
+An order that's split between cutters can still miss a tight layout. Its largest parts are given out
+first, but each half is packed with no thought for the next, so a part can be left without room.
+
 The desk has one call open at a time, which takes from two seconds to most of a simulated minute.
 Orders that come faster than that wait, however many cutters there are.
 

@@ -5,7 +5,7 @@ import ./ids { CutterId, GroupId, JobId }
 import ./link { Link, Packet }
 import ./messages { Call, Instruction, LateWork, Recall, Report }
 import ./offers { Offer, best_offer }
-import ./rack { Need, Placement }
+import ./rack { Need, Placement, in_placing_order }
 import ./space { Shape }
 
 // The first two are on top of the network's longest round trip. A call has to be the shorter, or it
@@ -589,10 +589,7 @@ fn Desk.open(edit self, take lot: Lot, is_repeat: Bool, now: Int) {
   job = JobId(@saved.job_count)
   @saved.job_count += 1
   closes_at = now + offer_seconds + @round_trip
-  needs = lot.map(id => {
-    Group { material, shapes, .. } = @group(id)
-    Need { group: id, material, shapes, starts: @account(id).starts(now) }
-  })
+  needs = @needs_of(lot, now)
 
   // After a silence, every cutter is called and waited for, even one that seems to be gone.
   called = if @is_back { @cutters() } else { @heard_at.keys() }
@@ -606,6 +603,13 @@ fn Desk.open(edit self, take lot: Lot, is_repeat: Bool, now: Int) {
   }
 
   @auction = Auction { job, lot, closes_at, called, is_repeat }
+}
+
+fn Desk.needs_of(self, lot: Lot, now: Int) -> List<Need> {
+  lot.map(id => {
+    Group { material, shapes, .. } = @group(id)
+    Need { group: id, material, shapes, starts: @account(id).starts(now) }
+  })
 }
 
 fn Desk.close(edit self, auction: Auction, now: Int) -> Award? {
@@ -692,8 +696,12 @@ fn Desk.pick_winner(edit self, auction: Auction, now: Int) -> Offer? {
   due = @group(lot[0]).due
   best = best_offer(auction.offers, due)
   if best is some(offer) {
+    // Splitting one cutter's work would gain no time, and could lose its layout.
+    is_only_taker = auction.offers.size == 1 and auction.takeable.is_empty()
     is_overdue_but_soon = due <= now and offer.done_at <= now + soon_seconds
-    if offer.done_at <= due or lot.size == 1 or is_overdue_but_soon { return offer }
+    if offer.done_at <= due or lot.size == 1 or is_only_taker or is_overdue_but_soon {
+      return offer
+    }
   }
 
   if auction.answered.is_empty() { @halves.push(lot) } else { @set_aside_or_halve(auction, now) }
@@ -721,8 +729,9 @@ fn Desk.set_aside_or_halve(edit self, auction: Auction, now: Int) {
   }
 
   if rest.size < auction.lot.size { return @halves.push(rest) }
-  @halves.push(copy rest[rest.size / 2..])
-  @halves.push(copy rest[..rest.size / 2])
+  in_order = in_placing_order(@needs_of(rest, now)).map(need => need.group)
+  @halves.push(copy in_order[in_order.size / 2..])
+  @halves.push(copy in_order[..in_order.size / 2])
 }
 
 // Whether this is the earlier desk after these reports. Each account has gained the good pieces of

@@ -104,10 +104,27 @@ test "a call waits for a missing answer until it closes, and a later answer is i
 
 test "a lot that can't be on time is halved, and a single group goes to the earliest" {
   var bench = Bench([ordered(0), ordered(0), ordered(0)])
-  bench.answers((0, 2000), none)
+  bench.answers((0, 2000), (0, 2000))
   expect bench.lot() == [0]
   bench.answers((0, 1200), (9000, 1100))
   expect bench.holder(0) == 1 and bench.lot() == [1, 2]
+}
+
+test "a late lot goes whole to its only offer, unless another cutter could take some of it" {
+  var bench = Bench([ordered(0), ordered(0), ordered(0)])
+  bench.answer(0, (0, 2000))
+  takeable: List<GroupId>? = each(none, [], [GroupId(2)])
+  if takeable is some(groups) {
+    bench.reply(1, :refusal(groups))
+  } else {
+    bench.wait(30, heard: [0])
+  }
+
+  if takeable is some([_]) {
+    expect bench.lot() == [0] and bench.desk.saved.holders.is_empty()
+  } else {
+    expect bench.lot().is_empty() and bench.desk.saved.holders.size == 3
+  }
 }
 
 test "only a more urgent order interrupts a split lot, which then goes on where it was" {
@@ -125,10 +142,10 @@ test "only a more urgent order interrupts a split lot, which then goes on where 
 
 test "an overdue lot stays whole if it can be done soon" {
   var bench = Bench([ordered(0, due: 0), ordered(0, due: 0), ordered(0, due: 0)])
-  bench.answers((0, 601), none)
+  bench.answers((0, 601), (0, 601))
   bench.answers((0, 100), none)
   expect bench.lot() == [1, 2]
-  bench.answers(none, (0, 600))
+  bench.answers((0, 601), (0, 600))
   expect bench.holder(1) == 1 and bench.holder(2) == 1
 }
 
@@ -174,7 +191,7 @@ test "an order's set-aside groups come back together, and are halved if they now
   bench.wait(1)
   expect bench.lot() == [0, 1, 2]
 
-  if each(false, true) { bench.refusals([0, 1], [2]) } else { bench.answers((0, 2000), none) }
+  if each(false, true) { bench.refusals([0, 1], [2]) } else { bench.answers((0, 2000), (0, 2000)) }
   expect bench.desk.refused_at.is_empty() and bench.lot() == [0]
   bench.answers((0, 400), none)
   expect bench.lot() == [1, 2]

@@ -41,6 +41,11 @@ fn Need.area(self) -> i128 {
   @shapes.sum(shape => i128(shape.width * shape.height))
 }
 
+// Started sets get their room first, since only one sheet can finish each, and then the largest.
+pub fn in_placing_order(needs: [Need]) -> List<Need> {
+  needs.sorted_by(need => (need.starts.is_empty(), -need.area()))
+}
+
 // Returns a layout of all the needs, or none if it finds none. Nothing is reserved yet.
 pub fn Rack.plan(edit self, needs: [Need]) -> Layout? {
   claim identical(@stock, old @stock)
@@ -55,9 +60,7 @@ pub fn Rack.plan(edit self, needs: [Need]) -> Layout? {
     }
   }
 
-  // Started sets go first, since only one sheet can finish each.
-  in_order = needs.sorted_by(need => (need.starts.is_empty(), -need.area()))
-
+  in_order = in_placing_order(needs)
   var draft = @draft(needs)
   finds_before = @search.find_count
   layout = cheapest_layout(in_order, draft, edit @search)
