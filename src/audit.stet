@@ -3,7 +3,7 @@
 import ./catalog { Catalog }
 import ./desk { Award }
 import ./geometry { Rect }
-import ./ids { GroupId }
+import ./ids { GroupId, PartId, SheetId }
 import ./rack { Placement }
 import ./simulation { Burn, World }
 
@@ -11,6 +11,7 @@ pub table Breach | text: Str {
   off_sheet      | "a cut went over the edge of its sheet"
   overlap        | "a cut came too near to another, or to a hole"
   wrong_piece    | "a cut has the wrong size or material"
+  second_cut     | "a cutter cut a part again that it had already finished"
   credit_count   | "a part wasn't credited exactly once"
   unsound_credit | "a credited piece wasn't cut through"
   split_set      | "a matched set came from two sheets"
@@ -44,6 +45,8 @@ pub fn find_breach(world: World) -> Breach? {
   }
 
   for station in world.stations {
+    if has_second_cut(catalog, station.burns) { return :second_cut }
+
     pieces = station.cutter.saved.pieces
     if pieces.size != station.burns.size { return :wrong_record }
     for at, burn in station.burns {
@@ -84,6 +87,19 @@ fn check_cuts(catalog: Catalog, cuts: [Placement]) -> Breach? {
   }
 
   none
+}
+
+// A set may be begun afresh on another sheet. Cuts from earlier shifts are taken as they are.
+fn has_second_cut(catalog: Catalog, burns: [Burn]) -> Bool {
+  var finished = Set<(PartId, SheetId?)>()
+  for burn in burns {
+    Placement { part, sheet, .. } = burn.placement
+    key = (part, if catalog.group(part.group).shapes.size > 1 { sheet } else { none })
+    if burn.seconds > 0 and finished.has(key) { return true }
+    if burn.state is :finished { finished.add(key) }
+  }
+
+  false
 }
 
 // It's negative if they overlap.

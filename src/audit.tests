@@ -1,7 +1,7 @@
 import ./geometry { Offset }
 import ./ids { CutterId, JobId, PartId, SheetId }
 import ./offers { Offer }
-import ./simulation { simulate_workshop }
+import ./simulation { BurnState, simulate_workshop }
 import ./workshop
 
 const example: Str = embed "../examples/workshop.json"
@@ -50,4 +50,18 @@ test "the audit notices a wasteful or a late winner" {
   award = Award { job: JobId(0), lot: [GroupId(0)], winner: thrifty, offers: [thrifty, rival] }
   expect is_fair(example_catalog(), award)
   expect not is_fair(example_catalog(), Award { ..award, winner: rival })
+}
+
+test "the audit notices a second cut, unless it's of a set on another sheet or the first was stopped" {
+  (group, sheet, state, is_breach): (Int, Int, BurnState, Bool) = each(
+    (0, 6, :finished, true),
+    (6, 5, :finished, true),
+    (6, 6, :finished, false),
+    (0, 5, :stopped(80), false),
+  )
+
+  placement = Placement { ..side_at(0, 0), part: PartId { group: GroupId(group), member: 0 } }
+  first = Burn { placement, started_at: 0, seconds: 20, state }
+  second = Burn { ..first, placement: Placement { ..placement, sheet: SheetId(sheet) } }
+  expect has_second_cut(example_catalog(), [first, second]) == is_breach
 }

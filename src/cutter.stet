@@ -202,6 +202,7 @@ fn Cutter.answer(edit self, call: Call, now: Int) {
 fn Cutter.make_offer(edit self, call: Call, now: Int) -> Offer? {
   require @offered.is_empty()
   claim @is_true_answer(result, call, old self, now)
+  claim every cut in @offered { not @saved.would_cut_again(cut.placement, call) }
   claim if result is none { identical(@saved.rack.stock, old @saved.rack.stock) }
   claim identical(@saved.link, old @saved.link) and identical(@queue, old @queue)
 
@@ -447,6 +448,17 @@ spec fn Cutter.is_true_answer(self, answer: Offer?, call: Call, before: Cutter, 
     and layout.is_right_for(call.needs, before.saved.rack.stock)
     and offer.done_at == starts_at + work_seconds(@offered, @speed)
     and every cut in @offered { cut.job == call.job }
+}
+
+// This cutter has cut the part well or is cutting it, and it isn't of a set that's going to another
+// sheet.
+spec fn Saved.would_cut_again(self, placement: Placement, call: Call) -> Bool {
+  is_of_set = any need in call.needs { need.group == placement.part.group and need.shapes.size > 1 }
+  any piece in @pieces {
+    piece.placement.part == placement.part
+      and piece.quality is :good | :being_cut
+      and not (is_of_set and piece.placement.sheet != placement.sheet)
+  }
 }
 
 spec fn Cutter.must_offer(self, call: Call) -> Bool { call.needs is [need] and @must_take(need) }

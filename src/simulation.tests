@@ -440,3 +440,32 @@ test "a deadline never changes what's cut or where, if only one cutter can do th
   hurried = simulate_workshop(Catalog(shop), seed).stations[0].burns
   expect hurried.map(burn => burn.placement) == unhurried.map(burn => burn.placement)
 }
+
+// Ann has ample room. The outages are long enough for the desk to give up on her, and in some of
+// them she finishes more pieces than a packet can tell of.
+test "a lone cutter whose laser never stops cuts each part once, whatever the desk hears" (
+  seed: Int,
+) {
+  set_time_limit(120s)
+  var rng = random.new(seed), shop = Workshop { ..two_cutters([], due: 90), minutes: 120 }
+  shop.cutters.truncate(1)
+  shop.cutters[0].speed = rng.between(20, 80)
+  shop.cutters[0].sheets[0].height = 5000
+  shop.network = Weather { loss_percent: rng.between(0, 70), max_delay_seconds: rng.between(1, 5) }
+  shop.orders[0].due = rng.between(0, 90)
+  shop.orders[0].parts[0].count = rng.between(1, 50)
+  shop.orders[0].sets = List.filled_by(rng.between(0, 2), at => MatchedSet {
+    name: "{at}",
+    parts: [Part { ..three_squares, count: rng.between(2, 50) }],
+  })
+
+  for _ in 0..rng.between(1, 3) {
+    node: Text = if rng.chance(0.5) { "Ann" } else { desk_name }
+    shop.faults.push(Fault { at: rng.below(20), node, kind: :offline, minutes: rng.between(6, 15) })
+  }
+
+  world = simulate_workshop(Catalog(shop), seed)
+  expect find_breach(world) is none
+  expect world.desk.saved.accounts.all(account => account.is_credited())
+  expect world.stations[0].burns.size == world.catalog.groups.sum(group => group.shapes.size)
+}
