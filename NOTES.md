@@ -30,11 +30,17 @@
 13. A sheet that has room for the `--min-offcut` square is never discarded, however many holes it
     has.
 14. The report names just the sheets that the next file has lost.
+15. A cutter never offers to cut a part again that it has cut well or is cutting, unless it offers
+    that part's set on another sheet.
 
 ## Other rules
 - The finished pieces of a set that was stopped halfway are good, but they only count with the rest
   from the same sheet. So the machine that has that sheet may offer to cut just the rest, and any
   machine may offer the whole set. If the set is finished elsewhere, the first pieces are scrap.
+- A cutter counts its own good pieces, and the one under its laser, whether or not the desk has
+  heard of them. They stay in the call and the award, but get no new place and no second cutting
+  time. For a set, only those on the offered sheet count. A job that counts on the piece under the
+  laser isn't over until that cut has ended or been stopped.
 - A doubtful piece waits for the inspector for half of the time that's left to its order's deadline,
   and is cut again if it fails or that time runs out. A cutter that has won just the rest of that
   piece's set then frees its space and hands the set back, so that any machine can offer for it.

@@ -4,7 +4,7 @@ import ./ids { CutterId, GroupId, JobId, SheetId }
 import ./link { Link, Packet }
 import ./messages { Answer, Call, Instruction, LateWork, Recall, Report }
 import ./offers { Offer }
-import ./rack { Layout, Need, Placement, Rack }
+import ./rack { Layout, Need, Placement, Rack, places_only_the_rest }
 
 // The time to position the head and pierce the sheet, for each piece.
 const setup_seconds = 10
@@ -19,12 +19,21 @@ pub type Saved {
   pub readonly pieces: List<Piece> = [],
   pub readonly link: Link<Report, Instruction> = Link.new(),
   open_jobs: List<JobId> = [],
+  positions: Map<GroupId, List<Int>> = Map(),  // Where each group's pieces are in `pieces`.
   pub readonly carried: ProofOnly<List<Piece>> = proof_only([]),  // As they were at the start.
 }
   // Each piece is saved as burned, and is a kerf from every other piece of its sheet.
   claim every piece in @pieces { @rack.is_burned(piece.placement.sheet, piece.placement.rect) }
   claim every j, piece in @pieces {
     every i in 0..j { @rack.keeps_apart(piece.placement, @pieces[i].placement) }
+  }
+
+  claim every at, piece in @pieces {
+    @positions.get(piece.placement.part.group) is some(positions) and positions.has(at)
+  }
+
+  claim every group, positions in @positions {
+    every at in positions { @pieces.get(at)?.placement.part.group == group }
   }
 
   // Only the newest piece can be under the laser.
@@ -42,9 +51,12 @@ pub type Cutter {
   id: CutterId,
   speed: Speed,
   pub readonly saved: Saved,
-  offered: List<Cut> = [],  // Reserved for the offer that the desk hasn't decided on yet.
+  open_call: Call? = none,  // It has made an offer for this, which the desk hasn't decided on yet.
+  offered: List<Cut> = [],  // Reserved for that offer.
   queue: Deque<Cut> = Deque(),
   current: Cut? = none,
+  // These won the current cut's group again, so they wait for it too.
+  later_jobs: List<JobId> = [],
   recalled: Recall? = none,  // It's answered when the current cut ends, which is of that group.
   free_at: Int? = 0,  // When the current cut or repair ends. It's none if there will be no repair.
 }
@@ -108,8 +120,34 @@ pub fn Saved.carry_in(edit self, piece: Piece) {
 
   @rack.reserve(placement)
   @rack.burn(placement)
+  @positions.get_or_insert(placement.part.group, []).push(@pieces.size)
   @pieces.push(piece)
   @carried = proof_only(@carried + [piece])
+}
+
+fn Saved.pieces_of(self, group: GroupId) -> List<Piece> {
+  claim every piece: Piece {
+    result.has(piece) == (@pieces.has(piece) and piece.placement.part.group == group)
+  }
+
+  positions = @positions.get(group) else return []
+  positions.map(at => @pieces[at])
+}
+
+fn Saved.needs_of(self, call: Call) -> List<Need> { call.needs.map(need => @with_own_pieces(need)) }
+
+// The desk may not have heard of this cutter's latest pieces, and never knows what's under its
+// laser.
+fn Saved.with_own_pieces(self, need: Need) -> Need {
+  claim every piece in @pieces {
+    Placement { part, sheet, .. } = piece.placement
+    if part.group == need.group and piece.quality is :good | :being_cut {
+      result.counts(sheet, part.member)
+    }
+  }
+
+  pieces = @pieces_of(need.group).filter(piece => piece.quality is :good | :being_cut)
+  need.counting(pieces.map(piece => piece.placement))
 }
 
 // Switches a cutter on, for the first time or after a power cut.
@@ -128,9 +166,11 @@ pub fn Cutter.stop(edit self, repaired_at: Int?) {
   claim @saved.is_stop_of(old @saved)
 
   @saved.hand_back()
+  @open_call = none
   @offered = []
   @queue = Deque()
   @current = none
+  @later_jobs = []
   @recalled = none
   @free_at = repaired_at
 }
@@ -156,7 +196,9 @@ pub fn Cutter.next_packet(edit self, now: Int) -> Packet<Report>? {
 }
 
 // The layout of its open offer, for whoever is watching.
-pub fn Cutter.offered_layout(self) -> List<Placement> { @offered.map(cut => cut.placement) }
+pub fn Cutter.offered_layout(self) -> List<Placement>? {
+  if @open_call is none { none } else { @offered.map(cut => cut.placement) }
+}
 
 pub fn Cutter.receive(edit self, packet: Packet<Instruction>, now: Int) {
   claim @saved.link.took(packet, old @saved.link)
@@ -178,7 +220,10 @@ fn Cutter.obey(edit self, instruction: Instruction, now: Int) {
   match instruction {
     :call(call) => if now < call.closes_at { @answer(call, now) }
     :award(job) => @accept(job)
-    :decline => release(edit @saved.rack, replace(edit @offered, []))
+    :decline => {
+      @open_call = none
+      release(edit @saved.rack, replace(edit @offered, []))
+    }
     :withdraw(group) => @withdraw(group)
     :recall(recall) => @give_back(recall)
     :reclaim(works) => @give_back_unstarted(works)
@@ -193,7 +238,7 @@ fn Cutter.answer(edit self, call: Call, now: Int) {
   } else if @free_at is none or call.needs.size == 1 {
     :refusal([])
   } else {
-    :refusal(@saved.rack.takeable(call.needs))
+    :refusal(@saved.rack.takeable(@saved.needs_of(call)))
   }
 
   @saved.link.send(:answer(call.job, answer))
@@ -207,12 +252,17 @@ fn Cutter.make_offer(edit self, call: Call, now: Int) -> Offer? {
   claim identical(@saved.link, old @saved.link) and identical(@queue, old @queue)
 
   queue_ends_at = max(now, try @free_at) + @queue.map(cut => @seconds_for(cut)).sum()
-  layout = try @saved.rack.plan(call.needs)
+  layout = try @saved.rack.plan(@saved.needs_of(call))
   prove every placement in layout.placements {
     not @saved.rack.is_reserved(placement.sheet, placement.rect)
   }
 
+  prove every placement in layout.placements { not @saved.would_cut_again(placement, call) } by {
+    places_only_the_rest(placement, @saved.rack.stock)
+  }
+
   @saved.rack.reserve_all(layout.placements)
+  @open_call = call
   @offered = layout.placements.map(placement => Cut { job: call.job, placement })
   prove are_distinct(@offered)
   prove are_distinct(@queue.items())
@@ -235,6 +285,11 @@ fn Cutter.accept(edit self, job: JobId) {
     invariant @queue.items() == old @queue.items() + @offered[..at]
 
     @queue.push_back(cut)
+  }
+
+  if @open_call.take() is some(call)
+      and call.needs.any(need => need.group == @current?.placement.part.group) {
+    @later_jobs.push(job)
   }
 
   @offered = []
@@ -310,13 +365,13 @@ fn release(edit rack: Rack, cuts: [Cut]) {
 fn Cutter.close_if_done(edit self, job: JobId) {
   // The desk is told that the job is over just when none of its cuts is left.
   claim @saved.link.sent
-    == if @current?.job == job or any cut in @queue { cut.job == job } {
+    == if @current?.job == job or @later_jobs.has(job) or any cut in @queue { cut.job == job } {
       old @saved.link.sent
     } else {
       old @saved.link.sent + [Report.job_over(job)]
     }
 
-  if @current?.job == job or @queue.any(cut => cut.job == job) { return }
+  if @current?.job == job or @later_jobs.has(job) or @queue.any(cut => cut.job == job) { return }
   @saved.open_jobs.retain(open => open != job)
   @saved.link.send(:job_over(job))
 }
@@ -344,6 +399,7 @@ pub fn Cutter.start_cut(edit self, now: Int) -> Placement? {
 
   cut = try @queue.pop_front()
   @saved.rack.burn(cut.placement)
+  @saved.positions.get_or_insert(cut.placement.part.group, []).push(@saved.pieces.size)
   @saved.pieces.push(Piece { placement: cut.placement, quality: :being_cut })
   @current = cut
   @free_at = now + @seconds_for(cut)
@@ -358,6 +414,7 @@ pub fn Cutter.finish_cut(edit self) {
   @saved.link.send(:good(cut.placement))
   if @recalled.take() is some(recall) { @saved.link.send(:returned(recall)) }
   @close_if_done(cut.job)
+  for job in replace(edit @later_jobs, []) { @close_if_done(job) }
 }
 
 // The inspector gives a verdict on each doubtful piece.
@@ -445,7 +502,7 @@ spec fn Cutter.is_true_answer(self, answer: Offer?, call: Call, before: Cutter, 
   layout = Layout { placements: @offered.map(cut => cut.placement), new_area: offer.new_area }
   starts_at = max(call.closes_at, max(now, free_at) + work_seconds(before.queue.items(), @speed))
   offer.cutter == @id
-    and layout.is_right_for(call.needs, before.saved.rack.stock)
+    and layout.is_right_for(before.saved.needs_of(call), before.saved.rack.stock)
     and offer.done_at == starts_at + work_seconds(@offered, @speed)
     and every cut in @offered { cut.job == call.job }
 }
@@ -465,7 +522,7 @@ spec fn Cutter.must_offer(self, call: Call) -> Bool { call.needs is [need] and @
 
 // The cutter works or will be mended, and this is a small group that a sheet fits.
 spec fn Cutter.must_take(self, need: Need) -> Bool {
-  @free_at is not none and @saved.rack.has_plain_room_for(need)
+  @free_at is not none and @saved.rack.has_plain_room_for(@saved.with_own_pieces(need))
 }
 
 spec fn work_seconds(cuts: [Cut], speed: Speed) -> Int {

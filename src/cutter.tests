@@ -24,9 +24,13 @@ fn Bench.reports(edit self) -> List<Report> {
 // Calls for an offer on this many loose squares, and returns its finishing time.
 fn Bench.call(edit self, job: Int, count: Size) -> Int? {
   needs: List<Need> = List.filled_by(count, at => squares(10 * job + at, 1))
+  if @call_for(job, needs) is :offer(offer) { offer.done_at } else { none }
+}
+
+fn Bench.call_for(edit self, job: Int, take needs: List<Need>) -> Answer {
   @tell(:call(Call { job: JobId(job), needs: Frozen.of(needs), closes_at: @now + 30 }))
   [:answer(_, answer)] = @reports() else panic("a call is answered")
-  if answer is :offer(offer) { offer.done_at } else { none }
+  answer
 }
 
 fn Bench.win(edit self, job: Int, count: Size) {
@@ -181,4 +185,55 @@ test "a call that arrives after it has closed reserves nothing" {
   var bench = Bench()
   bench.tell(:call(Call { job: JobId(0), needs: Frozen.of([squares(0, 1)]), closes_at: 0 }))
   expect bench.reports().is_empty() and bench.reserved() == 0
+}
+
+// The desk has given up on the cutter, which has finished one square and is cutting the other.
+fn with_work_taken_back() -> (Bench, Placement) {
+  var bench = Bench()
+  bench.win(0, 2)
+  _ = bench.cut()
+  started = bench.start_cut()
+  for group in 0..2 { bench.tell(:withdraw(GroupId(group))) }
+  _ = bench.reports()
+  (bench, started)
+}
+
+test "a job that counts on the cut under the laser isn't over until that ends or is stopped" {
+  (taken_back, started) = with_work_taken_back()
+  var bench = taken_back
+  expect bench.call_for(1, [squares(0, 1), squares(1, 1)])
+    == :offer(Offer { cutter: CutterId(0), new_area: 0, done_at: 50 })
+  bench.tell(:award(JobId(1)))
+  expect bench.reports().is_empty() and bench.reserved() == 0
+
+  is_stopped = each(false, true)
+  if is_stopped { bench.power_cut() } else { bench.cutter.finish_cut() }
+  news: Report = if is_stopped { :doubtful(started) } else { :good(started) }
+  expect bench.reports() == [news, :job_over(JobId(0)), :job_over(JobId(1))]
+}
+
+test "a cutter can take what it has cut already, even with no room left" {
+  var bench = with_work_taken_back().0
+  bench.win(1, 2)
+  expect bench.call_for(2, [squares(0, 1), squares(1, 1), squares(2, 1)])
+    == :refusal([GroupId(0), GroupId(1)])
+}
+
+test "a set's own pieces count only on the sheet that's offered" {
+  saved = Saved(rack_of([full_sheet(300, 100), full_sheet(400, 100)]))
+  var bench = Bench { ..Bench(), cutter: Cutter.start(CutterId(0), 40, saved) }
+  _ = bench.call_for(0, [squares(0, 3)])
+  bench.tell(:award(JobId(0)))
+  _ = bench.cut()
+
+  // A spoiled piece leaves the first sheet too little room for the rest.
+  is_spoiled = each(false, true)
+  _ = bench.start_cut()
+  if is_spoiled { bench.power_cut() } else { bench.tell(:withdraw(GroupId(0))) }
+  _ = bench.reports()
+  _ = bench.call_for(1, [squares(0, 3)])
+  places =
+    (bench.cutter.offered_layout() else []).map(place => (Int(place.sheet), place.part.member))
+  expected: List<(Int, Int)> = if is_spoiled { [(1, 0), (1, 1), (1, 2)] } else { [(0, 2)] }
+  expect places == expected
 }

@@ -127,6 +127,8 @@ fn Draft.place_need(edit self, need: Need, edit search: Search) -> Bool {
     }
   }
 
+  if need.starts.any(start => start.missing.is_empty()) { return true }
+
   starts = need.starts.sorted_by(start => start.missing.size)
   for tried, start in starts {
     invariant identical(self, old self)
@@ -144,7 +146,7 @@ fn Draft.place_need(edit self, need: Need, edit search: Search) -> Bool {
   for pass, is_new in [false, true] {
     invariant identical(self, old self)
     invariant every trial in @trials {
-      if trial.material == need.material and pass > (if trial.new_area > 0 { 1 } else { 0 }) {
+      if trial.can_begin(need) and pass > (if trial.new_area > 0 { 1 } else { 0 }) {
         every places: List<Rect> { not @is_sure_to_place(trial.id, need, members, places) }
       }
     }
@@ -152,17 +154,22 @@ fn Draft.place_need(edit self, need: Need, edit search: Search) -> Bool {
     for at in 0..@trials.size {
       invariant identical(self, old self)
       invariant every trial in @trials[..at] {
-        if trial.material == need.material and (trial.new_area > 0) == is_new {
+        if trial.can_begin(need) and (trial.new_area > 0) == is_new {
           every places: List<Rect> { not @is_sure_to_place(trial.id, need, members, places) }
         }
       }
 
-      if @trials[at].material != need.material or (@trials[at].new_area > 0) != is_new { continue }
+      if not @trials[at].can_begin(need) or (@trials[at].new_area > 0) != is_new { continue }
       if @place(at, need, members, edit search) { return true }
     }
   }
 
   false
+}
+
+// A sheet that has pieces of the group only gets the rest, or those would be cut again.
+fn Trial.can_begin(self, need: Need) -> Bool {
+  @material == need.material and not need.is_started_on(@id)
 }
 
 // Puts all of these members on one trial's sheet, or none of them.

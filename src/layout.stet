@@ -10,6 +10,69 @@ pub data Start { sheet: SheetId, missing: List<Int> }
 pub data Placement { part: PartId, sheet: SheetId, rect: Rect }
 pub data Layout { placements: List<Placement>, new_area: Int }
 
+// The same need, once these pieces of its group count as cut too.
+pub fn Need.counting(self, pieces: [Placement]) -> Need {
+  claim result.group == @group and result.material == @material and result.shapes == @shapes
+  claim if pieces.is_empty() { result == self }
+  claim every sheet: SheetId {
+    result.is_started_on(sheet)
+      == (@is_started_on(sheet) or any piece in pieces { piece.sheet == sheet })
+  }
+
+  claim if not pieces.is_empty() {
+    every start in result.starts {
+      every member: Int {
+        start.missing.has(member)
+          == (0 <= member < @shapes.size
+            and @lacks(start.sheet, member)
+            and not any piece in pieces {
+              piece.sheet == start.sheet and piece.part.member == member
+            })
+      }
+    }
+  }
+
+  if pieces.is_empty() { return self }
+
+  cut = Set.of(pieces.map(piece => (piece.sheet, piece.part.member)))
+  sheets = Set.of(@starts.map(start => start.sheet) + pieces.map(piece => piece.sheet)).keys()
+  starts = sheets.map(sheet => Start {
+    sheet,
+    missing: @missing_on(sheet).filter(member => not cut.has((sheet, member))),
+  })
+
+  Need { ..self, starts }
+}
+
+fn Need.missing_on(self, sheet: SheetId) -> List<Int> {
+  claim every member: Int {
+    result.has(member) == (0 <= member < @shapes.size and @lacks(sheet, member))
+  }
+
+  members = List.filled_by(@shapes.size, member => member)
+  start = @starts.first_where(start => start.sheet == sheet) else return members
+  missing = Set.of(start.missing)
+  members.filter(member => missing.has(member))
+}
+
+pub fn Need.is_started_on(self, sheet: SheetId) -> Bool {
+  @starts.any(start => start.sheet == sheet)
+}
+
+// The group is started on this sheet, which lacks only other members.
+pub spec fn Need.counts(self, sheet: SheetId, member: Int) -> Bool {
+  @is_started_on(sheet) and every start in @starts {
+    every other in start.missing {
+      0 <= other < @shapes.size and (start.sheet != sheet or other != member)
+    }
+  }
+}
+
+spec fn Need.lacks(self, sheet: SheetId, member: Int) -> Bool {
+  start = @starts.first_where(start => start.sheet == sheet) else return true
+  start.missing.has(member)
+}
+
 // The layout gives the needs what they ask for, in free places, and says what that costs.
 pub spec fn Layout.is_right_for(self, needs: [Need], stock: Map<SheetId, Stock>) -> Bool {
   can_reserve(stock, @placements)
@@ -67,12 +130,32 @@ spec fn has_part(placements: [Placement], sheet: SheetId, group: GroupId, member
   }
 }
 
-// The place is for one of the group's parts, on its material or on a sheet that it was started on.
+// The place is for a part that a started sheet lacks, or else it's on another sheet of the group's
+// material. A group that one sheet has given all of gets no place.
 pub spec fn Need.is_suited_by(self, placement: Placement, stock: Map<SheetId, Stock>) -> Bool {
   placement.part.group == @group
     and @has_shape_of(placement)
-    and (stock.get(placement.sheet)?.material == @material
-      or any start in @starts { start.sheet == placement.sheet })
+    and (every start in @starts { not start.missing.is_empty() })
+    and if @is_started_on(placement.sheet) {
+      any start in @starts {
+        start.sheet == placement.sheet and start.missing.has(placement.part.member)
+      }
+    } else {
+      stock.get(placement.sheet)?.material == @material
+    }
+}
+
+// A part that counts as cut only gets a place with its set, on another sheet.
+pub proof fn places_only_the_rest(placement: Placement, stock: Map<SheetId, Stock>) {
+  claim every need: Need, sheet: SheetId {
+    if need.is_suited_by(placement, stock) and need.counts(sheet, placement.part.member) {
+      need.shapes.size > 1 and placement.sheet != sheet
+    }
+  } by {
+    prove every start in need.starts {
+      start.missing.first() is some(other) and start.missing.has(other)
+    }
+  }
 }
 
 spec fn Need.has_shape_of(self, placement: Placement) -> Bool {
@@ -82,9 +165,13 @@ spec fn Need.has_shape_of(self, placement: Placement) -> Bool {
 // These places show that the sheet has room for the whole group, or for what it lacks of it.
 pub spec fn Need.plainly_fits(self, id: SheetId, stock: Stock, places: [Rect]) -> Bool {
   stock.material == @material
-    and (@has_room_for(range_list(0, @shapes.size), stock.sheet, places) or any start in @starts {
-      start.sheet == id and @has_room_for(start.missing, stock.sheet, places)
-    })
+    and if @is_started_on(id) {
+      any start in @starts {
+        start.sheet == id and @has_room_for(start.missing, stock.sheet, places)
+      }
+    } else {
+      @has_room_for(range_list(0, @shapes.size), stock.sheet, places)
+    }
 }
 
 // There are at most five members and five areas in their way, and each has a free place.

@@ -38,7 +38,7 @@ data Quote { job: JobId, offer: Offer? }
 // How things stand at a cutter once it has read a packet.
 pub data Scene {
   cutter: CutterId,
-  offered: List<Placement>,
+  offered: List<Placement>?,  // It's none if it has no offer open.
   free_at: Int?,  // When its laser can next start. It's none if there will be no repair.
 }
 
@@ -75,7 +75,7 @@ pub fn Referee.see_instructions(
       :call(call) => {
         ledger.due = catalog.group(call.needs[0].group).due
         ledger.undecided = Quote { job: call.job, offer: ledger.fair_offer(catalog, call, scene) }
-        ledger.offered = scene.offered
+        ledger.offered = scene.offered else []
       }
       :award(_) => {
         ledger.undecided = none
@@ -101,10 +101,9 @@ pub fn Referee.see_instructions(
 }
 
 fn Ledger.fair_offer(self, catalog: Catalog, call: Call, scene: Scene) -> Offer? {
-  if scene.offered.is_empty() { return none }
-
+  offered = try scene.offered
   var opened = Set<SheetId>(), new_area = 0
-  for Placement { sheet, .. } in scene.offered {
+  for Placement { sheet, .. } in offered {
     board = catalog.board(sheet)
     was_cut = not board.holes.is_empty() or not board.pieces.is_empty()
     is_used = board.is_offcut or was_cut or (@uses.get(sheet) else 0) > 0
@@ -116,7 +115,7 @@ fn Ledger.fair_offer(self, catalog: Catalog, call: Call, scene: Scene) -> Offer?
   speed = catalog.shop.cutters[Int(scene.cutter)].speed
   var queue_ends_at = try scene.free_at
   for placement in @queue { queue_ends_at += seconds_for(placement, speed) }
-  own_seconds = scene.offered.sum(placement => seconds_for(placement, speed))
+  own_seconds = offered.sum(placement => seconds_for(placement, speed))
   Offer {
     cutter: scene.cutter,
     new_area,

@@ -30,14 +30,15 @@ type Bench {
   free_at: Int? = 0,
 }
 
-fn Bench.tell(edit self, cutter: CutterId, instruction: Instruction, offered: [Placement] = []) {
+fn Bench.tell(
+  edit self,
+  cutter: CutterId,
+  instruction: Instruction,
+  take offered: List<Placement>? = none,
+) {
   @instructions[Int(cutter)].push(instruction)
   packet = Packet { first: 0, messages: @instructions[Int(cutter)], received: 0 }
-  @referee.see_instructions(@catalog, packet, Scene {
-    cutter,
-    offered: copy offered,
-    free_at: @free_at,
-  })
+  @referee.see_instructions(@catalog, packet, Scene { cutter, offered, free_at: @free_at })
 }
 
 fn Bench.answer(edit self, job: Int, offer: Offer, now: Int = 0) {
@@ -202,7 +203,7 @@ test "a sheet that has been cut stays free after a stop" {
 test "a cutter with no layout, or no repair to come, can't make an offer" {
   is_broken = each(false, true)
   var bench = Bench { free_at: if is_broken { none } else { 0 } }
-  bench.tell(ann, call(0), on_sheets(if is_broken { [2] } else { [] }))
+  bench.tell(ann, call(0), if is_broken { on_sheets([2]) } else { none })
   bench.answer(0, Offer { cutter: ann, new_area: 0, done_at: 54 })
   expect bench.referee.breach == :false_offer
 }
