@@ -1,5 +1,5 @@
 import random { Rng }
-import ./samples { full_sheet, offcut, rack_of, squares }
+import ./samples { full_sheet, grow_layout, offcut, rack_of, squares }
 
 // The sheet of each placement, and the new area.
 fn outline(take rack: Rack, needs: [Need]) -> (List<Int>, Int)? {
@@ -71,31 +71,6 @@ test "a rack that remembers its free space plans as a new one does" (steps: List
       }
     }
   }
-}
-
-// Scatters specks over an empty sheet, and grows them until they hem each other in. The layout is
-// tight, and needn't be one that straight cuts across the sheet could make.
-fn grow_layout(edit rng: Rng, take sheet: Sheet, count: Int) -> List<Rect> {
-  Rect { width, height, .. } = sheet.bounds
-  for _ in 0..count {
-    _ = sheet.reserve(Rect { x: rng.below(width), y: rng.below(height), width: 1, height: 1 })
-  }
-
-  for _ in 0..40 * count {
-    rect = sheet.reserved[rng.below(sheet.reserved.size)]
-    step = 1 + rng.below(1 + min(width, height) / rng.between(2, 40))
-    grown = match rng.below(4) {
-      0 if rect.x >= step => Rect { ..rect, x: rect.x - step, width: rect.width + step }
-      1 if rect.y >= step => Rect { ..rect, y: rect.y - step, height: rect.height + step }
-      2 => Rect { ..rect, width: rect.width + step }
-      else => Rect { ..rect, height: rect.height + step }
-    }
-
-    _ = sheet.release(rect)
-    if not sheet.reserve(grown) { expect sheet.reserve(rect) }
-  }
-
-  sheet.reserved
 }
 
 fn shape_for(edit rng: Rng, rect: Rect) -> Shape {
