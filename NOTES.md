@@ -37,6 +37,14 @@
 - The finished pieces of a set that was stopped halfway are good, but they only count with the rest
   from the same sheet. So the machine that has that sheet may offer to cut just the rest, and any
   machine may offer the whole set. If the set is finished elsewhere, the first pieces are scrap.
+- While a started set needs a home, each sheet that has pieces of it keeps room for what it lacks
+  there, if that's found to fit. Only the rest of a started set may take that room. For all other
+  work, however urgent, it counts as reserved, also for rule 7, though the report doesn't draw it.
+  It's free again once the set is won or credited.
+- That room is kept from the moment that a cutter drops the set, before the desk has heard so. If a
+  sheet can't keep room for all of its sets, the lot's own come first, and then the most urgent.
+- No room is kept for a doubtful piece while it's waited for, nor for a set whose order hasn't
+  arrived, since neither needs a home yet.
 - A cutter counts its own good pieces, and the one under its laser, whether or not the desk has
   heard of them. They stay in the call and the award, but get no new place and no second cutting
   time. For a set, only those on the offered sheet count. A job that counts on the piece under the

@@ -2,7 +2,7 @@
 import ./geometry { Rect }
 import ./ids { CutterId, GroupId, JobId, SheetId }
 import ./link { Link, Packet }
-import ./messages { Answer, Call, Instruction, LateWork, Recall, Report }
+import ./messages { Answer, Call, Instruction, LateWork, OpenSet, Recall, Report }
 import ./offers { Offer }
 import ./rack { Layout, Need, Placement, Rack, places_only_the_rest }
 
@@ -238,7 +238,7 @@ fn Cutter.answer(edit self, call: Call, now: Int) {
   } else if @free_at is none or call.needs.size == 1 {
     :refusal([])
   } else {
-    :refusal(@saved.rack.takeable(@saved.needs_of(call)))
+    :refusal(@saved.rack.takeable(@saved.needs_of(call), @waiting_sets(call, now)))
   }
 
   @saved.link.send(:answer(call.job, answer))
@@ -252,7 +252,7 @@ fn Cutter.make_offer(edit self, call: Call, now: Int) -> Offer? {
   claim identical(@saved.link, old @saved.link) and identical(@queue, old @queue)
 
   queue_ends_at = max(now, try @free_at) + @queue.map(cut => @seconds_for(cut)).sum()
-  layout = try @saved.rack.plan(@saved.needs_of(call))
+  layout = try @saved.rack.plan(@saved.needs_of(call), @waiting_sets(call, now))
   prove every placement in layout.placements {
     not @saved.rack.is_reserved(placement.sheet, placement.rect)
   }
@@ -272,6 +272,31 @@ fn Cutter.make_offer(edit self, call: Call, now: Int) -> Offer? {
 
   done_at = max(queue_ends_at, call.closes_at) + @offered.sum(cut => @seconds_for(cut))
   Offer { cutter: @id, new_area: layout.new_area, done_at }
+}
+
+// The other sets that were started here and need a home, with the most urgent first.
+fn Cutter.waiting_sets(self, call: Call, now: Int) -> List<Need> {
+  call.open_sets
+    .filter(set => @saved.positions.has(set.whole.group) and not @has_home(set))
+    .sorted_by(set => (set.due, Int(set.whole.group)))
+    .map(set => {
+      pieces = @saved.pieces_of(set.whole.group).filter(piece => piece.counts_for(set, now))
+      set.whole.counting(pieces.map(piece => piece.placement))
+    })
+}
+
+fn Cutter.has_home(self, set: OpenSet) -> Bool {
+  if set.holder != @id { return set.holder is not none }
+  @queue.any(cut => cut.placement.part.group == set.whole.group)
+}
+
+// The desk will wait for a doubtful piece that it hasn't heard of yet, unless the set is overdue.
+fn Piece.counts_for(self, set: OpenSet, now: Int) -> Bool {
+  match @quality {
+    :being_cut | :good => true
+    :doubtful => now < set.due and not set.lapsed.has(@placement)
+    :rejected => false
+  }
 }
 
 fn Cutter.seconds_for(self, cut: Cut) -> Int { cutting_seconds(cut.placement.rect, @speed) }
@@ -458,8 +483,9 @@ spec fn Cutter.has_answered(self, call: Call, before: Cutter, now: Int) -> Bool 
     and @queue == before.queue
     and match answer {
       :offer(offer) => @is_true_answer(offer, call, before, now)
-      :refusal(takeable) => @is_true_answer(none, call, before, now)
-        and every need in call.needs { takeable.has(need.group) or not before.must_take(need) }
+      :refusal(takeable) => @is_true_answer(none, call, before, now) and every need in call.needs {
+        takeable.has(need.group) or not before.must_take(need, call, now)
+      }
     }
 }
 
@@ -497,7 +523,7 @@ spec fn Cutter.has_dropped(self, works: [LateWork], before: Cutter) -> Bool {
 // An offer is for a right layout of the whole call, which is now reserved. It states that layout's
 // new material, and leaves time for the current cut or repair, the queue and its own cuts.
 spec fn Cutter.is_true_answer(self, answer: Offer?, call: Call, before: Cutter, now: Int) -> Bool {
-  offer = answer else return @offered.is_empty() and not before.must_offer(call)
+  offer = answer else return @offered.is_empty() and not before.must_offer(call, now)
   free_at = before.free_at else return false
   layout = Layout { placements: @offered.map(cut => cut.placement), new_area: offer.new_area }
   starts_at = max(call.closes_at, max(now, free_at) + work_seconds(before.queue.items(), @speed))
@@ -518,11 +544,14 @@ spec fn Saved.would_cut_again(self, placement: Placement, call: Call) -> Bool {
   }
 }
 
-spec fn Cutter.must_offer(self, call: Call) -> Bool { call.needs is [need] and @must_take(need) }
+spec fn Cutter.must_offer(self, call: Call, now: Int) -> Bool {
+  call.needs is [need] and @must_take(need, call, now)
+}
 
 // The cutter works or will be mended, and this is a small group that a sheet fits.
-spec fn Cutter.must_take(self, need: Need) -> Bool {
-  @free_at is not none and @saved.rack.has_plain_room_for(@saved.with_own_pieces(need))
+spec fn Cutter.must_take(self, need: Need, call: Call, now: Int) -> Bool {
+  others = @saved.needs_of(call) + @waiting_sets(call, now)
+  @free_at is not none and @saved.rack.has_plain_room_for(@saved.with_own_pieces(need), others)
 }
 
 spec fn work_seconds(cuts: [Cut], speed: Speed) -> Int {

@@ -27,8 +27,19 @@ fn Bench.call(edit self, job: Int, count: Size) -> Int? {
   if @call_for(job, needs) is :offer(offer) { offer.done_at } else { none }
 }
 
-fn Bench.call_for(edit self, job: Int, take needs: List<Need>) -> Answer {
-  @tell(:call(Call { job: JobId(job), needs: Frozen.of(needs), closes_at: @now + 30 }))
+fn Bench.call_for(
+  edit self,
+  job: Int,
+  take needs: List<Need>,
+  take open_sets: List<OpenSet> = [],
+) -> Answer {
+  @tell(:call(Call {
+    job: JobId(job),
+    needs: Frozen.of(needs),
+    closes_at: @now + 30,
+    open_sets: Frozen.of(open_sets),
+  }))
+
   [:answer(_, answer)] = @reports() else panic("a call is answered")
   answer
 }
@@ -236,4 +247,41 @@ test "a set's own pieces count only on the sheet that's offered" {
     (bench.cutter.offered_layout() else []).map(place => (Int(place.sheet), place.part.member))
   expected: List<(Int, Int)> = if is_spoiled { [(1, 0), (1, 1), (1, 2)] } else { [(0, 2)] }
   expect places == expected
+}
+
+test "a stopped set keeps room for what it lacks, until it's with another cutter" {
+  var bench = Bench()
+  _ = bench.call_for(0, [squares(0, 3)])
+  bench.tell(:award(JobId(0)))
+  _ = bench.cut()
+  doubtful = bench.start_cut()
+  bench.power_cut()
+  _ = bench.reports()
+
+  // There's room for two squares. The set lacks one, or two if its doubtful piece doesn't count.
+  set = OpenSet { whole: squares(0, 3), due: 1000, holder: none, lapsed: [] }
+  (open_set, spare_count): (OpenSet, Int) = each(
+    (set, 1),
+    (OpenSet { ..set, holder: CutterId(0) }, 1),
+    (OpenSet { ..set, holder: CutterId(1) }, 2),
+    (OpenSet { ..set, lapsed: [doubtful] }, 0),
+    (OpenSet { ..set, due: bench.now }, 0),
+  )
+
+  for count in 1..=2 {
+    answer = bench.call_for(count, [squares(1, count)], [open_set])
+    expect (answer is :offer(_)) == (count <= spare_count) and bench.reserved() <= count
+    bench.tell(:decline)
+  }
+}
+
+test "a set that's in the queue has no second room kept" {
+  var bench = Bench()
+  _ = bench.call_for(0, [squares(0, 3)])
+  bench.tell(:award(JobId(0)))
+  _ = bench.cut()
+  _ = bench.start_cut()
+  _ = bench.reports()
+  set = OpenSet { whole: squares(0, 3), due: 1000, holder: CutterId(0), lapsed: [] }
+  expect bench.call_for(1, [squares(1, 1)], [set]) is :offer(_)
 }

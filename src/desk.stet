@@ -3,7 +3,7 @@
 import ./account { Account }
 import ./ids { CutterId, GroupId, JobId }
 import ./link { Link, Packet }
-import ./messages { Call, Instruction, LateWork, Recall, Report }
+import ./messages { Call, Instruction, LateWork, OpenSet, Recall, Report }
 import ./offers { Offer, best_offer }
 import ./rack { Need, Placement, in_placing_order }
 import ./space { Shape }
@@ -36,6 +36,7 @@ pub type Saved {
   pub readonly links: List<Link<Instruction, Report>>,
   job_count: Int = 0,
   awaited: List<Placement> = [],  // The doubtful pieces that a job may be counting on.
+  begun: Set<GroupId> = Set(),    // The sets that a cutter may have pieces of.
 
   // For each cutter, the groups that were set aside or awarded late by a call that it didn't
   // answer.
@@ -151,12 +152,17 @@ pub fn Saved.carry_in(edit self, piece: Placement, is_good: Bool) {
     account.good == if is_good and piece.part.group == GroupId(at) { was + [piece] } else { was }
   }
 
+  @note_begun(piece.part.group)
   if is_good {
     @carried = proof_only(@carried + [piece])
     _ = @add_good(piece, 0)
   } else {
     @add_doubtful(piece, 0)
   }
+}
+
+fn Saved.note_begun(edit self, id: GroupId) {
+  if @groups[Int(id)].shapes.size > 1 { @begun.add(id) }
 }
 
 // Returns whether this piece has earned its group's credit.
@@ -595,7 +601,9 @@ fn Desk.open(edit self, take lot: Lot, is_repeat: Bool, now: Int) {
   called = if @is_back { @cutters() } else { @heard_at.keys() }
   if replace(edit @is_back, false) { @quiet.clear() }
 
-  call = Instruction.call(Call { job, needs: Frozen.of(needs), closes_at })
+  @saved.begun.retain(id => not @saved.credited_at.has(id))
+  open_sets = Frozen.of(@open_sets_beside(lot, now))
+  call = Instruction.call(Call { job, needs: Frozen.of(needs), closes_at, open_sets })
   for done, cutter in called {
     invariant every told in called[..done] { @saved.links.get(Int(told))?.sent.last() == call }
 
@@ -609,6 +617,18 @@ fn Desk.needs_of(self, lot: Lot, now: Int) -> List<Need> {
   lot.map(id => {
     Group { material, shapes, .. } = @group(id)
     Need { group: id, material, shapes, starts: @account(id).starts(now) }
+  })
+}
+
+fn Desk.open_sets_beside(self, lot: Lot, now: Int) -> List<OpenSet> {
+  called = Set.of(lot)
+  @saved.begun.filter_map(id => {
+    holder = @saved.holders.get(id)?.cutter
+    if holder is none and (called.has(id) or not @needs_home(id, now)) { return none }
+
+    Group { material, shapes, due, .. } = @group(id)
+    lapsed = @account(id).doubts.filter(doubt => doubt.wait_until <= now).map(doubt => doubt.piece)
+    OpenSet { whole: Need { group: id, material, shapes }, due, holder, lapsed }
   })
 }
 
@@ -659,6 +679,7 @@ fn Desk.close(edit self, auction: Auction, now: Int) -> Award? {
     _ = @refused_at.swap_remove(id)
     @without_room.swap_remove(id)
     @saved.holders[id] = Holder { cutter: offer.cutter, job: auction.job }
+    @saved.note_begun(id)
 
     // A late report or a verdict may have settled it while the call was open.
     if @account(id).is_credited() { @withdraw(id) }

@@ -17,18 +17,56 @@ type Draft {
   claim @layout.new_area == new_material(@stock, @layout.placements)
 
 // A sheet as it would be if the layout so far were taken.
-data Trial { id: SheetId, material: Text, area: Int, new_area: Int, space: Space }
+data Trial {
+  id: SheetId,
+  material: Text,
+  area: Int,
+  new_area: Int,
+  space: Space,
+  rests: List<Rest>,
+  spare: Space? = none,  // The space without the rests' room, once `keep_room` has worked it out.
+}
+
+// What a sheet lacks of a started set that has no home yet.
+data Rest { group: GroupId, sheet: SheetId, shapes: List<Shape> }
+
+fn rests_of(needs: [Need]) -> List<Rest> {
+  claim every rest in result {
+    any need in needs { need.is_started_on(rest.sheet) }
+  }
+
+  var rests = List<Rest>()
+  for need in needs {
+    if need.is_cut() { continue }
+    for Start { sheet, missing } in need.starts {
+      rests.push(Rest { group: need.group, sheet, shapes: need.shapes_of(missing) })
+    }
+  }
+
+  rests
+}
+
+fn Need.shapes_of(self, members: [Int]) -> List<Shape> { members.map(member => @shapes[member]) }
 
 // An empty draft, on the sheets whose material is needed.
-fn Rack.draft(edit self, needs: [Need]) -> Draft {
+fn Rack.draft(edit self, needs: [Need], waiting: [Need]) -> Draft {
   claim identical(@stock, old @stock) and identical(result.stock, @stock)
   claim result.layout.placements.is_empty() and result.may_search
   claim every id, stock in @stock {
     if any need in needs { need.material == stock.material } { result.has_trial(id) }
   }
 
+  claim every trial in result.trials {
+    trial.rests.is_empty() or any need in needs + waiting { need.is_started_on(trial.id) }
+  }
+
+  rests = rests_of(needs) + rests_of(waiting)
   var trials = List<Trial>()
   for id, stock in @stock {
+    invariant every trial in trials {
+      trial.rests.is_empty() or any rest in rests { rest.sheet == trial.id }
+    }
+
     invariant trials.all_distinct(trial => trial.id)
     invariant every trial in trials {
       not _rest.has(trial.id) and @stock.get(trial.id) is some(known) and trial.shows(known, [])
@@ -49,6 +87,7 @@ fn Rack.draft(edit self, needs: [Need]) -> Draft {
       area: stock.sheet.bounds.area(),
       new_area: stock.new_area(),
       space: survey.space,
+      rests: rests.filter(rest => rest.sheet == id),
     })
   }
 
@@ -112,12 +151,7 @@ fn lay_out(needs: [Need], take draft: Draft, edit search: Search) -> Layout? {
 
 fn Draft.place_need(edit self, need: Need, edit search: Search) -> Bool {
   claim identical(@stock, old @stock)
-  claim (old @layout.placements).is_prefix_of(@layout.placements)
-  claim every placement in @layout.placements[old @layout.placements.size..] {
-    need.is_suited_by(placement, @stock)
-  }
-
-  claim if result { need.is_met_by(@layout.placements) }
+  claim if result { @has_placed(need, old self) }
   claim every id, stock in @stock {
     every places: List<Rect> {
       if (old self).is_sure_of(need, id, places) {
@@ -127,7 +161,57 @@ fn Draft.place_need(edit self, need: Need, edit search: Search) -> Bool {
     }
   }
 
-  if need.starts.any(start => start.missing.is_empty()) { return true }
+  if not @place_rest(need, edit search) {
+    @keep_room(edit search)
+    if not @place_whole(need, edit search) { return false }
+  }
+
+  if not need.starts.is_empty() { @free_room_of(need.group) }
+  true
+}
+
+fn Draft.keep_room(edit self, edit search: Search) {
+  claim @has_plan_of(old self)
+  claim every at, trial in @trials { trial.rests == (old @trials)[at].rests }
+
+  for edit trial in @trials {
+    if trial.rests.is_empty() or trial.spare is not none { continue }
+    var spare = copy trial.space
+    for rest in trial.rests {
+      invariant spare.is_within(trial.space)
+
+      search.keep_room(edit spare, rest.shapes)
+    }
+
+    trial.spare = spare
+  }
+}
+
+fn Draft.free_room_of(edit self, group: GroupId) {
+  claim @has_plan_of(old self)
+
+  for edit trial in @trials {
+    if not trial.rests.any(rest => rest.group == group) { continue }
+    trial.rests.retain(rest => rest.group != group)
+    trial.spare = none
+  }
+}
+
+// Finishes the group on a sheet that it was started on.
+fn Draft.place_rest(edit self, need: Need, edit search: Search) -> Bool {
+  claim if result {
+    @has_placed(need, old self)
+  } else {
+    identical(self, old self) and not need.is_cut()
+  }
+
+  claim every id: SheetId, places: List<Rect> {
+    if need.is_started_on(id) and (old self).is_sure_of(need, id, places) { result }
+  }
+
+  claim not result or not need.starts.is_empty()
+
+  if need.is_cut() { return true }
 
   starts = need.starts.sorted_by(start => start.missing.size)
   for tried, start in starts {
@@ -140,6 +224,20 @@ fn Draft.place_need(edit self, need: Need, edit search: Search) -> Bool {
 
     at = @trials.find_where(trial => trial.id == start.sheet) else continue
     if @place(at, need, start.missing, edit search) { return true }
+  }
+
+  false
+}
+
+fn Draft.place_whole(edit self, need: Need, edit search: Search) -> Bool {
+  proved require not need.is_cut()
+  claim if result { @has_placed(need, old self) } else { identical(self, old self) }
+  claim every id, stock in @stock {
+    every places: List<Rect> {
+      if not need.is_started_on(id) and (old self).is_sure_of(need, id, places) {
+        result and if cost_of(stock, id, []) == 0 { @layout.new_area == 0 }
+      }
+    }
   }
 
   members = List.filled_by(need.shapes.size, member => member)
@@ -192,14 +290,9 @@ fn Draft.place(edit self, at: Int, need: Need, members: [Int], edit search: Sear
   }
 
   edit trial = @trials[at]
-  shapes = members.map(member => need.shapes[member])
-  found = if @may_search {
-    search.place_all(edit trial.space, shapes)
-  } else {
-    trial.space.place_all(shapes)
-  }
-
-  rects = found else return false
+  is_rest = need.is_started_on(trial.id)
+  rects =
+    trial.take_room(need.shapes_of(members), is_rest, @may_search, edit search) else return false
   for i, member in members {
     invariant @layout.placements.size == old @layout.placements.size + i
     invariant every j in 0..i {
@@ -220,11 +313,75 @@ fn Draft.place(edit self, at: Int, need: Need, members: [Int], edit search: Sear
   true
 }
 
+// The rest of a started set may go in the room that's kept, and nothing else may.
+fn Trial.take_room(
+  edit self,
+  shapes: List<Shape>,
+  is_rest: Bool,
+  may_search: Bool,
+  edit search: Search,
+) -> List<Rect>? {
+  proved require @has_sound_spare()
+  claim @has_sound_spare()
+  claim identical(self, Trial { ..old self, space: @space, spare: @spare })
+  claim if result is none { identical(self, old self) }
+  claim if result is some(places) {
+    is_layout(old @space, shapes, places) and @space.is_rest_of(old @space, places)
+  }
+
+  claim if may_search and (is_rest or @rests.is_empty()) and is_searched(old @space, shapes) {
+    result is not none
+  }
+
+  if is_rest {
+    places = try (pack(edit @space, shapes, may_search, edit search)
+      else search.place_as_kept(edit @space, shapes))
+    @spare = none
+    return places
+  }
+
+  edit spare = @spare else return pack(edit @space, shapes, may_search, edit search)
+  places = try pack(edit spare, shapes, may_search, edit search)
+  for place in places { @space.occupy(place) }
+  places
+}
+
+fn pack(edit space: Space, shapes: [Shape], may_search: Bool, edit search: Search) -> List<Rect>? {
+  if may_search { search.place_all(edit space, shapes) } else { space.place_all(shapes) }
+}
+
+spec fn is_searched(space: Space, shapes: [Shape]) -> Bool {
+  shapes.size <= 5 and space.obstacle_count <= 5 and can_fit(space, shapes)
+}
+
+spec fn Trial.has_sound_spare(self) -> Bool {
+  spare = @spare else return true
+  not @rests.is_empty() and spare.is_within(@space)
+}
+
+// It has the same sheets and layout, whatever room it keeps.
+spec fn Draft.has_plan_of(self, earlier: Draft) -> Bool {
+  identical(self, Draft { ..earlier, trials: @trials })
+    and @trials.size == earlier.trials.size
+    and every at, trial in @trials { trial.id == earlier.trials[at].id }
+}
+
+// The layout has gained what the need asks for, and nothing else.
+spec fn Draft.has_placed(self, need: Need, earlier: Draft) -> Bool {
+  identical(@stock, earlier.stock)
+    and earlier.layout.placements.is_prefix_of(@layout.placements)
+    and need.is_met_by(@layout.placements)
+    and every placement in @layout.placements[earlier.layout.placements.size..] {
+      need.is_suited_by(placement, @stock)
+    }
+}
+
 spec fn Trial.shows(self, stock: Stock, placements: [Placement]) -> Bool {
   sheet = stock.sheet
   @material == stock.material
     and @new_area == cost_of(stock, @id, placements)
     and @space.kerf == sheet.kerf
+    and @has_sound_spare()
     and (if placements.is_empty() {
       @space.obstacle_count == sheet.burned.size + sheet.reserved.size
     })
@@ -240,12 +397,14 @@ spec fn Draft.has_trial(self, id: SheetId) -> Bool {
   any trial in @trials { trial.id == id }
 }
 
-spec fn Draft.will_search(self, id: SheetId) -> Bool {
-  @may_search and @layout.placements.is_empty() and @has_trial(id)
+spec fn Draft.will_search(self, id: SheetId, need: Need) -> Bool {
+  @may_search and @layout.placements.is_empty() and any trial in @trials {
+    trial.id == id and (need.is_started_on(id) or trial.rests.is_empty())
+  }
 }
 
 spec fn Draft.is_sure_of(self, need: Need, id: SheetId, places: [Rect]) -> Bool {
-  @will_search(id) and @stock.get(id) is some(stock) and need.plainly_fits(id, stock, places)
+  @will_search(id, need) and @stock.get(id) is some(stock) and need.plainly_fits(id, stock, places)
 }
 
 spec fn Draft.is_sure_to_place(
@@ -255,7 +414,7 @@ spec fn Draft.is_sure_to_place(
   members: [Int],
   places: [Rect],
 ) -> Bool {
-  @will_search(id)
+  @will_search(id, need)
     and @stock.get(id) is some(stock)
     and need.has_room_for(members, stock.sheet, places)
 }

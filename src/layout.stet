@@ -55,6 +55,9 @@ fn Need.missing_on(self, sheet: SheetId) -> List<Int> {
   members.filter(member => missing.has(member))
 }
 
+// Whether some sheet lacks nothing of it.
+fn Need.is_cut(self) -> Bool { @starts.any(start => start.missing.is_empty()) }
+
 pub fn Need.is_started_on(self, sheet: SheetId) -> Bool {
   @starts.any(start => start.sheet == sheet)
 }
@@ -172,6 +175,11 @@ pub spec fn Need.plainly_fits(self, id: SheetId, stock: Stock, places: [Rect]) -
     } else {
       @has_room_for(range_list(0, @shapes.size), stock.sheet, places)
     }
+}
+
+// No room is kept from this group on this sheet.
+pub spec fn Need.has_all_of(self, id: SheetId, others: [Need]) -> Bool {
+  @is_started_on(id) or every other in others { not other.is_started_on(id) }
 }
 
 // There are at most five members and five areas in their way, and each has a free place.

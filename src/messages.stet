@@ -1,6 +1,6 @@
 // What the desk and a cutter say to each other, each over its end of a Link.
 // All times are in seconds since the workshop opened.
-import ./ids { GroupId, JobId, SheetId }
+import ./ids { CutterId, GroupId, JobId, SheetId }
 import ./offers { Offer }
 import ./rack { Need, Placement }
 
@@ -13,8 +13,22 @@ pub type Instruction =
   | recall(Recall)
   | reclaim(Frozen<List<LateWork>>)  // Hand back each of these, unless you have begun to cut it.
 
-// The needs are shared, since a call can be large and is sent again until it's confirmed.
-pub data Call { job: JobId, needs: Frozen<List<Need>>, closes_at: Int }
+// The lists are shared, since a call can be large and is sent again until it's confirmed.
+pub data Call {
+  job: JobId,
+  needs: Frozen<List<Need>>,
+  closes_at: Int,
+  open_sets: Frozen<List<OpenSet>> = Frozen.of([]),
+}
+
+// A set outside the call, which may have been begun and may need a home. A cutter goes by its own
+// pieces of it, and by its own queue if it's the holder, since the desk's news of those can be old.
+pub data OpenSet {
+  whole: Need,
+  due: Int,
+  holder: CutterId?,
+  lapsed: List<Placement>,  // Its doubtful pieces that are no longer waited for.
+}
 
 // A doubtful piece on this sheet no longer counts. Hand its group back, unless the job cuts that
 // from another sheet.

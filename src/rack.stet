@@ -3,7 +3,7 @@ part draft, layout
 
 import ./geometry { Rect, are_apart }
 import ./ids { GroupId, PartId, SheetId }
-import ./search { Search }
+import ./search { Search, can_fit }
 import ./sheet { Sheet }
 import ./space { Shape, Space, are_all_apart, has_shape, is_clear_of, is_layout }
 import ./survey { Survey }
@@ -46,8 +46,10 @@ pub fn in_placing_order(needs: [Need]) -> List<Need> {
   needs.sorted_by(need => (need.starts.is_empty(), -need.area()))
 }
 
-// Returns a layout of all the needs, or none if it finds none. Nothing is reserved yet.
-pub fn Rack.plan(edit self, needs: [Need]) -> Layout? {
+// Returns a layout of all the needs, or none if it finds none. Nothing is reserved yet. Each
+// started set, whether it's one of the needs or is waiting for another call, has room kept for what
+// its sheets lack. Only the rest of a started set may take that.
+pub fn Rack.plan(edit self, needs: [Need], waiting: [Need] = []) -> Layout? {
   claim identical(@stock, old @stock)
   claim if result is some(layout) { layout.is_right_for(needs, @stock) }
 
@@ -55,13 +57,15 @@ pub fn Rack.plan(edit self, needs: [Need]) -> Layout? {
   claim if needs is [need] {
     every id, stock in @stock {
       every places: List<Rect> {
-        if need.plainly_fits(id, stock, places) { is_no_dearer(result, need, id, stock) }
+        if need.plainly_fits(id, stock, places) and need.has_all_of(id, waiting) {
+          is_no_dearer(result, need, id, stock)
+        }
       }
     }
   }
 
   in_order = in_placing_order(needs)
-  var draft = @draft(needs)
+  var draft = @draft(in_order, waiting)
   finds_before = @search.find_count
   layout = cheapest_layout(in_order, draft, edit @search)
   if @search.find_count == finds_before { return layout }
@@ -72,21 +76,22 @@ pub fn Rack.plan(edit self, needs: [Need]) -> Layout? {
 }
 
 // Returns the groups that `plan` would find room for, if each were called for by itself.
-pub fn Rack.takeable(edit self, needs: [Need]) -> List<GroupId> {
+pub fn Rack.takeable(edit self, needs: [Need], waiting: [Need] = []) -> List<GroupId> {
   claim identical(@stock, old @stock)
   claim every need in needs {
-    if @has_plain_room_for(need) { result.has(need.group) }
+    if @has_plain_room_for(need, needs + waiting) { result.has(need.group) }
   }
 
-  empty = @draft(needs)
+  var empty = @draft(needs, waiting)
+  empty.keep_room(edit @search)
   var draft = copy empty, groups = List<GroupId>()
   for at, need in needs {
     invariant identical(draft, empty)
     invariant every done in needs[..at] {
-      if @has_plain_room_for(done) { groups.has(done.group) }
+      if @has_plain_room_for(done, needs + waiting) { groups.has(done.group) }
     }
 
-    if draft.place_need(need, edit @search) {
+    if draft.place_rest(need, edit @search) or draft.place_whole(need, edit @search) {
       groups.push(need.group)
       draft = copy empty
     }
@@ -158,10 +163,10 @@ pub fn Rack.burn(edit self, placement: Placement) {
   }
 }
 
-// The group is small, and one of the sheets fits it.
-pub spec fn Rack.has_plain_room_for(self, need: Need) -> Bool {
+// The group is small, and fits one of the sheets that keep no room from it for these others.
+pub spec fn Rack.has_plain_room_for(self, need: Need, others: [Need]) -> Bool {
   any id, stock in @stock {
-    any places: List<Rect> { need.plainly_fits(id, stock, places) }
+    need.has_all_of(id, others) and any places: List<Rect> { need.plainly_fits(id, stock, places) }
   }
 }
 

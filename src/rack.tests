@@ -2,8 +2,8 @@ import random { Rng }
 import ./samples { full_sheet, grow_layout, offcut, rack_of, squares }
 
 // The sheet of each placement, and the new area.
-fn outline(take rack: Rack, needs: [Need]) -> (List<Int>, Int)? {
-  layout = try rack.plan(needs)
+fn outline(take rack: Rack, needs: [Need], waiting: [Need] = []) -> (List<Int>, Int)? {
+  layout = try rack.plan(needs, waiting)
   (layout.placements.map(placement => Int(placement.sheet)), layout.new_area)
 }
 
@@ -46,6 +46,28 @@ test "a started set is finished on its own sheet, or else cut whole" {
 
   expect outline(rack_of([offcut(300, 100), offcut(50, 50)]), [need]) == ([0, 0, 0], 0)
   expect outline(rack_of([offcut(300, 100)]), [need]) == ([0, 0, 0], 0)
+}
+
+// A set of this many squares, which lacks only its last on each of these sheets.
+fn lacking_one(group: Int, count: Size, sheets: [Int]) -> Need {
+  starts = sheets.map(sheet => Start { sheet: SheetId(sheet), missing: [count - 1] })
+  Need { ..squares(group, count), starts }
+}
+
+test "the room that's kept on each started sheet is only for the rest of a started set" {
+  rack = rack_of([offcut(100, 100), offcut(200, 100), full_sheet(300, 100)])
+  waiting = [lacking_one(0, 2, [0, 1])]
+  expect outline(rack, [squares(1, 1), squares(2, 1)], waiting) == ([1, 2], 30_000)
+  expect outline(rack, [lacking_one(1, 2, [0])], waiting) == ([0], 0)
+  expect outline(rack, [lacking_one(1, 2, [7])], waiting) == ([2, 2], 30_000)
+}
+
+test "a set in the lot keeps its room from one that's cut afresh, and frees what it doesn't use" {
+  rack = rack_of([offcut(300, 100), full_sheet(400, 100)])
+  expect outline(rack, [lacking_one(0, 2, [0]), lacking_one(1, 3, [7])]) == ([1, 1, 1, 0], 40_000)
+
+  small = rack_of([offcut(100, 100), offcut(100, 100)])
+  expect outline(small, [lacking_one(0, 2, [0, 1]), squares(1, 1)]) == ([0, 1], 0)
 }
 
 type Step = offer | release(u8) | burn(u8) | release_all
@@ -188,6 +210,7 @@ test "a group is takeable just if it gets a layout by itself" (seed: Int) {
     }
   }
 
-  fitting = needs.filter(need => outline(rack, [need]) is not none)
+  fitting =
+    needs.filter(need => outline(rack, [need], needs.filter(other => other != need)) is not none)
   expect rack.takeable(needs) == fitting.map(need => need.group)
 }

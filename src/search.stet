@@ -14,8 +14,17 @@ pub type Search {
   // A set that fits nowhere is called for all day, so each search that fails is remembered.
   misfits: Set<Problem> = Set(),
   pub readonly find_count: Int = 0,  // How many layouts it found that Space.place_all missed.
+
+  // Where room has been kept for these shapes. Once other work lies around it, the sheet can be too
+  // busy to be searched again.
+  kept: Map<List<Shape>, Set<List<Rect>>> = Map(),
 }
   claim every problem in @misfits { not can_fit(problem.space, problem.shapes) }
+  claim every shapes, layouts in @kept {
+    every places in layouts {
+      places.size == shapes.size and every at, place in places { has_shape(place, shapes[at]) }
+    }
+  }
 
 data Problem { space: Space, shapes: List<Shape> }
 
@@ -57,6 +66,30 @@ pub fn Search.place_all(edit self, edit space: Space, shapes: [Shape]) -> List<R
   for place in places { space.occupy(place) }
 
   places
+}
+
+// Takes room for the shapes if it's found, so that `place_as_kept` can find it for as long as it's
+// free.
+pub fn Search.keep_room(edit self, edit space: Space, shapes: List<Shape>) {
+  claim space.is_within(old space)
+
+  places = @place_all(edit space, shapes) else @place_as_kept(edit space, shapes) else return
+  @kept.get_or_insert(shapes, Set()).add(places)
+}
+
+pub fn Search.place_as_kept(self, edit space: Space, shapes: List<Shape>) -> List<Rect>? {
+  claim if result is none { identical(space, old space) }
+  claim if result is some(places) {
+    is_layout(old space, shapes, places) and space.is_rest_of(old space, places)
+  }
+
+  for places in try @kept.get(shapes) {
+    invariant identical(space, old space)
+
+    if space.take_places(places) { return places }
+  }
+
+  none
 }
 
 // The result has a place for each shape, in their order.

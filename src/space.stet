@@ -49,6 +49,10 @@ pub spec fn Space.is_rest_of(self, before: Space, places: [Rect]) -> Bool {
     }
 }
 
+pub spec fn Space.is_within(self, larger: Space) -> Bool {
+  @kerf == larger.kerf and every rect: Rect { not @has_room(rect) or larger.has_room(rect) }
+}
+
 pub spec fn is_clear_of(areas: [Rect], rect: Rect, kerf: Offset) -> Bool {
   every area in areas { are_apart(rect, area, kerf) }
 }
@@ -89,6 +93,28 @@ pub fn Space.place_all(edit self, shapes: [Shape]) -> List<Rect>? {
   }
 
   none
+}
+
+// Takes just these places, if all of them are free.
+pub fn Space.take_places(edit self, places: [Rect]) -> Bool {
+  claim if not result { identical(self, old self) }
+  claim if result {
+    (every place in places { (old self).has_room(place) })
+      and are_all_apart(places, @kerf)
+      and @is_rest_of(old self, places)
+  }
+
+  var trial = copy self
+  for at, place in places {
+    invariant trial.is_rest_of(self, places[..at]) and are_all_apart(places[..at], @kerf)
+    invariant every earlier in places[..at] { @has_room(earlier) }
+
+    if not trial.gaps.any(gap => gap.contains(place)) { return false }
+    trial.occupy(place)
+  }
+
+  self = trial
+  true
 }
 
 // Places the largest shapes first. If one doesn't fit, those before it stay.
