@@ -1579,3 +1579,37 @@ test "a sheet keeps no room for a set whose rest doesn't fit it" with scenarios 
       """
   })
 }
+
+test "a late door keeps its turn when a cutter with no stock comes back" with scenarios {
+  with_tool(() => {
+    door = Part { name: "door", width: 500, height: 500, count: 2 }
+    stock = one_part("stock", Part { ..door, name: "panel", count: 3 }, 60)
+    var shop = ada_alone(
+      [ply_board("birch", 1001, 500), Board { ..ply_board("board", 1502, 500), material: "mdf" }],
+      [one_part("rush", door, 5), Order { ..stock, material: "mdf" }],
+      20,
+    )
+
+    shop.cutters.push(Machine { name: "Bram", speed: 10, sheets: [] })
+    shop.faults = [Fault { at: 0, node: "Bram", kind: :offline, minutes: 3 }]
+    expect outline_of(report_of(shop)) == """
+      0:00:00  Bram goes offline for 3 min
+      0:00:32  Ada wins rush/door#1, rush/door#2
+                 Ada offered 0.500 m2 new, done by 0:07:32 (late)
+      0:00:34  Ada wins stock/panel#1, stock/panel#2, stock/panel#3
+                 Ada offered 0.751 m2 new, done by 0:18:03
+      0:03:05  Ada wins rush/door#2
+                 Ada offered 0.000 m2 new, done by 0:07:33 (late)
+
+      rush: completed at 0:07:34, late by 0:02:34
+      stock: completed at 0:18:04, on time
+
+      orders completed: 2 of 2
+      credited: 5 pieces, 1.250 m2
+      scrap: 0 pieces, 0.000 m2
+      awaiting inspection: 0 pieces, 0.000 m2
+      new material: 1.252 m2
+      packets lost: 0 of 562
+      """
+  })
+}
