@@ -573,3 +573,31 @@ test "no other work takes a set's room after any fault that spoils none of it" (
   expect world.desk.saved.accounts.all(account => account.is_credited())
   if world.stations[0].burns.all(burn => burn.is_sound()) { expect world.sheet_of_first_set() == 0 }
 }
+
+// Bo has no stock. Each of Ann's cuts takes a minute and starts at half past, so none begins while
+// the desk calls for the late work again.
+test "the return of a cutter that can take nothing delays no cut" (seed: Int) {
+  set_time_limit(120s)
+  var rng = random.new(seed), shop = Workshop { ..two_cutters([]), minutes: 40, orders: [] }
+  shop.cutters[0].speed = 8
+  shop.cutters[0].sheets[0].height = 3000
+  shop.cutters[1].sheets = []
+  for at in 0..rng.between(2, 5) {
+    shop.orders.push(Order {
+      name: "{at}",
+      material: "birch",
+      due: if rng.chance(0.7) { rng.between(0, 8) } else { 60 },
+      parts: [Part { ..three_squares, count: rng.between(1, 4) }],
+      sets: List.filled(rng.between(0, 1), MatchedSet { name: "set", parts: [three_squares] }),
+    })
+  }
+
+  [absent, back] = [none, some(rng.between(1, 12))].map(minutes => {
+    faults: List<Fault> = [Fault { at: 0, node: "Bo", kind: :offline, minutes }]
+    world = simulate_workshop(Catalog(Workshop { ..shop, faults }), seed)
+    expect find_breach(world) is none
+    world.stations[0].burns.map(burn => (burn.started_at, burn.placement.part))
+  }) else panic("there are two runs")
+
+  expect back == absent
+}
