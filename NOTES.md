@@ -100,6 +100,10 @@
   doesn't, even if that cutter tried it before.
 - A cutter does its jobs in the order that it won them. A jammed one may offer to start after its
   repair. A stop hands back all of its jobs, and not just the current one.
+- But late work that's given back keeps its turn at that cutter, until any cutter wins it or that
+  one stops. The cutter's offer for it counts from that turn, and if it wins, it's cut in that turn.
+  A cut that has begun meanwhile is finished first, even one that began after the offer. Offers for
+  other work leave no time for it while it's away.
 - An offer counts its time from when the call would close, and supposes that nothing stops. So a job
   that was offered on time can still be late, and if the call closes early, a cheaper offer that
   would have been on time can be passed over as late.

@@ -54,6 +54,8 @@ pub type Cutter {
   open_call: Call? = none,  // It has made an offer for this, which the desk hasn't decided on yet.
   offered: List<Cut> = [],  // Reserved for that offer.
   queue: Deque<Cut> = Deque(),
+  turn_count: Int = 0,
+  given_back: Map<GroupId, Cut> = Map(),  // The first cut of late work, for its job and its turn.
   current: Cut? = none,
   // These won the current cut's group again, so they wait for it too.
   later_jobs: List<JobId> = [],
@@ -62,6 +64,11 @@ pub type Cutter {
 }
   // The rack has one reservation for each cut that's offered or queued, and no others.
   claim holds_room_for(@saved.rack, @queue.items() + @offered)
+
+  // The queue is in turn, and no turn that has been given out is after the next one.
+  claim are_in_turn(@queue.items())
+  claim every cut in @queue.items() + @offered { cut.turn < @turn_count }
+  claim every _, cut in @given_back { cut.turn < @turn_count }
 
   claim @current?.placement == @saved.under_laser()
 
@@ -83,7 +90,7 @@ pub type Cutter {
 
   claim every method except [receive] { @saved.link.has_only_sent(old @saved.link) }
 
-data Cut { job: JobId, placement: Placement }
+data Cut { job: JobId, placement: Placement, turn: Int }
 
 pub fn cutting_seconds(rect: Rect, speed: Speed) -> Int {
   // Ten seconds, and then just enough whole seconds for the outline.
@@ -169,6 +176,7 @@ pub fn Cutter.stop(edit self, repaired_at: Int?) {
   @open_call = none
   @offered = []
   @queue = Deque()
+  @given_back = Map()
   @current = none
   @later_jobs = []
   @recalled = none
@@ -209,7 +217,7 @@ pub fn Cutter.receive(edit self, packet: Packet<Instruction>, now: Int) {
 fn Cutter.obey(edit self, instruction: Instruction, now: Int) {
   claim match instruction {
     :call(call) => now >= call.closes_at or @has_answered(call, old self, now)
-    :award(job) => @saved.accounts_for(job) and @queue.items() == old @queue.items() + old @offered
+    :award(job) => @saved.accounts_for(job) and @has_queued(old self)
     :decline => @offered.is_empty() and @queue == old @queue
     :withdraw(group) =>
       @queue.items() == (old @queue).items().filter(cut => cut.placement.part.group != group)
@@ -251,7 +259,7 @@ fn Cutter.make_offer(edit self, call: Call, now: Int) -> Offer? {
   claim if result is none { identical(@saved.rack.stock, old @saved.rack.stock) }
   claim identical(@saved.link, old @saved.link) and identical(@queue, old @queue)
 
-  queue_ends_at = max(now, try @free_at) + @queue.map(cut => @seconds_for(cut)).sum()
+  free_at = max(now, try @free_at)
   layout = try @saved.rack.plan(@saved.needs_of(call), @waiting_sets(call, now))
   prove every placement in layout.placements {
     not @saved.rack.is_reserved(placement.sheet, placement.rect)
@@ -261,28 +269,57 @@ fn Cutter.make_offer(edit self, call: Call, now: Int) -> Offer? {
     places_only_the_rest(placement, @saved.rack.stock)
   }
 
+  cuts = @cuts_for(layout.placements, call)
+  starts_at = free_at + @seconds_ahead_of(cuts)
   @saved.rack.reserve_all(layout.placements)
   @open_call = call
-  @offered = layout.placements.map(placement => Cut { job: call.job, placement })
+  @turn_count += cuts.size
+  @offered = cuts
   prove are_distinct(@offered)
   prove are_distinct(@queue.items())
   prove every cut in @offered {
     not has_cut_at(@queue.items(), cut.placement.sheet, cut.placement.rect)
   }
 
-  done_at = max(queue_ends_at, call.closes_at) + @offered.sum(cut => @seconds_for(cut))
+  done_at = max(starts_at, call.closes_at) + @offered.sum(cut => @seconds_for(cut))
   Offer { cutter: @id, new_area: layout.new_area, done_at }
+}
+
+fn Cutter.cuts_for(self, placements: [Placement], call: Call) -> List<Cut> {
+  claim result.map(cut => cut.placement) == placements
+  claim every at, placement in placements { result.get(at)?.placement == placement }
+  claim every cut in result {
+    @is_fair_cut(cut, call) and cut.turn < @turn_count + result.size
+  }
+
+  List.filled_by(placements.size, at => {
+    turn = @kept_turn(placements[at].part.group, call) else @turn_count + at
+    Cut { job: call.job, placement: placements[at], turn }
+  })
+}
+
+fn Cutter.seconds_ahead_of(self, cuts: [Cut]) -> Int {
+  claim result == @work_ahead_of(cuts)
+
+  last_turn = cuts.map(cut => cut.turn).max() else @turn_count
+  @queue.map(cut => if cut.turn <= last_turn { @seconds_for(cut) } else { 0 }).sum()
+}
+
+// Late work that was given back keeps its turn until any cutter wins it.
+fn Cutter.kept_turn(self, group: GroupId, call: Call) -> Int? {
+  cut = try @given_back.get(group)
+  if call.last_jobs.get(group) == cut.job { cut.turn } else { none }
 }
 
 // The other sets that were started here and need a home, with the most urgent first.
 fn Cutter.waiting_sets(self, call: Call, now: Int) -> List<Need> {
-  call.open_sets
-    .filter(set => @saved.positions.has(set.whole.group) and not @has_home(set))
-    .sorted_by(set => (set.due, Int(set.whole.group)))
-    .map(set => {
-      pieces = @saved.pieces_of(set.whole.group).filter(piece => piece.counts_for(set, now))
-      set.whole.counting(pieces.map(piece => piece.placement))
-    })
+  var sets =
+    call.open_sets.filter(set => @saved.positions.has(set.whole.group) and not @has_home(set))
+  sets.sort_by_int(set => set.due)
+  sets.map(set => {
+    pieces = @saved.pieces_of(set.whole.group).filter(piece => piece.counts_for(set, now))
+    set.whole.counting(pieces.map(piece => piece.placement))
+  })
 }
 
 fn Cutter.has_home(self, set: OpenSet) -> Bool {
@@ -304,12 +341,13 @@ fn Cutter.seconds_for(self, cut: Cut) -> Int { cutting_seconds(cut.placement.rec
 // If the cutter has stopped since its offer, nothing is reserved, and the job is over at once.
 fn Cutter.accept(edit self, job: JobId) {
   claim @saved.accounts_for(job)
-  claim @queue.items() == old @queue.items() + old @offered
+  claim @has_queued(old self)
 
   for at, cut in @offered {
-    invariant @queue.items() == old @queue.items() + @offered[..at]
+    invariant is_permutation(@queue.items(), old @queue.items() + @offered[..at])
+    invariant are_in_turn(@queue.items())
 
-    @queue.push_back(cut)
+    insert_in_turn(edit @queue, cut)
   }
 
   if @open_call.take() is some(call)
@@ -320,6 +358,20 @@ fn Cutter.accept(edit self, job: JobId) {
   @offered = []
   @saved.open_jobs.push(job)
   @close_if_done(job)
+}
+
+fn insert_in_turn(edit queue: Deque<Cut>, cut: Cut) {
+  proved require are_in_turn(queue.items())
+  claim are_in_turn(queue.items()) and is_permutation(queue.items(), old queue.items() + [cut])
+
+  var at = queue.size
+  while at > 0 and queue[at - 1].turn > cut.turn {
+    invariant 0 <= at <= queue.size and every i in at..queue.size { queue[i].turn > cut.turn }
+
+    at -= 1
+  }
+
+  queue.insert(at, cut)
 }
 
 fn Cutter.withdraw(edit self, group: GroupId) {
@@ -361,6 +413,12 @@ fn Cutter.give_back_unstarted(edit self, works: [LateWork]) {
   claim @has_given_back(works, old self)
 
   unstarted = works.filter(work => @queue.count(cut => cut.is_for(work)) == work.size)
+  groups = Set.of(unstarted.map(work => work.group))
+  for cut in @queue {
+    group = cut.placement.part.group
+    if groups.has(group) and @given_back.get(group)?.job != cut.job { @given_back[group] = cut }
+  }
+
   @saved.link.send(:gave_back(unstarted))
   for at, work in unstarted {
     invariant @saved.link.sent.get(old @saved.link.sent.size) == :gave_back(unstarted)
@@ -521,16 +579,42 @@ spec fn Cutter.has_dropped(self, works: [LateWork], before: Cutter) -> Bool {
 }
 
 // An offer is for a right layout of the whole call, which is now reserved. It states that layout's
-// new material, and leaves time for the current cut or repair, the queue and its own cuts.
+// new material, and leaves time for the current cut or repair, the queue up to its last turn and
+// its own cuts. Only work that has kept its turn goes ahead of any of the queue.
 spec fn Cutter.is_true_answer(self, answer: Offer?, call: Call, before: Cutter, now: Int) -> Bool {
   offer = answer else return @offered.is_empty() and not before.must_offer(call, now)
   free_at = before.free_at else return false
   layout = Layout { placements: @offered.map(cut => cut.placement), new_area: offer.new_area }
-  starts_at = max(call.closes_at, max(now, free_at) + work_seconds(before.queue.items(), @speed))
+  starts_at = max(call.closes_at, max(now, free_at) + before.work_ahead_of(@offered))
   offer.cutter == @id
     and layout.is_right_for(before.saved.needs_of(call), before.saved.rack.stock)
     and offer.done_at == starts_at + work_seconds(@offered, @speed)
-    and every cut in @offered { cut.job == call.job }
+    and every cut in @offered { before.is_fair_cut(cut, call) }
+}
+
+// The time for what's queued ahead of any of these cuts, or for the whole queue if there are none.
+spec fn Cutter.work_ahead_of(self, cuts: [Cut]) -> Int {
+  @queue.items().sum(queued => {
+    is_ahead = cuts.is_empty() or any cut in cuts { queued.turn <= cut.turn }
+    if is_ahead { cutting_seconds(queued.placement.rect, @speed) } else { 0 }
+  })
+}
+
+// It's for this call. It has the turn that its group has kept, or else one behind the whole queue.
+spec fn Cutter.is_fair_cut(self, cut: Cut, call: Call) -> Bool {
+  turn = @kept_turn(cut.placement.part.group, call)
+  cut.job == call.job and if turn is none { cut.turn >= @turn_count } else { cut.turn == turn }
+}
+
+// The queue has gained just the cuts that were offered.
+spec fn Cutter.has_queued(self, before: Cutter) -> Bool {
+  is_permutation(@queue.items(), before.queue.items() + before.offered)
+}
+
+spec fn are_in_turn(cuts: [Cut]) -> Bool {
+  every j, cut in cuts {
+    every i in 0..j { cuts[i].turn <= cut.turn }
+  }
 }
 
 // This cutter has cut the part well or is cutting it, and it isn't of a set that's going to another

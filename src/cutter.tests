@@ -285,3 +285,58 @@ test "a set that's in the queue has no second room kept" {
   set = OpenSet { whole: squares(0, 3), due: 1000, holder: CutterId(0), lapsed: [] }
   expect bench.call_for(1, [squares(1, 1)], [set]) is :offer(_)
 }
+
+// The first of two squares is under the laser, and the second has been given back. Another job is
+// behind it.
+fn with_late_square() -> Bench {
+  var bench = Bench()
+  bench.win(0, 2)
+  bench.win(1, 2)
+  _ = bench.start_cut()
+  bench.tell(:reclaim(Frozen.of([LateWork { job: JobId(0), group: GroupId(1), size: 1 }])))
+  _ = bench.reports()
+  bench
+}
+
+// Wins the late square again, which the desk last gave to this job. Returns the offered time.
+fn Bench.win_back(edit self, last_job: Int) -> Int {
+  last_jobs = Frozen.of(Map.of_pairs([(GroupId(1), JobId(last_job))]))
+  @tell(:call(Call {
+    job: JobId(9),
+    needs: Frozen.of([squares(1, 1)]),
+    closes_at: @now + 1,
+    last_jobs,
+  }))
+
+  [:answer(_, :offer(offer))] = @reports() else panic("there's room")
+  @tell(:award(JobId(9)))
+  offer.done_at
+}
+
+fn Bench.queued(self) -> List<Int> { @cutter.queue.map(cut => Int(cut.placement.part.group)) }
+
+test "late work that's given back keeps its turn, unless another job has won it since" {
+  var bench = with_late_square()
+  if each(false, true) {
+    expect bench.win_back(last_job: 0) == 40 and bench.queued() == [1, 10, 11]
+  } else {
+    expect bench.win_back(last_job: 5) == 80 and bench.queued() == [10, 11, 1]
+  }
+}
+
+test "a cut that began while late work was away is finished first" {
+  var bench = with_late_square()
+  bench.now = 20
+  bench.cutter.finish_cut()
+  _ = bench.start_cut()
+  _ = bench.reports()
+  expect bench.win_back(last_job: 0) == 60 and bench.queued() == [1, 11]
+}
+
+test "a stop ends the turn of work that was given back" {
+  var bench = with_late_square()
+  if each(false, true) { bench.power_cut() } else { bench.cutter.stop(bench.now) }
+  _ = bench.reports()
+  bench.win(2, 1)
+  expect bench.win_back(last_job: 0) == 40 and bench.queued() == [20, 1]
+}

@@ -35,8 +35,9 @@ pub type Saved {
   pub readonly holders: Map<GroupId, Holder> = Map(),
   pub readonly links: List<Link<Instruction, Report>>,
   job_count: Int = 0,
-  awaited: List<Placement> = [],  // The doubtful pieces that a job may be counting on.
-  begun: Set<GroupId> = Set(),    // The sets that a cutter may have pieces of.
+  last_jobs: Map<GroupId, JobId> = Map(),  // The latest to have won each group.
+  awaited: List<Placement> = [],           // The doubtful pieces that a job may be counting on.
+  begun: Set<GroupId> = Set(),             // The sets that a cutter may have pieces of.
 
   // For each cutter, the groups that were set aside or awarded late by a call that it didn't
   // answer.
@@ -602,8 +603,14 @@ fn Desk.open(edit self, take lot: Lot, is_repeat: Bool, now: Int) {
   if replace(edit @is_back, false) { @quiet.clear() }
 
   @saved.begun.retain(id => not @saved.credited_at.has(id))
-  open_sets = Frozen.of(@open_sets_beside(lot, now))
-  call = Instruction.call(Call { job, needs: Frozen.of(needs), closes_at, open_sets })
+  call = Instruction.call(Call {
+    job,
+    needs: Frozen.of(needs),
+    closes_at,
+    open_sets: Frozen.of(@open_sets_beside(lot, now)),
+    last_jobs: Frozen.of(Map.of_pairs(lot.filter_map(id => (id, try @saved.last_jobs.get(id))))),
+  })
+
   for done, cutter in called {
     invariant every told in called[..done] { @saved.links.get(Int(told))?.sent.last() == call }
 
@@ -679,6 +686,7 @@ fn Desk.close(edit self, auction: Auction, now: Int) -> Award? {
     _ = @refused_at.swap_remove(id)
     @without_room.swap_remove(id)
     @saved.holders[id] = Holder { cutter: offer.cutter, job: auction.job }
+    @saved.last_jobs[id] = auction.job
     @saved.note_begun(id)
 
     // A late report or a verdict may have settled it while the call was open.

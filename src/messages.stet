@@ -19,6 +19,10 @@ pub data Call {
   needs: Frozen<List<Need>>,
   closes_at: Int,
   open_sets: Frozen<List<OpenSet>> = Frozen.of([]),
+
+  // The job that last won each of its groups. Work that was given back from that job hasn't been
+  // won since, so it still has its turn.
+  last_jobs: Frozen<Map<GroupId, JobId>> = Frozen.of(Map()),
 }
 
 // A set outside the call, which may have been begun and may need a home. A cutter goes by its own

@@ -6,7 +6,7 @@ import ./catalog { Catalog }
 import ./desk { Award }
 import ./ids { CutterId, GroupId, JobId, SheetId }
 import ./link { Packet }
-import ./messages { Call, Instruction, Report }
+import ./messages { Call, Instruction, LateWork, Report }
 import ./offers { Offer }
 import ./rack { Placement }
 
@@ -27,10 +27,16 @@ data Ledger {
   due: Int = 0,  // The deadline of the last call that it got.
   won: JobId? = none,
   undecided: Quote? = none,
-  offered: List<Placement> = [],
-  queue: Deque<Placement> = Deque(),  // What it has won and not started.
-  uses: Map<SheetId, Int> = Map(),    // How many places on each sheet are cut or queued.
+  offered: List<Booking> = [],
+  queue: Deque<Booking> = Deque(),  // What it has won and not started.
+  given_back: Map<(GroupId, JobId), Turn> = Map(),
+  uses: Map<SheetId, Int> = Map(),  // How many places on each sheet are cut or queued.
 }
+
+data Booking { placement: Placement, turn: Turn }
+
+// The job that won the work its place in the queue, and its position in that job.
+type Turn = (Int, Int)
 
 // The answer that a cutter owes to a call, for the layout that it reserved.
 data Quote { job: JobId, offer: Offer? }
@@ -74,15 +80,12 @@ pub fn Referee.see_instructions(
     match instruction {
       :call(call) => {
         ledger.due = catalog.group(call.needs[0].group).due
+        ledger.offered = ledger.bookings(call, scene.offered else [])
         ledger.undecided = Quote { job: call.job, offer: ledger.fair_offer(catalog, call, scene) }
-        ledger.offered = scene.offered else []
       }
       :award(_) => {
         ledger.undecided = none
-        for placement in replace(edit ledger.offered, []) {
-          ledger.uses.increment(placement.sheet)
-          ledger.queue.push_back(placement)
-        }
+        for booking in replace(edit ledger.offered, []) { ledger.book(booking) }
       }
       :decline => {
         ledger.undecided = none
@@ -92,12 +95,37 @@ pub fn Referee.see_instructions(
       :recall(recall) => ledger.drop(placement => {
         placement.part.group == recall.group and placement.sheet == recall.sheet
       })
-      :reclaim(works) => {
-        unstarted = ledger.whole_groups(catalog).intersection(Set.of(works.map(work => work.group)))
-        ledger.drop(placement => unstarted.has(placement.part.group))
-      }
+      :reclaim(works) => ledger.give_back(catalog, works)
     }
   }
+}
+
+fn Ledger.bookings(self, call: Call, layout: [Placement]) -> List<Booking> {
+  List.filled_by(layout.size, at => {
+    group = layout[at].part.group
+    kept = if call.last_jobs.get(group) is some(job) { @given_back.get((group, job)) } else { none }
+    Booking { placement: layout[at], turn: kept else (Int(call.job), at) }
+  })
+}
+
+fn Ledger.book(edit self, booking: Booking) {
+  @uses.increment(booking.placement.sheet)
+  if @queue.last() is some(last) and last.turn > booking.turn {
+    @queue.insert(@queue.count(other => other.turn <= booking.turn), booking)
+  } else {
+    @queue.push_back(booking)
+  }
+}
+
+fn Ledger.give_back(edit self, catalog: Catalog, works: [LateWork]) {
+  whole = @whole_groups(catalog)
+  jobs = Map.of(works.filter(work => whole.has(work.group)), work => (work.group, work.job))
+  for Booking { placement, turn } in @queue {
+    group = placement.part.group
+    if jobs.get(group) is some(job) { @given_back[(group, job)] = turn }
+  }
+
+  @drop(placement => jobs.has(placement.part.group))
 }
 
 fn Ledger.fair_offer(self, catalog: Catalog, call: Call, scene: Scene) -> Offer? {
@@ -114,7 +142,12 @@ fn Ledger.fair_offer(self, catalog: Catalog, call: Call, scene: Scene) -> Offer?
 
   speed = catalog.shop.cutters[Int(scene.cutter)].speed
   var queue_ends_at = try scene.free_at
-  for placement in @queue { queue_ends_at += seconds_for(placement, speed) }
+  last_turn = @offered.map(booking => booking.turn).max()
+  for Booking { placement, turn } in @queue {
+    if last_turn is some(last) and turn > last { break }
+    queue_ends_at += seconds_for(placement, speed)
+  }
+
   own_seconds = offered.sum(placement => seconds_for(placement, speed))
   Offer {
     cutter: scene.cutter,
@@ -130,16 +163,16 @@ fn seconds_for(placement: Placement, speed: Int) -> Int {
 // The groups that have all of their parts in the queue.
 fn Ledger.whole_groups(self, catalog: Catalog) -> Set<GroupId> {
   var counts = Map<GroupId, Int>()
-  for placement in @queue { counts.increment(placement.part.group) }
+  for Booking { placement, .. } in @queue { counts.increment(placement.part.group) }
   Set.of(counts.keys()).filter(id => counts[id] == catalog.group(id).shapes.size)
 }
 
 fn Ledger.drop(edit self, is_dropped: fn(Placement) -> Bool) {
-  for placement in @queue {
+  for Booking { placement, .. } in @queue {
     if is_dropped(placement) { @uses[placement.sheet] -= 1 }
   }
 
-  @queue.retain(placement => not is_dropped(placement))
+  @queue.retain(booking => not is_dropped(booking.placement))
 }
 
 // A laser has started a cut that will take this long. So a winner is held to its layout and pace.
@@ -151,7 +184,7 @@ pub fn Referee.see_cut(
   seconds: Int,
 ) {
   next = @ledgers[Int(cutter)].queue.pop_front()
-  @check(next == placement, :unawarded_cut)
+  @check(next?.placement == placement, :unawarded_cut)
   @check(seconds == seconds_for(placement, catalog.shop.cutters[Int(cutter)].speed), :false_offer)
 }
 
@@ -159,6 +192,7 @@ pub fn Referee.see_cut(
 pub fn Referee.see_stop(edit self, cutter: CutterId) {
   edit ledger = @ledgers[Int(cutter)]
   ledger.offered.clear()
+  ledger.given_back.clear()
   ledger.drop(_ => true)
 }
 

@@ -215,3 +215,19 @@ test "a laser cuts what was won, in order and at the offered pace" {
   bench.referee.see_cut(bench.catalog, ann, on_sheets([0, 1])[at], seconds)
   expect bench.referee.breach == breach
 }
+
+test "work that was given back is held to its turn, unless it has been won since" {
+  (last_job, done_at, next): (Int, Int, Int) = each((0, 100 + 24, 0), (7, 100 + 2 * 24, 1))
+  var bench = Bench { ..with_queue([2, 2]), free_at: 100 }
+  bench.tell(ann, :reclaim(Frozen.of([LateWork { job: JobId(0), group: GroupId(0), size: 1 }])))
+  last_jobs = Frozen.of(Map.of_pairs([(GroupId(0), JobId(last_job))]))
+  again = Call { job: JobId(1), needs: Frozen.of([squares(0, 1)]), closes_at: 30, last_jobs }
+  bench.tell(ann, :call(again), on_sheets([2]))
+
+  offer = Offer { cutter: ann, new_area: 0, done_at }
+  bench.answer(1, offer)
+  bench.referee.see_desk(Award { ..award(offer, [offer]), job: JobId(1) }, none)
+  bench.tell(ann, :award(JobId(1)))
+  bench.referee.see_cut(bench.catalog, ann, on_sheets([2, 2])[next], 24)
+  expect bench.referee.breach is none
+}
