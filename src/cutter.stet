@@ -313,18 +313,20 @@ fn Cutter.kept_turn(self, group: GroupId, call: Call) -> Int? {
 
 // The other sets that were started here and need a home, with the most urgent first.
 fn Cutter.waiting_sets(self, call: Call, now: Int) -> List<Need> {
-  var sets =
-    call.open_sets.filter(set => @saved.positions.has(set.whole.group) and not @has_home(set))
+  var sets = call.open_sets.filter(set => {
+    @saved.positions.has(set.whole.group) and (set.holder else @id) == @id
+  })
+
+  if sets.is_empty() { return [] }
+
+  var dropped = Set.of(sets.map(set => set.whole.group))
+  for cut in @queue { dropped.swap_remove(cut.placement.part.group) }
+  sets.retain(set => dropped.has(set.whole.group))
   sets.sort_by_int(set => set.due)
   sets.map(set => {
     pieces = @saved.pieces_of(set.whole.group).filter(piece => piece.counts_for(set, now))
     set.whole.counting(pieces.map(piece => piece.placement))
   })
-}
-
-fn Cutter.has_home(self, set: OpenSet) -> Bool {
-  if set.holder != @id { return set.holder is not none }
-  @queue.any(cut => cut.placement.part.group == set.whole.group)
 }
 
 // The desk will wait for a doubtful piece that it hasn't heard of yet, unless the set is overdue.
