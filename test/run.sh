@@ -66,11 +66,12 @@ pair="{\"name\": \"A\", \"speed\": 1000, \"sheets\": [{\"name\": \"a\", $board}]
 END
 expect_line '0:00:04  A wins sign/p'
 
-# As many parts are won late, one by one, by a jammed cutter. They all move when the other is back.
+# As many parts are won late, one by one, by two jammed cutters. They all move when a third is back.
 "$PROGRAM" run - > out <<END
-{"minutes": 2700, "cutters": [$pair],
+{"minutes": 2700, "cutters": [$pair, {"name": "C", "speed": 1000, "sheets": [{"name": "c", $board}]}],
  "orders": [{"name": "hall", "material": "oak", "due": 2700, $parts}],
  "faults": [{"at": 0, "node": "A", "kind": "jam", "minutes": 5000},
+            {"at": 0, "node": "C", "kind": "jam", "minutes": 5000},
             {"at": 0, "node": "B", "kind": "power_cut", "minutes": 720}]}
 END
 grep -q '^hall: completed at .*, on time$' out
