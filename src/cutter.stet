@@ -1,6 +1,6 @@
 // The rules that each laser cutter follows.
 import ./geometry { Rect }
-import ./ids { CutterId, GroupId, JobId, SheetId }
+import ./ids { CutterId, GroupId, JobId, PartId, SheetId }
 import ./link { Link, Packet }
 import ./messages { Answer, Call, Instruction, LateWork, OpenSet, Recall, Report }
 import ./offers { Offer }
@@ -57,15 +57,14 @@ pub type Cutter {
   turn_count: Int = 0,
   given_back: Map<GroupId, Cut> = Map(),  // The first cut of late work, for its job and its turn.
   current: Cut? = none,
-  // These won the current cut's group again, so they wait for it too.
-  later_jobs: List<JobId> = [],
+  later_jobs: List<JobId> = [],  // These won the current cut's group again, and wait for that cut.
   recalled: Recall? = none,  // It's answered when the current cut ends, which is of that group.
   free_at: Int? = 0,  // When the current cut or repair ends. It's none if there will be no repair.
 }
   // The rack has one reservation for each cut that's offered or queued, and no others.
   claim holds_room_for(@saved.rack, @queue.items() + @offered)
 
-  // The queue is in turn, and no turn that has been given out is after the next one.
+  // The queue is in order of turn, and a new turn comes after all that have been given out.
   claim are_in_turn(@queue.items())
   claim every cut in @queue.items() + @offered { cut.turn < @turn_count }
   claim every _, cut in @given_back { cut.turn < @turn_count }
@@ -150,6 +149,17 @@ fn Saved.with_own_pieces(self, need: Need) -> Need {
     Placement { part, sheet, .. } = piece.placement
     if part.group == need.group and piece.quality is :good | :being_cut {
       result.counts(sheet, part.member)
+    }
+  }
+
+  // A part is only left out for a piece of it on that sheet, so none is forgotten.
+  claim result == need or every start in result.starts {
+    every member in 0..need.shapes.size {
+      start.missing.has(member) or not need.lacks(start.sheet, member) or any piece in @pieces {
+        piece.placement.part == PartId { group: need.group, member }
+          and piece.placement.sheet == start.sheet
+          and piece.quality is :good | :being_cut
+      }
     }
   }
 

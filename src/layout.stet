@@ -71,7 +71,8 @@ pub spec fn Need.counts(self, sheet: SheetId, member: Int) -> Bool {
   }
 }
 
-spec fn Need.lacks(self, sheet: SheetId, member: Int) -> Bool {
+// What the need says of this sheet. One that it isn't started on lacks everything.
+pub spec fn Need.lacks(self, sheet: SheetId, member: Int) -> Bool {
   start = @starts.first_where(start => start.sheet == sheet) else return true
   start.missing.has(member)
 }
