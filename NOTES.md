@@ -1,10 +1,9 @@
 # Notes
 
 ## Open questions
-- **Should `--min-offcut` discard a used-up offcut that still holds a piece of an uncredited part?**
-  The ticket makes no exception, but that would forget a good piece, against rule 11, or throw out a
-  doubtful one before it's inspected, against rule 5. So today such a sheet stays, and isn't listed,
-  until a shift ends with only holes in it. Instead, it could go, and its parts be cut again.
+- **Should a sheet also keep room to cut a set's doubtful piece again?** Today that piece isn't
+  lacking while it's waited for, so other work may take the only place for a second one. If it then
+  fails, the set is cut whole on another sheet, or stays open.
 
 ## Rules that must always hold
 1. No part comes within a kerf of another, or of an area that may already have been cut, or goes
@@ -36,19 +35,20 @@
 ## Other rules
 - The finished pieces of a set that was stopped halfway are good, but they only count with the rest
   from the same sheet. So the machine that has that sheet may offer to cut just the rest, and any
-  machine may offer the whole set. If the set is finished elsewhere, the first pieces are scrap.
+  machine may offer the whole set on another sheet. If the set is finished elsewhere, the first
+  pieces are scrap.
 - While a started set needs a home, each sheet that has pieces of it keeps room for what it lacks
   there, if that's found to fit. Only the rest of a started set may take that room. For all other
   work, however urgent, it counts as reserved, also for rule 7, though the report doesn't draw it.
   It's free again once the set is won or credited.
 - That room is kept from the moment that a cutter drops the set, before the desk has heard so. If a
   sheet can't keep room for all of its sets, the lot's own come first, and then the most urgent.
-- No room is kept for a doubtful piece while it's waited for, nor for a set whose order hasn't
-  arrived, since neither needs a home yet.
+- No room is kept for a set whose order hasn't arrived, since that needs no home yet.
 - A cutter counts its own good pieces, and the one under its laser, whether or not the desk has
   heard of them. They stay in the call and the award, but get no new place and no second cutting
   time. For a set, only those on the offered sheet count. A job that counts on the piece under the
-  laser isn't over until that cut has ended or been stopped.
+  laser isn't over until that cut has ended or been stopped. An offer with nothing left to cut
+  still counts its time from the end of the queue.
 - A doubtful piece waits for the inspector for half of the time that's left to its order's deadline,
   and is cut again if it fails or that time runs out. A cutter that has won just the rest of that
   piece's set then frees its space and hands the set back, so that any machine can offer for it.
@@ -133,5 +133,6 @@
   file's pieces count in both, like pieces of this run, and as cut areas for rule 7.
 - Urgency and lateness count from `due`, even if that's negative.
 - `--min-offcut` discards each offcut that has no room for the square when the shift ends, unless
-  the next file has `pieces` on it. It goes even if an open order could only be cut from it.
+  the next file has `pieces` on it. Such a sheet stays, and isn't listed. Any other goes even if an
+  open order could only be cut from it.
 - A run that fails its audit writes no next file, so its report lists no sheet as discarded.

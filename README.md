@@ -21,16 +21,19 @@ other only by packets, which are numbered and repeated until they're confirmed (
 
 1. The desk calls for offers on the parts of the most urgent order that have no home.
 2. Each cutter packs them onto its offcuts and sheets, reserves the space, and says how much new
-   material that takes and when it would finish.
+   material that takes and when it would finish. It leaves out what it has cut or is cutting, and
+   packs around the room that it keeps for other started sets.
 3. The best offer wins, and the other cutters free their space. If there's no offer, what no cutter
-   could take even by itself is set aside for five minutes, and the rest is called for again.
+   could take even by itself is set aside for five minutes, and the rest is called for again. A lot
+   that would be late is halved, if a second cutter could take some of it.
 4. A cutter saves each area as burned before the laser starts there. When it stops, its finished
    pieces are good, the one under the laser is doubtful, and the rest go back to step 1. So does
    the doubtful piece's part, or its set, if the piece fails inspection or has waited too long.
 5. If a cutter isn't heard for five minutes, the desk passes its parts on anyway. A part that's then
-   cut twice is credited once, and the other piece is scrap.
+   cut by two cutters is credited once, and the other piece is scrap.
 6. When a cutter that missed a call is heard again, what that call set aside or awarded late goes
-   back to step 1. Late work's holder first gives it back, unless it has begun to cut it.
+   back to step 1. Late work's holder first gives it back, unless it has begun to cut it, and keeps
+   its turn in the queue in case it wins it again.
 
 Packing puts the largest parts first (src/space.stet). If that fails for a set of at most five parts,
 on a sheet with at most five holes, cut areas and reservations in all, a full search follows, which
@@ -41,6 +44,10 @@ doesn't fit among five holes. One that fails isn't repeated while the sheet stay
 
 An order that's split between cutters can still miss a tight layout. Its largest parts are given out
 first, but each half is packed with no thought for the next, so a part can be left without room.
+
+The room that's kept for a started set is packed again at each call for its material. That takes
+about 3 ms for a set that lacks 5,000 parts. Room that was found stays found for the rest of the
+shift, however busy the sheet gets, but the next shift has to find it afresh.
 
 The desk has one call open at a time, which takes from two seconds to most of a simulated minute.
 Orders that come faster than that wait, however many cutters there are.
@@ -120,20 +127,25 @@ or saved. That those match the file, and that the output is right, is only teste
   place, which its cutter has already saved as burned. No stop or restart forgets such an area, so
   no two of a laser's cuts on a sheet come within a kerf.
 - **Layouts.** A layout's places are free, a kerf apart and of their parts' sizes. Each group gets
-  one sheet for all of its parts, or for all that the call says a started sheet lacks. The material
-  is right, though it isn't looked at again on a set's started sheet. A cutter reserves just the
-  space for its open offer and its queue.
+  one sheet for all of its parts, or for all that a started sheet lacks. A part is only left out if
+  the call says that the sheet has given it, or the cutter has cut it well there or is cutting it.
+  The material is right, though it isn't looked at again on a set's started sheet. A cutter reserves
+  just the space for its open offer and its queue.
+- **Second cuts (15).** An offer has no place for a part that its cutter has as good or is cutting,
+  unless that's of a set and the place is on another sheet.
 - **Credits (2, 3).** A group has either no credit, or exactly one piece credited for each of its
   parts, all from one sheet. Each is a piece of that very part, which a laser started on or the file
   gave, and which its cutter has as good. The credit is given as soon as the desk knows of every
   part from one sheet, and never changes during a run. A part can still be *cut* twice.
-- **Offers (4).** An offer states the new material of its layout. Its time allows for the cutter's
-  queue and its own cuts, from when the cutter expects its laser to be free. That this expectation is
-  right is checked on every run, and not proved.
+- **Offers (4).** An offer states the new material of its layout. Its time allows for its own cuts
+  and for what's queued ahead of them, from when the cutter expects its laser to be free. That this
+  expectation is right is checked on every run, and not proved. The queue is cut in order of turn,
+  and work that hasn't kept a turn goes behind all of it. Which work has kept one is only tested.
 - **Awards (4).** The desk keeps every offer that reaches it while the call is open. Of those, only
   the on-time one with the least new material can win, or if all are late, the first to finish.
   Unless the desk loses its power or drops the call after a silence, it waits until closing time for
-  each called cutter that hasn't answered or missed a call, and an on-time offer means an award.
+  each called cutter that hasn't answered or missed a call, and an on-time offer means an award. So
+  does a call's only offer, if no other cutter said that it could take any of the lot.
 - **Silences.** When the desk hears anyone after a minute of hearing nobody, a call that's open gets
   no award, unless every cutter has answered it or it's already a repeat. The next call goes to
   every cutter, and stays open for its whole time unless all answer, or another silence drops it.
@@ -153,10 +165,11 @@ or saved. That those match the file, and that the output is right, is only teste
   sooner needs a home, unless that group has been set aside. This is only about calls: a rush order
   still waits behind the jobs that a cutter has already won.
 - **Room (7).** A working cutter that's called in time for just one group makes an offer, if one of
-  its sheets fits the group, or what the call says that sheet lacks of it. If the group is unstarted
-  and fits an offcut or a started sheet, the packing takes no new material. Both hold for up to five
-  parts, on a sheet with at most five holes, cuts and reservations. Past that, it isn't proved that
-  room is found, even for a single part. The search always ends.
+  its sheets fits the group, or what that sheet lacks of it. If the group is unstarted and fits an
+  offcut or a started sheet, the packing takes no new material. Both hold for up to five parts, on a
+  sheet with at most five holes, cuts and reservations. Past that, it isn't proved that room is
+  found, even for a single part. Nor is it on a sheet where the cutter has another started set down
+  as needing a home, unless the group was started there too. The search always ends.
 - **Setting aside (8).** A group is only set aside by a call for it that was answered, got no offer,
   and in which no cutter said that it could take that group alone. Within the limits under Room, a
   working cutter that's called in time and has room for the group does offer or say so.
@@ -190,7 +203,8 @@ An audit, which calls none of the nodes' rules, makes the command exit with 1 if
 - At the end (src/audit.stet), it compares the cuts that the lasers really made with the sheets, the
   orders, the credits and the cutters' records, and each winner with the offers that it beat. This
   is what checks that a piece which a cutter has as good was really cut through, or passed
-  inspection. The file's own pieces count as cuts, and are taken to be as far cut as it says.
+  inspection, and that no laser cut a part again that it had finished, unless with its set on
+  another sheet. The file's own pieces count as cuts, and are taken to be as far cut as it says.
 
 A cutter also stops the run if it's asked for an offer before its last one is decided.
 
@@ -202,6 +216,11 @@ These are tested by examples, and by runs of invented workshops with lost packet
   work which nobody has room for costs other work only one call.
 - That a cutter's return does bring back the marked work and no other, that no part is cut twice by
   the move in a whole run, and that work which keeps coming back doesn't shut out other orders.
+- That late work which is given back keeps its turn until it's won or its cutter stops, and that a
+  job which counts on the piece under the laser stays open until that cut ends.
+- That a started set's room is kept from other work, and freed again, and which sets need it.
+- The order in which a lot is halved, and that a deadline never changes a lone cutter's layout of
+  an order.
 - That a set is recalled when a doubtful piece that it counted on is lost, and that a single stop
   doesn't make an order late while another cutter has the room, and still has the time once the wait
   for the inspector is over.
