@@ -357,7 +357,6 @@ fn Cutter.accept(edit self, job: JobId) {
 
   for at, cut in @offered {
     invariant is_permutation(@queue.items(), old @queue.items() + @offered[..at])
-    invariant are_in_turn(@queue.items())
 
     insert_in_turn(edit @queue, cut)
   }
@@ -377,11 +376,7 @@ fn insert_in_turn(edit queue: Deque<Cut>, cut: Cut) {
   claim are_in_turn(queue.items()) and is_permutation(queue.items(), old queue.items() + [cut])
 
   var at = queue.size
-  while at > 0 and queue[at - 1].turn > cut.turn {
-    invariant 0 <= at <= queue.size and every i in at..queue.size { queue[i].turn > cut.turn }
-
-    at -= 1
-  }
+  while at > 0 and queue[at - 1].turn > cut.turn { at -= 1 }
 
   queue.insert(at, cut)
 }

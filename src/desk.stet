@@ -611,11 +611,7 @@ fn Desk.open(edit self, take lot: Lot, is_repeat: Bool, now: Int) {
     last_jobs: Frozen.of(Map.of_pairs(lot.filter_map(id => (id, try @saved.last_jobs.get(id))))),
   })
 
-  for done, cutter in called {
-    invariant every told in called[..done] { @saved.links.get(Int(told))?.sent.last() == call }
-
-    @send(cutter, call)
-  }
+  for cutter in called { @send(cutter, call) }
 
   @auction = Auction { job, lot, closes_at, called, is_repeat }
 }

@@ -155,10 +155,6 @@ pub proof fn places_only_the_rest(placement: Placement, stock: Map<SheetId, Stoc
     if need.is_suited_by(placement, stock) and need.counts(sheet, placement.part.member) {
       need.shapes.size > 1 and placement.sheet != sheet
     }
-  } by {
-    prove every start in need.starts {
-      start.missing.first() is some(other) and start.missing.has(other)
-    }
   }
 }
 

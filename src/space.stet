@@ -107,7 +107,6 @@ pub fn Space.take_places(edit self, places: [Rect]) -> Bool {
   var trial = copy self
   for at, place in places {
     invariant trial.is_rest_of(self, places[..at]) and are_all_apart(places[..at], @kerf)
-    invariant every earlier in places[..at] { @has_room(earlier) }
 
     if not trial.gaps.any(gap => gap.contains(place)) { return false }
     trial.occupy(place)
