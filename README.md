@@ -38,25 +38,12 @@ other only by packets, which are numbered and repeated until they're confirmed (
 Packing puts the largest parts first (src/space.stet). If that fails for a set of at most five parts,
 on a sheet with at most five holes, cut areas and reservations in all, a full search follows, which
 finds a layout if there is one (src/search.stet). The same goes for up to five parts that a stopped
-set still lacks, on its own sheet. For larger sets and busier sheets, a layout may be missed.
-A search mostly takes under a millisecond, but up to about half a second for a set that only just
-doesn't fit among five holes. One that fails isn't repeated while the sheet stays the same.
+set still lacks, on its own sheet.
 
-An order that's split between cutters can still miss a tight layout. Its largest parts are given out
-first, but each half is packed with no thought for the next, so a part can be left without room.
-
-The room that's kept for a started set is packed again at each call for its material. That takes
-about 3 ms for a set that lacks 5,000 parts. Room that was found stays found for the rest of the
-shift, however busy the sheet gets, but the next shift has to find it afresh.
-
-The desk has one call open at a time, which takes from two seconds to most of a simulated minute.
-Orders that come faster than that wait, however many cutters there are.
-
-The desk can't know whose fault a silence is. Once it hears anyone after a minute or more of hearing
-nobody, every cutter gets a whole call's time to answer before the next award, unless it answers
-sooner. So its next call goes to all of them, even those that it had given up on. A call that was
-open is dropped and made again, unless all have answered it. That repeat isn't dropped in its turn,
-so that a slow and very lossy network can't put off the award for ever.
+New material is the whole area of each untouched full sheet that a layout breaks into. Offcuts, and
+sheets that are already cut into or reserved, cost nothing. A sheet with holes or pieces counts as
+an offcut, and no kerf is needed at a sheet's edge. Scrap is the pieces that failed inspection, and
+good ones whose part was credited to another piece. Uncut material stays in stock.
 
 ## The workshop file
 It's JSON, like [examples/workshop.json](examples/workshop.json). Lengths are whole millimeters and
@@ -110,8 +97,53 @@ needs `--next`, and doesn't change the run.
 - One that still has `pieces` stays until they've become holes, so that none of them is lost.
 - The other sheets keep their order, and a cutter that's left with none stays in the file.
 
-Finding that a sheet has no such room takes about a quarter of a second among 10,000 scattered
-holes, and half a minute among 100,000.
+## Known limits
+
+### Wasted material
+- After an outage of the desk, a cutter that has hundreds of messages waiting can miss the next
+  call, and a new sheet is then used where its offcut would have done. It can also miss the call if
+  all cutters go offline for exactly a minute.
+- An overdue part goes to the first cutter to finish, even if that takes a whole sheet to save
+  seconds.
+- A tie on new material ignores good pieces, so a nearly finished set can be cut again elsewhere.
+- No room is kept for cutting a doubtful piece again. Other work may take the only place for it, so
+  a failed inspection can cost a set its sheet. The set is then cut whole on another, or stays open.
+- Unless you add inspector's rounds to the next file, a piece that the shift's end stopped is cut
+  again. A part that takes longer than a shift is begun anew each time.
+- `--min-offcut` discards a used-up offcut even if an open order could only be cut from it.
+
+### Late orders
+- A rush order waits behind the work that a cutter has already won, and behind the halving of a
+  large late order.
+- The rest of a set stays with the cutter that won it, even if that's jammed for hours.
+- The wait for the inspector can leave too little time to cut a part again.
+- The desk has one call open at a time, which takes from two seconds to most of a simulated minute.
+  Orders that come faster than that wait, however many cutters there are.
+- An offer supposes that nothing stops, so work that was offered on time can still be late. It also
+  supposes that its call stays open to the end. If the call closes early, a cheaper offer that would
+  have been on time can be passed over as late.
+
+### Missed layouts
+- The full search is only for up to five parts of a set, among up to five holes, cut areas and
+  reservations. For larger sets and busier sheets, a layout may be missed.
+- Loose parts get no full search, so they can break into a new sheet where the same parts as a set
+  would fit an offcut.
+- A lot's groups are placed one after another, and each half of a split lot is packed with no
+  thought for the next. So a tight layout can be missed, and a part can be left without room.
+- Room that was kept for a started set can be found again for the rest of the shift, however busy
+  the sheet gets, but the next shift has to find it afresh.
+
+### Slow runs
+- Packing is slow among thousands of scattered holes: one part among 2,000 took half a minute.
+- Packing is also slow for a set of hundreds of different parts that fits nowhere.
+- A file's total of parts has no limit, so a small file can ask for any amount of time and memory.
+  The largest invented workshop for one cutter, with 10,000 orders, takes minutes.
+- A full search mostly takes under a millisecond, but up to about half a second for a set that only
+  just doesn't fit among five holes. One that fails isn't repeated while the sheet stays the same.
+- The room for a started set is packed again at each call for its material. That takes about 3 ms
+  for a set that lacks 5,000 parts.
+- For `--min-offcut`, finding that a sheet has no room takes about a quarter of a second among
+  10,000 scattered holes, and half a minute among 100,000.
 
 ## What's proved and what's tested
 The numbers are those of the rules in NOTES.md. Where a rule says more than its entry here, the rest
@@ -131,7 +163,7 @@ or saved. That those match the file, and that the output is right, is only teste
   the call says that the sheet has given it, or the cutter has cut it well there or is cutting it.
   The material is right, though it isn't looked at again on a set's started sheet. A cutter reserves
   just the space for its open offer and its queue.
-- **Second cuts (15).** An offer has no place for a part that its cutter has as good or is cutting,
+- **Second cuts (10).** An offer has no place for a part that its cutter has as good or is cutting,
   unless that's of a set and the place is on another sheet.
 - **Credits (2, 3).** A group has either no credit, or exactly one piece credited for each of its
   parts, all from one sheet. Each is a piece of that very part, which a laser started on or the file
@@ -179,7 +211,7 @@ or saved. That those match the file, and that the output is right, is only teste
   - Asking for late work back leaves it with its holder. That gives back just the groups that still
     have a cut in its queue for every part, and drops those cuts and no others. The desk then frees
     just those groups.
-- **Between shifts (10, 11).** These are about one change of shift, before any discarding:
+- **Between shifts (1, 2, 6).** These are about one change of shift, before any discarding:
   - Each sheet is still at its cutter, with its old holes.
   - Each area that a laser started on is a hole, if it failed inspection or its part has its credit.
     Otherwise it's a piece of that part, which is good just if its cutter had it as good.
@@ -187,7 +219,7 @@ or saved. That those match the file, and that the output is right, is only teste
   - When a run starts, each hole and piece counts as cut at its cutter, and the desk has each good
     piece.
   - A run whose audit finds a breach has no next workshop worked out.
-- **Discarding (11, 13, 14).** A sheet is taken out of the next workshop just if it's an offcut, has
+- **Discarding (6, 12).** A sheet is taken out of the next workshop just if it's an offcut, has
   no pieces, and has no place for the square a kerf from its holes, however many those are. The
   other sheets keep their order, and nothing else changes. The list that's made for the report has
   each sheet that was taken out, with its cutter, and no other. This goes by the next workshop's
@@ -229,7 +261,7 @@ These are tested by examples, and by runs of invented workshops with lost packet
 - Which sheets a layout uses, and that it has no spare places. A lot's sets and loose parts are
   placed one after another, so a tighter layout of the whole lot can be missed. Rule 7 is only
   tested for a set in a lot of several groups.
-- Rules 10 to 12 over a whole chain of shifts. That includes writing the file and reading it back,
+- Rules 1 to 3, 6 and 11 over a whole chain of shifts. That includes writing the file and reading it back,
   finding a part by its full name, and that what's in `credited` isn't cut again.
 - The next file's kerf, speeds, network, times and percentages, that it has no spare holes, pieces or
   orders, and that a doubtful piece is waited for afresh.
