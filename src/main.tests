@@ -2,6 +2,7 @@
 import random
 import server/scenarios { CommandResult, read_file, run_command, write_file }
 import ./geometry { Offset, Rect }
+import ./shops { ada_alone, one_part, one_set, plate, ply_board }
 import ./workshop { Board, BoardPiece, Fault, Machine, MatchedSet, Minutes, Order, Part, Workshop }
 
 const example: Str = embed "../examples/workshop.json"
@@ -61,7 +62,7 @@ const handover_report = """
   packets lost: 0 of
   """
 
-fn with_tool(scene: fn()) {
+pub fn with_tool(scene: fn()) {
   scenarios.run(main, autostart: false, files: [("example.json", example)], scene)
 }
 
@@ -304,7 +305,7 @@ fn oak_tags(take part: Part) -> Order {
   Order { name: "tags", material: "oak", due: 20, parts: [part] }
 }
 
-fn report_of(shop: Workshop, seed: Int = 1) -> Text {
+pub fn report_of(shop: Workshop, seed: Int = 1) -> Text {
   result = run_command("run - --seed {seed}", input: json.encode(shop))
   expect result.exit_code == 0 and result.stderr == ""
   result.stdout
@@ -555,7 +556,7 @@ fn short_shift(
   Workshop { minutes: 2, kerf: 2, cutters, orders }
 }
 
-fn refusal_of(shop: Workshop) -> Text {
+pub fn refusal_of(shop: Workshop) -> Text {
   result = run_command("run -", input: json.encode(shop))
   expect result.exit_code == 2 and result.stdout == ""
   result.stderr.trim_prefix("recut: ").trim_end()
@@ -1100,16 +1101,6 @@ test "a refused file leaves an earlier next file alone, and a failed save exits 
   })
 }
 
-fn ply_board(take name: Text, width: Length, height: Length) -> Board {
-  Board { name, material: "ply", width, height }
-}
-
-fn one_part(take name: Text, take part: Part, due: Minutes, arrives: Minutes = 0) -> Order {
-  Order { name, material: "ply", arrives, due, parts: [part] }
-}
-
-fn plate(width: Length, height: Length) -> Part { Part { name: "plate", width, height } }
-
 // Returns the report, and leaves the next shift's file in next.json.
 fn report_discarding(shop: Workshop, mm: Int) -> Text {
   result = run_command("run - --next next.json --min-offcut {mm}", input: json.encode(shop))
@@ -1360,10 +1351,6 @@ fn outline_of(report: Str) -> Text {
   "{section(report, "Timeline")}\n\n{section(report, "Orders")}\n\n{amounts}"
 }
 
-fn ada_alone(take sheets: List<Board>, take orders: List<Order>, minutes: Minutes) -> Workshop {
-  Workshop { minutes, cutters: [Machine { name: "Ada", speed: 10, sheets }], orders }
-}
-
 // Three shelves and a top only just fit one of Ada's sheets.
 fn with_benches(count: Int, due: Minutes, minutes: Minutes) -> Workshop {
   parts: List<Part> = [
@@ -1454,10 +1441,6 @@ test "a cutter that wins the door under its laser doesn't cut it again" with sce
       packets lost: 0 of 290
       """
   })
-}
-
-fn one_set(take name: Text, take set: Text, take part: Part, due: Minutes) -> Order {
-  Order { name, material: "ply", due, sets: [MatchedSet { name: set, parts: [part] }] }
 }
 
 test "a cutter doesn't cut again the tiles that the desk hasn't heard of yet" with scenarios {
@@ -1611,5 +1594,80 @@ test "a late door keeps its turn when a cutter with no stock comes back" with sc
       new material: 1.252 m2
       packets lost: 0 of 562
       """
+  })
+}
+
+test "no room is kept to cut a doubtful piece again, so its set can lose its sheet" with scenarios {
+  with_tool(() => {
+    var shop = Workshop { ..with_cabinet_and_sign(20), inspections: [10] }
+    shop.orders[0].sets[0].parts[0].count = 3
+    shop.orders[1].arrives = 8
+    shop.faults = [Fault { at: 6, node: "Ada", kind: :jam, minutes: 1 }]
+    expect report_of(shop) == """
+      == Timeline ==
+      0:00:02  Ada wins cabinet/doors
+                 Ada offered 1.464 m2 new, done by 0:13:02
+      0:06:00  Ada jams for 1 min
+      0:06:00  cabinet/doors/door#2 was under the laser
+      0:06:03  Ada wins cabinet/doors
+                 Ada offered 0.000 m2 new, done by 0:11:10
+      0:08:02  Ada wins sign/plate
+                 Ada offered 0.000 m2 new, done by 0:14:40
+      0:10:00  cabinet/doors/door#2 fails inspection
+
+      == Sheets ==
+      birch at Ada: ply new sheet, 1210x1210
+      AAAAAAAAAAAAAAACCCCCCCCCCCCCCC
+      AAAAAAAAAAAAAAACCCCCCCCCCCCCCC
+      AAAAAAAAAAAAAAACCCCCCCCCCCCCCC
+      AAAAAAAAAAAAAAACCCCCCCCCCCCCCC
+      AAAAAAAAAAAAAAACCCCCCCCCCCCCCC
+      AAAAAAAAAAAAAAACCCCCCCCCCCCCCC
+      AAAAAAAAAAAAAAACCCCCCCCCCCCCCC
+      xxxxxxxxxxxxxxxDDDDDDDDDDDD...
+      xxxxxxxxxxxxxxxDDDDDDDDDDDD...
+      xxxxxxxxxxxxxxxDDDDDDDDDDDD...
+      xxxxxxxxxxxxxxxDDDDDDDDDDDD...
+      xxxxxxxxxxxxxxxDDDDDDDDDDDD...
+      xxxxxxxxxxxxxxxDDDDDDDDDDDD...
+      xxxxxxxxxxxxxxxDDDDDDDDDDDD...
+      xxxxxxxxxxxxxxx...............
+      A  cabinet/doors/door#1  600x600 at 0,0       good, not credited yet
+      x  cabinet/doors/door#2  600x600 at 0,601     failed inspection
+      C  cabinet/doors/door#3  600x600 at 601,0     good, not credited yet
+      D  sign/plate            500x500 at 601,601   credited
+      .  largest free area     108x609 at 1102,601
+
+      == Orders ==
+      cabinet: open, due at 2:00:00, 0 of 3 credited
+        cabinet/doors: no cutter has offered room
+      sign: completed at 0:14:41, on time
+
+      == Scrap ==
+      cabinet/doors/door#2 on birch, 600x600 at 0,601: failed inspection
+
+      == Awaiting inspection ==
+      none
+
+      == Totals at 0:20:00 ==
+      orders completed: 1 of 2
+      credited: 1 piece, 0.250 m2
+      scrap: 1 piece, 0.360 m2
+      awaiting inspection: 0 pieces, 0.000 m2
+      new material: 1.464 m2
+      packets lost: 0 of 263
+
+      """
+  })
+}
+
+test "a bad piece is complained of before a repeated full name" with scenarios {
+  with_tool(() => {
+    tile = Part { name: "tile", width: 100, height: 100 }
+    lid = BoardPiece { part: "box/lid", x: 0, y: 0, width: 100, height: 100 }
+    strip = Board { ..ply_board("strip", 600, 100), pieces: [lid] }
+    var shop = ada_alone([strip], [one_part("box", tile, due: 20)], 1)
+    shop.orders[0].parts.push(Part { ..tile, width: 50, height: 50 })
+    expect refusal_of(shop) == "the piece box/lid on sheet strip isn't of an uncredited part"
   })
 }
