@@ -1,5 +1,8 @@
 // The rules that the order desk follows. It calls for offers, one lot at a time, and keeps the
-// credits.
+// credits. This file has its state and the two things that drive it, `receive` and `tick`. Each
+// kind of rule is in a part, with the spec functions that its claims use at the end.
+part desk/calls, desk/credits, desk/late_work, desk/lots, desk/silences
+
 import ./account { Account }
 import ./ids { CutterId, GroupId, JobId }
 import ./link { Link, Packet }
@@ -115,20 +118,6 @@ pub type Desk {
 
   claim every method except [receive] { @saved.has_only_sent(old @saved) }
 
-// Groups of one order, which go to one cutter together.
-type Lot = List<GroupId>
-
-data Auction {
-  job: JobId,
-  lot: Lot,
-  closes_at: Int,
-  called: List<CutterId>,
-  is_repeat: Bool,  // It took the place of a call that was dropped.
-  answered: Set<CutterId> = Set(),
-  offers: List<Offer> = [],
-  takeable: Set<GroupId> = Set(),  // A cutter that made no offer could take each of these alone.
-}
-
 // What the desk tells whoever is watching.
 pub type Decision = award(Award) | gave_up(CutterId, groups: List<GroupId>)
 pub data Award { job: JobId, lot: List<GroupId>, winner: Offer, offers: List<Offer> }
@@ -141,46 +130,6 @@ pub fn Saved.new(take groups: List<Group>, cutter_count: Size) -> Saved {
   accounts = groups.map(group => Account(group.shapes.size))
   links = List.filled_by(cutter_count, _ => Link<Instruction, Report>.new())
   Saved { groups, accounts, links, missed: List.filled(cutter_count, Set<GroupId>()) }
-}
-
-// Counts a piece from an earlier shift, as if word of it had come at the very start of this one.
-pub fn Saved.carry_in(edit self, piece: Placement, is_good: Bool) {
-  claim identical(@links, old @links) and @groups == old @groups
-  claim @carried == if is_good { old @carried + [piece] } else { old @carried }
-  claim if is_good { @has_good(piece) }
-  claim every at, account in @accounts {
-    was = (old @accounts)[at].good
-    account.good == if is_good and piece.part.group == GroupId(at) { was + [piece] } else { was }
-  }
-
-  @note_begun(piece.part.group)
-  if is_good {
-    @carried = proof_only(@carried + [piece])
-    _ = @add_good(piece, 0)
-  } else {
-    @add_doubtful(piece, 0)
-  }
-}
-
-fn Saved.note_begun(edit self, id: GroupId) {
-  if @groups[Int(id)].shapes.size > 1 { @begun.add(id) }
-}
-
-// Returns whether this piece has earned its group's credit.
-fn Saved.add_good(edit self, piece: Placement, now: Int) -> Bool {
-  proved require was_told(@links, :good(piece)) or @carried.has(piece)
-
-  id = piece.part.group
-  @accounts[Int(id)].add_good(piece)
-  if not @accounts[Int(id)].is_credited() or @credited_at.has(id) { return false }
-  @credited_at[id] = now
-  true
-}
-
-fn Saved.add_doubtful(edit self, piece: Placement, now: Int) {
-  at = Int(piece.part.group)
-  @accounts[at].add_doubtful(piece, wait_until: now + (@groups[at].due - now) / 2)
-  @awaited.push(piece)
 }
 
 // Switches the desk on, for the first time or after a power cut.
@@ -238,34 +187,6 @@ pub fn Desk.receive(edit self, cutter: CutterId, packet: Packet<Report>, now: In
   }
 
   @offer_again(cutter)
-}
-
-// The cutter has been heard, so what was set aside or awarded late without it gets another call.
-fn Desk.offer_again(edit self, cutter: CutterId) {
-  // Late work keeps its holder until that has given it back, so nobody else can cut it meanwhile.
-  claim identical(@saved.holders, old @saved.holders)
-
-  var late = Map<CutterId, List<LateWork>>()
-  for id in @saved.missed[Int(cutter)].keys() {
-    if not @can_bring_back(cutter, id) { continue }
-    @saved.missed[Int(cutter)].swap_remove(id)
-    @brought_back.add((cutter, id))
-    if @refused_at.swap_remove(id) is not none { @has_news = true }
-    if @saved.holders.get(id) is some(holder) {
-      work = LateWork { job: holder.job, group: id, size: @account(id).size }
-      late.get_or_insert(holder.cutter, []).push(work)
-    }
-  }
-
-  for holder, works in late { @send(holder, :reclaim(Frozen.of(works))) }
-}
-
-// On a lossy network some cutter misses nearly every call. So that the same work can't go round for
-// ever, it has to wait for other work the second time, and a holder gets the chance to begin it.
-fn Desk.can_bring_back(self, cutter: CutterId, id: GroupId) -> Bool {
-  if @brought_back.has((cutter, id)) { return false }
-  holder = @saved.holders.get(id) else return true
-  not @saved.links[Int(holder.cutter)].unconfirmed.has(:award(holder.job))
 }
 
 fn Desk.take_report(edit self, cutter: CutterId, report: Report, now: Int) {
@@ -433,331 +354,7 @@ pub fn Desk.tick(edit self, now: Int) -> List<Decision> {
   decisions
 }
 
-// A call that was open in a silence may have reached only some of the cutters. Returns whether it
-// was dropped. Its repeat never is, or on a slow and lossy network no call might ever end.
-fn Desk.drop_spoiled_call(edit self) -> Bool {
-  claim result == (old @auction is some(auction) and (old self).is_spoiled(auction))
-  claim if result { @auction is none } else { identical(self, old self) }
-
-  auction = @auction else return false
-  if not @is_back or auction.is_repeat or @cutters().all(id => auction.answered.has(id)) {
-    return false
-  }
-
-  for cutter in auction.called { @send(cutter, :decline) }
-  @halves.push(auction.lot)
-  @auction = none
-  true
-}
-
 fn Desk.cutters(self) -> List<CutterId> { List.filled_by(@saved.links.size, at => CutterId(at)) }
-
-// A cutter that has just stopped holds up one call, and not each one until the desk gives up on it.
-fn Desk.expects_answers(self, auction: Auction) -> Bool {
-  auction.answered.is_empty()
-    or auction.called.any(cutter => not auction.answered.has(cutter) and not @quiet.has(cutter))
-}
-
-// A silent cutter may still be cutting. Its parts may then be made twice, but are credited once.
-fn Desk.give_up_on_silent_cutters(edit self, now: Int) -> List<Decision> {
-  claim every cutter, at in old @heard_at {
-    @heard_at.has(cutter) == (now - at <= 300 + @round_trip)
-  }
-
-  // Their groups are taken back, and nobody else's.
-  claim every id, _ in @saved.holders { (old @saved.holders).has(id) }
-  claim every id, holder in old @saved.holders {
-    is_silent = (old @heard_at).get(holder.cutter) is some(at) and now - at > 300 + @round_trip
-    @saved.holders.get(id) == if is_silent { none } else { holder }
-  }
-
-  limit = silence_seconds + @round_trip
-  silent = @heard_at.filter_map((id, at) => if now - at > limit { id } else { none })
-  var decisions = List<Decision>()
-  for done, cutter in silent {
-    // This step keeps the proof quick.
-    invariant every id: CutterId {
-      @heard_at.has(id) == ((old @heard_at).has(id) and not silent[..done].has(id))
-    }
-
-    invariant every id, holder in old @saved.holders {
-      @saved.holders.get(id) == if silent[..done].has(holder.cutter) { none } else { holder }
-    }
-
-    _ = @heard_at.swap_remove(cutter)
-    decisions.push(:gave_up(cutter, @take_back_from(cutter)))
-  }
-
-  decisions
-}
-
-fn Desk.take_back_from(edit self, cutter: CutterId) -> List<GroupId> {
-  claim every id: GroupId {
-    was = (old @saved.holders).get(id)
-    @saved.holders.get(id) == if was?.cutter == cutter { none } else { was }
-  }
-
-  groups =
-    @saved.holders.filter_map((id, holder) => if holder.cutter == cutter { id } else { none })
-  for done, id in groups {
-    invariant every other: GroupId {
-      @saved.holders.get(other)
-        == if groups[..done].has(other) { none } else { (old @saved.holders).get(other) }
-    }
-
-    @withdraw(id)
-  }
-
-  groups
-}
-
-// A job for the rest of a set can't complete it once a doubtful piece has failed, or its wait has
-// run out. This is done between calls, so that every job that counts on the piece has its holder.
-fn Desk.recall_short_sets(edit self, now: Int) {
-  for piece in replace(edit @saved.awaited, []) {
-    group = piece.part.group
-    if @account(group).awaits(piece, now) {
-      @saved.awaited.push(piece)
-    } else if not @account(group).good.has(piece) and @saved.holders.get(group) is some(holder) {
-      @send(holder.cutter, :recall(Recall { job: holder.job, group, sheet: piece.sheet }))
-    }
-  }
-}
-
-fn Desk.needs_home(self, id: GroupId, now: Int) -> Bool {
-  @group(id).arrives_at <= now and not @saved.holders.has(id) and @account(id).needs_cutting(now)
-}
-
-// The most urgent order goes first, even ahead of the rest of a split lot. Groups that nobody had
-// room for go last, an order at a time and in turn, so that they hold nothing else up.
-fn Desk.next_lot(edit self, now: Int) -> Lot? {
-  claim if result is some(lot) {
-    not lot.is_empty() and every id in lot { @is_homeless(id, now) }
-  }
-
-  claim if result is some(lot) {
-    is_one_order(lot, @saved.groups) and @is_most_urgent(lot, now)
-  }
-
-  claim if result is none { @has_nothing_to_call(now) }
-
-  half = @next_half(now)
-  half_due = half.map(lot => @group(lot[0]).due)
-  homeless = List.filled_by(@saved.groups.size, at => GroupId(at)).filter(id => {
-    not (half_due is some(due) and due <= @group(id).due) and @needs_home(id, now)
-  })
-
-  fresh = homeless.filter(id => not @refused_at.has(id))
-  if fresh.min_by(id => @group(id).due) is some(urgent) {
-    if half is some(lot) { @halves.push(lot) }
-    return fresh.filter(id => @group(id).order == @group(urgent).order)
-  }
-
-  if half is not none { return half }
-  oldest = try homeless.min_by(id => @refused_at[id])
-  if now < @refused_at[oldest] + retry_seconds { return none }
-  homeless.filter(id => @group(id).order == @group(oldest).order)
-}
-
-fn Desk.next_half(edit self, now: Int) -> Lot? {
-  claim if result is some(lot) { is_one_order(lot, @saved.groups) }
-  claim if result is some(lot) {
-    not lot.is_empty() and every id in lot { @is_homeless(id, now) and not @refused_at.has(id) }
-  }
-
-  while @halves.pop() is some(half) {
-    lot = half.filter(id => @needs_home(id, now) and not @refused_at.has(id))
-    if not lot.is_empty() { return lot }
-  }
-
-  none
-}
-
-fn Desk.open(edit self, take lot: Lot, is_repeat: Bool, now: Int) {
-  proved require is_one_order(lot, @saved.groups)
-  claim @auction is some(auction)
-    and auction.lot == lot
-    and auction.offers.is_empty()
-    and auction.answered.is_empty()
-    and auction.closes_at == now + 30 + @round_trip
-    and auction.called == if old @is_back { @cutters() } else { @heard_at.keys() }
-    and auction.is_repeat == is_repeat
-  claim not @is_back and if old @is_back { @quiet.is_empty() }
-
-  // Every cutter that's called is asked for just what was ordered.
-  claim every cutter in @auction?.called else [] {
-    @saved.links.get(Int(cutter))?.sent.last() is some(:call(call))
-      and call.job == @auction?.job
-      and call.closes_at == @auction?.closes_at
-      and call.needs.size == lot.size
-      and every at, need in call.needs { need.group == lot[at] and @is_as_ordered(need, now) }
-  }
-
-  job = JobId(@saved.job_count)
-  @saved.job_count += 1
-  closes_at = now + offer_seconds + @round_trip
-  needs = @needs_of(lot, now)
-
-  // After a silence, every cutter is called and waited for, even one that seems to be gone.
-  called = if @is_back { @cutters() } else { @heard_at.keys() }
-  if replace(edit @is_back, false) { @quiet.clear() }
-
-  @saved.begun.retain(id => not @saved.credited_at.has(id))
-  call = Instruction.call(Call {
-    job,
-    needs: Frozen.of(needs),
-    closes_at,
-    open_sets: Frozen.of(@open_sets_beside(lot, now)),
-    last_jobs: Frozen.of(Map.of_pairs(lot.filter_map(id => (id, try @saved.last_jobs.get(id))))),
-  })
-
-  for cutter in called { @send(cutter, call) }
-
-  @auction = Auction { job, lot, closes_at, called, is_repeat }
-}
-
-fn Desk.needs_of(self, lot: Lot, now: Int) -> List<Need> {
-  lot.map(id => {
-    Group { material, shapes, .. } = @group(id)
-    Need { group: id, material, shapes, starts: @account(id).starts(now) }
-  })
-}
-
-fn Desk.open_sets_beside(self, lot: Lot, now: Int) -> List<OpenSet> {
-  called = Set.of(lot)
-  @saved.begun.filter_map(id => {
-    holder = @saved.holders.get(id)?.cutter
-    if holder is none and (called.has(id) or not @needs_home(id, now)) { return none }
-
-    Group { material, shapes, due, .. } = @group(id)
-    lapsed = @account(id).doubts.filter(doubt => doubt.wait_until <= now).map(doubt => doubt.piece)
-    OpenSet { whole: Need { group: id, material, shapes }, due, holder, lapsed }
-  })
-}
-
-fn Desk.close(edit self, auction: Auction, now: Int) -> Award? {
-  proved require is_one_order(auction.lot, @saved.groups)
-  claim if result is some(award) { award.winner == @best_of(auction) }
-  claim if @must_award(auction) { result is not none }
-
-  claim every cutter in @quiet {
-    (old @quiet).has(cutter) or (auction.called.has(cutter) and not auction.answered.has(cutter))
-  }
-
-  claim every id, at in @refused_at { (old @refused_at).get(id) == at or auction.finds_no_room(id) }
-
-  // A cutter's return will bring back just what was left late or aside without its answer.
-  claim if not auction.answered.is_empty() { @has_noted_absentees(auction, result?.winner) }
-
-  // Only the winner becomes a holder, and only of this lot.
-  claim every id, holder in @saved.holders {
-    (old @saved.holders).get(id) == holder
-      or (auction.lot.has(id)
-        and holder.job == auction.job
-        and holder.cutter == result?.winner.cutter)
-  }
-
-  claim every cutter: CutterId, job: JobId {
-    @saved.has_awarded(cutter, job)
-      == ((old @saved).has_awarded(cutter, job)
-        or (job == auction.job and result?.winner.cutter == cutter and auction.called.has(cutter)))
-  }
-
-  winner = @pick_winner(auction, now)
-  for at, cutter in auction.called {
-    invariant every to: CutterId, job: JobId {
-      @saved.has_awarded(to, job)
-        == ((old @saved).has_awarded(to, job)
-          or (job == auction.job and winner?.cutter == to and auction.called[..at].has(to)))
-    }
-
-    if not auction.answered.has(cutter) { @quiet.add(cutter) }
-    @send(cutter, if winner?.cutter == cutter { :award(auction.job) } else { :decline })
-  }
-
-  if not auction.answered.is_empty() { @note_absentees(auction, winner) }
-
-  offer = try winner
-  for id in auction.lot {
-    _ = @refused_at.swap_remove(id)
-    @without_room.swap_remove(id)
-    @saved.holders[id] = Holder { cutter: offer.cutter, job: auction.job }
-    @saved.last_jobs[id] = auction.job
-    @saved.note_begun(id)
-
-    // A late report or a verdict may have settled it while the call was open.
-    if @account(id).is_credited() { @withdraw(id) }
-  }
-
-  Award { job: auction.job, lot: auction.lot, winner: offer, offers: auction.offers }
-}
-
-fn Desk.note_absentees(edit self, auction: Auction, winner: Offer?) {
-  claim @has_noted_absentees(auction, winner)
-
-  unsettled = auction.lot.filter(id => {
-    if winner is some(offer) { offer.done_at > @group(id).due } else { @refused_at.has(id) }
-  })
-
-  for at, edit missed in @saved.missed {
-    for done, id in auction.lot {
-      invariant every other in auction.lot[..done] { not missed.has(other) }
-
-      missed.swap_remove(id)
-    }
-
-    if not auction.answered.has(CutterId(at)) { missed.extend(unsettled) }
-  }
-}
-
-// If there's no winner, this arranges how the lot is tried again.
-fn Desk.pick_winner(edit self, auction: Auction, now: Int) -> Offer? {
-  proved require is_one_order(auction.lot, @saved.groups)
-  claim result is none or result == @best_of(auction)
-  claim if @must_award(auction) { result is not none }
-  claim every id, at in @refused_at { (old @refused_at).get(id) == at or auction.finds_no_room(id) }
-
-  lot = auction.lot
-  due = @group(lot[0]).due
-  best = best_offer(auction.offers, due)
-  if best is some(offer) {
-    // Splitting one cutter's work would gain no time, and could lose its layout.
-    is_only_taker = auction.offers.size == 1 and auction.takeable.is_empty()
-    is_overdue_but_soon = due <= now and offer.done_at <= now + soon_seconds
-    if offer.done_at <= due or lot.size == 1 or is_only_taker or is_overdue_but_soon {
-      return offer
-    }
-  }
-
-  if auction.answered.is_empty() { @halves.push(lot) } else { @set_aside_or_halve(auction, now) }
-  none
-}
-
-fn Desk.set_aside_or_halve(edit self, auction: Auction, now: Int) {
-  proved require is_one_order(auction.lot, @saved.groups) and not auction.answered.is_empty()
-  claim every id in auction.lot {
-    @refused_at.get(id) == if auction.finds_no_room(id) { now } else { none }
-  }
-
-  claim every id, at in @refused_at { auction.lot.has(id) or (old @refused_at).get(id) == at }
-
-  var rest = Lot()
-  for id in auction.lot {
-    if auction.offers.is_empty() and not auction.takeable.has(id) {
-      @refused_at[id] = now
-      @without_room.add(id)
-    } else {
-      _ = @refused_at.swap_remove(id)
-      @without_room.swap_remove(id)
-      rest.push(id)
-    }
-  }
-
-  if rest.size < auction.lot.size { return @halves.push(rest) }
-  in_order = in_placing_order(@needs_of(rest, now)).map(need => need.group)
-  @halves.push(copy in_order[in_order.size / 2..])
-  @halves.push(copy in_order[..in_order.size / 2])
-}
 
 // Whether this is the earlier desk after these reports. Each account has gained the good pieces of
 // its group and no others, and an open call has gained the offers and the takeable groups for it
@@ -786,123 +383,8 @@ spec fn Desk.has_heard(self, reports: [Report], earlier: Desk) -> Bool {
     }
 }
 
-spec fn has_work(works: [LateWork], id: GroupId, job: JobId) -> Bool {
-  any work in works { work.group == id and work.job == job }
-}
-
 spec fn Desk.has_ended_jobs(self, reports: [Report]) -> Bool {
   every _, holder in @saved.holders { not reports.has(:job_over(holder.job)) }
-}
-
-pub spec fn Saved.has_good(self, piece: Placement) -> Bool {
-  @accounts.get(Int(piece.part.group)) is some(account) and account.good.has(piece)
-}
-
-pub spec fn was_told(links: [Link<Instruction, Report>], report: Report) -> Bool {
-  any link in links { link.delivered.has(report) }
-}
-
-spec fn good_pieces(reports: [Report], group: GroupId) -> [Placement] {
-  last = reports.last() else return []
-  earlier = good_pieces(reports[..reports.size - 1], group)
-  if last is :good(piece) and piece.part.group == group { earlier + [piece] } else { earlier }
-}
-
-spec fn offers_for(reports: [Report], job: JobId) -> [Offer] {
-  last = reports.last() else return []
-  earlier = offers_for(reports[..reports.size - 1], job)
-  if last is :answer(asked, :offer(offer)) and asked == job { earlier + [offer] } else { earlier }
-}
-
-spec fn Desk.best_of(self, auction: Auction) -> Offer? {
-  best_offer(auction.offers, try @deadline_of(auction))
-}
-
-spec fn Desk.must_award(self, auction: Auction) -> Bool {
-  @deadline_of(auction) is some(due)
-    and any offer in auction.offers { offer.done_at <= due or not auction.can_be_shared() }
-}
-
-// There are several groups, and a second cutter has said that it could take one of them.
-spec fn Auction.can_be_shared(self) -> Bool {
-  @lot.size != 1 and (@offers.size > 1 or any id: GroupId { @takeable.has(id) })
-}
-
-// The call was answered, but nobody offered for the lot or could take this group of it.
-spec fn Auction.finds_no_room(self, id: GroupId) -> Bool {
-  @lot.has(id) and not @answered.is_empty() and @offers.is_empty() and not @takeable.has(id)
-}
-
-spec fn Desk.has_noted_absentees(self, auction: Auction, winner: Offer?) -> Bool {
-  every at, missed in @saved.missed {
-    every id in auction.lot {
-      missed.has(id) == (not auction.answered.has(CutterId(at)) and @is_late_or_aside(id, winner))
-    }
-  }
-}
-
-spec fn Desk.is_late_or_aside(self, id: GroupId, winner: Offer?) -> Bool {
-  offer = winner else return @refused_at.has(id)
-  @saved.groups.get(Int(id)) is some(group) and offer.done_at > group.due
-}
-
-spec fn Desk.is_spoiled(self, auction: Auction) -> Bool {
-  @is_back
-    and not auction.is_repeat
-    and any at in 0..@saved.links.size { not auction.answered.has(CutterId(at)) }
-}
-
-spec fn Desk.deadline_of(self, auction: Auction) -> Int? {
-  @saved.groups.get(Int(try auction.lot.first()))?.due
-}
-
-spec fn Saved.has_awarded(self, cutter: CutterId, job: JobId) -> Bool {
-  @links.get(Int(cutter)) is some(link) and link.sent.has(:award(job))
-}
-
-spec fn Saved.has_awards_of(self, earlier: Saved) -> Bool {
-  every cutter: CutterId, job: JobId {
-    @has_awarded(cutter, job) == earlier.has_awarded(cutter, job)
-  }
-}
-
-// The group has been ordered, no cutter holds it, and it still needs cutting.
-spec fn Desk.is_homeless(self, id: GroupId, now: Int) -> Bool {
-  @saved.groups.get(Int(id)) is some(group)
-    and group.arrives_at <= now
-    and not @saved.holders.has(id)
-    and @saved.accounts[Int(id)].needs_cutting(now)
-}
-
-spec fn is_one_order(lot: [GroupId], groups: [Group]) -> Bool {
-  every a in lot {
-    every b in lot { groups.get(Int(a))?.order == groups.get(Int(b))?.order }
-  }
-}
-
-// No group that needs a home is due sooner than this lot, apart from those that were set aside.
-spec fn Desk.is_most_urgent(self, lot: Lot, now: Int) -> Bool {
-  every at, group in @saved.groups {
-    if @is_homeless(GroupId(at), now) and not @refused_at.has(GroupId(at)) {
-      any id in lot {
-        not @refused_at.has(id) and @saved.groups.get(Int(id)) is some(its) and its.due <= group.due
-      }
-    }
-  }
-}
-
-spec fn Desk.has_nothing_to_call(self, now: Int) -> Bool {
-  every at in 0..@saved.groups.size {
-    not @is_homeless(GroupId(at), now)
-      or (@refused_at.get(GroupId(at)) is some(time) and now < time + 300)
-  }
-}
-
-spec fn Desk.is_as_ordered(self, need: Need, now: Int) -> Bool {
-  @saved.groups.get(Int(need.group)) is some(group)
-    and need.material == group.material
-    and need.shapes == group.shapes
-    and need.starts == @saved.accounts[Int(need.group)].starts(now)
 }
 
 pub spec fn Saved.has_only_sent(self, earlier: Saved) -> Bool {
