@@ -74,12 +74,13 @@ pub type Desk {
   is_back: Bool = false,  // It has heard someone after a long silence, and opened no call since.
   has_news: Bool = true,  // Whether anything was reported since it last found nothing to call for.
   auction: Auction? = none,
-  halves: List<Lot> = [],  // What's left of a lot that was split, with the next at the end.
-  pub readonly refused_at: Map<GroupId, Int> = Map(),
 
-  // For the report. These were set aside, and no call has found them room, even if one is under
-  // way.
-  pub readonly without_room: Set<GroupId> = Set(),
+  // Lots that were called for and had no winner, or their halves or what's left of them. The last
+  // is called for first.
+  pending_lots: List<Lot> = [],
+
+  // The groups that a call found no room for, until a later call finds some.
+  pub readonly without_room: Map<GroupId, NoRoom> = Map(),
 
   // The groups that each cutter's return has brought back, since the desk last had no work.
   brought_back: Set<(CutterId, GroupId)> = Set(),
@@ -87,7 +88,7 @@ pub type Desk {
   claim every method { @saved.groups == old @saved.groups }
 
   // A lot never mixes orders, since its offers are judged by its first group's deadline.
-  claim every lot in @halves { is_one_order(lot, @saved.groups) }
+  claim every lot in @pending_lots { is_one_order(lot, @saved.groups) }
   claim if @auction is some(auction) { is_one_order(auction.lot, @saved.groups) }
 
   // Only a cutter's report changes an account, and none moves a credit.
@@ -107,8 +108,8 @@ pub type Desk {
   claim every method except [tick, close] {
     every cutter in @quiet { (old @quiet).has(cutter) }
   }
-  claim every method except [tick, close, pick_winner, set_aside_or_halve] {
-    every id, at in @refused_at { (old @refused_at).get(id) == at }
+  claim every method except [tick, close, try_again, set_aside] {
+    every id: GroupId { not @has_newly_set_aside(id, old self) }
   }
   claim every method except [tick, close, send] { @saved.has_awards_of(old @saved) }
 
@@ -315,8 +316,10 @@ pub fn Desk.tick(edit self, now: Int) -> List<Decision> {
   }
 
   // A group is only set aside by a call in which no cutter that answered could take it.
-  claim every id, at in @refused_at {
-    (old @refused_at).get(id) == at or (old @auction is some(auction) and auction.finds_no_room(id))
+  claim every id: GroupId {
+    if @has_newly_set_aside(id, old self) {
+      old @auction is some(auction) and auction.finds_no_room(id)
+    }
   }
 
   // A silent cutter holds nothing, unless it has just won.

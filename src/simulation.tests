@@ -279,7 +279,8 @@ test "no order is late or left aside while a cutter that's back has the time and
 
   // Nothing waits for its five minutes to pass.
   shop.minutes = back_at + 1
-  expect simulate_workshop(Catalog(shop), seed).desk.refused_at.is_empty()
+  desk_then = simulate_workshop(Catalog(shop), seed).desk
+  expect desk_then.without_room.all((id, _) => not desk_then.is_set_aside(id))
 
   shop.minutes = back_at + 9
   world = simulate_workshop(Catalog(shop), seed)

@@ -93,7 +93,9 @@ fn Desk.close(edit self, auction: Auction, now: Int) -> Award? {
     (old @quiet).has(cutter) or (auction.called.has(cutter) and not auction.answered.has(cutter))
   }
 
-  claim every id, at in @refused_at { (old @refused_at).get(id) == at or auction.finds_no_room(id) }
+  claim every id: GroupId {
+    not @has_newly_set_aside(id, old self) or auction.finds_no_room(id)
+  }
 
   // A cutter's return will bring back just what was left late or aside without its answer.
   claim if not auction.answered.is_empty() { @has_noted_absentees(auction, result?.winner) }
@@ -112,7 +114,8 @@ fn Desk.close(edit self, auction: Auction, now: Int) -> Award? {
         or (job == auction.job and result?.winner.cutter == cutter and auction.called.has(cutter)))
   }
 
-  winner = @pick_winner(auction, now)
+  winner = @winner_of(auction, now)
+  if winner is none { @try_again(auction, now) }
   for at, cutter in auction.called {
     invariant every to: CutterId, job: JobId {
       @saved.has_awarded(to, job)
@@ -128,40 +131,31 @@ fn Desk.close(edit self, auction: Auction, now: Int) -> Award? {
 
   offer = try winner
   for id in auction.lot {
-    _ = @refused_at.swap_remove(id)
-    @without_room.swap_remove(id)
+    _ = @without_room.swap_remove(id)
     @saved.holders[id] = Holder { cutter: offer.cutter, job: auction.job }
     @saved.last_jobs[id] = auction.job
     @saved.note_begun(id)
 
-    // A late report or a verdict may have settled it while the call was open.
+    // A late report or a verdict may have earned it its credit while the call was open.
     if @account(id).is_credited() { @withdraw(id) }
   }
 
   Award { job: auction.job, lot: auction.lot, winner: offer, offers: auction.offers }
 }
 
-// If there's no winner, this arranges how the lot is tried again.
-fn Desk.pick_winner(edit self, auction: Auction, now: Int) -> Offer? {
-  proved require is_one_order(auction.lot, @saved.groups)
+// The best offer wins, unless it's late and the lot may be done sooner in halves.
+fn Desk.winner_of(self, auction: Auction, now: Int) -> Offer? {
   claim result is none or result == @best_of(auction)
   claim if @must_award(auction) { result is not none }
-  claim every id, at in @refused_at { (old @refused_at).get(id) == at or auction.finds_no_room(id) }
 
-  lot = auction.lot
-  due = @group(lot[0]).due
-  best = best_offer(auction.offers, due)
-  if best is some(offer) {
-    // Splitting one cutter's work would gain no time, and could lose its layout.
-    is_only_taker = auction.offers.size == 1 and auction.takeable.is_empty()
-    is_overdue_but_soon = due <= now and offer.done_at <= now + soon_seconds
-    if offer.done_at <= due or lot.size == 1 or is_only_taker or is_overdue_but_soon {
-      return offer
-    }
-  }
+  due = @group(auction.lot[0]).due
+  best = try best_offer(auction.offers, due)
+  if best.done_at <= due or auction.lot.size == 1 { return best }
 
-  if auction.answered.is_empty() { @halves.push(lot) } else { @set_aside_or_halve(auction, now) }
-  none
+  // Splitting one cutter's work would gain no time, and could lose its layout.
+  is_only_taker = auction.offers.size == 1 and auction.takeable.is_empty()
+  is_overdue_but_soon = due <= now and best.done_at <= now + soon_seconds
+  if is_only_taker or is_overdue_but_soon { best } else { none }
 }
 
 spec fn Desk.is_as_ordered(self, need: Need, now: Int) -> Bool {

@@ -5,8 +5,8 @@ part of desk
 fn Desk.note_absentees(edit self, auction: Auction, winner: Offer?) {
   claim @has_noted_absentees(auction, winner)
 
-  unsettled = auction.lot.filter(id => {
-    if winner is some(offer) { offer.done_at > @group(id).due } else { @refused_at.has(id) }
+  late_or_aside = auction.lot.filter(id => {
+    if winner is some(offer) { offer.done_at > @group(id).due } else { @is_set_aside(id) }
   })
 
   for at, edit missed in @saved.missed {
@@ -16,7 +16,7 @@ fn Desk.note_absentees(edit self, auction: Auction, winner: Offer?) {
       missed.swap_remove(id)
     }
 
-    if not auction.answered.has(CutterId(at)) { missed.extend(unsettled) }
+    if not auction.answered.has(CutterId(at)) { missed.extend(late_or_aside) }
   }
 }
 
@@ -30,7 +30,11 @@ fn Desk.offer_again(edit self, cutter: CutterId) {
     if not @can_bring_back(cutter, id) { continue }
     @saved.missed[Int(cutter)].swap_remove(id)
     @brought_back.add((cutter, id))
-    if @refused_at.swap_remove(id) is not none { @has_news = true }
+    if @is_set_aside(id) {
+      @without_room[id] = :brought_back
+      @has_news = true
+    }
+
     if @saved.holders.get(id) is some(holder) {
       work = LateWork { job: holder.job, group: id, size: @account(id).size }
       late.get_or_insert(holder.cutter, []).push(work)
@@ -57,7 +61,7 @@ spec fn Desk.has_noted_absentees(self, auction: Auction, winner: Offer?) -> Bool
 }
 
 spec fn Desk.is_late_or_aside(self, id: GroupId, winner: Offer?) -> Bool {
-  offer = winner else return @refused_at.has(id)
+  offer = winner else return @is_set_aside(id)
   @saved.groups.get(Int(id)) is some(group) and offer.done_at > group.due
 }
 

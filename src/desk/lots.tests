@@ -1,5 +1,9 @@
 import random
 
+fn Bench.set_aside(self) -> List<Int> {
+  @desk.without_room.keys().filter(id => @desk.is_set_aside(id)).map(id => Int(id))
+}
+
 test "a lot that can't be on time is halved, and a single group goes to the earliest" {
   var bench = Bench([ordered(0), ordered(0), ordered(0)])
   bench.answers((0, 2000), (0, 2000))
@@ -94,7 +98,7 @@ test "groups that nobody has room for are tried again in turn, after the others"
 test "one call sets aside all that neither cutter could take, and the rest stays whole" {
   var bench = Bench(List.filled(5, ordered(0)) + [ordered(1)])
   bench.refusals([1, 2], [2, 4])
-  expect bench.desk.refused_at.keys() == [GroupId(0), GroupId(3)] and bench.lot() == [1, 2, 4]
+  expect bench.set_aside() == [0, 3] and bench.lot() == [1, 2, 4]
 }
 
 test "an order's set-aside groups come back together, and are halved if they now have room" {
@@ -108,7 +112,7 @@ test "an order's set-aside groups come back together, and are halved if they now
   expect bench.lot() == [0, 1, 2]
 
   if each(false, true) { bench.refusals([0, 1], [2]) } else { bench.answers((0, 2000), (0, 2000)) }
-  expect bench.desk.refused_at.is_empty() and bench.lot() == [0]
+  expect bench.set_aside().is_empty() and bench.lot() == [0]
   bench.answers((0, 400), none)
   expect bench.lot() == [1, 2]
 }

@@ -66,7 +66,7 @@ fn Desk.drop_spoiled_call(edit self) -> Bool {
   }
 
   for cutter in auction.called { @send(cutter, :decline) }
-  @halves.push(auction.lot)
+  @pending_lots.push(auction.lot)
   @auction = none
   true
 }
