@@ -1,7 +1,7 @@
 // The rules that the order desk follows. It calls for offers, one lot at a time, and keeps the
 // credits. This file has its state and the two things that drive it, `receive` and `tick`. Each
 // kind of rule is in a part, with the spec functions that its claims use at the end.
-part desk/calls, desk/credits, desk/late_work, desk/lots, desk/silences
+part desk/calls, desk/credits, desk/late_work, desk/lots, desk/silences, desk/timing
 
 import ./account { Account }
 import ./ids { CutterId, GroupId, JobId }
@@ -10,22 +10,6 @@ import ./messages { Call, Instruction, LateWork, OpenSet, Recall, Report }
 import ./offers { Offer, best_offer }
 import ./rack { Need, Placement, in_placing_order }
 import ./space { Shape }
-
-// The first two are on top of the network's longest round trip. A call has to be the shorter, or it
-// could be won by a cutter that the desk has already given up on.
-const offer_seconds = 30     // How long a call stays open.
-const silence_seconds = 300  // How long a cutter can go unheard before its parts are passed on.
-const retry_seconds = 300    // How long to leave a group that nobody had room for.
-
-// After this long of hearing nobody, the desk may have been the one that was cut off.
-const outage_seconds = 60
-
-// With no news, how often the desk looks for groups whose time has come.
-const look_seconds = 10
-
-// An overdue lot that can be done this soon isn't split. More calls would gain it little, and a
-// desk that had fallen behind would never catch up.
-const soon_seconds = 600
 
 // A matched set or a loose part, as it was ordered. A GroupId is a position in the list of these.
 pub data Group { order: Int, material: Text, shapes: List<Shape>, arrives_at: Int, due: Int }
@@ -68,10 +52,7 @@ pub data Holder { cutter: CutterId, job: JobId }
 pub type Desk {
   pub readonly saved: Saved,
   round_trip: Int,
-  heard_at: Map<CutterId, Int>,  // Has only the cutters that the desk is in touch with.
-  quiet: Set<CutterId> = Set(),  // These missed a call, and haven't been heard since.
-  last_heard_at: Int,  // From any cutter.
-  is_back: Bool = false,  // It has heard someone after a long silence, and opened no call since.
+  contact: Contact,
   has_news: Bool = true,  // Whether anything was reported since it last found nothing to call for.
   auction: Auction? = none,
 
@@ -106,7 +87,7 @@ pub type Desk {
   // Only the close of a call stops the desk from waiting for a cutter, sets a group aside or sends
   // an award.
   claim every method except [tick, close] {
-    every cutter in @quiet { (old @quiet).has(cutter) }
+    every cutter in @contact.excused { (old @contact.excused).has(cutter) }
   }
   claim every method except [tick, close, try_again, set_aside] {
     every id: GroupId { not @has_newly_set_aside(id, old self) }
@@ -114,8 +95,8 @@ pub type Desk {
   claim every method except [tick, close, send] { @saved.has_awards_of(old @saved) }
 
   // Once it's back from a silence, it stays so until it opens a call.
-  claim every method except [tick, open, receive] { @is_back == old @is_back }
-  claim every method except [receive] { @last_heard_at == old @last_heard_at }
+  claim every method except [tick, open, receive] { @contact.is_back == old @contact.is_back }
+  claim every method except [receive] { @contact.last_heard_at == old @contact.last_heard_at }
 
   claim every method except [receive] { @saved.has_only_sent(old @saved) }
 
@@ -139,13 +120,11 @@ pub fn Desk.start(take saved: Saved, round_trip: Int, now: Int) -> Desk {
   claim identical(result.saved.holders, saved.holders) and result.saved.has_awards_of(saved)
   claim result.saved.has_only_sent(saved) and result.saved.carried == saved.carried
 
-  var heard_at = Map<CutterId, Int>()
-  for cutter, edit link in saved.links {
-    link.send(:decline)  // A call may have been open, and its offers are forgotten.
-    heard_at[CutterId(cutter)] = now
-  }
+  // A call may have been open, and its offers are forgotten.
+  for edit link in saved.links { link.send(:decline) }
 
-  Desk { saved, round_trip, heard_at, last_heard_at: now }
+  contact = Contact(saved.links.size, now)
+  Desk { saved, round_trip, contact }
 }
 
 // The call that's open, for whoever is watching.
@@ -170,14 +149,13 @@ pub fn Desk.receive(edit self, cutter: CutterId, packet: Packet<Report>, now: In
   claim (old @saved.links).get(Int(cutter)) is some(link)
     and @has_heard(packet.news_for(link), old self)
   claim @saved.has_taken(packet, cutter, old @saved)
-  claim @heard_at.get(cutter) == now and not @quiet.has(cutter)
+  claim @contact.heard_at.get(cutter) == now and not @contact.excused.has(cutter)
   claim (old @saved.links).get(Int(cutter)) is some(link) and @has_ended_jobs(packet.news_for(link))
-  claim @last_heard_at == now and @is_back == (old @is_back or now - old @last_heard_at >= 60)
+  claim @contact.last_heard_at == now
+    and @contact.is_back
+      == (old @contact.is_back or now - old @contact.last_heard_at >= promised_outage_seconds())
 
-  if now - @last_heard_at >= outage_seconds { @is_back = true }
-  @last_heard_at = now
-  @heard_at[cutter] = now
-  _ = @quiet.swap_remove(cutter)
+  @contact.hear(cutter, now)
   reports = @saved.links[Int(cutter)].receive(packet)
   for at, report in reports {
     invariant @has_heard(reports[..at], old self)
@@ -283,11 +261,11 @@ pub fn Desk.tick(edit self, now: Int) -> List<Decision> {
   }
 
   // The next call goes to every cutter, and none is excused from it.
-  claim if old @is_back
-      and not (@is_back and (@auction is none or identical(@auction, old @auction))) {
+  claim if old @contact.is_back
+      and not (@contact.is_back and (@auction is none or identical(@auction, old @auction))) {
     @auction is some(auction)
-      and auction.closes_at == now + 30 + @round_trip
-      and @quiet.is_empty()
+      and auction.closes_at == now + promised_offer_seconds() + @round_trip
+      and @contact.excused.is_empty()
       and every at in 0..@saved.links.size { auction.called.has(CutterId(at)) }
   }
 
@@ -311,7 +289,9 @@ pub fn Desk.tick(edit self, now: Int) -> List<Decision> {
       and now < auction.closes_at
       and not (old self).is_spoiled(auction) {
     every cutter in auction.called {
-      auction.answered.has(cutter) or (old @quiet).has(cutter) or identical(@auction, old @auction)
+      auction.answered.has(cutter)
+        or (old @contact.excused).has(cutter)
+        or identical(@auction, old @auction)
     }
   }
 
@@ -324,13 +304,13 @@ pub fn Desk.tick(edit self, now: Int) -> List<Decision> {
 
   // A silent cutter holds nothing, unless it has just won.
   claim every _, holder in @saved.holders {
-    if (old @heard_at).get(holder.cutter) is some(at) and now - at > 300 + old @round_trip {
-      holder.job == (old @auction)?.job
-    }
+    if (old self).is_silent(holder.cutter, now) { holder.job == (old @auction)?.job }
   }
 
   // When it looks for work and calls for none, every group without a home was just set aside.
-  claim if @auction is none and not @heard_at.is_empty() and now % 10 == 0 {
+  claim if @auction is none
+      and not @contact.heard_at.is_empty()
+      and now % promised_look_seconds() == 0 {
     @has_nothing_to_call(now)
   }
 
@@ -348,7 +328,7 @@ pub fn Desk.tick(edit self, now: Int) -> List<Decision> {
   }
 
   @recall_short_sets(now)
-  if not @heard_at.is_empty() and (@has_news or now % look_seconds == 0) {
+  if not @contact.heard_at.is_empty() and (@has_news or now % look_seconds == 0) {
     next = @next_lot(now)
     @has_news = next is not none
     if next is some(lot) { @open(lot, is_repeat, now) } else { @brought_back.clear() }
@@ -356,8 +336,6 @@ pub fn Desk.tick(edit self, now: Int) -> List<Decision> {
 
   decisions
 }
-
-fn Desk.cutters(self) -> List<CutterId> { List.filled_by(@saved.links.size, at => CutterId(at)) }
 
 // Whether this is the earlier desk after these reports. Each account has gained the good pieces of
 // its group and no others, and an open call has gained the offers and the takeable groups for it

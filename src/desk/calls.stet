@@ -18,10 +18,10 @@ fn Desk.open(edit self, take lot: Lot, is_repeat: Bool, now: Int) {
     and auction.lot == lot
     and auction.offers.is_empty()
     and auction.answered.is_empty()
-    and auction.closes_at == now + 30 + @round_trip
-    and auction.called == if old @is_back { @cutters() } else { @heard_at.keys() }
+    and auction.closes_at == now + promised_offer_seconds() + @round_trip
+    and auction.called == if old @contact.is_back { @cutters() } else { @contact.heard_at.keys() }
     and auction.is_repeat == is_repeat
-  claim not @is_back and if old @is_back { @quiet.is_empty() }
+  claim not @contact.is_back and if old @contact.is_back { @contact.excused.is_empty() }
 
   // Every cutter that's called is asked for just what was ordered.
   claim every cutter in @auction?.called else [] {
@@ -36,10 +36,7 @@ fn Desk.open(edit self, take lot: Lot, is_repeat: Bool, now: Int) {
   @saved.job_count += 1
   closes_at = now + offer_seconds + @round_trip
   needs = @needs_of(lot, now)
-
-  // After a silence, every cutter is called and waited for, even one that seems to be gone.
-  called = if @is_back { @cutters() } else { @heard_at.keys() }
-  if replace(edit @is_back, false) { @quiet.clear() }
+  called = @contact.begin_call(@saved.links.size)
 
   @saved.begun.retain(id => not @saved.credited_at.has(id))
   call = Instruction.call(Call {
@@ -81,7 +78,9 @@ fn Saved.note_begun(edit self, id: GroupId) {
 // A cutter that has just stopped holds up one call, and not each one until the desk gives up on it.
 fn Desk.expects_answers(self, auction: Auction) -> Bool {
   auction.answered.is_empty()
-    or auction.called.any(cutter => not auction.answered.has(cutter) and not @quiet.has(cutter))
+    or auction.called.any(
+      cutter => not auction.answered.has(cutter) and not @contact.excused.has(cutter)
+    )
 }
 
 fn Desk.close(edit self, auction: Auction, now: Int) -> Award? {
@@ -89,8 +88,9 @@ fn Desk.close(edit self, auction: Auction, now: Int) -> Award? {
   claim if result is some(award) { award.winner == @best_of(auction) }
   claim if @must_award(auction) { result is not none }
 
-  claim every cutter in @quiet {
-    (old @quiet).has(cutter) or (auction.called.has(cutter) and not auction.answered.has(cutter))
+  claim every cutter in @contact.excused {
+    (old @contact.excused).has(cutter)
+      or (auction.called.has(cutter) and not auction.answered.has(cutter))
   }
 
   claim every id: GroupId {
@@ -123,7 +123,7 @@ fn Desk.close(edit self, auction: Auction, now: Int) -> Award? {
           or (job == auction.job and winner?.cutter == to and auction.called[..at].has(to)))
     }
 
-    if not auction.answered.has(cutter) { @quiet.add(cutter) }
+    if not auction.answered.has(cutter) { @contact.excused.add(cutter) }
     @send(cutter, if winner?.cutter == cutter { :award(auction.job) } else { :decline })
   }
 

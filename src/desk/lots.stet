@@ -138,7 +138,8 @@ spec fn Desk.is_most_urgent(self, lot: Lot, now: Int) -> Bool {
 spec fn Desk.has_nothing_to_call(self, now: Int) -> Bool {
   every at in 0..@saved.groups.size {
     not @is_homeless(GroupId(at), now)
-      or (@without_room.get(GroupId(at)) is some(:set_aside(time)) and now < time + 300)
+      or (@without_room.get(GroupId(at)) is some(:set_aside(time))
+        and now < time + promised_retry_seconds())
   }
 }
 
