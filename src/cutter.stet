@@ -1,4 +1,6 @@
 // The rules that each laser cutter follows.
+part cutter/taking_back
+
 import ./geometry { Rect }
 import ./ids { CutterId, GroupId, JobId, PartId, SheetId }
 import ./link { Link, Packet }
@@ -55,10 +57,8 @@ pub type Cutter {
   offered: List<Cut> = [],  // Reserved for that offer.
   queue: Deque<Cut> = Deque(),
   turn_count: Int = 0,
-  given_back: Map<GroupId, Cut> = Map(),  // The first cut of late work, for its job and its turn.
-  current: Cut? = none,
-  later_jobs: List<JobId> = [],  // These won the current cut's group again, and wait for that cut.
-  recalled: Recall? = none,  // It's answered when the current cut ends, which is of that group.
+  kept_turns: Map<GroupId, KeptTurn> = Map(),
+  current: CurrentCut? = none,
   free_at: Int? = 0,  // When the current cut or repair ends. It's none if there will be no repair.
 }
   // The rack has one reservation for each cut that's offered or queued, and no others.
@@ -67,7 +67,7 @@ pub type Cutter {
   // The queue is in order of turn, and a new turn comes after all that have been given out.
   claim are_in_turn(@queue.items())
   claim every cut in @queue.items() + @offered { cut.turn < @turn_count }
-  claim every _, cut in @given_back { cut.turn < @turn_count }
+  claim every _, kept in @kept_turns { kept.turn < @turn_count }
 
   claim @current?.placement == @saved.under_laser()
 
@@ -89,7 +89,15 @@ pub type Cutter {
 
   claim every method except [receive] { @saved.link.has_only_sent(old @saved.link) }
 
+// A cut that's offered or queued. The laser takes the lowest turn first.
 data Cut { job: JobId, placement: Placement, turn: Int }
+
+// The cut that's under the laser, and what waits for it to end.
+data CurrentCut {
+  placement: Placement,
+  jobs: List<JobId>,       // Its own, and then any that have won its group again.
+  recall: Recall? = none,  // A recall of its group, which is yet to be answered.
+}
 
 pub fn cutting_seconds(rect: Rect, speed: Speed) -> Int {
   // Ten seconds, and then just enough whole seconds for the outline.
@@ -186,10 +194,8 @@ pub fn Cutter.stop(edit self, repaired_at: Int?) {
   @open_call = none
   @offered = []
   @queue = Deque()
-  @given_back = Map()
+  @kept_turns = Map()
   @current = none
-  @later_jobs = []
-  @recalled = none
   @free_at = repaired_at
 }
 
@@ -231,8 +237,8 @@ fn Cutter.obey(edit self, instruction: Instruction, now: Int) {
     :decline => @offered.is_empty() and @queue == old @queue
     :withdraw(group) =>
       @queue.items() == (old @queue).items().filter(cut => cut.placement.part.group != group)
-    :recall(recall) => @has_obeyed(recall, old self)
-    :reclaim(works) => @has_given_back(works, old self)
+    :recall(recall) => @has_obeyed_recall(recall, old self)
+    :reclaim(works) => @has_obeyed_reclaim(works, old self)
   }
 
   match instruction {
@@ -243,8 +249,8 @@ fn Cutter.obey(edit self, instruction: Instruction, now: Int) {
       release(edit @saved.rack, replace(edit @offered, []))
     }
     :withdraw(group) => @withdraw(group)
-    :recall(recall) => @give_back(recall)
-    :reclaim(works) => @give_back_unstarted(works)
+    :recall(recall) => @obey_recall(recall)
+    :reclaim(works) => @obey_reclaim(works)
   }
 }
 
@@ -315,12 +321,6 @@ fn Cutter.seconds_ahead_of(self, cuts: [Cut]) -> Int {
   @queue.map(cut => if cut.turn <= last_turn { @seconds_for(cut) } else { 0 }).sum()
 }
 
-// Late work that was given back keeps its turn until any cutter wins it.
-fn Cutter.kept_turn(self, group: GroupId, call: Call) -> Int? {
-  cut = try @given_back.get(group)
-  if call.last_jobs.get(group) == cut.job { cut.turn } else { none }
-}
-
 // The other sets that were started here and need a home, with the most urgent first.
 fn Cutter.waiting_sets(self, call: Call, now: Int) -> List<Need> {
   var sets = call.open_sets.filter(set => {
@@ -362,8 +362,9 @@ fn Cutter.accept(edit self, job: JobId) {
   }
 
   if @open_call.take() is some(call)
-      and call.needs.any(need => need.group == @current?.placement.part.group) {
-    @later_jobs.push(job)
+      and edit @current is some(current)
+      and call.needs.any(need => need.group == current.placement.part.group) {
+    current.jobs.push(job)
   }
 
   @offered = []
@@ -379,64 +380,6 @@ fn insert_in_turn(edit queue: Deque<Cut>, cut: Cut) {
   while at > 0 and queue[at - 1].turn > cut.turn { at -= 1 }
 
   queue.insert(at, cut)
-}
-
-fn Cutter.withdraw(edit self, group: GroupId) {
-  dropped = @queue.filter(cut => cut.placement.part.group == group).into_list()
-  prove are_distinct(@queue.items())
-  @queue.retain(cut => cut.placement.part.group != group)
-
-  // These steps keep the proof quick.
-  prove are_distinct(@queue.items() + @offered)
-  prove every id: SheetId, rect: Rect {
-    has_cut_at(@queue.items() + @offered, id, rect)
-      == (has_cut_at(old @queue.items() + @offered, id, rect) and not has_cut_at(dropped, id, rect))
-  }
-
-  release(edit @saved.rack, dropped)
-  if dropped.first() is some(cut) { @close_if_done(cut.job) }
-}
-
-// A cut that's under way is reported first, so that the desk doesn't call for its part again.
-fn Cutter.give_back(edit self, recall: Recall) {
-  claim @has_obeyed(recall, old self)
-
-  if @queue.any(cut => cut.is_elsewhere(recall)) { return }
-  @withdraw(recall.group)
-  if @current?.placement.part.group == recall.group {
-    @recalled = recall
-  } else {
-    @saved.link.send(:returned(recall))
-  }
-}
-
-fn Cut.is_elsewhere(self, recall: Recall) -> Bool {
-  @placement.part.group == recall.group and @placement.sheet != recall.sheet
-}
-
-// A job that has only the rest of a set finishes what this cutter began, so that stays too. The
-// desk is told of them all at once, so that it can call for them in order of urgency.
-fn Cutter.give_back_unstarted(edit self, works: [LateWork]) {
-  claim @has_given_back(works, old self)
-
-  unstarted = works.filter(work => @queue.count(cut => cut.is_for(work)) == work.size)
-  groups = Set.of(unstarted.map(work => work.group))
-  for cut in @queue {
-    group = cut.placement.part.group
-    if groups.has(group) and @given_back.get(group)?.job != cut.job { @given_back[group] = cut }
-  }
-
-  @saved.link.send(:gave_back(unstarted))
-  for at, work in unstarted {
-    invariant @saved.link.sent.get(old @saved.link.sent.size) == :gave_back(unstarted)
-    invariant @has_dropped(unstarted[..at], old self)
-
-    @withdraw(work.group)
-  }
-}
-
-fn Cut.is_for(self, work: LateWork) -> Bool {
-  @job == work.job and @placement.part.group == work.group
 }
 
 fn release(edit rack: Rack, cuts: [Cut]) {
@@ -455,13 +398,15 @@ fn release(edit rack: Rack, cuts: [Cut]) {
 fn Cutter.close_if_done(edit self, job: JobId) {
   // The desk is told that the job is over just when none of its cuts is left.
   claim @saved.link.sent
-    == if @current?.job == job or @later_jobs.has(job) or any cut in @queue { cut.job == job } {
-      old @saved.link.sent
-    } else {
-      old @saved.link.sent + [Report.job_over(job)]
-    }
+    == if (@current is some(current) and current.jobs.has(job))
+        or any cut in @queue { cut.job == job } {
+          old @saved.link.sent
+        } else {
+          old @saved.link.sent + [Report.job_over(job)]
+        }
 
-  if @current?.job == job or @later_jobs.has(job) or @queue.any(cut => cut.job == job) { return }
+  if @current is some(current) and current.jobs.has(job) { return }
+  if @queue.any(cut => cut.job == job) { return }
   @saved.open_jobs.retain(open => open != job)
   @saved.link.send(:job_over(job))
 }
@@ -491,7 +436,7 @@ pub fn Cutter.start_cut(edit self, now: Int) -> Placement? {
   @saved.rack.burn(cut.placement)
   @saved.positions.get_or_insert(cut.placement.part.group, []).push(@saved.pieces.size)
   @saved.pieces.push(Piece { placement: cut.placement, quality: :being_cut })
-  @current = cut
+  @current = CurrentCut { placement: cut.placement, jobs: [cut.job] }
   @free_at = now + @seconds_for(cut)
   cut.placement
 }
@@ -502,9 +447,8 @@ pub fn Cutter.finish_cut(edit self) {
   cut = @current.take() else panic("only a cut that was started can finish")
   @saved.pieces[@saved.pieces.size - 1].quality = :good
   @saved.link.send(:good(cut.placement))
-  if @recalled.take() is some(recall) { @saved.link.send(:returned(recall)) }
-  @close_if_done(cut.job)
-  for job in replace(edit @later_jobs, []) { @close_if_done(job) }
+  if cut.recall is some(recall) { @saved.link.send(:recalled(recall)) }
+  for job in cut.jobs { @close_if_done(job) }
 }
 
 // The inspector gives a verdict on each doubtful piece.
@@ -552,37 +496,6 @@ spec fn Cutter.has_answered(self, call: Call, before: Cutter, now: Int) -> Bool 
         takeable.has(need.group) or not before.must_take(need, call, now)
       }
     }
-}
-
-// Either the group is queued on another sheet, or no more of it is, and the desk is or will be
-// told.
-spec fn Cutter.has_obeyed(self, recall: Recall, before: Cutter) -> Bool {
-  if any cut in before.queue { cut.is_elsewhere(recall) } {
-    @queue == before.queue
-  } else {
-    @queue.items() == before.queue.items().filter(cut => cut.placement.part.group != recall.group)
-      and (@saved.link.sent.has(:returned(recall))
-        or (@current is not none and @recalled == recall))
-  }
-}
-
-// The desk is told of just the groups that still had all of their cuts in the queue. None of those
-// is left there, and every other cut is.
-spec fn Cutter.has_given_back(self, works: [LateWork], before: Cutter) -> Bool {
-  @saved.link.sent.get(before.saved.link.sent.size) is some(:gave_back(given))
-    and (every work: LateWork {
-      given.has(work)
-        == (works.has(work) and before.queue.items().count(cut => cut.is_for(work)) == work.size)
-    })
-    and @has_dropped(given, before)
-}
-
-spec fn Cutter.has_dropped(self, works: [LateWork], before: Cutter) -> Bool {
-  every cut: Cut {
-    @queue.items().has(cut)
-      == (before.queue.items().has(cut)
-        and every work in works { work.group != cut.placement.part.group })
-  }
 }
 
 // An offer is for a right layout of the whole call, which is now reserved. It states that layout's

@@ -193,7 +193,7 @@ fn Desk.take_report(edit self, cutter: CutterId, report: Report, now: Int) {
   claim every id, holder in @saved.holders { (old @saved.holders).get(id) == holder }
 
   // Late work that's given back has no holder either, and all other work keeps its own.
-  claim if report is :gave_back(works) {
+  claim if report is :reclaimed(works) {
     every id, holder in old @saved.holders {
       @saved.holders.has(id) == not has_work(works, id, holder.job)
     }
@@ -222,8 +222,8 @@ fn Desk.take_report(edit self, cutter: CutterId, report: Report, now: Int) {
     }
     :doubtful(piece) => @saved.add_doubtful(piece, now)
     :rejected(piece) => @saved.accounts[Int(piece.part.group)].reject(piece)
-    :returned(recall) => @release(recall.group, recall.job)
-    :gave_back(works) => for at, work in works {
+    :recalled(recall) => @release(recall.group, recall.job)
+    :reclaimed(works) => for at, work in works {
       invariant every id, holder in old @saved.holders {
         @saved.holders.has(id) == not has_work(works[..at], id, holder.job)
       }

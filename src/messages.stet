@@ -9,9 +9,9 @@ pub type Instruction =
   | call(Call)
   | award(JobId)
   | decline
-  | withdraw(GroupId)  // Don't start any more of this group.
-  | recall(Recall)
-  | reclaim(Frozen<List<LateWork>>)  // Hand back each of these, unless you have begun to cut it.
+  | withdraw(GroupId)  // Don't start any more of this group. This gets no answer.
+  | recall(Recall)  // If the cutter hands the group back, it answers with `recalled`.
+  | reclaim(Frozen<List<LateWork>>)  // The cutter answers with `reclaimed`.
 
 // The lists are shared, since a call can be large and is sent again until it's confirmed.
 pub data Call {
@@ -20,8 +20,8 @@ pub data Call {
   closes_at: Int,
   open_sets: Frozen<List<OpenSet>> = Frozen.of([]),
 
-  // The job that last won each of its groups. Work that was given back from that job hasn't been
-  // won since, so it still has its turn.
+  // The job that last won each of its groups. This is how a cutter learns whether reclaimed work
+  // has been won since, and so has lost its turn.
   last_jobs: Frozen<Map<GroupId, JobId>> = Frozen.of(Map()),
 }
 
@@ -38,7 +38,8 @@ pub data OpenSet {
 // from another sheet.
 pub data Recall { job: JobId, group: GroupId, sheet: SheetId }
 
-// A group of this many parts, which was awarded although it would be late.
+// A group of this many parts, which was awarded although it would be late. Hand it back, unless you
+// have begun to cut it.
 pub data LateWork { job: JobId, group: GroupId, size: Size }
 
 // From a cutter.
@@ -47,8 +48,8 @@ pub type Report =
   | good(Placement)
   | doubtful(Placement)
   | rejected(Placement)
-  | returned(Recall)  // As job_over, but for just the recalled group.
-  | gave_back(List<LateWork>)  // It has cut none of these, and has freed their space.
+  | recalled(Recall)  // As job_over, but for just the recalled group.
+  | reclaimed(List<LateWork>)  // It has cut none of these, and has freed their space.
   | job_over(JobId)  // It will cut no more of this job, and has reported all that it did cut.
 
 // A cutter that can't take the whole lot says which of its groups it could take one at a time.

@@ -29,7 +29,7 @@ data Ledger {
   undecided: Quote? = none,
   offered: List<Booking> = [],
   queue: Deque<Booking> = Deque(),  // What it has won and not started.
-  given_back: Map<(GroupId, JobId), Turn> = Map(),
+  kept_turns: Map<(GroupId, JobId), Turn> = Map(),
   uses: Map<SheetId, Int> = Map(),  // How many places on each sheet are cut or queued.
 }
 
@@ -95,7 +95,7 @@ pub fn Referee.see_instructions(
       :recall(recall) => ledger.drop(placement => {
         placement.part.group == recall.group and placement.sheet == recall.sheet
       })
-      :reclaim(works) => ledger.give_back(catalog, works)
+      :reclaim(works) => ledger.reclaim(catalog, works)
     }
   }
 }
@@ -103,7 +103,7 @@ pub fn Referee.see_instructions(
 fn Ledger.bookings(self, call: Call, layout: [Placement]) -> List<Booking> {
   List.filled_by(layout.size, at => {
     group = layout[at].part.group
-    kept = if call.last_jobs.get(group) is some(job) { @given_back.get((group, job)) } else { none }
+    kept = if call.last_jobs.get(group) is some(job) { @kept_turns.get((group, job)) } else { none }
     Booking { placement: layout[at], turn: kept else (Int(call.job), at) }
   })
 }
@@ -117,12 +117,12 @@ fn Ledger.book(edit self, booking: Booking) {
   }
 }
 
-fn Ledger.give_back(edit self, catalog: Catalog, works: [LateWork]) {
+fn Ledger.reclaim(edit self, catalog: Catalog, works: [LateWork]) {
   whole = @whole_groups(catalog)
   jobs = Map.of(works.filter(work => whole.has(work.group)), work => (work.group, work.job))
   for Booking { placement, turn } in @queue {
     group = placement.part.group
-    if jobs.get(group) is some(job) { @given_back[(group, job)] = turn }
+    if jobs.get(group) is some(job) { @kept_turns[(group, job)] = turn }
   }
 
   @drop(placement => jobs.has(placement.part.group))
@@ -192,7 +192,7 @@ pub fn Referee.see_cut(
 pub fn Referee.see_stop(edit self, cutter: CutterId) {
   edit ledger = @ledgers[Int(cutter)]
   ledger.offered.clear()
-  ledger.given_back.clear()
+  ledger.kept_turns.clear()
   ledger.drop(_ => true)
 }
 

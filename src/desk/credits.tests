@@ -42,9 +42,9 @@ test "a set is recalled if its doubtful piece fails, even during the call or bef
   expect bench.told(0).last() == :recall(rest_recall)
 
   // It's called for again when that job has given it back, and not before.
-  bench.report(0, :returned(Recall { ..rest_recall, job: JobId(0) }))
+  bench.report(0, :recalled(Recall { ..rest_recall, job: JobId(0) }))
   expect bench.lot().is_empty()
-  bench.report(0, :returned(rest_recall))
+  bench.report(0, :recalled(rest_recall))
   expect bench.lot() == [0]
 }
 

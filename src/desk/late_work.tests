@@ -19,9 +19,9 @@ test "late work is called for again once its holder has given it back, even afte
   bench.wait(1)
   expect bench.told(0) == if done_at > 1000 { [:reclaim(Frozen.of([late_work]))] } else { [] }
 
-  bench.report(0, :gave_back([LateWork { ..late_work, job: JobId(7) }]))
+  bench.report(0, :reclaimed([LateWork { ..late_work, job: JobId(7) }]))
   expect bench.lot().is_empty() and bench.holder(0) == 0
-  bench.report(0, :gave_back([late_work]))
+  bench.report(0, :reclaimed([late_work]))
   expect bench.lot() == [0]
 }
 
