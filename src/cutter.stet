@@ -4,7 +4,7 @@ part cutter/taking_back
 import ./geometry { Rect }
 import ./ids { CutterId, GroupId, JobId, PartId, SheetId }
 import ./link { Link, Packet }
-import ./messages { Answer, Call, Instruction, LateWork, OpenSet, Recall, Report }
+import ./messages { Answer, Call, Instruction, LateWork, StartedSet, Recall, Report }
 import ./offers { Offer }
 import ./rack { Layout, Need, Placement, Rack, places_only_the_rest }
 
@@ -321,9 +321,10 @@ fn Cutter.seconds_ahead_of(self, cuts: [Cut]) -> Int {
   @queue.map(cut => if cut.turn <= last_turn { @seconds_for(cut) } else { 0 }).sum()
 }
 
-// The other sets that were started here and need a home, with the most urgent first.
+// The other sets that were started here and need a home, with the most urgent first. Room is kept
+// for these, as kept_room.stet explains.
 fn Cutter.waiting_sets(self, call: Call, now: Int) -> List<Need> {
-  var sets = call.open_sets.filter(set => {
+  var sets = call.started_sets.filter(set => {
     @saved.positions.has(set.whole.group) and (set.holder else @id) == @id
   })
 
@@ -340,7 +341,7 @@ fn Cutter.waiting_sets(self, call: Call, now: Int) -> List<Need> {
 }
 
 // The desk will wait for a doubtful piece that it hasn't heard of yet, unless the set is overdue.
-fn Piece.counts_for(self, set: OpenSet, now: Int) -> Bool {
+fn Piece.counts_for(self, set: StartedSet, now: Int) -> Bool {
   match @quality {
     :being_cut | :good => true
     :doubtful => now < set.due and not set.lapsed.has(@placement)

@@ -30,13 +30,13 @@ fn Bench.call_for(
   edit self,
   job: Int,
   take needs: List<Need>,
-  take open_sets: List<OpenSet> = [],
+  take started_sets: List<StartedSet> = [],
 ) -> Answer {
   @tell(:call(Call {
     job: JobId(job),
     needs: Frozen.of(needs),
     closes_at: @now + 30,
-    open_sets: Frozen.of(open_sets),
+    started_sets: Frozen.of(started_sets),
   }))
 
   [:answer(_, answer)] = @reports() else panic("a call is answered")
@@ -210,17 +210,17 @@ test "a stopped set keeps room for what it lacks, until it's with another cutter
   _ = bench.reports()
 
   // There's room for two squares. The set lacks one, or two if its doubtful piece doesn't count.
-  set = OpenSet { whole: squares(0, 3), due: 1000, holder: none, lapsed: [] }
-  (open_set, spare_count): (OpenSet, Int) = each(
+  set = StartedSet { whole: squares(0, 3), due: 1000, holder: none, lapsed: [] }
+  (started_set, spare_count): (StartedSet, Int) = each(
     (set, 1),
-    (OpenSet { ..set, holder: CutterId(0) }, 1),
-    (OpenSet { ..set, holder: CutterId(1) }, 2),
-    (OpenSet { ..set, lapsed: [doubtful] }, 0),
-    (OpenSet { ..set, due: bench.now }, 0),
+    (StartedSet { ..set, holder: CutterId(0) }, 1),
+    (StartedSet { ..set, holder: CutterId(1) }, 2),
+    (StartedSet { ..set, lapsed: [doubtful] }, 0),
+    (StartedSet { ..set, due: bench.now }, 0),
   )
 
   for count in 1..=2 {
-    answer = bench.call_for(count, [squares(1, count)], [open_set])
+    answer = bench.call_for(count, [squares(1, count)], [started_set])
     expect (answer is :offer(_)) == (count <= spare_count) and bench.reserved() <= count
     bench.tell(:decline)
   }
@@ -233,6 +233,6 @@ test "a set that's in the queue has no second room kept" {
   _ = bench.cut()
   _ = bench.start_cut()
   _ = bench.reports()
-  set = OpenSet { whole: squares(0, 3), due: 1000, holder: CutterId(0), lapsed: [] }
+  set = StartedSet { whole: squares(0, 3), due: 1000, holder: CutterId(0), lapsed: [] }
   expect bench.call_for(1, [squares(1, 1)], [set]) is :offer(_)
 }

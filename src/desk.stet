@@ -6,7 +6,7 @@ part desk/calls, desk/credits, desk/late_work, desk/lots, desk/silences, desk/ti
 import ./account { Account }
 import ./ids { CutterId, GroupId, JobId }
 import ./link { Link, Packet }
-import ./messages { Call, Instruction, LateWork, OpenSet, Recall, Report }
+import ./messages { Call, Instruction, LateWork, StartedSet, Recall, Report }
 import ./offers { Offer, best_offer }
 import ./rack { Need, Placement, in_placing_order }
 import ./space { Shape }
@@ -24,7 +24,7 @@ pub type Saved {
   job_count: Int = 0,
   last_jobs: Map<GroupId, JobId> = Map(),  // The latest to have won each group.
   awaited: List<Placement> = [],           // The doubtful pieces that a job may be counting on.
-  begun: Set<GroupId> = Set(),             // The sets that a cutter may have pieces of.
+  started_sets: Set<GroupId> = Set(),      // The sets that a cutter may have pieces of.
 
   // For each cutter, the groups that were set aside or awarded late by a call that it didn't
   // answer.

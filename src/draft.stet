@@ -17,18 +17,10 @@ type Draft {
   claim @layout.new_area == new_material(@stock, @layout.placements)
 
 // A sheet as it would be if the layout so far were taken.
-data Trial {
-  id: SheetId,
-  material: Text,
-  area: Int,
-  new_area: Int,
-  space: Space,
-  rests: List<Rest>,
-  spare: Space? = none,  // The space without the rests' room, once `keep_room` has worked it out.
-}
+data Trial { id: SheetId, material: Text, area: Int, new_area: Int, room: Room }
 
-// What a sheet lacks of a started set that has no home yet.
-data Rest { group: GroupId, sheet: SheetId, shapes: List<Shape> }
+// A layout if one was found, and whether the full search had any part in the try.
+data Attempt { layout: Layout?, needed_search: Bool }
 
 fn rests_of(needs: [Need]) -> List<Rest> {
   claim every rest in result {
@@ -57,14 +49,14 @@ fn Rack.draft(edit self, needs: [Need], waiting: [Need]) -> Draft {
   }
 
   claim every trial in result.trials {
-    trial.rests.is_empty() or any need in needs + waiting { need.is_started_on(trial.id) }
+    trial.room.rests.is_empty() or any need in needs + waiting { need.is_started_on(trial.id) }
   }
 
   rests = rests_of(needs) + rests_of(waiting)
   var trials = List<Trial>()
   for id, stock in @stock {
     invariant every trial in trials {
-      trial.rests.is_empty() or any rest in rests { rest.sheet == trial.id }
+      trial.room.rests.is_empty() or any rest in rests { rest.sheet == trial.id }
     }
 
     invariant trials.all_distinct(trial => trial.id)
@@ -86,8 +78,7 @@ fn Rack.draft(edit self, needs: [Need], waiting: [Need]) -> Draft {
       material: stock.material,
       area: stock.sheet.bounds.area(),
       new_area: stock.new_area(),
-      space: survey.space,
-      rests: rests.filter(rest => rest.sheet == id),
+      room: Room(survey.space, rests.filter(rest => rest.sheet == id)),
     })
   }
 
@@ -95,13 +86,13 @@ fn Rack.draft(edit self, needs: [Need], waiting: [Need]) -> Draft {
 }
 
 // One large sheet may be less material than several small ones, so both are tried.
-fn cheapest_layout(needs: [Need], draft: Draft, edit search: Search) -> Layout? {
+fn cheapest_attempt(needs: [Need], draft: Draft, edit packer: Packer) -> Attempt {
   proved require draft.layout.placements.is_empty()
-  claim if result is some(layout) { layout.is_right_for(needs, draft.stock) }
+  claim if result.layout is some(layout) { layout.is_right_for(needs, draft.stock) }
   claim if needs is [need] {
     every id, stock in draft.stock {
       every places: List<Rect> {
-        if draft.is_sure_of(need, id, places) { is_no_dearer(result, need, id, stock) }
+        if draft.is_sure_of(need, id, places) { is_no_dearer(result.layout, need, id, stock) }
       }
     }
   }
@@ -112,7 +103,12 @@ fn cheapest_layout(needs: [Need], draft: Draft, edit search: Search) -> Layout? 
     trials: draft.trials.sorted_by(trial => (-trial.new_area, trial.area)),
   }
 
-  cheaper(lay_out(needs, small_first, edit search), lay_out(needs, large_first, edit search))
+  first = lay_out(needs, small_first, edit packer)
+  second = lay_out(needs, large_first, edit packer)
+  Attempt {
+    layout: cheaper(first.layout, second.layout),
+    needed_search: first.needed_search or second.needed_search,
+  }
 }
 
 // A tie goes to the first.
@@ -129,13 +125,13 @@ fn cheaper(take first: Layout?, take second: Layout?) -> Layout? {
   [first, second].filter_map(layout => layout).min_by(layout => layout.new_area)
 }
 
-fn lay_out(needs: [Need], take draft: Draft, edit search: Search) -> Layout? {
+fn lay_out(needs: [Need], take draft: Draft, edit packer: Packer) -> Attempt {
   proved require draft.layout.placements.is_empty()
-  claim if result is some(layout) { layout.is_right_for(needs, draft.stock) }
+  claim if result.layout is some(layout) { layout.is_right_for(needs, draft.stock) }
   claim if needs is [need] {
     every id, stock in draft.stock {
       every places: List<Rect> {
-        if draft.is_sure_of(need, id, places) { is_no_dearer(result, need, id, stock) }
+        if draft.is_sure_of(need, id, places) { is_no_dearer(result.layout, need, id, stock) }
       }
     }
   }
@@ -143,13 +139,17 @@ fn lay_out(needs: [Need], take draft: Draft, edit search: Search) -> Layout? {
   for at, need in needs {
     invariant if at == 0 { identical(draft, old draft) }
 
-    if not draft.place_need(need, edit search) { return none }
+    if not draft.place_need(need, edit packer) {
+      return Attempt { layout: none, needed_search: draft.needed_search() }
+    }
   }
 
-  draft.layout
+  Attempt { layout: draft.layout, needed_search: draft.needed_search() }
 }
 
-fn Draft.place_need(edit self, need: Need, edit search: Search) -> Bool {
+fn Draft.needed_search(self) -> Bool { @trials.any(trial => trial.room.needed_search) }
+
+fn Draft.place_need(edit self, need: Need, edit packer: Packer) -> Bool {
   claim identical(@stock, old @stock)
   claim if result { @has_placed(need, old self) }
   claim every id, stock in @stock {
@@ -161,44 +161,30 @@ fn Draft.place_need(edit self, need: Need, edit search: Search) -> Bool {
     }
   }
 
-  if not @place_rest(need, edit search) {
-    @keep_room(edit search)
-    if not @place_whole(need, edit search) { return false }
+  if not @place_rest(need, edit packer) {
+    @keep_room(edit packer)
+    if not @place_whole(need, edit packer) { return false }
   }
 
   if not need.starts.is_empty() { @free_room_of(need.group) }
   true
 }
 
-fn Draft.keep_room(edit self, edit search: Search) {
+fn Draft.keep_room(edit self, edit packer: Packer) {
   claim @has_plan_of(old self)
-  claim every at, trial in @trials { trial.rests == (old @trials)[at].rests }
+  claim every at, trial in @trials { trial.room.rests == (old @trials)[at].room.rests }
 
-  for edit trial in @trials {
-    if trial.rests.is_empty() or trial.spare is not none { continue }
-    var spare = copy trial.space
-    for rest in trial.rests {
-      invariant spare.is_within(trial.space)
-
-      search.keep_room(edit spare, rest.shapes)
-    }
-
-    trial.spare = spare
-  }
+  for edit trial in @trials { trial.room.work_out_spare(edit packer) }
 }
 
 fn Draft.free_room_of(edit self, group: GroupId) {
   claim @has_plan_of(old self)
 
-  for edit trial in @trials {
-    if not trial.rests.any(rest => rest.group == group) { continue }
-    trial.rests.retain(rest => rest.group != group)
-    trial.spare = none
-  }
+  for edit trial in @trials { trial.room.drop_rest_of(group) }
 }
 
 // Finishes the group on a sheet that it was started on.
-fn Draft.place_rest(edit self, need: Need, edit search: Search) -> Bool {
+fn Draft.place_rest(edit self, need: Need, edit packer: Packer) -> Bool {
   claim if result {
     @has_placed(need, old self)
   } else {
@@ -223,13 +209,13 @@ fn Draft.place_rest(edit self, need: Need, edit search: Search) -> Bool {
     }
 
     at = @trials.find_where(trial => trial.id == start.sheet) else continue
-    if @place(at, need, start.missing, edit search) { return true }
+    if @place(at, need, start.missing, edit packer) { return true }
   }
 
   false
 }
 
-fn Draft.place_whole(edit self, need: Need, edit search: Search) -> Bool {
+fn Draft.place_whole(edit self, need: Need, edit packer: Packer) -> Bool {
   proved require not need.is_cut()
   claim if result { @has_placed(need, old self) } else { identical(self, old self) }
   claim every id, stock in @stock {
@@ -258,7 +244,7 @@ fn Draft.place_whole(edit self, need: Need, edit search: Search) -> Bool {
       }
 
       if not @trials[at].can_begin(need) or (@trials[at].new_area > 0) != is_new { continue }
-      if @place(at, need, members, edit search) { return true }
+      if @place(at, need, members, edit packer) { return true }
     }
   }
 
@@ -271,7 +257,7 @@ fn Trial.can_begin(self, need: Need) -> Bool {
 }
 
 // Puts all of these members on one trial's sheet, or none of them.
-fn Draft.place(edit self, at: Int, need: Need, members: [Int], edit search: Search) -> Bool {
+fn Draft.place(edit self, at: Int, need: Need, members: [Int], edit packer: Packer) -> Bool {
   claim identical(@stock, old @stock)
   claim if not result { identical(self, old self) }
   claim @layout.new_area <= old @layout.new_area + (old @trials)[at].new_area
@@ -290,9 +276,14 @@ fn Draft.place(edit self, at: Int, need: Need, members: [Int], edit search: Sear
   }
 
   edit trial = @trials[at]
-  is_rest = need.is_started_on(trial.id)
-  rects =
-    trial.take_room(need.shapes_of(members), is_rest, @may_search, edit search) else return false
+  shapes = need.shapes_of(members)
+  taken = if need.is_started_on(trial.id) {
+    trial.room.take_for_rest(shapes, @may_search, edit packer)
+  } else {
+    trial.room.take_for_other(shapes, @may_search, edit packer)
+  }
+
+  rects = taken else return false
   for i, member in members {
     invariant @layout.placements.size == old @layout.placements.size + i
     invariant every j in 0..i {
@@ -311,52 +302,6 @@ fn Draft.place(edit self, at: Int, need: Need, members: [Int], edit search: Sear
   }
 
   true
-}
-
-// The rest of a started set may go in the room that's kept, and nothing else may.
-fn Trial.take_room(
-  edit self,
-  shapes: List<Shape>,
-  is_rest: Bool,
-  may_search: Bool,
-  edit search: Search,
-) -> List<Rect>? {
-  proved require @has_sound_spare()
-  claim @has_sound_spare()
-  claim identical(self, Trial { ..old self, space: @space, spare: @spare })
-  claim if result is none { identical(self, old self) }
-  claim if result is some(places) {
-    is_layout(old @space, shapes, places) and @space.is_rest_of(old @space, places)
-  }
-
-  claim if may_search and (is_rest or @rests.is_empty()) and is_searched(old @space, shapes) {
-    result is not none
-  }
-
-  if is_rest {
-    places = try (pack(edit @space, shapes, may_search, edit search)
-      else search.place_as_kept(edit @space, shapes))
-    @spare = none
-    return places
-  }
-
-  edit spare = @spare else return pack(edit @space, shapes, may_search, edit search)
-  places = try pack(edit spare, shapes, may_search, edit search)
-  for place in places { @space.occupy(place) }
-  places
-}
-
-fn pack(edit space: Space, shapes: [Shape], may_search: Bool, edit search: Search) -> List<Rect>? {
-  if may_search { search.place_all(edit space, shapes) } else { space.place_all(shapes) }
-}
-
-spec fn is_searched(space: Space, shapes: [Shape]) -> Bool {
-  shapes.size <= 5 and space.obstacle_count <= 5 and can_fit(space, shapes)
-}
-
-spec fn Trial.has_sound_spare(self) -> Bool {
-  spare = @spare else return true
-  not @rests.is_empty() and spare.is_within(@space)
 }
 
 // It has the same sheets and layout, whatever room it keeps.
@@ -380,13 +325,12 @@ spec fn Trial.shows(self, stock: Stock, placements: [Placement]) -> Bool {
   sheet = stock.sheet
   @material == stock.material
     and @new_area == cost_of(stock, @id, placements)
-    and @space.kerf == sheet.kerf
-    and @has_sound_spare()
+    and @room.space.kerf == sheet.kerf
     and (if placements.is_empty() {
-      @space.obstacle_count == sheet.burned.size + sheet.reserved.size
+      @room.space.obstacle_count == sheet.burned.size + sheet.reserved.size
     })
     and every rect: Rect {
-      @space.has_room(rect)
+      @room.space.has_room(rect)
         == (sheet.is_free(rect) and every placement in placements {
           placement.sheet != @id or are_apart(rect, placement.rect, sheet.kerf)
         })
@@ -399,7 +343,7 @@ spec fn Draft.has_trial(self, id: SheetId) -> Bool {
 
 spec fn Draft.will_search(self, id: SheetId, need: Need) -> Bool {
   @may_search and @layout.placements.is_empty() and any trial in @trials {
-    trial.id == id and (need.is_started_on(id) or trial.rests.is_empty())
+    trial.id == id and (need.is_started_on(id) or trial.room.rests.is_empty())
   }
 }
 

@@ -174,8 +174,9 @@ pub spec fn Need.plainly_fits(self, id: SheetId, stock: Stock, places: [Rect]) -
     }
 }
 
-// No room is kept from this group on this sheet.
-pub spec fn Need.has_all_of(self, id: SheetId, others: [Need]) -> Bool {
+// No room on this sheet is kept from this group: either it was started there, or none of the others
+// was.
+pub spec fn Need.may_use_whole_sheet(self, id: SheetId, others: [Need]) -> Bool {
   @is_started_on(id) or every other in others { not other.is_started_on(id) }
 }
 

@@ -18,16 +18,16 @@ pub data Call {
   job: JobId,
   needs: Frozen<List<Need>>,
   closes_at: Int,
-  open_sets: Frozen<List<OpenSet>> = Frozen.of([]),
+  started_sets: Frozen<List<StartedSet>> = Frozen.of([]),
 
   // The job that last won each of its groups. This is how a cutter learns whether reclaimed work
   // has been won since, and so has lost its turn.
   last_jobs: Frozen<Map<GroupId, JobId>> = Frozen.of(Map()),
 }
 
-// A set outside the call, which may have been begun and may need a home. A cutter goes by its own
+// A set outside the call, which may have been started and may need a home. A cutter goes by its own
 // pieces of it, and by its own queue if it's the holder, since the desk's news of those can be old.
-pub data OpenSet {
+pub data StartedSet {
   whole: Need,
   due: Int,
   holder: CutterId?,

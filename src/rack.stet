@@ -3,7 +3,7 @@ part draft, layout
 
 import ./geometry { Rect, are_apart }
 import ./ids { GroupId, PartId, SheetId }
-import ./search { Search, can_fit }
+import ./kept_room { Packer, Rest, Room }
 import ./sheet { Sheet }
 import ./space { Shape, Space, are_all_apart, has_shape, is_clear_of, is_layout }
 import ./survey { Survey }
@@ -13,7 +13,7 @@ pub data Stock { material: Text, is_offcut: Bool, sheet: Sheet }
 pub type Rack {
   pub readonly stock: Map<SheetId, Stock>,
   surveys: Map<SheetId, Survey> = Map(),
-  search: Search = Search(),
+  packer: Packer = Packer(),
 }
   // No survey is ever stale.
   claim every id, survey in @surveys {
@@ -48,7 +48,7 @@ pub fn in_placing_order(needs: [Need]) -> List<Need> {
 
 // Returns a layout of all the needs, or none if it finds none. Nothing is reserved yet. Each
 // started set, whether it's one of the needs or is waiting for another call, has room kept for what
-// its sheets lack. Only the rest of a started set may take that.
+// its sheets lack. Only the rest of a started set may take that, as kept_room.stet explains.
 pub fn Rack.plan(edit self, needs: [Need], waiting: [Need] = []) -> Layout? {
   claim identical(@stock, old @stock)
   claim if result is some(layout) { layout.is_right_for(needs, @stock) }
@@ -57,7 +57,7 @@ pub fn Rack.plan(edit self, needs: [Need], waiting: [Need] = []) -> Layout? {
   claim if needs is [need] {
     every id, stock in @stock {
       every places: List<Rect> {
-        if need.plainly_fits(id, stock, places) and need.has_all_of(id, waiting) {
+        if need.plainly_fits(id, stock, places) and need.may_use_whole_sheet(id, waiting) {
           is_no_dearer(result, need, id, stock)
         }
       }
@@ -66,13 +66,12 @@ pub fn Rack.plan(edit self, needs: [Need], waiting: [Need] = []) -> Layout? {
 
   in_order = in_placing_order(needs)
   var draft = @draft(in_order, waiting)
-  finds_before = @search.find_count
-  layout = cheapest_layout(in_order, draft, edit @search)
-  if @search.find_count == finds_before { return layout }
+  attempt = cheapest_attempt(in_order, draft, edit @packer)
+  if not attempt.needed_search { return attempt.layout }
 
   // A set that the search fitted in may have taken room that the rest of the lot needed more.
   draft.may_search = false
-  cheaper(layout, cheapest_layout(in_order, draft, edit @search))
+  cheaper(attempt.layout, cheapest_attempt(in_order, draft, edit @packer).layout)
 }
 
 // Returns the groups that `plan` would find room for, if each were called for by itself.
@@ -83,7 +82,7 @@ pub fn Rack.takeable(edit self, needs: [Need], waiting: [Need] = []) -> List<Gro
   }
 
   var empty = @draft(needs, waiting)
-  empty.keep_room(edit @search)
+  empty.keep_room(edit @packer)
   var draft = copy empty, groups = List<GroupId>()
   for at, need in needs {
     invariant identical(draft, empty)
@@ -91,7 +90,7 @@ pub fn Rack.takeable(edit self, needs: [Need], waiting: [Need] = []) -> List<Gro
       if @has_plain_room_for(done, needs + waiting) { groups.has(done.group) }
     }
 
-    if draft.place_rest(need, edit @search) or draft.place_whole(need, edit @search) {
+    if draft.place_rest(need, edit @packer) or draft.place_whole(need, edit @packer) {
       groups.push(need.group)
       draft = copy empty
     }
@@ -166,7 +165,8 @@ pub fn Rack.burn(edit self, placement: Placement) {
 // The group is small, and fits one of the sheets that keep no room from it for these others.
 pub spec fn Rack.has_plain_room_for(self, need: Need, others: [Need]) -> Bool {
   any id, stock in @stock {
-    need.has_all_of(id, others) and any places: List<Rect> { need.plainly_fits(id, stock, places) }
+    need.may_use_whole_sheet(id, others)
+      and any places: List<Rect> { need.plainly_fits(id, stock, places) }
   }
 }
 

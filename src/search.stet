@@ -13,18 +13,11 @@ const max_obstacles = 5
 pub type Search {
   // A set that fits nowhere is called for all day, so each search that fails is remembered.
   misfits: Set<Problem> = Set(),
-  pub readonly find_count: Int = 0,  // How many layouts it found that Space.place_all missed.
-
-  // Where room has been kept for these shapes. Once other work lies around it, the sheet can be too
-  // busy to be searched again.
-  kept: Map<List<Shape>, Set<List<Rect>>> = Map(),
 }
   claim every problem in @misfits { not can_fit(problem.space, problem.shapes) }
-  claim every shapes, layouts in @kept {
-    every places in layouts {
-      places.size == shapes.size and every at, place in places { has_shape(place, shapes[at]) }
-    }
-  }
+
+// A place for each shape, and whether Space.place_all had missed this layout.
+pub data Packing { places: List<Rect>, needed_search: Bool = false }
 
 data Problem { space: Space, shapes: List<Shape> }
 
@@ -38,18 +31,18 @@ type Side = left_of | above
 pub fn Search.new() -> Search { Search {} }
 
 // Does what Space.place_all does, and searches if that finds no layout.
-pub fn Search.place_all(edit self, edit space: Space, shapes: [Shape]) -> List<Rect>? {
+pub fn Search.place_all(edit self, edit space: Space, shapes: [Shape]) -> Packing? {
   claim terminates
   claim if shapes.size <= 5 and old space.obstacle_count <= 5 and can_fit(old space, shapes) {
     result is not none
   }
 
   claim if result is none { identical(space, old space) }
-  claim if result is some(places) {
+  claim if result is some(Packing { places, .. }) {
     is_layout(old space, shapes, places) and space.is_rest_of(old space, places)
   }
 
-  if space.place_all(shapes) is some(places) { return places }
+  if space.place_all(shapes) is some(places) { return Packing { places } }
   if shapes.size > max_parts or space.obstacle_count > max_obstacles { return none }
 
   // This is the usual reason, and it's too quick to find to be worth remembering.
@@ -62,34 +55,9 @@ pub fn Search.place_all(edit self, edit space: Space, shapes: [Shape]) -> List<R
     return none
   }
 
-  @find_count += 1
   for place in places { space.occupy(place) }
 
-  places
-}
-
-// Takes room for the shapes if it's found, so that `place_as_kept` can find it for as long as it's
-// free.
-pub fn Search.keep_room(edit self, edit space: Space, shapes: List<Shape>) {
-  claim space.is_within(old space)
-
-  places = @place_all(edit space, shapes) else @place_as_kept(edit space, shapes) else return
-  @kept.get_or_insert(shapes, Set()).add(places)
-}
-
-pub fn Search.place_as_kept(self, edit space: Space, shapes: List<Shape>) -> List<Rect>? {
-  claim if result is none { identical(space, old space) }
-  claim if result is some(places) {
-    is_layout(old space, shapes, places) and space.is_rest_of(old space, places)
-  }
-
-  for places in try @kept.get(shapes) {
-    invariant identical(space, old space)
-
-    if space.take_places(places) { return places }
-  }
-
-  none
+  Packing { places, needed_search: true }
 }
 
 // The result has a place for each shape, in their order.

@@ -35,6 +35,6 @@ test "a layout that's found without a search is kept" (sides: [(u8, u8); 4]) {
   shapes = sides.map(((width, height)) => shape(1 + Int(width), 1 + Int(height)))
   var search = Search(), space = Space.of(Sheet(400, 300, 2, [])), plain = copy space
   if plain.place_all(shapes) is some(places) {
-    expect search.place_all(edit space, shapes) == places
+    expect search.place_all(edit space, shapes) == Packing { places }
   }
 }

@@ -38,12 +38,12 @@ fn Desk.open(edit self, take lot: Lot, is_repeat: Bool, now: Int) {
   needs = @needs_of(lot, now)
   called = @contact.begin_call(@saved.links.size)
 
-  @saved.begun.retain(id => not @saved.credited_at.has(id))
+  @saved.started_sets.retain(id => not @saved.credited_at.has(id))
   call = Instruction.call(Call {
     job,
     needs: Frozen.of(needs),
     closes_at,
-    open_sets: Frozen.of(@open_sets_beside(lot, now)),
+    started_sets: Frozen.of(@started_sets_outside(lot, now)),
     last_jobs: Frozen.of(Map.of_pairs(lot.filter_map(id => (id, try @saved.last_jobs.get(id))))),
   })
 
@@ -59,20 +59,21 @@ fn Desk.needs_of(self, lot: Lot, now: Int) -> List<Need> {
   })
 }
 
-fn Desk.open_sets_beside(self, lot: Lot, now: Int) -> List<OpenSet> {
+// The sets that a cutter may have to keep room for while it packs this lot.
+fn Desk.started_sets_outside(self, lot: Lot, now: Int) -> List<StartedSet> {
   called = Set.of(lot)
-  @saved.begun.filter_map(id => {
+  @saved.started_sets.filter_map(id => {
     holder = @saved.holders.get(id)?.cutter
     if holder is none and (called.has(id) or not @needs_home(id, now)) { return none }
 
     Group { material, shapes, due, .. } = @group(id)
     lapsed = @account(id).doubts.filter(doubt => doubt.wait_until <= now).map(doubt => doubt.piece)
-    OpenSet { whole: Need { group: id, material, shapes }, due, holder, lapsed }
+    StartedSet { whole: Need { group: id, material, shapes }, due, holder, lapsed }
   })
 }
 
-fn Saved.note_begun(edit self, id: GroupId) {
-  if @groups[Int(id)].shapes.size > 1 { @begun.add(id) }
+fn Saved.note_started(edit self, id: GroupId) {
+  if @groups[Int(id)].shapes.size > 1 { @started_sets.add(id) }
 }
 
 // A cutter that has just stopped holds up one call, and not each one until the desk gives up on it.
@@ -134,7 +135,7 @@ fn Desk.close(edit self, auction: Auction, now: Int) -> Award? {
     _ = @without_room.swap_remove(id)
     @saved.holders[id] = Holder { cutter: offer.cutter, job: auction.job }
     @saved.last_jobs[id] = auction.job
-    @saved.note_begun(id)
+    @saved.note_started(id)
 
     // A late report or a verdict may have earned it its credit while the call was open.
     if @account(id).is_credited() { @withdraw(id) }

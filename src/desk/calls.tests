@@ -60,11 +60,11 @@ test "the call for a stopped set says what its sheet still lacks" {
 test "a call names each other set that was awarded, with its holder, until that's credited" {
   var bench = Bench([ordered(0, size: 2, due: 10), ordered(1), ordered(2, arrives_at: 1)])
   bench.answers((0, 5), none)
-  set = OpenSet { whole: squares(0, 2), due: 10, holder: CutterId(0), lapsed: [] }
-  expect bench.told(1).last() is some(:call(call)) and call.open_sets[..] == [set]
+  set = StartedSet { whole: squares(0, 2), due: 10, holder: CutterId(0), lapsed: [] }
+  expect bench.told(1).last() is some(:call(call)) and call.started_sets[..] == [set]
 
   bench.wait(1)
   for member in 0..2 { bench.report(0, :good(cut_from(5, 0, member))) }
   bench.answers((0, 100), none)
-  expect bench.told(1).last() is some(:call(later)) and later.open_sets.is_empty()
+  expect bench.told(1).last() is some(:call(later)) and later.started_sets.is_empty()
 }

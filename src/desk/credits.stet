@@ -11,7 +11,7 @@ pub fn Saved.carry_in(edit self, piece: Placement, is_good: Bool) {
     account.good == if is_good and piece.part.group == GroupId(at) { was + [piece] } else { was }
   }
 
-  @note_begun(piece.part.group)
+  @note_started(piece.part.group)
   if is_good {
     @carried = proof_only(@carried + [piece])
     _ = @add_good(piece, 0)
