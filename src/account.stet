@@ -1,12 +1,17 @@
 // The desk's record of one group: the pieces that have been cut for it, and those that count.
 import ./ids { SheetId }
-import ./rack { Placement, Start }
+import ./rack { Placement }
+import ./starts { Start, count_pieces, has_member }
 
 pub type Account {
   pub readonly size: Size,                  // The number of ordered parts in the group.
   pub readonly good: List<Placement> = [],  // All that were finished, or passed inspection.
   pub readonly credited: List<Placement> = [],
   pub readonly doubts: List<Doubt> = [],
+
+  // For each sheet and member. The box keeps an account small, since the desk often goes through
+  // all of them.
+  first_good: Box<Map<(SheetId, Int), Placement>> = Box.of(Map()),
 }
   // Each part has exactly one credit, or the group has none yet.
   claim @credited.is_empty() or @credited.size == @size
@@ -20,6 +25,12 @@ pub type Account {
     if every member in 0..@size { has_member(@good, piece.sheet, member) } {
       @credited.size == @size
     }
+  }
+
+  // The index has a piece for just the members that each sheet has given.
+  claim every piece in @good { @first_good.has((piece.sheet, piece.part.member)) }
+  claim every key, piece in @first_good {
+    @good.has(piece) and key == (piece.sheet, piece.part.member)
   }
 
   claim every method { @size == old @size }
@@ -50,7 +61,8 @@ pub fn Account.add_good(edit self, piece: Placement) {
 
   @doubts.retain(doubt => doubt.piece != piece)
   @good.push(piece)
-  if @credited.is_empty() and whole_set(@good, piece.sheet, @size) is some(pieces) {
+  _ = @first_good.get_or_insert((piece.sheet, piece.part.member), piece)
+  if @credited.is_empty() and whole_set(@first_good, piece.sheet, @size) is some(pieces) {
     @credited = pieces
   }
 }
@@ -94,7 +106,7 @@ pub fn Account.starts(self, now: Int) -> List<Start> {
 
   pieces = @pieces_to_count_on(now)
   prove every piece in pieces { @has_cut(piece.sheet, piece.part.member, now) }
-  sheets_of(pieces).map(sheet => Start { sheet, missing: missing_members(pieces, sheet, @size) })
+  count_pieces([], @size, pieces)
 }
 
 fn Account.pieces_to_count_on(self, now: Int) -> List<Placement> {
@@ -103,24 +115,6 @@ fn Account.pieces_to_count_on(self, now: Int) -> List<Placement> {
   }
 
   @good + @doubts.filter(doubt => now < doubt.wait_until).map(doubt => doubt.piece)
-}
-
-fn sheets_of(pieces: [Placement]) -> List<SheetId> {
-  claim every piece in pieces { result.has(piece.sheet) }
-  claim every sheet in result {
-    any piece in pieces { piece.sheet == sheet }
-  }
-
-  Set.of(pieces.map(piece => piece.sheet)).keys()
-}
-
-fn missing_members(pieces: [Placement], sheet: SheetId, size: Size) -> List<Int> {
-  claim every member: Int {
-    result.has(member) == (0 <= member < size and not has_member(pieces, sheet, member))
-  }
-
-  cut = Set.of(pieces.filter(piece => piece.sheet == sheet).map(piece => piece.part.member))
-  List.filled_by(size, member => member).filter(member => not cut.has(member))
 }
 
 pub fn Account.needs_cutting(self, now: Int) -> Bool {
@@ -148,31 +142,25 @@ pub spec fn Account.has_cut(self, sheet: SheetId, member: Int, now: Int) -> Bool
   }
 }
 
-pub spec fn has_member(pieces: [Placement], sheet: SheetId, member: Int) -> Bool {
-  any piece in pieces { piece.sheet == sheet and piece.part.member == member }
-}
-
 // Returns one piece for each member, all from this sheet, if there are such pieces.
-fn whole_set(pieces: [Placement], sheet: SheetId, size: Size) -> List<Placement>? {
-  claim (result is not none) == every member in 0..size { has_member(pieces, sheet, member) }
+fn whole_set(
+  pieces: Map<(SheetId, Int), Placement>,
+  sheet: SheetId,
+  size: Size,
+) -> List<Placement>? {
+  claim (result is not none) == every member in 0..size { pieces.has((sheet, member)) }
   claim if result is some(set) {
-    set.size == size and every member, piece in set {
-      pieces.has(piece) and piece.sheet == sheet and piece.part.member == member
-    }
+    set.size == size and every member, piece in set { pieces.get((sheet, member)) == piece }
   }
 
-  // Members are cut in order, so this saves a long search for each piece of a large set.
-  if size > 0 and not pieces.any(piece => piece.sheet == sheet and piece.part.member == size - 1) {
-    return none
-  }
-
-  // A file's pieces may come in any order, and this is much quicker than the search too.
-  if not missing_members(pieces, sheet, size).is_empty() { return none }
-
+  // Members are cut in order, so it's the last one that an unfinished set is likeliest to lack.
   var set = List<Placement>()
-  for member in 0..size {
-    set.push(try pieces.first_where(piece => piece.sheet == sheet and piece.part.member == member))
+  for member in reverse 0..size {
+    invariant set.size == size - member
+    invariant every at, piece in set { pieces.get((sheet, size - 1 - at)) == piece }
+
+    set.push(try pieces.get((sheet, member)))
   }
 
-  set
+  set.reversed()
 }

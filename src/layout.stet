@@ -4,9 +4,6 @@ part of rack
 // A group that needs a home. Either all of it is cut from one sheet, or one start is finished.
 pub data Need { group: GroupId, material: Text, shapes: List<Shape>, starts: List<Start> = [] }
 
-// A sheet from which some of a set's members have been cut, and the members that it lacks.
-pub data Start { sheet: SheetId, missing: List<Int> }
-
 pub data Placement { part: PartId, sheet: SheetId, rect: Rect }
 pub data Layout { placements: List<Placement>, new_area: Int }
 
@@ -33,26 +30,7 @@ pub fn Need.counting(self, pieces: [Placement]) -> Need {
   }
 
   if pieces.is_empty() { return self }
-
-  cut = Set.of(pieces.map(piece => (piece.sheet, piece.part.member)))
-  sheets = Set.of(@starts.map(start => start.sheet) + pieces.map(piece => piece.sheet)).keys()
-  starts = sheets.map(sheet => Start {
-    sheet,
-    missing: @missing_on(sheet).filter(member => not cut.has((sheet, member))),
-  })
-
-  Need { ..self, starts }
-}
-
-fn Need.missing_on(self, sheet: SheetId) -> List<Int> {
-  claim every member: Int {
-    result.has(member) == (0 <= member < @shapes.size and @lacks(sheet, member))
-  }
-
-  members = List.filled_by(@shapes.size, member => member)
-  start = @starts.first_where(start => start.sheet == sheet) else return members
-  missing = Set.of(start.missing)
-  members.filter(member => missing.has(member))
+  Need { ..self, starts: count_pieces(@starts, @shapes.size, pieces) }
 }
 
 // Whether some sheet lacks nothing of it.
@@ -71,10 +49,8 @@ pub spec fn Need.counts(self, sheet: SheetId, member: Int) -> Bool {
   }
 }
 
-// What the need says of this sheet. One that it isn't started on lacks everything.
 pub spec fn Need.lacks(self, sheet: SheetId, member: Int) -> Bool {
-  start = @starts.first_where(start => start.sheet == sheet) else return true
-  start.missing.has(member)
+  is_lacking(@starts, sheet, member)
 }
 
 // The layout gives the needs what they ask for, in free places, and says what that costs.

@@ -6,6 +6,7 @@ import ./ids { GroupId, PartId, SheetId }
 import ./kept_room { Packer, Rest, Room }
 import ./sheet { Sheet }
 import ./space { Shape, Space, are_all_apart, has_shape, is_clear_of, is_layout }
+import ./starts { Start, count_pieces, is_lacking }
 import ./survey { Survey }
 
 pub data Stock { material: Text, is_offcut: Bool, sheet: Sheet }

@@ -1,6 +1,6 @@
 import ../ids { SheetId }
-import ../rack { Start }
 import ../samples { squares }
+import ../starts { Start }
 
 // The first of two squares is under the laser, and the second has been given back. Another job is
 // behind it.

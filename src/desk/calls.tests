@@ -1,6 +1,6 @@
 import ../ids { SheetId }
-import ../rack { Start }
 import ../samples { squares }
+import ../starts { Start }
 
 test "the most urgent order that has arrived is called first, and the best offer gets it" {
   var bench = Bench([ordered(0), ordered(1, due: 500), ordered(1, due: 500), ordered(2, 1, 9, 5)])
