@@ -1,24 +1,36 @@
 // These tests run the real main on a simulated machine.
 import random
 import server/scenarios { CommandResult, read_file, run_command, write_file }
-import ./geometry { Offset, Rect }
-import ./shops { ada_alone, one_part, one_set, plate, ply_board }
+import ./geometry { Rect }
+import ./shops {
+  ada_alone, ada_jams, new_birch, on_ann, one_part, one_set, plate, ply_board, ply_offcut, shelf,
+  short_shift, square, with_full_sheets, with_holes, with_small_sheets,
+}
 import ./workshop { Board, BoardPiece, Fault, Machine, MatchedSet, Minutes, Order, Part, Workshop }
 
 const example: Str = embed "../examples/workshop.json"
 
 // Ann jams in the second of three parts, and Bo takes over the third.
-const handover = """
-  \{"minutes": 5, "kerf": 0,
-   "cutters": [
-     \{"name": "Ann", "speed": 10, "sheets": [
-       \{"name": "strip", "material": "oak", "width": 600, "height": 20, "is_offcut": true}]},
-     \{"name": "Bo", "speed": 10, "sheets": [
-       \{"name": "full", "material": "oak", "width": 600, "height": 40}]}],
-   "orders": [\{"name": "box", "material": "oak", "due": 30, "parts": [
-     \{"name": "slat", "width": 180, "height": 20, "count": 3}]}],
-   "faults": [\{"at": 1, "node": "Ann", "kind": "jam"}]}
-  """
+fn handover(take part_name: Text = "slat") -> Workshop {
+  strip = Board { name: "strip", material: "oak", width: 600, height: 20, is_offcut: true }
+  full = Board { name: "full", material: "oak", width: 600, height: 40 }
+  slats = Part { name: part_name, width: 180, height: 20, count: 3 }
+  Workshop {
+    minutes: 5,
+    kerf: 0,
+    cutters: [
+      Machine { name: "Ann", speed: 10, sheets: [strip] },
+      Machine { name: "Bo", speed: 10, sheets: [full] },
+    ],
+    orders: [Order { name: "box", material: "oak", due: 30, parts: [slats] }],
+    faults: [on_ann(:jam, at: 1)],
+  }
+}
+
+fn picture_of(shop: Workshop) -> Text {
+  expect run_command("run - --svg out.svg", input: json.encode(shop)).exit_code == 0
+  read_file("out.svg") else panic("it was saved")
+}
 
 const handover_report = """
   == Timeline ==
@@ -68,17 +80,16 @@ pub fn with_tool(scene: fn()) {
 
 test "the whole report of a small handover" with scenarios {
   with_tool(() => {
-    result = run_command("run -", input: handover)
-    expect result.exit_code == 0 and result.stderr == ""
-    expect result.stdout.cut_last(' ').0 == handover_report
+    expect report_of(handover()).cut_last(' ').0 == handover_report
   })
 }
 
 test "a late order says how late it was" with scenarios {
   with_tool(() => {
-    late = handover.replace(`"due": 30`, `"due": 0`).replace(`"at": 1`, `"at": 9`)
-    expect run_command("run -", input: late).stdout
-      .contains("box: completed at 0:02:34, late by 0:02:34")
+    var shop = handover()
+    shop.orders[0].due = 0
+    shop.faults[0].at = 9
+    expect report_of(shop).contains("box: completed at 0:02:34, late by 0:02:34")
   })
 }
 
@@ -100,10 +111,8 @@ test "an invented workshop can be run" with scenarios {
 
 test "a workshop with no cutters leaves its orders open" with scenarios {
   with_tool(() => {
-    order = `{"name": "a", "material": "oak", "due": 1, "parts": [{"name": "b", "width": 1, "height": 1}]}`
-    result =
-      run_command("run -", input: "\{\"minutes\": 1, \"cutters\": [], \"orders\": [{order}]}")
-    expect result.exit_code == 0 and result.stdout.contains("a/b: waiting for offers")
+    shop = Workshop { minutes: 1, cutters: [], orders: [one_part("tag", plate(1, 1), due: 1)] }
+    expect report_of(shop).contains("tag/plate: waiting for offers")
   })
 }
 
@@ -111,7 +120,10 @@ test "a missing or invalid file is refused" with scenarios {
   with_tool(() => {
     expect run_command("run x")
       == CommandResult { exit_code: 2, stderr: "recut: \"x\": no such file or folder\n" }
-    expect run_command("run -", input: handover.replace("Bo", "Ann"))
+
+    var shop = handover()
+    shop.cutters[1].name = "Ann"
+    expect run_command("run -", input: json.encode(shop))
       == CommandResult { exit_code: 2, stderr: "recut: two cutters are named Ann\n" }
     expect run_command("invent --cutters 0").exit_code == 2
   })
@@ -119,8 +131,7 @@ test "a missing or invalid file is refused" with scenarios {
 
 test "the picture has each piece in its place, with its name escaped" with scenarios {
   with_tool(() => {
-    expect run_command("run - --svg out.svg", input: handover.replace("slat", "<&")).exit_code == 0
-    picture = read_file("out.svg") else panic("it was saved")
+    picture = picture_of(handover("<&"))
     expect picture.contains(
       `<rect x="180.00" y="78.00" width="156.00" height="17.33" fill="#ffd04d"`
     )
@@ -135,66 +146,58 @@ test "the picture can't replace the workshop file" with scenarios {
   })
 }
 
-// Runs a workshop whose only order is one matched set. Each cutter is a name and its sheets.
-fn run_set(cutters: [(Str, Str)], parts: Str, settings: Str) -> Text {
-  machines = cutters.map(((name, sheets)) => {
-    "\{\"name\": \"{name}\", \"speed\": 50, \"sheets\": [{sheets}]}"
-  })
+// Ada has these sheets, and ten minutes for one matched set of these parts.
+fn with_set(take sheets: List<Board>, take parts: List<Part>) -> Workshop {
+  cabinet = Order {
+    name: "cabinet",
+    material: "ply",
+    due: 60,
+    sets: [MatchedSet { name: "front", parts }],
+  }
 
-  input = """
-    \{{settings}, "cutters": [{machines.join(", ")}],
-     "orders": [\{"name": "cabinet", "material": "ply", "due": 60,
-                 "sets": [\{"name": "front", "parts": [{parts}]}]}]}
-    """
-
-  result = run_command("run -", input: input)
-  expect result.exit_code == 0 and result.stderr == ""
-  result.stdout
+  Workshop {
+    minutes: 10,
+    kerf: 2,
+    cutters: [Machine { name: "Ada", speed: 50, sheets }],
+    orders: [cabinet],
+  }
 }
 
-fn ply(name: Str, width: Int, height: Int, is_offcut: Bool, holes: Str = "") -> Text {
-  """
-    \{"name": "{name}", "material": "ply", "width": {width}, "height": {height},
-     "is_offcut": {is_offcut}, "holes": [{holes}]}
-    """
+fn fixed_part(take name: Text, width: Length, height: Length, count: Int = 1) -> Part {
+  Part { name, width, height, count, can_turn: false }
 }
 
-fn fixed_part(name: Str, width: Int, height: Int, count: Int = 1) -> Text {
-  """
-    \{"name": "{name}", "width": {width}, "height": {height}, "count": {count}, "can_turn": false}
-    """
+// Its cutters make offers but never cut, so the report doesn't depend on the layout.
+fn jammed(take shop: Workshop) -> Workshop {
+  for machine in shop.cutters {
+    shop.faults.push(Fault { at: 0, node: machine.name, kind: :jam, minutes: 5 })
+    shop.faults.push(Fault { at: 1, node: machine.name, kind: :jam })
+  }
+
+  Workshop { ..shop, minutes: 2 }
 }
 
-// These cutters make offers but never cut, so the report doesn't depend on the layout.
-fn jammed(names: [Str]) -> Text {
-  faults = names.flat_map(name => [
-    "\{\"at\": 0, \"node\": \"{name}\", \"kind\": \"jam\", \"minutes\": 5}",
-    "\{\"at\": 1, \"node\": \"{name}\", \"kind\": \"jam\"}",
-  ])
+const doors_and_rail: List<Part> = [
+  fixed_part("door", 500, 290, count: 2),
+  fixed_part("rail", 1100, 60),
+]
 
-  "\"minutes\": 2, \"kerf\": 2, \"faults\": [{faults.join(", ")}]"
-}
-
-const ten_minutes = `"minutes": 10, "kerf": 2`
-const doors_and_rail = fixed_part("door", 500, 290, count: 2) + ", " + fixed_part("rail", 1100, 60)
-const walls = `{"name": "wall", "width": 300, "height": 200, "count": 4}`
+const walls = Part { name: "wall", width: 300, height: 200, count: 4 }
 
 test "two doors and a rail are cut from a sheet that they fit" with scenarios {
   with_tool(() => {
-    birch = ply("birch", 1200, 600, is_offcut: false)
-    expect run_set([("Ada", birch)], doors_and_rail, jammed(["Ada"]))
+    shop = with_set([new_birch], doors_and_rail)
+    expect report_of(jammed(shop))
       .contains("Ada wins cabinet/front\n           Ada offered 0.720 m2 new, done by 0:07:21\n")
-    expect run_set([("Ada", birch)], doors_and_rail, ten_minutes)
-      .contains("orders completed: 1 of 1")
+    expect report_of(shop).contains("orders completed: 1 of 1")
   })
 }
 
 test "a full sheet isn't broken into for a set that fits an offcut" with scenarios {
   with_tool(() => {
-    rest = ply("rest", 1200, 600, is_offcut: true)
-    full = ply("full", 2440, 1220, is_offcut: false)
-    report = run_set([("Ada", rest), ("Bram", full)], doors_and_rail, jammed(["Ada", "Bram"]))
-    expect report.contains("""
+    var shop = with_set([ply_offcut("rest", 1200, 600)], doors_and_rail)
+    shop.cutters.push(Machine { name: "Bram", speed: 50, sheets: [ply_board("full", 2440, 1220)] })
+    expect report_of(jammed(shop)).contains("""
       0:00:02  Ada wins cabinet/front
                  Ada offered 0.000 m2 new, done by 0:07:21
                  Bram offered 2.977 m2 new, done by 0:07:21
@@ -204,24 +207,23 @@ test "a full sheet isn't broken into for a set that fits an offcut" with scenari
 
 test "four walls fit as a pinwheel, but not on a millimeter less" with scenarios {
   with_tool(() => {
-    expect run_set([("Ada", ply("square", 502, 502, is_offcut: true))], walls, jammed(["Ada"]))
+    expect report_of(jammed(with_set([ply_offcut("square", 502, 502)], [walls])))
       .contains("Ada wins cabinet/front\n           Ada offered 0.000 m2 new, done by 0:07:00\n")
-    expect run_set([("Ada", ply("square", 502, 501, is_offcut: true))], walls, ten_minutes)
+    expect report_of(with_set([ply_offcut("square", 502, 501)], [walls]))
       .contains("0 of 4 credited\n  cabinet/front: no cutter has offered room")
   })
 }
 
 test "a set fills an offcut that lacks a corner" with scenarios {
   with_tool(() => {
-    hole = `{"x": 600, "y": 300, "width": 300, "height": 300}`
-    corner = ply("corner", 900, 600, is_offcut: true, holes: hole)
-    parts = [
+    corner = with_holes(ply_offcut("corner", 900, 600), [(600, 300, 300, 300)])
+    parts: List<Part> = [
       fixed_part("top", 900, 200),
       fixed_part("door", 600, 400),
       fixed_part("drawer", 300, 100),
     ]
 
-    expect run_set([("Ada", corner)], parts.join(", "), `"minutes": 10, "kerf": 0`).contains("""
+    expect report_of(Workshop { ..with_set([corner], parts), kerf: 0 }).contains("""
       A  cabinet/front/top     900x200 at 0,0      credited
       B  cabinet/front/door    600x400 at 0,200    credited
       C  cabinet/front/drawer  300x100 at 600,200  credited
@@ -233,28 +235,29 @@ test "a set fills an offcut that lacks a corner" with scenarios {
   })
 }
 
-fn around_notch(drawer_width: Int) -> Text {
-  rail = fixed_part("rail", 1200, 98)
-  flap = fixed_part("flap", 1200, 298)
-  "{rail}, {fixed_part("drawer", drawer_width, 200)}, {flap}"
+fn around_notch(drawer_width: Length) -> List<Part> {
+  [
+    fixed_part("rail", 1200, 98),
+    fixed_part("drawer", drawer_width, 200),
+    fixed_part("flap", 1200, 298),
+  ]
 }
 
 test "a set fits around a notch, but not within a kerf of it" with scenarios {
   with_tool(() => {
-    hole = `{"x": 800, "y": 100, "width": 400, "height": 200}`
-    notched = ply("notched", 1200, 600, is_offcut: true, holes: hole)
-    both = notched + ", " + ply("full", 2440, 1220, is_offcut: false)
-    expect run_set([("Ada", both)], around_notch(798), ten_minutes).contains("""
-      A  cabinet/front/rail    1200x98 at 0,0      credited
-      B  cabinet/front/drawer  798x200 at 0,100    credited
-      C  cabinet/front/flap    1200x298 at 0,302   credited
-      #  old hole              400x200 at 800,100
+    notched = with_holes(ply_offcut("notched", 1200, 600), [(800, 100, 400, 200)])
+    expect report_of(with_set([notched, ply_board("full", 2440, 1220)], around_notch(798)))
+      .contains("""
+        A  cabinet/front/rail    1200x98 at 0,0      credited
+        B  cabinet/front/drawer  798x200 at 0,100    credited
+        C  cabinet/front/flap    1200x298 at 0,302   credited
+        #  old hole              400x200 at 800,100
 
-      == Orders ==
-      cabinet: completed at 0:03:06, on time
-      """)
+        == Orders ==
+        cabinet: completed at 0:03:06, on time
+        """)
 
-    expect run_set([("Ada", notched)], around_notch(799), ten_minutes)
+    expect report_of(with_set([notched], around_notch(799)))
       .contains("0 of 3 credited\n  cabinet/front: no cutter has offered room")
   })
 }
@@ -262,43 +265,20 @@ test "a set fits around a notch, but not within a kerf of it" with scenarios {
 test "the picture labels a part and its order in full, even if their names have slashes"
     with scenarios {
   with_tool(() => {
-    input = handover
-      .replace("slat", "3/4 slat")
-      .replace("box", "2027/14")
-      .replace(`"height": 20, "count": 3`, `"height": 40`)
-    expect run_command("run - --svg out.svg", input: input.replace("600", "300")).exit_code == 0
-    picture = read_file("out.svg") else panic("it was saved")
+    var shop = handover()
+    shop.orders[0].name = "2027/14"
+    shop.orders[0].parts = [Part { name: "3/4 slat", width: 180, height: 40 }]
+    for edit machine in shop.cutters { machine.sheets[0].width = 300 }
+    picture = picture_of(shop)
     expect picture.contains(">3/4 slat</text>") and picture.contains(">2027/14</text>")
   })
 }
 
 test "the picture has no character that XML forbids" with scenarios {
   with_tool(() => {
-    input = handover.replace("slat", each(`sl\ufffet`, `sl\ufffft`))
-    expect run_command("run - --svg out.svg", input: input).exit_code == 0
-    picture = read_file("out.svg") else panic("it was saved")
+    picture = picture_of(handover(each("sl\u{fffe}t", "sl\u{ffff}t")))
     expect picture.contains("<title>box/sl\u{fffd}t#1: credited</title>")
   })
-}
-
-const full_ply = Board { name: "a", material: "ply", width: 2440, height: 1220 }
-const square = Part { name: "p", width: 200, height: 200 }
-const shelf = Order { name: "shelf", material: "ply", due: 30, parts: [square] }
-
-fn with_full_sheets(take orders: List<Order>, minutes: Minutes) -> Workshop {
-  cutters: List<Machine> = [
-    Machine { name: "Ada", speed: 50, sheets: [full_ply] },
-    Machine { name: "Bram", speed: 50, sheets: [Board { ..full_ply, name: "b" }] },
-  ]
-
-  Workshop { minutes, cutters, orders }
-}
-
-fn with_small_sheets(take orders: List<Order>, minutes: Minutes) -> Workshop {
-  var shop = with_full_sheets(orders, minutes)
-  shop.cutters[0].sheets[0] = Board { ..full_ply, width: 600, height: 300 }
-  shop.cutters[1].sheets[0] = Board { ..full_ply, name: "b", width: 800, height: 300 }
-  shop
 }
 
 fn oak_tags(take part: Part) -> Order {
@@ -386,8 +366,6 @@ test "a lot whose parts only fit one at a time is halved first" with scenarios {
 
 const bram_is_off = Fault { at: 0, node: "Bram", kind: :power_cut, minutes: 10 }
 
-fn ada_jams(minutes: Minutes) -> Fault { Fault { at: 0, node: "Ada", kind: :jam, minutes } }
-
 test "late work moves to a cutter that comes back" with scenarios {
   with_tool(() => {
     jammed_shop = Workshop { ..with_full_sheets([shelf], 12), faults: [ada_jams(600), bram_is_off] }
@@ -423,14 +401,7 @@ test "the desk's own outage doesn't waste a sheet" with scenarios {
   with_tool(() => {
     minutes = each(2, 10)
     var shop = with_full_sheets([Order { ..shelf, arrives: 2, due: 60 }], minutes + 3)
-    shop.cutters[1].sheets[0] = Board {
-      ..full_ply,
-      name: "b",
-      width: 600,
-      height: 400,
-      is_offcut: true,
-    }
-
+    shop.cutters[1].sheets[0] = ply_offcut("b", 600, 400)
     shop.network.max_delay_seconds = 4
     shop.faults = [Fault { at: 1, node: "desk", kind: each(:offline, :power_cut), minutes }]
     for seed in 1..=100 {
@@ -538,22 +509,6 @@ test "a negative deadline prints with one sign" with scenarios {
     report = report_of(with_full_sheets([Order { ..shelf, due }], 0))
     expect report.contains("shelf: open, due at {time}, 0 of 1 credited")
   })
-}
-
-const new_birch = Board { name: "birch", material: "ply", width: 1200, height: 600 }
-
-// Two minutes in which Ada has these sheets, and Bram has those.
-fn short_shift(
-  take orders: List<Order>,
-  take ada: List<Board>,
-  take bram: List<Board>,
-) -> Workshop {
-  cutters: List<Machine> = [
-    Machine { name: "Ada", speed: 50, sheets: ada },
-    Machine { name: "Bram", speed: 50, sheets: bram },
-  ]
-
-  Workshop { minutes: 2, kerf: 2, cutters, orders }
 }
 
 pub fn refusal_of(shop: Workshop) -> Text {
@@ -864,14 +819,13 @@ test "a doubtful piece is waited for afresh, for half of the time to its deadlin
 
 test "the picture shows a piece from an earlier shift, though nothing is cut" with scenarios {
   with_tool(() => {
-    input = json.encode(Workshop { ..with_strip([first_leaf]), minutes: 0 })
-    expect run_command("run - --svg out.svg", input: input).exit_code == 0
-    picture = read_file("out.svg") else panic("it was saved")
+    picture = picture_of(Workshop { ..with_strip([first_leaf]), minutes: 0 })
     expect picture.contains("strip at Bram: ply offcut, 600x200")
     expect picture.contains("<title>chest/doors/leaf#1: good, not credited yet</title>")
   })
 }
 
+// This is written out as a user would, with the defaults left out.
 const monday = """
   \{"minutes": 2, "kerf": 2,
    "cutters": [
@@ -1094,8 +1048,9 @@ test "a refused file leaves an earlier next file alone, and a failed save exits 
     with scenarios {
   with_tool(() => {
     write_file("next.json", "yesterday's")
-    expect run_command("run - --next next.json", input: monday.replace("Bram", "Ada")).exit_code
-      == 2
+    var shop = handover()
+    shop.cutters[1].name = "Ann"
+    expect run_command("run - --next next.json", input: json.encode(shop)).exit_code == 2
     expect read_file("next.json") == "yesterday's"
     expect run_command("run example.json --next missing/next.json").exit_code == 2
   })
@@ -1244,17 +1199,13 @@ test "used-up offcuts are listed and gone the next day, and a small new sheet st
         Board { ..ply_board("tile", 80, 80), material: "oak" },
         new_birch,
       ],
-      [Board { ..ply_board("strip", 300, 90), is_offcut: true }],
+      [ply_offcut("strip", 300, 90)],
     )
 
     expect report_discarding(shop, 100) == discarding_report
     expect run_command("run next.json")
       == CommandResult { exit_code: 0, stdout: day_after_discarding_report }
   })
-}
-
-fn with_holes(take board: Board, holes: [(Offset, Offset, Length, Length)]) -> Board {
-  Board { ..board, holes: holes.map(((x, y, width, height)) => Rect { x, y, width, height }) }
 }
 
 test "the square may fit exactly, in a corner or in a window, and not only in the largest gap"
@@ -1295,7 +1246,7 @@ test "the square may fit exactly, in a corner or in a window, and not only in th
 
 test "a reservation takes no room, and the option adds nothing but its section" with scenarios {
   with_tool(() => {
-    strip = Board { ..ply_board("strip", 600, 200), is_offcut: true }
+    strip = ply_offcut("strip", 600, 200)
     var shop = short_shift([one_part("sign", plate(580, 180), due: 30)], [strip], [])
     shop.faults = [ada_jams(5)]
     plain = report_of(shop)

@@ -1,32 +1,19 @@
 import ./catalog { Catalog }
+import ./shops { on_ann, two_cutters }
 import ./simulation { simulate_workshop }
-import ./workshop { Fault, FaultKind, Machine, MatchedSet, Minutes, Part, Workshop }
+import ./workshop { FaultKind, Minutes, Part, Workshop }
 
 // Ann starts a set of three, and stops for good in the second piece. Bo cuts it whole by minute 4,
 // if he has heard by then.
 fn stopped_set(minutes: Minutes, kind: FaultKind = :jam, inspections: List<Minutes> = []) -> World {
-  board = Board { name: "full", material: "birch", width: 600, height: 200 }
-  parts: List<Part> = [Part { name: "square", width: 100, height: 100, count: 3 }]
-  shop = Workshop {
+  var shop = Workshop {
+    ..two_cutters([on_ann(kind, at: 1)], is_set: true, due: 30),
     minutes,
-    cutters: [
-      Machine { name: "Ann", speed: 10, sheets: [Board { ..board, name: "off", is_offcut: true }] },
-      Machine { name: "Bo", speed: 10, sheets: [board] },
-    ],
-    orders: [
-      Order { name: "box", material: "birch", due: 30, sets: [MatchedSet { name: "set", parts }] },
-      Order {
-        name: "huge",
-        material: "birch",
-        arrives: 3,
-        due: 30,
-        parts: [Part { name: "top", width: 601, height: 1 }],
-      },
-    ],
-    faults: [Fault { at: 1, node: "Ann", kind }],
     inspections,
   }
 
+  parts: List<Part> = [Part { name: "top", width: 601, height: 1 }]
+  shop.orders.push(Order { name: "huge", material: "birch", arrives: 3, due: 30, parts })
   simulate_workshop(Catalog(shop), 1)
 }
 
@@ -47,10 +34,10 @@ test "the piece in a cutter that has no power awaits inspection" {
 
 test "an open order says what each group is waiting for" {
   expect orders(stopped_set(2)).map(order => order.open_groups)
-    == [[("box/set", :with_cutter)], [("huge/top", :not_arrived)]]
+    == [[("order/set", :with_cutter)], [("huge/top", :not_arrived)]]
 
-  [box, huge] = orders(stopped_set(9)) else panic("there are two")
-  expect box.is_complete() and box.credited_count == 3 and 180 < box.last_credit_at < 240
+  [set, huge] = orders(stopped_set(9)) else panic("there are two")
+  expect set.is_complete() and set.credited_count == 3 and 180 < set.last_credit_at < 240
   expect huge.open_groups == [("huge/top", :no_room)] and huge.credited_count == 0
 }
 

@@ -2,28 +2,31 @@ import ./geometry { Rect }
 import ./ids { GroupId, PartId }
 import ./messages { LateWork, Recall }
 import ./samples { squares }
-import ./workshop
+import ./shops { one_part, ply_board, ply_offcut }
+import ./workshop { Board, Machine, Part, Workshop }
 
 // Ann's sheets 0 and 1 are new, 2 is an offcut and 3 has a hole. A square takes her 24 seconds.
-const shop = """
-  \{"cutters": [
-     \{"name": "Ann", "speed": 30, "sheets": [
-       \{"name": "a", "material": "birch", "width": 400, "height": 100},
-       \{"name": "b", "material": "birch", "width": 500, "height": 100},
-       \{"name": "c", "material": "birch", "width": 400, "height": 100, "is_offcut": true},
-       \{"name": "d", "material": "birch", "width": 400, "height": 100,
-        "holes": [\{"x": 399, "y": 0, "width": 1, "height": 1}]}]},
-     \{"name": "Bo", "speed": 30, "sheets": []}],
-   "orders": [\{"name": "box", "material": "birch", "due": 10, "parts": [
-     \{"name": "side", "width": 100, "height": 100, "count": 9}]}]}
-  """
+const boards: List<Board> = [
+  ply_board("a", 400, 100),
+  ply_board("b", 500, 100),
+  ply_offcut("c", 400, 100),
+  Board { ..ply_board("d", 400, 100), holes: [Rect { x: 399, y: 0, width: 1, height: 1 }] },
+]
+
+const shop = Workshop {
+  cutters: [
+    Machine { name: "Ann", speed: 30, sheets: boards },
+    Machine { name: "Bo", speed: 30, sheets: [] },
+  ],
+  orders: [one_part("box", Part { name: "side", width: 100, height: 100, count: 9 }, due: 10)],
+}
 
 const ann = CutterId(0)
 const bo = CutterId(1)
 
 // The test plays the nodes, rightly or wrongly. Each packet repeats all of the earlier messages.
 type Bench {
-  catalog: Catalog = Catalog(workshop.parse(shop)) catch _ { panic("it's valid") },
+  catalog: Catalog = Catalog(shop) catch _ { panic("it's valid") },
   referee: Referee = Referee(2),
   instructions: [List<Instruction>; 2] = [[], []],
   reports: [List<Report>; 2] = [[], []],

@@ -5,13 +5,13 @@ import ./geometry { Length, are_apart }
 import ./ids { PartId }
 import ./invent { invent }
 import ./offcuts { discard_used_up }
+import ./shops { on_ann, three_squares }
 import ./simulation { simulate_workshop }
-import ./workshop { Deadline, FaultKind, MatchedSet, Part, PercentCut, Weather, parse }
+import ./workshop { Deadline, MatchedSet, Part, PercentCut, Weather, parse }
 
-// Each takes Ann 50 seconds. She starts on the first at 0:00:03.
-const squares = Part { name: "square", width: 100, height: 100, count: 3 }
+// Each square takes Ann 50 seconds. She starts on the first at 0:00:03.
 const strip = Board { name: "strip", material: "oak", width: 600, height: 100 }
-const box = Order { name: "box", material: "oak", due: 30, parts: [squares] }
+const box = Order { name: "box", material: "oak", due: 30, parts: [three_squares] }
 
 fn ann_alone(minutes: Minutes, take faults: List<Fault> = []) -> Workshop {
   ann = Machine { name: "Ann", speed: 10, sheets: [strip] }
@@ -26,10 +26,6 @@ fn hole(at: Int) -> Rect { Rect { x: 100 * at, y: 0, width: 100, height: 100 } }
 
 fn piece_at(at: Int, part: Str, percent_cut: PercentCut? = none) -> BoardPiece {
   BoardPiece { part, x: 100 * at, y: 0, width: 100, height: 100, percent_cut }
-}
-
-fn on_ann(kind: FaultKind, at: Minutes, minutes: Minutes? = none) -> Fault {
-  Fault { at, node: "Ann", kind, minutes }
 }
 
 test "a completed order goes, its pieces become holes after the old ones, and the rest is kept" {
@@ -53,12 +49,12 @@ test "an open order stays whole with its credits, and a piece that's being cut i
 }
 
 test "a stopped piece keeps its percentage, even if its cutter has had no power to mark it" {
-  next = after(ann_alone(3, [on_ann(each(:jam, :power_cut), 1)]))
+  next = after(ann_alone(3, [on_ann(each(:jam, :power_cut), at: 1)]))
   expect next.cutters[0].sheets[0].pieces == [piece_at(1, "box/square#2", 14)]
 }
 
 test "a verdict makes a good piece or a hole, even if the desk hasn't heard it" {
-  var shop = Workshop { ..ann_alone(1, [on_ann(:offline, 0)]), inspections: [1] }
+  var shop = Workshop { ..ann_alone(1, [on_ann(:offline, at: 0)]), inspections: [1] }
   shop.cutters[0].sheets[0].pieces = [
     piece_at(0, "box/square#1", 74),
     piece_at(1, "box/square#2", 75),
@@ -71,8 +67,10 @@ test "a verdict makes a good piece or a hole, even if the desk hasn't heard it" 
 
 test "a set's good pieces are kept until it has its credit, and all of them are holes then" {
   var shop = ann_alone(2)
-  sets: List<MatchedSet> = [MatchedSet { name: "lid", parts: [squares] }]
-  shop.orders = [Order { ..box, due: 0, parts: [Part { ..squares, width: 601, count: 1 }], sets }]
+  sets: List<MatchedSet> = [MatchedSet { name: "lid", parts: [three_squares] }]
+  shop.orders = [
+    Order { ..box, due: 0, parts: [Part { ..three_squares, width: 601, count: 1 }], sets },
+  ]
   second = after(shop)
   expect second.orders[0].credited.is_empty() and second.cutters[0].sheets[0].holes.is_empty()
   expect second.cutters[0].sheets[0].pieces == [
@@ -87,7 +85,7 @@ test "a set's good pieces are kept until it has its credit, and all of them are 
 }
 
 test "a sheet that was only reserved is still new" {
-  shop = ann_alone(2, [on_ann(:jam, 0, 5)])
+  shop = ann_alone(2, [on_ann(:jam, at: 0, minutes: 5)])
   world = simulate_workshop(Catalog(shop), 1)
   expect world.stations[0].cutter.saved.rack.stock[SheetId(0)].sheet.reserved.size == 3
   expect next_shift(world).cutters == shop.cutters
@@ -112,23 +110,23 @@ test "an order's times are earlier, down to their limits" {
 
 test "past inspections and mended faults go, up to those of the last minute" {
   faults: List<Fault> = [
-    on_ann(:jam, 11, 0),
-    on_ann(:jam, 2, 8),
-    on_ann(:power_cut, 2, 9),
-    on_ann(:offline, 3),
-    on_ann(:jam, 10, 0),
-    on_ann(:jam, 10, 4),
-    on_ann(:power_cut, 15),
+    on_ann(:jam, at: 11, minutes: 0),
+    on_ann(:jam, at: 2, minutes: 8),
+    on_ann(:power_cut, at: 2, minutes: 9),
+    on_ann(:offline, at: 3),
+    on_ann(:jam, at: 10, minutes: 0),
+    on_ann(:jam, at: 10, minutes: 4),
+    on_ann(:power_cut, at: 15),
   ]
 
   next = after(Workshop { ..ann_alone(10, faults), inspections: [30, 0, 10, 11] })
   expect next.inspections == [20, 1]
   expect next.faults == [
-    on_ann(:jam, 1, 0),
-    on_ann(:power_cut, 0, 1),
-    on_ann(:offline, 0),
-    on_ann(:jam, 0, 4),
-    on_ann(:power_cut, 5),
+    on_ann(:jam, at: 1, minutes: 0),
+    on_ann(:power_cut, at: 0, minutes: 1),
+    on_ann(:offline, at: 0),
+    on_ann(:jam, at: 0, minutes: 4),
+    on_ann(:power_cut, at: 5),
   ]
 }
 

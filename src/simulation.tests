@@ -1,37 +1,9 @@
 import ./audit { Breach, find_breach }
-import ./ids { SheetId }
 import ./samples { grow_layout }
 import ./sheet { Sheet }
+import ./shops { on_ann, three_squares, two_cutters }
 import ./workshop {
   Board, BoardPiece, FaultKind, Machine, MatchedSet, Minutes, Order, Part, Weather, Workshop,
-}
-
-// Each of these takes 50 seconds, so a fault on the minute comes partway through one.
-const three_squares = Part { name: "square", width: 100, height: 100, count: 3 }
-
-// Ann wins the order at first, since she has an offcut and Bo has only a full sheet.
-fn two_cutters(take faults: List<Fault>, is_set: Bool = false, due: Minutes = 20) -> Workshop {
-  board = Board { name: "full", material: "birch", width: 600, height: 200 }
-  order = Order { name: "order", material: "birch", due }
-  Workshop {
-    minutes: 30,
-    cutters: [
-      Machine { name: "Ann", speed: 10, sheets: [Board { ..board, name: "off", is_offcut: true }] },
-      Machine { name: "Bo", speed: 10, sheets: [board] },
-    ],
-    orders: [
-      if is_set {
-        Order { ..order, sets: [MatchedSet { name: "set", parts: [three_squares] }] }
-      } else {
-        Order { ..order, parts: [three_squares] }
-      },
-    ],
-    faults,
-  }
-}
-
-fn on_ann(kind: FaultKind, minutes: Minutes?, at: Minutes = 1) -> Fault {
-  Fault { at, node: "Ann", kind, minutes }
 }
 
 // The sheet of each credited piece, and how many cuts Ann and Bo started.
@@ -46,24 +18,25 @@ test "with no faults, the offcut gets the order" {
 }
 
 test "a broken cutter's finished piece counts, and the others move" {
-  expect outcome(two_cutters([on_ann(:jam, none)])) == ([0, 1, 1], [2, 2])
+  expect outcome(two_cutters([on_ann(:jam, at: 1)])) == ([0, 1, 1], [2, 2])
 }
 
 test "a cutter that's back in time keeps its parts, since that takes no new material" {
-  expect outcome(two_cutters([on_ann(each(:jam, :power_cut), 2)])) == ([0, 0, 0], [4, 0])
+  expect outcome(two_cutters([on_ann(each(:jam, :power_cut), at: 1, minutes: 2)]))
+    == ([0, 0, 0], [4, 0])
 }
 
 test "a cutter that never restarts loses the parts that it hadn't reported" {
-  expect outcome(two_cutters([on_ann(:power_cut, none)])) == ([0, 1, 1], [2, 2])
+  expect outcome(two_cutters([on_ann(:power_cut, at: 1)])) == ([0, 1, 1], [2, 2])
 }
 
 test "a jam outlasts a power cut that overlaps it" {
-  faults = [on_ann(:power_cut, 2), on_ann(:jam, none, at: each(1, 2))]
+  faults = [on_ann(:power_cut, at: 1, minutes: 2), on_ann(:jam, at: each(1, 2))]
   expect outcome(two_cutters(faults)) == ([0, 1, 1], [2, 2])
 }
 
 test "a set is finished on its own sheet if there's time, and otherwise cut whole elsewhere" {
-  jam = on_ann(:jam, 10)
+  jam = on_ann(:jam, at: 1, minutes: 10)
   in_time = Workshop { ..two_cutters([jam], is_set: true), inspections: [2] }
   expect outcome(in_time) == ([0, 0, 0], [4, 0])
   expect outcome(two_cutters([jam], is_set: true, due: 8)) == ([1, 1, 1], [2, 3])
@@ -71,19 +44,19 @@ test "a set is finished on its own sheet if there's time, and otherwise cut whol
 
 test "a set moves in time if its doubtful piece is lost while the rest waits at a cutter" {
   // Ann wins the third piece for 0:11:50, which leaves her no time to cut the second again.
-  var shop = two_cutters([on_ann(:jam, 10)], is_set: true, due: 12)
+  var shop = two_cutters([on_ann(:jam, at: 1, minutes: 10)], is_set: true, due: 12)
   if each(false, true) { shop.inspections = [2] }
   expect outcome(shop) == ([1, 1, 1], [2, 3])
 }
 
 test "a doubtful piece that passes inspection isn't cut again" {
-  var shop = Workshop { ..two_cutters([on_ann(:jam, none)]), inspections: [3] }
+  var shop = Workshop { ..two_cutters([on_ann(:jam, at: 1)]), inspections: [3] }
   shop.cutters[0].speed = 7  // The first piece takes 68 seconds, and is nearly out.
   expect outcome(shop) == ([0, 1, 1], [1, 2])
 }
 
 test "parts that are cut on both sides of a broken network are credited once" {
-  expect outcome(two_cutters([on_ann(:offline, 15)])) == ([0, 1, 1], [3, 2])
+  expect outcome(two_cutters([on_ann(:offline, at: 1, minutes: 15)])) == ([0, 1, 1], [3, 2])
 }
 
 test "a desk that restarts has nothing cut twice" {
@@ -107,7 +80,8 @@ test "one stop never makes an order late while another cutter has the time and t
 ) {
   set_time_limit(120s)
   var rng = random.new(seed)
-  fault = on_ann(kind, rng.between(0, 20), at: rng.between(1, 4))
+  minutes = rng.between(0, 20)
+  fault = on_ann(kind, at: rng.between(1, 4), minutes: minutes)
   var shop = two_cutters([fault], is_set: true)
   for edit machine in shop.cutters { machine.sheets[0].height = 1000 }
   shop.cutters[1].speed = 40
@@ -161,7 +135,7 @@ test "the audit catches a cutter that passes off a new sheet as an offcut" {
 }
 
 test "the audit catches a verdict that no inspector gave, even a right one" {
-  var shop = two_cutters([on_ann(:jam, none)])
+  var shop = two_cutters([on_ann(:jam, at: 1)])
   is_sound = each(false, true)
   if is_sound { shop.cutters[0].speed = 7 }
   var world = World(Catalog(shop), 1)
@@ -251,7 +225,7 @@ test "no order is late or left aside while a cutter that's back has the time and
   back_at = rng.between(1, 15)
   kind: FaultKind = if rng.chance(0.5) { :power_cut } else { :offline }
   absence = Fault { at: 0, node: "Bo", kind, minutes: back_at }
-  var shop = Workshop { ..two_cutters([on_ann(:jam, 600, at: 0), absence]), orders: [] }
+  var shop = Workshop { ..two_cutters([on_ann(:jam, at: 0, minutes: 600), absence]), orders: [] }
   if rng.chance(0.3) {
     shop.faults.push(Fault {
       at: rng.below(back_at),
@@ -297,7 +271,8 @@ test "moving late work cuts no part twice and moves nothing that was on time, in
 ) {
   set_time_limit(120s)
   var rng = random.new(seed)
-  var shop = two_cutters([on_ann(:jam, rng.between(0, 12), at: 0)], due: rng.between(0, 12))
+  var shop =
+    two_cutters([on_ann(:jam, at: 0, minutes: rng.between(0, 12))], due: rng.between(0, 12))
   shop.minutes = 120
   shop.network = Weather {
     loss_percent: rng.between(0, 90),
@@ -406,7 +381,7 @@ test "after any silence, the one cutter with an offcut still gets the order" (se
 // answers.
 test "an order is completed on a slow and very lossy network, with one cutter dead" (seed: Int) {
   set_time_limit(120s)
-  var rng = random.new(seed), shop = two_cutters([on_ann(:power_cut, none, at: 0)], due: 900)
+  var rng = random.new(seed), shop = two_cutters([on_ann(:power_cut, at: 0)], due: 900)
   shop.minutes = 900
   shop.network = Weather {
     loss_percent: rng.between(90, 96),
