@@ -1,7 +1,9 @@
 // Workshops for the tests, and the records that they're made of. A test changes the fields that it
 // cares about, and encodes the result if it needs a file.
 import ./geometry { Length, Offset, Rect }
-import ./workshop { Board, Fault, FaultKind, Machine, MatchedSet, Minutes, Order, Part, Workshop }
+import ./workshop {
+  Board, BoardPiece, Fault, FaultKind, Machine, MatchedSet, Minutes, Order, Part, Workshop,
+}
 
 pub fn ply_board(take name: Text, width: Length, height: Length) -> Board {
   Board { name, material: "ply", width, height }
@@ -86,4 +88,54 @@ pub fn two_cutters(take faults: List<Fault>, is_set: Bool = false, due: Minutes 
 // With no minutes, it's never mended.
 pub fn on_ann(kind: FaultKind, at: Minutes, minutes: Minutes? = none) -> Fault {
   Fault { at, node: "Ann", kind, minutes }
+}
+
+// Ann jams in the second of three parts, and Bo takes over the third.
+pub fn handover(take part_name: Text = "slat") -> Workshop {
+  strip = Board { name: "strip", material: "oak", width: 600, height: 20, is_offcut: true }
+  full = Board { name: "full", material: "oak", width: 600, height: 40 }
+  slats = Part { name: part_name, width: 180, height: 20, count: 3 }
+  Workshop {
+    minutes: 5,
+    kerf: 0,
+    cutters: [
+      Machine { name: "Ann", speed: 10, sheets: [strip] },
+      Machine { name: "Bo", speed: 10, sheets: [full] },
+    ],
+    orders: [Order { name: "box", material: "oak", due: 30, parts: [slats] }],
+    faults: [on_ann(:jam, at: 1)],
+  }
+}
+
+pub const side = Part { name: "side", width: 100, height: 100 }
+
+pub fn with_box(take parts: List<Part>, take sets: List<MatchedSet> = []) -> Workshop {
+  with_small_sheets([Order { ..shelf, name: "box", parts, sets }], 3)
+}
+
+const two_flaps = MatchedSet { name: "lid", parts: [Part { ..side, name: "flap", count: 2 }] }
+
+pub fn with_credits(take credited: List<Text>) -> Workshop {
+  var shop = with_box([Part { ..side, count: 2 }], [two_flaps])
+  shop.orders[0].credited = credited
+  shop.orders.push(Order { ..shelf, credited: ["shelf/p"] })
+  Workshop { ..shop, minutes: 0 }
+}
+
+pub const leaf = Part { name: "leaf", width: 200, height: 100, count: 2 }
+
+pub const first_leaf = BoardPiece {
+  part: "chest/doors/leaf#1",
+  x: 0,
+  y: 0,
+  width: 200,
+  height: 100,
+}
+
+// Ada has a new sheet, and Bram has a strip with these pieces.
+pub fn with_strip(take pieces: List<BoardPiece>) -> Workshop {
+  doors = MatchedSet { name: "doors", parts: [leaf] }
+  chest = Order { name: "chest", material: "ply", due: 30, sets: [doors] }
+  strip = Board { name: "strip", material: "ply", width: 600, height: 200, pieces }
+  short_shift([chest], [new_birch], [strip])
 }
