@@ -1,9 +1,18 @@
 // The room that a sheet keeps for the rest of a started set.
+import random
 import server/scenarios
+import ../audit { find_breach }
+import ../catalog { Catalog }
 import ../geometry { Rect }
 import ../main { outline_of, report_of, with_tool }
-import ../shops { ada_alone, one_part, one_set, plate, ply_board }
-import ../workshop { BoardPiece, Fault, Minutes, Part, Workshop }
+import ../samples { grow_layout }
+import ../sheet { Sheet }
+import ../shops { ada_alone, one_part, one_set, plate, ply_board, three_squares }
+import ../simulation { World, simulate_workshop }
+import ../workshop {
+  Board, BoardPiece, Fault, FaultKind, Machine, MatchedSet, Minutes, Order, Part, Weather, Workshop,
+  desk_name,
+}
 
 // The four doors only just fit the birch, and the sign has a sheet of its own.
 fn with_cabinet_and_sign(minutes: Minutes) -> Workshop {
@@ -23,6 +32,36 @@ fn with_two_doors_cut() -> Workshop {
     BoardPiece { ..first, part: "cabinet/doors/door#2", y: 601 },
   ]
   shop
+}
+
+// Ann has this offcut and a roomy sheet, and her first order is a set of these parts.
+fn with_set_on(take offcut: Board, take parts: List<Part>) -> Workshop {
+  roomy = Board { name: "roomy", material: "birch", width: 3000, height: 3000 }
+  ann = Machine { name: "Ann", speed: 8, sheets: [offcut, roomy] }
+  sets: List<MatchedSet> = [MatchedSet { name: "set", parts }]
+  Workshop {
+    minutes: 60,
+    cutters: [ann],
+    orders: [Order { name: "o", material: "birch", due: 900, sets }],
+  }
+}
+
+// Small parts, loose or as a set, which would fit the room that the first order needs.
+fn rush_order(edit rng: random.Rng, take name: Text, arrives: Minutes) -> Order {
+  part = Part {
+    name: "p",
+    width: rng.between(1, 90),
+    height: rng.between(1, 90),
+    count: rng.between(1, 6),
+  }
+
+  order = Order { name, material: "birch", arrives, due: rng.between(0, 60) }
+  if rng.chance(0.5) { return Order { ..order, parts: [part] } }
+  Order { ..order, sets: [MatchedSet { name: "set", parts: [part] }] }
+}
+
+fn sheet_of_first_set(world: World) -> Int? {
+  Int((try world.desk.saved.accounts[0].credited.first()).sheet)
 }
 
 test "a set that a jam stopped keeps its room from a more urgent order" with scenarios {
@@ -161,4 +200,74 @@ test "no room is kept to cut a doubtful piece again, so its set can lose its she
 
       """
   })
+}
+
+// The set is made from a tight layout, so its rest is known to fit. It may take the full search.
+test "no other work takes the room that a set from the last shift needs" (seed: Int) {
+  set_time_limit(120s)
+  var rng = random.new(seed)
+  for _ in 0..5 {
+    (width, height) = (rng.between(200, 600), rng.between(200, 600))
+    rects = grow_layout(edit rng, Sheet(width, height, 1, []), rng.between(5, 8))
+    cut_count = max(rects.size - 5, 1)
+    pieces = List.filled_by(cut_count, at => {
+      rect = rects[at]
+      BoardPiece {
+        part: "o/set/{at}",
+        x: rect.x,
+        y: rect.y,
+        width: rect.width,
+        height: rect.height,
+      }
+    })
+
+    var shop = with_set_on(
+      Board { name: "started", material: "birch", width, height, pieces },
+      List.filled_by(rects.size, at => Part {
+        name: "{at}",
+        width: rects[at].width,
+        height: rects[at].height,
+      }),
+    )
+
+    shop.minutes = 10
+    shop.cutters[0].speed = 1000
+    for at in 0..rng.between(1, 3) { shop.orders.push(rush_order(edit rng, "{at}", 0)) }
+    world = simulate_workshop(Catalog(shop), seed)
+    expect find_breach(world) is none
+    expect sheet_of_first_set(world) == 0
+    expect world.desk.saved.accounts.all(account => account.is_credited())
+  }
+}
+
+// The set fills its offcut. A square takes a minute, so one that's stopped on the minute is nearly
+// out. An order that comes in that minute is called for before the desk has heard of the stop.
+test "no other work takes a set's room after any fault that spoils none of it" (seed: Int) {
+  set_time_limit(120s)
+  var rng = random.new(seed)
+  count = rng.between(3, 20)
+  offcut = Board {
+    name: "strip",
+    material: "birch",
+    width: 101 * count - 1,
+    height: 100,
+    is_offcut: true,
+  }
+
+  var shop = with_set_on(offcut, [Part { ..three_squares, count }])
+  shop.network = Weather { loss_percent: rng.between(0, 20), max_delay_seconds: rng.between(1, 3) }
+  shop.inspections = List.filled_by(60, minute => minute)
+
+  at = rng.between(1, count - 1)
+  kind = FaultKind.all[rng.below(FaultKind.all.size)]
+  node: Text = if kind is :offline and rng.chance(0.5) { desk_name } else { "Ann" }
+  shop.faults = [Fault { at, node, kind, minutes: rng.between(0, 8) }]
+  for order in 0..rng.between(1, 3) {
+    shop.orders.push(rush_order(edit rng, "{order}", at + rng.between(0, 1)))
+  }
+
+  world = simulate_workshop(Catalog(shop), seed)
+  expect find_breach(world) is none
+  expect world.desk.saved.accounts.all(account => account.is_credited())
+  if world.stations[0].burns.all(burn => burn.is_sound()) { expect sheet_of_first_set(world) == 0 }
 }

@@ -1,8 +1,13 @@
 // Which order is called for first, and when a lot is split or set aside.
+import random
 import server/scenarios
+import ../catalog { Catalog }
 import ../main { outline_of, report_of, section, with_tool }
-import ../shops { ada_alone, ply_board, shelf, with_full_sheets, with_small_sheets }
-import ../workshop { Board, Machine, Minutes, Order, Part, Workshop }
+import ../shops {
+  ada_alone, ply_board, shelf, three_squares, two_cutters, with_full_sheets, with_small_sheets,
+}
+import ../simulation { World, simulate_workshop }
+import ../workshop { Board, Machine, MatchedSet, Minutes, Order, Part, Workshop }
 
 fn oak_tags(take part: Part) -> Order {
   Order { name: "tags", material: "oak", due: 20, parts: [part] }
@@ -17,6 +22,14 @@ fn with_benches(count: Int, due: Minutes, minutes: Minutes) -> Workshop {
 
   bench = Order { name: "bench", material: "ply", due, parts }
   ada_alone([ply_board("birch", 1220, 1000)], [bench], minutes)
+}
+
+// When each lot was awarded, and the names in it.
+fn awards(world: World) -> List<(Int, List<Text>)> {
+  world.diary.filter_map(entry => {
+    :decided(:award(award)) = entry.event else return none
+    (entry.at, award.lot.map(id => "{world.catalog.group_name(id)}"))
+  })
 }
 
 test "urgency and lateness count from a deadline that was before the shift" with scenarios {
@@ -152,4 +165,70 @@ test "an order that's shared between cutters has its largest parts placed first"
       packets lost: 0 of 542
       """
   })
+}
+
+// Each order may get parts that are too long, sets that are too large and a twin in teak.
+test "whatever nobody has room for costs one call for its order, and changes no other lot" (
+  seed: Int,
+) {
+  var rng = random.new(seed), shop = Workshop { ..two_cutters([]), minutes: 2, orders: [] }
+  for edit machine in shop.cutters { machine.sheets[0].height = 600 }
+  for at in 0..rng.between(1, 3) {
+    parts: List<Part> = [Part { ..three_squares, count: rng.between(1, 4) }]
+    shop.orders.push(Order { name: "{at}", material: "birch", due: rng.between(20, 23), parts })
+  }
+
+  var cluttered = copy shop, call_count = 0
+  for at, order in shop.orders {
+    count = rng.between(26, 60)
+    if rng.chance(0.5) {
+      cluttered.orders[at].parts.push(Part { name: "long", width: 601, height: 1, count })
+    }
+
+    if rng.chance(0.5) {
+      cluttered.orders[at].sets.push(MatchedSet {
+        name: "large",
+        parts: [Part { ..three_squares, count }],
+      })
+    }
+
+    if cluttered.orders[at] != order { call_count += 1 }
+    if rng.chance(0.5) {
+      cluttered.orders.push(Order { ..order, name: "teak {at}", material: "teak" })
+      call_count += 1
+    }
+  }
+
+  plain = awards(simulate_workshop(Catalog(shop), seed))
+  delayed = awards(simulate_workshop(Catalog(cluttered), seed))
+  expect delayed.map(award => award.1) == plain.map(award => award.1)
+  for at, (time, _) in plain { expect delayed[at].0 <= time + 2 * call_count }
+}
+
+// Ann has one or two sheets, which her parts about fill. Bo answers, but has only teak.
+test "a deadline never changes what's cut or where, if only one cutter can do the work" (
+  seed: Int,
+) {
+  set_time_limit(120s)
+  var rng = random.new(seed), shop = Workshop { ..two_cutters([], due: 1000), minutes: 20 }
+  shop.cutters[1].sheets[0].material = "teak"
+  shop.cutters[0].speed = 20
+  shop.cutters[0].sheets = List.filled_by(rng.between(1, 2), at => Board {
+    name: "{at}",
+    material: "birch",
+    width: rng.between(400, 600),
+    height: 500,
+  })
+
+  shop.orders[0].parts = List.filled_by(rng.between(2, 4), at => Part {
+    name: "{at}",
+    width: rng.between(50, 400),
+    height: rng.between(50, 400),
+    count: rng.between(1, 2),
+  })
+
+  unhurried = simulate_workshop(Catalog(shop), seed).stations[0].burns
+  shop.orders[0].due = rng.between(0, 4)
+  hurried = simulate_workshop(Catalog(shop), seed).stations[0].burns
+  expect hurried.map(burn => burn.placement) == unhurried.map(burn => burn.placement)
 }
