@@ -1,19 +1,14 @@
 #!/bin/sh
 # Runs the built program, $PROGRAM, on large workshops. A run that fails its audit exits with 1.
 set -e
-
-expect_line() {
-  grep -qxF -- "$1" out || { echo "expected '$1', but got:"; tail -n 7 out; exit 1; }
-}
+. "$(dirname "$0")/helpers.sh"
 
 "$PROGRAM" invent --seed 3 --cutters 10 --orders 500 | "$PROGRAM" run - --svg sheets.svg > out
 expect_line 'orders completed: 500 of 500'
 tail -n 1 sheets.svg | grep -q '</svg>'
 
 # The largest count of one part, loose and as a set, with a power cut halfway.
-parts='"parts": [{"name": "tile", "width": 20, "height": 10, "count": 10000}]'
-board='"material": "oak", "width": 3000, "height": 1500'
-for contents in "$parts" "\"sets\": [{\"name\": \"floor\", $parts}]"; do
+for contents in "$tiles" "$tile_set"; do
   "$PROGRAM" run - > out <<END
 {"minutes": 3000, "network": {"loss_percent": 20},
  "cutters": [{"name": "A", "speed": 1000, "sheets": [{"name": "a", $board, "is_offcut": true}]},
@@ -52,7 +47,7 @@ done
 timeout 20 "$PROGRAM" run - > out <<END
 {"minutes": 1440, "faults": [$faults],
  "cutters": [{"name": "A", "speed": 1000, "sheets": [{"name": "a", $board}]}$cutters],
- "orders": [{"name": "hall", "material": "oak", "due": 3000, $parts}]}
+ "orders": [{"name": "hall", "material": "oak", "due": 3000, $tiles}]}
 END
 expect_line 'hall: open, due at 50:00:00, 7851 of 10000 credited'
 
@@ -61,7 +56,7 @@ pair="{\"name\": \"A\", \"speed\": 1000, \"sheets\": [{\"name\": \"a\", $board}]
       {\"name\": \"B\", \"speed\": 1000, \"sheets\": [{\"name\": \"b\", $board}]}"
 "$PROGRAM" run - > out <<END
 {"cutters": [$pair],
- "orders": [{"name": "hall", "material": "teak", "due": 20, $parts},
+ "orders": [{"name": "hall", "material": "teak", "due": 20, $tiles},
             {"name": "sign", "material": "oak", "due": 30, "parts": [{"name": "p", "width": 9, "height": 9}]}]}
 END
 expect_line '0:00:04  A wins sign/p'
@@ -69,7 +64,7 @@ expect_line '0:00:04  A wins sign/p'
 # As many parts are won late, one by one, by two jammed cutters. They all move when a third is back.
 "$PROGRAM" run - > out <<END
 {"minutes": 2700, "cutters": [$pair, {"name": "C", "speed": 1000, "sheets": [{"name": "c", $board}]}],
- "orders": [{"name": "hall", "material": "oak", "due": 2700, $parts}],
+ "orders": [{"name": "hall", "material": "oak", "due": 2700, $tiles}],
  "faults": [{"at": 0, "node": "A", "kind": "jam", "minutes": 5000},
             {"at": 0, "node": "C", "kind": "jam", "minutes": 5000},
             {"at": 0, "node": "B", "kind": "power_cut", "minutes": 720}]}

@@ -1,19 +1,14 @@
 #!/bin/sh
 # Runs the built program, $PROGRAM, on large workshops from one shift to the next.
 set -e
-
-expect_line() {
-  grep -qxF -- "$1" out || { echo "expected '$1', but got:"; tail -n 7 out; exit 1; }
-}
+. "$(dirname "$0")/helpers.sh"
 
 # The largest count of one part, loose and as a set. The first shift ends in the 5,455th piece, which
 # fails the next one's inspection.
-parts='"parts": [{"name": "tile", "width": 20, "height": 10, "count": 10000}]'
-board='"name": "a", "material": "oak", "width": 3000, "height": 1500'
-for contents in "$parts" "\"sets\": [{\"name\": \"floor\", $parts}]"; do
+for contents in "$tiles" "$tile_set"; do
   "$PROGRAM" run - --next second.json > out <<END
 {"minutes": 1000, "inspections": [1001],
- "cutters": [{"name": "A", "speed": 1000, "sheets": [{$board}]}],
+ "cutters": [{"name": "A", "speed": 1000, "sheets": [{"name": "a", $board}]}],
  "orders": [{"name": "hall", "material": "oak", "due": 3000, $contents}]}
 END
   "$PROGRAM" run second.json --next third.json > out
@@ -33,8 +28,8 @@ pieces=$(awk 'BEGIN {
 }')
 
 timeout 30 "$PROGRAM" run - > out <<END
-{"cutters": [{"name": "A", "speed": 1000, "sheets": [{$board, "pieces": [$pieces]}]}],
- "orders": [{"name": "hall", "material": "oak", "due": 0, "sets": [{"name": "floor", $parts}]}]}
+{"cutters": [{"name": "A", "speed": 1000, "sheets": [{"name": "a", $board, "pieces": [$pieces]}]}],
+ "orders": [{"name": "hall", "material": "oak", "due": 0, $tile_set}]}
 END
 expect_line 'hall: completed at 0:00:00, on time'
 

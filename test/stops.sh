@@ -1,16 +1,10 @@
 #!/bin/sh
 # Runs the built program, $PROGRAM, on the largest orders, with a fault partway through.
 set -e
-
-expect_line() {
-  grep -qxF -- "$1" out || { echo "expected '$1', but got:"; tail -n 7 out; exit 1; }
-}
-
-parts='"parts": [{"name": "tile", "width": 20, "height": 10, "count": 10000}]'
-board='"material": "oak", "width": 3000, "height": 1500'
+. "$(dirname "$0")/helpers.sh"
 
 # A cutter is out of touch for half of the largest order, and cuts none of it twice.
-for contents in "$parts" "\"sets\": [{\"name\": \"floor\", $parts}]"; do
+for contents in "$tiles" "$tile_set"; do
   "$PROGRAM" run - > out <<END
 {"minutes": 3000, "cutters": [{"name": "A", "speed": 1000, "sheets": [{"name": "a", $board}]}],
  "orders": [{"name": "hall", "material": "oak", "due": 3000, $contents}],
@@ -25,8 +19,8 @@ done
 {"minutes": 4000, "kerf": 0, "inspections": [899],
  "cutters": [{"name": "A", "speed": 1000, "sheets": [
    {"name": "a", "material": "oak", "width": 2000, "height": 1000}, {"name": "b", $board}]}],
- "orders": [{"name": "hall", "material": "oak", "due": 4000, "sets": [{"name": "floor", $parts}]},
-            {"name": "rush", "material": "oak", "arrives": 898, "due": 899, $parts}],
+ "orders": [{"name": "hall", "material": "oak", "due": 4000, $tile_set},
+            {"name": "rush", "material": "oak", "arrives": 898, "due": 899, $tiles}],
  "faults": [{"at": 898, "node": "A", "kind": "jam", "minutes": 1}]}
 END
 expect_line 'orders completed: 2 of 2'
@@ -37,7 +31,7 @@ expect_line 'scrap: 0 pieces, 0.000 m2'
 {"minutes": 1900,
  "cutters": [{"name": "A", "speed": 1000, "sheets": [{"name": "a", $board}]},
              {"name": "B", "speed": 1000, "sheets": []}],
- "orders": [{"name": "hall", "material": "oak", "due": 10, $parts},
+ "orders": [{"name": "hall", "material": "oak", "due": 10, $tiles},
             {"name": "stock", "material": "oak", "due": 9000,
              "parts": [{"name": "p", "width": 20, "height": 10, "count": 100}]}],
  "faults": [{"at": 0, "node": "B", "kind": "offline", "minutes": 20}]}
