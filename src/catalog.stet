@@ -1,11 +1,13 @@
 // Numbers a workshop's sheets and groups for the nodes, and keeps their names for the reports.
+part catalog/checks
+
 import ./desk { Group }
 import ./geometry { Rect }
 import ./ids { CutterId, GroupId, PartId, SheetId }
 import ./rack { Placement, Rack, Stock }
 import ./sheet { Sheet }
 import ./space { Shape, has_shape }
-import ./workshop { Board, BoardPiece, Invalid, Order, Part, PercentCut, Workshop, repeated }
+import ./workshop { Board, BoardPiece, Invalid, Order, Part, PercentCut, Workshop, desk_name }
 
 pub type Catalog {
   pub readonly shop: Workshop,
@@ -27,7 +29,8 @@ pub data Carried { placement: Placement, percent_cut: PercentCut? }
 // A part's full name is the prefix, a slash and its own name. A set is its parts' prefix.
 data Label { group: Text, prefix: Text, members: List<Text> }
 
-pub fn Catalog.new(take shop: Workshop) -> Catalog {
+// It isn't checked yet, and has no carried pieces.
+fn Catalog.numbered(take shop: Workshop) -> Catalog {
   var catalog = Catalog { shop }
   for at, cutter in shop.cutters {
     for board in cutter.sheets { catalog.boards.push((CutterId(at), board)) }
@@ -44,72 +47,7 @@ pub fn Catalog.new(take shop: Workshop) -> Catalog {
     }
   }
 
-  catalog.carried = catalog.read_pieces()
   catalog
-}
-
-// Fails unless each piece could have been cut where it is, for the part that it names.
-fn Catalog.read_pieces(self) -> List<Carried> {
-  claim if succeeds {
-    every piece in result { 0 <= Int(piece.placement.sheet) < @boards.size }
-  }
-
-  // None is left out.
-  claim if succeeds {
-    every at, (_, board) in @boards {
-      every piece in board.pieces {
-        any read_piece in result {
-          read_piece.placement.is_at(SheetId(at), piece.rect())
-            and read_piece.percent_cut == piece.percent_cut
-        }
-      }
-    }
-  }
-
-  var parts = Map<Text, PartId>()
-  for at, label in @labels {
-    for member in 0..label.members.size {
-      parts[label.part_name(member)] = PartId { group: GroupId(at), member }
-    }
-  }
-
-  var carried = List<Carried>()
-  for at, (_, board) in @boards {
-    var sheet = Sheet(board.width, board.height, @shop.kerf, board.holes)
-    for piece in board.pieces {
-      part = parts.get(piece.part) else fail bad_piece(board, piece, "isn't of an uncredited part")
-      rect = piece.rect()
-      group = @group(part.group)
-      if board.material != group.material {
-        fail bad_piece(board, piece, "is on the wrong material")
-      }
-
-      if not has_size(rect, group.shapes[part.member]) {
-        fail bad_piece(board, piece, "hasn't its part's size")
-      }
-
-      if not sheet.bounds.contains(rect) { fail bad_piece(board, piece, "goes over the edge") }
-      if not sheet.reserve(rect) {
-        fail bad_piece(board, piece, "is within a kerf of a hole or another piece")
-      }
-
-      placement = Placement { part, sheet: SheetId(at), rect }
-      carried.push(Carried { placement, percent_cut: piece.percent_cut })
-    }
-  }
-
-  carried
-}
-
-fn has_size(rect: Rect, shape: Shape) -> Bool {
-  claim result == has_shape(rect, shape)
-
-  size = (rect.width, rect.height)
-  size == (shape.width, shape.height) or (shape.can_turn and size == (shape.height, shape.width))
-}
-
-fn bad_piece(board: Board, piece: BoardPiece, problem: Str) -> Invalid {
-  Invalid { message: "the piece {piece.part} on sheet {board.name} {problem}" }
 }
 
 fn groups_of(order: Order) -> List<(Label, List<Shape>)> {
@@ -149,33 +87,6 @@ fn Catalog.add_group(
     arrives_at: order.arrives * 60,
     due: order.due * 60,
   })
-}
-
-// A report tells parts and sets apart only by their full names, so no two may share one. And
-// each name in an order's `credited` has to be one of its own.
-pub fn Catalog.check_names(self) {
-  var names = List<Text>()
-  for label in @labels + @settled.map(entry => entry.1) {
-    if label.group == label.prefix { names.push(label.group) }
-    for member in 0..label.members.size { names.push(label.part_name(member)) }
-  }
-
-  if repeated(names) is some(name) {
-    fail Invalid { message: "two parts or sets are named {name}" }
-  }
-
-  found = Set.of(@settled.map(((at, label)) => (at, label.group)))
-  for at, order in @shop.orders {
-    if repeated(order.credited) is some(name) {
-      fail Invalid { message: "{name} is credited twice" }
-    }
-
-    if order.credited.first_where(name => not found.has((at, name))) is some(name) {
-      fail Invalid {
-        message: "{name} is credited, but isn't a loose part or a set of order {order.name}",
-      }
-    }
-  }
 }
 
 // How many parts of each order were credited in earlier shifts.

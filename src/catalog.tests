@@ -55,5 +55,5 @@ test "the groups are just what the file orders" (
     }
   }
 
-  expect Catalog(shop).groups == expected
+  expect Catalog.numbered(shop).groups == expected
 }

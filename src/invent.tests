@@ -10,7 +10,7 @@ type FewCutters = Int where 1 <= it <= 4
 test "an invented workshop is a valid file" (seed: Int, cutters: FewCutters) {
   shop = invent(seed, cutters, 5)
   expect workshop.parse(json.encode(shop)) == shop
-  expect Catalog(shop).check_names() succeeds
+  expect Catalog(shop) succeeds
 }
 
 // A storm has several faults for each order, many of them overlapping.

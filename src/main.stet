@@ -53,7 +53,6 @@ fn run(file: cli.FileOrDash, options: Run) -> u8 {
   if are_one_file(next_file, picture) { return complain(2, replaces_picture) }
 
   catalog = Catalog(workshop.parse(contents))
-  catalog.check_names()
   world = simulate_workshop(catalog, options.seed)
   breach = find_breach(world)
   if picture is some(path) { io.save(path, drawing.draw(outcome.sheets(world)).xml()) }

@@ -150,7 +150,6 @@ fn place_of(world: World, placement: Placement) -> Place {
 // Runs one shift from its file, as the command does, and returns the next shift's workshop.
 fn History.work(edit self, shop: Workshop, seed: Int, min_offcut: Length?) -> Workshop {
   catalog = Catalog(parse(shop.file_text()))
-  catalog.check_names()
   expect catalog.shop == shop
   world = simulate_workshop(catalog, seed)
   expect find_breach(world) is none

@@ -91,7 +91,8 @@ test "one stop never makes an order late while another cutter has the time and t
   for edit machine in shop.cutters { machine.sheets[0].height = 1000 }
   shop.cutters[1].speed = 40
   shop.orders[0].sets[0].parts = [Part { ..three_squares, count: rng.between(2, 6) }]
-  shop.orders[0].parts = List.filled(rng.between(0, 4), three_squares)
+  shop.orders[0].parts =
+    List.filled_by(rng.between(0, 4), at => Part { ..three_squares, name: "{at}" })
   shop.inspections = List.filled_by(rng.between(0, 2), _ => rng.between(1, 25))
 
   for due in 20..=35 {

@@ -87,10 +87,9 @@ fn is_name(text: Str) -> Bool {
   not text.is_blank() and not text.char_list().any(char => char.is_unsafe_to_print())
 }
 
+// Checks only each field by itself. Catalog.new checks that they agree with each other.
 pub fn parse(contents: [u8]) -> Workshop {
-  shop = json.decode_strict<Workshop>(contents) catch e { fail Invalid { message: "{e}" } }
-  if shop.problem() is some(message) { fail Invalid { message } }
-  shop
+  json.decode_strict<Workshop>(contents) catch e { fail Invalid { message: "{e}" } }
 }
 
 // The file, laid out to be edited by hand. Each item of a list starts a line.
@@ -114,54 +113,4 @@ fn value_text(node: json.Node, indent: Str) -> Text {
     }
     else => node.json()
   }
-}
-
-fn Workshop.problem(self) -> Text? {
-  boards = @cutters.flat_map(cutter => cutter.sheets)
-  if @cutters.any(cutter => cutter.name == desk_name) {
-    return "a cutter can't be named {desk_name}"
-  }
-
-  if repeated(@cutters.map(cutter => cutter.name)) is some(name) {
-    return "two cutters are named {name}"
-  }
-
-  if repeated(boards.map(board => board.name)) is some(name) {
-    return "two sheets are named {name}"
-  }
-
-  if repeated(@orders.map(order => order.name)) is some(name) {
-    return "two orders are named {name}"
-  }
-
-  for board in boards {
-    bounds = Rect { x: 0, y: 0, width: board.width, height: board.height }
-    if not board.holes.all(hole => bounds.contains(hole)) {
-      return "sheet {board.name} has a hole that goes over its edge"
-    }
-  }
-
-  for order in @orders {
-    if order.parts.is_empty() and order.sets.is_empty() { return "order {order.name} has no parts" }
-  }
-
-  for fault in @faults {
-    if fault.node == desk_name {
-      if fault.kind is :jam { return "the desk has no laser to jam" }
-    } else if not @cutters.any(cutter => cutter.name == fault.node) {
-      return "a fault names {fault.node}, which is neither a cutter nor {desk_name}"
-    }
-  }
-
-  none
-}
-
-pub fn repeated(names: [Text]) -> Text? {
-  var seen = Set<Text>()
-  for name in names {
-    if seen.has(name) { return name }
-    seen.add(name)
-  }
-
-  none
 }

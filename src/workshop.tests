@@ -7,33 +7,6 @@ test "the example is read, with defaults for what it leaves out" {
   expect shop.faults[4] == Fault { at: 98, node: "Cleo", kind: :jam, minutes: none }
 }
 
-// The message for the example with one text replaced.
-fn complaint(from: Str, to: Str) -> Text {
-  _ = parse(example.replace(from, to)) catch e { return e.message }
-  "accepted"
-}
-
-test "a file that contradicts itself is refused" {
-  expect complaint(`"Bram"`, `"Ada"`) == "two cutters are named Ada"
-  expect complaint(`"Bram"`, `"desk"`) == "a cutter can't be named desk"
-  expect complaint("bram-strip", "ada-birch") == "two sheets are named ada-birch"
-  expect complaint("signs", "cabinet") == "two orders are named cabinet"
-  expect complaint(`"y": 380`, `"y": 381`) == "sheet cleo-birch has a hole that goes over its edge"
-  expect complaint(`"node": "Cleo"`, `"node": "desk"`) == "the desk has no laser to jam"
-  expect complaint(`"node": "Ada"`, `"node": "Eve"`)
-    == "a fault names Eve, which is neither a cutter nor desk"
-  expect complaint(`{"name": "plate", "width": 240, "height": 95, "count": 6}`, "")
-    == "order signs has no parts"
-}
-
-test "a bad value or a misspelled field is refused, with its place" {
-  expect complaint(`"width": 580`, `"width": 0`).contains("orders[0].parts[0].width")
-  expect complaint(`"due": 40`, `"due": -1000001`).contains("orders[0].due")
-  expect complaint(`"arrives": 20`, `"arrives": -1`).contains("orders[2].arrives")
-  expect complaint(`"Bram"`, `"Br\u001bam"`).contains("cutters[1].name")
-  expect complaint("is_offcut", "offcut").contains("offcut")
-}
-
 test "a written file reads back the same, whatever its names hold" {
   shop = parse(example.replace("Ada", each(`Ada`, `A\"d\\a`, `[{é, \"x\": 1}]`)))
   expect parse(shop.file_text()) == shop
