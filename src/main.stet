@@ -12,8 +12,8 @@ import ./offcuts { Discard, discard_used_up }
 import ./outcome
 import ./report
 import ./shift { next_shift }
-import ./simulation { simulate_workshop }
-import ./workshop
+import ./simulation { World, simulate_workshop }
+import ./workshop { Workshop }
 
 // Simulates laser cutters that take over each other's unfinished parts.
 type Command =
@@ -36,7 +36,12 @@ data Invent {
 Command is cli.Cli
 Run is cli.Cli { min_offcut as "--min-offcut MM" }
 
-const replaces_picture = "--next would replace the picture"
+// An output that's refused, since it's a file that the run reads or also writes.
+table Clash        | message: Str {
+  picture_is_input | "--svg would replace the workshop file"
+  next_is_input    | "--next would replace the workshop file"
+  next_is_picture  | "--next would replace the picture"
+}
 
 fn run(file: cli.FileOrDash, options: Run) -> u8 {
   // A run that fails its audit has no next shift.
@@ -45,31 +50,38 @@ fn run(file: cli.FileOrDash, options: Run) -> u8 {
   picture = options.svg?.path()
   next_file = options.next?.path()
   (contents, source) = read_input(file)
-  if would_replace(picture, source) { return complain(2, "--svg would replace the workshop file") }
-  if would_replace(next_file, source) {
-    return complain(2, "--next would replace the workshop file")
-  }
+  check_outputs(picture, next_file, source)
 
-  if are_one_file(next_file, picture) { return complain(2, replaces_picture) }
-
-  catalog = Catalog(workshop.parse(contents))
-  world = simulate_workshop(catalog, options.seed)
+  world = simulate_workshop(Catalog(workshop.parse(contents)), options.seed)
   breach = find_breach(world)
-  if picture is some(path) { io.save(path, drawing.draw(outcome.sheets(world)).xml()) }
+  if picture is some(path) { save_picture(world, path, next_file) }
 
-  // A link to a file that was missing only shows where it leads once the picture is there.
-  if are_one_file(next_file, picture) { return complain(2, replaces_picture) }
+  var next = if next_file is not none and breach is none { next_shift(world) } else { none }
+  discards = options.min_offcut.map(side => discard_from(edit next, side))
+  if next is some(shop) and next_file is some(path) { io.save(path, shop.file_text()) }
 
-  var discards = List<Discard>()
-  if next_file is some(path) and breach is none {
-    var next = next_shift(world)
-    if options.min_offcut is some(side) { discards = discard_used_up(edit next, side) }
-    io.save(path, next.file_text())
-  }
-
-  io.write_stdout(report.report(world, if options.min_offcut is none { none } else { discards }))
+  io.write_stdout(report.report(world, discards))
 
   if breach is some(found) { complain(1, "the audit failed: {found.text}") } else { 0 }
+}
+
+fn check_outputs(picture: Path?, next_file: Path?, source: io.Stat?) {
+  if would_replace(picture, source) { fail Clash.picture_is_input }
+  if would_replace(next_file, source) { fail Clash.next_is_input }
+  if are_one_file(next_file, picture) { fail Clash.next_is_picture }
+}
+
+fn save_picture(world: World, path: Path, next_file: Path?) {
+  io.save(path, drawing.draw(outcome.sheets(world)).xml())
+
+  // A link to a file that was missing only shows where it leads once the picture is there.
+  if are_one_file(next_file, path) { fail Clash.next_is_picture }
+}
+
+// A run that has no next shift discards nothing.
+fn discard_from(edit next: Workshop?, side: Length) -> List<Discard> {
+  edit shop = next else return []
+  discard_used_up(edit shop, side)
 }
 
 fn would_replace(output: Path?, source: io.Stat?) -> Bool {
@@ -108,6 +120,7 @@ fn main() -> u8 {
     :run(file, options) => run(file, options) catch e {
       match e {
         workshop.Invalid(invalid) => complain(2, invalid.message)
+        Clash(clash) => complain(2, clash.message)
         io.Error(failure) => complain(2, "{failure}")
       }
     }
