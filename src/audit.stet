@@ -95,7 +95,7 @@ fn has_second_cut(catalog: Catalog, burns: [Burn]) -> Bool {
   for burn in burns {
     Placement { part, sheet, .. } = burn.placement
     key = (part, if catalog.group(part.group).shapes.size > 1 { sheet } else { none })
-    if burn.seconds > 0 and finished.has(key) { return true }
+    if not burn.is_carried and finished.has(key) { return true }
     if burn.state is :finished { finished.add(key) }
   }
 

@@ -65,3 +65,16 @@ test "the audit notices a second cut, unless it's of a set on another sheet or t
   second = Burn { ..first, placement: Placement { ..placement, sheet: SheetId(sheet) } }
   expect has_second_cut(example_catalog(), [first, second]) == is_breach
 }
+
+test "a second cut from an earlier shift is no breach, but one of a piece from then is" {
+  carried = Burn {
+    placement: side_at(0, 0),
+    started_at: 0,
+    seconds: 0,
+    state: :finished,
+    is_carried: true,
+  }
+
+  expect not has_second_cut(example_catalog(), [carried, carried])
+  expect has_second_cut(example_catalog(), [carried, Burn { ..carried, is_carried: false }])
+}

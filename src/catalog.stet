@@ -17,7 +17,7 @@ pub type Catalog {
   labels: List<Label> = [],
 
   // What was credited in an earlier shift, and its order. It's no group, so no node hears of it.
-  settled: List<(Int, Label)> = [],
+  credited_earlier: List<(Int, Label)> = [],
 }
   // Each sheet is at one of the cutters, and each carried piece is on one of the sheets.
   claim every entry in @boards { 0 <= Int(entry.0) < @shop.cutters.size }
@@ -40,7 +40,7 @@ fn Catalog.numbered(take shop: Workshop) -> Catalog {
     credited = Set.of(order.credited)
     for (label, shapes) in groups_of(order) {
       if credited.has(label.group) {
-        catalog.settled.push((at, label))
+        catalog.credited_earlier.push((at, label))
       } else {
         catalog.add_group(at, order, label, shapes)
       }
@@ -90,9 +90,9 @@ fn Catalog.add_group(
 }
 
 // How many parts of each order were credited in earlier shifts.
-pub fn Catalog.settled_counts(self) -> List<Int> {
+pub fn Catalog.earlier_credit_counts(self) -> List<Int> {
   var counts = List.filled(@shop.orders.size, 0)
-  for (order, label) in @settled { counts[order] += label.members.size }
+  for (order, label) in @credited_earlier { counts[order] += label.members.size }
   counts
 }
 

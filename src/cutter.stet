@@ -49,6 +49,7 @@ pub type Saved {
     if report is :good(placement) { @pieces.has(Piece { placement, quality: :good }) }
   }
 
+// The node that runs one laser. Its Station plays the laser, and the faults that strike it.
 pub type Cutter {
   id: CutterId,
   speed: Speed,
@@ -443,7 +444,7 @@ pub fn Cutter.start_cut(edit self, now: Int) -> Placement? {
 }
 
 pub fn Cutter.finish_cut(edit self) {
-  claim @saved.pieces == settled(old @saved.pieces, :good)
+  claim @saved.pieces == with_cut_ended(old @saved.pieces, :good)
 
   cut = @current.take() else panic("only a cut that was started can finish")
   @saved.pieces[@saved.pieces.size - 1].quality = :good
@@ -473,7 +474,7 @@ pub fn Cutter.inspect(edit self, is_sound: fn(Placement) -> Bool) {
 // The desk is told of that piece, and then that each job is over. No cut is forgotten.
 pub spec fn Saved.is_stop_of(self, before: Saved) -> Bool {
   doubts = if before.under_laser() is some(placement) { [Report.doubtful(placement)] } else { [] }
-  @pieces == settled(before.pieces, :doubtful)
+  @pieces == with_cut_ended(before.pieces, :doubtful)
     and @link.sent == before.link.sent + doubts + before.open_jobs.map(job => Report.job_over(job))
     and @link.has_only_sent(before.link)
     and @open_jobs.is_empty()
@@ -482,7 +483,7 @@ pub spec fn Saved.is_stop_of(self, before: Saved) -> Bool {
 }
 
 // The same pieces, except that one which was being cut now has this quality.
-pub spec fn settled(pieces: [Piece], quality: Quality) -> [Piece] {
+pub spec fn with_cut_ended(pieces: [Piece], quality: Quality) -> [Piece] {
   pieces.map(piece => if piece.quality is :being_cut { Piece { ..piece, quality } } else { piece })
 }
 

@@ -94,11 +94,11 @@ fn fate_of(world: World, quality: Quality, burn: Burn) -> Fate {
 }
 
 pub fn orders(world: World) -> List<OrderOutcome> {
-  settled = world.catalog.settled_counts()
-  var outcomes = List.filled_by(settled.size, at => OrderOutcome {
+  earlier = world.catalog.earlier_credit_counts()
+  var outcomes = List.filled_by(earlier.size, at => OrderOutcome {
     order: world.catalog.shop.orders[at],
-    part_count: settled[at],
-    credited_count: settled[at],
+    part_count: earlier[at],
+    credited_count: earlier[at],
   })
 
   for at, group in world.catalog.groups {

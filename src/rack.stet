@@ -1,5 +1,5 @@
 // A cutter's stock of sheets and offcuts, and the layouts that it can offer on them.
-part draft, layout
+part rack/draft, rack/layout
 
 import ./geometry { Rect, are_apart }
 import ./ids { GroupId, PartId, SheetId }
@@ -9,6 +9,7 @@ import ./space { Shape, Space, are_all_apart, has_shape, is_clear_of, is_layout 
 import ./starts { Start, count_pieces, is_lacking }
 import ./survey { Survey }
 
+// A file's Board as its cutter has it: what it's made of, and the Sheet that tracks its use.
 pub data Stock { material: Text, is_offcut: Bool, sheet: Sheet }
 
 pub type Rack {

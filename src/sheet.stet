@@ -1,4 +1,5 @@
-// One sheet or offcut, and the record of which areas are reserved or may have been cut.
+// The geometry of one sheet or offcut: which areas are reserved or may have been cut. Its material
+// is in the Stock that holds it, and its name in the file's Board.
 import ./geometry { Length, Offset, Rect, are_apart }
 
 pub type Sheet {

@@ -7,7 +7,7 @@ import ./simulation { Burn, World }
 import ./workshop { Board, BoardPiece, Fault, Machine, Minutes, Order, Workshop, earliest_due }
 
 // An area that a laser started on, and its cutter's record of the piece.
-data Cut { burn: Burn, quality: Quality }
+data CutArea { burn: Burn, quality: Quality }
 
 pub fn next_shift(world: World) -> Workshop {
   // Each sheet stays with its cutter, and has a hole or a piece wherever a laser has been.
@@ -100,7 +100,7 @@ fn cutters_after(world: World) -> List<Machine> {
       and any after in machine.sheets { is_left_of(after, board, SheetId(at), world) }
   }
 
-  cuts = all_cuts(world).group_by(cut => cut.burn.placement.sheet)
+  areas = all_areas(world).group_by(area => area.burn.placement.sheet)
   var machines = world.catalog.shop.cutters.map(machine => Machine { ..machine, sheets: [] })
   for at, (owner, board) in world.catalog.boards {
     invariant machines.size == world.catalog.shop.cutters.size
@@ -109,36 +109,36 @@ fn cutters_after(world: World) -> List<Machine> {
         and any after in machine.sheets { is_left_of(after, before, SheetId(done), world) }
     }
 
-    machines[Int(owner)].sheets.push(board_after(world, board, cuts.get(SheetId(at)) else []))
+    machines[Int(owner)].sheets.push(board_after(world, board, areas.get(SheetId(at)) else []))
   }
 
   machines
 }
 
 // Each laser's are in the order of cutting, from those that the run's own file had as pieces.
-fn all_cuts(world: World) -> List<Cut> {
+fn all_areas(world: World) -> List<CutArea> {
   claim every station in world.stations {
     every at, burn in station.burns {
-      result.has(Cut { burn, quality: station.cutter.saved.pieces[at].quality })
+      result.has(CutArea { burn, quality: station.cutter.saved.pieces[at].quality })
     }
   }
 
-  world.stations.flat_map(station => List.filled_by(station.burns.size, at => Cut {
+  world.stations.flat_map(station => List.filled_by(station.burns.size, at => CutArea {
     burn: station.burns[at],
     quality: station.cutter.saved.pieces[at].quality,
   }))
 }
 
-fn board_after(world: World, board: Board, cuts: [Cut]) -> Board {
+fn board_after(world: World, board: Board, areas: [CutArea]) -> Board {
   claim is_same_sheet(result, board)
-  claim every cut in cuts { records(result, cut, world) }
+  claim every area in areas { records(result, area, world) }
 
   var after = Board { ..board, pieces: [] }
-  for cut in cuts {
-    if as_piece(world, cut) is some(piece) {
+  for area in areas {
+    if as_piece(world, area) is some(piece) {
       after.pieces.push(piece)
     } else {
-      after.holes.push(cut.burn.placement.rect)
+      after.holes.push(area.burn.placement.rect)
     }
   }
 
@@ -146,13 +146,13 @@ fn board_after(world: World, board: Board, cuts: [Cut]) -> Board {
 }
 
 // Returns none if the piece can no longer earn a credit.
-fn as_piece(world: World, cut: Cut) -> BoardPiece? {
-  Placement { part, rect, .. } = cut.burn.placement
-  if cut.quality is :rejected or is_credited(world, part.group) { return none }
+fn as_piece(world: World, area: CutArea) -> BoardPiece? {
+  Placement { part, rect, .. } = area.burn.placement
+  if area.quality is :rejected or is_credited(world, part.group) { return none }
 
   Rect { x, y, width, height } = rect
   var piece = BoardPiece { part: world.catalog.part_name(part), x, y, width, height }
-  if cut.quality is not :good { piece.percent_cut = cut.burn.percent_cut(world.now) }
+  if area.quality is not :good { piece.percent_cut = area.burn.percent_cut(world.now) }
   piece
 }
 
@@ -183,7 +183,7 @@ spec fn is_left_of(after: Board, board: Board, id: SheetId, world: World) -> Boo
   is_same_sheet(after, board) and every station in world.stations {
     every at, burn in station.burns {
       burn.placement.sheet != id
-        or records(after, Cut { burn, quality: station.cutter.saved.pieces[at].quality }, world)
+        or records(after, CutArea { burn, quality: station.cutter.saved.pieces[at].quality }, world)
     }
   }
 }
@@ -193,17 +193,17 @@ spec fn is_same_sheet(after: Board, board: Board) -> Bool {
     and board.holes.is_prefix_of(after.holes)
 }
 
-// The cut is a hole if it failed inspection or its part has its credit. Otherwise it's a piece of
+// The area is a hole if it failed inspection or its part has its credit. Otherwise it's a piece of
 // that part, which is good just if its cutter has it as good.
-spec fn records(board: Board, cut: Cut, world: World) -> Bool {
-  placement = cut.burn.placement
-  if cut.quality is :rejected or is_credited(world, placement.part.group) {
+spec fn records(board: Board, area: CutArea, world: World) -> Bool {
+  placement = area.burn.placement
+  if area.quality is :rejected or is_credited(world, placement.part.group) {
     board.holes.has(placement.rect)
   } else {
     any piece in board.pieces {
       piece.rect() == placement.rect
         and piece.part == world.catalog.part_name(placement.part)
-        and (piece.percent_cut is none) == (cut.quality is :good)
+        and (piece.percent_cut is none) == (area.quality is :good)
     }
   }
 }

@@ -187,7 +187,7 @@ fn History.note_cuts(edit self, world: World) {
     for at, burn in station.burns {
       place = place_of(world, burn.placement)
       if station.cutter.saved.pieces[at].quality is :good { @good.add(place) }
-      if burn.seconds == 0 { continue }
+      if burn.is_carried { continue }
 
       kerf = world.catalog.shop.kerf
       expect @cuts.all(((sheet, rect), _) => sheet != place.0 or are_apart(rect, place.1, kerf))

@@ -48,6 +48,8 @@ pub type World {
 pub type ToDesk = (CutterId, Packet<Report>)
 pub type ToCutter = (CutterId, Packet<Instruction>)
 
+// A cutter's place in the world: its Cutter, which is the node and knows only what it's told, and
+// what really happens to it. It's made from the file's Machine.
 pub type Station {
   pub readonly id: CutterId,
   speed: Speed,
@@ -63,8 +65,15 @@ pub type Station {
     @id == old @id and @cutter.saved.link.has_only_sent(old @cutter.saved.link)
   }
 
-// What a laser really did, whatever any node believes. A cut from an earlier shift took no time.
-pub data Burn { placement: Placement, started_at: Int, seconds: Int, state: BurnState }
+// What a laser really did, whatever any node believes.
+pub data Burn {
+  placement: Placement,
+  started_at: Int,
+  seconds: Int,
+  state: BurnState,
+  is_carried: Bool = false,  // It was cut in an earlier shift, so its times mean nothing.
+}
+
 pub type BurnState = running | finished | stopped(percent: Int)
 
 pub data Entry { at: Int, event: Event }
@@ -185,7 +194,7 @@ fn Station.new(catalog: Catalog, id: CutterId) -> Station {
     if catalog.owner(placement.sheet) != id { continue }
     saved.carry_in(Piece { placement, quality: quality_of(carried) })
     state = carried.percent_cut.map(percent => BurnState.stopped(percent)) else :finished
-    burns.push(Burn { placement, started_at: 0, seconds: 0, state })
+    burns.push(Burn { placement, started_at: 0, seconds: 0, state, is_carried: true })
   }
 
   speed = catalog.shop.cutters[Int(id)].speed

@@ -34,8 +34,11 @@ pub data Weather {
   max_delay_seconds: Delay = 1,
 }
 
+// A cutter as the file describes it. In a run it becomes a Station, which holds a Cutter.
 pub data Machine { name: Name, speed: Speed, sheets: List<Board> }
 
+// A sheet or offcut as the file describes it, which a run never changes. Its cutter gets it as
+// Stock.
 pub data Board {
   name: Name,
   material: Name,

@@ -125,7 +125,7 @@ fn bad_piece(board: Board, piece: BoardPiece, problem: Str) -> Invalid {
 // A report tells parts and sets apart only by their full names, so no two may share one.
 fn Catalog.check_full_names(self) {
   var names = List<Text>()
-  for label in @labels + @settled.map(entry => entry.1) {
+  for label in @labels + @credited_earlier.map(entry => entry.1) {
     if label.group == label.prefix { names.push(label.group) }
     for member in 0..label.members.size { names.push(label.part_name(member)) }
   }
@@ -135,7 +135,7 @@ fn Catalog.check_full_names(self) {
 
 // Each name in an order's `credited` has to be one of its own.
 fn Catalog.check_credits(self) {
-  found = Set.of(@settled.map(((at, label)) => (at, label.group)))
+  found = Set.of(@credited_earlier.map(((at, label)) => (at, label.group)))
   for at, order in @shop.orders {
     if repeated(order.credited) is some(name) {
       fail Invalid { message: "{name} is credited twice" }
