@@ -1,54 +1,166 @@
 # recut
 
-Simulates a laser workshop in which machines stop halfway and others take over their parts, on a
-network that loses messages. It prints what happened, each sheet's layout, the completed orders, the
-scrap and the pieces that await inspection.
+This program simulates a workshop in which laser cutters cut rectangular parts for customers' orders
+out of shared sheets of material. When a cutter stops halfway, the others take over its parts, even
+though the network between them loses messages. You describe the cutters, the orders and what goes
+wrong in a file. The program prints what happened, how each sheet was cut, which orders were
+completed and what was wasted.
 
-    stet build
-    tmp/main run examples/workshop.json
-    tmp/main run examples/workshop.json --seed 2 --svg tmp/sheets.svg
-    tmp/main run examples/workshop.json --next tmp/tomorrow.json
-    tmp/main run examples/workshop.json --next tmp/tomorrow.json --min-offcut 100
-    tmp/main invent --seed 7 --cutters 4 --orders 12 | tmp/main run -
+## A first run
+In [examples/jam.json](examples/jam.json), a box needs three slats. Ada has an *offcut*, which is a
+leftover sheet, and Bram has a new sheet. Ada's laser jams after a minute, and an inspector comes
+round a minute later to look at the slat that it was cutting.
 
-The same file and seed always give the same run. `invent` prints a made-up workshop. The exit code
-is 0 even if orders are still open, 2 for a bad command or file or if a run's output can't be
-written, and 1 if the run fails its audit.
+```json
+{
+  "minutes": 5,
+  "cutters": [
+    {"name": "Ada", "speed": 10, "sheets": [
+      {"name": "strip", "material": "oak", "width": 600, "height": 20, "is_offcut": true}
+    ]},
+    {"name": "Bram", "speed": 10, "sheets": [
+      {"name": "plank", "material": "oak", "width": 600, "height": 40}
+    ]}
+  ],
+  "orders": [
+    {"name": "box", "material": "oak", "due": 30, "parts": [
+      {"name": "slat", "width": 180, "height": 20, "count": 3}
+    ]}
+  ],
+  "faults": [{"at": 1, "node": "Ada", "kind": "jam"}],
+  "inspections": [2]
+}
+```
 
-## How it works
-The nodes are the cutters (src/cutter.stet) and an order desk (src/desk.stet). They know of each
-other only by packets, which are numbered and repeated until they're confirmed (src/link.stet).
+Build the program and run that file, from the top of this repository:
 
-1. The desk calls for offers on the parts of the most urgent order that have no home.
-2. Each cutter packs them onto its offcuts and sheets, reserves the space, and says how much new
-   material that takes and when it would finish. It leaves out what it has cut or is cutting, and
-   packs around the room that it keeps for other started sets.
-3. The best offer wins, and the other cutters free their space. If there's no offer, what no cutter
-   could take even by itself is set aside for five minutes, and the rest is called for again. A lot
-   that would be late is halved, if a second cutter could take some of it.
-4. A cutter saves each area as burned before the laser starts there. When it stops, its finished
-   pieces are good, the one under the laser is doubtful, and the rest go back to step 1. So does
-   the doubtful piece's part, or its set, if the piece fails inspection or has waited too long.
-5. If a cutter isn't heard for five minutes, the desk passes its parts on anyway. A part that's then
-   cut by two cutters is credited once, and the other piece is scrap.
+```sh
+stet build
+tmp/main run examples/jam.json
+```
+
+It prints this report:
+
+```text
+== Timeline ==
+0:00:02  Ada wins box/slat#1, box/slat#2, box/slat#3
+           Ada offered 0.000 m2 new, done by 0:03:02
+           Bram offered 0.024 m2 new, done by 0:03:02
+0:01:00  Ada jams for good
+0:01:00  box/slat#2 was under the laser
+0:01:03  Bram wins box/slat#3
+           Bram offered 0.024 m2 new, done by 0:02:23
+0:02:00  box/slat#2 fails inspection
+0:02:03  Bram wins box/slat#2
+           Bram offered 0.000 m2 new, done by 0:03:23
+
+== Sheets ==
+strip at Ada: oak offcut, 600x20
+AAAAAAAAAAAAAAAAAAxxxxxxxxxxxxxxxxxx........................
+A  box/slat#1         180x20 at 0,0    credited
+x  box/slat#2         180x20 at 181,0  failed inspection
+.  largest free area  238x20 at 362,0
+
+plank at Bram: oak new sheet, 600x40
+AAAAAAAAAAAAAAAAAABBBBBBBBBBBBBBBBBB........................
+............................................................
+A  box/slat#3         180x20 at 0,0    credited
+B  box/slat#2         180x20 at 181,0  credited
+.  largest free area  600x19 at 0,21
+
+== Orders ==
+box: completed at 0:02:55, on time
+
+== Scrap ==
+box/slat#2 on strip, 180x20 at 181,0: failed inspection
+
+== Awaiting inspection ==
+none
+
+== Totals at 0:05:00 ==
+orders completed: 1 of 1
+credited: 3 pieces, 0.011 m2
+scrap: 1 piece, 0.004 m2
+awaiting inspection: 0 pieces, 0.000 m2
+new material: 0.024 m2
+packets lost: 0 of 148
+```
+
+Both cutters offer to cut the slats, and Ada wins because her offcut takes no new material. She
+finishes one before the jam, and it's *credited*, which means that it counts toward the order. Bram
+takes over the third at once, and cuts the second again when Ada's fails inspection. In the map of
+each sheet, a letter is a good piece, an `x` is scrap and a dot is uncut material.
+
+## Commands
+```sh
+tmp/main run examples/workshop.json --seed 2
+tmp/main run examples/workshop.json --svg tmp/sheets.svg
+tmp/main run examples/workshop.json --next tmp/tomorrow.json --min-offcut 100
+tmp/main invent --seed 7 --cutters 4 --orders 12 | tmp/main run -
+```
+
+`run` simulates one *shift*, which is a stretch of working time. It reads standard input if the file
+is `-`. `--seed` decides which of the network's packets are lost, repeated or delayed, and the same
+file and seed always give the same run. `--svg` also draws the sheets in a picture. `--next` and
+`--min-offcut` prepare [the next shift](#the-next-shift). `invent` prints a made-up workshop file.
+
+Every run is checked against the workshop's rules by an *audit*. The exit code is 1 if that finds a
+breach, and 2 if the command or the file is wrong or a run's output can't be written. Otherwise it's
+0, even if orders are still open.
+
+## Words
+- A **part** is a rectangle that was ordered, and a **piece** is what a laser cut for it. A piece is
+  **good** if it was finished or has passed inspection, and **doubtful** if the laser stopped in it
+  and it hasn't been inspected.
+- A **matched set** is parts that must all come from one sheet, and any other part is **loose**. A
+  **group** is one set or one loose part. A set is **started** once a sheet has pieces of it.
+- A group gets its **credit** once one sheet has given a good piece for each of its parts.
+- **Scrap** is the pieces that failed inspection, and good ones whose part was credited to another
+  piece. Uncut material stays in stock.
+- A **hole** is an area of a sheet that was cut away in an earlier shift. A sheet is an **offcut**
+  if it's marked as one, or has been cut into.
+- The **kerf** is the gap that's left between cuts. None is needed at a sheet's edge.
+- A **layout** gives each of some parts a place on a sheet, and a cutter **reserves** those places
+  until it has cut them or given them up. A layout's **new material** is the whole area of each new
+  sheet that it breaks into. Offcuts cost nothing, and nor does a sheet that has a reservation.
+- The **nodes** are the cutters and one order **desk**, which hands out the work and keeps the
+  credits, since a cutter that has lost its power can't pass on its own parts.
+- A group **needs a home** if it has been ordered and has to be cut, but no cutter has it. A **lot**
+  is all of one order's groups that need a home, or some of them once it has been split.
+- In a **call**, the desk asks the cutters for **offers** to cut a whole lot. It **awards** the lot
+  to the winner as a **job**, and that cutter is then the **holder** of its groups. The job's cuts
+  wait for their **turn** in the cutter's **queue**.
+- **Late work** is a group that was awarded although the offer missed its order's deadline.
+
+## How a run goes
+The nodes know of each other only by messages, which are numbered and sent again until they're
+confirmed.
+
+1. The desk calls for offers on the lot of the most urgent order.
+2. Each cutter packs the lot onto its offcuts and sheets, reserves the space, and says how much new
+   material that takes and when it would finish. It packs around the room that it keeps for the rest
+   of other started sets.
+3. The best offer wins, and the other cutters free their space. A lot that nobody can cut in time
+   may be halved. A group that nobody has room for is *set aside*, and called for again later.
+4. A cutter saves each area as cut before the laser starts there. When it stops, its finished pieces
+   are good, the one under the laser is doubtful, and the rest go back to step 1. So does the
+   doubtful piece's group, if the piece fails inspection or has waited too long.
+5. If a cutter isn't heard for five minutes, the desk *gives up* on it and passes its parts on. A
+   part that's then cut by two cutters is credited once, and the other piece is scrap.
 6. When a cutter that missed a call is heard again, what that call set aside or awarded late goes
-   back to step 1. Late work's holder first gives it back, unless it has begun to cut it, and keeps
-   its turn in the queue in case it wins it again.
+   back to step 1, unless its holder has begun to cut it.
 
-Packing puts the largest parts first (src/space.stet). If that fails for a set of at most five parts,
-on a sheet with at most five holes, cut areas and reservations in all, a full search follows, which
-finds a layout if there is one (src/search.stet). The same goes for up to five parts that a stopped
-set still lacks, on its own sheet.
+Packing puts the largest parts first. If that fails for a set of at most five parts, on a sheet with
+at most five holes, cut areas and reservations in all, a *full search* follows, which finds a layout
+if there is one. The same goes for up to five parts that a started set still lacks, on its own
+sheet.
 
-New material is the whole area of each untouched full sheet that a layout breaks into. Offcuts, and
-sheets that are already cut into or reserved, cost nothing. A sheet with holes or pieces counts as
-an offcut, and no kerf is needed at a sheet's edge. Scrap is the pieces that failed inspection, and
-good ones whose part was credited to another piece. Uncut material stays in stock.
+[NOTES.md](NOTES.md) has the exact rules.
 
 ## The workshop file
-It's JSON, like [examples/workshop.json](examples/workshop.json). Lengths are whole millimeters and
-times are whole minutes, both up to 1,000,000. Only `due` may be negative, down to -1,000,000. A
-field with a default can be left out.
+The file is JSON, and [examples/workshop.json](examples/workshop.json) is a larger example. Lengths
+are whole millimeters and times are whole minutes, both up to 1,000,000. Only `due` may be negative,
+down to -1,000,000. A field with a default, which is shown in parentheses, can be left out.
 
 | In | Fields |
 |-|-|
@@ -74,10 +186,9 @@ A `jam` stops the laser. A `power_cut` stops the node, which restarts with only 
 A node that's `offline` works on, but can't send or receive.
 
 ## The next shift
-`--next NEXT` also writes the next shift's workshop file (src/shift.stet), unless the audit fails.
-It has a line for each sheet, hole, piece and part, so that you can add to it by hand. If it would
-replace the workshop file or the picture, the command exits with 2. The file keeps everything but
-these:
+`--next NEXT` also writes the next shift's workshop file, unless the audit fails. It has a line for
+each sheet, hole, piece and part, so that you can add to it by hand. If it would replace the
+workshop file or the picture, the command exits with 2. The file keeps everything but these:
 - Its clock starts at 0 again, so every time is `minutes` earlier. `arrives` stops at 0, and `due`
   at -1,000,000.
 - Past inspections and mended faults go, so add the new shift's rounds. A fault that's still in
@@ -88,12 +199,11 @@ these:
   being cut is doubtful, as if the laser had just stopped. Every other area that a laser started on
   becomes a hole, after the old ones and in the order of cutting.
 
-`--min-offcut MM`, from 1 to 1,000,000, also leaves the used-up offcuts out of that file
-(src/offcuts.stet), and lists them under `== Discarded ==`, just before the report's totals. It
-needs `--next`, and doesn't change the run.
-- An offcut is a sheet that's marked as one, or has been cut into. A new sheet stays, however small.
-- It's used up if an upright MM by MM square fits nowhere on it, at least a kerf from every cut area.
-  No kerf is needed at the edge, an exact fit counts, and reservations take no room.
+`--min-offcut MM`, from 1 to 1,000,000, also leaves the used-up offcuts out of that file, and
+lists them under `== Discarded ==`, just before the report's totals. It needs `--next`, and doesn't
+change the run.
+- An offcut is used up if an upright MM by MM square fits nowhere on it, at least a kerf from every
+  cut area. An exact fit counts, and reservations take no room. A new sheet stays, however small.
 - One that still has `pieces` stays until they've become holes, so that none of them is lost.
 - The other sheets keep their order, and a cutter that's left with none stays in the file.
 
@@ -146,17 +256,22 @@ needs `--next`, and doesn't change the run.
   10,000 scattered holes, and half a minute among 100,000.
 
 ## What's proved and what's tested
-The numbers are those of the rules in NOTES.md. Where a rule says more than its entry here, the rest
-isn't proved. A *group* is a matched set or one loose part, and a *call* asks for offers on groups.
+A rule is *proved* if the compiler has shown that it holds for every input, and *tested* if it has
+only been tried on examples and on random workshops. `stet prove` checks the proofs, and
+`stet test --scripts` runs the tests.
 
-The proofs cover every input, but say nothing of a run that stops with a panic. They start from the
-sheets, groups and deadlines that the program made of the file, and end before anything is printed
-or saved. That those match the file, and that the output is right, is only tested.
+In short, it's proved that cuts never overlap, that no part is credited twice, that a set is
+credited from one sheet, and that of the on-time offers which reach the desk during a call, only the
+one with the least new material can win. That every order is completed in the end is only tested.
+
+The proofs say nothing of a run that crashes. They start from the sheets, groups and deadlines that
+the program made of the file, and end before anything is printed or saved. The numbers below are
+those of the rules in NOTES.md. Where a rule says more than its entry here, the rest isn't proved.
 
 ### Proved
 - **Overlaps (1).** A cutter has its own sheets and no others. Space that it reserves is on the
   sheet, and at least a kerf from every other reservation, hole and cut. A laser only cuts a reserved
-  place, which its cutter has already saved as burned. No stop or restart forgets such an area, so
+  place, which its cutter has already saved as cut. No stop or restart forgets such an area, so
   no two of a laser's cuts on a sheet come within a kerf.
 - **Layouts.** A layout's places are free, a kerf apart and of their parts' sizes. Each group gets
   one sheet for all of its parts, or for all that a started sheet lacks. A part is only left out if
@@ -227,7 +342,7 @@ or saved. That those match the file, and that the output is right, is only teste
   cut, is only tested.
 
 ### Checked on every run
-An audit, which calls none of the nodes' rules, makes the command exit with 1 if it finds a breach.
+The audit calls none of the nodes' rules, so a mistake in one of those can't hide in it too.
 - As the run goes (src/referee.stet), it works out each offer's material and time again, from the
   cutter's layout, the catalog of sheets and the real state of the laser. It compares each award
   with the offers that reached the desk, and sees that the lasers cut just what was won, at that
@@ -241,31 +356,53 @@ An audit, which calls none of the nodes' rules, makes the command exit with 1 if
 A cutter also stops the run if it's asked for an offer before its last one is decided.
 
 ### Only tested
-These are tested by examples, and by runs of invented workshops with lost packets and restarts.
-- That every order is completed in the end: that messages do get through, that a cutter acts on each
-  one and finishes its jobs, and that a split or set-aside lot is called for again.
-- That a cutter names just the groups that it would offer for alone, whatever their size, and that
-  work which nobody has room for costs other work only one call.
-- That a cutter's return does bring back the marked work and no other, that no part is cut twice by
-  the move in a whole run, and that work which keeps coming back doesn't shut out other orders.
-- That late work which is given back keeps its turn until it's won or its cutter stops, and that a
-  job which counts on the piece under the laser stays open until that cut ends.
-- That a started set's room is kept from other work, and freed again, and which sets need it.
-- The order in which a lot is halved, and that a deadline never changes a lone cutter's layout of
-  an order.
-- That a set is recalled when a doubtful piece that it counted on is lost, and that a single stop
-  doesn't make an order late while another cutter has the room, and still has the time once the wait
-  for the inspector is over.
-- That the sheets, groups and deadlines, which the nodes and the audit both go by, are those in the
-  file, and that a lot has all of its order's groups that need a home, unless it was split.
-- Which sheets a layout uses, and that it has no spare places. A lot's sets and loose parts are
-  placed one after another, so a tighter layout of the whole lot can be missed. Rule 7 is only
-  tested for a set in a lot of several groups.
-- Rules 1 to 3, 6 and 11 over a whole chain of shifts. That includes writing the file and reading it back,
-  finding a part by its full name, and that what's in `credited` isn't cut again.
-- The next file's kerf, speeds, network, times and percentages, that it has no spare holes, pieces or
-  orders, and that a doubtful piece is waited for afresh.
-- That the command discards only when it's asked to and by the size that it's given, saves what's
-  left, and prints each discarded sheet once, in the file's order.
-- That the simulation strikes the right node at the right time, which files are refused, and the
-  output.
+The rest is tested by examples, and by runs of random workshops with lost packets and restarts.
+- **Completion.** Every order is completed in the end. Messages do get through, a cutter acts on
+  each one and finishes its jobs, and a split or set-aside lot is called for again.
+- **Lots.** A lot has all of its order's groups that need a home, unless it was split. It's halved
+  in the right order, and a deadline never changes a lone cutter's layout of an order.
+- **Work without room.** A cutter names just the groups that it would offer for alone, whatever
+  their size. Work that nobody has room for costs other work only one call.
+- **Late work.** A cutter's return brings back the work that was noted for it, and no other. The
+  move cuts no part twice in a whole run, and work that keeps coming back doesn't shut out other
+  orders. Late work that's given back keeps its turn until it's won or its cutter stops.
+- **Stops.** A set is taken back when a doubtful piece that it counted on is lost. A job that counts
+  on the piece under the laser stays open until that cut ends. A single stop doesn't make an order
+  late while another cutter has the room, and still has the time once the wait for the inspector is
+  over.
+- **Kept room.** Room is kept for the started sets that need it, and is freed again.
+- **Layouts.** A layout uses the right sheets, and has no spare places. For a set in a lot of
+  several groups, rule 7 is only tested.
+- **Chains of shifts.** Rules 1 to 3, 6 and 11 hold over a whole chain. That includes writing the
+  file and reading it back, finding a part by its full name, and not cutting what's in `credited`.
+- **The next file.** Its kerf, speeds, network, times and percentages are right, and it has no spare
+  holes, pieces or orders. A doubtful piece in it is waited for afresh.
+- **Discarding.** The command discards only when it's asked to, and by the size that it's given. It
+  saves what's left, and prints each discarded sheet once, in the file's order.
+- **Input and output.** The right files are refused. The sheets, groups and deadlines, which the
+  nodes and the audit both go by, are those in the file. Each fault strikes the right node at the
+  right time, and the report and the picture are right.
+
+## Finding your way in the code
+Everything is in src/, where a run passes through these modules in turn.
+
+| Modules | What they do |
+|-|-|
+| main | It reads the command line, and does all of the reading and writing. |
+| workshop, catalog | They parse the file, check it, and number its sheets and groups. |
+| simulation, network | They play the clock, the lasers, the faults, the inspector and the network. |
+| desk, account | They are the desk's rules, and its record of each group's pieces. |
+| cutter | It is the rules that each cutter follows. |
+| messages, link | They are what the nodes say to each other, and how that gets through. |
+| rack, kept_room, space, search | They pack a lot onto a cutter's sheets. |
+| referee, audit | They check the run, without calling the nodes' rules. |
+| outcome, report, drawing | They make the report and the picture. |
+| shift, offcuts | They make the next shift's file. |
+
+A sheet and a cutter each have three types. A `Board` is a sheet as the file describes it, `Stock`
+is that sheet as its cutter has it, and the `Sheet` inside that tracks which areas are cut or
+reserved. A `Machine` is a cutter as the file describes it, a `Station` is what really happens to it
+in a run, and the `Cutter` inside that is the node, which knows only what it's told.
+
+Each module's tests are beside it. Whole runs are tested by subject in src/scenes/, on workshops
+that are built in src/shops.tests. The scripts in test/ run the largest inputs.

@@ -5,6 +5,8 @@ import ./shops { handover }
 import ./workshop { Workshop }
 
 const example: Str = embed "../examples/workshop.json"
+const first_run: Str = embed "../examples/jam.json"
+const readme: Str = embed "../README.md"
 
 pub fn with_tool(scene: fn()) {
   scenarios.run(main, autostart: false, files: [("example.json", example)], scene)
@@ -33,6 +35,13 @@ pub fn outline_of(report: Str) -> Text {
   (_, some(totals)) = report.cut_text("== Totals at ") else panic("a report has totals")
   amounts = totals.lines()[1..].join("\n")
   "{section(report, "Timeline")}\n\n{section(report, "Orders")}\n\n{amounts}"
+}
+
+test "README.md shows its first run's file and report as they are" with scenarios {
+  with_tool(() => {
+    report = run_command("run -", input: first_run).stdout
+    expect readme.contains("```json\n{first_run}```") and readme.contains("```text\n{report}```")
+  })
 }
 
 test "a seed repeats a run, and another seed changes it" with scenarios {
