@@ -58,6 +58,7 @@ pub fn Room.work_out_spare(edit self, edit packer: Packer) {
 
   var spare = copy @space
   for Rest { shapes, .. } in @rests {
+    // Keeping room only ever takes space away.
     invariant spare.is_within(@space)
 
     packing = packer.pack_rest(edit spare, shapes, may_search: true) else continue

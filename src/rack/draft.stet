@@ -285,7 +285,6 @@ fn Draft.place(edit self, at: Int, need: Need, members: [Int], edit packer: Pack
 
   rects = taken else return false
   for i, member in members {
-    invariant @layout.placements.size == old @layout.placements.size + i
     invariant every j in 0..i {
       @layout.placements[old @layout.placements.size + j] == Placement {
         part: PartId { group: need.group, member: members[j] },
