@@ -45,22 +45,22 @@ fn missing_on(sheet: SheetId, starts: [Start], size: Size, pieces: [Placement]) 
         and not has_member(pieces, sheet, member))
   }
 
-  var is_missing = List.filled(size, true)
-  if starts.first_where(start => start.sheet == sheet) is some(start) {
-    is_missing = List.filled(size, false)
-    for member in start.missing { is_missing[member] = true }
-  }
+  // Other claims call this through Account.starts and Need.counting, and would say less if it could
+  // panic.
+  claim never panics
 
+  var is_cut = List.filled(size, false)
   for at, piece in pieces {
-    invariant is_missing.size == size and every member in 0..size {
-      is_missing[member]
-        == (is_lacking(starts, sheet, member) and not has_member(pieces[..at], sheet, member))
-    }
+    invariant is_cut.size == size
+      and every member in 0..size { is_cut[member] == has_member(pieces[..at], sheet, member) }
 
-    if piece.sheet == sheet { is_missing[piece.part.member] = false }
+    if piece.sheet == sheet and 0 <= piece.part.member < size { is_cut[piece.part.member] = true }
   }
 
-  List.filled_by(size, member => member).filter(member => is_missing[member])
+  uncut = List.filled_by(size, member => member).filter(member => not is_cut[member])
+  start = starts.first_where(start => start.sheet == sheet) else return uncut
+  missing = Set.of(start.missing)
+  uncut.filter(member => missing.has(member))
 }
 
 // A sheet that isn't among the starts lacks everything.
