@@ -4,7 +4,7 @@ part cutter/taking_back
 import ./geometry { Rect }
 import ./ids { CutterId, GroupId, JobId, PartId, SheetId }
 import ./link { Link, Packet }
-import ./messages { Answer, Call, Instruction, LateWork, StartedSet, Recall, Report }
+import ./messages { Answer, Call, Instruction, LateWork, Recall, Report, StartedSet }
 import ./offers { Offer }
 import ./rack { Layout, Need, Placement, Rack, places_only_the_rest }
 

@@ -6,7 +6,7 @@ part desk/calls, desk/credits, desk/late_work, desk/lots, desk/silences, desk/ti
 import ./account { Account }
 import ./ids { CutterId, GroupId, JobId }
 import ./link { Link, Packet }
-import ./messages { Call, Instruction, LateWork, StartedSet, Recall, Report }
+import ./messages { Call, Instruction, LateWork, Recall, Report, StartedSet }
 import ./offers { Offer, best_offer }
 import ./rack { Need, Placement, in_placing_order }
 import ./space { Shape }
